@@ -1,0 +1,89 @@
+// The shape of the tree, which depends only on how many members there are.
+//
+// Groups are numbered level by level from the root, as in a heap. Each has `width` slots for
+// members, followed by `width` slots for the groups below it. The members' slots of all the groups,
+// taken in order, are the *seats*, and n members always have the first n. So the next free seat is
+// in the shallowest group that has room.
+
+// A group of 256 already holds all the threads that a program can start.
+pub type Width = Int where 2 <= it <= 256
+
+// One slot of one group.
+pub data Place { group: Size, slot: Size }
+
+pub const root = 0
+
+pub fn place_of_seat(width: Width, seat: Size) -> Place {
+  claim result.slot < width and result.group * width + result.slot == seat
+
+  Place { group: seat / width, slot: seat % width }
+}
+
+// Returns the slot in which a group reports to the one above it.
+pub fn place_of_group(width: Width, group: Size) -> Place {
+  require group != root
+
+  claim result.group < group and width <= result.slot < 2 * width
+  claim result.group * width + (result.slot - width) + 1 == group
+
+  Place { group: (group - 1) / width, slot: width + (group - 1) % width }
+}
+
+// Returns how many groups it takes to seat this many members. Even an empty tree has its root.
+pub fn group_count(width: Width, members: Size) -> Size {
+  claim result >= 1 and result * width >= members
+  claim result == 1 or (result - 1) * width < members
+
+  max(members.ceil_div(width), 1)
+}
+
+// Returns how many groups are above this one.
+pub fn depth(width: Width, group: Size) -> Size {
+  claim result == levels_above(width, group)
+
+  var levels: Size = 0, at = group
+  while at != root {
+    invariant levels + levels_above(width, at) == levels_above(width, group)
+    decreases at
+
+    at = place_of_group(width, at).group
+    levels += 1
+  }
+
+  levels
+}
+
+pub spec fn levels_above(width: Width, group: Int) -> Int {
+  claim 0 <= result <= max(group, 0)
+
+  if group <= 0 { 0 } else { 1 + levels_above(width, (group - 1) / width) }
+}
+
+// No seat is shallower than one that comes before it, so the first free one is the shallowest.
+pub proof fn earlier_seats_are_no_deeper(width: Width, earlier: Size, later: Size) {
+  require earlier <= later
+
+  claim levels_above(width, place_of_seat(width, earlier).group)
+    <= levels_above(width, place_of_seat(width, later).group)
+
+  earlier_groups_are_no_deeper(width, earlier / width, later / width)
+}
+
+proof fn earlier_groups_are_no_deeper(width: Width, earlier: Int, later: Int) {
+  require earlier <= later
+
+  claim levels_above(width, earlier) <= levels_above(width, later)
+
+  if earlier > 0 {
+    earlier_groups_are_no_deeper(width, (earlier - 1) / width, (later - 1) / width)
+  }
+}
+
+// Each level multiplies the number of groups by the width, so depth grows only as a logarithm.
+pub proof fn depth_is_logarithmic(width: Width, group: Size) {
+  require group != root
+
+  claim width.power(levels_above(width, group) - 1) <= group
+
+  if group > width { depth_is_logarithmic(width, (group - 1) / width) }
+}

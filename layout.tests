@@ -1,0 +1,24 @@
+test place_of_seat {
+  4, 0 => Place { group: 0, slot: 0 }
+  4, 3 => Place { group: 0, slot: 3 }
+  4, 4 => Place { group: 1, slot: 0 }
+}
+
+test place_of_group {
+  4, 1 => Place { group: 0, slot: 4 }
+  4, 4 => Place { group: 0, slot: 7 }
+  4, 5 => Place { group: 1, slot: 4 }
+}
+
+test group_count {
+  4, 0 => 1
+  4, 4 => 1
+  4, 5 => 2
+}
+
+test "groups of four seat 4, 20, 84 and 340 members in one to four levels" {
+  for levels, members in [4, 20, 84, 340] {
+    expect depth(4, place_of_seat(4, members - 1).group) == levels
+    expect depth(4, place_of_seat(4, members).group) == levels + 1
+  }
+}
