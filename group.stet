@@ -7,13 +7,13 @@
 import ./layout { Width }
 
 // Rounds are numbered from 0.
-pub type Round = Int where it >= 0
+internal type Round = Int where it >= 0
 
 // Identifies an occupant. Tokens aren't reused, so an arrival that was meant for a slot's earlier
 // occupant is refused.
 pub type Token = Int
 
-pub data Occupant {
+internal data Occupant {
   token: Token,
   // The first round in which it hasn't arrived.
   due: Round,
@@ -21,7 +21,7 @@ pub data Occupant {
   value: i128 = 0,
 }
 
-pub type Group {
+internal type Group {
   pub readonly slots: List<Occupant?>,
   // The round that `arrived` and `sum` are about.
   pub readonly round: Round,

@@ -9,7 +9,7 @@
 pub type Width = Int where 2 <= it <= 256
 
 // One slot of one group.
-pub data Place { group: Size, slot: Size }
+internal data Place { group: Size, slot: Size }
 
 pub const root = 0
 

@@ -1,0 +1,114 @@
+import sim
+
+with Locks = locks()
+
+fn join_many(gate: Barrier, count: Size) -> List<Member> {
+  List.filled_by(count, number => gate.join("m{number}"))
+}
+
+test "a round ends at its last arrival, and every member gets its total" {
+  gate = Barrier.new(each(2, 4))
+  count = each(1, 2, 5, 7, 21, 300)
+  var members = join_many(gate, count)
+  for round in 0..3 {
+    for number in 0..count {
+      if number > 0 { expect members[0].poll() is none }
+      members[number].arrive(number + round)
+    }
+
+    for edit member in members {
+      expect member.round() == round
+      expect member.poll() == count * (count - 1) / 2 + count * round
+    }
+  }
+}
+
+test "a waiter sleeps until the last member arrives, and one that's busy holds nobody up" {
+  sim.set_max_delay(0ms)
+  gate = Barrier.new()
+  members = join_many(gate, 3)
+  start = Clock.monotonic()
+  ends = tasks.map_index(3, number => {
+    (before, after) = [(0s, 0s), (2s, 0s), (1s, 9s)][number]
+    var member = copy members[number]
+    _ = tasks.sleep(before)
+    member.arrive(10)
+    _ = tasks.sleep(after)
+    (member.wait(), Clock.monotonic() - start)
+  })
+
+  expect ends == [(30, 2s), (30, 2s), (30, 10s)]
+}
+
+test "a round waits for a newcomer, even one in a group that was complete" {
+  gate = Barrier.new(2)
+  var members = join_many(gate, 3)
+  members[1].arrive(1)
+  members[2].arrive(2)
+  var newcomer = gate.join("new")
+  members[0].arrive(4)
+  expect members[0].poll() is none
+  newcomer.arrive(8)
+  expect members[0].poll() == 15 and newcomer.poll() == 15
+}
+
+test "a total is exact beyond the range of an Int" {
+  gate = Barrier.new(2)
+  value = each(Int.max_value(), Int.min_value())
+  var members = join_many(gate, 9)
+  for edit member in members { member.arrive(value) }
+  expect members[0].poll() == i128(value) * 9
+}
+
+test "a member arrives once in a round, whichever copy is used" {
+  gate = Barrier.new()
+  var ann = gate.join("ann"), bo = gate.join("bo"), twin = copy ann
+  expect ann.poll() fails :not_arrived
+  ann.arrive(1)
+  expect ann.arrive(10) fails :already_arrived
+  expect twin.arrive(10) fails :already_arrived
+  bo.arrive(2)
+  expect bo.poll() == 3
+
+  // A copy that has missed a round catches up.
+  twin.arrive(4)
+  bo.arrive(8)
+  expect twin.round() == 1 and twin.poll() == 12
+  expect ann.poll() fails :overtaken
+}
+
+test "a canceled wait can be taken up again" {
+  gate = Barrier.new()
+  var ann = gate.join("ann"), bo = gate.join("bo")
+  ann.arrive(1)
+  expect tasks.limit_waits(1s, () => ann.wait()) fails Canceled {}
+  bo.arrive(2)
+  expect ann.wait() == 3
+}
+
+test "barriers that share locks don't affect each other" {
+  gates = List.filled_by(lock_count + 1, _ => Barrier.new())
+  var members = gates.map(gate => gate.join("ann"))
+  for number, edit member in members { member.arrive(number) }
+  for number, edit member in members { expect member.poll() == number }
+}
+
+test "dropping a barrier wakes its waiters" {
+  gate = Barrier.new()
+  var ann = gate.join("ann"), bo = gate.join("bo")
+  ann.arrive(1)
+  waiter = ann
+  _ = tasks.all(
+    () => {
+      _ = tasks.sleep(1s)
+      gate.tree.close()
+    },
+    () => {
+      var member = copy waiter
+      expect member.wait() fails :closed
+    },
+  )
+
+  _ = take gate
+  expect bo.arrive(2) fails :closed
+}

@@ -1,0 +1,78 @@
+// What a barrier keeps at its root: who belongs, which round it is, and how the last one ended.
+
+import ./group { Round, Token }
+import ./roster { Roster }
+
+// Why a barrier can't be used any more.
+pub type Broken =
+  // Its `Barrier` was dropped.
+  | closed
+
+Broken is Shown {
+  fn text(self) -> Text {
+    match self {
+      :closed => "the barrier was closed"
+    }
+  }
+}
+
+// A call that a member wasn't in a position to make. It has changed nothing.
+pub type Misuse =
+  // It arrived again without collecting its round's total.
+  | already_arrived
+  // It asked for a total without arriving.
+  | not_arrived
+  // It asked for a total that's gone, since a copy of it has been through a later round.
+  | overtaken
+  | has_left
+
+Misuse is Shown {
+  fn text(self) -> Text {
+    match self {
+      :already_arrived => "the member has already arrived"
+      :not_arrived => "the member hasn't arrived"
+      :overtaken => "a copy of the member has been through a later round"
+      :has_left => "the member has left the barrier"
+    }
+  }
+}
+
+// A member's seat, and the round that's under way.
+internal data Position { seat: Size, round: Round }
+
+pub type Board {
+  pub readonly roster: Roster,
+  pub readonly round: Round = 0,
+  // One total is enough, since the next round can't end until each member has arrived again.
+  last_total: i128 = 0,
+  next_token: Token = 0,
+}
+
+pub fn Board.new() -> Board { Board { roster: Roster.new() } }
+
+pub fn Board.new_token(edit self) -> Token {
+  @next_token += 1
+  @next_token
+}
+
+pub fn Board.admit(edit self, name: Str) -> (Token, Position) {
+  id = @new_token()
+  (id, Position { seat: @roster.add(id, name), round: @round })
+}
+
+pub fn Board.position(self, id: Token) -> Position {
+  Position { seat: @roster.seat_of(id) else fail Misuse.has_left, round: @round }
+}
+
+// Ends the round, given the sum that has reached the root of the tree.
+pub fn Board.end_round(edit self, subtotal: i128) {
+  @last_total = subtotal
+  @round += 1
+}
+
+// Returns the total of a round that a member has arrived in, or none if it hasn't ended.
+pub fn Board.total(self, id: Token, round: Round) -> i128? {
+  if @roster.seat_of(id) is none { fail Misuse.has_left }
+  if round < @round - 1 { fail Misuse.overtaken }
+  if round < @round { @last_total } else { none }
+}

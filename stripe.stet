@@ -1,0 +1,116 @@
+// What one lock guards: some of the groups of every barrier, and the boards of the barriers whose
+// roots are among them. Each method runs under that lock, which its first argument picks.
+
+part of barrier
+
+// A member's arrival at its group, or a complete group's at the one above it.
+internal data Arrival { place: Place, token: Token, round: Round, value: i128 }
+
+internal type Verdict =
+  | refused
+  | counted
+  // It was its group's last, so the group's subtotal has to be taken up, under the group's token.
+  | completed(Token, i128)
+
+// A group, and the token that it has in the group above.
+type Node { group: Group, token: Token }
+
+// A barrier's key is also what its members wait on.
+pub port type Stripe {
+  nodes: Map<(Notify, Size), Node> = Map(),
+  boards: Map<Notify, Board> = Map(),
+  barriers_made: Size = 0,
+}
+
+// Crossing takes one lock at a time.
+
+internal fn Stripe.arrive(edit self, _lock: Int, key: Notify, arrival: Arrival) -> Verdict
+    uses tasks {
+  Arrival { place, token, round, value } = arrival
+  edit node = @nodes.get((key, place.group)) else return :refused
+  if not node.group.arrive(place.slot, token, round, value) { return :refused }
+
+  subtotal = node.group.subtotal(round) else return :counted
+  if place.group != root { return :completed(node.token, subtotal) }
+  @end_round(key, subtotal)
+  :counted
+}
+
+internal fn Stripe.position(self, _lock: Int, key: Notify, id: Token) -> Position
+    fails Misuse | Broken uses nothing {
+  @board(key).position(id)
+}
+
+internal fn Stripe.total(self, _lock: Int, key: Notify, id: Token, round: Round) -> i128?
+    fails Misuse | Broken uses nothing {
+  @board(key).total(id, round)
+}
+
+// The rest are steps of changes that hold every lock.
+
+internal fn Stripe.count_barrier(edit self, _lock: Int) -> Size {
+  @barriers_made += 1
+  @barriers_made
+}
+
+internal fn Stripe.add_board(edit self, _lock: Int, key: Notify) { @boards[key] = Board.new() }
+
+// Returns how many members the barrier had.
+internal fn Stripe.remove_board(edit self, _lock: Int, key: Notify) -> Size? uses tasks {
+  removed = try @boards.swap_remove(key)
+  key.wake_all()
+  removed.roster.seats.size
+}
+
+internal fn Stripe.admit(edit self, _lock: Int, key: Notify, name: Str) -> (Token, Position)
+    fails Broken {
+  @board(key).admit(name)
+}
+
+internal fn Stripe.add_group(edit self, _lock: Int, key: Notify, group: Size, take counter: Group) {
+  @nodes[(key, group)] = Node { group: counter, token: 0 }
+}
+
+internal fn Stripe.remove_group(edit self, _lock: Int, key: Notify, group: Size) {
+  _ = @nodes.swap_remove((key, group))
+}
+
+internal fn Stripe.exchange(
+  edit self,
+  _lock: Int,
+  key: Notify,
+  place: Place,
+  round: Round,
+  incoming: Occupant?,
+) -> Occupant? {
+  @node(key, place.group).group.exchange(place.slot, round, incoming)
+}
+
+// Gives a group a new token, and returns what its slot in the group above should now hold.
+internal fn Stripe.renew(
+  edit self,
+  _lock: Int,
+  key: Notify,
+  group: Size,
+  round: Round,
+  token: Token,
+) -> Occupant {
+  edit node = @node(key, group)
+  node.token = token
+  subtotal = node.group.subtotal(round) else return Occupant { token, due: round }
+  Occupant { token, due: round + 1, value: subtotal }
+}
+
+fn Stripe.end_round(edit self, key: Notify, subtotal: i128) {
+  edit ending = @boards.get(key) else panic("a root always has a board")
+  ending.end_round(subtotal)
+  key.wake_all()
+}
+
+fn Stripe.board(self, key: Notify) -> edit Board fails Broken {
+  @boards.get(key) else fail Broken.closed
+}
+
+fn Stripe.node(self, key: Notify, group: Size) -> edit Node {
+  @nodes.get((key, group)) else panic("every seat's group is in the tree")
+}

@@ -1,0 +1,121 @@
+// How one barrier's groups work together.
+//
+// An arrival holds one lock at a time. Whoever completes a group lets go of its lock, and then
+// takes its subtotal to the group above. Whoever completes the root ends the round.
+//
+// A change of membership holds every lock, but a subtotal may still be on its way between two
+// groups, and the change may make it wrong. So the change gives a new token to each group from the
+// one that it alters up to the root, and takes their subtotals up itself. A subtotal that then
+// comes under an old token is refused, and so none is counted twice, or lost.
+
+import tasks { Notify }
+import ./barrier { Arrival, Locks }
+import ./board { Misuse, Position }
+import ./group { Group, Occupant, Round, Token }
+import ./layout { Place, Width, group_count, place_of_group, place_of_seat, root }
+
+pub type Tree { pub readonly key: Notify, width: Width, root_lock: Size }
+
+pub fn Tree.open(width: Width) -> Tree {
+  key = Notify.new()
+  atomic Locks {
+    // Barriers start at different locks, so that their roots don't all compete for one.
+    tree = Tree { key, width, root_lock: Locks.count_barrier(0) }
+    Locks.add_board(tree.root_lock, key)
+    Locks.add_group(tree.root_lock, key, root, Group.new(width, 0))
+    tree
+  }
+}
+
+pub fn Tree.close(self) {
+  atomic Locks {
+    if Locks.remove_board(@root_lock, @key) is some(members) { @remove_groups(members) }
+  }
+}
+
+// Counts a member's arrival, and returns the position at which it was counted. `hint` is where the
+// member last knew itself to be. While that's right, nobody has to look it up at the root.
+pub fn Tree.arrive(self, id: Token, hint: Position, value: Int) -> Position {
+  var position = hint
+  loop {
+    place = place_of_seat(@width, position.seat)
+    arrival = Arrival { place, token: id, round: position.round, value }
+    match Locks.arrive(@lock(place.group), @key, arrival) {
+      :counted => return position
+      :completed(token, subtotal) => {
+        @climb(@report(arrival, token, subtotal))
+        return position
+      }
+      :refused => {
+        actual = Locks.position(@root_lock, @key, id)
+        if actual == position { fail Misuse.already_arrived }
+        position = actual
+      }
+    }
+  }
+}
+
+// Takes a complete group's subtotal up, for as long as that completes the group above.
+fn Tree.climb(self, first: Arrival) {
+  var arrival = first
+  while Locks.arrive(@lock(arrival.place.group), @key, arrival) is :completed(token, subtotal) {
+    arrival = @report(arrival, token, subtotal)
+  }
+}
+
+// Returns the arrival, one level up, of the group that `last` completed.
+fn Tree.report(self, last: Arrival, token: Token, subtotal: i128) -> Arrival {
+  place = place_of_group(@width, last.place.group)
+  Arrival { place, token, round: last.round, value: subtotal }
+}
+
+pub fn Tree.total(self, id: Token, round: Round) -> i128? {
+  Locks.total(@root_lock, @key, id, round)
+}
+
+pub fn Tree.join(self, name: Str) -> (Token, Position) {
+  atomic Locks {
+    (id, position) = Locks.admit(@root_lock, @key, name)
+    Position { seat, round } = position
+    place = place_of_seat(@width, seat)
+    if is_first_in_branch(place) {
+      Locks.add_group(@lock(place.group), @key, place.group, Group.new(@width, round))
+    }
+
+    _ = @exchange(place, round, Occupant { token: id, due: round })
+
+    // The id is a token that no group has had.
+    @renew_path(place.group, round, id)
+    (id, position)
+  }
+}
+
+// Whether a seat is the one that its group comes and goes with. The root is always there.
+fn is_first_in_branch(seat: Place) -> Bool { seat.slot == 0 and seat.group != root }
+
+// The functions below are called with every lock held.
+
+fn Tree.renew_path(self, lowest: Size, round: Round, token: Token) {
+  var group = lowest
+  while group != root {
+    @renew(group, round, token)
+    group = place_of_group(@width, group).group
+  }
+}
+
+// Brings a group's slot in the group above up to date, and voids any subtotal on its way there.
+fn Tree.renew(self, group: Size, round: Round, token: Token) {
+  occupant = Locks.renew(@lock(group), @key, group, round, token)
+  _ = @exchange(place_of_group(@width, group), round, occupant)
+}
+
+fn Tree.exchange(self, place: Place, round: Round, incoming: Occupant?) -> Occupant? {
+  Locks.exchange(@lock(place.group), @key, place, round, incoming)
+}
+
+fn Tree.remove_groups(self, members: Size) {
+  for group in 0..group_count(@width, members) { Locks.remove_group(@lock(group), @key, group) }
+}
+
+// Lock numbers wrap around, so in a large tree several groups share each lock.
+fn Tree.lock(self, group: Size) -> Int { @root_lock + group }
