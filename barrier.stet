@@ -6,7 +6,7 @@ pub module
 part stripe
 
 import tasks { Notify }
-import ./board { Board, Position }
+import ./board { Board, Position, Vacancy }
 import ./group { Group, Occupant, Round, Token }
 import ./layout { Place, root }
 import ./tree { Tree }
@@ -88,3 +88,7 @@ pub fn Member.wait(edit self) -> i128 fails Canceled | Misuse | Broken uses Lock
 
   total else fail Canceled {}
 }
+
+// Takes the member out of the barrier, so that no round waits for it any more. If it has arrived in
+// this round, its number still counts. Any thread can do this, and doing it again does nothing.
+pub fn Member.leave(self) uses Locks { @tree.leave(@id) }

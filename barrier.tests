@@ -112,3 +112,49 @@ test "dropping a barrier wakes its waiters" {
   _ = take gate
   expect bo.arrive(2) fails :closed
 }
+
+test "a round ends when the only member that it lacks leaves" {
+  gate = Barrier.new(2)
+  count = each(2..12)
+  leaver = each(0..count)
+  var members = join_many(gate, count)
+  absent = members.remove(leaver)
+  for edit member in members { member.arrive(1) }
+  expect members[0].poll() is none
+  absent.leave()
+  for edit member in members { expect member.poll() == count - 1 }
+
+  // The member that was moved finds its new seat.
+  for edit member in members { member.arrive(2) }
+  for edit member in members { expect member.poll() == 2 * (count - 1) }
+}
+
+test "a member that arrives and then leaves counts in that round, and in no other" {
+  gate = Barrier.new(2)
+  count = each(2..12)
+  leaver = each(0..count)
+  var members = join_many(gate, count), early = members.remove(leaver)
+  early.arrive(100)
+  early.leave()
+  early.leave()
+  for expected in [100 + count - 1, count - 1] {
+    for edit member in members { member.arrive(1) }
+    expect members[0].poll() == expected
+    for edit member in members[1..] { expect member.poll() == expected }
+  }
+}
+
+test "a member that has left can't arrive or collect, even if its seat has been taken" {
+  gate = Barrier.new()
+  var ann = gate.join("ann"), bo = gate.join("bo")
+  bo.arrive(1)
+  bo.leave()
+  ann.leave()
+  var cy = gate.join("cy")
+  expect ann.arrive(2) fails :has_left
+  expect bo.poll() fails :has_left
+
+  // The round ended when its last member left, and took bo's number with it.
+  cy.arrive(4)
+  expect cy.round() == 1 and cy.poll() == 4
+}

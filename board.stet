@@ -40,11 +40,16 @@ Misuse is Shown {
 // A member's seat, and the round that's under way.
 internal data Position { seat: Size, round: Round }
 
+// What a member's leaving asks of the tree: `seat` goes to the member in `last_seat`.
+internal data Vacancy { seat: Size, last_seat: Size, round: Round, token: Token }
+
 pub type Board {
   pub readonly roster: Roster,
   pub readonly round: Round = 0,
   // One total is enough, since the next round can't end until each member has arrived again.
   last_total: i128 = 0,
+  // What has been brought to this round by members who have since left.
+  left_behind: i128 = 0,
   next_token: Token = 0,
 }
 
@@ -60,13 +65,22 @@ pub fn Board.admit(edit self, name: Str) -> (Token, Position) {
   (id, Position { seat: @roster.add(id, name), round: @round })
 }
 
+// Returns none if the member has already left.
+pub fn Board.dismiss(edit self, id: Token) -> Vacancy? {
+  seat = try @roster.remove(id)
+  Vacancy { seat, last_seat: @roster.seats.size, round: @round, token: @new_token() }
+}
+
+pub fn Board.keep_contribution(edit self, value: i128) { @left_behind += value }
+
 pub fn Board.position(self, id: Token) -> Position {
   Position { seat: @roster.seat_of(id) else fail Misuse.has_left, round: @round }
 }
 
 // Ends the round, given the sum that has reached the root of the tree.
 pub fn Board.end_round(edit self, subtotal: i128) {
-  @last_total = subtotal
+  @last_total = subtotal + @left_behind
+  @left_behind = 0
   @round += 1
 }
 

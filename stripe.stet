@@ -67,6 +67,15 @@ internal fn Stripe.admit(edit self, _lock: Int, key: Notify, name: Str) -> (Toke
   @board(key).admit(name)
 }
 
+internal fn Stripe.dismiss(edit self, _lock: Int, key: Notify, id: Token) -> Vacancy? {
+  edit current = try @boards.get(key)
+  current.dismiss(id)
+}
+
+internal fn Stripe.keep_contribution(edit self, _lock: Int, key: Notify, value: i128) {
+  @root_board(key).keep_contribution(value)
+}
+
 internal fn Stripe.add_group(edit self, _lock: Int, key: Notify, group: Size, take counter: Group) {
   @nodes[(key, group)] = Node { group: counter, token: 0 }
 }
@@ -101,10 +110,18 @@ internal fn Stripe.renew(
   Occupant { token, due: round + 1, value: subtotal }
 }
 
+internal fn Stripe.end_round_if_complete(edit self, _lock: Int, key: Notify, round: Round)
+    uses tasks {
+  if @node(key, root).group.subtotal(round) is some(subtotal) { @end_round(key, subtotal) }
+}
+
 fn Stripe.end_round(edit self, key: Notify, subtotal: i128) {
-  edit ending = @boards.get(key) else panic("a root always has a board")
-  ending.end_round(subtotal)
+  @root_board(key).end_round(subtotal)
   key.wake_all()
+}
+
+fn Stripe.root_board(self, key: Notify) -> edit Board {
+  @boards.get(key) else panic("a tree that has a root has a board")
 }
 
 fn Stripe.board(self, key: Notify) -> edit Board fails Broken {

@@ -10,7 +10,7 @@
 
 import tasks { Notify }
 import ./barrier { Arrival, Locks }
-import ./board { Misuse, Position }
+import ./board { Misuse, Position, Vacancy }
 import ./group { Group, Occupant, Round, Token }
 import ./layout { Place, Width, group_count, place_of_group, place_of_seat, root }
 
@@ -90,10 +90,44 @@ pub fn Tree.join(self, name: Str) -> (Token, Position) {
   }
 }
 
+// The member in the last seat moves to the leaver's, which keeps the tree as shallow as it can be.
+// It finds that out when it next arrives.
+pub fn Tree.leave(self, id: Token) {
+  atomic Locks {
+    Vacancy { seat, last_seat, round, token } = Locks.dismiss(@root_lock, @key, id) else return
+    var leaver = @vacate_last_seat(last_seat, round, token)
+    if seat != last_seat {
+      place = place_of_seat(@width, seat)
+      leaver = @exchange(place, round, leaver)
+      @renew_path(place.group, round, token)
+    }
+
+    if leaver is some(occupant) and occupant.due > round {
+      Locks.keep_contribution(@root_lock, @key, occupant.value)
+    }
+
+    Locks.end_round_if_complete(@root_lock, @key, round)
+  }
+}
+
 // Whether a seat is the one that its group comes and goes with. The root is always there.
 fn is_first_in_branch(seat: Place) -> Bool { seat.slot == 0 and seat.group != root }
 
 // The functions below are called with every lock held.
+
+// Empties the last seat, removes its group if that's now empty, and returns who was there.
+fn Tree.vacate_last_seat(self, seat: Size, round: Round, token: Token) -> Occupant? {
+  var place = place_of_seat(@width, seat)
+  occupant = @exchange(place, round, none)
+  if is_first_in_branch(place) {
+    Locks.remove_group(@lock(place.group), @key, place.group)
+    place = place_of_group(@width, place.group)
+    _ = @exchange(place, round, none)
+  }
+
+  @renew_path(place.group, round, token)
+  occupant
+}
 
 fn Tree.renew_path(self, lowest: Size, round: Round, token: Token) {
   var group = lowest
