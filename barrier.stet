@@ -51,6 +51,10 @@ pub fn Barrier.join(self, name: Str) -> Member fails Broken uses Locks {
   Member { tree: @tree, id, position }
 }
 
+// Breaks the barrier for good. Every wait for a round that hasn't ended fails with this reason, as
+// does every later arrival or join. If it's already broken, the first reason stands.
+pub fn Barrier.break_with(self, reason: Str) uses Locks { @tree.break_with(:requested(reason)) }
+
 // Refers to one member. It's a plain value, so a thread can be given a copy. Every copy is the same
 // member, and only one of them can arrive in each round.
 pub type Member { tree: Tree, id: Token, position: Position, has_arrived: Bool = false }
@@ -77,6 +81,7 @@ pub fn Member.poll(edit self) -> i128? fails Misuse | Broken uses Locks {
 
 // Waits for the round that the member has arrived in to end, and collects its total.
 pub fn Member.wait(edit self) -> i128 fails Canceled | Misuse | Broken uses Locks, tasks {
+  if not @has_arrived { fail Misuse.not_arrived }
   key = @tree.key
   var total: i128? = none
   if tasks.may_wait() {
@@ -86,7 +91,13 @@ pub fn Member.wait(edit self) -> i128 fails Canceled | Misuse | Broken uses Lock
     })
   }
 
-  total else fail Canceled {}
+  total else @fail_canceled()
+}
+
+// A thread that fails with `Broken` often cancels the others. They still get the reason.
+fn Member.fail_canceled(self) -> never {
+  _ = @tree.total(@id, @position.round)
+  fail Canceled {}
 }
 
 // Takes the member out of the barrier, so that no round waits for it any more. If it has arrived in

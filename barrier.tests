@@ -158,3 +158,54 @@ test "a member that has left can't arrive or collect, even if its seat has been 
   cy.arrive(4)
   expect cy.round() == 1 and cy.poll() == 4
 }
+
+test "breaking wakes every waiter with the first reason" {
+  sim.set_max_delay(0ms)
+  gate = Barrier.new(2)
+  var members = join_many(gate, 9), busy = gate.join("busy")
+  start = Clock.monotonic()
+  _ = tasks.all(
+    () => {
+      _ = tasks.sleep(1s)
+      gate.break_with("disk full")
+      gate.break_with("too late")
+    },
+    () => tasks.each_index(members.size, number => {
+      var member = copy members[number]
+      member.arrive(1)
+      expect member.wait() fails :requested("disk full")
+      expect Clock.monotonic() - start == 1s
+    }),
+  )
+
+  expect busy.arrive(1) fails :requested("disk full")
+  expect gate.join("new") fails :requested("disk full")
+
+  // Leaving doesn't end a round that has been broken.
+  members[0].leave()
+  busy.leave()
+  expect members[1].arrive(1) fails :requested("disk full")
+}
+
+test "a round that ended before the break still gives its total" {
+  gate = Barrier.new()
+  var ann = gate.join("ann"), bo = gate.join("bo")
+  ann.arrive(1)
+  bo.arrive(2)
+  expect ann.wait() == 3
+  ann.arrive(4)
+  gate.break_with("stop")
+  expect bo.wait() == 3
+  expect ann.wait() fails :requested("stop")
+}
+
+test "a waiter that's canceled after a break is still told the reason" {
+  gate = Barrier.new()
+  var members = join_many(gate, 2)
+  members[0].arrive(1)
+  gate.break_with("stop")
+  expect tasks.limit_waits(1s, () => {
+    _ = tasks.sleep(2s)
+    members[0].wait()
+  }) fails :requested("stop")
+}

@@ -5,12 +5,15 @@ import ./roster { Roster }
 
 // Why a barrier can't be used any more.
 pub type Broken =
+  // Someone called `break_with`, and gave this reason.
+  | requested(Text)
   // Its `Barrier` was dropped.
   | closed
 
 Broken is Shown {
   fn text(self) -> Text {
     match self {
+      :requested(reason) => "the barrier was broken: {reason}"
       :closed => "the barrier was closed"
     }
   }
@@ -51,7 +54,12 @@ pub type Board {
   // What has been brought to this round by members who have since left.
   left_behind: i128 = 0,
   next_token: Token = 0,
+  pub readonly broken: Broken? = none,
 }
+  // The first reason stands, so everyone who asks is given the same one.
+  claim every method {
+    if old @broken is some(reason) { @broken == reason }
+  }
 
 pub fn Board.new() -> Board { Board { roster: Roster.new() } }
 
@@ -61,12 +69,14 @@ pub fn Board.new_token(edit self) -> Token {
 }
 
 pub fn Board.admit(edit self, name: Str) -> (Token, Position) {
+  @check_unbroken()
   id = @new_token()
   (id, Position { seat: @roster.add(id, name), round: @round })
 }
 
-// Returns none if the member has already left.
+// Returns none if the member has already left, or if the barrier is broken and so has no tree.
 pub fn Board.dismiss(edit self, id: Token) -> Vacancy? {
+  if @broken is not none { return none }
   seat = try @roster.remove(id)
   Vacancy { seat, last_seat: @roster.seats.size, round: @round, token: @new_token() }
 }
@@ -74,6 +84,7 @@ pub fn Board.dismiss(edit self, id: Token) -> Vacancy? {
 pub fn Board.keep_contribution(edit self, value: i128) { @left_behind += value }
 
 pub fn Board.position(self, id: Token) -> Position {
+  @check_unbroken()
   Position { seat: @roster.seat_of(id) else fail Misuse.has_left, round: @round }
 }
 
@@ -84,9 +95,29 @@ pub fn Board.end_round(edit self, subtotal: i128) {
   @round += 1
 }
 
-// Returns the total of a round that a member has arrived in, or none if it hasn't ended.
-pub fn Board.total(self, id: Token, round: Round) -> i128? {
+// Returns the total of a round that a member has arrived in, or none if it hasn't ended. A round
+// that ended before the barrier broke still has its total, so all of its members agree on how it
+// went.
+pub fn Board.total(self, id: Token, round: Round) -> i128? fails Broken | Misuse {
+  claim if round >= @round and @broken is some(reason) { fails Broken(told) and told == reason }
+  claim if succeeds { (result is not none) == (round == @round - 1) }
+
+  if round >= @round { @check_unbroken() }
   if @roster.seat_of(id) is none { fail Misuse.has_left }
   if round < @round - 1 { fail Misuse.overtaken }
   if round < @round { @last_total } else { none }
+}
+
+// Returns false if it was already broken.
+pub fn Board.break_with(edit self, take reason: Broken) -> Bool {
+  claim result == (old @broken is none)
+  claim if result { @broken == old reason }
+
+  if @broken is not none { return false }
+  @broken = reason
+  true
+}
+
+fn Board.check_unbroken(self) {
+  if @broken is some(reason) { fail reason }
 }

@@ -62,6 +62,15 @@ internal fn Stripe.remove_board(edit self, _lock: Int, key: Notify) -> Size? use
   removed.roster.seats.size
 }
 
+// Returns how many members the barrier has, or none if it was already broken.
+internal fn Stripe.break_with(edit self, _lock: Int, key: Notify, take reason: Broken) -> Size?
+    uses tasks {
+  edit current = try @boards.get(key)
+  if not current.break_with(reason) { return none }
+  key.wake_all()
+  current.roster.seats.size
+}
+
 internal fn Stripe.admit(edit self, _lock: Int, key: Notify, name: Str) -> (Token, Position)
     fails Broken {
   @board(key).admit(name)

@@ -10,7 +10,7 @@
 
 import tasks { Notify }
 import ./barrier { Arrival, Locks }
-import ./board { Misuse, Position, Vacancy }
+import ./board { Broken, Misuse, Position, Vacancy }
 import ./group { Group, Occupant, Round, Token }
 import ./layout { Place, Width, group_count, place_of_group, place_of_seat, root }
 
@@ -30,6 +30,13 @@ pub fn Tree.open(width: Width) -> Tree {
 pub fn Tree.close(self) {
   atomic Locks {
     if Locks.remove_board(@root_lock, @key) is some(members) { @remove_groups(members) }
+  }
+}
+
+// A broken barrier has no groups. So every arrival is refused, and then learns why from the board.
+pub fn Tree.break_with(self, reason: Broken) {
+  atomic Locks {
+    if Locks.break_with(@root_lock, @key, reason) is some(members) { @remove_groups(members) }
   }
 }
 
