@@ -9,6 +9,7 @@ import tasks { Notify }
 import ./board { Board, Position, Vacancy }
 import ./group { Group, Occupant, Round, Token }
 import ./layout { Place, root }
+import ./roster { Entry }
 import ./tree { Tree }
 
 // The locks that all barriers keep their state behind. Provide them once, around the call that
@@ -25,6 +26,8 @@ pub type Width = layout.Width
 
 pub type Broken = board.Broken
 pub type Misuse = board.Misuse
+pub type RollCall = tree.RollCall
+pub type Attendance = tree.Attendance
 
 // The waiting task was canceled, or passed a deadline of its own. The barrier is unharmed, the
 // arrival still counts, and the member can wait again.
@@ -50,6 +53,9 @@ pub fn Barrier.join(self, name: Str) -> Member fails Broken uses Locks {
   (id, position) = @tree.join(name)
   Member { tree: @tree, id, position }
 }
+
+// Returns the state of the round at one instant. It holds every lock, so it's not for each round.
+pub fn Barrier.roll_call(self) -> RollCall fails Broken uses Locks { @tree.roll_call() }
 
 // Breaks the barrier for good. Every wait for a round that hasn't ended fails with this reason, as
 // does every later arrival or join. If it's already broken, the first reason stands.

@@ -209,3 +209,33 @@ test "a waiter that's canceled after a break is still told the reason" {
     members[0].wait()
   }) fails :requested("stop")
 }
+
+fn depths(gate: Barrier) -> List<Size> { gate.roll_call().members.map(member => member.depth) }
+
+test "a newcomer goes to the shallowest group with room, and the tree shrinks as members leave" {
+  gate = Barrier.new(2)
+  members = join_many(gate, 7)
+  expect depths(gate) == [0, 0, 1, 1, 1, 1, 2]
+
+  members[1].leave()
+  expect depths(gate) == [0, 1, 1, 1, 1, 0]
+
+  for member in members[2..6] { member.leave() }
+  expect depths(gate) == [0, 0]
+
+  members[0].leave()
+  _ = join_many(gate, 2)
+  expect depths(gate) == [0, 0, 1]
+}
+
+test "a roll call says who has arrived, in the order in which they joined" {
+  gate = Barrier.new(2)
+  var members = join_many(gate, 5)
+  members[2].arrive(1)
+  members[0].leave()
+  expect gate.roll_call().round == 0
+  expect gate.roll_call().latecomers() == ["m1", "m3", "m4"]
+
+  gate.break_with("stop")
+  expect gate.roll_call() fails :requested("stop")
+}

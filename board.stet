@@ -118,6 +118,6 @@ pub fn Board.break_with(edit self, take reason: Broken) -> Bool {
   true
 }
 
-fn Board.check_unbroken(self) {
+pub fn Board.check_unbroken(self) {
   if @broken is some(reason) { fail reason }
 }

@@ -2,7 +2,7 @@
 
 import ./group { Token }
 
-pub data Entry { id: Token, name: Text }
+internal data Entry { id: Token, name: Text }
 
 pub type Roster { pub readonly seats: List<Entry> = [], seat_by_id: Map<Token, Size> = Map() }
   claim every seat, entry in @seats { @seat_by_id.get(entry.id) == seat }

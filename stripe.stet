@@ -71,6 +71,19 @@ internal fn Stripe.break_with(edit self, _lock: Int, key: Notify, take reason: B
   current.roster.seats.size
 }
 
+// Returns the round that's under way, and the members in the order of their seats.
+internal fn Stripe.members(self, _lock: Int, key: Notify) -> (Round, List<Entry>) fails Broken
+    uses nothing {
+  current = @board(key)
+  current.check_unbroken()
+  (current.round, current.roster.seats)
+}
+
+internal fn Stripe.has_arrived(self, _lock: Int, key: Notify, place: Place, round: Round) -> Bool
+    uses nothing {
+  @node(key, place.group).group.slots[place.slot] is some(occupant) and occupant.due > round
+}
+
 internal fn Stripe.admit(edit self, _lock: Int, key: Notify, name: Str) -> (Token, Position)
     fails Broken {
   @board(key).admit(name)

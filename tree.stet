@@ -12,9 +12,20 @@ import tasks { Notify }
 import ./barrier { Arrival, Locks }
 import ./board { Broken, Misuse, Position, Vacancy }
 import ./group { Group, Occupant, Round, Token }
-import ./layout { Place, Width, group_count, place_of_group, place_of_seat, root }
+import ./layout { Place, Width, depth, group_count, place_of_group, place_of_seat, root }
 
 pub type Tree { pub readonly key: Notify, width: Width, root_lock: Size }
+
+// The round that's under way, and its members in the order in which they joined.
+pub data RollCall { round: Int, members: List<Attendance> }
+
+// `depth` is the number of groups above the member's own.
+pub data Attendance { name: Text, depth: Size, has_arrived: Bool }
+
+// Returns the names of the members who haven't arrived.
+pub fn RollCall.latecomers(self) -> List<Text> {
+  @members.filter(member => not member.has_arrived).map(member => member.name)
+}
 
 pub fn Tree.open(width: Width) -> Tree {
   key = Notify.new()
@@ -117,10 +128,30 @@ pub fn Tree.leave(self, id: Token) {
   }
 }
 
+pub fn Tree.roll_call(self) -> RollCall {
+  atomic Locks { @call_roll() }
+}
+
 // Whether a seat is the one that its group comes and goes with. The root is always there.
 fn is_first_in_branch(seat: Place) -> Bool { seat.slot == 0 and seat.group != root }
 
 // The functions below are called with every lock held.
+
+fn Tree.call_roll(self) -> RollCall {
+  (round, entries) = Locks.members(@root_lock, @key)
+  var seats = List<Size>.filled_by(entries.size, seat => seat)
+  seats.sort_by_int(seat => entries[seat].id)
+  members = seats.map(seat => {
+    place = place_of_seat(@width, seat)
+    Attendance {
+      name: entries[seat].name,
+      depth: depth(@width, place.group),
+      has_arrived: Locks.has_arrived(@lock(place.group), @key, place, round),
+    }
+  })
+
+  RollCall { round, members }
+}
 
 // Empties the last seat, removes its group if that's now empty, and returns who was there.
 fn Tree.vacate_last_seat(self, seat: Size, round: Round, token: Token) -> Occupant? {
