@@ -25,6 +25,7 @@ pub fn locks() -> List<Stripe> { List.filled_by(lock_count, _ => Stripe {}) }
 pub type Width = layout.Width
 
 pub type Broken = board.Broken
+pub type Timeout = board.Timeout
 pub type Misuse = board.Misuse
 pub type RollCall = tree.RollCall
 pub type Attendance = tree.Attendance
@@ -85,25 +86,38 @@ pub fn Member.poll(edit self) -> i128? fails Misuse | Broken uses Locks {
   total
 }
 
-// Waits for the round that the member has arrived in to end, and collects its total.
-pub fn Member.wait(edit self) -> i128 fails Canceled | Misuse | Broken uses Locks, tasks {
+// Waits for the round that the member has arrived in to end, and collects its total. If `timeout`
+// runs out first, the barrier breaks, and the reason names the latecomers. To give up without
+// breaking it, call this inside `tasks.limit_waits`, or use `poll`.
+pub fn Member.wait(edit self, timeout: Duration = forever) -> i128 fails Canceled | Misuse | Broken
+    uses Locks, tasks {
   if not @has_arrived { fail Misuse.not_arrived }
+
   key = @tree.key
-  var total: i128? = none
+  var collected: i128? = none
   if tasks.may_wait() {
-    _ = key.wait_until(forever, () => {
-      total = @poll()
-      total is not none
+    _ = key.wait_until(timeout, () => {
+      collected = @poll()
+      collected is not none
     })
   }
 
-  total else @fail_canceled()
+  if collected is some(total) { return total }
+  if tasks.is_canceled() {
+    // A thread that fails with `Broken` often cancels the others. This still gives them the reason.
+    _ = @tree.total(@id, @position.round)
+    fail Canceled {}
+  }
+
+  @tree.time_out(@id, @position.round)
+  @poll() else panic("a round that has timed out has either ended or broken")
 }
 
-// A thread that fails with `Broken` often cancels the others. They still get the reason.
-fn Member.fail_canceled(self) -> never {
-  _ = @tree.total(@id, @position.round)
-  fail Canceled {}
+// Crosses the barrier in one call, for a member that has nothing to do meanwhile.
+pub fn Member.arrive_and_wait(edit self, value: Int, timeout: Duration = forever) -> i128
+    fails Canceled | Misuse | Broken uses Locks, tasks {
+  @arrive(value)
+  @wait(timeout)
 }
 
 // Takes the member out of the barrier, so that no round waits for it any more. If it has arrived in

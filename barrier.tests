@@ -239,3 +239,30 @@ test "a roll call says who has arrived, in the order in which they joined" {
   gate.break_with("stop")
   expect gate.roll_call() fails :requested("stop")
 }
+
+test "a round that times out gives every waiter the same latecomers" {
+  sim.set_max_delay(0ms)
+  gate = Barrier.new(2)
+  var members = join_many(gate, 8)
+  for edit member in members { member.arrive(1) }
+  for edit member in members { expect member.wait(0s) == 8 }
+
+  members[0].leave()
+  start = Clock.monotonic()
+  reason = Broken.timed_out(Timeout { round: 1, latecomers: ["m3", "m7"] })
+  _ = tasks.map([1, 2, 4, 5, 6], number => {
+    var member = copy members[number]
+    expect member.arrive_and_wait(1, 1s * number) fails Broken(told) and told == reason
+    expect Clock.monotonic() - start == 1s
+  })
+
+  expect members[3].arrive(1) fails Broken(told) and told == reason
+  expect "{reason}" == "round 1 timed out waiting for m3, m7"
+}
+
+test "a caller's own deadline doesn't break the barrier" {
+  gate = Barrier.new()
+  var members = join_many(gate, 2)
+  expect tasks.limit_waits(1s, () => members[0].arrive_and_wait(1, 5s)) fails Canceled {}
+  expect members[1].arrive_and_wait(2, 0s) == 3
+}

@@ -5,14 +5,21 @@ import ./roster { Roster }
 
 // Why a barrier can't be used any more.
 pub type Broken =
+  // A wait for a round ran out of time.
+  | timed_out(Timeout)
   // Someone called `break_with`, and gave this reason.
   | requested(Text)
   // Its `Barrier` was dropped.
   | closed
 
+// The latecomers are the members who hadn't arrived, in the order in which they joined. There's
+// always at least one.
+pub data Timeout { round: Int, latecomers: List<Text> }
+
 Broken is Shown {
   fn text(self) -> Text {
     match self {
+      :timed_out(late) => "round {late.round} timed out waiting for {late.latecomers.join(", ")}"
       :requested(reason) => "the barrier was broken: {reason}"
       :closed => "the barrier was closed"
     }

@@ -94,6 +94,10 @@ internal fn Stripe.dismiss(edit self, _lock: Int, key: Notify, id: Token) -> Vac
   current.dismiss(id)
 }
 
+internal fn Stripe.new_token(edit self, _lock: Int, key: Notify) -> Token {
+  @root_board(key).new_token()
+}
+
 internal fn Stripe.keep_contribution(edit self, _lock: Int, key: Notify, value: i128) {
   @root_board(key).keep_contribution(value)
 }

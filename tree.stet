@@ -10,7 +10,7 @@
 
 import tasks { Notify }
 import ./barrier { Arrival, Locks }
-import ./board { Broken, Misuse, Position, Vacancy }
+import ./board { Broken, Misuse, Position, Timeout, Vacancy }
 import ./group { Group, Occupant, Round, Token }
 import ./layout { Place, Width, depth, group_count, place_of_group, place_of_seat, root }
 
@@ -46,9 +46,7 @@ pub fn Tree.close(self) {
 
 // A broken barrier has no groups. So every arrival is refused, and then learns why from the board.
 pub fn Tree.break_with(self, reason: Broken) {
-  atomic Locks {
-    if Locks.break_with(@root_lock, @key, reason) is some(members) { @remove_groups(members) }
-  }
+  atomic Locks { @tear_down(reason) }
 }
 
 // Counts a member's arrival, and returns the position at which it was counted. `hint` is where the
@@ -132,6 +130,22 @@ pub fn Tree.roll_call(self) -> RollCall {
   atomic Locks { @call_roll() }
 }
 
+// Settles a round for a member whose time is up, so that afterward it has either ended or broken.
+pub fn Tree.time_out(self, id: Token, round: Round) {
+  atomic Locks {
+    if @total(id, round) is not none { return }
+
+    roll = @call_roll()
+    latecomers = roll.latecomers()
+    if not latecomers.is_empty() { return @tear_down(:timed_out(Timeout { round, latecomers })) }
+
+    // Nobody is late, but a subtotal is still on its way up, so this finishes the job.
+    token = Locks.new_token(@root_lock, @key)
+    for group in reverse 1..group_count(@width, roll.members.size) { @renew(group, round, token) }
+    Locks.end_round_if_complete(@root_lock, @key, round)
+  }
+}
+
 // Whether a seat is the one that its group comes and goes with. The root is always there.
 fn is_first_in_branch(seat: Place) -> Bool { seat.slot == 0 and seat.group != root }
 
@@ -183,6 +197,10 @@ fn Tree.renew(self, group: Size, round: Round, token: Token) {
 
 fn Tree.exchange(self, place: Place, round: Round, incoming: Occupant?) -> Occupant? {
   Locks.exchange(@lock(place.group), @key, place, round, incoming)
+}
+
+fn Tree.tear_down(self, reason: Broken) {
+  if Locks.break_with(@root_lock, @key, reason) is some(members) { @remove_groups(members) }
 }
 
 fn Tree.remove_groups(self, members: Size) {
