@@ -1,0 +1,131 @@
+// Several threads use one barrier at once, through its public calls. A simulation can switch
+// between them at every lock.
+
+import barrier { Barrier, Broken, Locks, Member }
+import cores
+import sim
+import tasks
+
+// How one round went for one thread. Each thread brings a bit of its own, so a total says who was
+// counted.
+data Crossing { thread: Int, round: Int, outcome: Outcome }
+type Outcome = total(i128) | left_early | broken(Broken)
+
+type Diary { crossings: List<Crossing> = [] }
+fn Diary.add(edit self, take crossing: Crossing) { @crossings.push(crossing) }
+fn Diary.all(self) -> List<Crossing> { @crossings }
+locked port Crossings = Diary { add, all }
+
+with Locks = barrier.locks(), Crossings = Diary {}
+
+// Returns false if the barrier is broken.
+fn cross(edit member: Member, thread: Int, timeout: Duration = forever) -> Bool {
+  var round = member.round()
+  outcome: Outcome = {
+    member.arrive(1 << thread)
+    round = member.round()
+    Outcome.total(member.wait(timeout))
+  } catch Broken(reason) {
+    Outcome.broken(reason)
+  }
+
+  Crossings.add(Crossing { thread, round, outcome })
+  outcome is not :broken(_)
+}
+
+fn expect_exact_totals(crossings: [Crossing]) {
+  for crossing in crossings {
+    if crossing.outcome is :total(total) {
+      peers = crossings.filter(other => other.round == crossing.round)
+      expect total == peers.sum(peer => 1 << peer.thread)
+      expect peers.all(peer => peer.outcome is not :broken(_))
+    }
+  }
+}
+
+fn join_many(gate: Barrier, count: Size) -> List<Member> {
+  List.filled_by(count, thread => gate.join("t{thread}"))
+}
+
+test "every total is exact while threads join and leave" {
+  gate = Barrier.new(2)
+  founders = join_many(gate, 7)
+  rounds = [1, 3, 0, 2, 3, 1, 3, 2, 1]
+  simulate(only: [], () => cores.each(rounds.size, thread => {
+    var member = if thread < founders.size { copy founders[thread] } else { gate.join("t{thread}") }
+    for _ in 0..rounds[thread] { expect cross(edit member, thread) }
+    if thread % 2 == 1 {
+      member.arrive(1 << thread)
+      Crossings.add(Crossing { thread, round: member.round(), outcome: :left_early })
+    }
+
+    member.leave()
+  }))
+
+  crossings = Crossings.all()
+  expect_exact_totals(crossings)
+  expect gate.roll_call().members.is_empty()
+
+  // No round went ahead without one of the founders.
+  for thread in 0..founders.size {
+    expect crossings.filter(crossing => crossing.thread == thread).map(crossing => crossing.round)
+      == List.filled_by(rounds[thread] + thread % 2, round => round)
+  }
+}
+
+test "threads that race two breaks all stop in the same round, for the same reason" {
+  gate = Barrier.new(2)
+  members = join_many(gate, 7)
+  simulate(only: [], () => cores.each(members.size + 1, thread => {
+    if thread == members.size {
+      _ = tasks.sleep(1ms * Sim.below(3))
+      return gate.break_with("from outside")
+    }
+
+    var member = copy members[thread]
+    while cross(edit member, thread) {
+      if thread == 6 and member.round() == 2 { gate.break_with("from inside") }
+    }
+  }))
+
+  crossings = Crossings.all()
+  expect_exact_totals(crossings)
+  lasts = crossings.filter(crossing => crossing.outcome is :broken(_))
+  expect lasts.size == members.size
+  expect lasts.all(last => last.round == lasts[0].round and last.outcome == lasts[0].outcome)
+}
+
+test "a round that races its timeouts ends for everyone, or for nobody" {
+  gate = Barrier.new(2)
+  members = join_many(gate, 7)
+  timeout = each(0s, 2ms, 1s)
+  simulate(only: [], () => cores.each(members.size, thread => {
+    var member = copy members[thread]
+    if thread % 3 == 0 { _ = tasks.sleep(1ms * Sim.below(3)) }
+    _ = cross(edit member, thread, timeout)
+  }))
+
+  crossings = Crossings.all()
+  expect_exact_totals(crossings)
+  expect crossings.size == members.size
+  expect crossings.all(crossing => crossing.outcome == crossings[0].outcome)
+  if crossings[0].outcome is :broken(reason) {
+    expect reason is :timed_out(late) and not late.latecomers.is_empty()
+  }
+}
+
+test "an arrival locks at most its own group and those above it" {
+  gate = Barrier.new(4)
+  var members = join_many(gate, 340)
+  roll = gate.roll_call()
+  for number, edit member in members {
+    before = Locks.arrive.calls.size
+    member.arrive(1)
+    expect Locks.arrive.calls.size - before <= roll.members[number].depth + 1
+  }
+
+  // That's one lock for each member, and one for each of the 84 groups below the root.
+  expect Locks.arrive.calls.size == 340 + 84
+  expect Locks.position never called
+  expect members[0].poll() == 340
+}
