@@ -70,7 +70,7 @@ pub type Member { tree: Tree, id: Token, position: Position, has_arrived: Bool =
 pub fn Member.round(self) -> Int { @position.round }
 
 // Announces that the member has finished its part of the round. It never waits for other members.
-pub fn Member.arrive(edit self, value: Int) fails Misuse | Broken uses Locks {
+pub fn Member.arrive(edit self, value: Int) fails Misuse | Broken uses Locks, tasks {
   if @has_arrived { fail Misuse.already_arrived }
   @position = @tree.arrive(@id, @position, value)
   @has_arrived = true

@@ -11,6 +11,8 @@ internal type Verdict =
   | counted
   // It was its group's last, so the group's subtotal has to be taken up, under the group's token.
   | completed(Token, i128)
+  // It was the root's last, so the waiters have to be woken.
+  | ended_round
 
 // A group, and the token that it has in the group above.
 type Node { group: Group, token: Token }
@@ -24,16 +26,15 @@ pub port type Stripe {
 
 // Crossing takes one lock at a time.
 
-internal fn Stripe.arrive(edit self, _lock: Int, key: Notify, arrival: Arrival) -> Verdict
-    uses tasks {
+internal fn Stripe.arrive(edit self, _lock: Int, key: Notify, arrival: Arrival) -> Verdict {
   Arrival { place, token, round, value } = arrival
   edit node = @nodes.get((key, place.group)) else return :refused
   if not node.group.arrive(place.slot, token, round, value) { return :refused }
 
   subtotal = node.group.subtotal(round) else return :counted
   if place.group != root { return :completed(node.token, subtotal) }
-  @end_round(key, subtotal)
-  :counted
+  @root_board(key).end_round(subtotal)
+  :ended_round
 }
 
 internal fn Stripe.position(self, _lock: Int, key: Notify, id: Token) -> Position
@@ -138,10 +139,7 @@ internal fn Stripe.renew(
 
 internal fn Stripe.end_round_if_complete(edit self, _lock: Int, key: Notify, round: Round)
     uses tasks {
-  if @node(key, root).group.subtotal(round) is some(subtotal) { @end_round(key, subtotal) }
-}
-
-fn Stripe.end_round(edit self, key: Notify, subtotal: i128) {
+  subtotal = @node(key, root).group.subtotal(round) else return
   @root_board(key).end_round(subtotal)
   key.wake_all()
 }

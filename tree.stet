@@ -56,28 +56,39 @@ pub fn Tree.arrive(self, id: Token, hint: Position, value: Int) -> Position {
   loop {
     place = place_of_seat(@width, position.seat)
     arrival = Arrival { place, token: id, round: position.round, value }
-    match Locks.arrive(@lock(place.group), @key, arrival) {
-      :counted => return position
-      :completed(token, subtotal) => {
-        @climb(@report(arrival, token, subtotal))
-        return position
+    if @climb(arrival) { return position }
+
+    actual = Locks.position(@root_lock, @key, id)
+    if actual == position { fail Misuse.already_arrived }
+    position = actual
+  }
+}
+
+// Delivers a member's arrival, and then the subtotal of each group that this completes. Returns
+// false if the member's own group refused it.
+fn Tree.climb(self, first: Arrival) -> Bool {
+  var arrival = first
+  loop {
+    match Locks.arrive(@lock(arrival.place.group), @key, arrival) {
+      :completed(token, subtotal) => arrival = @report(arrival, token, subtotal)
+      :counted => return true
+      :ended_round => {
+        _wake = Wake { key: @key }
+        return true
       }
-      :refused => {
-        actual = Locks.position(@root_lock, @key, id)
-        if actual == position { fail Misuse.already_arrived }
-        position = actual
-      }
+
+      // Higher up, a refusal means that a change to the tree has taken over.
+      :refused => return arrival.place.group != first.place.group
     }
   }
 }
 
-// Takes a complete group's subtotal up, for as long as that completes the group above.
-fn Tree.climb(self, first: Arrival) {
-  var arrival = first
-  while Locks.arrive(@lock(arrival.place.group), @key, arrival) is :completed(token, subtotal) {
-    arrival = @report(arrival, token, subtotal)
-  }
-}
+// Wakes the waiters as it's dropped. Waking them under the root's lock, which they all need next,
+// makes a round of 64 threads four times as slow. As a cleanup, the wake still happens if a limit
+// stops the task just after it has ended the round.
+unique type Wake { key: Notify } cleanup wake(key)
+
+fn wake(key: Notify) { key.wake_all() }
 
 // Returns the arrival, one level up, of the group that `last` completed.
 fn Tree.report(self, last: Arrival, token: Token, subtotal: i128) -> Arrival {

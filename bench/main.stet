@@ -4,21 +4,16 @@ import barrier { Barrier, Locks }
 import cores
 import tasks { Notify }
 
-type PlainBarrier {
-  ended: Notify,
-  size: Int,
-  arrived: Int = 0,
-  sum: Int = 0,
-  totals: List<Int> = [],
-}
+type PlainBarrier { size: Int, arrived: Int = 0, sum: Int = 0, totals: List<Int> = [] }
 
-fn PlainBarrier.arrive(edit self, value: Int) {
+// Returns true if that ended the round.
+fn PlainBarrier.arrive(edit self, value: Int) -> Bool {
   @arrived += 1
   @sum += value
-  if @arrived < @size { return }
+  if @arrived < @size { return false }
   @totals.push(@sum)
   (@arrived, @sum) = (0, 0)
-  @ended.wake_all()
+  true
 }
 
 fn PlainBarrier.has_ended(self, round: Int) -> Bool uses nothing { round < @totals.size }
@@ -33,10 +28,10 @@ fn nanos_each<E>(count: Int, work: fn() fails E) -> Int fails E {
 
 fn time_plain(threads: Size, rounds: Size) -> Int {
   ended = Notify.new()
-  with Plain = PlainBarrier { ended, size: threads } {
+  with Plain = PlainBarrier { size: threads } {
     nanos_each(rounds, () => cores.each(threads, _ => {
       for round in 0..rounds {
-        Plain.arrive(1)
+        if Plain.arrive(1) { ended.wake_all() }
         _ = ended.wait_until(60s, () => Plain.has_ended(round))
       }
     }))
