@@ -67,8 +67,16 @@ pub fn Tree.arrive(self, id: Token, hint: Position, value: Int) -> Position {
 // Delivers a member's arrival, and then the subtotal of each group that this completes. Returns
 // false if the member's own group refused it.
 fn Tree.climb(self, first: Arrival) -> Bool {
+  // It takes one lock for each level, at most.
+  spec levels = layout.levels_above(@width, first.place.group)
+
+  claim Locks.arrive.calls.size <= levels + 1
+  claim never uses Locks except [Locks.arrive]
+
   var arrival = first
   loop {
+    invariant Locks.arrive.calls.size + layout.levels_above(@width, arrival.place.group) == levels
+
     match Locks.arrive(@lock(arrival.place.group), @key, arrival) {
       :completed(token, subtotal) => arrival = @report(arrival, token, subtotal)
       :counted => return true
