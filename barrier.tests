@@ -64,6 +64,7 @@ test "a member arrives once in a round, whichever copy is used" {
   gate = Barrier.new()
   var ann = gate.join("ann"), bo = gate.join("bo"), twin = copy ann
   expect ann.poll() fails :not_arrived
+  expect ann.wait() fails :not_arrived
   ann.arrive(1)
   expect ann.arrive(10) fails :already_arrived
   expect twin.arrive(10) fails :already_arrived
@@ -264,5 +265,21 @@ test "a caller's own deadline doesn't break the barrier" {
   gate = Barrier.new()
   var members = join_many(gate, 2)
   expect tasks.limit_waits(1s, () => members[0].arrive_and_wait(1, 5s)) fails Canceled {}
+  expect members[1].arrive_and_wait(2, 0s) == 3
+}
+
+test "a member that's made to leave while it waits doesn't break the barrier" {
+  gate = Barrier.new()
+  var members = join_many(gate, 2)
+  members[0].arrive(1)
+  evicted = members[0]
+  _ = tasks.all(
+    () => { expect members[0].wait(5s) fails :has_left },
+    () => {
+      _ = tasks.sleep(1s)
+      evicted.leave()
+    },
+  )
+
   expect members[1].arrive_and_wait(2, 0s) == 3
 }
