@@ -37,6 +37,14 @@ pub fn group_count(width: Width, members: Size) -> Size {
   max(members.ceil_div(width), 1)
 }
 
+// Returns how many of a group's slots, for members and for groups, a tree with this many seats
+// uses.
+pub fn slots_in_use(width: Width, group: Size, seats: Size) -> Size {
+  members = seats - group * width
+  groups_below = group_count(width, seats) - (group * width + 1)
+  members.clamp(0, width) + groups_below.clamp(0, width)
+}
+
 // Returns how many groups are above this one.
 pub fn depth(width: Width, group: Size) -> Size {
   claim result == levels_above(width, group)
