@@ -6,10 +6,10 @@ pub module
 part stripe
 
 import tasks { Notify }
-import ./board { Board, Position, Vacancy }
-import ./group { Group, Occupant, Round, Token }
+import ./board { Board, Outcome, Position }
+import ./group { Arrival, Group, Report, Round }
 import ./layout { Place, root }
-import ./roster { Entry }
+import ./roster { Entry, MemberId }
 import ./tree { Tree }
 
 // The locks that all barriers keep their state behind. Provide them once, around the call that
@@ -55,7 +55,9 @@ pub fn Barrier.join(self, name: Str) -> Member fails Broken uses Locks {
   Member { tree: @tree, id, position }
 }
 
-// Returns the state of the round at one instant. It holds every lock, so it's not for each round.
+// Returns the round that's under way and its members, and asks each one's group whether it has
+// arrived. Others aren't held up meanwhile, so one who arrives during the call may be shown either
+// way.
 pub fn Barrier.roll_call(self) -> RollCall fails Broken uses Locks { @tree.roll_call() }
 
 // Breaks the barrier for good. Every wait for a round that hasn't ended fails with this reason, as
@@ -64,7 +66,7 @@ pub fn Barrier.break_with(self, reason: Str) uses Locks { @tree.break_with(:requ
 
 // Refers to one member. It's a plain value, so a thread can be given a copy. Every copy is the same
 // member, and only one of them can arrive in each round.
-pub type Member { tree: Tree, id: Token, position: Position, has_arrived: Bool = false }
+pub type Member { tree: Tree, id: MemberId, position: Position, has_arrived: Bool = false }
 
 // Returns the round that this copy last arrived in, or once it has the total, the next one.
 pub fn Member.round(self) -> Int { @position.round }
@@ -80,8 +82,8 @@ pub fn Member.arrive(edit self, value: Int) fails Misuse | Broken uses Locks, ta
 // ended. The total is exact, even if it doesn't fit in an Int.
 pub fn Member.poll(edit self) -> i128? fails Misuse | Broken uses Locks {
   if not @has_arrived { fail Misuse.not_arrived }
-  total = try @tree.total(@id, @position.round)
-  @position.round += 1
+  Outcome { total, next } = try @tree.outcome(@id, @position.round)
+  @position = next
   @has_arrived = false
   total
 }
@@ -105,7 +107,7 @@ pub fn Member.wait(edit self, timeout: Duration = forever) -> i128 fails Cancele
   if collected is some(total) { return total }
   if tasks.is_canceled() {
     // A thread that fails with `Broken` often cancels the others. This still gives them the reason.
-    _ = @tree.total(@id, @position.round)
+    _ = @tree.outcome(@id, @position.round)
     fail Canceled {}
   }
 
@@ -122,4 +124,4 @@ pub fn Member.arrive_and_wait(edit self, value: Int, timeout: Duration = forever
 
 // Takes the member out of the barrier, so that no round waits for it any more. If it has arrived in
 // this round, its number still counts. Any thread can do this, and doing it again does nothing.
-pub fn Member.leave(self) uses Locks { @tree.leave(@id) }
+pub fn Member.leave(self) uses Locks, tasks { @tree.leave(@id) }

@@ -215,18 +215,19 @@ fn depths(gate: Barrier) -> List<Size> { gate.roll_call().members.map(member => 
 
 test "a newcomer goes to the shallowest group with room, and the tree shrinks as members leave" {
   gate = Barrier.new(2)
-  members = join_many(gate, 7)
+  var members = join_many(gate, 7)
   expect depths(gate) == [0, 0, 1, 1, 1, 1, 2]
 
-  members[1].leave()
-  expect depths(gate) == [0, 1, 1, 1, 1, 0]
+  members.remove(3).leave()
+  members.remove(1).leave()
+  members.append(join_many(gate, 3))
+  expect depths(gate) == [0, 1, 1, 1, 2, 0, 1, 2]
 
-  for member in members[2..6] { member.leave() }
+  // The gaps that no newcomer fills are closed as the round ends.
+  for _ in 0..6 { members.remove(0).leave() }
+  expect depths(gate) == [1, 2]
+  for edit member in members { member.arrive(1) }
   expect depths(gate) == [0, 0]
-
-  members[0].leave()
-  _ = join_many(gate, 2)
-  expect depths(gate) == [0, 0, 1]
 }
 
 test "a roll call says who has arrived, in the order in which they joined" {

@@ -1,7 +1,7 @@
 // What a barrier keeps at its root: who belongs, which round it is, and how the last one ended.
 
-import ./group { Round, Token }
-import ./roster { Roster }
+import ./group { Round, Tally }
+import ./roster { MemberId, Roster }
 
 // Why a barrier can't be used any more.
 pub type Broken =
@@ -47,84 +47,98 @@ Misuse is Shown {
   }
 }
 
-// A member's seat, and the round that's under way.
-internal data Position { seat: Size, round: Round }
+// A member's seat in a round, and how many seats that round had so far.
+internal data Position { round: Round, seat: Size, seats: Size }
 
-// What a member's leaving asks of the tree: `seat` goes to the member in `last_seat`.
-internal data Vacancy { seat: Size, last_seat: Size, round: Round, token: Token }
+// A round's total, and where a member sits in the next one.
+internal data Outcome { total: i128, next: Position }
 
 pub type Board {
   pub readonly roster: Roster,
   pub readonly round: Round = 0,
+  // How many have been members in this round. One who leaves still has to be heard from.
+  expected: Size = 0,
   // One total is enough, since the next round can't end until each member has arrived again.
   last_total: i128 = 0,
-  // What has been brought to this round by members who have since left.
-  left_behind: i128 = 0,
-  next_token: Token = 0,
+  last_id: MemberId = 0,
+  pub readonly most_seats: Size = 0,
   pub readonly broken: Broken? = none,
 }
-  // The first reason stands, so everyone who asks is given the same one.
+  // The first reason stands, and no round ends after it, so everyone is given the same one.
   claim every method {
-    if old @broken is some(reason) { @broken == reason }
+    if old @broken is some(reason) { @broken == reason and @round == old @round }
   }
 
 pub fn Board.new() -> Board { Board { roster: Roster.new() } }
 
-pub fn Board.new_token(edit self) -> Token {
-  @next_token += 1
-  @next_token
-}
-
-pub fn Board.admit(edit self, name: Str) -> (Token, Position) {
+pub fn Board.admit(edit self, name: Str) -> (MemberId, Position) {
   @check_unbroken()
-  id = @new_token()
-  (id, Position { seat: @roster.add(id, name), round: @round })
+  @last_id += 1
+  @expected += 1
+  seat = @roster.add(@last_id, name)
+  @most_seats = max(@most_seats, @roster.seats.size)
+  (@last_id, @position_at(seat))
 }
 
-// Returns none if the member has already left, or if the barrier is broken and so has no tree.
-pub fn Board.dismiss(edit self, id: Token) -> Vacancy? {
+// Returns none if the member has already left, or if the barrier is broken.
+pub fn Board.start_leaving(edit self, id: MemberId) -> Position? {
   if @broken is not none { return none }
-  seat = try @roster.remove(id)
-  Vacancy { seat, last_seat: @roster.seats.size, round: @round, token: @new_token() }
+  seat = try @roster.start_leaving(id)
+  @position_at(seat)
 }
 
-pub fn Board.keep_contribution(edit self, value: i128) { @left_behind += value }
+pub fn Board.finish_leaving(edit self, id: MemberId) { @roster.finish_leaving(id) }
 
-pub fn Board.position(self, id: Token) -> Position {
+pub fn Board.position(self, id: MemberId) -> Position {
   @check_unbroken()
-  Position { seat: @roster.seat_of(id) else fail Misuse.has_left, round: @round }
+  @position_at(@roster.seat_of(id) else fail Misuse.has_left)
 }
 
-// Ends the round, given the sum that has reached the root of the tree.
-pub fn Board.end_round(edit self, subtotal: i128) {
-  @last_total = subtotal + @left_behind
-  @left_behind = 0
+// Given what the root has counted in a round, ends that round if nobody is missing.
+pub fn Board.end_round_if_complete(edit self, round: Round, tally: Tally) -> Bool {
+  claim result == (@broken is none and round == old @round and tally.count == old @expected)
+  claim if result { @round == round + 1 and @last_total == tally.sum }
+  claim if not result { identical(self, old self) }
+
+  if @broken is not none or round != @round or tally.count != @expected { return false }
+  @last_total = tally.sum
   @round += 1
+  @roster.close_gaps()
+  @expected = @roster.seats.size
+  true
 }
 
-// Returns the total of a round that a member has arrived in, or none if it hasn't ended. A round
-// that ended before the barrier broke still has its total, so all of its members agree on how it
-// went.
-pub fn Board.total(self, id: Token, round: Round) -> i128? fails Broken | Misuse {
+// Returns how a round that a member has arrived in ended, or none if it hasn't. A round that ended
+// before the barrier broke still has its total, so all of its members agree on how it went.
+pub fn Board.outcome(self, id: MemberId, round: Round) -> Outcome? fails Broken | Misuse {
   claim if round >= @round and @broken is some(reason) { fails Broken(told) and told == reason }
   claim if succeeds { (result is not none) == (round == @round - 1) }
 
   if round >= @round { @check_unbroken() }
-  if @roster.seat_of(id) is none { fail Misuse.has_left }
+  seat = @roster.seat_of(id) else fail Misuse.has_left
   if round < @round - 1 { fail Misuse.overtaken }
-  if round < @round { @last_total } else { none }
+  if round < @round { Outcome { total: @last_total, next: @position_at(seat) } } else { none }
 }
 
-// Returns false if it was already broken.
+// Returns false if it was already broken, or if the reason is a timeout of a round that has ended.
 pub fn Board.break_with(edit self, take reason: Broken) -> Bool {
-  claim result == (old @broken is none)
+  spec is_too_late = old reason is :timed_out(late) and late.round != old @round
+
+  claim result == (old @broken is none and not is_too_late)
   claim if result { @broken == old reason }
 
-  if @broken is not none { return false }
+  if @broken is not none or (reason is :timed_out(timeout) and timeout.round != @round) {
+    return false
+  }
+
   @broken = reason
   true
 }
 
 pub fn Board.check_unbroken(self) {
   if @broken is some(reason) { fail reason }
+}
+
+fn Board.position_at(self, seat: Size) -> Position {
+  Position { round: @round, seat, seats: @roster.seats.size }
 }

@@ -1,42 +1,45 @@
-// A group in round 0, whose first two slots hold tokens 10 and 11.
-fn pair() -> Group {
-  var group = Group.new(2, 0)
-  _ = group.exchange(0, 0, Occupant { token: 10, due: 0 })
-  _ = group.exchange(1, 0, Occupant { token: 11, due: 0 })
-  group
+// These are about group 1 of a tree of width 2. It has seats 2 and 3, and groups 3 and 4 below it.
+fn member(slot: Size, id: Int, round: Round, value: Int, seats: Size = 4) -> Arrival {
+  tally = Tally { count: 1, sum: value }
+  Arrival { place: Place { group: 1, slot }, round, serial: id, tally, seats }
 }
 
-test "a group has a subtotal once all have arrived, and then counts the next round afresh" {
-  var group = pair()
+fn from_below(count: Int, sum: Int) -> Arrival {
+  tally = Tally { count, sum }
+  Arrival { place: Place { group: 1, slot: 2 }, round: 0, serial: count, tally, seats: 6 + count }
+}
+
+test "a group reports once all have arrived, and then counts the next round afresh" {
+  var group = Group.new(2, 1)
   for round in 0..3 {
-    expect group.subtotal(round) is none
-    expect group.arrive(0, 10, round, 5)
-    expect group.subtotal(round) is none
-    expect group.arrive(1, 11, round, round)
-    expect group.subtotal(round) == 5 + round
+    expect group.record(member(0, 10, round, 5))
+    expect group.report(round) is none
+    expect group.record(member(1, 11, round, round))
+    expect group.report(round)?.tally == Tally { count: 2, sum: 5 + round }
   }
 }
 
-test "a repeat, a stranger and an arrival at an empty slot are refused" {
-  var group = pair()
-  expect group.arrive(0, 10, 0, 5)
-  expect not group.arrive(0, 10, 0, 5)
-  expect not group.arrive(1, 10, 0, 5)
-  expect not group.arrive(2, 10, 0, 5)
-  expect group.arrive(1, 11, 0, 1)
-  expect group.subtotal(0) == 6
+test "a repeat, an earlier occupant and an earlier round are refused" {
+  var group = Group.new(2, 1)
+  expect group.record(member(0, 10, 1, 5))
+  expect not group.record(member(0, 10, 1, 5))
+  expect not group.record(member(0, 9, 1, 5))
+  expect not group.record(member(1, 11, 0, 5))
+  expect group.tally == Tally { count: 1, sum: 5 }
 }
 
-test "an occupant that moves takes its arrival with it" {
-  var from = pair(), to = Group.new(2, 0)
-  expect from.arrive(0, 10, 0, 5) and from.arrive(1, 11, 0, 7)
-  _ = to.exchange(3, 0, from.exchange(1, 0, none))
-  expect from.subtotal(0) == 5 and to.subtotal(0) == 7
+test "a newcomer who takes over a seat adds to what its last occupant brought" {
+  var group = Group.new(2, 1)
+  expect group.record(member(0, 10, 0, 5)) and group.record(member(1, 11, 0, 7))
+  expect group.record(member(0, 12, 0, 100))
+  expect group.report(0)?.tally == Tally { count: 3, sum: 112 }
 }
 
-test "a newcomer reopens a group that was complete" {
-  var group = pair()
-  expect group.arrive(0, 10, 0, 5) and group.arrive(1, 11, 0, 7)
-  _ = group.exchange(2, 0, Occupant { token: 12, due: 0 })
-  expect group.subtotal(0) is none
+test "a group waits for the groups below, whose later reports replace their earlier ones" {
+  var group = Group.new(2, 1)
+  expect group.record(member(0, 10, 0, 1, seats: 7)) and group.record(member(1, 11, 0, 2))
+  expect group.report(0) is none
+  expect group.record(from_below(1, 10)) and group.record(from_below(2, 30))
+  expect not group.record(from_below(1, 10))
+  expect group.report(0)?.tally == Tally { count: 4, sum: 33 }
 }

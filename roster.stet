@@ -1,47 +1,98 @@
-// Who the members are, and which seat each has. There are never any gaps between the seats.
+// Who the members are, and which seat each has. Nobody changes seats during a round, so one who
+// leaves makes a gap. That's filled by a newcomer, or else by the last member as the round ends.
 
-import ./group { Token }
+// Ids are given out in rising order.
+internal type MemberId = Int
 
-internal data Entry { id: Token, name: Text }
+// A member that's leaving keeps its seat until its group has heard from it.
+internal data Entry { id: MemberId, name: Text, is_leaving: Bool = false }
 
-pub type Roster { pub readonly seats: List<Entry> = [], seat_by_id: Map<Token, Size> = Map() }
-  claim every seat, entry in @seats { @seat_by_id.get(entry.id) == seat }
-  claim every id, seat in @seat_by_id { seat < @seats.size and @seats[seat].id == id }
+pub type Roster {
+  pub readonly seats: List<Entry?> = [],
+  seat_by_id: Map<MemberId, Size> = Map(),
+  empty_seats: Heap<Size> = Heap(),
+  has_gaps: Bool = false,
+}
+  claim every seat, held in @seats {
+    if held is some(entry) { @seat_by_id.get(entry.id) == seat }
+  }
+  claim every id, seat in @seat_by_id { seat < @seats.size and @seats[seat]?.id == id }
+  claim @has_gaps or every held in @seats { is_staying(held) }
+  claim is_heap(@empty_seats.items(), is_lower)
+  claim every seat: Size {
+    @empty_seats.items().count_of(seat) == Int(is_empty(@seats, seat))
+  }
 
 pub fn Roster.new() -> Roster { Roster {} }
 
-pub fn Roster.seat_of(self, id: Token) -> Size? {
-  claim if result is some(seat) { seat < @seats.size and @seats[seat].id == id }
-  claim if result is none {
-    every entry in @seats { entry.id != id }
-  }
-
-  @seat_by_id.get(id)
+// Returns none if there's no such member, or it's leaving.
+pub fn Roster.seat_of(self, id: MemberId) -> Size? {
+  seat = try @seat_by_id.get(id)
+  if is_staying(@seats[seat]) { seat } else { none }
 }
 
 // Gives a newcomer the first free seat, and returns it.
-pub fn Roster.add(edit self, id: Token, name: Str) -> Size {
-  require @seat_of(id) is none
+pub fn Roster.add(edit self, id: MemberId, name: Str) -> Size {
+  require not @seat_by_id.has(id)
 
-  claim result == old @seats.size and @seats == old @seats + [Entry { id, name }]
+  claim result == old @seats.size or is_empty(old @seats, result)
+  claim every seat in 0..result { (old @seats)[seat] is not none }
+  claim @seats.size == max(old @seats.size, result + 1) and @seats[result] == Entry { id, name }
+  claim every seat, held in old @seats { seat == result or @seats[seat] == held }
 
-  seat = @seats.size
-  @seats.push(Entry { id, name })
+  seat = @empty_seats.pop(is_lower) else @seats.size
+  if seat == @seats.size { @seats.push(none) }
+  @seats[seat] = Entry { id, name }
   @seat_by_id[id] = seat
   seat
 }
 
-// Removes a member and returns the seat that it had, which goes to the member in the last seat.
-// Returns none if there's no such member.
-pub fn Roster.remove(edit self, id: Token) -> Size? {
-  claim result == (old self).seat_of(id) and @seat_of(id) is none
-  claim @seats.size == old @seats.size - Int(result is not none)
-  claim every seat, entry in @seats {
-    entry == (old @seats)[if result == seat { @seats.size } else { seat }]
+// Marks a member as leaving, and returns its seat. Returns none if it no longer has one.
+pub fn Roster.start_leaving(edit self, id: MemberId) -> Size? {
+  seat = try @seat_by_id.get(id)
+  edit entry = @seats[seat] else panic("a member's seat isn't empty")
+  entry.is_leaving = true
+  @has_gaps = true
+  seat
+}
+
+// Frees a leaver's seat, unless that has been done.
+pub fn Roster.finish_leaving(edit self, id: MemberId) {
+  seat = @seat_by_id.swap_remove(id) else return
+  @seats[seat] = none
+  @empty_seats.push(seat, is_lower)
+  @has_gaps = true
+}
+
+// Drops the leavers, and moves the last members into the gaps.
+pub fn Roster.close_gaps(edit self) {
+  claim every held in @seats { is_staying(held) }
+  claim @seats.size == (old @seats).count(is_staying)
+
+  if not @has_gaps { return }
+
+  for seat in reverse 0..@seats.size {
+    invariant seat <= @seats.size and every later in seat..@seats.size { is_staying(@seats[later]) }
+    invariant @seats.count(is_staying) == (old @seats).count(is_staying)
+    invariant every at, held in @seats {
+      if held is some(entry) { @seat_by_id.get(entry.id) == at }
+    }
+
+    invariant every id, at in @seat_by_id { at < @seats.size and @seats[at]?.id == id }
+
+    if is_staying(@seats[seat]) { continue }
+    if @seats.swap_remove(seat) is some(leaver) { _ = @seat_by_id.swap_remove(leaver.id) }
+    if seat < @seats.size and @seats[seat] is some(moved) { @seat_by_id[moved.id] = seat }
   }
 
-  seat = try @seat_by_id.swap_remove(id)
-  _ = @seats.swap_remove(seat)
-  if @seats.get(seat) is some(moved) { @seat_by_id[moved.id] = seat }
-  seat
+  @empty_seats.clear()
+  @has_gaps = false
+}
+
+fn is_staying(seat: Entry?) -> Bool { seat is some(entry) and not entry.is_leaving }
+
+fn is_lower(a: Size, b: Size) -> Bool { a < b }
+
+spec fn is_empty(seats: [Entry?], seat: Int) -> Bool {
+  0 <= seat < seats.size and seats[seat] is none
 }

@@ -1,18 +1,23 @@
-// How one barrier's groups work together.
+// How one barrier's groups work together. Nothing here ever holds two locks, since a package can't
+// unless its user marks it as trusted.
 //
-// An arrival holds one lock at a time. Whoever completes a group lets go of its lock, and then
-// takes its subtotal to the group above. Whoever completes the root ends the round.
+// Whoever completes a group lets go of its lock, and then takes its report to the group above. The
+// root's board knows how many arrivals the round needs, and ends it when the root has counted that
+// many.
 //
-// A change of membership holds every lock, but a subtotal may still be on its way between two
-// groups, and the change may make it wrong. So the change gives a new token to each group from the
-// one that it alters up to the root, and takes their subtotals up itself. A subtotal that then
-// comes under an old token is refused, and so none is counted twice, or lost.
+// So a join only has to raise that number. The newcomer's group may already have reported, but its
+// arrival makes the group report again. A report covers all that the group has counted in the round
+// and replaces any earlier one, so it does no harm if one comes early, late or twice.
+//
+// A member leaves by arriving with 0, unless it has arrived. The tree shrinks as the round ends,
+// and each member learns its next seat as it collects the total.
 
 import tasks { Notify }
-import ./barrier { Arrival, Locks }
-import ./board { Broken, Misuse, Position, Timeout, Vacancy }
-import ./group { Group, Occupant, Round, Token }
-import ./layout { Place, Width, depth, group_count, place_of_group, place_of_seat, root }
+import ./barrier { Locks }
+import ./board { Broken, Misuse, Outcome, Position, Timeout }
+import ./group { Arrival, Report, Round, Tally }
+import ./layout { Width, depth, group_count, levels_above, place_of_group, place_of_seat, root }
+import ./roster { Entry, MemberId }
 
 pub type Tree { pub readonly key: Notify, width: Width, root_lock: Size }
 
@@ -28,64 +33,94 @@ pub fn RollCall.latecomers(self) -> List<Text> {
 }
 
 pub fn Tree.open(width: Width) -> Tree {
-  key = Notify.new()
-  atomic Locks {
-    // Barriers start at different locks, so that their roots don't all compete for one.
-    tree = Tree { key, width, root_lock: Locks.count_barrier(0) }
-    Locks.add_board(tree.root_lock, key)
-    Locks.add_group(tree.root_lock, key, root, Group.new(width, 0))
-    tree
-  }
+  // Barriers start at different locks, so that their roots don't all compete for one.
+  tree = Tree { key: Notify.new(), width, root_lock: Locks.count_barrier(0) }
+  Locks.add_board(tree.root_lock, tree.key)
+  Locks.ensure_group(tree.root_lock, tree.key, width, root)
+  tree
 }
 
 pub fn Tree.close(self) {
-  atomic Locks {
-    if Locks.remove_board(@root_lock, @key) is some(members) { @remove_groups(members) }
-  }
+  if Locks.remove_board(@root_lock, @key) is some(seats) { @remove_groups(seats) }
 }
 
-// A broken barrier has no groups. So every arrival is refused, and then learns why from the board.
+// A broken barrier loses its groups. So an arrival is refused, and then learns why from the board.
 pub fn Tree.break_with(self, reason: Broken) {
-  atomic Locks { @tear_down(reason) }
+  if Locks.break_with(@root_lock, @key, reason) is some(seats) { @remove_groups(seats) }
 }
 
-// Counts a member's arrival, and returns the position at which it was counted. `hint` is where the
-// member last knew itself to be. While that's right, nobody has to look it up at the root.
-pub fn Tree.arrive(self, id: Token, hint: Position, value: Int) -> Position {
-  var position = hint
-  loop {
-    place = place_of_seat(@width, position.seat)
-    arrival = Arrival { place, token: id, round: position.round, value }
-    if @climb(arrival) { return position }
+// Groups stay in memory until this, even when the tree has shrunk, because their slots are what
+// refuses a repeated arrival from an out-of-date copy of a member.
+fn Tree.remove_groups(self, seats: Size) {
+  for group in 0..group_count(@width, seats) { Locks.remove_group(@lock(group), @key, group) }
+}
 
+pub fn Tree.join(self, name: Str) -> (MemberId, Position) {
+  (id, position) = Locks.admit(@root_lock, @key, name)
+
+  // The groups above may be missing too, if the threads that are first in them are still joining.
+  var group = place_of_seat(@width, position.seat).group
+  while group != root {
+    Locks.ensure_group(@lock(group), @key, @width, group)
+    group = place_of_group(@width, group).group
+  }
+
+  (id, position)
+}
+
+// Each step is safe to repeat, so one thread can finish what another began.
+pub fn Tree.leave(self, id: MemberId) {
+  position = Locks.start_leaving(@root_lock, @key, id) else return
+  _ = @climb(@member_arrival(id, position, 0))
+  Locks.finish_leaving(@root_lock, @key, id)
+}
+
+// Counts a member's arrival, and returns the position at which it was counted. That's `known`,
+// unless the caller's copy of the member has missed a round.
+pub fn Tree.arrive(self, id: MemberId, known: Position, value: Int) -> Position {
+  var position = known
+  while not @climb(@member_arrival(id, position, value)) {
     actual = Locks.position(@root_lock, @key, id)
-    if actual == position { fail Misuse.already_arrived }
+    if actual.round == position.round { fail Misuse.already_arrived }
     position = actual
   }
+
+  position
 }
 
-// Delivers a member's arrival, and then the subtotal of each group that this completes. Returns
-// false if the member's own group refused it.
+fn Tree.member_arrival(self, id: MemberId, position: Position, value: Int) -> Arrival {
+  Position { round, seat, seats } = position
+  tally = Tally { count: 1, sum: value }
+  Arrival { place: place_of_seat(@width, seat), round, serial: id, tally, seats }
+}
+
+fn Tree.group_arrival(self, group: Size, round: Round, report: Report) -> Arrival {
+  Report { tally, seats } = report
+  Arrival { place: place_of_group(@width, group), round, serial: tally.count, tally, seats }
+}
+
+// Delivers an arrival, and then the report of each group that this completes. Returns false if the
+// first group refused it.
 fn Tree.climb(self, first: Arrival) -> Bool {
   // It takes one lock for each level, at most.
-  spec levels = layout.levels_above(@width, first.place.group)
+  spec levels = levels_above(@width, first.place.group)
 
   claim Locks.arrive.calls.size <= levels + 1
   claim never uses Locks except [Locks.arrive]
 
   var arrival = first
   loop {
-    invariant Locks.arrive.calls.size + layout.levels_above(@width, arrival.place.group) == levels
+    invariant Locks.arrive.calls.size + levels_above(@width, arrival.place.group) == levels
 
     match Locks.arrive(@lock(arrival.place.group), @key, arrival) {
-      :completed(token, subtotal) => arrival = @report(arrival, token, subtotal)
+      :completed(report) => arrival = @group_arrival(arrival.place.group, arrival.round, report)
       :counted => return true
       :ended_round => {
         _wake = Wake { key: @key }
         return true
       }
 
-      // Higher up, a refusal means that a change to the tree has taken over.
+      // Higher up, a refusal means that a later report has got there first.
       :refused => return arrival.place.group != first.place.group
     }
   }
@@ -98,132 +133,57 @@ unique type Wake { key: Notify } cleanup wake(key)
 
 fn wake(key: Notify) { key.wake_all() }
 
-// Returns the arrival, one level up, of the group that `last` completed.
-fn Tree.report(self, last: Arrival, token: Token, subtotal: i128) -> Arrival {
-  place = place_of_group(@width, last.place.group)
-  Arrival { place, token, round: last.round, value: subtotal }
+pub fn Tree.outcome(self, id: MemberId, round: Round) -> Outcome? {
+  Locks.outcome(@root_lock, @key, id, round)
 }
 
-pub fn Tree.total(self, id: Token, round: Round) -> i128? {
-  Locks.total(@root_lock, @key, id, round)
-}
+// Settles a round for a member whose time is up, so that afterward it has either ended or broken.
+pub fn Tree.time_out(self, id: MemberId, round: Round) {
+  // This only takes another pass if someone joins during one.
+  while @outcome(id, round) is none {
+    (current, seats) = Locks.seating(@root_lock, @key)
+    if current != round { return }
 
-pub fn Tree.join(self, name: Str) -> (Token, Position) {
-  atomic Locks {
-    (id, position) = Locks.admit(@root_lock, @key, name)
-    Position { seat, round } = position
-    place = place_of_seat(@width, seat)
-    if is_first_in_branch(place) {
-      Locks.add_group(@lock(place.group), @key, place.group, Group.new(@width, round))
+    latecomers = @call_roll(round, seats).latecomers()
+    if not latecomers.is_empty() {
+      return @break_with(:timed_out(Timeout { round, latecomers }))
     }
 
-    _ = @exchange(place, round, Occupant { token: id, due: round })
-
-    // The id is a token that no group has had.
-    @renew_path(place.group, round, id)
-    (id, position)
-  }
-}
-
-// The member in the last seat moves to the leaver's, which keeps the tree as shallow as it can be.
-// It finds that out when it next arrives.
-pub fn Tree.leave(self, id: Token) {
-  atomic Locks {
-    Vacancy { seat, last_seat, round, token } = Locks.dismiss(@root_lock, @key, id) else return
-    var leaver = @vacate_last_seat(last_seat, round, token)
-    if seat != last_seat {
-      place = place_of_seat(@width, seat)
-      leaver = @exchange(place, round, leaver)
-      @renew_path(place.group, round, token)
+    // Nobody is late, so some thread is partway through arriving or leaving. This finishes its job.
+    for seat in seats {
+      if seat is some(entry) and entry.is_leaving { @leave(entry.id) }
     }
 
-    if leaver is some(occupant) and occupant.due > round {
-      Locks.keep_contribution(@root_lock, @key, occupant.value)
+    for group in reverse 1..group_count(@width, seats.size) {
+      report = Locks.report(@lock(group), @key, group, round) else continue
+      _ = @climb(@group_arrival(group, round, report))
     }
-
-    Locks.end_round_if_complete(@root_lock, @key, round)
   }
 }
 
 pub fn Tree.roll_call(self) -> RollCall {
-  atomic Locks { @call_roll() }
+  (round, seats) = Locks.seating(@root_lock, @key)
+  roll = @call_roll(round, seats)
+
+  // A break in the meantime would have removed the record of who had arrived.
+  Locks.check_unbroken(@root_lock, @key)
+  roll
 }
 
-// Settles a round for a member whose time is up, so that afterward it has either ended or broken.
-pub fn Tree.time_out(self, id: Token, round: Round) {
-  atomic Locks {
-    if @total(id, round) is not none { return }
+fn Tree.call_roll(self, round: Round, seats: [Entry?]) -> RollCall {
+  var found = List<(MemberId, Attendance)>()
+  for number, seat in seats {
+    entry = seat else continue
+    if entry.is_leaving { continue }
 
-    roll = @call_roll()
-    latecomers = roll.latecomers()
-    if not latecomers.is_empty() { return @tear_down(:timed_out(Timeout { round, latecomers })) }
-
-    // Nobody is late, but a subtotal is still on its way up, so this finishes the job.
-    token = Locks.new_token(@root_lock, @key)
-    for group in reverse 1..group_count(@width, roll.members.size) { @renew(group, round, token) }
-    Locks.end_round_if_complete(@root_lock, @key, round)
-  }
-}
-
-// Whether a seat is the one that its group comes and goes with. The root is always there.
-fn is_first_in_branch(seat: Place) -> Bool { seat.slot == 0 and seat.group != root }
-
-// The functions below are called with every lock held.
-
-fn Tree.call_roll(self) -> RollCall {
-  (round, entries) = Locks.members(@root_lock, @key)
-  var seats = List<Size>.filled_by(entries.size, seat => seat)
-  seats.sort_by_int(seat => entries[seat].id)
-  members = seats.map(seat => {
-    place = place_of_seat(@width, seat)
-    Attendance {
-      name: entries[seat].name,
-      depth: depth(@width, place.group),
-      has_arrived: Locks.has_arrived(@lock(place.group), @key, place, round),
-    }
-  })
-
-  RollCall { round, members }
-}
-
-// Empties the last seat, removes its group if that's now empty, and returns who was there.
-fn Tree.vacate_last_seat(self, seat: Size, round: Round, token: Token) -> Occupant? {
-  var place = place_of_seat(@width, seat)
-  occupant = @exchange(place, round, none)
-  if is_first_in_branch(place) {
-    Locks.remove_group(@lock(place.group), @key, place.group)
-    place = place_of_group(@width, place.group)
-    _ = @exchange(place, round, none)
+    place = place_of_seat(@width, number)
+    has_arrived = Locks.has_arrived(@lock(place.group), @key, place, round, entry.id)
+    attendance = Attendance { name: entry.name, depth: depth(@width, place.group), has_arrived }
+    found.push((entry.id, attendance))
   }
 
-  @renew_path(place.group, round, token)
-  occupant
-}
-
-fn Tree.renew_path(self, lowest: Size, round: Round, token: Token) {
-  var group = lowest
-  while group != root {
-    @renew(group, round, token)
-    group = place_of_group(@width, group).group
-  }
-}
-
-// Brings a group's slot in the group above up to date, and voids any subtotal on its way there.
-fn Tree.renew(self, group: Size, round: Round, token: Token) {
-  occupant = Locks.renew(@lock(group), @key, group, round, token)
-  _ = @exchange(place_of_group(@width, group), round, occupant)
-}
-
-fn Tree.exchange(self, place: Place, round: Round, incoming: Occupant?) -> Occupant? {
-  Locks.exchange(@lock(place.group), @key, place, round, incoming)
-}
-
-fn Tree.tear_down(self, reason: Broken) {
-  if Locks.break_with(@root_lock, @key, reason) is some(members) { @remove_groups(members) }
-}
-
-fn Tree.remove_groups(self, members: Size) {
-  for group in 0..group_count(@width, members) { Locks.remove_group(@lock(group), @key, group) }
+  found.sort_by_int(((id, _)) => id)
+  RollCall { round, members: found.map(((_, attendance)) => attendance) }
 }
 
 // Lock numbers wrap around, so in a large tree several groups share each lock.

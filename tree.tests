@@ -1,20 +1,26 @@
-// These tests run a tree beside a plain list of members. Arrivals go up one lock at a time, so that
-// any number of subtotals can be held between two groups while other things happen.
+// These tests run a tree beside a plain list of members. Arrivals and departures go one lock at a
+// time, so that any number of them can be held partway while other things happen.
 
 import random
 import ./barrier { Verdict, locks }
 
 with Locks = locks()
 
-data ModelMember { id: Token, name: Text, has_arrived: Bool = false }
+data ModelMember { id: MemberId, name: Text, position: Position, has_arrived: Bool = false }
+
+// A member that has begun to leave, whose group may have heard of it.
+data Departure { id: MemberId, position: Position, was_heard: Bool = false }
 
 type Trial {
   tree: Tree,
   in_flight: List<Arrival> = [],
+  departures: List<Departure> = [],
   members: List<ModelMember> = [],
   round: Round = 0,
   total: i128 = 0,
   joins: Size = 0,
+  // Whether this round has had any members.
+  is_begun: Bool = false,
 }
 
 fn Trial.join(edit self) {
@@ -23,9 +29,17 @@ fn Trial.join(edit self) {
   (id, position) = @tree.join(name)
   expect position.round == @round
 
-  depths = @tree.roll_call().members.map(member => member.depth)
-  expect depths.last() == first_level_with_room(@tree.width, depths[..depths.size - 1])
-  @members.push(ModelMember { id, name })
+  var taken = @tree.roll_call().members.map(member => member.depth)
+  newcomer = taken.pop()
+  for departure in @departures {
+    if departure.position.round == @round {
+      taken.push(depth(@tree.width, departure.position.seat / @tree.width))
+    }
+  }
+
+  expect newcomer == first_level_with_room(@tree.width, taken)
+  @members.push(ModelMember { id, name, position })
+  @is_begun = true
 }
 
 // The root holds `width` members, and each level holds `width` times as many as the one above.
@@ -35,16 +49,26 @@ fn first_level_with_room(width: Int, depths: [Size]) -> Int {
   level
 }
 
-fn Trial.leave(edit self, index: Size) {
-  @tree.leave(@members.remove(index).id)
-  if @members.is_empty() { @start_next_round() }
+fn Trial.start_leaving(edit self, index: Size) {
+  id = @members.remove(index).id
+  position = Locks.start_leaving(@tree.root_lock, @tree.key, id) else panic("it's a member")
+  @departures.push(Departure { id, position })
+}
+
+fn Trial.go_on_leaving(edit self, index: Size) {
+  Departure { id, position, was_heard } = @departures[index]
+  if was_heard {
+    Locks.finish_leaving(@tree.root_lock, @tree.key, id)
+    _ = @departures.remove(index)
+  } else {
+    _ = @deliver(@tree.member_arrival(id, position, 0))
+    @departures[index].was_heard = true
+  }
 }
 
 // Takes a member only as far as its own group.
 fn Trial.arrive(edit self, index: Size, value: Int) {
-  id = @members[index].id
-  place = place_of_seat(@tree.width, Locks.position(@tree.root_lock, @tree.key, id).seat)
-  verdict = @deliver(Arrival { place, token: id, round: @round, value })
+  verdict = @deliver(@tree.member_arrival(@members[index].id, @members[index].position, value))
   expect (verdict is :refused) == @members[index].has_arrived
   if verdict is not :refused { @total += value }
   @members[index].has_arrived = true
@@ -52,55 +76,65 @@ fn Trial.arrive(edit self, index: Size, value: Int) {
 
 fn Trial.deliver(edit self, arrival: Arrival) -> Verdict {
   verdict = Locks.arrive(@tree.lock(arrival.place.group), @tree.key, arrival)
-  if verdict is :completed(token, subtotal) {
-    @in_flight.push(@tree.report(arrival, token, subtotal))
+  if verdict is :completed(report) {
+    @in_flight.push(@tree.group_arrival(arrival.place.group, arrival.round, report))
   }
 
   verdict
 }
 
-fn Trial.is_everyone_in(self) -> Bool {
-  not @members.is_empty() and @members.all(member => member.has_arrived)
+fn Trial.is_everyone_in(self) -> Bool { @is_begun and @members.all(member => member.has_arrived) }
+
+fn Trial.is_quiet(self) -> Bool {
+  @in_flight.all(arrival => arrival.round != @round)
+    and @departures.all(departure => departure.was_heard or departure.position.round != @round)
 }
 
-fn Trial.start_next_round(edit self) {
+fn Trial.collect(edit self) {
+  for edit member in @members {
+    outcome = @tree.outcome(member.id, @round) else panic("the round has ended")
+    expect outcome.total == @total
+    member.position = outcome.next
+    member.has_arrived = false
+  }
+
   @round += 1
   @total = 0
-  for edit member in @members { member.has_arrived = false }
+  @is_begun = not @members.is_empty()
 }
 
 fn Trial.compare(edit self) {
   roll = @tree.roll_call()
   if roll.round != @round {
     expect @is_everyone_in()
-    for member in @members { expect @tree.total(member.id, @round) == @total }
-    @start_next_round()
-  } else if @in_flight.all(arrival => arrival.round != @round) {
+    @collect()
+
+    // As a round begins, nobody is below a level that has room.
+    depths = roll.members.map(member => member.depth)
+    shallowest_gap = first_level_with_room(@tree.width, depths)
+    expect depths.all(depth => depth <= shallowest_gap)
+  } else if @is_quiet() {
     expect not @is_everyone_in()
   }
 
   expect roll.round == @round
   expect roll.members.map(member => (member.name, member.has_arrived))
     == @members.map(member => (member.name, member.has_arrived))
-
-  // Nobody is below a level that has room.
-  depths = roll.members.map(member => member.depth)
-  shallowest_gap = first_level_with_room(@tree.width, depths)
-  expect depths.all(depth => depth <= shallowest_gap)
 }
 
 fn Trial.take_random_step(edit self, edit rng: random.Rng, usual_size: Size) {
   count = @members.size
   late = @members.find_where(member => not member.has_arrived)
-  match rng.below(20) {
+  match rng.below(24) {
     0..=2 if rng.below(2 * usual_size) >= count => @join()
-    0..=2 => @leave(rng.below(count))
+    0..=2 => @start_leaving(rng.below(count))
     3..=8 if count > 0 => @arrive(rng.below(count), rng.below(2001) - 1000)
     9..=13 => if late is some(index) { @arrive(index, rng.below(2001) - 1000) }
-    14 if @is_everyone_in() => {
+    14 if count > 0 and @is_everyone_in() => {
       @tree.time_out(@members[0].id, @round)
-      expect @tree.total(@members[0].id, @round) is not none
+      expect @tree.outcome(@members[0].id, @round) is not none
     }
+    15..=18 if not @departures.is_empty() => @go_on_leaving(rng.below(@departures.size))
     else => if not @in_flight.is_empty() {
       _ = @deliver(@in_flight.remove(rng.below(@in_flight.size)))
     }
@@ -110,14 +144,14 @@ fn Trial.take_random_step(edit self, edit rng: random.Rng, usual_size: Size) {
 type SmallWidth = Int where 2 <= it <= 4
 type UsualSize = Int where 1 <= it <= 24
 
-test "a tree agrees with a plain list, however long its subtotals are held up" (
+test "a tree agrees with a plain list, however long its reports are held up" (
   seed: u32,
   width: SmallWidth,
   usual_size: UsualSize,
 ) {
   var rng = random.new(seed), trial = Trial { tree: Tree.open(width) }
   for _ in 0..usual_size { trial.join() }
-  for _ in 0..300 {
+  for _ in 0..400 {
     trial.take_random_step(edit rng, usual_size)
     trial.compare()
   }
@@ -127,13 +161,13 @@ test "a tree agrees with a plain list, however long its subtotals are held up" (
   first = trial.members[0].id
   latecomers = trial.members.filter(member => not member.has_arrived).map(member => member.name)
   trial.tree.time_out(first, trial.round)
-  expect trial.tree.total(first, trial.round) fails :timed_out(late)
+  expect trial.tree.outcome(first, trial.round) fails :timed_out(late)
     and late == Timeout { round: trial.round, latecomers }
 }
 
 // Three members in groups of two, so that the last is alone below the root. They've all arrived,
-// and that group's subtotal hasn't reached the root.
-fn trial_with_subtotal_in_flight() -> Trial {
+// and that group's report hasn't reached the root.
+fn trial_with_report_in_flight() -> Trial {
   var trial = Trial { tree: Tree.open(2) }
   for _ in 0..3 { trial.join() }
   for index in 0..3 { trial.arrive(index, 1) }
@@ -141,16 +175,26 @@ fn trial_with_subtotal_in_flight() -> Trial {
   trial
 }
 
-test "a subtotal that set out before a newcomer joined its group doesn't end the round" {
-  var trial = trial_with_subtotal_in_flight()
+test "a report that set out before a newcomer joined its group doesn't end the round" {
+  var trial = trial_with_report_in_flight()
   trial.join()
-  expect trial.deliver(trial.in_flight.remove(0)) is :refused
+  expect trial.deliver(trial.in_flight.remove(0)) is :counted
   expect trial.tree.roll_call().latecomers() == ["m3"]
 }
 
-test "a round with no latecomers doesn't time out, even if a subtotal is held up" {
-  var trial = trial_with_subtotal_in_flight()
+test "a round with no latecomers doesn't time out, even if a report or a departure is held up" {
+  var trial = trial_with_report_in_flight()
+  trial.join()
+  trial.start_leaving(3)
   trial.tree.time_out(trial.members[0].id, 0)
-  expect trial.tree.total(trial.members[0].id, 0) == 3
+  expect trial.tree.outcome(trial.members[0].id, 0)?.total == 3
   expect trial.deliver(trial.in_flight.remove(0)) is :refused
+}
+
+test "a timeout that loses a race with the round's end doesn't break the barrier" {
+  var trial = trial_with_report_in_flight()
+  expect trial.deliver(trial.in_flight.remove(0)) is :ended_round
+  trial.tree.break_with(:timed_out(Timeout { round: 0, latecomers: ["m2"] }))
+  trial.compare()
+  trial.arrive(0, 1)
 }

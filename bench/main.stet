@@ -51,6 +51,10 @@ fn time_each_call(count: Size) {
   gate = Barrier.new()
   var members = List<barrier.Member>()
   join = nanos_each(count, () => { members = List.filled_by(count, _ => gate.join("m")) })
+
+  // A member's first arrival can take more locks than its later ones.
+  for edit member in members { member.arrive(1) }
+  for edit member in members { _ = member.poll() }
   arrive = nanos_each(count, () => {
     for edit member in members { member.arrive(1) }
   })

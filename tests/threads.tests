@@ -118,14 +118,18 @@ test "an arrival locks at most its own group and those above it" {
   gate = Barrier.new(4)
   var members = join_many(gate, 340)
   roll = gate.roll_call()
-  for number, edit member in members {
-    before = Locks.arrive.calls.size
-    member.arrive(1)
-    expect Locks.arrive.calls.size - before <= roll.members[number].depth + 1
+  for round in 0..2 {
+    at_start = Locks.arrive.calls.size
+    for number, edit member in members {
+      before = Locks.arrive.calls.size
+      member.arrive(1)
+      expect Locks.arrive.calls.size - before <= roll.members[number].depth + 1
+    }
+
+    // With no newcomers, that's one lock for each member and each of the 84 groups below the root.
+    if round > 0 { expect Locks.arrive.calls.size - at_start == 340 + 84 }
+    for edit member in members { expect member.poll() == 340 }
   }
 
-  // That's one lock for each member, and one for each of the 84 groups below the root.
-  expect Locks.arrive.calls.size == 340 + 84
   expect Locks.position never called
-  expect members[0].poll() == 340
 }
