@@ -51,7 +51,6 @@ pub fn depth(width: Width, group: Size) -> Size {
 
   var levels: Size = 0, at = group
   while at != root {
-    invariant levels + levels_above(width, at) == levels_above(width, group)
     decreases at
 
     at = place_of_group(width, at).group

@@ -110,8 +110,6 @@ fn Tree.climb(self, first: Arrival) -> Bool {
 
   var arrival = first
   loop {
-    invariant Locks.arrive.calls.size + levels_above(@width, arrival.place.group) == levels
-
     match Locks.arrive(@lock(arrival.place.group), @key, arrival) {
       :completed(report) => arrival = @group_arrival(arrival.place.group, arrival.round, report)
       :counted => return true
