@@ -198,3 +198,14 @@ test "a timeout that loses a race with the round's end doesn't break the barrier
   trial.compare()
   trial.arrive(0, 1)
 }
+
+test "a newcomer's report isn't lost if those who are first in the groups above are still joining" {
+  tree = Tree.open(2)
+  slow = List.filled_by(6, _ => Locks.admit(tree.root_lock, tree.key, "slow"))
+  (id, position) = tree.join("quick")
+  _ = tree.arrive(id, position, 100)
+
+  for group in 1..=2 { Locks.ensure_group(tree.lock(group), tree.key, 2, group) }
+  for (other, seat) in slow { _ = tree.arrive(other, seat, 1) }
+  expect tree.outcome(id, 0)?.total == 106
+}

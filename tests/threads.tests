@@ -114,6 +114,17 @@ test "a round that races its timeouts ends for everyone, or for nobody" {
   }
 }
 
+test "a roll call that races a break fails, or else is right" {
+  gate = Barrier.new(2)
+  var members = join_many(gate, 7)
+  for edit member in members[1..] { member.arrive(1) }
+  simulate(only: [], () => cores.each(2, thread => {
+    if thread == 1 { return gate.break_with("stop") }
+    roll = gate.roll_call() catch :requested("stop") { return }
+    expect roll.latecomers() == ["t0"]
+  }))
+}
+
 test "an arrival locks at most its own group and those above it" {
   gate = Barrier.new(4)
   var members = join_many(gate, 340)
