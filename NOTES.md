@@ -10,6 +10,19 @@
 2. Once they all have, the round ends, and nobody is left waiting.
 3. A round's total has each of its contributions exactly once, and every member is told the same total.
 4. A newcomer goes to the shallowest group that has room.
-5. An arrival locks only the groups between its member and the root, and the tree is never deeper than its current members need.
-6. A round that times out names exactly the members who hadn't arrived.
+5. An arrival locks only the groups between its member and the root, and the tree is no deeper, as each round begins, than its members need.
+6. A round that times out names exactly the members who still hadn't arrived when it looked, just after time ran out.
 7. Breaking the barrier wakes every waiter, and they all get the same reason.
+
+## Other rules that a user would notice
+- Rounds are numbered from 0. A round also ends when its last member leaves, so nothing carries over to later members.
+- A member has to collect a round's total before it arrives again. Once it has left, it can't collect.
+- Every copy of a `Member` is the same member. A copy that has missed rounds arrives in the current one.
+- Any thread can make a member leave, and leaving twice does nothing. If that member is waiting, it fails with `has_left` when the round ends or its time runs out.
+- Names needn't be unique. Latecomers are listed in the order in which they joined.
+- A round that ended before a break still gives its total.
+- A timeout never breaks a round in which everyone has arrived.
+- A canceled wait fails even if its total is ready, and `poll` can still collect it. If its round was broken, it fails with that reason instead.
+- An arrival that races a break may succeed. Its wait then fails with the reason.
+- If a limit stops a task partway through `arrive` or `leave`, the round may not end until a waiter's time runs out.
+- A barrier keeps the memory of its largest size until it's dropped.
