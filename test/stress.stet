@@ -47,7 +47,7 @@ fn crowd(count: Size) {
   for edit member in members[count / 2..] { member.arrive(1) }
   if members[count - 1].wait(0s) != count - count / 2 { fail Wrong { what: "the crowd's total" } }
 
-  _ = members[count - 1].arrive_and_wait(1, 1ms) catch :timed_out(late) {
+  _ = members[count - 1].arrive_and_wait(1, 1ms) catch barrier.Broken.timed_out(late) {
     if late.latecomers.size == count - count / 2 - 1 { return }
     0
   }
