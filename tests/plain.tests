@@ -1,0 +1,162 @@
+// Runs the barrier's public calls beside the plainest barrier that has the same rules.
+
+import barrier { Barrier, Broken, Locks, Member, Misuse, Timeout }
+import random
+
+with Locks = barrier.locks()
+
+data Person { name: Text, last_arrival: Int = -1, has_left: Bool = false }
+
+// What one copy of a member remembers.
+data Handle { person: Size, round: Int, has_arrived: Bool = false }
+
+type Plain {
+  people: List<Person> = [],
+  round: Int = 0,
+  sum: i128 = 0,
+  last_total: i128 = 0,
+  broken: Broken? = none,
+}
+
+fn Plain.check_unbroken(self) {
+  if @broken is some(reason) { fail reason }
+}
+
+fn Plain.latecomers(self) -> List<Text> {
+  @people
+    .filter(person => not person.has_left and person.last_arrival < @round)
+    .map(person => person.name)
+}
+
+fn Plain.end_round_if_complete(edit self) {
+  if @latecomers().is_empty() { (@round, @last_total, @sum) = (@round + 1, @sum, 0) }
+}
+
+fn Plain.join(edit self, name: Str) -> Handle {
+  @check_unbroken()
+  @people.push(Person { name })
+  Handle { person: @people.size - 1, round: @round }
+}
+
+fn Plain.leave(edit self, handle: Handle) {
+  if @broken is not none or @people[handle.person].has_left { return }
+  @people[handle.person].has_left = true
+  @end_round_if_complete()
+}
+
+fn Plain.arrive(edit self, edit handle: Handle, value: Int) {
+  if handle.has_arrived { fail Misuse.already_arrived }
+  @check_unbroken()
+  if @people[handle.person].has_left { fail Misuse.has_left }
+  if @people[handle.person].last_arrival == @round { fail Misuse.already_arrived }
+  @people[handle.person].last_arrival = @round
+  handle = Handle { ..handle, round: @round, has_arrived: true }
+  @sum += value
+  @end_round_if_complete()
+}
+
+fn Plain.poll(self, edit handle: Handle) -> i128? {
+  if not handle.has_arrived { fail Misuse.not_arrived }
+  if handle.round == @round { @check_unbroken() }
+  if @people[handle.person].has_left { fail Misuse.has_left }
+  if handle.round == @round { return none }
+  if handle.round < @round - 1 { fail Misuse.overtaken }
+  handle = Handle { ..handle, round: @round, has_arrived: false }
+  @last_total
+}
+
+// There's only one task, so a wait that isn't over at once runs out of time.
+fn Plain.wait(edit self, edit handle: Handle) -> i128 {
+  if @poll(edit handle) is some(total) { return total }
+  reason = Broken.timed_out(Timeout { round: @round, latecomers: @latecomers() })
+  @broken = reason
+  fail reason
+}
+
+fn answer(call: fn() -> i128? fails barrier.Canceled | Misuse | Broken) -> Text {
+  result = call() catch e { return "failed: {e}" }
+  if result is some(total) { "{total}" } else { "nothing" }
+}
+
+type Pair { plain: Plain = Plain {}, members: List<Member> = [], handles: List<Handle> = [] }
+
+fn Pair.join(edit self, gate: Barrier) {
+  name = "m{@plain.people.size}"
+  expect answer(() => {
+    @members.push(gate.join(name))
+    none
+  })
+    == answer(() => {
+      @handles.push(@plain.join(name))
+      none
+    })
+}
+
+fn Pair.arrive(edit self, index: Size, value: Int) {
+  expect answer(() => {
+    @members[index].arrive(value)
+    none
+  })
+    == answer(() => {
+      @plain.arrive(edit @handles[index], value)
+      none
+    })
+}
+
+fn Pair.poll(edit self, index: Size) {
+  expect answer(() => @members[index].poll()) == answer(() => @plain.poll(edit @handles[index]))
+}
+
+fn Pair.wait(edit self, index: Size, timeout: Duration) {
+  expect answer(() => @members[index].wait(timeout))
+    == answer(() => @plain.wait(edit @handles[index]))
+}
+
+fn Pair.take_random_step(edit self, gate: Barrier, edit rng: random.Rng) {
+  index = rng.below(@members.size)
+  value = [0, 1, -7, Int.max_value(), Int.min_value()][rng.below(5)]
+  match rng.below(200) {
+    0..=19 => @join(gate)
+    20..=39 => {
+      @members[index].leave()
+      @plain.leave(@handles[index])
+    }
+
+    40..=49 => {
+      @members.push(@members[index])
+      @handles.push(@handles[index])
+    }
+
+    50..=99 => @arrive(index, value)
+    100..=139 => @poll(index)
+    140..=169 => for each_one in 0..@members.size {
+      @poll(each_one)
+      @arrive(each_one, value)
+    }
+
+    170 => {
+      gate.break_with("stop")
+      if @plain.broken is none { @plain.broken = :requested("stop") }
+    }
+
+    171 | 172 => @wait(index, [0s, 2ms, 5s][rng.below(3)])
+    else => if @handles[index].round < @plain.round { @wait(index, 5s) }
+  }
+}
+
+type SmallWidth = Int where 2 <= it <= 5
+type Founders = Int where 1 <= it <= 30
+
+test "every call gives the plain barrier's answer" (seed: u32, width: SmallWidth, size: Founders) {
+  gate = Barrier.new(width)
+  var rng = random.new(seed), pair = Pair {}
+  for _ in 0..size { pair.join(gate) }
+  for _ in 0..120 {
+    pair.take_random_step(gate, edit rng)
+    expect pair.members.map(member => member.round()) == pair.handles.map(handle => handle.round)
+    if pair.plain.broken is none {
+      roll = gate.roll_call()
+      expect roll.round == pair.plain.round and roll.latecomers() == pair.plain.latecomers()
+    }
+  }
+}
