@@ -9,8 +9,10 @@ import tasks { Notify }
 import ./board { Board, Outcome, Position }
 import ./group { Arrival, Group, Report, Round }
 import ./layout { Place, root }
+import ./relay { Bells, Duty, LaneBells, Relay, no_bells }
 import ./roster { Entry, MemberId }
 import ./tree { Tree }
+import ./waiter { Waiter }
 
 // The locks that all barriers keep their state behind. Provide them once, around the call that
 // starts the threads, by `with Locks = barrier.locks() { … }`.
@@ -52,7 +54,7 @@ pub fn Barrier.new(width: Width = 4) -> Barrier uses Locks, tasks {
 // members of a first round before any of them arrives.
 pub fn Barrier.join(self, name: Str) -> Member fails Broken uses Locks {
   (id, position) = @tree.join(name)
-  Member { tree: @tree, id, position }
+  Member { tree: @tree, id, position, waiter: Waiter.new() }
 }
 
 // Returns the round that's under way and its members, and asks each one's group whether it has
@@ -66,7 +68,13 @@ pub fn Barrier.break_with(self, reason: Str) uses Locks { @tree.break_with(:requ
 
 // Refers to one member. It's a plain value, so a thread can be given a copy. Every copy is the same
 // member, and only one of them can arrive in each round.
-pub type Member { tree: Tree, id: MemberId, position: Position, has_arrived: Bool = false }
+pub type Member {
+  tree: Tree,
+  id: MemberId,
+  position: Position,
+  has_arrived: Bool = false,
+  waiter: Waiter,
+}
 
 // Returns the round that this copy last arrived in, or once it has the total, the next one.
 pub fn Member.round(self) -> Int { @position.round }
@@ -82,10 +90,13 @@ pub fn Member.arrive(edit self, value: Int) fails Misuse | Broken uses Locks, ta
 // ended. The total is exact, even if it doesn't fit in an Int.
 pub fn Member.poll(edit self) -> i128? fails Misuse | Broken uses Locks {
   if not @has_arrived { fail Misuse.not_arrived }
-  Outcome { total, next } = try @tree.outcome(@id, @position.round)
-  @position = next
+  @collect(try @tree.outcome(@id, @position.round))
+}
+
+fn Member.collect(edit self, outcome: Outcome) -> i128 {
+  @position = outcome.next
   @has_arrived = false
-  total
+  outcome.total
 }
 
 // Waits for the round that the member has arrived in to end, and collects its total. If `timeout`
@@ -95,16 +106,10 @@ pub fn Member.wait(edit self, timeout: Duration = forever) -> i128 fails Cancele
     uses Locks, tasks {
   if not @has_arrived { fail Misuse.not_arrived }
 
-  key = @tree.key
-  var collected: i128? = none
-  if tasks.may_wait() {
-    _ = key.wait_until(timeout, () => {
-      collected = @poll()
-      collected is not none
-    })
+  if tasks.may_wait() and @waiter.wait(@tree, @id, @position, timeout) is some(outcome) {
+    return @collect(outcome)
   }
 
-  if collected is some(total) { return total }
   if tasks.is_canceled() {
     // A thread that fails with `Broken` often cancels the others. This still gives them the reason.
     _ = @tree.outcome(@id, @position.round)

@@ -284,3 +284,30 @@ test "a member that's made to leave while it waits doesn't break the barrier" {
 
   expect members[1].arrive_and_wait(2, 0s) == 3
 }
+
+test "a follower whose bell is never rung is only held up until its nap ends" {
+  sim.set_max_delay(0ms)
+  gate = Barrier.new()
+  var members = join_many(gate, 8)
+  for edit member in members { member.arrive(0) }
+  for edit member in members { expect member.poll() == 0 }
+
+  var follower = members.remove(0)
+  start = Clock.monotonic()
+  others = members
+  _ = tasks.all(
+    () => { expect follower.arrive_and_wait(1) == 8 },
+    () => {
+      _ = tasks.sleep(1ms)
+
+      // This leads the follower's lane, and then acts as if its thread were hogged.
+      expect gate.tree.line_up(others[0].id, others[0].position) is :waiting(:leader(_))
+      for other in others {
+        var member = copy other
+        member.arrive(1)
+      }
+    },
+  )
+
+  expect Clock.monotonic() - start == waiter.longest_nap
+}

@@ -31,6 +31,8 @@ pub fn Roster.seat_of(self, id: MemberId) -> Size? {
   if is_staying(@seats[seat]) { seat } else { none }
 }
 
+pub fn Roster.first_gap(self) -> Size? { @empty_seats.peek() }
+
 // Gives a newcomer the first free seat, and returns it.
 pub fn Roster.add(edit self, id: MemberId, name: Str) -> Size {
   require not @seat_by_id.has(id)

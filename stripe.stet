@@ -10,12 +10,26 @@ internal type Verdict =
   // It completed its group, whose report has to be taken to the group above.
   | completed(Report)
   // It was the last that the round lacked, so the waiters have to be woken.
-  | ended_round
+  | ended_round(LaneBells)
+
+// What a member finds as it begins to wait.
+internal type Turn = ended(Outcome) | waiting(Duty)
+
+// What a waiter finds once its round has ended, with the bells that it has to ring.
+internal data Release { outcome: Outcome, bells: Bells }
+
+// What a barrier keeps under its root's lock.
+type Hub { board: Board, relay: Relay }
+
+fn Hub.wake_everyone(self, key: Notify) {
+  key.wake_all()
+  @relay.ring_all()
+}
 
 // A barrier's key is also what its members wait on.
 pub port type Stripe {
   groups: Map<(Notify, Size), Group> = Map(),
-  boards: Map<Notify, Board> = Map(),
+  hubs: Map<Notify, Hub> = Map(),
   barriers_made: Size = 0,
 }
 
@@ -41,8 +55,9 @@ internal fn Stripe.arrive(edit self, _lock: Int, key: Notify, arrival: Arrival) 
     return if counter.report(arrival.round) is some(report) { :completed(report) } else { :counted }
   }
 
-  edit current = @boards.get(key) else return :refused
-  if current.end_round_if_complete(arrival.round, counter.tally) { :ended_round } else { :counted }
+  edit hub = @hubs.get(key) else return :refused
+  if not hub.board.end_round_if_complete(arrival.round, counter.tally) { return :counted }
+  :ended_round(hub.relay.end_round(arrival.round, hub.board.roster.seats.size))
 }
 
 internal fn Stripe.report(self, _lock: Int, key: Notify, number: Size, round: Round) -> Report?
@@ -63,59 +78,94 @@ internal fn Stripe.has_arrived(
 
 // These are called under the root's lock.
 
-internal fn Stripe.add_board(edit self, _lock: Int, key: Notify) { @boards[key] = Board.new() }
+internal fn Stripe.add_board(edit self, _lock: Int, key: Notify) {
+  @hubs[key] = Hub { board: Board.new(), relay: Relay.new() }
+}
 
 // Returns the most seats that the barrier has had, or none if it was already closed.
 internal fn Stripe.remove_board(edit self, _lock: Int, key: Notify) -> Size? uses tasks {
-  removed = try @boards.swap_remove(key)
-  key.wake_all()
-  removed.most_seats
+  hub = try @hubs.swap_remove(key)
+  hub.wake_everyone(key)
+  hub.board.most_seats
 }
 
 // Returns the most seats that the barrier has had, if it's now broken.
 internal fn Stripe.break_with(edit self, _lock: Int, key: Notify, take reason: Broken) -> Size?
     uses tasks {
-  edit current = try @boards.get(key)
-  if current.break_with(reason) { key.wake_all() }
-  if current.broken is none { none } else { current.most_seats }
+  edit hub = try @hubs.get(key)
+  if hub.board.break_with(reason) { hub.wake_everyone(key) }
+  if hub.board.broken is none { none } else { hub.board.most_seats }
 }
 
 internal fn Stripe.admit(edit self, _lock: Int, key: Notify, name: Str) -> (MemberId, Position)
     fails Broken {
-  @board(key).admit(name)
+  @hub(key).board.admit(name)
 }
 
 internal fn Stripe.start_leaving(edit self, _lock: Int, key: Notify, id: MemberId) -> Position? {
-  edit current = try @boards.get(key)
-  current.start_leaving(id)
+  edit hub = try @hubs.get(key)
+  hub.board.start_leaving(id)
 }
 
 internal fn Stripe.finish_leaving(edit self, _lock: Int, key: Notify, id: MemberId) {
-  if edit @boards.get(key) is some(current) { current.finish_leaving(id) }
+  if edit @hubs.get(key) is some(hub) { hub.board.finish_leaving(id) }
 }
 
 internal fn Stripe.position(self, _lock: Int, key: Notify, id: MemberId) -> Position
     fails Misuse | Broken uses nothing {
-  @board(key).position(id)
+  @hub(key).board.position(id)
 }
 
 internal fn Stripe.outcome(self, _lock: Int, key: Notify, id: MemberId, round: Round) -> Outcome?
     fails Misuse | Broken uses nothing {
-  @board(key).outcome(id, round)
+  @hub(key).board.outcome(id, round)
+}
+
+// Gives a waiter its part in the relay, unless its round has ended.
+internal fn Stripe.line_up(
+  edit self,
+  _lock: Int,
+  key: Notify,
+  id: MemberId,
+  position: Position,
+) -> Turn fails Misuse | Broken uses tasks {
+  edit hub = @hub(key)
+  if hub.board.outcome(id, position.round) is some(outcome) { return :ended(outcome) }
+  :waiting(hub.relay.line_up(position.round, position.seat, hub.board.roster.first_gap()))
+}
+
+// Returns none if the waiter's round hasn't ended.
+internal fn Stripe.check(
+  self,
+  _lock: Int,
+  key: Notify,
+  id: MemberId,
+  round: Round,
+  duty: Duty,
+) -> Release? fails Misuse | Broken uses nothing {
+  hub = @hub(key)
+  Release { outcome: try hub.board.outcome(id, round), bells: hub.relay.bells_for(round, duty) }
+}
+
+// Takes a waiter's duty back. If it's too late for that, returns the bells that it still has to
+// ring.
+internal fn Stripe.withdraw(edit self, _lock: Int, key: Notify, round: Round, duty: Duty) -> Bells {
+  edit hub = @hubs.get(key) else return no_bells
+  if round != hub.board.round { return hub.relay.bells_for(round, duty) }
+  hub.relay.withdraw(round, duty)
+  no_bells
 }
 
 // Returns the round that's under way, and who has each seat.
 internal fn Stripe.seating(self, _lock: Int, key: Notify) -> (Round, List<Entry?>) fails Broken
     uses nothing {
-  current = @board(key)
+  current = @hub(key).board
   current.check_unbroken()
   (current.round, current.roster.seats)
 }
 
 internal fn Stripe.check_unbroken(self, _lock: Int, key: Notify) fails Broken uses nothing {
-  @board(key).check_unbroken()
+  @hub(key).board.check_unbroken()
 }
 
-fn Stripe.board(self, key: Notify) -> edit Board fails Broken {
-  @boards.get(key) else fail Broken.closed
-}
+fn Stripe.hub(self, key: Notify) -> edit Hub fails Broken { @hubs.get(key) else fail Broken.closed }

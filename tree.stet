@@ -13,10 +13,11 @@
 // and each member learns its next seat as it collects the total.
 
 import tasks { Notify }
-import ./barrier { Locks }
+import ./barrier { Locks, Release, Turn }
 import ./board { Broken, Misuse, Outcome, Position, Timeout }
 import ./group { Arrival, Report, Round, Tally }
 import ./layout { Width, depth, group_count, levels_above, place_of_group, place_of_seat, root }
+import ./relay { Bells, Duty, LaneBells, ring }
 import ./roster { Entry, MemberId }
 
 pub type Tree { pub readonly key: Notify, width: Width, root_lock: Size }
@@ -113,8 +114,8 @@ fn Tree.climb(self, first: Arrival) -> Bool {
     match Locks.arrive(@lock(arrival.place.group), @key, arrival) {
       :completed(report) => arrival = @group_arrival(arrival.place.group, arrival.round, report)
       :counted => return true
-      :ended_round => {
-        _wake = Wake { key: @key }
+      :ended_round(bells) => {
+        _wake = Wake { key: @key, bells }
         return true
       }
 
@@ -127,12 +128,27 @@ fn Tree.climb(self, first: Arrival) -> Bool {
 // Wakes the waiters as it's dropped. Waking them under the root's lock, which they all need next,
 // makes a round of 64 threads four times as slow. As a cleanup, the wake still happens if a limit
 // stops the task just after it has ended the round.
-unique type Wake { key: Notify } cleanup wake(key)
+unique type Wake { key: Notify, bells: LaneBells } cleanup wake(key, bells)
 
-fn wake(key: Notify) { key.wake_all() }
+fn wake(key: Notify, bells: LaneBells) {
+  key.wake_all()
+  for lane in bells { ring(lane) }
+}
 
 pub fn Tree.outcome(self, id: MemberId, round: Round) -> Outcome? {
   Locks.outcome(@root_lock, @key, id, round)
+}
+
+pub fn Tree.line_up(self, id: MemberId, position: Position) -> Turn {
+  Locks.line_up(@root_lock, @key, id, position)
+}
+
+pub fn Tree.check(self, id: MemberId, round: Round, duty: Duty) -> Release? {
+  Locks.check(@root_lock, @key, id, round, duty)
+}
+
+pub fn Tree.withdraw(self, round: Round, duty: Duty) -> Bells {
+  Locks.withdraw(@root_lock, @key, round, duty)
 }
 
 // Settles a round for a member whose time is up, so that afterward it has either ended or broken.

@@ -1,0 +1,53 @@
+fn relay_of(seats: Size) -> Relay {
+  var relay = Relay.new()
+  _ = relay.end_round(0, seats)
+  relay
+}
+
+// A waiter at this seat lines up, and may then give up.
+data Step { seat: u8 where it < 40, gives_up: Bool }
+type Seats = Int where 0 <= it <= 40
+
+test "when a round ends, each follower is rung exactly once" (seats: Seats, steps: List<Step>) {
+  var relay = relay_of(seats)
+  for round in 1..3 {
+    var followers = Map<Notify, Duty>(), leaders = List<Duty>()
+    for step in steps {
+      duty = relay.line_up(round, (step.seat + round) % (seats + 1), none)
+      if step.gives_up {
+        for _ in 0..2 { relay.withdraw(round, duty) }
+      } else if duty is :follower(follower) {
+        expect not followers.has(follower.bell)
+        followers[follower.bell] = duty
+      } else {
+        leaders.push(duty)
+      }
+    }
+
+    var due = relay.end_round(round, seats).list()
+    for duty in leaders { due.push(relay.bells_for(round, duty)) }
+    while due.pop() is some(bells) {
+      for bell in bells.filter_map(bell => bell) {
+        duty = followers.swap_remove(bell) else panic("a bell was rung that nobody sleeps on")
+        due.push(relay.bells_for(round, duty))
+      }
+    }
+
+    expect followers.is_empty()
+  }
+}
+
+test "when everyone waits, each lane has one leader, and the leaders do all the ringing" {
+  seats = each(1..40)
+  var relay = relay_of(seats)
+  duties = List.filled_by(seats, seat => relay.line_up(1, seat, none))
+  expect duties.count(duty => duty is :leader(_)) == min(seats, lane_count)
+  expect relay.end_round(1, seats).all(bells => bells == no_bells)
+}
+
+test "a newcomer waits in a lane only if it can stand in for someone" {
+  var relay = relay_of(8)
+  expect relay.line_up(1, 8, none) is :outsider
+  expect relay.line_up(1, 2, 3) is :follower(_)
+  expect relay.line_up(1, 9, 3) is :leader(_)
+}

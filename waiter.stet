@@ -1,0 +1,124 @@
+// How one member waits for a round to end. The relay gives it a part in waking the others, but
+// that's only for speed: whoever is still waiting after a while listens for the barrier's own wake.
+
+import tasks { Notify }
+import ./barrier { Release }
+import ./board { Outcome, Position }
+import ./group { Round }
+import ./relay { Duty, lane_count, ring }
+import ./roster { MemberId }
+import ./tree { Tree }
+
+// Whoever is to ring a follower's bell may be stuck behind a task that's hogging its thread, so the
+// follower only relies on it for this long.
+pub const longest_nap = 10ms
+
+// Each takes about 0.1 microseconds.
+const yields_per_watch = 400
+
+// After this many watches in a row have failed, each failure doubles the number that are skipped.
+const free_misses = 3
+const most_misses = 12
+
+// What a member keeps from one wait to the next.
+pub type Waiter { misses: u8 = 0, watches_to_skip: u16 = 0 }
+
+pub fn Waiter.new() -> Waiter { Waiter {} }
+
+// Hands a duty back, or carries it out, if its waiter times out, fails or is stopped.
+unique type Post { tree: Tree, round: Round, duty: Duty } cleanup withdraw(tree, round, duty)
+
+fn withdraw(tree: Tree, round: Round, duty: Duty) { ring(tree.withdraw(round, duty)) }
+
+// Returns the outcome of the member's round, or none if time runs out or the task is canceled.
+pub fn Waiter.wait(
+  edit self,
+  tree: Tree,
+  id: MemberId,
+  position: Position,
+  timeout: Duration,
+) -> Outcome? {
+  round = position.round
+
+  // In a small barrier everyone has a lane to themselves, so there's nothing to arrange.
+  if position.seats <= lane_count { return listen(tree, id, round, :outsider, timeout)?.outcome }
+
+  duty = match tree.line_up(id, position) {
+    :ended(outcome) => return outcome
+    :waiting(duty) => duty
+  }
+
+  tasks.limit_waits(
+    timeout,
+    () => @serve(tree, id, round, duty) else listen(tree, id, round)?.outcome,
+  )
+}
+
+// Waits in the way that a duty calls for. Returns none if it has to give the duty up.
+fn Waiter.serve(edit self, tree: Tree, id: MemberId, round: Round, duty: Duty) -> Outcome? {
+  post = Post { tree, round, duty }
+  release = try match duty {
+    :follower(follower) => nap(tree, id, round, duty, follower.bell)
+    :leader(_) => @watch(tree, id, round, duty) else listen(tree, id, round, duty)
+    :outsider => none
+  }
+
+  ring(release.bells)
+  post.cancel_cleanup()
+  release.outcome
+}
+
+fn listen(
+  tree: Tree,
+  id: MemberId,
+  round: Round,
+  duty: Duty = :outsider,
+  timeout: Duration = forever,
+) -> Release? {
+  var release: Release? = none
+  _ = tree.key.wait_until(timeout, () => {
+    release = tree.check(id, round, duty)
+    release is not none
+  })
+
+  release
+}
+
+fn nap(tree: Tree, id: MemberId, round: Round, duty: Duty, bell: Notify) -> Release? {
+  // Lining up has only just checked the round, so the test before the first sleep is skipped.
+  var release: Release? = none, has_slept = false
+  _ = bell.wait_until(longest_nap, () => {
+    if replace(edit has_slept, true) { release = tree.check(id, round, duty) }
+    release is not none
+  })
+
+  release
+}
+
+// Waits for a short time without sleeping, which saves a wake and keeps the processor from going
+// idle. That's wasted if rounds are long or the latecomers need this processor, so it's seldom
+// tried once it has been failing.
+fn Waiter.watch(edit self, tree: Tree, id: MemberId, round: Round, duty: Duty) -> Release? {
+  if @watches_to_skip > 0 {
+    @watches_to_skip -= 1
+    return none
+  }
+
+  // This watches for the wake, since looking at the round itself would get in the way of arrivals.
+  var yields = 0
+  while yields < yields_per_watch and not tasks.is_canceled() {
+    tasks.cancel_on_wake(tree.key, () => {
+      yields += 1
+      while tasks.sleep(0s) is :woke and yields < yields_per_watch { yields += 1 }
+    })
+
+    if tree.check(id, round, duty) is some(release) {
+      @misses = 0
+      return release
+    }
+  }
+
+  @misses = min(@misses + 1, most_misses)
+  @watches_to_skip = (u16(1) << @misses) >> free_misses
+  none
+}

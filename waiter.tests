@@ -1,0 +1,82 @@
+// Time stands still in these tests unless everyone is asleep. So a wake that's lost shows up as a
+// waiter who finishes late, at the end of its nap.
+
+import sim
+import ./barrier { Barrier, Locks, Member, locks }
+
+with Locks = locks()
+
+// The first round is over, so all of these have lanes.
+fn settled_members(gate: Barrier, count: Size) -> List<Member> {
+  sim.set_max_delay(0ms)
+  var members = List.filled_by(count, number => gate.join("m{number}"))
+  for edit member in members { member.arrive(0) }
+  for edit member in members { expect member.poll() == 0 }
+  members
+}
+
+// Has each member cross on a task of its own, and `act` after 2 ms. Returns how each wait ended.
+fn cross(members: [Member], patience: fn(Int) -> Duration, act: fn()) -> List<Text> {
+  start = Clock.monotonic()
+  limits = List.filled_by(members.size, patience)
+  (_, ends) = tasks.all(
+    () => {
+      _ = tasks.sleep(2ms)
+      act()
+    },
+    () => tasks.map_index(members.size, number => {
+      var member = copy members[number]
+      end = "{tasks.limit_waits(limits[number], () => member.arrive_and_wait(1))}" catch e { "{e}" }
+      "{end} at {Clock.monotonic() - start}"
+    }),
+  )
+
+  ends
+}
+
+test "every waiter is woken at once, whichever member is last" {
+  gate = Barrier.new()
+  count = each(5, 16, 50)
+  var members = settled_members(gate, count), last = members.remove(each(0, 3, count - 1))
+  ends = cross(members, _ => forever, () => last.arrive(1) catch e { panic("{e}") })
+  expect ends.all(end => end == "{count} at 2ms")
+}
+
+test "a waiter that gives up doesn't strand those that it was to wake" {
+  gate = Barrier.new()
+  var members = settled_members(gate, 50), last = members.remove(49)
+  every = each(2, 3, 5)
+  patience = List.filled_by(49, number => if number % every == 0 { 1ms } else { 1s })
+  ends = cross(members, number => patience[number], () => last.arrive(1) catch e { panic("{e}") })
+  for number, end in ends {
+    expect end == if number % every == 0 { "{barrier.Canceled {}} at 1ms" } else { "50 at 2ms" }
+  }
+}
+
+test "a break reaches every follower at once" {
+  gate = Barrier.new()
+  members = settled_members(gate, 50)
+  ends = cross(members[1..], _ => forever, () => gate.break_with("stop"))
+  expect ends.all(end => end == "the barrier was broken: stop at 2ms")
+}
+
+test "a follower's timeout is on time, whether it's shorter or longer than a nap" {
+  gate = Barrier.new()
+  var members = settled_members(gate, 16)
+  timeout = each(0ms, 3ms, longest_nap, 25ms)
+  start = Clock.monotonic()
+  expect members[0].arrive_and_wait(1, timeout) fails :timed_out(late)
+    and late.latecomers.size == 15
+  expect Clock.monotonic() - start == timeout
+}
+
+test "a watch that keeps failing is seldom tried" {
+  tree = Tree.open(4)
+  (id, position) = tree.join("ann")
+  var waiter = Waiter.new()
+  for _ in 0..1000 {
+    expect waiter.watch(tree, id, position.round, :outsider) is none
+  }
+
+  expect Locks.check.calls.size <= 15
+}
