@@ -7,7 +7,7 @@ fn join_many(gate: Barrier, count: Size) -> List<Member> {
 }
 
 test "a round ends at its last arrival, and every member gets its total" {
-  gate = Barrier.new(each(2, 4))
+  gate = Barrier.new(each(2, 4, 65, 256))
   count = each(1, 2, 5, 7, 21, 300)
   var members = join_many(gate, count)
   for round in 0..3 {

@@ -6,6 +6,7 @@
 // a later round.
 
 import ./layout { Place, Width, slots_in_use }
+import ./marks { Marks }
 
 // Rounds are numbered from 0.
 internal type Round = Int where it >= 0
@@ -28,39 +29,50 @@ internal data Arrival {
 // All that a group has counted in a round, and the most seats that it has heard of.
 internal data Report { tally: Tally, seats: Size }
 
-// The latest that a slot has heard, and all that has come through it in that round.
-data Slot { round: Int = -1, serial: Int = 0, tally: Tally = Tally {} }
+// The latest report from a group below.
+data Subtotal { round: Int = -1, tally: Tally = Tally {} }
 
+// An ordinary arrival only writes to the fields that are about this round, which are side by side.
 internal type Group {
   width: Width,
   number: Size,
-  slots: List<Slot>,
+  // For each seat, the id of the last member to arrive there.
+  ids: List<Int>,
+  // Most groups have none below them, so this only grows when one reports.
+  subtotals: List<Subtotal> = [],
   // The fields below are about this round.
   round: Round = 0,
   slots_heard: Size = 0,
   seats: Size = 0,
   pub readonly tally: Tally = Tally {},
+  seats_heard: Marks = Marks.new(),
 }
-  claim every slot in @slots { slot.round <= @round }
-  claim @slots_heard == @slots.count(slot => slot.round == @round)
-  claim @tally.count == @slots.sum(slot => slot.tally_in(@round).count)
-  claim @tally.sum == @slots.sum(slot => slot.tally_in(@round).sum)
+  claim @ids.size == @width and @subtotals.size <= @width
+  claim every subtotal in @subtotals { subtotal.round <= @round }
 
 pub fn Group.new(width: Width, number: Size) -> Group {
-  Group { width, number, slots: List.filled(2 * width, Slot {}) }
+  Group { width, number, ids: List.filled(width, 0) }
 }
 
 // Whether a slot has had this arrival, or a later one.
 pub fn Group.has_heard(self, slot: Size, round: Round, serial: Int) -> Bool {
-  require slot < @slots.size
+  require slot < 2 * @width
 
-  latest = @slots[slot]
-  round < @round or (round == latest.round and serial <= latest.serial)
+  if round != @round { return round < @round }
+  if slot < @width { return @seats_heard.has(u8(slot)) and serial <= @ids[slot] }
+  @subtotal(slot, round) is some(tally) and serial <= tally.count
+}
+
+// Returns what the group below has reported to this slot in this round.
+fn Group.subtotal(self, slot: Size, round: Round) -> Tally? {
+  latest = try @subtotals.get(slot - @width)
+  if latest.round == round { latest.tally } else { none }
 }
 
 // Counts an arrival. Returns false, and changes nothing, if it's a repeat or out of date.
 pub fn Group.record(edit self, arrival: Arrival) -> Bool {
-  require arrival.place.slot < @slots.size
+  require arrival.place.slot < 2 * @width
+  require arrival.place.slot < @width or arrival.serial == arrival.tally.count
 
   spec at = arrival.place.slot
   spec before = if old @round == arrival.round { old @tally } else { Tally {} }
@@ -68,7 +80,7 @@ pub fn Group.record(edit self, arrival: Arrival) -> Bool {
   // Each arrival is accepted once.
   claim result == not (old self).has_heard(at, arrival.round, arrival.serial)
   claim @has_heard(at, arrival.round, arrival.serial)
-  claim every slot in 0..@slots.size {
+  claim every slot in 0..2 * @width {
     every round: Round {
       every serial: Int {
         if (old self).has_heard(slot, round, serial) { @has_heard(slot, round, serial) }
@@ -77,7 +89,7 @@ pub fn Group.record(edit self, arrival: Arrival) -> Bool {
   }
 
   // A member's number is added, while a group's report takes the place of its last one.
-  spec replaced = if at < old @width { Tally {} } else { (old @slots)[at].tally_in(arrival.round) }
+  spec replaced = (old self).subtotal(at, arrival.round) else Tally {}
 
   claim if result {
     @round == arrival.round
@@ -94,14 +106,27 @@ pub fn Group.record(edit self, arrival: Arrival) -> Bool {
     @slots_heard = 0
     @seats = 0
     @tally = Tally {}
+    @seats_heard.clear(@width)
   }
 
-  edit slot = @slots[place.slot]
-  earlier = slot.tally_in(round)
-  updated = if place.slot < @width { earlier.plus(tally) } else { tally }
-  if slot.round != round { @slots_heard += 1 }
-  slot = Slot { round, serial, tally: updated }
-  @tally = @tally.minus(earlier).plus(updated)
+  if place.slot < @width {
+    if not @seats_heard.has(u8(place.slot)) { @slots_heard += 1 }
+    @seats_heard.add(u8(place.slot))
+
+    // Writing even the same id would take its cache line from the other members.
+    if @ids[place.slot] != serial { @ids[place.slot] = serial }
+  } else {
+    if @subtotal(place.slot, round) is some(earlier) {
+      @tally = @tally.minus(earlier)
+    } else {
+      @slots_heard += 1
+    }
+
+    @subtotals.grow_to(@width, Subtotal {})
+    @subtotals[place.slot - @width] = Subtotal { round, tally }
+  }
+
+  @tally = @tally.plus(tally)
   @seats = max(@seats, seats)
   true
 }
@@ -113,10 +138,6 @@ pub fn Group.report(self, round: Round) -> Report? {
 
   if round != @round or @slots_heard < slots_in_use(@width, @number, @seats) { return none }
   Report { tally: @tally, seats: @seats }
-}
-
-fn Slot.tally_in(self, round: Int) -> Tally {
-  if @round == round { @tally } else { Tally {} }
 }
 
 fn Tally.plus(self, other: Tally) -> Tally {

@@ -128,7 +128,7 @@ pub fn Relay.end_round(edit self, round: Round, next_seats: Size) -> LaneBells {
     }
   }
 
-  @seats = next_seats
+  if @seats != next_seats { @seats = next_seats }
   bells
 }
 
