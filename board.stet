@@ -54,15 +54,15 @@ internal data Position { round: Round, seat: Size, seats: Size }
 internal data Outcome { total: i128, next: Position }
 
 pub type Board {
-  pub readonly roster: Roster,
   pub readonly round: Round = 0,
-  // How many have been members in this round. One who leaves still has to be heard from.
-  expected: Size = 0,
   // One total is enough, since the next round can't end until each member has arrived again.
   last_total: i128 = 0,
+  // How many have been members in this round. One who leaves still has to be heard from.
+  expected: Size = 0,
+  pub readonly broken: Broken? = none,
   last_id: MemberId = 0,
   pub readonly most_seats: Size = 0,
-  pub readonly broken: Broken? = none,
+  pub readonly roster: Roster,
 }
   // The first reason stands, and no round ends after it, so everyone is given the same one.
   claim every method {

@@ -1,5 +1,5 @@
-// What one lock guards: some of the groups of every barrier, and the boards of the barriers whose
-// roots are among them. Each method runs under that lock, which its first argument picks.
+// What one lock guards: the roots of some barriers, and some of the lower groups of every barrier.
+// Each method runs under that lock, which its first argument picks.
 
 part of barrier
 
@@ -18,8 +18,15 @@ internal type Turn = ended(Outcome) | waiting(Duty)
 // What a waiter finds once its round has ended, with the bells that it has to ring.
 internal data Release { outcome: Outcome, bells: Bells }
 
-// What a barrier keeps under its root's lock.
-type Hub { board: Board, relay: Relay }
+// What a barrier keeps under its root's lock. The root group's counts and the board's round end up
+// side by side, so that an arrival needs few cache lines.
+type Hub { group: Group, board: Board, relay: Relay }
+
+fn Hub.arrive(edit self, arrival: Arrival) -> Verdict {
+  if @board.broken is not none or not @group.record(arrival) { return :refused }
+  if not @board.end_round_if_complete(arrival.round, @group.tally) { return :counted }
+  :ended_round(@relay.end_round(arrival.round, @board.roster.seats.size))
+}
 
 fn Hub.wake_everyone(self, key: Notify) {
   key.wake_all()
@@ -49,15 +56,14 @@ internal fn Stripe.remove_group(edit self, _lock: Int, key: Notify, number: Size
 }
 
 internal fn Stripe.arrive(edit self, _lock: Int, key: Notify, arrival: Arrival) -> Verdict {
-  edit counter = @groups.get((key, arrival.place.group)) else return :refused
-  if not counter.record(arrival) { return :refused }
-  if arrival.place.group != root {
-    return if counter.report(arrival.round) is some(report) { :completed(report) } else { :counted }
+  if arrival.place.group == root {
+    edit hub = @hubs.get(key) else return :refused
+    return hub.arrive(arrival)
   }
 
-  edit hub = @hubs.get(key) else return :refused
-  if not hub.board.end_round_if_complete(arrival.round, counter.tally) { return :counted }
-  :ended_round(hub.relay.end_round(arrival.round, hub.board.roster.seats.size))
+  edit counter = @groups.get((key, arrival.place.group)) else return :refused
+  if not counter.record(arrival) { return :refused }
+  if counter.report(arrival.round) is some(report) { :completed(report) } else { :counted }
 }
 
 internal fn Stripe.report(self, _lock: Int, key: Notify, number: Size, round: Round) -> Report?
@@ -73,17 +79,21 @@ internal fn Stripe.has_arrived(
   round: Round,
   id: MemberId,
 ) -> Bool uses nothing {
+  if place.group == root {
+    return @hubs.get(key) is some(hub) and hub.group.has_heard(place.slot, round, id)
+  }
+
   @groups.get((key, place.group)) is some(counter) and counter.has_heard(place.slot, round, id)
 }
 
 // These are called under the root's lock.
 
-internal fn Stripe.add_board(edit self, _lock: Int, key: Notify) {
-  @hubs[key] = Hub { board: Board.new(), relay: Relay.new() }
+internal fn Stripe.add_hub(edit self, _lock: Int, key: Notify, width: Width) {
+  @hubs[key] = Hub { group: Group.new(width, root), board: Board.new(), relay: Relay.new() }
 }
 
 // Returns the most seats that the barrier has had, or none if it was already closed.
-internal fn Stripe.remove_board(edit self, _lock: Int, key: Notify) -> Size? uses tasks {
+internal fn Stripe.remove_hub(edit self, _lock: Int, key: Notify) -> Size? uses tasks {
   hub = try @hubs.swap_remove(key)
   hub.wake_everyone(key)
   hub.board.most_seats

@@ -36,16 +36,16 @@ pub fn RollCall.latecomers(self) -> List<Text> {
 pub fn Tree.open(width: Width) -> Tree {
   // Barriers start at different locks, so that their roots don't all compete for one.
   tree = Tree { key: Notify.new(), width, root_lock: Locks.count_barrier(0) }
-  Locks.add_board(tree.root_lock, tree.key)
-  Locks.ensure_group(tree.root_lock, tree.key, width, root)
+  Locks.add_hub(tree.root_lock, tree.key, width)
   tree
 }
 
 pub fn Tree.close(self) {
-  if Locks.remove_board(@root_lock, @key) is some(seats) { @remove_groups(seats) }
+  if Locks.remove_hub(@root_lock, @key) is some(seats) { @remove_groups(seats) }
 }
 
-// A broken barrier loses its groups. So an arrival is refused, and then learns why from the board.
+// A broken barrier loses its lower groups. So an arrival is refused, and then learns why from the
+// board.
 pub fn Tree.break_with(self, reason: Broken) {
   if Locks.break_with(@root_lock, @key, reason) is some(seats) { @remove_groups(seats) }
 }
@@ -53,7 +53,7 @@ pub fn Tree.break_with(self, reason: Broken) {
 // Groups stay in memory until this, even when the tree has shrunk, because their slots are what
 // refuses a repeated arrival from an out-of-date copy of a member.
 fn Tree.remove_groups(self, seats: Size) {
-  for group in 0..group_count(@width, seats) { Locks.remove_group(@lock(group), @key, group) }
+  for group in 1..group_count(@width, seats) { Locks.remove_group(@lock(group), @key, group) }
 }
 
 pub fn Tree.join(self, name: Str) -> (MemberId, Position) {
