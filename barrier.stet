@@ -9,7 +9,7 @@ import tasks { Notify }
 import ./board { Board, Outcome, Position }
 import ./group { Arrival, Group, Report, Round }
 import ./layout { Place, root }
-import ./relay { Bells, Duty, LaneBells, Relay, no_bells }
+import ./relay { Duty, LaneBells, Relay }
 import ./roster { Entry, MemberId }
 import ./tree { Tree }
 import ./waiter { Waiter }

@@ -6,8 +6,10 @@
 // on one processor, and its wakes needn't interrupt another.
 //
 // A lane's last waiter is its *leader*, and the others sleep on their seats' *bells*. The leader
-// rings the lane's first sleepers, and each of those rings one further on. If a lane has no leader,
-// as when a member is still busy, whoever ends the round rings its first sleepers.
+// rings the lane's first sleeper, and each sleeper rings the next. If a lane has no leader, as when
+// a member is still busy, whoever ends the round rings its first sleeper.
+//
+// Only one wake travels along a lane. Two would drift onto different processors.
 
 import tasks { Notify }
 import ./group { Round }
@@ -18,19 +20,14 @@ pub const lane_count = 4
 // one wake for all of them is quicker.
 const most_relayed_seats = 512
 
-// How many wakes travel along a lane at once.
-const chains = 2
-
-internal type Bells = [Notify?; chains]
-internal type LaneBells = [Bells; lane_count]
-
-pub const no_bells: Bells = [none; chains]
+// The first bell of each lane that has sleepers and no leader.
+internal type LaneBells = [Notify?; lane_count]
 
 // A waiter's part in one round.
 internal type Duty =
   // It sleeps on this bell, and then rings the next sleeper before the lane's end.
   | follower(Follower)
-  // It waits on the barrier's key, and then rings the first sleepers of this lane.
+  // It waits on the barrier's key, and then rings the first sleeper in this lane.
   | leader(Lane)
   // It waits on the barrier's key, and rings nobody.
   | outsider
@@ -95,24 +92,17 @@ pub fn Relay.withdraw(edit self, round: Round, duty: Duty) {
   }
 }
 
-// Returns the bells that a waiter rings once its round has ended.
-pub fn Relay.bells_for(self, round: Round, duty: Duty) -> Bells {
-  var bells = no_bells
+// Returns the bell that a waiter rings once its round has ended.
+pub fn Relay.bell_for(self, round: Round, duty: Duty) -> Notify? {
   match duty {
-    :follower(follower) =>
-      bells[0] = @next_sleeper(round, follower.seat + chains, follower.lane_end)
-    :leader(lane) => for chain in 0..chains {
-      bells[chain] = @next_sleeper(round, lane.start + chain, lane.end)
-    }
-
-    :outsider => {}
+    :follower(follower) => @next_sleeper(round, follower.seat + 1, follower.lane_end)
+    :leader(lane) => @next_sleeper(round, lane.start, lane.end)
+    :outsider => none
   }
-
-  bells
 }
 
 fn Relay.next_sleeper(self, round: Round, start: Size, end: Size) -> Notify? {
-  for seat in start..end by chains {
+  for seat in start..end {
     if @berths[seat].sleeps_in == round { return @berths[seat].bell }
   }
 
@@ -121,10 +111,10 @@ fn Relay.next_sleeper(self, round: Round, start: Size, end: Size) -> Notify? {
 
 // Returns the bells that whoever ended this round rings, and starts one with `next_seats` seats.
 pub fn Relay.end_round(edit self, round: Round, next_seats: Size) -> LaneBells {
-  var bells = [no_bells; lane_count]
+  var bells: LaneBells = [none; lane_count]
   for number, turnout in @turnouts {
     if turnout.round == round and turnout.waiters > 0 and not turnout.has_leader {
-      bells[number] = @bells_for(round, :leader(@lane(number)))
+      bells[number] = @bell_for(round, :leader(@lane(number)))
     }
   }
 
@@ -136,8 +126,6 @@ pub fn Relay.ring_all(self) {
   for berth in @berths { berth.bell.wake_all() }
 }
 
-pub fn ring(bells: Bells) {
-  for bell in bells {
-    if bell is some(key) { key.wake_all() }
-  }
+pub fn ring(bell: Notify?) {
+  if bell is some(key) { key.wake_all() }
 }

@@ -17,7 +17,7 @@ import ./barrier { Locks, Release, Turn }
 import ./board { Broken, Misuse, Outcome, Position, Timeout }
 import ./group { Arrival, Report, Round, Tally }
 import ./layout { Width, depth, group_count, levels_above, place_of_group, place_of_seat, root }
-import ./relay { Bells, Duty, LaneBells, ring }
+import ./relay { Duty, LaneBells, ring }
 import ./roster { Entry, MemberId }
 
 pub type Tree { pub readonly key: Notify, width: Width, root_lock: Size }
@@ -132,7 +132,7 @@ unique type Wake { key: Notify, bells: LaneBells } cleanup wake(key, bells)
 
 fn wake(key: Notify, bells: LaneBells) {
   key.wake_all()
-  for lane in bells { ring(lane) }
+  for bell in bells { ring(bell) }
 }
 
 pub fn Tree.outcome(self, id: MemberId, round: Round) -> Outcome? {
@@ -147,7 +147,7 @@ pub fn Tree.check(self, id: MemberId, round: Round, duty: Duty) -> Release? {
   Locks.check(@root_lock, @key, id, round, duty)
 }
 
-pub fn Tree.withdraw(self, round: Round, duty: Duty) -> Bells {
+pub fn Tree.withdraw(self, round: Round, duty: Duty) -> Notify? {
   Locks.withdraw(@root_lock, @key, round, duty)
 }
 

@@ -1,7 +1,7 @@
 // How one member waits for a round to end. The relay gives it a part in waking the others, but
 // that's only for speed: whoever is still waiting after a while listens for the barrier's own wake.
 
-import tasks { Notify }
+import tasks
 import ./barrier { Release }
 import ./board { Outcome, Position }
 import ./group { Round }
@@ -58,12 +58,16 @@ pub fn Waiter.wait(
 fn Waiter.serve(edit self, tree: Tree, id: MemberId, round: Round, duty: Duty) -> Outcome? {
   post = Post { tree, round, duty }
   release = try match duty {
-    :follower(follower) => nap(tree, id, round, duty, follower.bell)
+    :follower(follower) => {
+      _ = follower.bell.wait(longest_nap)
+      tree.check(id, round, duty)
+    }
+
     :leader(_) => @watch(tree, id, round, duty) else listen(tree, id, round, duty)
     :outsider => none
   }
 
-  ring(release.bells)
+  ring(release.bell)
   post.cancel_cleanup()
   release.outcome
 }
@@ -78,17 +82,6 @@ fn listen(
   var release: Release? = none
   _ = tree.key.wait_until(timeout, () => {
     release = tree.check(id, round, duty)
-    release is not none
-  })
-
-  release
-}
-
-fn nap(tree: Tree, id: MemberId, round: Round, duty: Duty, bell: Notify) -> Release? {
-  // Lining up has only just checked the round, so the test before the first sleep is skipped.
-  var release: Release? = none, has_slept = false
-  _ = bell.wait_until(longest_nap, () => {
-    if replace(edit has_slept, true) { release = tree.check(id, round, duty) }
     release is not none
   })
 
