@@ -9,10 +9,12 @@
 // rings the lane's first sleeper, and each sleeper rings the next. If a lane has no leader, as when
 // a member is still busy, whoever ends the round rings its first sleeper.
 //
-// Only one wake travels along a lane. Two would drift onto different processors.
+// Only one wake travels along a lane, since two would drift onto different processors. But in a
+// short lane, the leader rings everyone.
 
 import tasks { Notify }
 import ./group { Round }
+import ./watches { Watches }
 
 pub const lane_count = 4
 
@@ -20,19 +22,25 @@ pub const lane_count = 4
 // one wake for all of them is quicker.
 const most_relayed_seats = 512
 
-// The first bell of each lane that has sleepers and no leader.
-internal type LaneBells = [Notify?; lane_count]
+// A leader rings up to this many sleepers, if that's the whole of its lane.
+const most_rung_at_once = 3
+
+internal type Bells = [Notify?; most_rung_at_once]
+internal type LaneBells = [Bells; lane_count]
+
+pub const no_bells: Bells = [none; most_rung_at_once]
 
 // A waiter's part in one round.
 internal type Duty =
   // It sleeps on this bell, and then rings the next sleeper before the lane's end.
   | follower(Follower)
   // It waits on the barrier's key, and then rings the first sleeper in this lane.
-  | leader(Lane)
+  | leader(Leader)
   // It waits on the barrier's key, and rings nobody.
   | outsider
 
-internal data Follower { bell: Notify, seat: Size, lane_end: Size }
+internal data Follower { bell: Notify, seat: Size, lane: Lane }
+internal data Leader { lane: Lane, may_watch: Bool }
 internal data Lane { number: Size, start: Size, end: Size }
 
 // Each seat keeps its bell, since wakes on keys that keep changing often disturb other threads.
@@ -45,6 +53,7 @@ internal type Relay {
   // How many seats the current round began with.
   seats: Size = 0,
   turnouts: [Turnout; lane_count] = [Turnout {}; lane_count],
+  watches: Watches = Watches.new(),
   berths: List<Berth> = [],
 }
 
@@ -70,12 +79,12 @@ pub fn Relay.line_up(edit self, round: Round, own_seat: Size, gap: Size?) -> Dut
 
   if turnout.waiters + 1 == lane.end - lane.start {
     turnout.has_leader = true
-    return :leader(lane)
+    return :leader(Leader { lane, may_watch: @watches.allow() })
   }
 
   turnout.waiters += 1
   berth.sleeps_in = round
-  :follower(Follower { bell: berth.bell, seat, lane_end: lane.end })
+  :follower(Follower { bell: berth.bell, seat, lane })
 }
 
 // Takes back the part of a waiter who gives it up before the current round has ended.
@@ -84,37 +93,48 @@ pub fn Relay.withdraw(edit self, round: Round, duty: Duty) {
   match duty {
     :follower(follower) => if @berths[follower.seat].sleeps_in == round {
       @berths[follower.seat].sleeps_in = none
-      @turnouts[follower.seat * lane_count / @seats].waiters -= 1
+      @turnouts[follower.lane.number].waiters -= 1
     }
 
-    :leader(lane) => @turnouts[lane.number].has_leader = false
+    :leader(leader) => @turnouts[leader.lane.number].has_leader = false
     :outsider => {}
   }
 }
 
-// Returns the bell that a waiter rings once its round has ended.
-pub fn Relay.bell_for(self, round: Round, duty: Duty) -> Notify? {
+// Returns the bells that a waiter rings once its round has ended.
+pub fn Relay.bells_for(self, round: Round, duty: Duty) -> Bells {
   match duty {
-    :follower(follower) => @next_sleeper(round, follower.seat + 1, follower.lane_end)
-    :leader(lane) => @next_sleeper(round, lane.start, lane.end)
-    :outsider => none
+    :follower(follower) if follower.lane.is_short() => no_bells
+    :follower(follower) => @sleepers(round, follower.seat + 1, follower.lane.end, count: 1)
+    :leader(leader) => @first_sleepers(round, leader.lane)
+    :outsider => no_bells
   }
 }
 
-fn Relay.next_sleeper(self, round: Round, start: Size, end: Size) -> Notify? {
-  for seat in start..end {
-    if @berths[seat].sleeps_in == round { return @berths[seat].bell }
+fn Lane.is_short(self) -> Bool { @end - @start <= most_rung_at_once + 1 }
+
+fn Relay.first_sleepers(self, round: Round, lane: Lane) -> Bells {
+  @sleepers(round, lane.start, lane.end, count: if lane.is_short() { most_rung_at_once } else { 1 })
+}
+
+fn Relay.sleepers(self, round: Round, start: Size, end: Size, count: Size) -> Bells {
+  var bells = no_bells, found = 0
+  for berth in @berths[start..end] {
+    if berth.sleeps_in != round { continue }
+    bells[found] = berth.bell
+    found += 1
+    if found == count { break }
   }
 
-  none
+  bells
 }
 
 // Returns the bells that whoever ended this round rings, and starts one with `next_seats` seats.
 pub fn Relay.end_round(edit self, round: Round, next_seats: Size) -> LaneBells {
-  var bells: LaneBells = [none; lane_count]
+  var bells = [no_bells; lane_count]
   for number, turnout in @turnouts {
     if turnout.round == round and turnout.waiters > 0 and not turnout.has_leader {
-      bells[number] = @bell_for(round, :leader(@lane(number)))
+      bells[number] = @first_sleepers(round, @lane(number))
     }
   }
 
@@ -122,10 +142,14 @@ pub fn Relay.end_round(edit self, round: Round, next_seats: Size) -> LaneBells {
   bells
 }
 
+pub fn Relay.note_missed_watch(edit self) { @watches.note_miss() }
+
 pub fn Relay.ring_all(self) {
   for berth in @berths { berth.bell.wake_all() }
 }
 
-pub fn ring(bell: Notify?) {
-  if bell is some(key) { key.wake_all() }
+pub fn ring(bells: Bells) {
+  for bell in bells {
+    if bell is some(key) { key.wake_all() }
+  }
 }

@@ -15,8 +15,8 @@ internal type Verdict =
 // What a member finds as it begins to wait.
 internal type Turn = ended(Outcome) | waiting(Duty)
 
-// What a waiter finds once its round has ended, with the bell that it has to ring.
-internal data Release { outcome: Outcome, bell: Notify? }
+// What a waiter finds once its round has ended, with the bells that it has to ring.
+internal data Release { outcome: Outcome, bells: Bells }
 
 // What a barrier keeps under its root's lock. The root group's counts and the board's round end up
 // side by side, so that an arrival needs few cache lines.
@@ -154,22 +154,20 @@ internal fn Stripe.check(
   duty: Duty,
 ) -> Release? fails Misuse | Broken uses nothing {
   hub = @hub(key)
-  Release { outcome: try hub.board.outcome(id, round), bell: hub.relay.bell_for(round, duty) }
+  Release { outcome: try hub.board.outcome(id, round), bells: hub.relay.bells_for(round, duty) }
 }
 
-// Takes a waiter's duty back. If it's too late for that, returns the bell that it still has to
+// Takes a waiter's duty back. If it's too late for that, returns the bells that it still has to
 // ring.
-internal fn Stripe.withdraw(
-  edit self,
-  _lock: Int,
-  key: Notify,
-  round: Round,
-  duty: Duty,
-) -> Notify? {
-  edit hub = try @hubs.get(key)
-  if round != hub.board.round { return hub.relay.bell_for(round, duty) }
+internal fn Stripe.withdraw(edit self, _lock: Int, key: Notify, round: Round, duty: Duty) -> Bells {
+  edit hub = @hubs.get(key) else return no_bells
+  if round != hub.board.round { return hub.relay.bells_for(round, duty) }
   hub.relay.withdraw(round, duty)
-  none
+  no_bells
+}
+
+internal fn Stripe.note_missed_watch(edit self, _lock: Int, key: Notify) {
+  if edit @hubs.get(key) is some(hub) { hub.relay.note_missed_watch() }
 }
 
 // Returns the round that's under way, and who has each seat.

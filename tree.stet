@@ -17,7 +17,7 @@ import ./barrier { Locks, Release, Turn }
 import ./board { Broken, Misuse, Outcome, Position, Timeout }
 import ./group { Arrival, Report, Round, Tally }
 import ./layout { Width, depth, group_count, levels_above, place_of_group, place_of_seat, root }
-import ./relay { Duty, LaneBells, ring }
+import ./relay { Bells, Duty, LaneBells, ring }
 import ./roster { Entry, MemberId }
 
 pub type Tree { pub readonly key: Notify, width: Width, root_lock: Size }
@@ -132,7 +132,7 @@ unique type Wake { key: Notify, bells: LaneBells } cleanup wake(key, bells)
 
 fn wake(key: Notify, bells: LaneBells) {
   key.wake_all()
-  for bell in bells { ring(bell) }
+  for lane in bells { ring(lane) }
 }
 
 pub fn Tree.outcome(self, id: MemberId, round: Round) -> Outcome? {
@@ -147,9 +147,11 @@ pub fn Tree.check(self, id: MemberId, round: Round, duty: Duty) -> Release? {
   Locks.check(@root_lock, @key, id, round, duty)
 }
 
-pub fn Tree.withdraw(self, round: Round, duty: Duty) -> Notify? {
+pub fn Tree.withdraw(self, round: Round, duty: Duty) -> Bells {
   Locks.withdraw(@root_lock, @key, round, duty)
 }
+
+pub fn Tree.note_missed_watch(self) { Locks.note_missed_watch(@root_lock, @key) }
 
 // Settles a round for a member whose time is up, so that afterward it has either ended or broken.
 pub fn Tree.time_out(self, id: MemberId, round: Round) {

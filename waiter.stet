@@ -5,7 +5,7 @@ import tasks
 import ./barrier { Release }
 import ./board { Outcome, Position }
 import ./group { Round }
-import ./relay { Duty, lane_count, ring }
+import ./relay { Duty, Leader, lane_count, ring }
 import ./roster { MemberId }
 import ./tree { Tree }
 
@@ -13,17 +13,10 @@ import ./tree { Tree }
 // follower only relies on it for this long.
 pub const longest_nap = 10ms
 
-// Each takes about 0.1 microseconds.
-const yields_per_watch = 400
-
-// After this many watches in a row have failed, each failure doubles the number that are skipped.
-const free_misses = 3
-const most_misses = 12
-
-// What a member keeps from one wait to the next.
-pub type Waiter { misses: u8 = 0, watches_to_skip: u16 = 0 }
-
-pub fn Waiter.new() -> Waiter { Waiter {} }
+// A watch lasts for about as long as lanes tend to differ, which grows with their length. It's
+// counted in yields of about 0.1 microseconds, since reading a clock would need another grant.
+const yields_per_watch = 300
+const yields_per_seat = 50
 
 // Hands a duty back, or carries it out, if its waiter times out, fails or is stopped.
 unique type Post { tree: Tree, round: Round, duty: Duty } cleanup withdraw(tree, round, duty)
@@ -31,13 +24,7 @@ unique type Post { tree: Tree, round: Round, duty: Duty } cleanup withdraw(tree,
 fn withdraw(tree: Tree, round: Round, duty: Duty) { ring(tree.withdraw(round, duty)) }
 
 // Returns the outcome of the member's round, or none if time runs out or the task is canceled.
-pub fn Waiter.wait(
-  edit self,
-  tree: Tree,
-  id: MemberId,
-  position: Position,
-  timeout: Duration,
-) -> Outcome? {
+pub fn wait(tree: Tree, id: MemberId, position: Position, timeout: Duration) -> Outcome? {
   round = position.round
 
   // In a small barrier everyone has a lane to themselves, so there's nothing to arrange.
@@ -50,12 +37,12 @@ pub fn Waiter.wait(
 
   tasks.limit_waits(
     timeout,
-    () => @serve(tree, id, round, duty) else listen(tree, id, round)?.outcome,
+    () => serve(tree, id, round, duty) else listen(tree, id, round)?.outcome,
   )
 }
 
 // Waits in the way that a duty calls for. Returns none if it has to give the duty up.
-fn Waiter.serve(edit self, tree: Tree, id: MemberId, round: Round, duty: Duty) -> Outcome? {
+fn serve(tree: Tree, id: MemberId, round: Round, duty: Duty) -> Outcome? {
   post = Post { tree, round, duty }
   release = try match duty {
     :follower(follower) => {
@@ -63,11 +50,11 @@ fn Waiter.serve(edit self, tree: Tree, id: MemberId, round: Round, duty: Duty) -
       tree.check(id, round, duty)
     }
 
-    :leader(_) => @watch(tree, id, round, duty) else listen(tree, id, round, duty)
+    :leader(leader) => watch(tree, id, round, leader) else listen(tree, id, round, duty)
     :outsider => none
   }
 
-  ring(release.bell)
+  ring(release.bells)
   post.cancel_cleanup()
   release.outcome
 }
@@ -89,29 +76,21 @@ fn listen(
 }
 
 // Waits for a short time without sleeping, which saves a wake and keeps the processor from going
-// idle. That's wasted if rounds are long or the latecomers need this processor, so it's seldom
-// tried once it has been failing.
-fn Waiter.watch(edit self, tree: Tree, id: MemberId, round: Round, duty: Duty) -> Release? {
-  if @watches_to_skip > 0 {
-    @watches_to_skip -= 1
-    return none
-  }
+// idle.
+fn watch(tree: Tree, id: MemberId, round: Round, leader: Leader) -> Release? {
+  if not leader.may_watch { return none }
 
   // This watches for the wake, since looking at the round itself would get in the way of arrivals.
-  var yields = 0
-  while yields < yields_per_watch and not tasks.is_canceled() {
+  var yields_left = yields_per_watch + yields_per_seat * (leader.lane.end - leader.lane.start)
+  while yields_left > 0 and not tasks.is_canceled() {
     tasks.cancel_on_wake(tree.key, () => {
-      yields += 1
-      while tasks.sleep(0s) is :woke and yields < yields_per_watch { yields += 1 }
+      yields_left -= 1
+      while tasks.sleep(0s) is :woke and yields_left > 0 { yields_left -= 1 }
     })
 
-    if tree.check(id, round, duty) is some(release) {
-      @misses = 0
-      return release
-    }
+    if tree.check(id, round, :leader(leader)) is some(release) { return release }
   }
 
-  @misses = min(@misses + 1, most_misses)
-  @watches_to_skip = (u16(1) << @misses) >> free_misses
+  tree.note_missed_watch()
   none
 }

@@ -69,14 +69,3 @@ test "a follower's timeout is on time, whether it's shorter or longer than a nap
     and late.latecomers.size == 15
   expect Clock.monotonic() - start == timeout
 }
-
-test "a watch that keeps failing is seldom tried" {
-  tree = Tree.open(4)
-  (id, position) = tree.join("ann")
-  var waiter = Waiter.new()
-  for _ in 0..1000 {
-    expect waiter.watch(tree, id, position.round, :outsider) is none
-  }
-
-  expect Locks.check.calls.size <= 15
-}
