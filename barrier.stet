@@ -9,10 +9,10 @@ import tasks { Notify }
 import ./board { Board, Outcome, Position }
 import ./group { Arrival, Group, Report, Round }
 import ./layout { Place, root }
-import ./relay { Bells, Duty, LaneBells, Relay, no_bells }
+import ./relay { Bells, Duty, LaneBells, Relay, Visit, no_bells }
 import ./roster { Entry, MemberId }
 import ./tree { Tree }
-import ./waiter
+import ./waiter { Waiter }
 
 // The locks that all barriers keep their state behind. Provide them once, around the call that
 // starts the threads, by `with Locks = barrier.locks() { … }`.
@@ -54,7 +54,7 @@ pub fn Barrier.new(width: Width = 4) -> Barrier uses Locks, tasks {
 // members of a first round before any of them arrives.
 pub fn Barrier.join(self, name: Str) -> Member fails Broken uses Locks {
   (id, position) = @tree.join(name)
-  Member { tree: @tree, id, position }
+  Member { tree: @tree, id, position, waiter: Waiter.new() }
 }
 
 // Returns the round that's under way and its members, and asks each one's group whether it has
@@ -68,7 +68,13 @@ pub fn Barrier.break_with(self, reason: Str) uses Locks { @tree.break_with(:requ
 
 // Refers to one member. It's a plain value, so a thread can be given a copy. Every copy is the same
 // member, and only one of them can arrive in each round.
-pub type Member { tree: Tree, id: MemberId, position: Position, has_arrived: Bool = false }
+pub type Member {
+  tree: Tree,
+  id: MemberId,
+  position: Position,
+  has_arrived: Bool = false,
+  waiter: Waiter,
+}
 
 // Returns the round that this copy last arrived in, or once it has the total, the next one.
 pub fn Member.round(self) -> Int { @position.round }
@@ -100,7 +106,7 @@ pub fn Member.wait(edit self, timeout: Duration = forever) -> i128 fails Cancele
     uses Locks, tasks {
   if not @has_arrived { fail Misuse.not_arrived }
 
-  if tasks.may_wait() and waiter.wait(@tree, @id, @position, timeout) is some(outcome) {
+  if tasks.may_wait() and @waiter.wait(@tree, @id, @position, timeout) is some(outcome) {
     return @collect(outcome)
   }
 

@@ -301,7 +301,8 @@ test "a follower whose bell is never rung is only held up until its nap ends" {
       _ = tasks.sleep(1ms)
 
       // This leads the follower's lane, and then acts as if its thread were hogged.
-      expect gate.tree.line_up(others[0].id, others[0].position) is :waiting(:leader(_))
+      turn = tasks.isolated(() => gate.tree.line_up(others[0].id, others[0].position))
+      expect turn is :waiting(:leader(_))
       for other in others {
         var member = copy other
         member.arrive(1)

@@ -12,15 +12,18 @@
 // Only one wake travels along a lane, since two would drift onto different processors. But in a
 // short lane, the leader rings everyone.
 
-import tasks { Notify }
+import tasks { Notify, UnitId }
 import ./group { Round }
 import ./watches { Watches }
 
-pub const lane_count = 4
+const lane_count = 4
 
 // A program can only start 256 threads. So the waiters of a much larger barrier share threads, and
 // one wake for all of them is quicker.
 const most_relayed_seats = 512
+
+// In a very small barrier, everyone would have a lane to themselves.
+pub fn suits(seats: Size) -> Bool { lane_count < seats <= most_relayed_seats }
 
 // A leader rings up to this many sleepers, if that's the whole of its lane.
 const most_rung_at_once = 3
@@ -49,12 +52,17 @@ data Berth { bell: Notify, sleeps_in: Round? = none }
 // Like a group, this starts afresh when it first hears of a later round.
 data Turnout { round: Round = 0, waiters: u16 = 0, has_leader: Bool = false }
 
+// A waiter that came to line up. Tasks in one unit of work are on one thread.
+internal data Visit { round: Round, seat: Size, unit: UnitId }
+
 internal type Relay {
   // How many seats the current round began with.
   seats: Size = 0,
   turnouts: [Turnout; lane_count] = [Turnout {}; lane_count],
   watches: Watches = Watches.new(),
   berths: List<Berth> = [],
+  latest: Visit? = none,
+  has_shared_thread: Bool = false,
 }
 
 pub fn Relay.new() -> Relay { Relay {} }
@@ -62,6 +70,20 @@ pub fn Relay.new() -> Relay { Relay {} }
 fn Relay.lane(self, number: Size) -> Lane {
   start = (number * @seats).ceil_div(lane_count)
   Lane { number, start, end: ((number + 1) * @seats).ceil_div(lane_count) }
+}
+
+// Returns true once two waiters have been seen on one thread. From then on the relay isn't used,
+// since a single wake reaches all of a thread's tasks, and one of them could hold the others' rings
+// up.
+pub fn Relay.shares_threads(edit self, visit: Visit) -> Bool {
+  if replace(edit @latest, visit) is some(last)
+      and last.round == visit.round
+      and last.unit == visit.unit
+      and last.seat != visit.seat {
+    @has_shared_thread = true
+  }
+
+  @has_shared_thread
 }
 
 // Gives a part to a waiter in the current round. A newcomer with an extra seat stands in for a
@@ -130,14 +152,17 @@ fn Relay.sleepers(self, round: Round, start: Size, end: Size, count: Size) -> Be
 }
 
 // Returns the bells that whoever ended this round rings, and starts one with `next_seats` seats.
-pub fn Relay.end_round(edit self, round: Round, next_seats: Size) -> LaneBells {
-  var bells = [no_bells; lane_count]
+pub fn Relay.end_round(edit self, round: Round, next_seats: Size) -> LaneBells? {
+  var bells: LaneBells? = none
   for number, turnout in @turnouts {
     if turnout.round == round and turnout.waiters > 0 and not turnout.has_leader {
-      bells[number] = @first_sleepers(round, @lane(number))
+      var lanes = bells else [no_bells; lane_count]
+      lanes[number] = @first_sleepers(round, @lane(number))
+      bells = lanes
     }
   }
 
+  // Writing even the same number would take its cache line from the other processors.
   if @seats != next_seats { @seats = next_seats }
   bells
 }

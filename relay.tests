@@ -24,7 +24,7 @@ test "when a round ends, each follower is rung exactly once" (seats: Seats, step
       }
     }
 
-    var due = relay.end_round(round, seats).list()
+    var due = relay.end_round(round, seats)?.list() else []
     for duty in leaders { due.push(relay.bells_for(round, duty)) }
     while due.pop() is some(bells) {
       for bell in bells.filter_map(bell => bell) {
@@ -42,7 +42,7 @@ test "when everyone waits, each lane has one leader, and the leaders do all the 
   var relay = relay_of(seats)
   duties = List.filled_by(seats, seat => relay.line_up(1, seat, none))
   expect duties.count(duty => duty is :leader(_)) == min(seats, lane_count)
-  expect relay.end_round(1, seats).all(bells => bells == no_bells)
+  expect relay.end_round(1, seats) is none
 }
 
 test "a newcomer waits in a lane only if it can stand in for someone" {

@@ -10,10 +10,12 @@ internal type Verdict =
   // It completed its group, whose report has to be taken to the group above.
   | completed(Report)
   // It was the last that the round lacked, so the waiters have to be woken.
-  | ended_round(LaneBells)
+  | ended_round
+  // The same, and these sleepers have no leader to ring them.
+  | ended_with_sleepers(LaneBells)
 
 // What a member finds as it begins to wait.
-internal type Turn = ended(Outcome) | waiting(Duty)
+internal type Turn = ended(Outcome) | waiting(Duty) | shares_threads
 
 // What a waiter finds once its round has ended, with the bells that it has to ring.
 internal data Release { outcome: Outcome, bells: Bells }
@@ -25,7 +27,8 @@ type Hub { group: Group, board: Board, relay: Relay }
 fn Hub.arrive(edit self, arrival: Arrival) -> Verdict {
   if @board.broken is not none or not @group.record(arrival) { return :refused }
   if not @board.end_round_if_complete(arrival.round, @group.tally) { return :counted }
-  :ended_round(@relay.end_round(arrival.round, @board.roster.seats.size))
+  bells = @relay.end_round(arrival.round, @board.roster.seats.size) else return :ended_round
+  :ended_with_sleepers(bells)
 }
 
 fn Hub.wake_everyone(self, key: Notify) {
@@ -141,6 +144,8 @@ internal fn Stripe.line_up(
 ) -> Turn fails Misuse | Broken uses tasks {
   edit hub = @hub(key)
   if hub.board.outcome(id, position.round) is some(outcome) { return :ended(outcome) }
+  visit = Visit { round: position.round, seat: position.seat, unit: tasks.current_unit() }
+  if hub.relay.shares_threads(visit) { return :shares_threads }
   :waiting(hub.relay.line_up(position.round, position.seat, hub.board.roster.first_gap()))
 }
 

@@ -17,7 +17,7 @@ import ./barrier { Locks, Release, Turn }
 import ./board { Broken, Misuse, Outcome, Position, Timeout }
 import ./group { Arrival, Report, Round, Tally }
 import ./layout { Width, depth, group_count, levels_above, place_of_group, place_of_seat, root }
-import ./relay { Bells, Duty, LaneBells, ring }
+import ./relay { Bells, Duty, ring }
 import ./roster { Entry, MemberId }
 
 pub type Tree { pub readonly key: Notify, width: Width, root_lock: Size }
@@ -114,8 +114,15 @@ fn Tree.climb(self, first: Arrival) -> Bool {
     match Locks.arrive(@lock(arrival.place.group), @key, arrival) {
       :completed(report) => arrival = @group_arrival(arrival.place.group, arrival.round, report)
       :counted => return true
-      :ended_round(bells) => {
-        _wake = Wake { key: @key, bells }
+      :ended_round => {
+        _wake = Wake { key: @key }
+        return true
+      }
+
+      :ended_with_sleepers(lanes) => {
+        leaders = Wake { key: @key }
+        _ = take leaders
+        for bells in lanes { ring(bells) }
         return true
       }
 
@@ -128,12 +135,9 @@ fn Tree.climb(self, first: Arrival) -> Bool {
 // Wakes the waiters as it's dropped. Waking them under the root's lock, which they all need next,
 // makes a round of 64 threads four times as slow. As a cleanup, the wake still happens if a limit
 // stops the task just after it has ended the round.
-unique type Wake { key: Notify, bells: LaneBells } cleanup wake(key, bells)
+unique type Wake { key: Notify } cleanup wake(key)
 
-fn wake(key: Notify, bells: LaneBells) {
-  key.wake_all()
-  for lane in bells { ring(lane) }
-}
+fn wake(key: Notify) { key.wake_all() }
 
 pub fn Tree.outcome(self, id: MemberId, round: Round) -> Outcome? {
   Locks.outcome(@root_lock, @key, id, round)

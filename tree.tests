@@ -193,7 +193,7 @@ test "a round with no latecomers doesn't time out, even if a report or a departu
 
 test "a timeout that loses a race with the round's end doesn't break the barrier" {
   var trial = trial_with_report_in_flight()
-  expect trial.deliver(trial.in_flight.remove(0)) is :ended_round(_)
+  expect trial.deliver(trial.in_flight.remove(0)) is :ended_round
   trial.tree.break_with(:timed_out(Timeout { round: 0, latecomers: ["m2"] }))
   trial.compare()
   trial.arrive(0, 1)

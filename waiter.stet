@@ -5,7 +5,7 @@ import tasks
 import ./barrier { Release }
 import ./board { Outcome, Position }
 import ./group { Round }
-import ./relay { Duty, Leader, lane_count, ring }
+import ./relay { Duty, Leader, ring }
 import ./roster { MemberId }
 import ./tree { Tree }
 
@@ -23,22 +23,31 @@ unique type Post { tree: Tree, round: Round, duty: Duty } cleanup withdraw(tree,
 
 fn withdraw(tree: Tree, round: Round, duty: Duty) { ring(tree.withdraw(round, duty)) }
 
+// What a member keeps from one wait to the next.
+pub type Waiter { uses_relay: Bool = true }
+
+pub fn Waiter.new() -> Waiter { Waiter {} }
+
 // Returns the outcome of the member's round, or none if time runs out or the task is canceled.
-pub fn wait(tree: Tree, id: MemberId, position: Position, timeout: Duration) -> Outcome? {
+pub fn Waiter.wait(
+  edit self,
+  tree: Tree,
+  id: MemberId,
+  position: Position,
+  timeout: Duration,
+) -> Outcome? {
   round = position.round
-
-  // In a small barrier everyone has a lane to themselves, so there's nothing to arrange.
-  if position.seats <= lane_count { return listen(tree, id, round, :outsider, timeout)?.outcome }
-
-  duty = match tree.line_up(id, position) {
-    :ended(outcome) => return outcome
-    :waiting(duty) => duty
+  if @uses_relay and relay.suits(position.seats) {
+    match tree.line_up(id, position) {
+      :ended(outcome) => return outcome
+      :shares_threads => @uses_relay = false
+      :waiting(duty) => return tasks.limit_waits(timeout, () => {
+        serve(tree, id, round, duty) else listen(tree, forever, () => tree.outcome(id, round))
+      })
+    }
   }
 
-  tasks.limit_waits(
-    timeout,
-    () => serve(tree, id, round, duty) else listen(tree, id, round)?.outcome,
-  )
+  listen(tree, timeout, () => tree.outcome(id, round))
 }
 
 // Waits in the way that a duty calls for. Returns none if it has to give the duty up.
@@ -50,7 +59,8 @@ fn serve(tree: Tree, id: MemberId, round: Round, duty: Duty) -> Outcome? {
       tree.check(id, round, duty)
     }
 
-    :leader(leader) => watch(tree, id, round, leader) else listen(tree, id, round, duty)
+    :leader(leader) =>
+      watch(tree, id, round, leader) else listen(tree, forever, () => tree.check(id, round, duty))
     :outsider => none
   }
 
@@ -59,20 +69,16 @@ fn serve(tree: Tree, id: MemberId, round: Round, duty: Duty) -> Outcome? {
   release.outcome
 }
 
-fn listen(
-  tree: Tree,
-  id: MemberId,
-  round: Round,
-  duty: Duty = :outsider,
-  timeout: Duration = forever,
-) -> Release? {
-  var release: Release? = none
+// Sleeps on the barrier's key until `look` finds something.
+fn listen<T: Owned, E>(tree: Tree, timeout: Duration, look: nonblocking fn() -> T? fails E) -> T?
+    fails E {
+  var found: T? = none
   _ = tree.key.wait_until(timeout, () => {
-    release = tree.check(id, round, duty)
-    release is not none
+    found = look()
+    found is not none
   })
 
-  release
+  found
 }
 
 // Waits for a short time without sleeping, which saves a wake and keeps the processor from going

@@ -25,12 +25,17 @@ fn cross(members: [Member], patience: fn(Int) -> Duration, act: fn()) -> List<Te
       act()
     },
     () => tasks.map_index(members.size, number => {
-      var member = copy members[number]
-      end = "{tasks.limit_waits(limits[number], () => member.arrive_and_wait(1))}" catch e { "{e}" }
+      // Simulated tasks all seem to share a thread, unless each is a unit of work.
+      end = tasks.isolated(() => {
+        var member = copy members[number]
+        "{tasks.limit_waits(limits[number], () => member.arrive_and_wait(1))}" catch e { "{e}" }
+      })
+
       "{end} at {Clock.monotonic() - start}"
     }),
   )
 
+  expect Locks.check.calls.size > 0 or Locks.withdraw.calls.size > 0
   ends
 }
 
@@ -68,4 +73,15 @@ test "a follower's timeout is on time, whether it's shorter or longer than a nap
   expect members[0].arrive_and_wait(1, timeout) fails :timed_out(late)
     and late.latecomers.size == 15
   expect Clock.monotonic() - start == timeout
+}
+
+test "members that share a thread stop using the relay" {
+  gate = Barrier.new()
+  members = settled_members(gate, 16)
+  tasks.each_index(16, number => {
+    var member = copy members[number]
+    for _ in 0..10 { expect member.arrive_and_wait(1) == 16 }
+  })
+
+  expect Locks.line_up.calls.size <= 2 * 16
 }

@@ -73,6 +73,31 @@ test "every total is exact while threads join and leave" {
   }
 }
 
+// Simulated threads are all one unit of work, and the barrier then uses a single wake. As units of
+// their own they wake each other, as real ones do.
+test "threads that wake each other get exact totals, and never wait for a lost wake" {
+  sim.set_max_delay(0ms)
+  gate = Barrier.new(2)
+  founders = join_many(gate, each(7, 21))
+  start = Clock.monotonic()
+  simulate(only: [], () => cores.each(founders.size, thread => tasks.isolated(() => {
+    var member = copy founders[thread]
+    for round in 0..4 {
+      if round > 0 and thread == 2 * round {
+        newcomer = gate.join("new")
+        member.leave()
+        member = copy newcomer
+      }
+
+      expect cross(edit member, thread, 1s)
+    }
+  })))
+
+  expect_exact_totals(Crossings.all())
+  expect Locks.check.calls.size > 0
+  expect Clock.monotonic() == start
+}
+
 test "threads that race two breaks all stop in the same round, for the same reason" {
   gate = Barrier.new(2)
   members = join_many(gate, 7)
