@@ -35,9 +35,9 @@ pub const no_bells: Bells = [none; most_rung_at_once]
 
 // A waiter's part in one round.
 internal type Duty =
-  // It sleeps on this bell, and then rings the next sleeper before the lane's end.
+  // It sleeps on its bell, and then rings the next sleeper.
   | follower(Follower)
-  // It waits on the barrier's key, and then rings the first sleeper in this lane.
+  // It waits on the barrier's key, and then starts the rings in its lane.
   | leader(Leader)
   // It waits on the barrier's key, and rings nobody.
   | outsider
@@ -47,7 +47,11 @@ internal data Leader { lane: Lane, may_watch: Bool }
 internal data Lane { number: Size, start: Size, end: Size }
 
 // Each seat keeps its bell, since wakes on keys that keep changing often disturb other threads.
-data Berth { bell: Notify, sleeps_in: Round? = none }
+// It remembers an even round and an odd one. A member who moves into the seat may go to sleep there
+// before the last round's sleeper has been rung.
+data Berth { bell: Notify, sleeps_in: [Round?; 2] = [none; 2] }
+
+fn Berth.has_sleeper(self, round: Round) -> Bool { @sleeps_in[round % 2] == round }
 
 // Like a group, this starts afresh when it first hears of a later round.
 data Turnout { round: Round = 0, waiters: u16 = 0, has_leader: Bool = false }
@@ -97,7 +101,7 @@ pub fn Relay.line_up(edit self, round: Round, own_seat: Size, gap: Size?) -> Dut
   edit berth = @berths[seat]
   edit turnout = @turnouts[lane.number]
   if turnout.round != round { turnout = Turnout { round } }
-  if berth.sleeps_in == round or turnout.has_leader { return :outsider }
+  if berth.has_sleeper(round) or turnout.has_leader { return :outsider }
 
   if turnout.waiters + 1 == lane.end - lane.start {
     turnout.has_leader = true
@@ -105,7 +109,7 @@ pub fn Relay.line_up(edit self, round: Round, own_seat: Size, gap: Size?) -> Dut
   }
 
   turnout.waiters += 1
-  berth.sleeps_in = round
+  berth.sleeps_in[round % 2] = round
   :follower(Follower { bell: berth.bell, seat, lane })
 }
 
@@ -113,8 +117,8 @@ pub fn Relay.line_up(edit self, round: Round, own_seat: Size, gap: Size?) -> Dut
 // Doing so twice does no harm.
 pub fn Relay.withdraw(edit self, round: Round, duty: Duty) {
   match duty {
-    :follower(follower) => if @berths[follower.seat].sleeps_in == round {
-      @berths[follower.seat].sleeps_in = none
+    :follower(follower) => if @berths[follower.seat].has_sleeper(round) {
+      @berths[follower.seat].sleeps_in[round % 2] = none
       @turnouts[follower.lane.number].waiters -= 1
     }
 
@@ -142,7 +146,7 @@ fn Relay.first_sleepers(self, round: Round, lane: Lane) -> Bells {
 fn Relay.sleepers(self, round: Round, start: Size, end: Size, count: Size) -> Bells {
   var bells = no_bells, found = 0
   for berth in @berths[start..end] {
-    if berth.sleeps_in != round { continue }
+    if not berth.has_sleeper(round) { continue }
     bells[found] = berth.bell
     found += 1
     if found == count { break }

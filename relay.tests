@@ -51,3 +51,12 @@ test "a newcomer waits in a lane only if it can stand in for someone" {
   expect relay.line_up(1, 2, 3) is :follower(_)
   expect relay.line_up(1, 9, 3) is :leader(_)
 }
+
+test "a sleeper is still rung if another member already sleeps in its seat for the next round" {
+  var relay = relay_of(40)
+  first = relay.line_up(1, 0, none)
+  :follower(second) = relay.line_up(1, 1, none) else panic("it isn't its lane's last waiter")
+  _ = relay.end_round(1, 40)
+  expect relay.line_up(2, 1, none) is :follower(_)
+  expect relay.bells_for(1, first)[0] == second.bell
+}

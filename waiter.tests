@@ -68,11 +68,11 @@ test "a break reaches every follower at once" {
 test "a follower's timeout is on time, whether it's shorter or longer than a nap" {
   gate = Barrier.new()
   var members = settled_members(gate, 16)
-  timeout = each(0ms, 3ms, longest_nap, 25ms)
+  timeout = each(-1s, 0ms, 3ms, longest_nap, 25ms)
   start = Clock.monotonic()
   expect members[0].arrive_and_wait(1, timeout) fails :timed_out(late)
     and late.latecomers.size == 15
-  expect Clock.monotonic() - start == timeout
+  expect Clock.monotonic() - start == max(timeout, 0s)
 }
 
 test "members that share a thread stop using the relay" {

@@ -2,6 +2,7 @@
 
 import barrier { Barrier, Locks }
 import cores
+import tasks
 
 data Wrong { what: Text }
 
@@ -40,6 +41,33 @@ fn churn(width: barrier.Width, regulars: Size, visitors: Size, rounds: Size) {
   if gate.roll_call().members.size != regulars { fail Wrong { what: "a visitor is still there" } }
 }
 
+// Waiters keep giving up and waiting again, which hands their parts in the relay back. Then one of
+// them breaks the barrier.
+fn impatience(threads: Size, rounds: Size) {
+  gate = Barrier.new()
+  members = List.filled_by(threads, thread => gate.join("t{thread}"))
+  cores.each(threads, thread => {
+    var member = copy members[thread]
+    for round in 0..rounds {
+      // Some of these outlast a nap.
+      if thread == round % threads and round % 10 == 0 { _ = tasks.sleep(1ms * (round % 13)) }
+      member.arrive(thread)
+      patience = if (thread + round) % 3 == 0 { 1ms } else { 60s }
+      total = tasks.limit_waits(patience, () => member.wait()) catch barrier.Canceled(_) {
+        member.wait(60s)
+      }
+
+      if total != threads * (threads - 1) / 2 {
+        fail Wrong { what: "an impatient total was {total}" }
+      }
+    }
+
+    if thread == 0 { return gate.break_with("done") }
+    _ = member.arrive_and_wait(0, 60s) catch barrier.Broken.requested(_) { return }
+    fail Wrong { what: "a round ended without a member" }
+  })
+}
+
 fn crowd(count: Size) {
   gate = Barrier.new()
   var members = List.filled_by(count, number => gate.join("m{number}"))
@@ -60,6 +88,8 @@ fn main() {
     churn(width: 2, regulars: 2, visitors: 2, rounds: 20_000)
     churn(width: 2, regulars: 9, visitors: 7, rounds: 2000)
     churn(width: 4, regulars: 224, visitors: 32, rounds: 100)
+    impatience(threads: 16, rounds: 500)
+    impatience(threads: 100, rounds: 200)
     crowd(200_000)
   }
 }
