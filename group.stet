@@ -89,7 +89,11 @@ pub fn Group.record(edit self, arrival: Arrival) -> Bool {
   }
 
   // A member's number is added, while a group's report takes the place of its last one.
-  spec replaced = (old self).subtotal(at, arrival.round) else Tally {}
+  spec replaced = if at < old @width {
+    Tally {}
+  } else {
+    (old self).subtotal(at, arrival.round) else Tally {}
+  }
 
   claim if result {
     @round == arrival.round
@@ -97,6 +101,20 @@ pub fn Group.record(edit self, arrival: Arrival) -> Bool {
       and @tally.sum == before.sum - replaced.sum + arrival.tally.sum
   } else {
     identical(self, old self)
+  }
+
+  // What a later report will replace is the last one accepted from that group in that round.
+  claim every slot in @width..2 * @width {
+    @subtotal(slot, arrival.round)
+      == if result and slot == at {
+        arrival.tally
+      } else {
+        (old self).subtotal(slot, arrival.round)
+      }
+  }
+
+  claim every slot in @width..2 * @width {
+    every round: Round { round <= @round or @subtotal(slot, round) is none }
   }
 
   Arrival { place, round, serial, tally, seats } = arrival
