@@ -18,11 +18,12 @@
 - Rounds are numbered from 0. A round also ends when its last member leaves, so nothing carries over to later members.
 - A member has to collect a round's total before it arrives again. Once it has left, it can't collect.
 - Every copy of a `Member` is the same member. A copy that has missed rounds arrives in the current one.
-- Any thread can make a member leave, and leaving twice does nothing. If that member is waiting, it fails with `has_left` when the round ends or its time runs out.
+- Any thread can make a member leave, and leaving twice does nothing. If that member is waiting, it fails with `has_left`, at the latest when the round ends or its time runs out.
 - Names needn't be unique. Latecomers are listed in the order in which they joined.
 - A round that ended before a break still gives its total.
 - A timeout never breaks a round in which everyone has arrived.
 - A canceled wait fails even if its total is ready, and `poll` can still collect it. If its round was broken, it fails with that reason instead.
 - An arrival that races a break may succeed. Its wait then fails with the reason.
 - If a limit stops a task partway through `arrive` or `leave`, the round may not end until a waiter's time runs out.
+- Waiters wake each other. If one can't run, because another task is hogging its thread, those after it are woken up to 10 ms late.
 - A barrier keeps the memory of its largest size until it's dropped.

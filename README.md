@@ -48,11 +48,19 @@ Calls fail with `Broken` (`timed_out`, `requested`, or `closed` once the `Barrie
 ## What it costs
 No call ever holds two locks.
 - An arrival locks its own group, and goes up a level only if that group has then heard from everyone. With groups of four, that's at most four locks for 340 members, and under 1.25 on average in a round with no newcomers.
-- A wait reads the root under a shared lock, before it sleeps and when it wakes.
+- A wait locks the root before it sleeps, and reads it under a shared lock when it wakes. With 5 to 512 members on threads of their own, the waiters wake each other along four lanes, and each lane's last waiter may spin for 30 µs or more first. Spinning is mostly turned off while it doesn't pay.
 - A join takes at most one lock for each level. A leave costs an arrival and two more.
 - A timeout, a break and a roll call visit every group.
 
-On four cores, bench/main.stet measured about 30 ns for an arrival, 220 ns for a join and 80 ns for a leave, among 1,000 members with no contention. A whole round took 0.7 µs for 2 threads, 5 µs for 4 and 0.7 ms for 256. On so few cores the tree doesn't beat a fixed barrier with one lock, which took 0.5 µs, 3 µs and 0.7 ms. It hasn't been timed on more.
+bench/rounds.stet times a simulation in which each thread arrives, works for up to 3 µs and waits, and a member is replaced in about one round in twenty. On four cores:
+
+| Threads | 4 | 16 | 64 | 256 |
+|-|-|-|-|-|
+| A round, in µs | 4.2 | 44 | 200 | 690 |
+
+Those vary by a fifth or more with what else the machine is doing. With 256 threads the program peaks at 29 MB, nearly all of which is the runtime's.
+
+bench/main.stet measured about 50 ns for an arrival, 350 ns for a join and 110 ns for a leave, among 1,000 members with no contention. It also times a fixed barrier with one lock, whose rounds are about a fifth shorter for 4 threads, and a third longer for 16 to 256. bench/shapes.stet times long rounds, and tasks that share threads. Nothing has been timed on more than four cores.
 
 ## What's proved
 - A group never accepts the same arrival twice. One that it accepts changes its count and sum by exactly what was brought, and a lower group's report takes the place of its earlier one.
@@ -62,6 +70,6 @@ On four cores, bench/main.stet measured about 30 ns for an arrival, 220 ns for a
 - Once the root has recorded a reason for breaking, that never changes, no round ends, and the root gives that reason to everyone who asks about a round that hadn't ended.
 
 ## What's only tested
-How the parts work together: that a round ends exactly when every member has arrived or left, that its total has each contribution once, that the right latecomers are named, and that waiters are woken. The tests compare the tree with a plain list while arrivals and departures are held partway, and simulate racing threads. test/stress.stet runs 256 real threads, and a barrier of 200,000 members.
+How the parts work together: that a round ends exactly when every member has arrived or left, that its total has each contribution once, that the right latecomers are named, and that waiters are woken, and wake each other. The tests compare every public call with a plain barrier, compare the tree with a plain list while arrivals and departures are held partway, and simulate racing threads. test/stress.stet runs 256 real threads, and a barrier of 200,000 members.
 
 Sums are checked for overflow at run time, though no real round could overflow an i128.

@@ -132,9 +132,9 @@ fn Tree.climb(self, first: Arrival) -> Bool {
   }
 }
 
-// Wakes the waiters as it's dropped. Waking them under the root's lock, which they all need next,
-// makes a round of 64 threads four times as slow. As a cleanup, the wake still happens if a limit
-// stops the task just after it has ended the round.
+// Wakes those who wait on the barrier's key, as it's dropped. Waking them under the root's lock,
+// which they all need next, makes a round of 64 threads four times as slow. As a cleanup, the wake
+// still happens if a limit stops the task just after it has ended the round.
 unique type Wake { key: Notify } cleanup wake(key)
 
 fn wake(key: Notify) { key.wake_all() }
