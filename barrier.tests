@@ -94,6 +94,48 @@ test "barriers that share locks don't affect each other" {
   for number, edit member in members { expect member.poll() == number }
 }
 
+test "256 members in groups of four have a lock for each group" {
+  gate = Barrier.new()
+  var members = join_many(gate, 256)
+  for edit member in members { member.arrive(1) }
+  stripes = locks().size
+  expect Set.of(Locks.arrive.calls.map(call => call.args._lock % stripes)).size == 64
+}
+
+test "two barriers' roots are behind different locks" {
+  gates = [Barrier.new(), Barrier.new()]
+  for gate in gates { _ = gate.join("ann") }
+  expect Set.of(Locks.admit.calls.map(call => call.args._lock % lock_count)).size == 2
+}
+
+// A group that's still there can't refuse an arrival from a round that it hasn't reached.
+fn has_group(lock: Int, key: Notify, number: Size) -> Bool {
+  place = Place { group: number, slot: 0 }
+  probe = Arrival { place, round: 99, serial: 1, tally: group.Tally { count: 1 }, seats: 999 }
+  Locks.arrive(lock, key, probe) is not :refused
+}
+
+test "dropping a barrier frees every group, even if it has shrunk or broken" {
+  gate = Barrier.new(2)
+  members = join_many(gate, each(3, 4, 200))
+  if each(false, true) {
+    for member in members { member.leave() }
+    _ = gate.join("new")
+  }
+
+  if each(false, true) { gate.break_with("stop") }
+  _ = take gate
+  expect Locks.ensure_group called
+  for made in Locks.ensure_group.calls {
+    expect not has_group(made.args._lock, made.args.key, made.args.number)
+
+    // Nor is anything left that would stop the group from being made again.
+    Locks.ensure_group(made.args._lock, made.args.key, 2, made.args.number)
+    expect has_group(made.args._lock, made.args.key, made.args.number)
+    Locks.remove_group(made.args._lock, made.args.key, made.args.number)
+  }
+}
+
 test "dropping a barrier wakes its waiters" {
   gate = Barrier.new()
   var ann = gate.join("ann"), bo = gate.join("bo")

@@ -43,3 +43,11 @@ test "a group waits for the groups below, whose later reports replace their earl
   expect not group.record(from_below(1, 10))
   expect group.report(0)?.tally == Tally { count: 4, sum: 33 }
 }
+
+test "a seat that has had two occupants doesn't stand in for one that's missing" {
+  var group = Group.new(2, 1)
+  expect group.record(member(0, 10, 0, 5)) and group.record(member(0, 12, 0, 100))
+  expect group.report(0) is none
+  expect group.record(member(1, 11, 0, 7))
+  expect group.report(0)?.tally == Tally { count: 3, sum: 112 }
+}

@@ -58,11 +58,39 @@ test "a waiter that gives up doesn't strand those that it was to wake" {
   }
 }
 
+test "a waiter that fails once its round has ended still rings those that it was to wake" {
+  gate = Barrier.new()
+  count = each(16, 50)
+  var members = settled_members(gate, count), last = members.remove(count - 1)
+  every = each(2, 3, 5)
+  ends = cross(
+    members,
+    _ => forever,
+    () => {
+      for number in 0..members.size by every { members[number].leave() }
+      last.arrive(1) catch e { panic("{e}") }
+    },
+  )
+
+  for number, end in ends {
+    expect end
+      == "{if number % every == 0 { "{barrier.Misuse.has_left}" } else { "{count}" }} at 2ms"
+  }
+}
+
 test "a break reaches every follower at once" {
   gate = Barrier.new()
   members = settled_members(gate, 50)
   ends = cross(members[1..], _ => forever, () => gate.break_with("stop"))
   expect ends.all(end => end == "the barrier was broken: stop at 2ms")
+}
+
+test "closing the barrier reaches every follower at once" {
+  gate = Barrier.new()
+  members = settled_members(gate, 50)
+  added = Locks.add_hub.calls[0].args
+  ends = cross(members[1..], _ => forever, () => { _ = Locks.remove_hub(added._lock, added.key) })
+  expect ends.all(end => end == "the barrier was closed at 2ms")
 }
 
 test "a follower's timeout is on time, whether it's shorter or longer than a nap" {
