@@ -1,3 +1,4 @@
+import cores
 import sim
 
 with Locks = locks()
@@ -125,6 +126,23 @@ test "dropping a barrier frees every group, even if it has shrunk or broken" {
 
   if each(false, true) { gate.break_with("stop") }
   _ = take gate
+  expect_no_trace_of_groups()
+}
+
+test "a timeout that races the dropping of its barrier leaves nothing behind" {
+  gate = Barrier.new(2)
+  var members = join_many(gate, 5)
+  members[0].arrive(1)
+  simulate(only: [], () => cores.each(2, thread => {
+    if thread == 1 { return gate.tree.close() }
+    var member = copy members[0]
+    expect member.wait(0s) fails Broken(_)
+  }))
+
+  expect_no_trace_of_groups()
+}
+
+fn expect_no_trace_of_groups() {
   expect Locks.ensure_group called
   for made in Locks.ensure_group.calls {
     expect not has_group(made.args._lock, made.args.key, made.args.number)

@@ -40,6 +40,8 @@ fn Hub.wake_everyone(self, key: Notify) {
 pub port type Stripe {
   groups: Map<(Notify, Size), Group> = Map(),
   hubs: Map<Notify, Hub> = Map(),
+  // The broken barriers whose groups were here. A join that's still under way mustn't remake them.
+  retired: Set<Notify> = Set(),
   barriers_made: Size = 0,
 }
 
@@ -51,11 +53,20 @@ internal fn Stripe.count_barrier(edit self, _lock: Int) -> Size {
 // These are called under a group's lock.
 
 internal fn Stripe.ensure_group(edit self, _lock: Int, key: Notify, width: Width, number: Size) {
+  if @retired.has(key) { return }
   _ = @groups.get_or_insert_by((key, number), () => Group.new(width, number))
 }
 
+// Removes a group of a broken barrier, and keeps it from coming back.
+internal fn Stripe.retire_group(edit self, _lock: Int, key: Notify, number: Size) {
+  _ = @groups.swap_remove((key, number))
+  @retired.add(key)
+}
+
+// Removes every trace of a closed barrier's group.
 internal fn Stripe.remove_group(edit self, _lock: Int, key: Notify, number: Size) {
   _ = @groups.swap_remove((key, number))
+  _ = @retired.swap_remove(key)
 }
 
 internal fn Stripe.arrive(edit self, _lock: Int, key: Notify, arrival: Arrival) -> Verdict {

@@ -47,11 +47,17 @@ pub fn Tree.close(self) {
 // A broken barrier loses its lower groups. So an arrival is refused, and then learns why from the
 // board.
 pub fn Tree.break_with(self, reason: Broken) {
-  if Locks.break_with(@root_lock, @key, reason) is some(seats) { @remove_groups(seats) }
+  seats = Locks.break_with(@root_lock, @key, reason) else return
+  for group in 1..group_count(@width, seats) { Locks.retire_group(@lock(group), @key, group) }
+
+  // A member's timeout can race the dropping of its barrier, and nobody else would then tidy up.
+  Locks.check_unbroken(@root_lock, @key) catch broken {
+    if broken is :closed { @remove_groups(seats) }
+  }
 }
 
-// Groups stay in memory until this, even when the tree has shrunk, because their slots are what
-// refuses a repeated arrival from an out-of-date copy of a member.
+// Groups stay in memory until a break or a close, even when the tree has shrunk, because their
+// slots are what refuses a repeated arrival from an out-of-date copy of a member.
 fn Tree.remove_groups(self, seats: Size) {
   for group in 1..group_count(@width, seats) { Locks.remove_group(@lock(group), @key, group) }
 }

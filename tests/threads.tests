@@ -150,6 +150,24 @@ test "a roll call that races a break fails, or else is right" {
   }))
 }
 
+test "nobody can arrive after a break, even one that raced a join" {
+  gate = Barrier.new(2)
+  var members = join_many(gate, each(6, 7))
+  newcomers = simulate(only: [], () => cores.map([0, 1], thread => {
+    var newcomer: Member? = none
+    if thread == 1 {
+      gate.break_with("stop")
+    } else {
+      newcomer = gate.join("new") catch :requested("stop") { return none }
+    }
+
+    newcomer
+  }))
+
+  members.extend(newcomers.filter_map(newcomer => newcomer))
+  for edit member in members { expect member.arrive(1) fails :requested("stop") }
+}
+
 test "an arrival locks at most its own group and those above it" {
   gate = Barrier.new(4)
   var members = join_many(gate, 340)
