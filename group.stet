@@ -5,7 +5,7 @@
 // Nothing has to visit a group when a round ends. It starts counting afresh when it first hears of
 // a later round.
 
-import ./layout { Place, Width, slots_in_use }
+import ./layout { Place, Width, is_in_use, slots_in_use }
 import ./marks { Marks }
 
 // Rounds are numbered from 0.
@@ -46,9 +46,28 @@ internal type Group {
   seats: Size = 0,
   pub readonly tally: Tally = Tally {},
   seats_heard: Marks = Marks.new(),
+  // What each member that it has accepted brought.
+  accepted: ProofOnly<List<Tally>> = proof_only([]),
 }
   claim @ids.size == @width and @subtotals.size <= @width
   claim every subtotal in @subtotals { subtotal.round <= @round }
+  claim @slots_heard == range_list(0, 2 * @width).count(slot => @has_heard_from(slot, @round))
+  // Its count and sum are those of its own members, and of the latest report from each group below.
+  claim @tally.count
+    == @accepted.sum(tally => tally.count) + @subtotals.sum(below => below.tally_in(@round).count)
+  claim @tally.sum
+    == @accepted.sum(tally => tally.sum) + @subtotals.sum(below => below.tally_in(@round).sum)
+
+spec fn Subtotal.tally_in(self, round: Int) -> Tally {
+  if @round == round { @tally } else { Tally {} }
+}
+
+// Whether anything has come to this slot in this round, which has to be the group's latest.
+pub spec fn Group.has_heard_from(self, slot: Int, round: Int) -> Bool {
+  if round != @round { return false }
+  if 0 <= slot < @width { return @seats_heard.has(u8(slot)) }
+  @subtotals.get(slot - @width) is some(latest) and latest.round == round
+}
 
 pub fn Group.new(width: Width, number: Size) -> Group {
   Group { width, number, ids: List.filled(width, 0) }
@@ -85,6 +104,14 @@ pub fn Group.record(edit self, arrival: Arrival) -> Bool {
       every serial: Int {
         if (old self).has_heard(slot, round, serial) { @has_heard(slot, round, serial) }
       }
+    }
+  }
+
+  // It has then heard from that slot, and from no other that it hadn't heard from in that round.
+  claim if result {
+    every slot in 0..2 * @width {
+      @has_heard_from(slot, arrival.round)
+        == (slot == at or (old self).has_heard_from(slot, arrival.round))
     }
   }
 
@@ -125,11 +152,13 @@ pub fn Group.record(edit self, arrival: Arrival) -> Bool {
     @seats = 0
     @tally = Tally {}
     @seats_heard.clear(@width)
+    @accepted = proof_only([])
   }
 
   if place.slot < @width {
     if not @seats_heard.has(u8(place.slot)) { @slots_heard += 1 }
     @seats_heard.add(u8(place.slot))
+    @accepted = proof_only(@accepted + [tally])
 
     // Writing even the same id would take its cache line from the other members.
     if @ids[place.slot] != serial { @ids[place.slot] = serial }
@@ -146,16 +175,69 @@ pub fn Group.record(edit self, arrival: Arrival) -> Bool {
 
   @tally = @tally.plus(tally)
   @seats = max(@seats, seats)
+  proof {
+    slots = range_list(0, 2 * @width)
+    prove every slot in 0..2 * @width {
+      @has_heard_from(slot, round) == (slot == at or (old self).has_heard_from(slot, round))
+    }
+
+    count_range(slots, slot => (old self).has_heard_from(slot, round))
+    count_differs_at(
+      slots,
+      at,
+      slot => @has_heard_from(slot, round),
+      slot => (old self).has_heard_from(slot, round),
+    )
+  }
+
   true
 }
 
 // Returns the group's report for the one above, once it has heard from all the slots that it knows
 // to be in use. If it then hears from a newcomer, it has a new report.
 pub fn Group.report(self, round: Round) -> Report? {
-  claim if result is some(report) { round == @round and report.tally == @tally }
+  claim if result is some(report) {
+    round == @round and report == Report { tally: @tally, seats: @seats }
+  }
+
+  claim if round == @round and @has_heard_from_all(round) { result is not none }
+  claim if result is not none and @has_no_strays(round) { @has_heard_from_all(round) }
+
+  proof count_of_subset(
+    range_list(0, 2 * @width),
+    slot => is_in_use(@width, @number, slot, @seats),
+    slot => @has_heard_from(slot, @round),
+  )
+  proof count_of_subset(
+    range_list(0, 2 * @width),
+    slot => @has_heard_from(slot, @round),
+    slot => is_in_use(@width, @number, slot, @seats),
+  )
 
   if round != @round or @slots_heard < slots_in_use(@width, @number, @seats) { return none }
   Report { tally: @tally, seats: @seats }
+}
+
+// Whether it has heard from every slot that it knows to be in use.
+pub spec fn Group.has_heard_from_all(self, round: Int) -> Bool {
+  every slot in 0..2 * @width {
+    if is_in_use(@width, @number, slot, @seats) { @has_heard_from(slot, round) }
+  }
+}
+
+// Whether it has heard from no other slot. That's so if each sender counts its own seat.
+pub spec fn Group.has_no_strays(self, round: Int) -> Bool {
+  every slot in 0..2 * @width {
+    if @has_heard_from(slot, round) { is_in_use(@width, @number, slot, @seats) }
+  }
+}
+
+proof fn count_of_subset(slots: [Int], in_part: fn(Int) -> Bool, in_whole: fn(Int) -> Bool) {
+  claim if every slot in slots { not in_part(slot) or in_whole(slot) } {
+    slots.count(in_part) <= slots.count(in_whole)
+      and (slots.count(in_part) < slots.count(in_whole)
+        or every slot in slots { in_part(slot) == in_whole(slot) })
+  }
 }
 
 fn Tally.plus(self, other: Tally) -> Tally {

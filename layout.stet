@@ -40,9 +40,39 @@ pub fn group_count(width: Width, members: Size) -> Size {
 // Returns how many of a group's slots, for members and for groups, a tree with this many seats
 // uses.
 pub fn slots_in_use(width: Width, group: Size, seats: Size) -> Size {
+  claim result == range_list(0, 2 * width).count(slot => is_in_use(width, group, slot, seats))
+
+  proof count_slots_in_use(width, group, seats, 2 * width)
   members = seats - group * width
   groups_below = group_count(width, seats) - (group * width + 1)
   members.clamp(0, width) + groups_below.clamp(0, width)
+}
+
+// A member's slot is in use if its seat is, and a group's slot if that group's first seat is.
+pub spec fn is_in_use(width: Width, group: Int, slot: Int, seats: Int) -> Bool {
+  if slot < width { return group * width + slot < seats }
+  group_below(width, group, slot) * width < seats
+}
+
+// The group that reports to this slot.
+pub spec fn group_below(width: Width, group: Int, slot: Int) -> Int {
+  group * width + (slot - width) + 1
+}
+
+proof fn count_slots_in_use(width: Width, group: Size, seats: Size, end: Int) {
+  require 0 <= end <= 2 * width
+
+  claim range_list(0, end).count(slot => is_in_use(width, group, slot, seats))
+    == max(0, min(seats - group * width, min(end, width)))
+      + max(0, min(group_count(width, seats) - (group * width + 1), end - width))
+
+  if end > 0 {
+    count_slots_in_use(width, group, seats, end - 1)
+    below = group_below(width, group, end - 1)
+    prove if end > width {
+      (below * width < seats) == (below < group_count(width, seats))
+    }
+  }
 }
 
 // Returns how many groups are above this one.
