@@ -1,7 +1,7 @@
 // What a barrier keeps at its root: who belongs, which round it is, and how the last one ended.
 
 import ./group { Round, Tally }
-import ./roster { MemberId, Roster }
+import ./roster { MemberId, Roster, is_staying }
 
 // Why a barrier can't be used any more.
 pub type Broken =
@@ -64,6 +64,14 @@ pub type Board {
   pub readonly most_seats: Size = 0,
   pub readonly roster: Roster,
 }
+  claim @roster.seats.size <= @most_seats
+  claim every held in @roster.seats {
+    if held is some(entry) { entry.id <= @last_id }
+  }
+  // A round's total never changes, so every member is told the same one.
+  claim every method {
+    @round == old @round + 1 or (@round == old @round and @last_total == old @last_total)
+  }
   // The first reason stands, and no round ends after it, so everyone is given the same one.
   claim every method {
     if old @broken is some(reason) { @broken == reason and @round == old @round }
@@ -72,6 +80,11 @@ pub type Board {
 pub fn Board.new() -> Board { Board { roster: Roster.new() } }
 
 pub fn Board.admit(edit self, name: Str) -> (MemberId, Position) {
+  claim fails == (old @broken is not none)
+
+  // Ids rise, so they give the order in which members joined.
+  claim if succeeds { result.0 > old @last_id and result.1.round == @round }
+
   @check_unbroken()
   @last_id += 1
   @expected += 1
@@ -98,6 +111,12 @@ pub fn Board.position(self, id: MemberId) -> Position {
 pub fn Board.end_round_if_complete(edit self, round: Round, tally: Tally) -> Bool {
   claim result == (@broken is none and round == old @round and tally.count == old @expected)
   claim if result { @round == round + 1 and @last_total == tally.sum }
+
+  // The next round begins with no gaps, and so with no more levels than its members need.
+  claim if result {
+    @expected == @roster.seats.size and @roster.seats.all(is_staying)
+  }
+
   claim if not result { identical(self, old self) }
 
   if @broken is not none or round != @round or tally.count != @expected { return false }
@@ -113,6 +132,13 @@ pub fn Board.end_round_if_complete(edit self, round: Round, tally: Tally) -> Boo
 pub fn Board.outcome(self, id: MemberId, round: Round) -> Outcome? fails Broken | Misuse {
   claim if round >= @round and @broken is some(reason) { fails Broken(told) and told == reason }
   claim if succeeds { (result is not none) == (round == @round - 1) }
+  claim if succeeds and result is some(ended) {
+    ended.total == @last_total
+      and ended.next.round == @round
+      and ended.next.seat == @roster.seat_of(id)
+  }
+
+  claim if round == @round - 1 and @roster.seat_of(id) is not none { succeeds }
 
   if round >= @round { @check_unbroken() }
   seat = @roster.seat_of(id) else fail Misuse.has_left

@@ -27,6 +27,9 @@ pub fn Roster.new() -> Roster { Roster {} }
 
 // Returns none if there's no such member, or it's leaving.
 pub fn Roster.seat_of(self, id: MemberId) -> Size? {
+  claim if result is some(seat) { seat < @seats.size }
+  claim every seat, held in @seats { (result == seat) == (is_staying(held) and held?.id == id) }
+
   seat = try @seat_by_id.get(id)
   if is_staying(@seats[seat]) { seat } else { none }
 }
@@ -51,6 +54,18 @@ pub fn Roster.add(edit self, id: MemberId, name: Str) -> Size {
 
 // Marks a member as leaving, and returns its seat. Returns none if it no longer has one.
 pub fn Roster.start_leaving(edit self, id: MemberId) -> Size? {
+  claim if result is some(seat) { seat < @seats.size }
+  claim every seat, held in old @seats { (result == seat) == (held?.id == id) }
+  claim @seats.size == old @seats.size
+  claim every seat, held in old @seats {
+    @seats[seat]
+      == if held is some(entry) and entry.id == id {
+        Entry { ..entry, is_leaving: true }
+      } else {
+        held
+      }
+  }
+
   seat = try @seat_by_id.get(id)
   edit entry = @seats[seat] else panic("a member's seat isn't empty")
   entry.is_leaving = true
@@ -60,6 +75,11 @@ pub fn Roster.start_leaving(edit self, id: MemberId) -> Size? {
 
 // Frees a leaver's seat, unless that has been done.
 pub fn Roster.finish_leaving(edit self, id: MemberId) {
+  claim @seats.size == old @seats.size
+  claim every seat, held in old @seats {
+    @seats[seat] == if held?.id == id { none } else { held }
+  }
+
   seat = @seat_by_id.swap_remove(id) else return
   @seats[seat] = none
   @empty_seats.push(seat, is_lower)
@@ -71,11 +91,17 @@ pub fn Roster.close_gaps(edit self) {
   claim every held in @seats { is_staying(held) }
   claim @seats.size == (old @seats).count(is_staying)
 
+  // They're the same members as before.
+  claim every held in @seats { (old @seats).has(held) }
+  claim every held in old @seats { not is_staying(held) or @seats.has(held) }
+
   if not @has_gaps { return }
 
   for seat in reverse 0..@seats.size {
     invariant seat <= @seats.size and every later in seat..@seats.size { is_staying(@seats[later]) }
     invariant @seats.count(is_staying) == (old @seats).count(is_staying)
+    invariant every held in @seats { (old @seats).has(held) }
+    invariant every held in old @seats { not is_staying(held) or @seats.has(held) }
     invariant every at, held in @seats {
       if held is some(entry) { @seat_by_id.get(entry.id) == at }
     }
@@ -91,7 +117,29 @@ pub fn Roster.close_gaps(edit self) {
   @has_gaps = false
 }
 
-fn is_staying(seat: Entry?) -> Bool { seat is some(entry) and not entry.is_leaving }
+// Returns the id and the seat of each member that's staying, in the order in which they joined.
+pub fn in_joining_order(seats: [Entry?]) -> List<(MemberId, Size)> {
+  claim result.size == seats.count(is_staying)
+  claim every (id, seat) in result {
+    seat < seats.size and is_staying(seats[seat]) and seats[seat]?.id == id
+  }
+
+  claim every seat, held in seats {
+    if held is some(entry) and not entry.is_leaving { result.has((entry.id, seat)) }
+  }
+
+  claim every at in 1..result.size { result[at - 1].0 <= result[at].0 }
+
+  var found = List<(MemberId, Size)>()
+  for seat, held in seats {
+    if held is some(entry) and not entry.is_leaving { found.push((entry.id, seat)) }
+  }
+
+  found.sort_by_int(((id, _)) => id)
+  found
+}
+
+pub fn is_staying(seat: Entry?) -> Bool { seat is some(entry) and not entry.is_leaving }
 
 fn is_lower(a: Size, b: Size) -> Bool { a < b }
 

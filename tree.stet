@@ -18,7 +18,7 @@ import ./board { Broken, Misuse, Outcome, Position, Timeout }
 import ./group { Arrival, Report, Round, Tally }
 import ./layout { Width, depth, group_count, levels_above, place_of_group, place_of_seat, root }
 import ./relay { Bells, Duty, ring }
-import ./roster { Entry, MemberId }
+import ./roster { Entry, MemberId, in_joining_order }
 
 pub type Tree { pub readonly key: Notify, width: Width, root_lock: Size }
 
@@ -30,6 +30,8 @@ pub data Attendance { name: Text, depth: Size, has_arrived: Bool }
 
 // Returns the names of the members who haven't arrived.
 pub fn RollCall.latecomers(self) -> List<Text> {
+  claim result == @members.flat_map(member => if member.has_arrived { [] } else { [member.name] })
+
   @members.filter(member => not member.has_arrived).map(member => member.name)
 }
 
@@ -165,6 +167,22 @@ pub fn Tree.note_missed_watch(self) { Locks.note_missed_watch(@root_lock, @key) 
 
 // Settles a round for a member whose time is up, so that afterward it has either ended or broken.
 pub fn Tree.time_out(self, id: MemberId, round: Round) {
+  // It only breaks the barrier to name the latecomers in a roll call of this round's members.
+  claim before Tree.call_roll(_, asked, seats) {
+    asked == round
+      and last Locks.seating returned seating
+      and seating.0 == round
+      and seating.1 == seats
+  }
+
+  claim before Tree.break_with(_, reason) {
+    last Tree.call_roll returned roll
+      and reason is :timed_out(late)
+      and late.round == round
+      and late.latecomers == roll.latecomers()
+      and not late.latecomers.is_empty()
+  }
+
   // This only takes another pass if someone joins during one.
   while @outcome(id, round) is none {
     (current, seats) = Locks.seating(@root_lock, @key)
@@ -197,19 +215,46 @@ pub fn Tree.roll_call(self) -> RollCall {
 }
 
 fn Tree.call_roll(self, round: Round, seats: [Entry?]) -> RollCall {
-  var found = List<(MemberId, Attendance)>()
-  for number, seat in seats {
-    entry = seat else continue
-    if entry.is_leaving { continue }
+  spec order = in_joining_order(seats)
 
-    place = place_of_seat(@width, number)
-    has_arrived = Locks.has_arrived(@lock(place.group), @key, place, round, entry.id)
-    attendance = Attendance { name: entry.name, depth: depth(@width, place.group), has_arrived }
-    found.push((entry.id, attendance))
+  // Each member is listed once, with what its own group said of it in this round.
+  claim result.round == round
+    and result.members.size == order.size
+    and Locks.has_arrived.calls.size == order.size
+  claim every at, member in result.members {
+    @is_answer(member, Locks.has_arrived.calls[at], round, order[at].0, order[at].1)
+      and seats[order[at].1]?.name == member.name
   }
 
-  found.sort_by_int(((id, _)) => id)
-  RollCall { round, members: found.map(((_, attendance)) => attendance) }
+  var members = List<Attendance>()
+  for done, (id, seat) in in_joining_order(seats) {
+    invariant members.size == done and Locks.has_arrived.calls.size == done
+    invariant every at, member in members {
+      @is_answer(member, Locks.has_arrived.calls[at], round, order[at].0, order[at].1)
+        and seats[order[at].1]?.name == member.name
+    }
+
+    entry = seats[seat] else panic("a member's seat isn't empty")
+    place = place_of_seat(@width, seat)
+    has_arrived = Locks.has_arrived(@lock(place.group), @key, place, round, id)
+    members.push(Attendance { name: entry.name, depth: depth(@width, place.group), has_arrived })
+  }
+
+  RollCall { round, members }
+}
+
+spec fn Tree.is_answer(
+  self,
+  member: Attendance,
+  call: CallOf<Locks.has_arrived>,
+  round: Round,
+  id: MemberId,
+  seat: Size,
+) -> Bool {
+  call.args.place == place_of_seat(@width, seat)
+    and call.args.round == round
+    and call.args.id == id
+    and call.result == member.has_arrived
 }
 
 // Lock numbers wrap around, so in a large tree several groups share each lock.
