@@ -81,6 +81,8 @@ pub fn Member.round(self) -> Int { @position.round }
 
 // Announces that the member has finished its part of the round. It never waits for other members.
 pub fn Member.arrive(edit self, value: Int) fails Misuse | Broken uses Locks, tasks {
+  claim if succeeds { @tree.climbed_once(@position.seat) }
+
   if @has_arrived { fail Misuse.already_arrived }
   @position = @tree.arrive(@id, @position, value)
   @has_arrived = true
@@ -104,6 +106,19 @@ fn Member.collect(edit self, outcome: Outcome) -> i128 {
 // breaking it, call this inside `tasks.limit_waits`, or use `poll`.
 pub fn Member.wait(edit self, timeout: Duration = forever) -> i128 fails Canceled | Misuse | Broken
     uses Locks, tasks {
+  // Until its time runs out, it only locks the root, and only three times to change anything there.
+  claim never uses Locks except [
+    Locks.line_up,
+    Locks.withdraw,
+    Locks.note_missed_watch,
+    Locks.check,
+    Locks.outcome,
+    Tree.time_out,
+  ]
+  claim Locks.line_up.calls.size <= 1
+  claim if succeeds { Locks.withdraw.calls.size <= 1 }
+  claim Locks.note_missed_watch.calls.size <= 1
+
   if not @has_arrived { fail Misuse.not_arrived }
 
   if tasks.may_wait() and @waiter.wait(@tree, @id, @position, timeout) is some(outcome) {
@@ -123,6 +138,10 @@ pub fn Member.wait(edit self, timeout: Duration = forever) -> i128 fails Cancele
 // Crosses the barrier in one call, for a member that has nothing to do meanwhile.
 pub fn Member.arrive_and_wait(edit self, value: Int, timeout: Duration = forever) -> i128
     fails Canceled | Misuse | Broken uses Locks, tasks {
+  // A whole crossing takes the locks of one arrival and one wait.
+  claim Member.arrive.calls.size == 1 and Member.wait.calls.size <= 1
+  claim never uses Locks except [Member.arrive, Member.wait]
+
   @arrive(value)
   @wait(timeout)
 }

@@ -79,6 +79,14 @@ pub fn Tree.join(self, name: Str) -> (MemberId, Position) {
 
 // Each step is safe to repeat, so one thread can finish what another began.
 pub fn Tree.leave(self, id: MemberId) {
+  // A seat is only freed once its group has been told, by an arrival that brings nothing.
+  claim before Tree.climb(_, arrival) {
+    last Locks.start_leaving(_, _, id) returned some(position)
+      and arrival == @member_arrival(id, position, 0)
+  }
+
+  claim before Locks.finish_leaving(_, _, leaver) { leaver == id and Tree.climb returned _ }
+
   position = Locks.start_leaving(@root_lock, @key, id) else return
   _ = @climb(@member_arrival(id, position, 0))
   Locks.finish_leaving(@root_lock, @key, id)
@@ -87,6 +95,22 @@ pub fn Tree.leave(self, id: MemberId) {
 // Counts a member's arrival, and returns the position at which it was counted. That's `known`,
 // unless the caller's copy of the member has missed a round.
 pub fn Tree.arrive(self, id: MemberId, known: Position, value: Int) -> Position {
+  // It takes one lock for each level at most, and two more each time that its group refuses it.
+  claim if succeeds { @climbed_once(result.seat) }
+  claim before Locks.position { last Tree.climb returned false }
+  claim never uses Locks except [Locks.arrive, Locks.position]
+
+  // It brings the caller's number, to a position that the board gave, until that's accepted.
+  claim before Tree.climb(_, arrival) {
+    Tree.climb never returned true
+      and (arrival == @member_arrival(id, known, value)
+        or any Locks.position(_, _, asked) returned actual {
+          asked == id and arrival == @member_arrival(id, actual, value)
+        })
+  }
+
+  claim succeeds == (Tree.climb returned true)
+
   var position = known
   while not @climb(@member_arrival(id, position, value)) {
     actual = Locks.position(@root_lock, @key, id)
@@ -95,6 +119,11 @@ pub fn Tree.arrive(self, id: MemberId, known: Position, value: Int) -> Position 
   }
 
   position
+}
+
+// Whether the arrivals so far, apart from refused ones, are no more than this seat has levels.
+pub spec fn Tree.climbed_once(self, seat: Size) -> Bool {
+  Locks.arrive.calls.size - Locks.position.calls.size <= levels_above(@width, seat / @width) + 1
 }
 
 fn Tree.member_arrival(self, id: MemberId, position: Position, value: Int) -> Arrival {
@@ -115,10 +144,35 @@ fn Tree.climb(self, first: Arrival) -> Bool {
   spec levels = levels_above(@width, first.place.group)
 
   claim Locks.arrive.calls.size <= levels + 1
+  claim if not result { Locks.arrive.calls.size == 1 }
   claim never uses Locks except [Locks.arrive]
+
+  // Each group is asked under its own lock, and is given the report of the one before it.
+  claim before Locks.arrive(lock, key, arrival) {
+    lock == @root_lock + arrival.place.group and key == @key
+  }
+
+  claim before Locks.arrive(_, _, arrival) {
+    (Locks.arrive never called and arrival == first)
+      or (last Locks.arrive(_, _, below) returned :completed(report)
+        and below.place.group != root
+        and arrival == @group_arrival(below.place.group, below.round, report))
+  }
+
+  // No report is dropped, and the end of a round is announced.
+  claim Locks.arrive called and not last Locks.arrive returned :completed(_)
+  claim result == (Locks.arrive.calls[0].result is not some(:refused))
+  claim after Locks.arrive returned :ended_round | :ended_with_sleepers(_) { wake(@key) called }
 
   var arrival = first
   loop {
+    invariant if Locks.arrive.calls.size == 0 {
+      arrival == first
+    } else {
+      arrival.place.group < first.place.group
+        and Locks.arrive.calls[0].result is some(:completed(_))
+    }
+
     match Locks.arrive(@lock(arrival.place.group), @key, arrival) {
       :completed(report) => arrival = @group_arrival(arrival.place.group, arrival.round, report)
       :counted => return true

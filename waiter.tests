@@ -47,6 +47,19 @@ test "every waiter is woken at once, whichever member is last" {
   expect ends.all(end => end == "{count} at 2ms")
 }
 
+test "a waiter reads the root once for each time that it wakes" {
+  gate = Barrier.new()
+  count = each(16, 50)
+  var members = settled_members(gate, count), last = members.remove(0)
+  polls = Locks.outcome.calls.size
+  _ = cross(members, _ => forever, () => last.arrive(1) catch e { panic("{e}") })
+
+  // Each of the three leaders also looks as its watch ends, and as it goes to sleep.
+  expect Locks.check.calls.size == members.size + 3 * 2
+  expect Locks.outcome.calls.size == polls
+  expect Locks.withdraw never called
+}
+
 test "a waiter that gives up doesn't strand those that it was to wake" {
   gate = Barrier.new()
   var members = settled_members(gate, 50), last = members.remove(49)
