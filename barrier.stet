@@ -6,10 +6,11 @@ pub module
 part stripe
 
 import tasks { Notify }
-import ./board { Board, Outcome, Position }
+import ./board { Outcome, Position }
 import ./group { Arrival, Group, Report, Round }
+import ./hub { Hub, Verdict, arrive_below_root }
 import ./layout { Place, root }
-import ./relay { Bells, Duty, LaneBells, Relay, Visit, no_bells }
+import ./relay { Bells, Duty, Visit, no_bells }
 import ./roster { Entry, MemberId }
 import ./tree { Tree }
 import ./waiter { Waiter }

@@ -3,38 +3,11 @@
 
 part of barrier
 
-internal type Verdict =
-  // It's a repeat, or out of date, or the barrier is broken.
-  | refused
-  | counted
-  // It completed its group, whose report has to be taken to the group above.
-  | completed(Report)
-  // It was the last that the round lacked, so the waiters have to be woken.
-  | ended_round
-  // The same, and these sleepers have no leader to ring them.
-  | ended_with_sleepers(LaneBells)
-
 // What a member finds as it begins to wait.
 internal type Turn = ended(Outcome) | waiting(Duty) | shares_threads
 
 // What a waiter finds once its round has ended, with the bells that it has to ring.
 internal data Release { outcome: Outcome, bells: Bells }
-
-// What a barrier keeps under its root's lock. The root group's counts and the board's round end up
-// side by side, so that an arrival needs few cache lines.
-type Hub { group: Group, board: Board, relay: Relay }
-
-fn Hub.arrive(edit self, arrival: Arrival) -> Verdict {
-  if @board.broken is not none or not @group.record(arrival) { return :refused }
-  if not @board.end_round_if_complete(arrival.round, @group.tally) { return :counted }
-  bells = @relay.end_round(arrival.round, @board.roster.seats.size) else return :ended_round
-  :ended_with_sleepers(bells)
-}
-
-fn Hub.wake_everyone(self, key: Notify) {
-  key.wake_all()
-  @relay.ring_all()
-}
 
 // A barrier's key is also what its members wait on.
 pub port type Stripe {
@@ -76,8 +49,7 @@ internal fn Stripe.arrive(edit self, _lock: Int, key: Notify, arrival: Arrival) 
   }
 
   edit counter = @groups.get((key, arrival.place.group)) else return :refused
-  if not counter.record(arrival) { return :refused }
-  if counter.report(arrival.round) is some(report) { :completed(report) } else { :counted }
+  arrive_below_root(edit counter, arrival)
 }
 
 internal fn Stripe.report(self, _lock: Int, key: Notify, number: Size, round: Round) -> Report?
@@ -103,7 +75,7 @@ internal fn Stripe.has_arrived(
 // These are called under the root's lock.
 
 internal fn Stripe.add_hub(edit self, _lock: Int, key: Notify, width: Width) {
-  @hubs[key] = Hub { group: Group.new(width, root), board: Board.new(), relay: Relay.new() }
+  @hubs[key] = Hub.new(width)
 }
 
 // Returns the most seats that the barrier has had, or none if it was already closed.

@@ -2,7 +2,8 @@
 // time, so that any number of them can be held partway while other things happen.
 
 import random
-import ./barrier { Verdict, locks }
+import ./barrier { locks }
+import ./hub { Verdict }
 
 with Locks = locks()
 

@@ -1,0 +1,43 @@
+// What an arrival does at the root, and at a group below it, once that has been found and locked.
+
+import tasks { Notify }
+import ./board { Board }
+import ./group { Arrival, Group, Report }
+import ./layout { Width, root }
+import ./relay { LaneBells, Relay }
+
+internal type Verdict =
+  // It's a repeat, or out of date, or the barrier is broken.
+  | refused
+  | counted
+  // It completed its group, whose report has to be taken to the group above.
+  | completed(Report)
+  // It was the last that the round lacked, so the waiters have to be woken.
+  | ended_round
+  // The same, and these sleepers have no leader to ring them.
+  | ended_with_sleepers(LaneBells)
+
+pub fn arrive_below_root(edit counter: Group, arrival: Arrival) -> Verdict {
+  if not counter.record(arrival) { return :refused }
+  if counter.report(arrival.round) is some(report) { :completed(report) } else { :counted }
+}
+
+// What a barrier keeps under its root's lock. The root group's counts and the board's round end up
+// side by side, so that an arrival needs few cache lines.
+internal data Hub { group: Group, board: Board, relay: Relay }
+
+pub fn Hub.new(width: Width) -> Hub {
+  Hub { group: Group.new(width, root), board: Board.new(), relay: Relay.new() }
+}
+
+pub fn Hub.arrive(edit self, arrival: Arrival) -> Verdict {
+  if @board.broken is not none or not @group.record(arrival) { return :refused }
+  if not @board.end_round_if_complete(arrival.round, @group.tally) { return :counted }
+  bells = @relay.end_round(arrival.round, @board.roster.seats.size) else return :ended_round
+  :ended_with_sleepers(bells)
+}
+
+pub fn Hub.wake_everyone(self, key: Notify) {
+  key.wake_all()
+  @relay.ring_all()
+}
