@@ -56,11 +56,11 @@ internal data Outcome { total: i128, next: Position }
 pub type Board {
   pub readonly round: Round = 0,
   // One total is enough, since the next round can't end until each member has arrived again.
-  last_total: i128 = 0,
+  pub readonly last_total: i128 = 0,
   // How many have been members in this round. One who leaves still has to be heard from.
-  expected: Size = 0,
+  pub readonly expected: Size = 0,
   pub readonly broken: Broken? = none,
-  last_id: MemberId = 0,
+  pub readonly last_id: MemberId = 0,
   pub readonly most_seats: Size = 0,
   pub readonly roster: Roster,
 }
@@ -78,6 +78,10 @@ pub type Board {
   }
 
 pub fn Board.new() -> Board { Board { roster: Roster.new() } }
+
+pub spec fn Board.is_new(self) -> Bool {
+  (@round, @expected, @roster.seats.size) == (0, 0, 0) and @broken is none
+}
 
 pub fn Board.admit(edit self, name: Str) -> (MemberId, Position) {
   claim fails == (old @broken is not none)
@@ -112,11 +116,7 @@ pub fn Board.end_round_if_complete(edit self, round: Round, tally: Tally) -> Boo
   claim result == (@broken is none and round == old @round and tally.count == old @expected)
   claim if result { @round == round + 1 and @last_total == tally.sum }
 
-  // The next round begins with no gaps, and so with no more levels than its members need.
-  claim if result {
-    @expected == @roster.seats.size and @roster.seats.all(is_staying)
-  }
-
+  claim if result { @has_ended_round(old self, tally) }
   claim if not result { identical(self, old self) }
 
   if @broken is not none or round != @round or tally.count != @expected { return false }
@@ -125,6 +125,20 @@ pub fn Board.end_round_if_complete(edit self, round: Round, tally: Tally) -> Boo
   @roster.close_gaps()
   @expected = @roster.seats.size
   true
+}
+
+// Whether this is `before`, once its round has ended with this tally. The next one has the members
+// who stayed, with no gaps, and so no more levels than they need.
+pub spec fn Board.has_ended_round(self, before: Board, tally: Tally) -> Bool {
+  tally.count == before.expected
+    and @last_total == tally.sum
+    and @round == before.round + 1
+    and @last_id == before.last_id
+    and @broken is none
+    and @expected == @roster.seats.size
+    and @expected == before.roster.seats.count(is_staying)
+    and (every held in @roster.seats { is_staying(held) and before.roster.seats.has(held) })
+    and every held in before.roster.seats { not is_staying(held) or @roster.seats.has(held) }
 }
 
 // Returns how a round that a member has arrived in ended, or none if it hasn't. A round that ended

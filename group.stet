@@ -34,14 +34,14 @@ data Subtotal { round: Int = -1, tally: Tally = Tally {} }
 
 // An ordinary arrival only writes to the fields that are about this round, which are side by side.
 internal type Group {
-  width: Width,
-  number: Size,
+  pub readonly width: Width,
+  pub readonly number: Size,
   // For each seat, the id of the last member to arrive there.
   ids: List<Int>,
   // Most groups have none below them, so this only grows when one reports.
   subtotals: List<Subtotal> = [],
   // The fields below are about this round.
-  round: Round = 0,
+  pub readonly round: Round = 0,
   slots_heard: Size = 0,
   seats: Size = 0,
   pub readonly tally: Tally = Tally {},
@@ -69,6 +69,43 @@ pub spec fn Group.has_heard_from(self, slot: Int, round: Int) -> Bool {
   @subtotals.get(slot - @width) is some(latest) and latest.round == round
 }
 
+// What it has counted in a round, which has to be its latest or one that it hasn't reached.
+pub spec fn Group.tally_in(self, round: Int) -> Tally {
+  if round == @round { @tally } else { Tally {} }
+}
+
+// The part of that which the group below this slot has reported.
+pub spec fn Group.reported_to(self, slot: Int, round: Int) -> Tally {
+  claim if not @has_heard_from(slot, round) and round >= @round { result == Tally {} }
+
+  if @subtotals.get(slot - @width) is some(latest) { latest.tally_in(round) } else { Tally {} }
+}
+
+// Whether an arrival at this slot would be a repeat, or out of date.
+pub spec fn Group.refuses(self, slot: Int, round: Int, serial: Int) -> Bool {
+  latest = @ids.get(slot) else @reported_to(slot, round).count
+  round < @round or (@has_heard_from(slot, round) and serial <= latest)
+}
+
+// All that accepting an arrival does, for the proof about the whole tree.
+pub spec fn Group.has_accepted(self, before: Group, arrival: Arrival) -> Bool {
+  Arrival { place, round, serial, tally, .. } = arrival
+  replaced = before.reported_to(place.slot, round)
+  (@width, @number, @round) == (before.width, before.number, round)
+    and @tally.count == before.tally_in(round).count - replaced.count + tally.count
+    and @tally.sum == before.tally_in(round).sum - replaced.sum + tally.sum
+    and (every slot in 0..2 * @width {
+      @has_heard_from(slot, round) == (slot == place.slot or before.has_heard_from(slot, round))
+    })
+    and (every slot in 0..@width {
+      @ids.get(slot) == if slot == place.slot { serial } else { before.ids.get(slot) }
+    })
+    and every slot in @width..2 * @width {
+      @reported_to(slot, round)
+        == if slot == place.slot { tally } else { before.reported_to(slot, round) }
+    }
+}
+
 pub fn Group.new(width: Width, number: Size) -> Group {
   Group { width, number, ids: List.filled(width, 0) }
 }
@@ -76,6 +113,8 @@ pub fn Group.new(width: Width, number: Size) -> Group {
 // Whether a slot has had this arrival, or a later one.
 pub fn Group.has_heard(self, slot: Size, round: Round, serial: Int) -> Bool {
   require slot < 2 * @width
+
+  claim result == @refuses(slot, round, serial)
 
   if round != @round { return round < @round }
   if slot < @width { return @seats_heard.has(u8(slot)) and serial <= @ids[slot] }
@@ -107,13 +146,7 @@ pub fn Group.record(edit self, arrival: Arrival) -> Bool {
     }
   }
 
-  // It has then heard from that slot, and from no other that it hadn't heard from in that round.
-  claim if result {
-    every slot in 0..2 * @width {
-      @has_heard_from(slot, arrival.round)
-        == (slot == at or (old self).has_heard_from(slot, arrival.round))
-    }
-  }
+  claim if result { @has_accepted(old self, arrival) }
 
   // A member's number is added, while a group's report takes the place of its last one.
   spec replaced = if at < old @width {

@@ -20,7 +20,7 @@ import ./layout { Width, depth, group_count, levels_above, place_of_group, place
 import ./relay { Bells, Duty, ring }
 import ./roster { Entry, MemberId, in_joining_order }
 
-pub type Tree { pub readonly key: Notify, width: Width, root_lock: Size }
+pub type Tree { pub readonly key: Notify, pub readonly width: Width, root_lock: Size }
 
 // The round that's under way, and its members in the order in which they joined.
 pub data RollCall { round: Int, members: List<Attendance> }
@@ -126,13 +126,13 @@ pub spec fn Tree.climbed_once(self, seat: Size) -> Bool {
   Locks.arrive.calls.size - Locks.position.calls.size <= levels_above(@width, seat / @width) + 1
 }
 
-fn Tree.member_arrival(self, id: MemberId, position: Position, value: Int) -> Arrival {
+pub fn Tree.member_arrival(self, id: MemberId, position: Position, value: Int) -> Arrival {
   Position { round, seat, seats } = position
   tally = Tally { count: 1, sum: value }
   Arrival { place: place_of_seat(@width, seat), round, serial: id, tally, seats }
 }
 
-fn Tree.group_arrival(self, group: Size, round: Round, report: Report) -> Arrival {
+pub fn Tree.group_arrival(self, group: Size, round: Round, report: Report) -> Arrival {
   Report { tally, seats } = report
   Arrival { place: place_of_group(@width, group), round, serial: tally.count, tally, seats }
 }

@@ -1,0 +1,98 @@
+// A barrier's real hub and groups, in one value. Each method is what happens under one lock.
+
+part of proved
+
+// A group that no join has made yet is just like a new one, so here they all exist from the start.
+pub type Counters { tree: Tree, hub: Hub, lower: List<Group> }
+
+spec fn Counters.at(self, round: Int) -> Snapshot {
+  Snapshot { width: @tree.width, groups: [@hub.group] + @lower, round }
+}
+
+spec fn Counters.now(self) -> Snapshot { @at(@hub.board.round) }
+
+pub fn Counters.new(tree: Tree, lower_groups: u32) -> Counters {
+  claim result.now().is_tree() and result.now().is_fresh() and result.hub.board.is_new()
+
+  lower = List.filled_by(lower_groups, at => Group.new(tree.width, at + 1))
+  Counters { tree, hub: Hub.new(tree.width), lower }
+}
+
+// The round has either gone on as it was, or ended with the root's tally.
+spec fn Counters.has_judged(self, before: Board) -> Bool {
+  identical(@hub.board, before) or @hub.board.has_ended_round(before, @at(before.round).tally(root))
+}
+
+// This is `Stripe.arrive`, with a list in place of its maps.
+fn Counters.deliver(edit self, arrival: Arrival) -> Verdict {
+  spec before = (old self).now()
+  spec at = arrival.place.group
+
+  proved require @is_working() and at < before.groups.size and arrival.place.slot < 2 * before.width
+  proved require arrival.round == before.round
+    or before.groups[at].refuses(arrival.place.slot, arrival.round, arrival.serial)
+
+  claim (result is :refused)
+    == before.groups[at].refuses(arrival.place.slot, arrival.round, arrival.serial)
+  claim if result is :refused {
+    identical(@now(), before) and identical(@hub.board, old @hub.board)
+  } else {
+    @at(before.round).has_accepted(before, arrival)
+  }
+
+  claim @has_judged(old @hub.board)
+
+  if arrival.place.group == root { return @hub.arrive(arrival) }
+  arrive_below_root(edit @lower[arrival.place.group - 1], arrival)
+}
+
+pub fn Counters.count_member(edit self, id: MemberId, position: Position, value: Int) -> Verdict {
+  spec before = (old self).now()
+  spec is_refused = before.refuses_member(position.seat, position.round, id)
+
+  proved require @is_working() and before.has_seat(position.seat)
+  proved require position.round == before.round or is_refused
+
+  claim (result is :refused) == is_refused
+  claim if is_refused {
+    identical(@now(), before) and identical(@hub.board, old @hub.board)
+  } else {
+    @at(before.round).has_counted_member(before, position.seat, id, value)
+  }
+
+  claim @has_judged(old @hub.board) and @at(before.round).is_tree()
+
+  arrival = @tree.member_arrival(id, position, value)
+  prove is_from_seat(before.width, arrival, position.seat)
+  verdict = @deliver(arrival)
+  proof if not is_refused {
+    member_is_counted(before, @at(before.round), arrival, position.seat)
+  }
+
+  verdict
+}
+
+pub fn Counters.count_report(edit self, from: Size, round: Round, report: Report) -> Verdict {
+  spec before = (old self).now()
+  spec is_refused = before.refuses_report(from, round, report.tally.count)
+
+  proved require @is_working() and root < from < before.groups.size and report.tally.count > 0
+  proved require round == before.round or is_refused
+
+  claim (result is :refused) == is_refused
+  claim if is_refused {
+    identical(@now(), before) and identical(@hub.board, old @hub.board)
+  } else {
+    @at(before.round).has_counted_report(before, from, report.tally)
+  }
+
+  claim @has_judged(old @hub.board) and @at(before.round).is_tree()
+
+  arrival = @tree.group_arrival(from, round, report)
+  prove is_from_group(before.width, arrival, from)
+  verdict = @deliver(arrival)
+  proof if not is_refused { report_is_counted(before, @at(before.round), arrival, from) }
+  verdict
+}
+
+spec fn Counters.is_working(self) -> Bool { @now().is_tree() and @hub.board.broken is none }

@@ -1,0 +1,202 @@
+// All of a tree's groups at one moment, and what one accepted arrival does to them. The other
+// proofs can then speak of seats and groups, and leave the arithmetic of slots to this one.
+
+part of proved
+
+// The round is the one that's under way.
+spec data Snapshot { width: Width, groups: List<Group>, round: Int }
+
+spec fn Snapshot.is_tree(self) -> Bool {
+  @groups.size > 0 and @round >= 0 and every number, group in @groups {
+    group.width == @width and group.number == number and group.round <= @round
+  }
+}
+
+spec fn Snapshot.has_seat(self, seat: Int) -> Bool {
+  seat >= 0 and group_of(@width, seat) < @groups.size
+}
+
+spec fn group_of(width: Width, seat: Int) -> Int {
+  opaque
+
+  claim if seat >= 0 { 0 <= result <= seat }
+
+  seat / width
+}
+
+spec fn slot_of(width: Width, seat: Int) -> Int {
+  opaque
+
+  claim if seat >= 0 {
+    0 <= result < width and group_of(width, seat) * width + result == seat
+  }
+
+  seat % width
+}
+
+// What a group has counted in this round.
+spec fn Snapshot.tally(self, number: Int) -> Tally {
+  opaque
+
+  @groups.get(number)?.tally_in(@round) else Tally {}
+}
+
+// How much of that the group above it has been told of.
+spec fn Snapshot.passed_up(self, number: Int) -> Tally {
+  opaque
+
+  claim if number == root { result == Tally {} }
+
+  if number <= root { return Tally {} }
+  above = @groups.get(group_of(@width, number - 1)) else return Tally {}
+  above.reported_to(@width + slot_of(@width, number - 1), @round)
+}
+
+spec fn Snapshot.refuses_member(self, seat: Int, round: Int, id: Int) -> Bool {
+  opaque
+
+  seat >= 0
+    and @groups.get(group_of(@width, seat)) is some(group)
+    and group.refuses(slot_of(@width, seat), round, id)
+}
+
+spec fn Snapshot.refuses_report(self, from: Int, round: Int, count: Int) -> Bool {
+  opaque
+
+  from > root
+    and @groups.get(group_of(@width, from - 1)) is some(above)
+    and above.refuses(@width + slot_of(@width, from - 1), round, count)
+}
+
+// Whether this is `before`, once one group has accepted the arrival.
+spec fn Snapshot.has_accepted(self, before: Snapshot, arrival: Arrival) -> Bool {
+  Place { group: at, slot } = arrival.place
+  before.is_tree()
+    and @is_like(before)
+    and at < @groups.size
+    and arrival.round == @round
+    and not before.groups[at].refuses(slot, @round, arrival.serial)
+    and @groups[at].has_accepted(before.groups[at], arrival)
+    and every number, group in @groups { number == at or identical(group, before.groups[number]) }
+}
+
+spec fn Snapshot.is_like(self, other: Snapshot) -> Bool {
+  @width == other.width and @groups.size == other.groups.size and @round == other.round
+}
+
+// Whatever was refused is still refused.
+spec fn Snapshot.remembers(self, before: Snapshot) -> Bool {
+  every at: Size {
+    every round: Round {
+      every serial: Int {
+        (not before.refuses_member(at, round, serial) or @refuses_member(at, round, serial))
+          and (not before.refuses_report(at, round, serial) or @refuses_report(at, round, serial))
+      }
+    }
+  }
+}
+
+// One group's tally has grown by this much, and no other's has changed.
+spec fn Snapshot.has_added(self, before: Snapshot, at: Int, count: Int, sum: Int) -> Bool {
+  @is_like(before)
+    and 0 <= at < @groups.size
+    and @tally(at).count == before.tally(at).count + count
+    and @tally(at).sum == before.tally(at).sum + sum
+    and every number in 0..@groups.size { number == at or @tally(number) == before.tally(number) }
+}
+
+spec fn Snapshot.has_counted_member(
+  self,
+  before: Snapshot,
+  seat: Int,
+  id: Int,
+  value: Int,
+) -> Bool {
+  @has_added(before, group_of(@width, seat), 1, value)
+    and @remembers(before)
+    and (every number in 0..@groups.size { @passed_up(number) == before.passed_up(number) })
+    and every at: Size {
+      every other: MemberId {
+        @refuses_member(at, @round, other)
+          == (before.refuses_member(at, @round, other) or (at == seat and other <= id))
+      }
+    }
+}
+
+spec fn Snapshot.has_counted_report(self, before: Snapshot, from: Int, tally: Tally) -> Bool {
+  replaced = before.passed_up(from)
+  root < from < @groups.size
+    and tally.count > replaced.count
+    and @has_added(
+      before,
+      group_of(@width, from - 1),
+      tally.count - replaced.count,
+      tally.sum - replaced.sum,
+    )
+    and @remembers(before)
+    and (every number in 0..@groups.size {
+      @passed_up(number) == if number == from { tally } else { before.passed_up(number) }
+    })
+    and every seat: Size {
+      every id: MemberId {
+        @refuses_member(seat, @round, id) == before.refuses_member(seat, @round, id)
+      }
+    }
+}
+
+spec fn is_from_seat(width: Width, arrival: Arrival, seat: Int) -> Bool {
+  seat >= 0
+    and arrival.place.group == group_of(width, seat)
+    and arrival.place.slot == slot_of(width, seat)
+    and arrival.tally.count == 1
+}
+
+spec fn is_from_group(width: Width, arrival: Arrival, from: Int) -> Bool {
+  from > root
+    and arrival.place.group == group_of(width, from - 1)
+    and arrival.place.slot == width + slot_of(width, from - 1)
+    and arrival.serial == arrival.tally.count
+    and arrival.serial > 0
+}
+
+proof fn nothing_is_forgotten(before: Snapshot, now: Snapshot, arrival: Arrival) {
+  require now.has_accepted(before, arrival)
+  require arrival.place.slot < now.width or arrival.serial == arrival.tally.count
+
+  claim now.remembers(before)
+}
+
+proof fn member_is_counted(before: Snapshot, now: Snapshot, arrival: Arrival, seat: Int) {
+  require now.has_accepted(before, arrival), is_from_seat(now.width, arrival, seat)
+
+  claim now.has_counted_member(before, seat, arrival.serial, arrival.tally.sum)
+
+  nothing_is_forgotten(before, now, arrival)
+}
+
+proof fn report_is_counted(before: Snapshot, now: Snapshot, arrival: Arrival, from: Int) {
+  require now.has_accepted(before, arrival), is_from_group(now.width, arrival, from)
+  require from < now.groups.size
+
+  claim now.has_counted_report(before, from, arrival.tally)
+
+  nothing_is_forgotten(before, now, arrival)
+}
+
+spec fn Snapshot.next_round(self) -> Snapshot { Snapshot { ..self, round: @round + 1 } }
+
+// Nothing has been counted in this round.
+spec fn Snapshot.is_fresh(self) -> Bool {
+  (every number in 0..@groups.size {
+    @tally(number) == Tally {} and @passed_up(number) == Tally {}
+  })
+    and every seat: Size {
+      every id: MemberId { not @refuses_member(seat, @round, id) }
+    }
+}
+
+pub proof fn next_round_is_fresh(now: Snapshot) {
+  require now.is_tree()
+
+  claim now.next_round().is_fresh() and now.next_round().remembers(now)
+}
