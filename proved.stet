@@ -1,10 +1,243 @@
 // The proof that joins the parts. Nothing here is built into a program.
+//
+// No call holds two locks, so whatever threads do to a barrier is a series of steps, each under one
+// lock. A `Run` takes those steps on the real board and groups. Its methods can be called in any
+// order, and any arrival or report can be held up for ever, or repeated. Its claims hold
+// throughout.
+//
+// It leaves out breaks, after which the board's own claim says that no round ends.
 
-part proofs/counters, proofs/snapshot
+part proofs/counters, proofs/members, proofs/snapshot, proofs/totals
 
 import ./board { Board, Position }
 import ./group { Arrival, Group, Report, Round, Tally }
 import ./hub { Hub, Verdict, arrive_below_root }
-import ./layout { Place, Width, root }
-import ./roster { MemberId }
+import ./layout { Place, Width, place_of_group, place_of_seat, root }
+import ./roster { Entry, MemberId }
 import ./tree { Tree }
+
+// What each member has brought to a round, going by which arrivals weren't refused.
+type Ledger = Map<MemberId, Int>
+
+// A position that the board once gave to some thread, and what that thread may do next.
+data Ticket { id: MemberId, position: Position, purpose: Purpose }
+type Purpose = arrive | tell_group | free_seat
+
+// A report that some thread has been given to take to the group above.
+data Sent { from: Size, round: Round, report: Report }
+
+pub type Run {
+  counters: Counters,
+  tickets: List<Ticket> = [],
+  reports: List<Sent> = [],
+  brought: Ledger = Map(),
+}
+  claim @counters.is_working()
+  claim is_sound(@counters.now(), @counters.hub.board, @tickets, @reports, @brought)
+
+spec fn is_sound(
+  now: Snapshot,
+  board: Board,
+  tickets: [Ticket],
+  reports: [Sent],
+  brought: Ledger,
+) -> Bool {
+  now.adds_up_to(brought.size, brought.values().sum())
+    and now.explains_all(reports)
+    and now.agrees_with(board, brought)
+    and now.honors_all(board, tickets)
+    and every seat in 0..board.roster.seats.size { now.has_seat(seat) }
+}
+
+// Whether everyone on the roster has arrived, or has told its group that it's leaving.
+spec fn has_everyone(board: Board, brought: Ledger) -> Bool {
+  every seat in board.roster.seats {
+    if seat is some(entry) { brought.has(entry.id) }
+  }
+}
+
+// The spec's promise, about a step that returns the ledger if it ends the round.
+spec fn keeps_promise(before: Board, now: Board, ended: Ledger?) -> Bool {
+  brought = ended else return identical(now, before)
+  now.round == before.round + 1
+    and has_everyone(before, brought)
+    and now.last_total == brought.values().sum()
+}
+
+pub fn Run.new(tree: Tree, lower_groups: u32) -> Run {
+  counters = Counters.new(tree, lower_groups)
+  brought = Ledger()
+  proof fresh_round_adds_up(counters.now())
+  proof everyone_is_awaited(counters.now(), counters.hub.board, brought)
+  Run { counters, brought }
+}
+
+pub fn Run.join(edit self, name: Str) {
+  require @counters.hub.board.roster.seats.size / @counters.tree.width <= @counters.lower.size
+
+  spec now = @counters.now()
+  spec board = @counters.hub.board
+  prove now.has_seat(board.roster.seats.size)
+
+  (id, position) = @counters.hub.board.admit(name)
+  ticket = Ticket { id, position, purpose: :arrive }
+  proof {
+    prove identical(@counters.now(), now)
+    newcomer_is_awaited(now, board, @counters.hub.board, @brought, id, position.seat)
+    newcomer_is_honored(now, board, @counters.hub.board, @tickets, ticket)
+  }
+
+  @tickets.push(ticket)
+}
+
+// A member learns its next position as it collects a total.
+pub fn Run.collect(edit self, id: MemberId, round: Round) -> i128? {
+  outcome = try @counters.hub.board.outcome(id, round)
+  @tickets.push(Ticket { id, position: outcome.next, purpose: :arrive })
+  outcome.total
+}
+
+// A copy of a member whose arrival was refused asks where it should have been.
+pub fn Run.catch_up(edit self, id: MemberId) {
+  @tickets.push(Ticket { id, position: @counters.hub.board.position(id), purpose: :arrive })
+}
+
+pub fn Run.start_leaving(edit self, id: MemberId) {
+  proof unfold @counters.now().agrees_with(@counters.hub.board, @brought)
+  position = @counters.hub.board.start_leaving(id) else return
+  @tickets.push(Ticket { id, position, purpose: :tell_group })
+}
+
+pub fn Run.finish_leaving(edit self, ticket: Size) {
+  require ticket < @tickets.size and @tickets[ticket].purpose is :free_seat
+
+  proof unfold @counters.now().agrees_with(@counters.hub.board, @brought)
+  @counters.hub.board.finish_leaving(@tickets[ticket].id)
+}
+
+// Takes a member, or one that's leaving, as far as its own group.
+pub fn Run.arrive(edit self, ticket: Size, value: Int) -> Ledger? {
+  require ticket < @tickets.size
+
+  spec member = (old @tickets)[ticket].id
+  spec is_current = (old @tickets)[ticket].position.round == old @counters.hub.board.round
+  spec is_member = (old @counters.hub.board.roster.seats).any(seat => seat?.id == member)
+  spec is_due = is_current and is_member and not (old @brought).has(member)
+
+  claim keeps_promise(old @counters.hub.board, @counters.hub.board, result)
+
+  // A member's first arrival in the current round is accepted, and nothing else is.
+  claim (Counters.count_member returned :refused) == not is_due
+  claim if is_due {
+    (result else @brought).get(member) == value
+  } else {
+    identical(@brought, old @brought)
+  }
+
+  spec before = @counters.now()
+  spec board = @counters.hub.board
+  proof unfold before.agrees_with(board, @brought)
+
+  Ticket { id, position, purpose } = @tickets[ticket]
+  prove before.honors(board, @tickets[ticket])
+  verdict = @counters.count_member(id, position, value)
+  spec now = @counters.at(before.round)
+  if purpose is :tell_group { @tickets.push(Ticket { id, position, purpose: :free_seat }) }
+  if verdict is :refused { return none }
+
+  prove not @brought.has(id)
+  @brought[id] = value
+  proof member_adds_to_total(
+    before,
+    now,
+    position.seat,
+    id,
+    value,
+    old @brought.size,
+    (old @brought).values().sum(),
+  )
+  proof member_is_no_longer_awaited(
+    before,
+    now,
+    board,
+    old @brought,
+    @brought,
+    position.seat,
+    id,
+    value,
+  )
+  if verdict is :completed(report) {
+    from = place_of_seat(@counters.tree.width, position.seat).group
+    @reports.push(Sent { from, round: position.round, report })
+  }
+
+  prove now.explains_all(@reports)
+  prove now.honors_all(board, @tickets)
+  settle(@counters, proof_only(board), verdict, @tickets, @reports, edit @brought)
+}
+
+// Takes a report up one level.
+pub fn Run.pass_up(edit self, sent: Size) -> Ledger? {
+  require sent < @reports.size
+
+  claim keeps_promise(old @counters.hub.board, @counters.hub.board, result)
+
+  spec before = @counters.now()
+  spec board = @counters.hub.board
+
+  Sent { from, round, report } = @reports[sent]
+  prove before.explains(@reports[sent])
+  verdict = @counters.count_report(from, round, report)
+  spec now = @counters.at(before.round)
+  if verdict is :refused { return none }
+
+  proof report_keeps_total(before, now, from, report.tally, @brought.size, @brought.values().sum())
+  if verdict is :completed(next) {
+    @reports.push(Sent {
+      from: place_of_group(@counters.tree.width, from).group,
+      round,
+      report: next,
+    })
+  }
+
+  prove now.explains_all(@reports)
+  prove now.honors_all(board, @tickets)
+  prove now.agrees_with(board, @brought) by { unfold before.agrees_with(board, @brought) }
+  settle(@counters, proof_only(board), verdict, @tickets, @reports, edit @brought)
+}
+
+// If the verdict announces the round's end, returns its ledger and starts a new one.
+fn settle(
+  counters: Counters,
+  board: ProofOnly<Board>,
+  verdict: Verdict,
+  tickets: [Ticket],
+  reports: [Sent],
+  edit brought: Ledger,
+) -> Ledger? {
+  spec now = counters.at(board.round)
+
+  proved require now.is_tree() and board.broken is none and counters.has_judged(board, verdict)
+  proved require is_sound(now, board, tickets, reports, brought)
+
+  claim keeps_promise(board, counters.hub.board, result)
+    and identical(result else brought, old brought)
+  claim is_sound(counters.now(), counters.hub.board, tickets, reports, brought)
+
+  if verdict is not :ended_round | :ended_with_sleepers(_) { return none }
+  proof {
+    unfold now.agrees_with(board, brought)
+    count_range(board.roster.seats, seat => is_awaited(seat, brought))
+    full_count_is_everything(now, brought.size, brought.values().sum())
+    prove has_everyone(board, brought)
+    prove identical(counters.now(), now.next_round())
+    next_round_is_fresh(now)
+    fresh_round_adds_up(counters.now())
+    reports_expire(now, reports)
+    tickets_expire(now, board, counters.hub.board, brought, tickets)
+  }
+
+  ended = replace(edit brought, Map())
+  proof everyone_is_awaited(counters.now(), counters.hub.board, brought)
+  ended
+}

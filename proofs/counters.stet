@@ -3,7 +3,7 @@
 part of proved
 
 // A group that no join has made yet is just like a new one, so here they all exist from the start.
-pub type Counters { tree: Tree, hub: Hub, lower: List<Group> }
+type Counters { tree: Tree, hub: Hub, lower: List<Group> }
 
 spec fn Counters.at(self, round: Int) -> Snapshot {
   Snapshot { width: @tree.width, groups: [@hub.group] + @lower, round }
@@ -11,16 +11,18 @@ spec fn Counters.at(self, round: Int) -> Snapshot {
 
 spec fn Counters.now(self) -> Snapshot { @at(@hub.board.round) }
 
-pub fn Counters.new(tree: Tree, lower_groups: u32) -> Counters {
+fn Counters.new(tree: Tree, lower_groups: u32) -> Counters {
   claim result.now().is_tree() and result.now().is_fresh() and result.hub.board.is_new()
 
   lower = List.filled_by(lower_groups, at => Group.new(tree.width, at + 1))
   Counters { tree, hub: Hub.new(tree.width), lower }
 }
 
-// The round has either gone on as it was, or ended with the root's tally.
-spec fn Counters.has_judged(self, before: Board) -> Bool {
-  identical(@hub.board, before) or @hub.board.has_ended_round(before, @at(before.round).tally(root))
+// The round has ended with the root's tally if the verdict says so, and otherwise goes on as it
+// was.
+spec fn Counters.has_judged(self, before: Board, verdict: Verdict) -> Bool {
+  if verdict is not :ended_round | :ended_with_sleepers(_) { return identical(@hub.board, before) }
+  @hub.board.has_ended_round(before, @at(before.round).tally(root))
 }
 
 // This is `Stripe.arrive`, with a list in place of its maps.
@@ -40,13 +42,14 @@ fn Counters.deliver(edit self, arrival: Arrival) -> Verdict {
     @at(before.round).has_accepted(before, arrival)
   }
 
-  claim @has_judged(old @hub.board)
+  claim @has_judged(old @hub.board, result)
+  claim @at(before.round).has_reported(at, result)
 
   if arrival.place.group == root { return @hub.arrive(arrival) }
   arrive_below_root(edit @lower[arrival.place.group - 1], arrival)
 }
 
-pub fn Counters.count_member(edit self, id: MemberId, position: Position, value: Int) -> Verdict {
+fn Counters.count_member(edit self, id: MemberId, position: Position, value: Int) -> Verdict {
   spec before = (old self).now()
   spec is_refused = before.refuses_member(position.seat, position.round, id)
 
@@ -60,7 +63,8 @@ pub fn Counters.count_member(edit self, id: MemberId, position: Position, value:
     @at(before.round).has_counted_member(before, position.seat, id, value)
   }
 
-  claim @has_judged(old @hub.board) and @at(before.round).is_tree()
+  claim @has_judged(old @hub.board, result) and @at(before.round).is_tree()
+  claim @at(before.round).has_reported(group_of(before.width, position.seat), result)
 
   arrival = @tree.member_arrival(id, position, value)
   prove is_from_seat(before.width, arrival, position.seat)
@@ -72,7 +76,7 @@ pub fn Counters.count_member(edit self, id: MemberId, position: Position, value:
   verdict
 }
 
-pub fn Counters.count_report(edit self, from: Size, round: Round, report: Report) -> Verdict {
+fn Counters.count_report(edit self, from: Size, round: Round, report: Report) -> Verdict {
   spec before = (old self).now()
   spec is_refused = before.refuses_report(from, round, report.tally.count)
 
@@ -86,7 +90,8 @@ pub fn Counters.count_report(edit self, from: Size, round: Round, report: Report
     @at(before.round).has_counted_report(before, from, report.tally)
   }
 
-  claim @has_judged(old @hub.board) and @at(before.round).is_tree()
+  claim @has_judged(old @hub.board, result) and @at(before.round).is_tree()
+  claim @at(before.round).has_reported(group_of(before.width, from - 1), result)
 
   arrival = @tree.group_arrival(from, round, report)
   prove is_from_group(before.width, arrival, from)

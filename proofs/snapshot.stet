@@ -144,6 +144,11 @@ spec fn Snapshot.has_counted_report(self, before: Snapshot, from: Int, tally: Ta
     }
 }
 
+// What a verdict says of the group that gave it.
+spec fn Snapshot.has_reported(self, at: Int, verdict: Verdict) -> Bool {
+  if verdict is :completed(report) { at != root and report.tally == @tally(at) } else { true }
+}
+
 spec fn is_from_seat(width: Width, arrival: Arrival, seat: Int) -> Bool {
   seat >= 0
     and arrival.place.group == group_of(width, seat)
@@ -195,7 +200,7 @@ spec fn Snapshot.is_fresh(self) -> Bool {
     }
 }
 
-pub proof fn next_round_is_fresh(now: Snapshot) {
+proof fn next_round_is_fresh(now: Snapshot) {
   require now.is_tree()
 
   claim now.next_round().is_fresh() and now.next_round().remembers(now)
