@@ -43,7 +43,7 @@ internal type Group {
   // The fields below are about this round.
   pub readonly round: Round = 0,
   slots_heard: Size = 0,
-  seats: Size = 0,
+  pub readonly seats: Size = 0,
   pub readonly tally: Tally = Tally {},
   seats_heard: Marks = Marks.new(),
   // What each member that it has accepted brought.
@@ -89,9 +89,10 @@ pub spec fn Group.refuses(self, slot: Int, round: Int, serial: Int) -> Bool {
 
 // All that accepting an arrival does, for the proof about the whole tree.
 pub spec fn Group.has_accepted(self, before: Group, arrival: Arrival) -> Bool {
-  Arrival { place, round, serial, tally, .. } = arrival
+  Arrival { place, round, serial, tally, seats } = arrival
   replaced = before.reported_to(place.slot, round)
   (@width, @number, @round) == (before.width, before.number, round)
+    and @seats == if before.round == round { max(before.seats, seats) } else { seats }
     and @tally.count == before.tally_in(round).count - replaced.count + tally.count
     and @tally.sum == before.tally_in(round).sum - replaced.sum + tally.sum
     and (every slot in 0..2 * @width {

@@ -7,12 +7,12 @@
 //
 // It leaves out breaks, after which the board's own claim says that no round ends.
 
-part proofs/counters, proofs/members, proofs/snapshot, proofs/totals
+part proofs/counters, proofs/members, proofs/progress, proofs/snapshot, proofs/totals
 
 import ./board { Board, Position }
 import ./group { Arrival, Group, Report, Round, Tally }
 import ./hub { Hub, Verdict, arrive_below_root }
-import ./layout { Place, Width, place_of_group, place_of_seat, root }
+import ./layout { Place, Width, group_below, is_in_use, place_of_group, place_of_seat, root }
 import ./roster { Entry, MemberId }
 import ./tree { Tree }
 
@@ -30,10 +30,15 @@ pub type Run {
   counters: Counters,
   tickets: List<Ticket> = [],
   reports: List<Sent> = [],
+  delivered: List<Sent> = [],
   brought: Ledger = Map(),
 }
   claim @counters.is_working()
   claim is_sound(@counters.now(), @counters.hub.board, @tickets, @reports, @brought)
+  claim @counters.now().is_on_its_way(@counters.hub.board, @tickets, @reports)
+  claim @counters.now().refuses_all(@delivered)
+  claim @counters.hub.board.expected == 0
+    or @counters.now().tally(root).count != @counters.hub.board.expected
 
 spec fn is_sound(
   now: Snapshot,
@@ -64,11 +69,31 @@ spec fn keeps_promise(before: Board, now: Board, ended: Ledger?) -> Bool {
     and now.last_total == brought.values().sum()
 }
 
+// A round that has had any members is never left open once they're all in, and every report has
+// been delivered.
+pub proof fn no_round_is_stuck(run: Run) {
+  require has_everyone(run.counters.hub.board, run.brought)
+  require every sent in run.reports { run.delivered.has(sent) }
+
+  claim run.brought.size == 0
+
+  (now, board) = (run.counters.now(), run.counters.hub.board)
+  seats = board.roster.seats
+  unfold now.agrees_with(board, run.brought)
+  unfold now.adds_up_to(run.brought.size, run.brought.values().sum())
+  refusal_means_heard(now)
+  prove now.is_quiet(run.reports, seats.size)
+  quiet_groups_are_done(now, run.reports, seats.size, 1)
+  root_precedes_total(now, now.groups.size)
+  count_range(seats, seat => is_awaited(seat, run.brought))
+}
+
 pub fn Run.new(tree: Tree, lower_groups: u32) -> Run {
   counters = Counters.new(tree, lower_groups)
   brought = Ledger()
   proof fresh_round_adds_up(counters.now())
   proof everyone_is_awaited(counters.now(), counters.hub.board, brought)
+  proof fresh_round_is_on_its_way(counters.now(), counters.hub.board, [], [])
   Run { counters, brought }
 }
 
@@ -83,6 +108,16 @@ pub fn Run.join(edit self, name: Str) {
   ticket = Ticket { id, position, purpose: :arrive }
   proof {
     prove identical(@counters.now(), now)
+    more_seats_do_no_harm(now, @reports, board.roster.seats.size, position.seats)
+    prove now.tally(root).count <= board.expected by {
+      unfold now.agrees_with(board, @brought)
+      if now.tally(root).count >= @brought.size {
+        full_count_is_everything(now, @brought.size, @brought.values().sum())
+      }
+    }
+
+    prove are_within(@tickets + [ticket], now.round, position.seats)
+    prove now.has_heard_from_gaps(@counters.hub.board.roster.seats)
     newcomer_is_awaited(now, board, @counters.hub.board, @brought, id, position.seat)
     newcomer_is_honored(now, board, @counters.hub.board, @tickets, ticket)
   }
@@ -112,6 +147,7 @@ pub fn Run.finish_leaving(edit self, ticket: Size) {
   require ticket < @tickets.size and @tickets[ticket].purpose is :free_seat
 
   proof unfold @counters.now().agrees_with(@counters.hub.board, @brought)
+  proof refusal_means_heard(@counters.now())
   @counters.hub.board.finish_leaving(@tickets[ticket].id)
 }
 
@@ -173,7 +209,15 @@ pub fn Run.arrive(edit self, ticket: Size, value: Int) -> Ledger? {
 
   prove now.explains_all(@reports)
   prove now.honors_all(board, @tickets)
-  settle(@counters, proof_only(board), verdict, @tickets, @reports, edit @brought)
+  proof {
+    (at, seats) = (group_of(now.width, position.seat), board.roster.seats.size)
+    news_is_known(before, now, at, slot_of(now.width, position.seat), position.seats, seats)
+    news_is_sent(before, now, at, verdict, old @reports, @reports, seats)
+    prove now.has_heard_from_gaps(board.roster.seats)
+    prove now.refuses_all(@delivered)
+  }
+
+  settle(@counters, proof_only(board), verdict, @tickets, @reports, @delivered, edit @brought)
 }
 
 // Takes a report up one level.
@@ -188,6 +232,7 @@ pub fn Run.pass_up(edit self, sent: Size) -> Ledger? {
   Sent { from, round, report } = @reports[sent]
   prove before.explains(@reports[sent])
   verdict = @counters.count_report(from, round, report)
+  @delivered.push(Sent { from, round, report })
   spec now = @counters.at(before.round)
   if verdict is :refused { return none }
 
@@ -203,7 +248,19 @@ pub fn Run.pass_up(edit self, sent: Size) -> Ledger? {
   prove now.explains_all(@reports)
   prove now.honors_all(board, @tickets)
   prove now.agrees_with(board, @brought) by { unfold before.agrees_with(board, @brought) }
-  settle(@counters, proof_only(board), verdict, @tickets, @reports, edit @brought)
+  proof {
+    (at, seats) = (group_of(now.width, from - 1), board.roster.seats.size)
+    prove from * now.width < report.seats <= seats by {
+      unfold before.has_sent(old @reports, seats)
+    }
+
+    news_is_known(before, now, at, now.width + slot_of(now.width, from - 1), report.seats, seats)
+    news_is_sent(before, now, at, verdict, old @reports, @reports, seats)
+    prove now.has_heard_from_gaps(board.roster.seats)
+    prove now.refuses_all(@delivered)
+  }
+
+  settle(@counters, proof_only(board), verdict, @tickets, @reports, @delivered, edit @brought)
 }
 
 // If the verdict announces the round's end, returns its ledger and starts a new one.
@@ -213,16 +270,21 @@ fn settle(
   verdict: Verdict,
   tickets: [Ticket],
   reports: [Sent],
+  delivered: [Sent],
   edit brought: Ledger,
 ) -> Ledger? {
   spec now = counters.at(board.round)
 
   proved require now.is_tree() and board.broken is none and counters.has_judged(board, verdict)
   proved require is_sound(now, board, tickets, reports, brought)
+  proved require now.is_on_its_way(board, tickets, reports) and now.refuses_all(delivered)
 
   claim keeps_promise(board, counters.hub.board, result)
     and identical(result else brought, old brought)
   claim is_sound(counters.now(), counters.hub.board, tickets, reports, brought)
+  claim counters.now().is_on_its_way(counters.hub.board, tickets, reports)
+    and counters.now().refuses_all(delivered)
+    and (result is none or counters.now().tally(root).count == 0)
 
   if verdict is not :ended_round | :ended_with_sleepers(_) { return none }
   proof {
@@ -235,6 +297,7 @@ fn settle(
     fresh_round_adds_up(counters.now())
     reports_expire(now, reports)
     tickets_expire(now, board, counters.hub.board, brought, tickets)
+    fresh_round_is_on_its_way(counters.now(), counters.hub.board, tickets, reports)
   }
 
   ended = replace(edit brought, Map())

@@ -40,9 +40,14 @@ fn Counters.deliver(edit self, arrival: Arrival) -> Verdict {
     identical(@now(), before) and identical(@hub.board, old @hub.board)
   } else {
     @at(before.round).has_accepted(before, arrival)
+      and @at(before.round).has_noted(before, at, arrival.place.slot, arrival.seats)
   }
 
   claim @has_judged(old @hub.board, result)
+  claim if result is :counted and at == root {
+    @at(before.round).tally(root).count != @hub.board.expected
+  }
+
   claim @at(before.round).has_reported(at, result)
 
   if arrival.place.group == root { return @hub.arrive(arrival) }
@@ -51,6 +56,7 @@ fn Counters.deliver(edit self, arrival: Arrival) -> Verdict {
 
 fn Counters.count_member(edit self, id: MemberId, position: Position, value: Int) -> Verdict {
   spec before = (old self).now()
+  spec at = group_of(before.width, position.seat)
   spec is_refused = before.refuses_member(position.seat, position.round, id)
 
   proved require @is_working() and before.has_seat(position.seat)
@@ -61,10 +67,16 @@ fn Counters.count_member(edit self, id: MemberId, position: Position, value: Int
     identical(@now(), before) and identical(@hub.board, old @hub.board)
   } else {
     @at(before.round).has_counted_member(before, position.seat, id, value)
+      and @at(before.round)
+        .has_noted(before, at, slot_of(before.width, position.seat), position.seats)
   }
 
   claim @has_judged(old @hub.board, result) and @at(before.round).is_tree()
-  claim @at(before.round).has_reported(group_of(before.width, position.seat), result)
+  claim if result is :counted and at == root {
+    @at(before.round).tally(root).count != @hub.board.expected
+  }
+
+  claim @at(before.round).has_reported(at, result)
 
   arrival = @tree.member_arrival(id, position, value)
   prove is_from_seat(before.width, arrival, position.seat)
@@ -78,6 +90,7 @@ fn Counters.count_member(edit self, id: MemberId, position: Position, value: Int
 
 fn Counters.count_report(edit self, from: Size, round: Round, report: Report) -> Verdict {
   spec before = (old self).now()
+  spec at = group_of(before.width, from - 1)
   spec is_refused = before.refuses_report(from, round, report.tally.count)
 
   proved require @is_working() and root < from < before.groups.size and report.tally.count > 0
@@ -88,10 +101,17 @@ fn Counters.count_report(edit self, from: Size, round: Round, report: Report) ->
     identical(@now(), before) and identical(@hub.board, old @hub.board)
   } else {
     @at(before.round).has_counted_report(before, from, report.tally)
+      and @at(before.round)
+        .has_noted(before, at, before.width + slot_of(before.width, from - 1), report.seats)
   }
 
   claim @has_judged(old @hub.board, result) and @at(before.round).is_tree()
-  claim @at(before.round).has_reported(group_of(before.width, from - 1), result)
+  claim if result is :counted and at == root {
+    @at(before.round).tally(root).count != @hub.board.expected
+  }
+
+  claim @at(before.round).has_reported(at, result)
+  claim @at(before.round).refuses_report(from, round, report.tally.count)
 
   arrival = @tree.group_arrival(from, round, report)
   prove is_from_group(before.width, arrival, from)

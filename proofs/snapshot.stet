@@ -52,6 +52,25 @@ spec fn Snapshot.passed_up(self, number: Int) -> Tally {
   above.reported_to(@width + slot_of(@width, number - 1), @round)
 }
 
+// The most seats that a group has heard of in this round.
+spec fn Snapshot.known_seats(self, number: Int) -> Int {
+  opaque
+
+  if @groups.get(number) is some(group) and group.round == @round { group.seats } else { 0 }
+}
+
+spec fn Snapshot.has_heard_from(self, number: Int, slot: Int) -> Bool {
+  opaque
+
+  @groups.get(number) is some(group) and group.has_heard_from(slot, @round)
+}
+
+spec fn Snapshot.is_complete(self, number: Int) -> Bool {
+  @tally(number).count > 0 and every slot in 0..2 * @width {
+    if is_in_use(@width, number, slot, @known_seats(number)) { @has_heard_from(number, slot) }
+  }
+}
+
 spec fn Snapshot.refuses_member(self, seat: Int, round: Int, id: Int) -> Bool {
   opaque
 
@@ -146,7 +165,24 @@ spec fn Snapshot.has_counted_report(self, before: Snapshot, from: Int, tally: Ta
 
 // What a verdict says of the group that gave it.
 spec fn Snapshot.has_reported(self, at: Int, verdict: Verdict) -> Bool {
-  if verdict is :completed(report) { at != root and report.tally == @tally(at) } else { true }
+  match verdict {
+    :refused => true
+    :completed(report) =>
+      at != root and report.tally == @tally(at) and report.seats == @known_seats(at)
+    else => at == root or not @is_complete(at)
+  }
+}
+
+// One more slot has been heard from, by a sender who knew of this many seats.
+spec fn Snapshot.has_noted(self, before: Snapshot, at: Int, slot: Int, seats: Int) -> Bool {
+  every number in 0..@groups.size {
+    known = before.known_seats(number)
+    @known_seats(number) == (if number == at { max(known, seats) } else { known })
+      and every other in 0..2 * @width {
+        @has_heard_from(number, other)
+          == (before.has_heard_from(number, other) or (number == at and other == slot))
+      }
+  }
 }
 
 spec fn is_from_seat(width: Width, arrival: Arrival, seat: Int) -> Bool {
@@ -193,8 +229,11 @@ spec fn Snapshot.next_round(self) -> Snapshot { Snapshot { ..self, round: @round
 // Nothing has been counted in this round.
 spec fn Snapshot.is_fresh(self) -> Bool {
   (every number in 0..@groups.size {
-    @tally(number) == Tally {} and @passed_up(number) == Tally {}
+    @known_seats(number) == 0 and every slot in 0..2 * @width { not @has_heard_from(number, slot) }
   })
+    and (every number in 0..@groups.size {
+      @tally(number) == Tally {} and @passed_up(number) == Tally {}
+    })
     and every seat: Size {
       every id: MemberId { not @refuses_member(seat, @round, id) }
     }
