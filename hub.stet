@@ -31,6 +31,8 @@ pub fn Hub.new(width: Width) -> Hub {
 }
 
 pub fn Hub.arrive(edit self, arrival: Arrival) -> Verdict {
+  claim if (old @relay).is_in(old @board.round) { @relay.is_in(@board.round) }
+
   if @board.broken is not none or not @group.record(arrival) { return :refused }
   if not @board.end_round_if_complete(arrival.round, @group.tally) { return :counted }
   bells = @relay.end_round(arrival.round, @board.roster.seats.size) else return :ended_round

@@ -12,6 +12,8 @@
 // Only one wake travels along a lane, since two would drift onto different processors. But in a
 // short lane, the leader rings everyone.
 
+part proofs/relay
+
 import tasks { Notify, UnitId }
 import ./group { Round }
 import ./watches { Watches }
@@ -69,9 +71,21 @@ internal type Relay {
   has_shared_thread: Bool = false,
 }
 
-pub fn Relay.new() -> Relay { Relay {} }
+pub fn Relay.new() -> Relay {
+  claim result.is_in(0)
+
+  Relay {}
+}
 
 fn Relay.lane(self, number: Size) -> Lane {
+  require number < lane_count
+
+  // Each seat is in exactly one lane.
+  claim result.number == number and result.end <= @seats
+  claim every seat in 0..@seats {
+    (result.start <= seat < result.end) == (lane_of(seat, @seats) == number)
+  }
+
   start = (number * @seats).ceil_div(lane_count)
   Lane { number, start, end: ((number + 1) * @seats).ceil_div(lane_count) }
 }
@@ -80,6 +94,8 @@ fn Relay.lane(self, number: Size) -> Lane {
 // since a single wake reaches all of a thread's tasks, and one of them could hold the others' rings
 // up.
 pub fn Relay.shares_threads(edit self, visit: Visit) -> Bool {
+  claim every round: Round { @is_in(round) == (old self).is_in(round) }
+
   if replace(edit @latest, visit) is some(last)
       and last.round == visit.round
       and last.unit == visit.unit
@@ -93,10 +109,50 @@ pub fn Relay.shares_threads(edit self, visit: Visit) -> Bool {
 // Gives a part to a waiter in the current round. A newcomer with an extra seat stands in for a
 // member who has left, if there's a `gap`, since it's likely to be moved there.
 pub fn Relay.line_up(edit self, round: Round, own_seat: Size, gap: Size?) -> Duty {
+  claim if (old self).is_in(round) { @is_in(round) } by {
+    if result is :follower(follower) {
+      one_sleeper_differs(self, old self, round, follower.seat)
+    } else {
+      same_sleepers(self, old self, round)
+    }
+  }
+
+  // A follower gets a bell that nobody else has in this round, and no other sleeper is disturbed,
+  // even one from the round before.
+  claim if result is :follower(follower) {
+    not (old self).is_asleep(round, follower.seat)
+      and @berths.get(follower.seat)?.bell == follower.bell
+      and follower.lane.start <= follower.seat < follower.lane.end
+      and follower.lane.number < lane_count
+      and follower.lane == @lane(follower.lane.number)
+  }
+
+  claim every seat: Size {
+    @is_asleep(round, seat)
+        == ((old self).is_asleep(round, seat)
+          or (result is :follower(follower) and follower.seat == seat))
+      and @is_asleep(round - 1, seat) == (old self).is_asleep(round - 1, seat)
+  }
+
+  // A lane only counts as led once someone has been told to lead it.
+  claim every number in 0..lane_count {
+    @has_leader(round, number)
+      == ((old self).has_leader(round, number)
+        or (result is :leader(leader) and leader.lane == @lane(number)))
+  }
+
   seat = if own_seat < @seats { own_seat } else { gap else own_seat }
   if seat >= @seats or @seats > most_relayed_seats { return :outsider }
 
-  while @berths.size < @seats { @berths.push(Berth { bell: Notify.new() }) }
+  while @berths.size < @seats {
+    invariant @berths.size >= old @berths.size
+    invariant every at, made in @berths {
+      made.sleeps_in == ((old @berths).get(at)?.sleeps_in else [none; 2])
+    }
+
+    @berths.push(Berth { bell: Notify.new() })
+  }
+
   lane = @lane(seat * lane_count / @seats)
   edit berth = @berths[seat]
   edit turnout = @turnouts[lane.number]
@@ -116,10 +172,30 @@ pub fn Relay.line_up(edit self, round: Round, own_seat: Size, gap: Size?) -> Dut
 // Takes back the part of a waiter who gives it up before the current round has ended.
 // Doing so twice does no harm.
 pub fn Relay.withdraw(edit self, round: Round, duty: Duty) {
+  claim if (old self).is_in(round) { @is_in(round) } by {
+    if duty is :follower(follower) and (old self).is_asleep(round, follower.seat) {
+      one_sleeper_differs(old self, self, round, follower.seat)
+    } else {
+      same_sleepers(self, old self, round)
+    }
+  }
+
+  claim every seat: Size {
+    @is_asleep(round, seat)
+      == ((old self).is_asleep(round, seat)
+        and not (duty is :follower(follower) and follower.seat == seat))
+  }
+
+  claim every number in 0..lane_count {
+    @has_leader(round, number)
+      == ((old self).has_leader(round, number)
+        and not (duty is :leader(leader) and leader.lane.number == number))
+  }
+
   match duty {
     :follower(follower) => if @berths[follower.seat].has_sleeper(round) {
       @berths[follower.seat].sleeps_in[round % 2] = none
-      @turnouts[follower.lane.number].waiters -= 1
+      @turnouts[follower.seat * lane_count / @seats].waiters -= 1
     }
 
     :leader(leader) => @turnouts[leader.lane.number].has_leader = false
@@ -129,6 +205,13 @@ pub fn Relay.withdraw(edit self, round: Round, duty: Duty) {
 
 // Returns the bells that a waiter rings once its round has ended.
 pub fn Relay.bells_for(self, round: Round, duty: Duty) -> Bells {
+  claim if duty is :leader(leader) { @reaches_all(round, leader.lane, result) }
+
+  // In a long lane, a follower rings the next sleeper.
+  claim if duty is :follower(follower) and not follower.lane.is_short() {
+    @rings_first(round, follower.seat + 1, follower.lane.end, result)
+  }
+
   match duty {
     :follower(follower) if follower.lane.is_short() => no_bells
     :follower(follower) => @sleepers(round, follower.seat + 1, follower.lane.end, count: 1)
@@ -144,12 +227,26 @@ fn Relay.first_sleepers(self, round: Round, lane: Lane) -> Bells {
 }
 
 fn Relay.sleepers(self, round: Round, start: Size, end: Size, count: Size) -> Bells {
+  require 1 <= count <= most_rung_at_once
+
+  claim @rings_first(round, start, end, result)
+  claim @rings_every(round, start, end, result) or @sleepers_among(round, start, end) > count
+
   var bells = no_bells, found = 0
-  for berth in @berths[start..end] {
+  for done, berth in @berths[start..end] {
+    invariant 0 <= found < count and found == @sleepers_among(round, start, start + done)
+    invariant every seat in start..start + done {
+      not @is_asleep(round, seat) or bells[..found].has(@berths[seat].bell)
+    }
+
     if not berth.has_sleeper(round) { continue }
     bells[found] = berth.bell
     found += 1
-    if found == count { break }
+    if found == count {
+      prove @is_asleep(round, start + done) and @rings_every(round, start, start + done + 1, bells)
+      proof sleepers_split(self, round, start, start + done + 1, end)
+      break
+    }
   }
 
   bells
@@ -157,8 +254,21 @@ fn Relay.sleepers(self, round: Round, start: Size, end: Size, count: Size) -> Be
 
 // Returns the bells that whoever ended this round rings, and starts one with `next_seats` seats.
 pub fn Relay.end_round(edit self, round: Round, next_seats: Size) -> LaneBells? {
+  claim if (old self).is_in(round) { @is_in(round + 1) } by {
+    next_round_is_empty(old self, self, round)
+  }
+
+  // Every lane that has sleepers has either a leader, or bells here.
+  claim if (old self).is_in(round) {
+    every number in 0..lane_count { (old self).is_served(round, (old self).lane(number), result) }
+  }
+
   var bells: LaneBells? = none
   for number, turnout in @turnouts {
+    invariant if @is_in(round) {
+      every done in 0..number { @is_served(round, @lane(done), bells) }
+    }
+
     if turnout.round == round and turnout.waiters > 0 and not turnout.has_leader {
       var lanes = bells else [no_bells; lane_count]
       lanes[number] = @first_sleepers(round, @lane(number))

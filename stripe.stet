@@ -17,6 +17,7 @@ pub port type Stripe {
   retired: Set<Notify> = Set(),
   barriers_made: Size = 0,
 }
+  claim every _, hub in @hubs { hub.relay.is_in(hub.board.round) }
 
 internal fn Stripe.count_barrier(edit self, _lock: Int) -> Size {
   @barriers_made += 1
@@ -129,7 +130,7 @@ internal fn Stripe.line_up(
   if hub.board.outcome(id, position.round) is some(outcome) { return :ended(outcome) }
   visit = Visit { round: position.round, seat: position.seat, unit: tasks.current_unit() }
   if hub.relay.shares_threads(visit) { return :shares_threads }
-  :waiting(hub.relay.line_up(position.round, position.seat, hub.board.roster.first_gap()))
+  :waiting(hub.relay.line_up(hub.board.round, position.seat, hub.board.roster.first_gap()))
 }
 
 // Returns none if the waiter's round hasn't ended.
