@@ -88,6 +88,18 @@ test "a canceled wait can be taken up again" {
   expect ann.wait() == 3
 }
 
+test "a canceled wait fails even if its total is ready, which can still be collected" {
+  gate = Barrier.new()
+  var ann = gate.join("ann")
+  ann.arrive(1)
+  expect tasks.limit_waits(1s, () => {
+    _ = tasks.sleep(2s)
+    ann.wait()
+  }) fails Canceled {}
+
+  expect ann.poll() == 1
+}
+
 test "barriers that share locks don't affect each other" {
   gates = List.filled_by(lock_count + 1, _ => Barrier.new())
   var members = gates.map(gate => gate.join("ann"))
@@ -246,6 +258,13 @@ test "breaking wakes every waiter with the first reason" {
   members[0].leave()
   busy.leave()
   expect members[1].arrive(1) fails :requested("disk full")
+}
+
+test "a break reaches every group, even where several share a lock" {
+  gate = Barrier.new(2)
+  var members = join_many(gate, 5 * lock_count)
+  gate.break_with("stop")
+  for edit member in members { expect member.arrive(1) fails :requested("stop") }
 }
 
 test "a round that ended before the break still gives its total" {

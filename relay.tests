@@ -45,6 +45,20 @@ test "when everyone waits, each lane has one leader, and the leaders do all the 
   expect relay.end_round(1, seats) is none
 }
 
+test "the lanes shrink with the barrier" {
+  var relay = relay_of(40)
+  _ = relay.end_round(1, 8)
+  duties = List.filled_by(8, seat => relay.line_up(2, seat, none))
+  expect duties.count(duty => duty is :leader(_)) == lane_count
+}
+
+test "a member that waits twice in a round isn't taken for two on one thread" {
+  var relay = relay_of(8)
+  visit = Visit { round: 1, seat: 0, unit: tasks.current_unit() }
+  for _ in 0..2 { expect not relay.shares_threads(visit) }
+  expect relay.shares_threads(Visit { ..visit, seat: 1 })
+}
+
 test "a newcomer waits in a lane only if it can stand in for someone" {
   var relay = relay_of(8)
   expect relay.line_up(1, 8, none) is :outsider

@@ -65,6 +65,13 @@ fn Tree.remove_groups(self, seats: Size) {
 }
 
 pub fn Tree.join(self, name: Str) -> (MemberId, Position) {
+  // It locks the root, and then one group on each level down to the newcomer's.
+  claim never uses Locks except [Locks.admit, Locks.ensure_group]
+  claim Locks.admit.calls.size == 1
+  claim if succeeds {
+    Locks.ensure_group.calls.size == levels_above(@width, result.1.seat / @width)
+  }
+
   (id, position) = Locks.admit(@root_lock, @key, name)
 
   // The groups above may be missing too, if the threads that are first in them are still joining.
@@ -86,6 +93,7 @@ pub fn Tree.leave(self, id: MemberId) {
   }
 
   claim before Locks.finish_leaving(_, _, leaver) { leaver == id and Tree.climb returned _ }
+  claim after Locks.start_leaving returned some(_) { Locks.finish_leaving called }
 
   position = Locks.start_leaving(@root_lock, @key, id) else return
   _ = @climb(@member_arrival(id, position, 0))
@@ -236,6 +244,12 @@ pub fn Tree.time_out(self, id: MemberId, round: Round) {
       and late.latecomers == roll.latecomers()
       and not late.latecomers.is_empty()
   }
+
+  // Otherwise it goes on until the round is over, or the board fails it.
+  claim fails
+    or Tree.break_with called
+    or Tree.outcome returned some(_)
+    or any Locks.seating returned seating { seating.0 != round }
 
   // This only takes another pass if someone joins during one.
   while @outcome(id, round) is none {

@@ -197,7 +197,7 @@ test "a timeout that loses a race with the round's end doesn't break the barrier
   expect trial.deliver(trial.in_flight.remove(0)) is :ended_round
   trial.tree.break_with(:timed_out(Timeout { round: 0, latecomers: ["m2"] }))
   trial.compare()
-  trial.arrive(0, 1)
+  for index in 0..3 { trial.arrive(index, 1) }
 }
 
 test "a newcomer's report isn't lost if those who are first in the groups above are still joining" {

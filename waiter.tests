@@ -93,16 +93,18 @@ test "a waiter that fails once its round has ended still rings those that it was
 
 test "a break reaches every follower at once" {
   gate = Barrier.new()
-  members = settled_members(gate, 50)
-  ends = cross(members[1..], _ => forever, () => gate.break_with("stop"))
+  var members = settled_members(gate, 50)
+  _ = members.remove(each(0, 49))
+  ends = cross(members, _ => forever, () => gate.break_with("stop"))
   expect ends.all(end => end == "the barrier was broken: stop at 2ms")
 }
 
 test "closing the barrier reaches every follower at once" {
   gate = Barrier.new()
-  members = settled_members(gate, 50)
+  var members = settled_members(gate, 50)
+  _ = members.remove(each(0, 49))
   added = Locks.add_hub.calls[0].args
-  ends = cross(members[1..], _ => forever, () => { _ = Locks.remove_hub(added._lock, added.key) })
+  ends = cross(members, _ => forever, () => { _ = Locks.remove_hub(added._lock, added.key) })
   expect ends.all(end => end == "the barrier was closed at 2ms")
 }
 
@@ -114,6 +116,46 @@ test "a follower's timeout is on time, whether it's shorter or longer than a nap
   expect members[0].arrive_and_wait(1, timeout) fails :timed_out(late)
     and late.latecomers.size == 15
   expect Clock.monotonic() - start == max(timeout, 0s)
+}
+
+test "a wait with no timeout outlasts its nap, however long the round takes" {
+  gate = Barrier.new()
+  var members = settled_members(gate, 16), first = members.remove(0)
+  others = members
+  start = Clock.monotonic()
+  _ = tasks.all(
+    () => { expect first.arrive_and_wait(1) == 1 },
+    () => {
+      _ = tasks.sleep(1000h)
+      for other in others { other.leave() }
+    },
+  )
+
+  expect Clock.monotonic() - start == 1000h
+}
+
+test "a newcomer waits in the lane of the member that it replaces" {
+  gate = Barrier.new()
+  var members = settled_members(gate, 16)
+  members.push(gate.join("new"))
+  members.remove(5).leave()
+  var last = members.remove(0)
+  ends = cross(members, _ => forever, () => last.arrive(1) catch e { panic("{e}") })
+  expect ends.all(end => end == "16 at 2ms")
+  expect Locks.line_up never returned :waiting(:outsider)
+}
+
+test "leaders mostly stop spinning when rounds are long" {
+  gate = Barrier.new()
+  var members = settled_members(gate, 8)
+  rounds = 60
+  for _ in 0..rounds {
+    var last = copy members[0]
+    _ = cross(members[1..], _ => forever, () => last.arrive(1) catch e { panic("{e}") })
+  }
+
+  // Three lanes have leaders, and all of their watches miss.
+  expect 0 < Locks.note_missed_watch.calls.size < 3 * rounds / 2
 }
 
 test "members that share a thread stop using the relay" {
