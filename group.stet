@@ -209,7 +209,14 @@ pub fn Group.record(edit self, arrival: Arrival) -> Bool {
 
   @tally = @tally.plus(tally)
   @seats = max(@seats, seats)
+
+  // Only this slot is news, so the count of slots rises by one at most.
   proof {
+    prove @slots_heard
+      == (if old @round == round { old @slots_heard } else { 0 })
+        + Int(not (old self).has_heard_from(at, round))
+    prove old @round == round
+      or range_list(0, 2 * @width).count(slot => (old self).has_heard_from(slot, round)) == 0
     slots = range_list(0, 2 * @width)
     prove every slot in 0..2 * @width {
       @has_heard_from(slot, round) == (slot == at or (old self).has_heard_from(slot, round))
@@ -237,11 +244,6 @@ pub fn Group.report(self, round: Round) -> Report? {
   claim if round == @round and @has_heard_from_all(round) { result is not none }
   claim if result is not none and @has_no_strays(round) { @has_heard_from_all(round) }
 
-  proof count_of_subset(
-    range_list(0, 2 * @width),
-    slot => is_in_use(@width, @number, slot, @seats),
-    slot => @has_heard_from(slot, @round),
-  )
   proof count_of_subset(
     range_list(0, 2 * @width),
     slot => @has_heard_from(slot, @round),

@@ -66,13 +66,7 @@ proof fn count_slots_in_use(width: Width, group: Size, seats: Size, end: Int) {
     == max(0, min(seats - group * width, min(end, width)))
       + max(0, min(group_count(width, seats) - (group * width + 1), end - width))
 
-  if end > 0 {
-    count_slots_in_use(width, group, seats, end - 1)
-    below = group_below(width, group, end - 1)
-    prove if end > width {
-      (below * width < seats) == (below < group_count(width, seats))
-    }
-  }
+  if end > 0 { count_slots_in_use(width, group, seats, end - 1) }
 }
 
 // Returns how many groups are above this one.

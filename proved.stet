@@ -37,6 +37,7 @@ pub type Run {
   claim is_sound(@counters.now(), @counters.hub.board, @tickets, @reports, @brought)
   claim @counters.now().is_on_its_way(@counters.hub.board, @tickets, @reports)
   claim @counters.now().refuses_all(@delivered)
+  // A full count at the root would have ended the round.
   claim @counters.hub.board.expected == 0
     or @counters.now().tally(root).count != @counters.hub.board.expected
 
@@ -80,7 +81,6 @@ pub proof fn no_round_is_stuck(run: Run) {
   (now, board) = (run.counters.now(), run.counters.hub.board)
   seats = board.roster.seats
   unfold now.agrees_with(board, run.brought)
-  unfold now.adds_up_to(run.brought.size, run.brought.values().sum())
   refusal_means_heard(now)
   prove now.is_quiet(run.reports, seats.size)
   quiet_groups_are_done(now, run.reports, seats.size, 1)
@@ -88,12 +88,11 @@ pub proof fn no_round_is_stuck(run: Run) {
   count_range(seats, seat => is_awaited(seat, run.brought))
 }
 
+// A run can seat as many members as its groups have room for.
 pub fn Run.new(tree: Tree, lower_groups: u32) -> Run {
   counters = Counters.new(tree, lower_groups)
   brought = Ledger()
   proof fresh_round_adds_up(counters.now())
-  proof everyone_is_awaited(counters.now(), counters.hub.board, brought)
-  proof fresh_round_is_on_its_way(counters.now(), counters.hub.board, [], [])
   Run { counters, brought }
 }
 
@@ -107,19 +106,14 @@ pub fn Run.join(edit self, name: Str) {
   (id, position) = @counters.hub.board.admit(name)
   ticket = Ticket { id, position, purpose: :arrive }
   proof {
-    prove identical(@counters.now(), now)
     more_seats_do_no_harm(now, @reports, board.roster.seats.size, position.seats)
     prove now.tally(root).count <= board.expected by {
-      unfold now.agrees_with(board, @brought)
       if now.tally(root).count >= @brought.size {
         full_count_is_everything(now, @brought.size, @brought.values().sum())
       }
     }
 
-    prove are_within(@tickets + [ticket], now.round, position.seats)
-    prove now.has_heard_from_gaps(@counters.hub.board.roster.seats)
     newcomer_is_awaited(now, board, @counters.hub.board, @brought, id, position.seat)
-    newcomer_is_honored(now, board, @counters.hub.board, @tickets, ticket)
   }
 
   @tickets.push(ticket)
@@ -230,7 +224,6 @@ pub fn Run.pass_up(edit self, sent: Size) -> Ledger? {
   spec board = @counters.hub.board
 
   Sent { from, round, report } = @reports[sent]
-  prove before.explains(@reports[sent])
   verdict = @counters.count_report(from, round, report)
   @delivered.push(Sent { from, round, report })
   spec now = @counters.at(before.round)
@@ -247,17 +240,13 @@ pub fn Run.pass_up(edit self, sent: Size) -> Ledger? {
 
   prove now.explains_all(@reports)
   prove now.honors_all(board, @tickets)
-  prove now.agrees_with(board, @brought) by { unfold before.agrees_with(board, @brought) }
+  prove now.agrees_with(board, @brought)
   proof {
     (at, seats) = (group_of(now.width, from - 1), board.roster.seats.size)
-    prove from * now.width < report.seats <= seats by {
-      unfold before.has_sent(old @reports, seats)
-    }
 
     news_is_known(before, now, at, now.width + slot_of(now.width, from - 1), report.seats, seats)
     news_is_sent(before, now, at, verdict, old @reports, @reports, seats)
     prove now.has_heard_from_gaps(board.roster.seats)
-    prove now.refuses_all(@delivered)
   }
 
   settle(@counters, proof_only(board), verdict, @tickets, @reports, @delivered, edit @brought)
@@ -291,8 +280,6 @@ fn settle(
     unfold now.agrees_with(board, brought)
     count_range(board.roster.seats, seat => is_awaited(seat, brought))
     full_count_is_everything(now, brought.size, brought.values().sum())
-    prove has_everyone(board, brought)
-    prove identical(counters.now(), now.next_round())
     next_round_is_fresh(now)
     fresh_round_adds_up(counters.now())
     reports_expire(now, reports)
@@ -301,6 +288,5 @@ fn settle(
   }
 
   ended = replace(edit brought, Map())
-  proof everyone_is_awaited(counters.now(), counters.hub.board, brought)
   ended
 }

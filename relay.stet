@@ -110,11 +110,7 @@ pub fn Relay.shares_threads(edit self, visit: Visit) -> Bool {
 // member who has left, if there's a `gap`, since it's likely to be moved there.
 pub fn Relay.line_up(edit self, round: Round, own_seat: Size, gap: Size?) -> Duty {
   claim if (old self).is_in(round) { @is_in(round) } by {
-    if result is :follower(follower) {
-      one_sleeper_differs(self, old self, round, follower.seat)
-    } else {
-      same_sleepers(self, old self, round)
-    }
+    if result is :follower(follower) { one_sleeper_differs(self, old self, round, follower.seat) }
   }
 
   // A follower gets a bell that nobody else has in this round, and no other sleeper is disturbed,
@@ -145,7 +141,6 @@ pub fn Relay.line_up(edit self, round: Round, own_seat: Size, gap: Size?) -> Dut
   if seat >= @seats or @seats > most_relayed_seats { return :outsider }
 
   while @berths.size < @seats {
-    invariant @berths.size >= old @berths.size
     invariant every at, made in @berths {
       made.sleeps_in == ((old @berths).get(at)?.sleeps_in else [none; 2])
     }
@@ -175,8 +170,6 @@ pub fn Relay.withdraw(edit self, round: Round, duty: Duty) {
   claim if (old self).is_in(round) { @is_in(round) } by {
     if duty is :follower(follower) and (old self).is_asleep(round, follower.seat) {
       one_sleeper_differs(old self, self, round, follower.seat)
-    } else {
-      same_sleepers(self, old self, round)
     }
   }
 
@@ -243,7 +236,6 @@ fn Relay.sleepers(self, round: Round, start: Size, end: Size, count: Size) -> Be
     bells[found] = berth.bell
     found += 1
     if found == count {
-      prove @is_asleep(round, start + done) and @rings_every(round, start, start + done + 1, bells)
       proof sleepers_split(self, round, start, start + done + 1, end)
       break
     }
@@ -265,10 +257,6 @@ pub fn Relay.end_round(edit self, round: Round, next_seats: Size) -> LaneBells? 
 
   var bells: LaneBells? = none
   for number, turnout in @turnouts {
-    invariant if @is_in(round) {
-      every done in 0..number { @is_served(round, @lane(done), bells) }
-    }
-
     if turnout.round == round and turnout.waiters > 0 and not turnout.has_leader {
       var lanes = bells else [no_bells; lane_count]
       lanes[number] = @first_sleepers(round, @lane(number))

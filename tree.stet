@@ -297,10 +297,6 @@ fn Tree.call_roll(self, round: Round, seats: [Entry?]) -> RollCall {
   var members = List<Attendance>()
   for done, (id, seat) in in_joining_order(seats) {
     invariant members.size == done and Locks.has_arrived.calls.size == done
-    invariant every at, member in members {
-      @is_answer(member, Locks.has_arrived.calls[at], round, order[at].0, order[at].1)
-        and seats[order[at].1]?.name == member.name
-    }
 
     entry = seats[seat] else panic("a member's seat isn't empty")
     place = place_of_seat(@width, seat)

@@ -64,8 +64,6 @@ proof fn member_is_no_longer_awaited(
 
   claim now.agrees_with(board, brought)
 
-  unfold before.agrees_with(board, earlier)
-  prove every at, held in board.roster.seats { at == seat or held?.id != id }
   count_differs_at(
     board.roster.seats,
     seat,
@@ -99,45 +97,9 @@ proof fn newcomer_is_awaited(
 
   claim now.agrees_with(next, brought)
 
-  unfold now.agrees_with(board, brought)
   seats = board.roster.seats
   newcomer = next.roster.seats[seat]
-  prove is_awaited(newcomer, brought)
-  if seat < seats.size {
-    prove next.roster.seats == seats.with_item_at(seat, newcomer)
-    count_with(seats, seat, newcomer, held => is_awaited(held, brought))
-  } else {
-    prove next.roster.seats == seats + [newcomer]
-  }
-
-  prove next.roster.seats.count(held => is_awaited(held, brought))
-    == seats.count(held => is_awaited(held, brought)) + 1
-  unfold now.agrees_with(next, brought)
-}
-
-proof fn newcomer_is_honored(
-  now: Snapshot,
-  board: Board,
-  next: Board,
-  tickets: [Ticket],
-  new: Ticket,
-) {
-  require now.honors_all(board, tickets), has_admitted(board, next, new.id, new.position.seat)
-  require now.has_seat(new.position.seat), new.position.round == now.round, new.purpose is :arrive
-
-  claim now.honors_all(next, tickets + [new])
-
-  prove now.honors(next, new)
-  prove every ticket in tickets { now.honors(next, ticket) } by { prove now.honors(board, ticket) }
-}
-
-proof fn everyone_is_awaited(now: Snapshot, board: Board, brought: Ledger) {
-  require now.is_fresh(), brought.size == 0, board.expected == board.roster.seats.size
-  require every held in board.roster.seats { held is not none }
-
-  claim now.agrees_with(board, brought)
-
-  prove board.roster.seats.count(seat => is_awaited(seat, brought)) == board.roster.seats.size
+  if seat < seats.size {} else { prove next.roster.seats == seats + [newcomer] }
 }
 
 proof fn tickets_expire(
@@ -153,5 +115,4 @@ proof fn tickets_expire(
   claim now.next_round().honors_all(next, tickets)
 
   next_round_is_fresh(now)
-  unfold now.agrees_with(board, brought)
 }

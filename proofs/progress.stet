@@ -77,9 +77,6 @@ proof fn more_seats_do_no_harm(now: Snapshot, reports: [Sent], seats: Int, more:
   require now.knows_of(seats), now.has_sent(reports, seats), seats <= more
 
   claim now.knows_of(more) and now.has_sent(reports, more)
-
-  unfold now.knows_of(seats)
-  unfold now.has_sent(reports, seats)
 }
 
 // Whether the group at `at` has counted something new, which came to a slot that's in use.
@@ -107,9 +104,6 @@ proof fn news_is_known(
   claim every number in 0..now.groups.size {
     number == at or now.is_complete(number) == before.is_complete(number)
   }
-
-  unfold before.knows_of(seats)
-  prove at * now.width < known
 }
 
 proof fn news_is_sent(
@@ -143,10 +137,6 @@ proof fn news_is_sent(
   }
 
   claim now.has_sent(reports, seats)
-
-  unfold before.has_sent(earlier, seats)
-  prove every sent in earlier { reports.has(sent) }
-  prove if verdict is :completed(_) { now.is_latest(reports[reports.size - 1], at) }
 }
 
 proof fn fresh_round_is_on_its_way(
@@ -189,15 +179,10 @@ proof fn slot_is_heard(now: Snapshot, reports: [Sent], seats: Int, number: Int, 
   width = now.width
   if slot < width {
     seat_is_at(width, number, slot)
-    prove now.has_heard_from_seat(number * width + slot)
   } else {
     below = group_below(width, number, slot)
     seat_is_at(width, below, 0)
-    seat_is_at(width, number, slot - width)
-    prove now.has_seat(below * width)
-    prove number < below < now.groups.size
     prove now.is_done(below, seats)
-    unfold now.passed_up(below)
   }
 }
 
@@ -225,7 +210,6 @@ proof fn quiet_groups_are_done(now: Snapshot, reports: [Sent], seats: Int, first
 
   if first >= now.groups.size { return }
   quiet_groups_are_done(now, reports, seats, first + 1)
-  unfold now.knows_of(seats)
   if first * now.width < seats {
     prove every slot in 0..2 * now.width {
       if is_in_use(now.width, first, slot, seats) { now.has_heard_from(first, slot) }
@@ -235,15 +219,6 @@ proof fn quiet_groups_are_done(now: Snapshot, reports: [Sent], seats: Int, first
 
     prove now.has_heard_from(first, 0)
     prove now.is_complete(first)
-    prove now.refuses_report(first, now.round, now.tally(first).count) by {
-      unfold now.has_sent(reports, seats)
-    }
-
-    prove now.passed_up(first).count >= now.tally(first).count by {
-      unfold now.refuses_report(first, now.round, now.tally(first).count)
-      unfold now.passed_up(first)
-    }
+    prove now.refuses_report(first, now.round, now.tally(first).count)
   }
-
-  prove now.is_done(first, seats)
 }

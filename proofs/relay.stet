@@ -113,21 +113,6 @@ proof fn sleepers_split(relay: Relay, round: Int, start: Int, middle: Int, end: 
   count_range(range_list(middle, end), seat => relay.is_asleep(round, seat))
 }
 
-proof fn same_sleepers(one: Relay, other: Relay, round: Int) {
-  require one.seats == other.seats
-  require every seat in 0..one.seats { one.is_asleep(round, seat) == other.is_asleep(round, seat) }
-
-  claim every lane in 0..lane_count {
-    one.sleeper_count(round, lane) == other.sleeper_count(round, lane)
-  } by {
-    count_same(
-      range_list(0, one.seats),
-      at => one.sleeps_in_lane(round, at, lane),
-      at => other.sleeps_in_lane(round, at, lane),
-    )
-  }
-}
-
 proof fn one_sleeper_differs(more: Relay, fewer: Relay, round: Int, seat: Int) {
   require more.seats == fewer.seats, 0 <= seat < more.seats, not fewer.is_asleep(round, seat)
   require every at in 0..more.seats {
@@ -152,8 +137,5 @@ proof fn next_round_is_empty(before: Relay, now: Relay, round: Int) {
 
   claim now.is_in(round + 1)
 
-  unfold before.is_in(round)
-  prove every lane in 0..lane_count { now.sleeper_count(round + 1, lane) == 0 } by {
-    count_range(range_list(0, now.seats), at => now.sleeps_in_lane(round + 1, at, lane))
-  }
+  prove every lane in 0..lane_count { now.sleeper_count(round + 1, lane) == 0 }
 }

@@ -43,9 +43,6 @@ proof fn fresh_round_adds_up(now: Snapshot) {
   require now.is_fresh()
 
   claim now.adds_up_to(0, 0)
-
-  sum_bounds(range_list(0, now.groups.size), number => now.held_count(number), 0, 0)
-  sum_bounds(range_list(0, now.groups.size), number => now.held_sum(number), 0, 0)
 }
 
 proof fn member_adds_to_total(
@@ -85,7 +82,6 @@ proof fn report_keeps_total(
 
   size = now.groups.size
   above = group_of(now.width, from - 1)
-  unfold before.adds_up_to(count, sum)
   moving_keeps_sum(
     size,
     from,
@@ -127,7 +123,6 @@ proof fn full_count_is_everything(now: Snapshot, count: Int, sum: Int) {
 
   claim now.tally(root).count == count and now.tally(root).sum == sum and now.holds_nothing_back()
 
-  unfold now.adds_up_to(count, sum)
   root_precedes_total(now, now.groups.size)
 }
 
@@ -150,9 +145,4 @@ proof fn reports_expire(now: Snapshot, reports: [Sent]) {
   require now.is_tree(), now.holds_nothing_back(), now.explains_all(reports)
 
   claim now.next_round().explains_all(reports)
-
-  next_round_is_fresh(now)
-  prove every sent in reports {
-    now.refuses_report(sent.from, sent.round, sent.report.tally.count)
-  }
 }
