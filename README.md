@@ -60,16 +60,38 @@ bench/rounds.stet times a simulation in which each thread arrives, works for up 
 
 Those vary by a fifth or more with what else the machine is doing. With 256 threads the program peaks at 29 MB, nearly all of which is the runtime's.
 
-bench/main.stet measured about 50 ns for an arrival, 350 ns for a join and 110 ns for a leave, among 1,000 members with no contention. It also times a fixed barrier with one lock, whose rounds are about a fifth shorter for 4 threads, and a third longer for 16 to 256. bench/shapes.stet times long rounds, and tasks that share threads. Nothing has been timed on more than four cores.
+bench/main.stet measured about 50 ns for an arrival, 350 ns for a join and 110 ns for a leave, among 1,000 members with no contention. It also times a fixed barrier with one lock, whose rounds are about a fifth shorter for 4 threads, and a third longer for 16 to 256. In some runs with 256 threads, though, this barrier takes twice its usual time there. bench/shapes.stet times long rounds, and tasks that share threads. Nothing has been timed on more than four cores.
 
 ## What's proved
-- A group never accepts the same arrival twice. One that it accepts changes its count and sum by exactly what was brought, and a lower group's report takes the place of its earlier one.
-- The root ends a round exactly when it's given a count for that round that equals the number it expects, unless the barrier is broken. The total that it records is the sum that came with that count.
-- A newcomer is given the first free seat, no later seat is shallower, and a seat's depth is at most logarithmic in its number. Closing the gaps leaves one seat for each member who stays.
-- From a member's group upward, one delivery of an arrival takes at most one lock for each level.
+**Rounds.** proved.stet takes the steps that threads take, one lock at a time, on the real board and groups. These hold for any width, and any order of joins, arrivals, departures and reports, however long one is held up and however often it's repeated:
+- A round only ends when every member has arrived in it or left.
+- Its total has each contribution exactly once. A member's first arrival in the current round is accepted, and a repeated or out-of-date one isn't.
+- Once every member has arrived or left, and every report has been delivered, the round has ended.
+
+That proof is of one unbroken barrier, whose groups all exist from the start. Its steps were written by hand to match tree.stet, and no proof ties the two together. But tree.stet has claims for what they rely on: each report is taken to the group above and none is dropped, and a leaver's seat is freed only after its group has been told.
+
+**The parts.**
+- A group's count and sum are those of the members that it has accepted, plus the latest report from each group below. It reports when it has heard from every seat and group that it knows to be in use, and only then. The last needs senders to count their own seats, which they do in the steps above.
+- The root tells every member who collects a round's total the same one.
+- A newcomer is given the first free seat, no later seat is shallower, and a seat's depth is at most logarithmic in its number. Each round begins with exactly the members who stayed, and no gaps.
+- A roll call lists each member who isn't leaving once, in the order in which they joined, with what its group said of it. A timeout names exactly those whom a roll call of its round showed as absent, and only breaks the barrier if there are some. That the right group answers is only tested.
 - Once the root has recorded a reason for breaking, that never changes, no round ends, and the root gives that reason to everyone who asks about a round that hadn't ended.
 
-## What's only tested
-How the parts work together: that a round ends exactly when every member has arrived or left, that its total has each contribution once, that the right latecomers are named, and that waiters are woken, and wake each other. The tests compare every public call with a plain barrier, compare the tree with a plain list while arrivals and departures are held partway, and simulate racing threads. test/stress.stet runs 256 real threads, and a barrier of 200,000 members.
+**Locks.**
+- An arrival that succeeds takes at most one lock for each level, and two more each time that an out-of-date copy has to catch up. It asks for a different lock number for each group. A join takes one for each level.
+- Until its time runs out, a wait only calls on the root. One that succeeds locks it at most three times to change something. How often it reads the root depends on how often it's woken, and is only tested.
 
-Sums are checked for overflow at run time, though no real round could overflow an i128.
+**Waking.**
+- Whoever ends a round wakes the barrier's key.
+- As a round ends, each lane that has sleepers has a leader, or else its first bells go to whoever ended the round. Those are all of a short lane's sleepers, or a long lane's first, and each follower there is given the next one's bell. That the bells are then rung is only tested.
+
+## What's only tested
+- That waiters really wake, and on time: when a round ends, when another waiter gives up or fails, and on a break or a close.
+- Making, finding and freeing groups behind the locks, that 64 groups get 64 locks, and that barriers which share locks don't affect each other.
+- That every arrival after a break fails.
+- What a `Member` remembers between calls, its `Misuse` failures, and canceled waits.
+
+The tests compare every public call with a plain barrier, compare the tree with a plain list while arrivals and departures are held partway, and simulate racing threads. test/stress.stet runs 256 real threads, and a barrier of 200,000 members.
+
+## What's checked at run time
+The proofs are about calls that return, and don't rule out a panic. Indexes and sums are checked at run time, though no real round could overflow an i128.
