@@ -79,7 +79,7 @@ That proof is of one unbroken barrier, whose groups all exist from the start. It
 
 **Locks.**
 - An arrival that succeeds takes at most one lock for each level, and two more each time that an out-of-date copy has to catch up. It asks for a different lock number for each group. A join takes one for each level.
-- Until its time runs out, a wait only calls on the root. One that succeeds locks it at most three times to change something. How often it reads the root depends on how often it's woken, and is only tested.
+- Apart from settling a timeout, a wait only calls on the root. One that succeeds locks it at most three times to change something. How often it reads the root depends on how often it's woken, and is only tested.
 
 **Waking.**
 - Whoever ends a round wakes the barrier's key.

@@ -51,7 +51,7 @@ internal type Group {
 }
   claim @ids.size == @width and @subtotals.size <= @width
   claim every subtotal in @subtotals { subtotal.round <= @round }
-  claim @slots_heard == range_list(0, 2 * @width).count(slot => @has_heard_from(slot, @round))
+  claim @slots_heard == @slots_heard_in(@round)
   // Its count and sum are those of its own members, and of the latest report from each group below.
   claim @tally.count
     == @accepted.sum(tally => tally.count) + @subtotals.sum(below => below.tally_in(@round).count)
@@ -67,6 +67,12 @@ pub spec fn Group.has_heard_from(self, slot: Int, round: Int) -> Bool {
   if round != @round { return false }
   if 0 <= slot < @width { return @seats_heard.has(u8(slot)) }
   @subtotals.get(slot - @width) is some(latest) and latest.round == round
+}
+
+spec fn Group.slots_heard_in(self, round: Int) -> Int {
+  opaque
+
+  range_list(0, 2 * @width).count(slot => @has_heard_from(slot, round))
 }
 
 // What it has counted in a round, which has to be its latest or one that it hasn't reached.
@@ -180,6 +186,7 @@ pub fn Group.record(edit self, arrival: Arrival) -> Bool {
 
   Arrival { place, round, serial, tally, seats } = arrival
   if @has_heard(place.slot, round, serial) { return false }
+  proof later_round_is_unheard(self, round)
   if round > @round {
     @round = round
     @slots_heard = 0
@@ -212,23 +219,14 @@ pub fn Group.record(edit self, arrival: Arrival) -> Bool {
 
   // Only this slot is news, so the count of slots rises by one at most.
   proof {
-    prove @slots_heard
-      == (if old @round == round { old @slots_heard } else { 0 })
-        + Int(not (old self).has_heard_from(at, round))
-    prove old @round == round
-      or range_list(0, 2 * @width).count(slot => (old self).has_heard_from(slot, round)) == 0
-    slots = range_list(0, 2 * @width)
     prove every slot in 0..2 * @width {
       @has_heard_from(slot, round) == (slot == at or (old self).has_heard_from(slot, round))
     }
 
-    count_range(slots, slot => (old self).has_heard_from(slot, round))
-    count_differs_at(
-      slots,
-      at,
-      slot => @has_heard_from(slot, round),
-      slot => (old self).has_heard_from(slot, round),
-    )
+    prove @slots_heard
+      == (old self).slots_heard_in(round) + Int(not (old self).has_heard_from(at, round))
+    one_more_slot(old self, round, at, slot => @has_heard_from(slot, round))
+    unfold @slots_heard_in(round)
   }
 
   true
@@ -266,6 +264,23 @@ pub spec fn Group.has_no_strays(self, round: Int) -> Bool {
   every slot in 0..2 * @width {
     if @has_heard_from(slot, round) { is_in_use(@width, @number, slot, @seats) }
   }
+}
+
+proof fn later_round_is_unheard(group: Group, round: Int) {
+  claim if round > group.round { group.slots_heard_in(round) == 0 }
+}
+
+proof fn one_more_slot(before: Group, round: Int, at: Int, is_heard: fn(Int) -> Bool) {
+  require 0 <= at < 2 * before.width
+  require every slot in 0..2 * before.width {
+    is_heard(slot) == (slot == at or before.has_heard_from(slot, round))
+  }
+
+  claim range_list(0, 2 * before.width).count(is_heard)
+    == before.slots_heard_in(round) + Int(not before.has_heard_from(at, round))
+
+  slots = range_list(0, 2 * before.width)
+  count_differs_at(slots, at, is_heard, slot => before.has_heard_from(slot, round))
 }
 
 proof fn count_of_subset(slots: [Int], in_part: fn(Int) -> Bool, in_whole: fn(Int) -> Bool) {
