@@ -81,8 +81,6 @@ pub proof fn no_round_is_stuck(run: Run) {
   (now, board) = (run.counters.now(), run.counters.hub.board)
   seats = board.roster.seats
   unfold now.agrees_with(board, run.brought)
-  refusal_means_heard(now)
-  prove now.is_quiet(run.reports, seats.size)
   quiet_groups_are_done(now, run.reports, seats.size, 1)
   root_precedes_total(now, now.groups.size)
   count_range(seats, seat => is_awaited(seat, run.brought))
@@ -175,7 +173,6 @@ pub fn Run.arrive(edit self, ticket: Size, value: Int) -> Ledger? {
   if purpose is :tell_group { @tickets.push(Ticket { id, position, purpose: :free_seat }) }
   if verdict is :refused { return none }
 
-  prove not @brought.has(id)
   @brought[id] = value
   proof member_adds_to_total(
     before,
@@ -278,7 +275,6 @@ fn settle(
   if verdict is not :ended_round | :ended_with_sleepers(_) { return none }
   proof {
     unfold now.agrees_with(board, brought)
-    count_range(board.roster.seats, seat => is_awaited(seat, brought))
     full_count_is_everything(now, brought.size, brought.values().sum())
     next_round_is_fresh(now)
     fresh_round_adds_up(counters.now())

@@ -246,9 +246,7 @@ fn Relay.sleepers(self, round: Round, start: Size, end: Size, count: Size) -> Be
 
 // Returns the bells that whoever ended this round rings, and starts one with `next_seats` seats.
 pub fn Relay.end_round(edit self, round: Round, next_seats: Size) -> LaneBells? {
-  claim if (old self).is_in(round) { @is_in(round + 1) } by {
-    next_round_is_empty(old self, self, round)
-  }
+  claim if (old self).is_in(round) { @is_in(round + 1) }
 
   // Every lane that has sleepers has either a leader, or bells here.
   claim if (old self).is_in(round) {

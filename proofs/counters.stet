@@ -79,7 +79,6 @@ fn Counters.count_member(edit self, id: MemberId, position: Position, value: Int
   claim @at(before.round).has_reported(at, result)
 
   arrival = @tree.member_arrival(id, position, value)
-  prove is_from_seat(before.width, arrival, position.seat)
   verdict = @deliver(arrival)
   proof if not is_refused {
     member_is_counted(before, @at(before.round), arrival, position.seat)

@@ -113,6 +113,4 @@ proof fn tickets_expire(
   require has_everyone(board, brought), next.has_ended_round(board, now.tally(root))
 
   claim now.next_round().honors_all(next, tickets)
-
-  next_round_is_fresh(now)
 }

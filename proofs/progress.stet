@@ -218,6 +218,8 @@ proof fn quiet_groups_are_done(now: Snapshot, reports: [Sent], seats: Int, first
     }
 
     prove now.has_heard_from(first, 0)
+
+    // So it has reported its latest tally, and that report has been delivered.
     prove now.is_complete(first)
     prove now.refuses_report(first, now.round, now.tally(first).count)
   }

@@ -131,11 +131,3 @@ proof fn one_sleeper_differs(more: Relay, fewer: Relay, round: Int, seat: Int) {
     )
   }
 }
-
-proof fn next_round_is_empty(before: Relay, now: Relay, round: Int) {
-  require before.is_in(round), now.berths == before.berths, now.turnouts == before.turnouts
-
-  claim now.is_in(round + 1)
-
-  prove every lane in 0..lane_count { now.sleeper_count(round + 1, lane) == 0 }
-}

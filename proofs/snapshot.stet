@@ -211,8 +211,6 @@ proof fn member_is_counted(before: Snapshot, now: Snapshot, arrival: Arrival, se
   require now.has_accepted(before, arrival), is_from_seat(now.width, arrival, seat)
 
   claim now.has_counted_member(before, seat, arrival.serial, arrival.tally.sum)
-
-  nothing_is_forgotten(before, now, arrival)
 }
 
 proof fn report_is_counted(before: Snapshot, now: Snapshot, arrival: Arrival, from: Int) {

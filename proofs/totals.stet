@@ -61,7 +61,6 @@ proof fn member_adds_to_total(
 
   numbers = range_list(0, now.groups.size)
   at = group_of(now.width, seat)
-  unfold before.adds_up_to(count, sum)
   sum_differs_at(numbers, at, number => now.held_count(number), number => before.held_count(number))
   sum_differs_at(numbers, at, number => now.held_sum(number), number => before.held_sum(number))
 }
