@@ -79,6 +79,25 @@ test "a member arrives once in a round, whichever copy is used" {
   expect ann.poll() fails :overtaken
 }
 
+test "a copy whose total is gone can still arrive in the current round" {
+  gate = Barrier.new()
+  var ann = gate.join("ann")
+  ann.arrive(1)
+  var twin = copy ann
+  expect twin.wait() == 1 and twin.arrive_and_wait(2) == 2
+  expect ann.poll() fails :overtaken
+  expect ann.arrive_and_wait(4) == 4
+}
+
+test "a member whose wait was broken is given the same reason if it arrives again" {
+  gate = Barrier.new()
+  var members = join_many(gate, 2)
+  reason = Broken.timed_out(Timeout { round: 0, latecomers: ["m1"] })
+  for _ in 0..2 {
+    expect members[0].arrive_and_wait(1, 0s) fails Broken(told) and told == reason
+  }
+}
+
 test "a canceled wait can be taken up again" {
   gate = Barrier.new()
   var ann = gate.join("ann"), bo = gate.join("bo")
