@@ -160,3 +160,35 @@ test "every call gives the plain barrier's answer" (seed: u32, width: SmallWidth
     }
   }
 }
+
+// This doesn't consult the plain barrier, which could share a mistake.
+test "an arrival is only refused for a reason that other calls bear out" (
+  seed: u32,
+  size: Founders,
+) {
+  gate = Barrier.new(2)
+  var rng = random.new(seed), pair = Pair {}
+  for _ in 0..size { pair.join(gate) }
+  for _ in 0..60 { pair.take_random_step(gate, edit rng) }
+  for index, edit member in pair.members {
+    expect_fair_answer_to_arrival(gate, edit member, "m{pair.handles[index].person}")
+  }
+}
+
+fn expect_fair_answer_to_arrival(gate: Barrier, edit member: Member, name: Str) {
+  roll = gate.roll_call() catch reason {
+    expect member.arrive(1) fails Broken(told) and told == reason
+    return
+  }
+
+  listed = roll.members.first_where(other => other.name == name)
+  member.arrive(1) catch Misuse(misuse) {
+    expect misuse == if listed is none { Misuse.has_left } else { Misuse.already_arrived }
+
+    // If the round is waiting for it, then it only has to collect its last total first.
+    if listed?.has_arrived == false {
+      expect member.poll() is not none
+      member.arrive(1)
+    }
+  }
+}
