@@ -16,8 +16,8 @@
 
 ## Other rules that a user would notice
 - Rounds are numbered from 0. A round also ends when its last member leaves, so nothing carries over to later members.
-- A member has to collect a round's total before it arrives again. Once it has left, it can't collect.
 - Every copy of a `Member` is the same member. A copy that has missed rounds arrives in the current one.
+- The copy that arrived has to collect the total before it arrives again, unless a later round has ended and that total is gone. Once a member has left, it can't collect.
 - Any thread can make a member leave, and leaving twice does nothing. If that member is waiting, it fails with `has_left`, at the latest when the round ends or its time runs out.
 - Names needn't be unique. Latecomers are listed in the order in which they joined.
 - A round that ended before a break still gives its total.

@@ -84,8 +84,14 @@ pub fn Member.round(self) -> Int { @position.round }
 pub fn Member.arrive(edit self, value: Int) fails Misuse | Broken uses Locks, tasks {
   claim if succeeds { @tree.climbed_once(@position.seat) }
 
-  if @has_arrived { fail Misuse.already_arrived }
-  @position = @tree.arrive(@id, @position, value)
+  var known = @position
+  if @has_arrived {
+    // It has to collect its last total first, unless another copy has been through a later round.
+    known = @tree.position(@id)
+    if known.round <= @position.round + 1 { fail Misuse.already_arrived }
+  }
+
+  @position = @tree.arrive(@id, known, value)
   @has_arrived = true
 }
 

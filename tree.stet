@@ -121,7 +121,7 @@ pub fn Tree.arrive(self, id: MemberId, known: Position, value: Int) -> Position 
 
   var position = known
   while not @climb(@member_arrival(id, position, value)) {
-    actual = Locks.position(@root_lock, @key, id)
+    actual = @position(id)
     if actual.round == position.round { fail Misuse.already_arrived }
     position = actual
   }
@@ -208,6 +208,8 @@ fn Tree.climb(self, first: Arrival) -> Bool {
 unique type Wake { key: Notify } cleanup wake(key)
 
 fn wake(key: Notify) { key.wake_all() }
+
+pub fn Tree.position(self, id: MemberId) -> Position { Locks.position(@root_lock, @key, id) }
 
 pub fn Tree.outcome(self, id: MemberId, round: Round) -> Outcome? {
   Locks.outcome(@root_lock, @key, id, round)

@@ -45,9 +45,9 @@ fn Plain.leave(edit self, handle: Handle) {
 }
 
 fn Plain.arrive(edit self, edit handle: Handle, value: Int) {
-  if handle.has_arrived { fail Misuse.already_arrived }
   @check_unbroken()
   if @people[handle.person].has_left { fail Misuse.has_left }
+  if handle.has_arrived and handle.round >= @round - 1 { fail Misuse.already_arrived }
   if @people[handle.person].last_arrival == @round { fail Misuse.already_arrived }
   @people[handle.person].last_arrival = @round
   handle = Handle { ..handle, round: @round, has_arrived: true }
