@@ -139,6 +139,24 @@ test "a round that races its timeouts ends for everyone, or for nobody" {
   }
 }
 
+test "a waiter whose time runs out just as its round ends gets the total, despite a later break" {
+  gate = Barrier.new()
+  var members = join_many(gate, 2)
+  members[0].arrive(1)
+  totals = simulate(only: [], () => cores.map([0, 1], thread => {
+    var member = copy members[thread]
+    if thread == 1 {
+      member.arrive(2) catch Broken(_) { return 0 }
+    }
+
+    total = member.wait(0s) catch Broken(_) { return 0 }
+    gate.break_with("done")
+    total
+  }))
+
+  expect totals[0] == totals[1]
+}
+
 test "a roll call that races a break fails, or else is right" {
   gate = Barrier.new(2)
   var members = join_many(gate, 7)
