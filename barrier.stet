@@ -126,6 +126,12 @@ pub fn Member.wait(edit self, timeout: Duration = forever) -> i128 fails Cancele
   claim if succeeds { Locks.withdraw.calls.size <= 1 }
   claim Locks.note_missed_watch.calls.size <= 1
 
+  // Only a question about a particular round can fail it as broken, since its round may have ended
+  // before the break.
+  claim if fails Broken(_) {
+    Locks.outcome failed or Locks.line_up failed or Locks.check failed
+  }
+
   if not @has_arrived { fail Misuse.not_arrived }
 
   if tasks.may_wait() and @waiter.wait(@tree, @id, @position, timeout) is some(outcome) {
