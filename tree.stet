@@ -255,7 +255,8 @@ pub fn Tree.time_out(self, id: MemberId, round: Round) {
 
   // This only takes another pass if someone joins during one.
   while @outcome(id, round) is none {
-    (current, seats) = Locks.seating(@root_lock, @key)
+    // After a break, it's for `outcome` to say whether this round ended first.
+    (current, seats) = Locks.seating(@root_lock, @key) catch _ { continue }
     if current != round { return }
 
     latecomers = @call_roll(round, seats).latecomers()
