@@ -205,6 +205,18 @@ test "dropping a barrier wakes its waiters" {
   expect bo.arrive(2) fails :closed
 }
 
+test "dropping a barrier doesn't take back a total or a reason that one member has been given" {
+  gate = Barrier.new()
+  var ann = gate.join("ann"), bo = gate.join("bo")
+  bo.arrive(2)
+  expect ann.arrive_and_wait(1) == 3
+  reason = Broken.timed_out(Timeout { round: 1, latecomers: ["bo"] })
+  expect ann.arrive_and_wait(1, 0s) fails Broken(told) and told == reason
+  _ = take gate
+  expect bo.wait() == 3
+  expect bo.arrive(2) fails Broken(told) and told == reason
+}
+
 test "a round ends when the only member that it lacks leaves" {
   gate = Barrier.new(2)
   count = each(2..12)
