@@ -157,6 +157,49 @@ test "a waiter whose time runs out just as its round ends gets the total, despit
   expect totals[0] == totals[1]
 }
 
+test "however a round goes, its members agree, though the barrier is dropped at once" {
+  gate = Barrier.new(2)
+  var members = join_many(gate, each(2, 4, 9))
+  for edit member in members { member.arrive(0) }
+  for edit member in members { expect member.poll() == 0 }
+
+  // The others are asleep as the round is settled, or else still busy with other work.
+  var owner = members.remove(0)
+  for edit member in members { member.arrive(1) }
+  others = members
+  work = each(0s, 1h)
+  timeout = barrier.Timeout { round: 1, latecomers: ["late"] }
+  reasons: List<Broken> = [:requested("stop"), :timed_out(timeout), :closed]
+  expected = each([Outcome.total(others.size)] + reasons.map(reason => Outcome.broken(reason)))
+  var held: Barrier? = gate
+  (_, outcomes) = simulate(
+    only: [],
+    () => tasks.all(
+      () => {
+        _ = tasks.sleep(5ms * Sim.below(4))
+        match expected {
+          :total(_) => owner.arrive(0)
+          :broken(:requested(reason)) => if held is some(open) { open.break_with(reason) }
+          :broken(:timed_out(_)) => if held is some(open) {
+            _ = open.join("late")
+            expect owner.arrive_and_wait(0, 0s) fails Broken(_)
+          }
+          else => {}
+        }
+
+        held = none
+      },
+      () => tasks.map(others, other => tasks.isolated(() => {
+        var member = copy other
+        _ = tasks.sleep(work)
+        Outcome.total(member.wait()) catch Broken(reason) { Outcome.broken(reason) }
+      })),
+    ),
+  )
+
+  expect outcomes.all(outcome => outcome == expected)
+}
+
 test "a roll call that races a break fails, or else is right" {
   gate = Barrier.new(2)
   var members = join_many(gate, 7)
