@@ -4,6 +4,7 @@
 - **What does a join do while a round is under way?** The spec has threads join "between rounds", but with split arrival there's no moment when every thread is between two. So a join never waits, and the newcomer belongs to the first round that hasn't ended. That round then waits for it too.
 - **Does a timeout break the barrier?** The spec says that the *round* times out, so it does: every waiter gets the same list of latecomers.
 - **Can a broken barrier be mended?** The spec doesn't say, so it stays broken, and callers make a new one.
+- **How long should a dropped barrier's last total and reason be kept?** Nothing says when the last copy of a `Member` has asked, and keeping them for ever would leak. So the latest 1,000 or so are kept, as README.md describes, and rules 3 and 7 lapse for older ones. The alternative is to keep them until every member has left, which leaks in a program that doesn't call `leave`.
 
 ## Rules that must always hold
 1. Nobody gets past a round until every member has arrived in it or left.
@@ -17,7 +18,8 @@
 ## Other rules that a user would notice
 - Rounds are numbered from 0. A round also ends when its last member leaves, so nothing carries over to later members.
 - Every copy of a `Member` is the same member. A copy that has missed rounds arrives in the current one.
-- The copy that arrived has to collect the total before it arrives again, unless a later round has ended and that total is gone. Once a member has left, it can't collect.
+- The copy that arrived has to collect the total before it arrives again, unless a later round has ended and that total is gone.
+- Once a member has left, it can't collect. A dropped barrier no longer knows who left, though, and answers them like the others.
 - Any thread can make a member leave, and leaving twice does nothing. If that member is waiting, it fails with `has_left`, at the latest when the round ends or its time runs out.
 - Names needn't be unique. Latecomers are listed in the order in which they joined.
 - A round that ended before a break still gives its total.

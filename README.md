@@ -45,6 +45,8 @@ This prints `round 0: 3` and `round 1: 6`. In demo/main.stet, threads are hired 
 
 Calls fail with `Broken` (`timed_out`, `requested`, or `closed` once the `Barrier` is dropped), or with `Misuse`, as for arriving twice. A wait whose task is canceled fails with `Canceled`, which leaves the barrier working.
 
+Dropping a `Barrier` is like any other break: a round that had ended still gives its total, and an earlier reason stands. That's remembered for about the last 1,000 barriers to be dropped, and members of older ones are told `closed`. To change that number, pass `barrier.locks` an `endings_per_lock`, which is 16 for each of 64 locks.
+
 ## What it costs
 No call ever holds two locks.
 - An arrival locks its own group, and goes up a level only if that group has then heard from everyone. With groups of four, that's at most four locks for 340 members, and under 1.25 on average in a round with no newcomers.

@@ -7,6 +7,7 @@ part stripe
 
 import tasks { Notify }
 import ./board { Outcome, Position }
+import ./endings { Endings, ending_of }
 import ./group { Arrival, Group, Report, Round }
 import ./hub { Hub, Verdict, arrive_below_root }
 import ./layout { Place, root }
@@ -22,7 +23,11 @@ pub locked port Locks = Stripe
 // With groups of four, that's a lock for each group of the 256 threads that a program can start.
 const lock_count = 64
 
-pub fn locks() -> List<Stripe> { List.filled_by(lock_count, _ => Stripe {}) }
+// Each lock remembers how its last `endings_per_lock` dropped barriers ended, for members who have
+// yet to ask. New barriers take the locks in turn.
+pub fn locks(endings_per_lock: Size = 16) -> List<Stripe> {
+  List.filled_by(lock_count, _ => Stripe { endings: Endings.new(endings_per_lock) })
+}
 
 // How many members a group holds, and how many groups it can have directly below it.
 pub type Width = layout.Width
@@ -41,8 +46,9 @@ Canceled is Shown {
   fn text(self) -> Text { "the wait at the barrier was canceled" }
 }
 
-// Threads share a barrier by borrowing it. Dropping it frees its memory, and breaks it for any
-// member that's still there.
+// Threads share a barrier by borrowing it. Dropping it frees its tree, and breaks it for any member
+// that's still there. As with any break, an earlier reason or a finished round's total stands, for
+// as long as `locks` remembers them.
 pub unique type Barrier { tree: Tree } cleanup close(tree)
 
 fn close(tree: Tree) { tree.close() }

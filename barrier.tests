@@ -217,6 +217,29 @@ test "dropping a barrier doesn't take back a total or a reason that one member h
   expect bo.arrive(2) fails Broken(told) and told == reason
 }
 
+test "only the latest dropped barriers are remembered" {
+  endings_per_lock = each(0, 1, 3)
+  forgotten = 70
+  with Locks = locks(endings_per_lock) {
+    var members = List<Member>()
+    for number in 0..forgotten + endings_per_lock * lock_count {
+      gate = Barrier.new()
+      members.push(gate.join("ann"))
+      members[number].arrive(number)
+    }
+
+    for number, edit member in members {
+      if number < forgotten {
+        expect member.poll() fails :closed
+      } else {
+        expect member.poll() == number
+      }
+
+      expect member.arrive(1) fails :closed
+    }
+  }
+}
+
 test "a round ends when the only member that it lacks leaves" {
   gate = Barrier.new(2)
   count = each(2..12)

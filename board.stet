@@ -9,7 +9,7 @@ pub type Broken =
   | timed_out(Timeout)
   // Someone called `break_with`, and gave this reason.
   | requested(Text)
-  // Its `Barrier` was dropped.
+  // Its `Barrier` was dropped, and no earlier reason is known.
   | closed
 
 // The latecomers are the members who hadn't arrived, in the order in which they joined. There's

@@ -15,6 +15,7 @@ pub port type Stripe {
   hubs: Map<Notify, Hub> = Map(),
   // The broken barriers whose groups were here. A join that's still under way mustn't remake them.
   retired: Set<Notify> = Set(),
+  endings: Endings,
   barriers_made: Size = 0,
 }
   claim every _, hub in @hubs { hub.relay.is_in(hub.board.round) }
@@ -82,6 +83,7 @@ internal fn Stripe.add_hub(edit self, _lock: Int, key: Notify, width: Width) {
 // Returns the most seats that the barrier has had, or none if it was already closed.
 internal fn Stripe.remove_hub(edit self, _lock: Int, key: Notify) -> Size? uses tasks {
   hub = try @hubs.swap_remove(key)
+  @endings.add(key, ending_of(hub.board))
   hub.wake_everyone(key)
   hub.board.most_seats
 }
@@ -115,7 +117,8 @@ internal fn Stripe.position(self, _lock: Int, key: Notify, id: MemberId) -> Posi
 
 internal fn Stripe.outcome(self, _lock: Int, key: Notify, id: MemberId, round: Round) -> Outcome?
     fails Misuse | Broken uses nothing {
-  @hub(key).board.outcome(id, round)
+  hub = @hubs.get(key) else return @endings.get(key).outcome(round)
+  hub.board.outcome(id, round)
 }
 
 // Gives a waiter its part in the relay, unless its round has ended.
@@ -126,7 +129,7 @@ internal fn Stripe.line_up(
   id: MemberId,
   position: Position,
 ) -> Turn fails Misuse | Broken uses tasks {
-  edit hub = @hub(key)
+  edit hub = @hubs.get(key) else return :ended(@endings.get(key).outcome(position.round))
   if hub.board.outcome(id, position.round) is some(outcome) { return :ended(outcome) }
   visit = Visit { round: position.round, seat: position.seat, unit: tasks.current_unit() }
   if hub.relay.shares_threads(visit) { return :shares_threads }
@@ -142,7 +145,9 @@ internal fn Stripe.check(
   round: Round,
   duty: Duty,
 ) -> Release? fails Misuse | Broken uses nothing {
-  hub = @hub(key)
+  hub = @hubs.get(key)
+    else return Release { outcome: @endings.get(key).outcome(round), bells: no_bells }
+
   Release { outcome: try hub.board.outcome(id, round), bells: hub.relay.bells_for(round, duty) }
 }
 
@@ -171,4 +176,10 @@ internal fn Stripe.check_unbroken(self, _lock: Int, key: Notify) fails Broken us
   @hub(key).board.check_unbroken()
 }
 
-fn Stripe.hub(self, key: Notify) -> edit Hub fails Broken { @hubs.get(key) else fail Broken.closed }
+internal fn Stripe.is_closed(self, _lock: Int, key: Notify) -> Bool uses nothing {
+  not @hubs.has(key)
+}
+
+fn Stripe.hub(self, key: Notify) -> edit Hub fails Broken {
+  @hubs.get(key) else fail @endings.get(key).reason
+}

@@ -53,9 +53,7 @@ pub fn Tree.break_with(self, reason: Broken) {
   for group in 1..group_count(@width, seats) { Locks.retire_group(@lock(group), @key, group) }
 
   // A member's timeout can race the dropping of its barrier, and nobody else would then tidy up.
-  Locks.check_unbroken(@root_lock, @key) catch broken {
-    if broken is :closed { @remove_groups(seats) }
-  }
+  if Locks.is_closed(@root_lock, @key) { @remove_groups(seats) }
 }
 
 // Groups stay in memory until a break or a close, even when the tree has shrunk, because their

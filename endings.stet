@@ -1,0 +1,54 @@
+// How dropped barriers ended. An owner often drops one as soon as it has the last total or has
+// broken it, before the other members have woken, and they have to be told what it was told.
+//
+// A `Member` is a plain value, so there's no knowing when the last one has asked. Each lock
+// therefore remembers only its latest few barriers.
+
+import tasks { Notify }
+import ./board { Board, Broken, Outcome, Position }
+import ./group { Round }
+
+// `round` is the one that never ended.
+internal data Ending { round: Round, last_total: i128, reason: Broken }
+
+pub fn ending_of(board: Board) -> Ending {
+  // Dropping a barrier keeps its last total, and any reason for which it had broken.
+  claim result.round == board.round and result.last_total == board.last_total
+  claim if board.broken is some(reason) { result.reason == reason }
+
+  Ending { round: board.round, last_total: board.last_total, reason: board.broken else :closed }
+}
+
+pub fn Ending.outcome(self, round: Round) -> Outcome fails Broken {
+  claim if round == @round - 1 {
+    succeeds and result.total == @last_total
+  } else {
+    fails Broken(told) and told == @reason
+  }
+
+  if round != @round - 1 { fail @reason }
+
+  // There are no seats any more. An arrival at the root's first one is refused, and learns why.
+  Outcome { total: @last_total, next: Position { round: @round, seat: 0, seats: 0 } }
+}
+
+internal type Endings {
+  capacity: Size,
+  by_key: Map<Notify, Ending> = Map(),
+  oldest_first: Deque<Notify> = Deque(),
+}
+
+pub fn Endings.new(capacity: Size) -> Endings { Endings { capacity } }
+
+pub fn Endings.add(edit self, key: Notify, take ending: Ending) {
+  @by_key[key] = ending
+  @oldest_first.push_back(key)
+  if @oldest_first.size > @capacity and @oldest_first.pop_front() is some(oldest) {
+    _ = @by_key.swap_remove(oldest)
+  }
+}
+
+// All that's known of a forgotten barrier is that it was closed.
+pub fn Endings.get(self, key: Notify) -> read Ending fails Broken {
+  @by_key.get(key) else fail Broken.closed
+}
