@@ -173,6 +173,22 @@ test "a timeout that races the dropping of its barrier leaves nothing behind" {
   expect_no_trace_of_groups()
 }
 
+test "a task that's stopped as it drops a barrier leaves nothing behind" {
+  sim.allow_panics(10)
+  is_broken = each(false, true)
+  simulate(
+    only: [:task_panic],
+    () => tasks.isolated(() => {
+      gate = Barrier.new(2)
+      _ = join_many(gate, 5)
+      if is_broken { gate.break_with("stop") }
+    }) catch tasks.StopReport(_) {},
+  )
+
+  for made in Locks.add_hub.calls { expect Locks.is_closed(made.args._lock, made.args.key) }
+  if Locks.ensure_group.calls.size > 0 { expect_no_trace_of_groups() }
+}
+
 fn expect_no_trace_of_groups() {
   expect Locks.ensure_group called
   for made in Locks.ensure_group.calls {

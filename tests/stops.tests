@@ -24,3 +24,48 @@ test "a round ends once a member that was stopped as it arrived is made to leave
   last.leave()
   expect members[0].poll() == 6
 }
+
+type Call = arrive | leave | join | cross | break_barrier
+
+test "wherever a call is stopped, a sleeper wakes as soon as nobody is late" {
+  sim.set_max_delay(0ms)
+  gate = Barrier.new(2)
+  count = each(2, 6, 8)
+  var members = List.filled_by(count, number => gate.join("m{number}"))
+  stopped = members.remove(each(0, count - 1))
+  for edit member in members { member.arrive(1) }
+  call = each(Call.all)
+  start = Clock.monotonic()
+  sleeper = members[0]
+  _ = tasks.all(
+    () => {
+      _ = tasks.sleep(1s)
+      stop_anywhere(() => {
+        var member = copy stopped
+        match call {
+          :arrive => member.arrive(0)
+          :leave => member.leave()
+          :join => gate.join("visitor").leave()
+          :cross => { _ = member.arrive_and_wait(0, 0s) }
+          :break_barrier => gate.break_with("stop")
+        }
+      })
+
+      // A supervisor finishes what the roll call shows to be undone.
+      roll = gate.roll_call() catch _ { return }
+      if roll.round == 0 and not roll.latecomers().is_empty() {
+        if call is :break_barrier { gate.break_with("stop") } else { stopped.leave() }
+      }
+    },
+    () => {
+      var member = copy sleeper
+      if call is :break_barrier {
+        expect member.wait(1h) fails :requested("stop")
+      } else {
+        expect member.wait(1h) == count - 1
+      }
+    },
+  )
+
+  expect Clock.monotonic() - start == 1s
+}
