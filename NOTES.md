@@ -26,6 +26,6 @@
 - A timeout never breaks a round in which everyone has arrived.
 - A canceled wait fails even if its total is ready, and `poll` can still collect it. If its round was broken, it fails with that reason instead.
 - An arrival that races a break may succeed. Its wait then fails with the reason. One that starts after `break_with` has returned always fails.
-- If a limit stops a task partway through `arrive` or `leave`, the round may not end until a waiter's time runs out.
+- If a limit stops a task partway through `arrive` or `leave`, that either takes effect in full or not at all. A `join` that's stopped is undone.
 - Waiters wake each other. If one can't run, because another task is hogging its thread, those after it are woken up to 10 ms late.
 - A barrier keeps the memory of its largest size until it's dropped.

@@ -59,7 +59,7 @@ pub fn Barrier.new(width: Width = 4) -> Barrier uses Locks, tasks {
 
 // Adds a member to the round that's under way, which then can't end without it. So join all the
 // members of a first round before any of them arrives.
-pub fn Barrier.join(self, name: Str) -> Member fails Broken uses Locks {
+pub fn Barrier.join(self, name: Str) -> Member fails Broken uses Locks, tasks {
   (id, position) = @tree.join(name)
   Member { tree: @tree, id, position, waiter: Waiter.new() }
 }

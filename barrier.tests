@@ -174,7 +174,6 @@ test "a timeout that races the dropping of its barrier leaves nothing behind" {
 }
 
 test "a task that's stopped as it drops a barrier leaves nothing behind" {
-  sim.allow_panics(10)
   is_broken = each(false, true)
   simulate(
     only: [:task_panic],

@@ -9,14 +9,19 @@ import ./board { Board, Broken, Outcome, Position }
 import ./group { Round }
 
 // `round` is the one that never ended.
-internal data Ending { round: Round, last_total: i128, reason: Broken }
+internal data Ending { round: Round, last_total: i128, reason: Broken, most_seats: Size }
 
 pub fn ending_of(board: Board) -> Ending {
   // Dropping a barrier keeps its last total, and any reason for which it had broken.
   claim result.round == board.round and result.last_total == board.last_total
   claim if board.broken is some(reason) { result.reason == reason }
 
-  Ending { round: board.round, last_total: board.last_total, reason: board.broken else :closed }
+  Ending {
+    round: board.round,
+    last_total: board.last_total,
+    reason: board.broken else :closed,
+    most_seats: board.most_seats,
+  }
 }
 
 pub fn Ending.outcome(self, round: Round) -> Outcome fails Broken {

@@ -80,9 +80,14 @@ internal fn Stripe.add_hub(edit self, _lock: Int, key: Notify, width: Width) {
   @hubs[key] = Hub.new(width)
 }
 
-// Returns the most seats that the barrier has had, or none if it was already closed.
+// Returns the most seats that the barrier has had. A drop that's stopped starts again, and is given
+// the same answer.
 internal fn Stripe.remove_hub(edit self, _lock: Int, key: Notify) -> Size? uses tasks {
-  hub = try @hubs.swap_remove(key)
+  hub = @hubs.swap_remove(key) else {
+    ending = @endings.get(key) catch _ { return none }
+    return ending.most_seats
+  }
+
   @endings.add(key, ending_of(hub.board))
   hub.wake_everyone(key)
   hub.board.most_seats

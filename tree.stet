@@ -11,6 +11,9 @@
 //
 // A member leaves by arriving with 0, unless it has arrived. The tree shrinks as the round ends,
 // and each member learns its next seat as it collects the total.
+//
+// A limit can stop a task between any two locks, and then only its cleanups run. So each job that a
+// round depends on has a cleanup that finishes it.
 
 import tasks { Notify }
 import ./barrier { Locks, Release, Turn }
@@ -64,37 +67,64 @@ fn Tree.remove_groups(self, seats: Size) {
 
 pub fn Tree.join(self, name: Str) -> (MemberId, Position) {
   // It locks the root, and then one group on each level down to the newcomer's.
-  claim never uses Locks except [Locks.admit, Locks.ensure_group]
+  claim never uses Locks except [Locks.admit, Locks.ensure_group, undo_join]
   claim Locks.admit.calls.size == 1
   claim if succeeds {
     Locks.ensure_group.calls.size == levels_above(@width, result.1.seat / @width)
   }
 
   (id, position) = Locks.admit(@root_lock, @key, name)
+  joining = Joining { tree: self, id, seat: position.seat }
+  @ensure_groups(position.seat)
+  joining.cancel_cleanup()
+  (id, position)
+}
 
-  // The groups above may be missing too, if the threads that are first in them are still joining.
-  var group = place_of_seat(@width, position.seat).group
+// A join that's stopped never returns its member, so nobody else could make that leave.
+unique type Joining { tree: Tree, id: MemberId, seat: Size } cleanup undo_join(tree, id, seat)
+
+fn undo_join(tree: Tree, id: MemberId, seat: Size) {
+  tree.ensure_groups(seat)
+  finish_leave(tree, id)
+}
+
+// The groups above a seat's may be missing too, if those who are first in them are still joining.
+fn Tree.ensure_groups(self, seat: Size) {
+  var group = place_of_seat(@width, seat).group
   while group != root {
     Locks.ensure_group(@lock(group), @key, @width, group)
     group = place_of_group(@width, group).group
   }
+}
 
-  (id, position)
+pub fn Tree.leave(self, id: MemberId) {
+  leaving = Leaving { tree: self, id }
+  @see_out(id)
+  leaving.cancel_cleanup()
+}
+
+unique type Leaving { tree: Tree, id: MemberId } cleanup finish_leave(tree, id)
+
+fn finish_leave(tree: Tree, id: MemberId) {
+  // If an earlier try told the group, this one is refused there, and wouldn't take its report up.
+  position = Locks.start_leaving(tree.root_lock, tree.key, id) else return
+  finish_climb(tree, place_of_seat(tree.width, position.seat).group, position.round)
+  tree.see_out(id)
 }
 
 // Each step is safe to repeat, so one thread can finish what another began.
-pub fn Tree.leave(self, id: MemberId) {
+fn Tree.see_out(self, id: MemberId) {
   // A seat is only freed once its group has been told, by an arrival that brings nothing.
-  claim before Tree.climb(_, arrival) {
+  claim before Tree.deliver(_, arrival) {
     last Locks.start_leaving(_, _, id) returned some(position)
       and arrival == @member_arrival(id, position, 0)
   }
 
-  claim before Locks.finish_leaving(_, _, leaver) { leaver == id and Tree.climb returned _ }
+  claim before Locks.finish_leaving(_, _, leaver) { leaver == id and Tree.deliver returned _ }
   claim after Locks.start_leaving returned some(_) { Locks.finish_leaving called }
 
   position = Locks.start_leaving(@root_lock, @key, id) else return
-  _ = @climb(@member_arrival(id, position, 0))
+  _ = @deliver(@member_arrival(id, position, 0))
   Locks.finish_leaving(@root_lock, @key, id)
 }
 
@@ -103,22 +133,22 @@ pub fn Tree.leave(self, id: MemberId) {
 pub fn Tree.arrive(self, id: MemberId, known: Position, value: Int) -> Position {
   // It takes one lock for each level at most, and two more each time that its group refuses it.
   claim if succeeds { @climbed_once(result.seat) }
-  claim before Locks.position { last Tree.climb returned false }
-  claim never uses Locks except [Locks.arrive, Locks.position]
+  claim before Locks.position { last Tree.deliver returned false }
+  claim never uses Locks except [Locks.arrive, Locks.position, finish_climb]
 
   // It brings the caller's number, to a position that the board gave, until that's accepted.
-  claim before Tree.climb(_, arrival) {
-    Tree.climb never returned true
+  claim before Tree.deliver(_, arrival) {
+    Tree.deliver never returned true
       and (arrival == @member_arrival(id, known, value)
         or any Locks.position(_, _, asked) returned actual {
           asked == id and arrival == @member_arrival(id, actual, value)
         })
   }
 
-  claim succeeds == (Tree.climb returned true)
+  claim succeeds == (Tree.deliver returned true)
 
   var position = known
-  while not @climb(@member_arrival(id, position, value)) {
+  while not @deliver(@member_arrival(id, position, value)) {
     actual = @position(id)
     if actual.round == position.round { fail Misuse.already_arrived }
     position = actual
@@ -145,6 +175,35 @@ pub fn Tree.group_arrival(self, group: Size, round: Round, report: Report) -> Ar
 
 // Delivers an arrival, and then the report of each group that this completes. Returns false if the
 // first group refused it.
+fn Tree.deliver(self, first: Arrival) -> Bool {
+  claim last Tree.climb(_, arrival) returned answer and arrival == first and answer == result
+
+  climbing = Climbing { tree: self, group: first.place.group, round: first.round }
+  was_accepted = @climb(first)
+  climbing.cancel_cleanup()
+  was_accepted
+}
+
+unique type Climbing { tree: Tree, group: Size, round: Round }
+  cleanup finish_climb(tree, group, round)
+
+// A stopped climb may have been holding any of these groups' reports, or have just ended the round.
+fn finish_climb(tree: Tree, lowest: Size, round: Round) {
+  claim wake(tree.key) called
+
+  var group = lowest
+  while group != root {
+    if Locks.report(tree.lock(group), tree.key, group, round) is some(report) {
+      _ = tree.climb(tree.group_arrival(group, round, report))
+    }
+
+    group = place_of_group(tree.width, group).group
+  }
+
+  wake(tree.key)
+}
+
+// Does the work of `deliver`, with no protection against a stop.
 fn Tree.climb(self, first: Arrival) -> Bool {
   // It takes one lock for each level, at most.
   spec levels = levels_above(@width, first.place.group)
@@ -183,13 +242,12 @@ fn Tree.climb(self, first: Arrival) -> Bool {
       :completed(report) => arrival = @group_arrival(arrival.place.group, arrival.round, report)
       :counted => return true
       :ended_round => {
-        _wake = Wake { key: @key }
+        wake(@key)
         return true
       }
 
       :ended_with_sleepers(lanes) => {
-        leaders = Wake { key: @key }
-        _ = take leaders
+        wake(@key)
         for bells in lanes { ring(bells) }
         return true
       }
@@ -200,11 +258,8 @@ fn Tree.climb(self, first: Arrival) -> Bool {
   }
 }
 
-// Wakes those who wait on the barrier's key, as it's dropped. Waking them under the root's lock,
-// which they all need next, makes a round of 64 threads four times as slow. As a cleanup, the wake
-// still happens if a limit stops the task just after it has ended the round.
-unique type Wake { key: Notify } cleanup wake(key)
-
+// Wakes those who wait on the barrier's key. Waking them under the root's lock, which they all need
+// next, makes a round of 64 threads four times as slow.
 fn wake(key: Notify) { key.wake_all() }
 
 pub fn Tree.position(self, id: MemberId) -> Position { Locks.position(@root_lock, @key, id) }
@@ -269,7 +324,7 @@ pub fn Tree.time_out(self, id: MemberId, round: Round) {
 
     for group in reverse 1..group_count(@width, seats.size) {
       report = Locks.report(@lock(group), @key, group, round) else continue
-      _ = @climb(@group_arrival(group, round, report))
+      _ = @deliver(@group_arrival(group, round, report))
     }
   }
 }

@@ -7,7 +7,6 @@ import tasks
 with Locks = barrier.locks()
 
 fn stop_anywhere<E: Copy>(call: concurrent fn() fails E) fails E {
-  sim.allow_panics(10)
   simulate(only: [:task_panic], () => tasks.isolated(call) catch tasks.StopReport(_) {})
 }
 
@@ -35,9 +34,8 @@ test "wherever a call is stopped, a sleeper wakes as soon as nobody is late" {
   stopped = members.remove(each(0, count - 1))
   for edit member in members { member.arrive(1) }
   call = each(Call.all)
-  start = Clock.monotonic()
   sleeper = members[0]
-  _ = tasks.all(
+  (settled_at, woke_at) = tasks.all(
     () => {
       _ = tasks.sleep(1s)
       stop_anywhere(() => {
@@ -52,10 +50,12 @@ test "wherever a call is stopped, a sleeper wakes as soon as nobody is late" {
       })
 
       // A supervisor finishes what the roll call shows to be undone.
-      roll = gate.roll_call() catch _ { return }
+      roll = gate.roll_call() catch _ { return Clock.monotonic() }
       if roll.round == 0 and not roll.latecomers().is_empty() {
         if call is :break_barrier { gate.break_with("stop") } else { stopped.leave() }
       }
+
+      Clock.monotonic()
     },
     () => {
       var member = copy sleeper
@@ -64,8 +64,10 @@ test "wherever a call is stopped, a sleeper wakes as soon as nobody is late" {
       } else {
         expect member.wait(1h) == count - 1
       }
+
+      Clock.monotonic()
     },
   )
 
-  expect Clock.monotonic() - start == 1s
+  expect woke_at <= settled_at
 }
