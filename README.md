@@ -74,7 +74,8 @@ That proof is of one unbroken barrier, whose groups all exist from the start. It
 
 **The parts.**
 - A group's count and sum are those of the members that it has accepted, plus the latest report from each group below. It reports when it has heard from every seat and group that it knows to be in use, and only then. The last needs senders to count their own seats, which they do in the steps above.
-- The root tells every member who collects a round's total the same one.
+- The root tells every member who collects a round's total the same one. A `Member` passes its number on unchanged, and returns the total that the root gave it for its round.
+- A member that starts to leave an unbroken barrier no longer counts as staying.
 - A newcomer is given the first free seat, no later seat is shallower, and a seat's depth is at most logarithmic in its number. Each round begins with exactly the members who stayed, and no gaps.
 - A roll call lists each member who isn't leaving once, in the order in which they joined, with what its group said of it. A timeout names exactly those whom a roll call of its round showed as absent, and only breaks the barrier if there are some. That the right group answers is only tested.
 - Once the root has recorded a reason for breaking, that never changes, no round ends, and the root gives that reason to everyone who asks about a round that hadn't ended.

@@ -90,6 +90,10 @@ pub fn Member.round(self) -> Int { @position.round }
 pub fn Member.arrive(edit self, value: Int) fails Misuse | Broken uses Locks, tasks {
   claim if succeeds { @tree.climbed_once(@position.seat) }
 
+  // The tree is given this member's own number, once.
+  claim before Tree.arrive(_, id, _, brought) { id == old @id and brought == value }
+  claim if succeeds { Tree.arrive.calls.size == 1 and Tree.arrive returned _ }
+
   var known = @position
   if @has_arrived {
     // It has to collect its last total first, unless another copy has been through a later round.
@@ -104,8 +108,23 @@ pub fn Member.arrive(edit self, value: Int) fails Misuse | Broken uses Locks, ta
 // Collects the total of the round that the member has arrived in, or returns none if that hasn't
 // ended. The total is exact, even if it doesn't fit in an Int.
 pub fn Member.poll(edit self) -> i128? fails Misuse | Broken uses Locks {
+  claim if succeeds and result is some(total) { was_told(old @id, old @position.round, total) }
+
   if not @has_arrived { fail Misuse.not_arrived }
   @collect(try @tree.outcome(@id, @position.round))
+}
+
+// Whether the root has given this total, when asked about this member and round.
+spec fn was_told(id: MemberId, round: Round, total: i128) -> Bool {
+  (any Locks.outcome(_, _, asker, asked) returned found {
+    asker == id and asked == round and found?.total == total
+  })
+    or (any Locks.check(_, _, asker, asked, _) returned found {
+      asker == id and asked == round and found is some(release) and release.outcome.total == total
+    })
+    or any Locks.line_up(_, _, asker, position) returned turn {
+      asker == id and position.round == round and turn is :ended(outcome) and outcome.total == total
+    }
 }
 
 fn Member.collect(edit self, outcome: Outcome) -> i128 {
@@ -131,6 +150,8 @@ pub fn Member.wait(edit self, timeout: Duration = forever) -> i128 fails Cancele
   claim Locks.line_up.calls.size <= 1
   claim if succeeds { Locks.withdraw.calls.size <= 1 }
   claim Locks.note_missed_watch.calls.size <= 1
+
+  claim if succeeds { was_told(old @id, old @position.round, result) }
 
   // Only a question about a particular round can fail it as broken, since its round may have ended
   // before the break.

@@ -99,6 +99,10 @@ pub fn Board.admit(edit self, name: Str) -> (MemberId, Position) {
 
 // Returns none if the member has already left, or if the barrier is broken.
 pub fn Board.start_leaving(edit self, id: MemberId) -> Position? {
+  claim (result is not none)
+    == (@broken is none and (old @roster.seats).any(held => held?.id == id))
+  claim if @broken is none { @roster.seat_of(id) is none }
+
   if @broken is not none { return none }
   seat = try @roster.start_leaving(id)
   @position_at(seat)
