@@ -5,6 +5,8 @@
 - **Does a timeout break the barrier?** The spec says that the *round* times out, so it does: every waiter gets the same list of latecomers.
 - **Can a broken barrier be mended?** The spec doesn't say, so it stays broken, and callers make a new one.
 - **How long should a dropped barrier's last total and reason be kept?** Nothing says when the last copy of a `Member` has asked, and keeping them for ever would leak. So the latest 1,000 or so are kept, as README.md describes, and rules 3 and 7 lapse for older ones. The alternative is to keep them until every member has left, which leaks in a program that doesn't call `leave`.
+- **Should a waiter be woken as soon as another thread makes it leave?** It sleeps on until its round ends or its time runs out, which may be never. The alternative is for a leave to wake the barrier's waiters, which would slow every round that has one.
+- **Will a barrier have thousands of waiters?** The spec is about threads, of which there are at most 256. Tasks can be far more, and a timeout copies its latecomers' names for each: with 20,000 waiting and 20,000 late, that took 6 to 9 s. Sharing one list would avoid it, but changes the public type of `Timeout.latecomers`.
 
 ## Rules that must always hold
 1. Nobody gets past a round until every member has arrived in it or left.

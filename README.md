@@ -52,7 +52,7 @@ No call ever holds two locks.
 - An arrival locks its own group, and goes up a level only if that group has then heard from everyone. With groups of four, that's at most four locks for 340 members, and under 1.25 on average in a round with no newcomers.
 - A wait locks the root before it sleeps, and reads it under a shared lock when it wakes. With 5 to 512 members on threads of their own, the waiters wake each other along four lanes, and each lane's last waiter may spin for 30 µs or more first. Spinning is mostly turned off while it doesn't pay.
 - A join takes at most one lock for each level. A leave costs an arrival and two more.
-- A timeout, a break and a roll call visit every group.
+- A timeout, a break and a roll call visit every group. Each call that a timeout fails gets its own copy of the latecomers' names.
 
 bench/rounds.stet times a simulation in which each thread arrives, works for up to 3 µs and waits, and a member is replaced in about one round in twenty. On four cores:
 
@@ -78,14 +78,15 @@ That proof is of one unbroken barrier, whose groups all exist from the start. It
 - A member that starts to leave an unbroken barrier no longer counts as staying.
 - A newcomer is given the first free seat, no later seat is shallower, and a seat's depth is at most logarithmic in its number. Each round begins with exactly the members who stayed, and no gaps.
 - A roll call lists each member who isn't leaving once, in the order in which they joined, with what its group said of it. A timeout names exactly those whom a roll call of its round showed as absent, and only breaks the barrier if there are some. That the right group answers is only tested.
-- Once the root has recorded a reason for breaking, that never changes, no round ends, and the root gives that reason to everyone who asks about a round that hadn't ended.
+- Once the root has recorded a reason for breaking, that never changes, no round ends, and the root gives that reason to everyone who asks about a round that hadn't ended. A wait is only failed as broken by such a question.
+- What's remembered of a dropped barrier has its last total and its first reason. Storing and finding that are only tested.
 
 **Locks.**
 - An arrival that succeeds takes at most one lock for each level, and two more each time that an out-of-date copy has to catch up. It asks for a different lock number for each group. A join takes one for each level.
 - Apart from settling a timeout, a wait only calls on the root. One that succeeds locks it at most three times to change something. How often it reads the root depends on how often it's woken, and is only tested.
 
 **Waking.**
-- Whoever ends a round wakes the barrier's key.
+- Whoever ends a round calls the function that wakes its waiters. What that function does is only tested.
 - As a round ends, each lane that has sleepers has a leader, or else its first bells go to whoever ended the round. Those are all of a short lane's sleepers, or a long lane's first, and each follower there is given the next one's bell. That the bells are then rung is only tested.
 
 ## What's only tested
@@ -93,8 +94,9 @@ That proof is of one unbroken barrier, whose groups all exist from the start. It
 - Making, finding and freeing groups behind the locks, that 64 groups get 64 locks, and that barriers which share locks don't affect each other.
 - That every arrival after a break fails.
 - What a `Member` remembers between calls, its `Misuse` failures, and canceled waits.
+- That a task which a limit stops partway through a call holds nobody up.
 
-The tests compare every public call with a plain barrier, compare the tree with a plain list while arrivals and departures are held partway, and simulate racing threads. test/stress.stet runs 256 real threads, and a barrier of 200,000 members.
+The tests compare every public call with a plain barrier, compare the tree with a plain list while arrivals and departures are held partway, and simulate racing threads and stopped tasks. test/stress.stet runs 256 real threads, and a barrier of 200,000 members.
 
 ## What's checked at run time
 The proofs are about calls that return, and don't rule out a panic. Indexes and sums are checked at run time, though no real round could overflow an i128.
