@@ -37,7 +37,8 @@ This prints `round 0: 3` and `round 1: 6`. In demo/main.stet, threads are hired 
 | `member.arrive(n)` | Announces an arrival, without waiting. |
 | `member.wait(timeout = forever)` | Returns the round's exact total, as an i128. If time runs out, the barrier breaks, and the reason names the latecomers. |
 | `member.poll()` | Returns the total, or none if the round hasn't ended. |
-| `member.arrive_and_wait(n, timeout = forever)` | Does both. |
+| `member.wait_for_report(timeout = forever)`, `member.poll_for_report()` | Collect a `RoundReport` in place of the total. It has the `round`, the `total` and the `count` of numbers that were brought. |
+| `member.arrive_and_wait(n, timeout = forever)` | Arrives, and then waits for the total. |
 | `member.round()` | Returns the number of the member's round. |
 | `member.leave()` | Stops rounds from waiting for it. A number that it has already brought still counts. Its seat goes to the next newcomer, or else the tree closes up as the round ends. Dropping a `Member` doesn't do this. |
 | `gate.break_with(reason)` | Breaks the barrier for good, and wakes every waiter with that reason. |

@@ -6,7 +6,7 @@ pub module
 part stripe
 
 import tasks { Notify }
-import ./board { Outcome, Position }
+import ./board { Outcome, Position, Summary }
 import ./endings { Endings, ending_of }
 import ./group { Arrival, Group, Report, Round }
 import ./hub { Hub, Verdict, arrive_below_root }
@@ -37,6 +37,9 @@ pub type Timeout = board.Timeout
 pub type Misuse = board.Misuse
 pub type RollCall = tree.RollCall
 pub type Attendance = tree.Attendance
+
+// How a round ended. `count` is how many numbers went into its total.
+pub data RoundReport { round: Int, total: i128, count: Int }
 
 // The waiting task was canceled, or passed a deadline of its own. The barrier is unharmed, the
 // arrival still counts, and the member can wait again.
@@ -108,29 +111,61 @@ pub fn Member.arrive(edit self, value: Int) fails Misuse | Broken uses Locks, ta
 // Collects the total of the round that the member has arrived in, or returns none if that hasn't
 // ended. The total is exact, even if it doesn't fit in an Int.
 pub fn Member.poll(edit self) -> i128? fails Misuse | Broken uses Locks {
-  claim if succeeds and result is some(total) { was_told(old @id, old @position.round, total) }
+  claim if succeeds and result is some(total) {
+    last Member.poll_for_summary returned some(summary) and total == summary.total
+  }
+
+  (try @poll_for_summary()).total
+}
+
+// Like `poll`, but collects the round's report in place of its total.
+pub fn Member.poll_for_report(edit self) -> RoundReport? fails Misuse | Broken uses Locks {
+  claim if succeeds and result is some(report) {
+    last Member.poll_for_summary returned some(summary)
+      and report == report_of(old @position.round, summary)
+  }
+
+  round = @position.round
+  report_of(round, try @poll_for_summary())
+}
+
+fn report_of(round: Round, summary: Summary) -> RoundReport {
+  RoundReport { round, total: summary.total, count: summary.numbers }
+}
+
+fn Member.poll_for_summary(edit self) -> Summary? {
+  claim if succeeds and result is some(summary) { was_told(old @id, old @position.round, summary) }
 
   if not @has_arrived { fail Misuse.not_arrived }
   @collect(try @tree.outcome(@id, @position.round))
 }
 
-// Whether the root has given this total, when asked about this member and round.
-spec fn was_told(id: MemberId, round: Round, total: i128) -> Bool {
+// Whether the root has given this summary, when asked about this member and round.
+spec fn was_told(id: MemberId, round: Round, summary: Summary) -> Bool {
   (any Locks.outcome(_, _, asker, asked) returned found {
-    asker == id and asked == round and found?.total == total
+    asker == id
+      and asked == round
+      and found is some(outcome)
+      and identical(outcome.summary, summary)
   })
     or (any Locks.check(_, _, asker, asked, _) returned found {
-      asker == id and asked == round and found is some(release) and release.outcome.total == total
+      asker == id
+        and asked == round
+        and found is some(release)
+        and identical(release.outcome.summary, summary)
     })
     or any Locks.line_up(_, _, asker, position) returned turn {
-      asker == id and position.round == round and turn is :ended(outcome) and outcome.total == total
+      asker == id
+        and position.round == round
+        and turn is :ended(outcome)
+        and identical(outcome.summary, summary)
     }
 }
 
-fn Member.collect(edit self, outcome: Outcome) -> i128 {
+fn Member.collect(edit self, outcome: Outcome) -> Summary {
   @position = outcome.next
   @has_arrived = false
-  outcome.total
+  outcome.summary
 }
 
 // Waits for the round that the member has arrived in to end, and collects its total. If `timeout`
@@ -138,6 +173,30 @@ fn Member.collect(edit self, outcome: Outcome) -> i128 {
 // breaking it, call this inside `tasks.limit_waits`, or use `poll`.
 pub fn Member.wait(edit self, timeout: Duration = forever) -> i128 fails Canceled | Misuse | Broken
     uses Locks, tasks {
+  claim Member.wait_for_summary.calls.size == 1
+  claim never uses Locks except [Member.wait_for_summary]
+  claim if succeeds {
+    last Member.wait_for_summary returned summary and result == summary.total
+  }
+
+  @wait_for_summary(timeout).total
+}
+
+// Like `wait`, but collects the round's report in place of its total.
+pub fn Member.wait_for_report(edit self, timeout: Duration = forever) -> RoundReport
+    fails Canceled | Misuse | Broken uses Locks, tasks {
+  claim Member.wait_for_summary.calls.size == 1
+  claim never uses Locks except [Member.wait_for_summary]
+  claim if succeeds {
+    last Member.wait_for_summary returned summary
+      and result == report_of(old @position.round, summary)
+  }
+
+  round = @position.round
+  report_of(round, @wait_for_summary(timeout))
+}
+
+fn Member.wait_for_summary(edit self, timeout: Duration) -> Summary {
   // Until its time runs out, it only locks the root, and only three times to change anything there.
   claim never uses Locks except [
     Locks.line_up,
@@ -172,7 +231,7 @@ pub fn Member.wait(edit self, timeout: Duration = forever) -> i128 fails Cancele
   }
 
   @tree.time_out(@id, @position.round)
-  @poll() else panic("a round that has timed out has either ended or broken")
+  @poll_for_summary() else panic("a round that has timed out has either ended or broken")
 }
 
 // Crosses the barrier in one call, for a member that has nothing to do meanwhile.

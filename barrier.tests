@@ -460,3 +460,17 @@ test "a follower whose bell is never rung is only held up until its nap ends" {
 
   expect Clock.monotonic() - start == waiter.longest_nap
 }
+
+test "a report counts the numbers that were brought, and is collected in place of the total" {
+  gate = Barrier.new(each(2, 4))
+  var ann = gate.join("ann"), bo = gate.join("bo"), cy = gate.join("cy")
+  ann.arrive(5)
+  bo.leave()
+  expect ann.poll_for_report() is none
+  cy.arrive(-5)
+  report = RoundReport { round: 0, total: 0, count: 2 }
+  expect ann.wait_for_report() == report and cy.poll_for_report() == report
+  expect cy.poll() fails :not_arrived
+  expect ann.arrive_and_wait(1, 0s) fails Broken(reason)
+    and "{reason}" == "round 1 timed out waiting for cy"
+}

@@ -50,13 +50,16 @@ Misuse is Shown {
 // A member's seat in a round, and how many seats that round had so far.
 internal data Position { round: Round, seat: Size, seats: Size }
 
-// A round's total, and where a member sits in the next one.
-internal data Outcome { total: i128, next: Position }
+// How a round ended.
+internal data Summary { total: i128 = 0, numbers: Int = 0 }
+
+// A round's summary, and where a member sits in the next one.
+internal data Outcome { summary: Summary, next: Position }
 
 pub type Board {
   pub readonly round: Round = 0,
-  // One total is enough, since the next round can't end until each member has arrived again.
-  pub readonly last_total: i128 = 0,
+  // One summary is enough, since the next round can't end until each member has arrived again.
+  pub readonly last: Summary = Summary {},
   // How many have been members in this round. One who leaves still has to be heard from.
   pub readonly expected: Size = 0,
   pub readonly broken: Broken? = none,
@@ -68,9 +71,9 @@ pub type Board {
   claim every held in @roster.seats {
     if held is some(entry) { entry.id <= @last_id }
   }
-  // A round's total never changes, so every member is told the same one.
+  // A round's summary never changes, so every member is told the same one.
   claim every method {
-    @round == old @round + 1 or (@round == old @round and @last_total == old @last_total)
+    @round == old @round + 1 or (@round == old @round and identical(@last, old @last))
   }
   // The first reason stands, and no round ends after it, so everyone is given the same one.
   claim every method {
@@ -118,13 +121,15 @@ pub fn Board.position(self, id: MemberId) -> Position {
 // Given what the root has counted in a round, ends that round if nobody is missing.
 pub fn Board.end_round_if_complete(edit self, round: Round, tally: Tally) -> Bool {
   claim result == (@broken is none and round == old @round and tally.count == old @expected)
-  claim if result { @round == round + 1 and @last_total == tally.sum }
+  claim if result {
+    @round == round + 1 and @last.total == tally.sum and @last.numbers == tally.numbers
+  }
 
   claim if result { @has_ended_round(old self, tally) }
   claim if not result { identical(self, old self) }
 
   if @broken is not none or round != @round or tally.count != @expected { return false }
-  @last_total = tally.sum
+  @last = Summary { total: tally.sum, numbers: tally.numbers }
   @round += 1
   @roster.close_gaps()
   @expected = @roster.seats.size
@@ -135,7 +140,8 @@ pub fn Board.end_round_if_complete(edit self, round: Round, tally: Tally) -> Boo
 // who stayed, with no gaps, and so no more levels than they need.
 pub spec fn Board.has_ended_round(self, before: Board, tally: Tally) -> Bool {
   tally.count == before.expected
-    and @last_total == tally.sum
+    and @last.total == tally.sum
+    and @last.numbers == tally.numbers
     and @round == before.round + 1
     and @last_id == before.last_id
     and @broken is none
@@ -151,7 +157,7 @@ pub fn Board.outcome(self, id: MemberId, round: Round) -> Outcome? fails Broken 
   claim if round >= @round and @broken is some(reason) { fails Broken(told) and told == reason }
   claim if succeeds { (result is not none) == (round == @round - 1) }
   claim if succeeds and result is some(ended) {
-    ended.total == @last_total
+    identical(ended.summary, @last)
       and ended.next.round == @round
       and ended.next.seat == @roster.seat_of(id)
   }
@@ -161,7 +167,7 @@ pub fn Board.outcome(self, id: MemberId, round: Round) -> Outcome? fails Broken 
   if round >= @round { @check_unbroken() }
   seat = @roster.seat_of(id) else fail Misuse.has_left
   if round < @round - 1 { fail Misuse.overtaken }
-  if round < @round { Outcome { total: @last_total, next: @position_at(seat) } } else { none }
+  if round < @round { Outcome { summary: @last, next: @position_at(seat) } } else { none }
 }
 
 // Returns false if it was already broken, or if the reason is a timeout of a round that has ended.

@@ -5,20 +5,20 @@
 // therefore remembers only its latest few barriers.
 
 import tasks { Notify }
-import ./board { Board, Broken, Outcome, Position }
+import ./board { Board, Broken, Outcome, Position, Summary }
 import ./group { Round }
 
 // `round` is the one that never ended.
-internal data Ending { round: Round, last_total: i128, reason: Broken, most_seats: Size }
+internal data Ending { round: Round, last: Summary, reason: Broken, most_seats: Size }
 
 pub fn ending_of(board: Board) -> Ending {
-  // Dropping a barrier keeps its last total, and any reason for which it had broken.
-  claim result.round == board.round and result.last_total == board.last_total
+  // Dropping a barrier keeps its last summary, and any reason for which it had broken.
+  claim result.round == board.round and identical(result.last, board.last)
   claim if board.broken is some(reason) { result.reason == reason }
 
   Ending {
     round: board.round,
-    last_total: board.last_total,
+    last: board.last,
     reason: board.broken else :closed,
     most_seats: board.most_seats,
   }
@@ -26,7 +26,7 @@ pub fn ending_of(board: Board) -> Ending {
 
 pub fn Ending.outcome(self, round: Round) -> Outcome fails Broken {
   claim if round == @round - 1 {
-    succeeds and result.total == @last_total
+    succeeds and identical(result.summary, @last)
   } else {
     fails Broken(told) and told == @reason
   }
@@ -34,7 +34,7 @@ pub fn Ending.outcome(self, round: Round) -> Outcome fails Broken {
   if round != @round - 1 { fail @reason }
 
   // There are no seats any more. An arrival at the root's first one is refused, and learns why.
-  Outcome { total: @last_total, next: Position { round: @round, seat: 0, seats: 0 } }
+  Outcome { summary: @last, next: Position { round: @round, seat: 0, seats: 0 } }
 }
 
 internal type Endings {

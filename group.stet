@@ -11,8 +11,8 @@ import ./marks { Marks }
 // Rounds are numbered from 0.
 internal type Round = Int where it >= 0
 
-// A number of arrivals, and the sum of what they brought.
-internal data Tally { count: Int = 0, sum: i128 = 0 }
+// A count of arrivals, how many of them brought a number, and the sum of those.
+internal data Tally { count: Int = 0, numbers: Int = 0, sum: i128 = 0 }
 
 // A member's arrival at its seat, or a group's report of all the arrivals at it and below it.
 internal data Arrival {
@@ -52,9 +52,12 @@ internal type Group {
   claim @ids.size == @width and @subtotals.size <= @width
   claim every subtotal in @subtotals { subtotal.round <= @round }
   claim @slots_heard == @slots_heard_in(@round)
-  // Its count and sum are those of its own members, and of the latest report from each group below.
+  // Its tally is that of its own members, and of the latest report from each group below.
   claim @tally.count
     == @accepted.sum(tally => tally.count) + @subtotals.sum(below => below.tally_in(@round).count)
+  claim @tally.numbers
+    == @accepted.sum(tally => tally.numbers)
+      + @subtotals.sum(below => below.tally_in(@round).numbers)
   claim @tally.sum
     == @accepted.sum(tally => tally.sum) + @subtotals.sum(below => below.tally_in(@round).sum)
 
@@ -100,6 +103,7 @@ pub spec fn Group.has_accepted(self, before: Group, arrival: Arrival) -> Bool {
   (@width, @number, @round) == (before.width, before.number, round)
     and @seats == if before.round == round { max(before.seats, seats) } else { seats }
     and @tally.count == before.tally_in(round).count - replaced.count + tally.count
+    and @tally.numbers == before.tally_in(round).numbers - replaced.numbers + tally.numbers
     and @tally.sum == before.tally_in(round).sum - replaced.sum + tally.sum
     and (every slot in 0..2 * @width {
       @has_heard_from(slot, round) == (slot == place.slot or before.has_heard_from(slot, round))
@@ -165,6 +169,7 @@ pub fn Group.record(edit self, arrival: Arrival) -> Bool {
   claim if result {
     @round == arrival.round
       and @tally.count == before.count - replaced.count + arrival.tally.count
+      and @tally.numbers == before.numbers - replaced.numbers + arrival.tally.numbers
       and @tally.sum == before.sum - replaced.sum + arrival.tally.sum
   } else {
     identical(self, old self)
@@ -292,9 +297,9 @@ proof fn count_of_subset(slots: [Int], in_part: fn(Int) -> Bool, in_whole: fn(In
 }
 
 fn Tally.plus(self, other: Tally) -> Tally {
-  Tally { count: @count + other.count, sum: @sum + other.sum }
+  Tally { count: @count + other.count, numbers: @numbers + other.numbers, sum: @sum + other.sum }
 }
 
 fn Tally.minus(self, other: Tally) -> Tally {
-  Tally { count: @count - other.count, sum: @sum - other.sum }
+  Tally { count: @count - other.count, numbers: @numbers - other.numbers, sum: @sum - other.sum }
 }

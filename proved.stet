@@ -67,7 +67,7 @@ spec fn keeps_promise(before: Board, now: Board, ended: Ledger?) -> Bool {
   brought = ended else return identical(now, before)
   now.round == before.round + 1
     and has_everyone(before, brought)
-    and now.last_total == brought.values().sum()
+    and now.last.total == brought.values().sum()
 }
 
 // A round that has had any members is never left open once they're all in, and every report has
@@ -121,7 +121,7 @@ pub fn Run.join(edit self, name: Str) {
 pub fn Run.collect(edit self, id: MemberId, round: Round) -> i128? {
   outcome = try @counters.hub.board.outcome(id, round)
   @tickets.push(Ticket { id, position: outcome.next, purpose: :arrive })
-  outcome.total
+  outcome.summary.total
 }
 
 // A copy of a member whose arrival was refused asks where it should have been.

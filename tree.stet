@@ -9,8 +9,8 @@
 // arrival makes the group report again. A report covers all that the group has counted in the round
 // and replaces any earlier one, so it does no harm if one comes early, late or twice.
 //
-// A member leaves by arriving with 0, unless it has arrived. The tree shrinks as the round ends,
-// and each member learns its next seat as it collects the total.
+// A member leaves by arriving with no number, unless it has arrived. The tree shrinks as the round
+// ends, and each member learns its next seat as it collects the total.
 //
 // A limit can stop a task between any two locks, and then only its cleanups run. So each job that a
 // round depends on has a cleanup that finishes it.
@@ -117,14 +117,14 @@ fn Tree.see_out(self, id: MemberId) {
   // A seat is only freed once its group has been told, by an arrival that brings nothing.
   claim before Tree.deliver(_, arrival) {
     last Locks.start_leaving(_, _, id) returned some(position)
-      and arrival == @member_arrival(id, position, 0)
+      and arrival == @member_arrival(id, position, none)
   }
 
   claim before Locks.finish_leaving(_, _, leaver) { leaver == id and Tree.deliver returned _ }
   claim after Locks.start_leaving returned some(_) { Locks.finish_leaving called }
 
   position = Locks.start_leaving(@root_lock, @key, id) else return
-  _ = @deliver(@member_arrival(id, position, 0))
+  _ = @deliver(@member_arrival(id, position, none))
   Locks.finish_leaving(@root_lock, @key, id)
 }
 
@@ -162,9 +162,9 @@ pub spec fn Tree.climbed_once(self, seat: Size) -> Bool {
   Locks.arrive.calls.size - Locks.position.calls.size <= levels_above(@width, seat / @width) + 1
 }
 
-pub fn Tree.member_arrival(self, id: MemberId, position: Position, value: Int) -> Arrival {
+pub fn Tree.member_arrival(self, id: MemberId, position: Position, value: Int?) -> Arrival {
   Position { round, seat, seats } = position
-  tally = Tally { count: 1, sum: value }
+  tally = if value is some(sum) { Tally { count: 1, numbers: 1, sum } } else { Tally { count: 1 } }
   Arrival { place: place_of_seat(@width, seat), round, serial: id, tally, seats }
 }
 

@@ -19,6 +19,7 @@ type Trial {
   members: List<ModelMember> = [],
   round: Round = 0,
   total: i128 = 0,
+  numbers: Size = 0,
   joins: Size = 0,
   // Whether this round has had any members.
   is_begun: Bool = false,
@@ -62,7 +63,7 @@ fn Trial.go_on_leaving(edit self, index: Size) {
     Locks.finish_leaving(@tree.root_lock, @tree.key, id)
     _ = @departures.remove(index)
   } else {
-    _ = @deliver(@tree.member_arrival(id, position, 0))
+    _ = @deliver(@tree.member_arrival(id, position, none))
     @departures[index].was_heard = true
   }
 }
@@ -71,7 +72,7 @@ fn Trial.go_on_leaving(edit self, index: Size) {
 fn Trial.arrive(edit self, index: Size, value: Int) {
   verdict = @deliver(@tree.member_arrival(@members[index].id, @members[index].position, value))
   expect (verdict is :refused) == @members[index].has_arrived
-  if verdict is not :refused { @total += value }
+  if verdict is not :refused { (@total, @numbers) = (@total + value, @numbers + 1) }
   @members[index].has_arrived = true
 }
 
@@ -94,13 +95,13 @@ fn Trial.is_quiet(self) -> Bool {
 fn Trial.collect(edit self) {
   for edit member in @members {
     outcome = @tree.outcome(member.id, @round) else panic("the round has ended")
-    expect outcome.total == @total
+    expect outcome.summary.total == @total and outcome.summary.numbers == @numbers
     member.position = outcome.next
     member.has_arrived = false
   }
 
   @round += 1
-  @total = 0
+  (@total, @numbers) = (0, 0)
   @is_begun = not @members.is_empty()
 }
 
@@ -188,7 +189,7 @@ test "a round with no latecomers doesn't time out, even if a report or a departu
   trial.join()
   trial.start_leaving(3)
   trial.tree.time_out(trial.members[0].id, 0)
-  expect trial.tree.outcome(trial.members[0].id, 0)?.total == 3
+  expect trial.tree.outcome(trial.members[0].id, 0)?.summary.total == 3
   expect trial.deliver(trial.in_flight.remove(0)) is :refused
 }
 
@@ -208,5 +209,5 @@ test "a newcomer's report isn't lost if those who are first in the groups above 
 
   for group in 1..=2 { Locks.ensure_group(tree.lock(group), tree.key, 2, group) }
   for (other, seat) in slow { _ = tree.arrive(other, seat, 1) }
-  expect tree.outcome(id, 0)?.total == 106
+  expect tree.outcome(id, 0)?.summary.total == 106
 }

@@ -1,6 +1,6 @@
 // Runs the barrier's public calls beside the plainest barrier that has the same rules.
 
-import barrier { Barrier, Broken, Locks, Member, Misuse, Timeout }
+import barrier { Barrier, Broken, Locks, Member, Misuse, RoundReport, Timeout }
 import random
 
 with Locks = barrier.locks()
@@ -14,7 +14,8 @@ type Plain {
   people: List<Person> = [],
   round: Int = 0,
   sum: i128 = 0,
-  last_total: i128 = 0,
+  count: Int = 0,
+  reports: List<RoundReport> = [],
   broken: Broken? = none,
 }
 
@@ -29,7 +30,9 @@ fn Plain.latecomers(self) -> List<Text> {
 }
 
 fn Plain.end_round_if_complete(edit self) {
-  if @latecomers().is_empty() { (@round, @last_total, @sum) = (@round + 1, @sum, 0) }
+  if not @latecomers().is_empty() { return }
+  @reports.push(RoundReport { round: @round, total: @sum, count: @count })
+  (@round, @sum, @count) = (@round + 1, 0, 0)
 }
 
 fn Plain.join(edit self, name: Str) -> Handle {
@@ -52,22 +55,23 @@ fn Plain.arrive(edit self, edit handle: Handle, value: Int) {
   @people[handle.person].last_arrival = @round
   handle = Handle { ..handle, round: @round, has_arrived: true }
   @sum += value
+  @count += 1
   @end_round_if_complete()
 }
 
-fn Plain.poll(self, edit handle: Handle) -> i128? {
+fn Plain.poll(self, edit handle: Handle) -> RoundReport? {
   if not handle.has_arrived { fail Misuse.not_arrived }
   if handle.round == @round { @check_unbroken() }
   if @people[handle.person].has_left { fail Misuse.has_left }
   if handle.round == @round { return none }
   if handle.round < @round - 1 { fail Misuse.overtaken }
   handle = Handle { ..handle, round: @round, has_arrived: false }
-  @last_total
+  @reports[handle.round - 1]
 }
 
 // There's only one task, so a wait that isn't over at once runs out of time.
-fn Plain.wait(edit self, edit handle: Handle) -> i128 {
-  if @poll(edit handle) is some(total) { return total }
+fn Plain.wait(edit self, edit handle: Handle) -> RoundReport {
+  if @poll(edit handle) is some(report) { return report }
   reason = Broken.timed_out(Timeout { round: @round, latecomers: @latecomers() })
   @broken = reason
   fail reason
@@ -76,6 +80,11 @@ fn Plain.wait(edit self, edit handle: Handle) -> i128 {
 fn answer(call: fn() -> i128? fails barrier.Canceled | Misuse | Broken) -> Text {
   result = call() catch e { return "failed: {e}" }
   if result is some(total) { "{total}" } else { "nothing" }
+}
+
+fn full_answer(call: fn() -> RoundReport? fails barrier.Canceled | Misuse | Broken) -> Text {
+  report = (call() catch e { return "failed: {e}" }) else return "nothing"
+  "round {report.round}: {report.total} from {report.count}"
 }
 
 type Pair { plain: Plain = Plain {}, members: List<Member> = [], handles: List<Handle> = [] }
@@ -103,18 +112,30 @@ fn Pair.arrive(edit self, index: Size, value: Int) {
     })
 }
 
-fn Pair.poll(edit self, index: Size) {
-  expect answer(() => @members[index].poll()) == answer(() => @plain.poll(edit @handles[index]))
+fn Pair.poll(edit self, index: Size, wants_report: Bool) {
+  if wants_report {
+    expect full_answer(() => @members[index].poll_for_report())
+      == full_answer(() => @plain.poll(edit @handles[index]))
+  } else {
+    expect answer(() => @members[index].poll())
+      == answer(() => @plain.poll(edit @handles[index])?.total)
+  }
 }
 
-fn Pair.wait(edit self, index: Size, timeout: Duration) {
-  expect answer(() => @members[index].wait(timeout))
-    == answer(() => @plain.wait(edit @handles[index]))
+fn Pair.wait(edit self, index: Size, timeout: Duration, wants_report: Bool) {
+  if wants_report {
+    expect full_answer(() => @members[index].wait_for_report(timeout))
+      == full_answer(() => @plain.wait(edit @handles[index]))
+  } else {
+    expect answer(() => @members[index].wait(timeout))
+      == answer(() => @plain.wait(edit @handles[index]).total)
+  }
 }
 
 fn Pair.take_random_step(edit self, gate: Barrier, edit rng: random.Rng) {
   index = rng.below(@members.size)
   value = [0, 1, -7, Int.max_value(), Int.min_value()][rng.below(5)]
+  wants_report = rng.below(2) == 0
   match rng.below(200) {
     0..=19 => @join(gate)
     20..=39 => {
@@ -128,9 +149,9 @@ fn Pair.take_random_step(edit self, gate: Barrier, edit rng: random.Rng) {
     }
 
     50..=99 => @arrive(index, value)
-    100..=139 => @poll(index)
+    100..=139 => @poll(index, wants_report)
     140..=169 => for each_one in 0..@members.size {
-      @poll(each_one)
+      @poll(each_one, wants_report)
       @arrive(each_one, value)
     }
 
@@ -139,8 +160,8 @@ fn Pair.take_random_step(edit self, gate: Barrier, edit rng: random.Rng) {
       if @plain.broken is none { @plain.broken = :requested("stop") }
     }
 
-    171 | 172 => @wait(index, [0s, 2ms, 5s][rng.below(3)])
-    else => if @handles[index].round < @plain.round { @wait(index, 5s) }
+    171 | 172 => @wait(index, [0s, 2ms, 5s][rng.below(3)], wants_report)
+    else => if @handles[index].round < @plain.round { @wait(index, 5s, wants_report) }
   }
 }
 
