@@ -29,6 +29,13 @@ internal data Arrival {
 // All that a group has counted in a round, and the most seats that it has heard of.
 internal data Report { tally: Tally, seats: Size }
 
+// Who is too late to bring a number: in this round, the members whose ids go up to `last_id`.
+internal data Cutoff { round: Round, last_id: Int }
+
+pub fn Cutoff.covers(self, round: Int, id: Int) -> Bool {
+  round < @round or (round == @round and id <= @last_id)
+}
+
 // The latest report from a group below.
 data Subtotal { round: Int = -1, tally: Tally = Tally {} }
 
@@ -40,6 +47,7 @@ internal type Group {
   ids: List<Int>,
   // Most groups have none below them, so this only grows when one reports.
   subtotals: List<Subtotal> = [],
+  pub readonly cutoff: Cutoff? = none,
   // The fields below are about this round.
   pub readonly round: Round = 0,
   slots_heard: Size = 0,
@@ -101,6 +109,7 @@ pub spec fn Group.has_accepted(self, before: Group, arrival: Arrival) -> Bool {
   Arrival { place, round, serial, tally, seats } = arrival
   replaced = before.reported_to(place.slot, round)
   (@width, @number, @round) == (before.width, before.number, round)
+    and @cutoff == before.cutoff
     and @seats == if before.round == round { max(before.seats, seats) } else { seats }
     and @tally.count == before.tally_in(round).count - replaced.count + tally.count
     and @tally.numbers == before.tally_in(round).numbers - replaced.numbers + tally.numbers
@@ -130,6 +139,46 @@ pub fn Group.has_heard(self, slot: Size, round: Round, serial: Int) -> Bool {
   if round != @round { return round < @round }
   if slot < @width { return @seats_heard.has(u8(slot)) and serial <= @ids[slot] }
   @subtotal(slot, round) is some(tally) and serial <= tally.count
+}
+
+// Moves the cutoff on. One from a thread that's behind the times changes nothing.
+pub fn Group.cut_off(edit self, cutoff: Cutoff) {
+  claim identical(self, Group { ..old self, cutoff: @cutoff })
+  claim @cutoff is some(latest)
+    and latest.covers(cutoff.round, cutoff.last_id)
+    and (latest == cutoff or latest == old @cutoff)
+    and if old @cutoff is some(earlier) { latest.covers(earlier.round, earlier.last_id) }
+
+  if @cutoff is some(latest) and latest.covers(cutoff.round, cutoff.last_id) { return }
+  @cutoff = cutoff
+}
+
+// Whether this is a number from a member who hadn't arrived by the cutoff.
+pub fn Group.is_too_late(self, arrival: Arrival) -> Bool {
+  @cutoff is some(cutoff)
+    and cutoff.covers(arrival.round, arrival.serial)
+    and arrival.place.slot < @width
+    and arrival.tally.numbers > 0
+    and not @has_heard(arrival.place.slot, arrival.round, arrival.serial)
+}
+
+// Returns how many numbers have been brought to its own seats in this round.
+pub fn Group.own_numbers(self, round: Round) -> Int {
+  claim result == @own_numbers_in(round)
+
+  if round != @round { return 0 }
+  var own = @tally.numbers
+  for at, below in @subtotals {
+    invariant own == @tally.numbers - @subtotals[..at].sum(done => done.tally_in(@round).numbers)
+
+    if below.round == round { own -= below.tally.numbers }
+  }
+
+  own
+}
+
+pub spec fn Group.own_numbers_in(self, round: Int) -> Int {
+  if round == @round { @accepted.sum(tally => tally.numbers) } else { 0 }
 }
 
 // Returns what the group below has reported to this slot in this round.

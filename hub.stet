@@ -9,6 +9,8 @@ import ./relay { LaneBells, Relay }
 internal type Verdict =
   // It's a repeat, or out of date, or the barrier is broken.
   | refused
+  // Its member missed the cutoff, and is to be dismissed.
+  | too_late
   | counted
   // It completed its group, whose report has to be taken to the group above.
   | completed(Report)
@@ -18,6 +20,7 @@ internal type Verdict =
   | ended_with_sleepers(LaneBells)
 
 pub fn arrive_below_root(edit counter: Group, arrival: Arrival) -> Verdict {
+  if counter.is_too_late(arrival) { return :too_late }
   if not counter.record(arrival) { return :refused }
   if counter.report(arrival.round) is some(report) { :completed(report) } else { :counted }
 }
@@ -33,7 +36,9 @@ pub fn Hub.new(width: Width) -> Hub {
 pub fn Hub.arrive(edit self, arrival: Arrival) -> Verdict {
   claim if (old @relay).is_in(old @board.round) { @relay.is_in(@board.round) }
 
-  if @board.broken is not none or not @group.record(arrival) { return :refused }
+  if @board.broken is not none { return :refused }
+  if @group.is_too_late(arrival) { return :too_late }
+  if not @group.record(arrival) { return :refused }
   if not @board.end_round_if_complete(arrival.round, @group.tally) { return :counted }
   bells = @relay.end_round(arrival.round, @board.roster.seats.size) else return :ended_round
   :ended_with_sleepers(bells)

@@ -253,7 +253,7 @@ fn Tree.climb(self, first: Arrival) -> Bool {
       }
 
       // Higher up, a refusal means that a later report has got there first.
-      :refused => return arrival.place.group != first.place.group
+      :refused | :too_late => return arrival.place.group != first.place.group
     }
   }
 }
