@@ -38,8 +38,9 @@ pub type Misuse = board.Misuse
 pub type RollCall = tree.RollCall
 pub type Attendance = tree.Attendance
 
-// How a round ended. `count` is how many numbers went into its total.
-pub data RoundReport { round: Int, total: i128, count: Int }
+// How a round ended. `count` is how many numbers went into its total, and `dismissed` names the
+// members who were dismissed from it, in the order in which they joined.
+pub data RoundReport { round: Int, total: i128, count: Int, dismissed: List<Text> = [] }
 
 // The waiting task was canceled, or passed a deadline of its own. The barrier is unharmed, the
 // arrival still counts, and the member can wait again.
@@ -130,7 +131,12 @@ pub fn Member.poll_for_report(edit self) -> RoundReport? fails Misuse | Broken u
 }
 
 fn report_of(round: Round, summary: Summary) -> RoundReport {
-  RoundReport { round, total: summary.total, count: summary.numbers }
+  RoundReport {
+    round,
+    total: summary.total,
+    count: summary.numbers,
+    dismissed: summary.dismissed_names(),
+  }
 }
 
 fn Member.poll_for_summary(edit self) -> Summary? {

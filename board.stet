@@ -1,7 +1,7 @@
 // What a barrier keeps at its root: who belongs, which round it is, and how the last one ended.
 
-import ./group { Round, Tally }
-import ./roster { MemberId, Roster, is_staying }
+import ./group { Cutoff, Round, Tally }
+import ./roster { Entry, MemberId, Roster, is_staying }
 
 // Why a barrier can't be used any more.
 pub type Broken =
@@ -35,6 +35,8 @@ pub type Misuse =
   // It asked for a total that's gone, since a copy of it has been through a later round.
   | overtaken
   | has_left
+  // It was dismissed for missing this round, and has yet to leave.
+  | dismissed(Int)
 
 Misuse is Shown {
   fn text(self) -> Text {
@@ -43,6 +45,7 @@ Misuse is Shown {
       :not_arrived => "the member hasn't arrived"
       :overtaken => "a copy of the member has been through a later round"
       :has_left => "the member has left the barrier"
+      :dismissed(round) => "the member was dismissed from round {round}"
     }
   }
 }
@@ -50,23 +53,36 @@ Misuse is Shown {
 // A member's seat in a round, and how many seats that round had so far.
 internal data Position { round: Round, seat: Size, seats: Size }
 
-// How a round ended.
-internal data Summary { total: i128 = 0, numbers: Int = 0 }
+// How a round ended. If any were dismissed, their names are shared, so that a member who only wants
+// the total doesn't copy them.
+internal data Summary { total: i128 = 0, numbers: Int = 0, dismissed: Frozen<List<Text>>? = none }
+
+pub fn Summary.dismissed_names(self) -> List<Text> {
+  if @dismissed is some(names) { names.value } else { [] }
+}
 
 // A round's summary, and where a member sits in the next one.
 internal data Outcome { summary: Summary, next: Position }
 
 pub type Board {
   pub readonly round: Round = 0,
-  // One summary is enough, since the next round can't end until each member has arrived again.
+  // The next round can't end until each member has arrived again, or has been given a `parting`.
   pub readonly last: Summary = Summary {},
   // How many have been members in this round. One who leaves still has to be heard from.
   pub readonly expected: Size = 0,
+  // Whether a timeout has found this round's quorum met.
+  pub readonly is_dismissing: Bool = false,
   pub readonly broken: Broken? = none,
   pub readonly last_id: MemberId = 0,
   pub readonly most_seats: Size = 0,
   pub readonly roster: Roster,
+  // Who has been dismissed from this round so far.
+  pub readonly dismissed: List<Entry> = [],
+  // For each dismissed member until it leaves: the outcome of the round before the one that it
+  // missed, which it may not have collected. Its `next` is in the missed round.
+  pub readonly partings: Map<MemberId, Outcome> = Map(),
 }
+  claim @is_dismissing or @dismissed.is_empty()
   claim @roster.seats.size <= @most_seats
   claim every held in @roster.seats {
     if held is some(entry) { entry.id <= @last_id }
@@ -107,15 +123,38 @@ pub fn Board.start_leaving(edit self, id: MemberId) -> Position? {
   claim if @broken is none { @roster.seat_of(id) is none }
 
   if @broken is not none { return none }
+  _ = @partings.swap_remove(id)
   seat = try @roster.start_leaving(id)
   @position_at(seat)
+}
+
+// Lets latecomers be dismissed from this round, and returns a cutoff for its members so far.
+// Returns none if the round has ended or broken.
+pub fn Board.start_dismissing(edit self, round: Round) -> Cutoff? {
+  if @broken is not none or round != @round { return none }
+  @is_dismissing = true
+  Cutoff { round, last_id: @last_id }
+}
+
+// Makes a member that has missed this round's cutoff start to leave. Returns none if it's already
+// leaving, or if the round isn't one that's dismissing.
+pub fn Board.dismiss(edit self, id: MemberId, round: Round) -> Position? {
+  if @broken is not none or round != @round or not @is_dismissing { return none }
+  seat = try @roster.seat_of(id)
+  @dismissed.push(@roster.seats[seat] else panic("a member's seat isn't empty"))
+  _ = @roster.start_leaving(id)
+  next = @position_at(seat)
+  @partings[id] = Outcome { summary: @last, next }
+  next
 }
 
 pub fn Board.finish_leaving(edit self, id: MemberId) { @roster.finish_leaving(id) }
 
 pub fn Board.position(self, id: MemberId) -> Position {
   @check_unbroken()
-  @position_at(@roster.seat_of(id) else fail Misuse.has_left)
+  if @roster.seat_of(id) is some(seat) { return @position_at(seat) }
+  parting = @partings.get(id) else fail Misuse.has_left
+  fail Misuse.dismissed(parting.next.round)
 }
 
 // Given what the root has counted in a round, ends that round if nobody is missing.
@@ -130,10 +169,19 @@ pub fn Board.end_round_if_complete(edit self, round: Round, tally: Tally) -> Boo
 
   if @broken is not none or round != @round or tally.count != @expected { return false }
   @last = Summary { total: tally.sum, numbers: tally.numbers }
+  if @is_dismissing {
+    @last.dismissed = Frozen.of(names_in_joining_order(@dismissed))
+    (@is_dismissing, @dismissed) = (false, [])
+  }
+
   @round += 1
   @roster.close_gaps()
   @expected = @roster.seats.size
   true
+}
+
+pub fn names_in_joining_order(entries: [Entry]) -> List<Text> {
+  entries.sorted_by(entry => entry.id).map(entry => entry.name)
 }
 
 // Whether this is `before`, once its round has ended with this tally. The next one has the members
@@ -165,22 +213,27 @@ pub fn Board.outcome(self, id: MemberId, round: Round) -> Outcome? fails Broken 
   claim if round == @round - 1 and @roster.seat_of(id) is not none { succeeds }
 
   if round >= @round { @check_unbroken() }
-  seat = @roster.seat_of(id) else fail Misuse.has_left
+  seat = @roster.seat_of(id) else {
+    parting = @partings.get(id) else fail Misuse.has_left
+    if round != parting.next.round - 1 { fail Misuse.overtaken }
+    return parting
+  }
+
   if round < @round - 1 { fail Misuse.overtaken }
   if round < @round { Outcome { summary: @last, next: @position_at(seat) } } else { none }
 }
 
-// Returns false if it was already broken, or if the reason is a timeout of a round that has ended.
+// Returns false if it was already broken, or if the reason is a timeout of a round that has ended
+// or is dismissing.
 pub fn Board.break_with(edit self, take reason: Broken) -> Bool {
-  spec is_too_late = old reason is :timed_out(late) and late.round != old @round
+  spec is_too_late =
+    old reason is :timed_out(late) and (late.round != old @round or old @is_dismissing)
 
   claim result == (old @broken is none and not is_too_late)
   claim if result { @broken == old reason }
 
-  if @broken is not none or (reason is :timed_out(timeout) and timeout.round != @round) {
-    return false
-  }
-
+  if @broken is not none { return false }
+  if reason is :timed_out(timeout) and (timeout.round != @round or @is_dismissing) { return false }
   @broken = reason
   true
 }

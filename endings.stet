@@ -7,9 +7,16 @@
 import tasks { Notify }
 import ./board { Board, Broken, Outcome, Position, Summary }
 import ./group { Round }
+import ./roster { MemberId }
 
 // `round` is the one that never ended.
-internal data Ending { round: Round, last: Summary, reason: Broken, most_seats: Size }
+internal data Ending {
+  round: Round,
+  last: Summary,
+  partings: Map<MemberId, Outcome>,
+  reason: Broken,
+  most_seats: Size,
+}
 
 pub fn ending_of(board: Board) -> Ending {
   // Dropping a barrier keeps its last summary, and any reason for which it had broken.
@@ -19,19 +26,23 @@ pub fn ending_of(board: Board) -> Ending {
   Ending {
     round: board.round,
     last: board.last,
+    partings: board.partings,
     reason: board.broken else :closed,
     most_seats: board.most_seats,
   }
 }
 
-pub fn Ending.outcome(self, round: Round) -> Outcome fails Broken {
+pub fn Ending.outcome(self, id: MemberId, round: Round) -> Outcome fails Broken {
   claim if round == @round - 1 {
     succeeds and identical(result.summary, @last)
   } else {
     fails Broken(told) and told == @reason
   }
 
-  if round != @round - 1 { fail @reason }
+  if round != @round - 1 {
+    if @partings.get(id) is some(parting) and round == parting.next.round - 1 { return parting }
+    fail @reason
+  }
 
   // There are no seats any more. An arrival at the root's first one is refused, and learns why.
   Outcome { summary: @last, next: Position { round: @round, seat: 0, seats: 0 } }

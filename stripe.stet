@@ -122,7 +122,7 @@ internal fn Stripe.position(self, _lock: Int, key: Notify, id: MemberId) -> Posi
 
 internal fn Stripe.outcome(self, _lock: Int, key: Notify, id: MemberId, round: Round) -> Outcome?
     fails Misuse | Broken uses nothing {
-  hub = @hubs.get(key) else return @endings.get(key).outcome(round)
+  hub = @hubs.get(key) else return @endings.get(key).outcome(id, round)
   hub.board.outcome(id, round)
 }
 
@@ -134,7 +134,7 @@ internal fn Stripe.line_up(
   id: MemberId,
   position: Position,
 ) -> Turn fails Misuse | Broken uses tasks {
-  edit hub = @hubs.get(key) else return :ended(@endings.get(key).outcome(position.round))
+  edit hub = @hubs.get(key) else return :ended(@endings.get(key).outcome(id, position.round))
   if hub.board.outcome(id, position.round) is some(outcome) { return :ended(outcome) }
   visit = Visit { round: position.round, seat: position.seat, unit: tasks.current_unit() }
   if hub.relay.shares_threads(visit) { return :shares_threads }
@@ -151,7 +151,7 @@ internal fn Stripe.check(
   duty: Duty,
 ) -> Release? fails Misuse | Broken uses nothing {
   hub = @hubs.get(key)
-    else return Release { outcome: @endings.get(key).outcome(round), bells: no_bells }
+    else return Release { outcome: @endings.get(key).outcome(id, round), bells: no_bells }
 
   Release { outcome: try hub.board.outcome(id, round), bells: hub.relay.bells_for(round, duty) }
 }

@@ -1,0 +1,45 @@
+// Round 0 has ended with a total of 6. The members have ids 1, 2 and 3.
+fn second_round() -> Board {
+  var board = Board.new()
+  for name in ["ann", "bo", "cy"] { _ = board.admit(name) }
+  expect board.end_round_if_complete(0, Tally { count: 3, numbers: 3, sum: 6 })
+  board
+}
+
+test "a member is dismissed once, and only from a round that's dismissing" {
+  var board = second_round()
+  expect board.start_dismissing(0) is none and board.dismiss(1, 1) is none
+  expect board.start_dismissing(1) == Cutoff { round: 1, last_id: 3 }
+  expect board.dismiss(2, 0) is none
+  for id in [3, 1] {
+    expect board.dismiss(id, 1)?.seat == id - 1 and board.dismiss(id, 1) is none
+  }
+
+  expect board.end_round_if_complete(1, Tally { count: 3, numbers: 1, sum: 4 })
+  expect board.last.dismissed_names() == ["ann", "cy"]
+
+  expect board.dismiss(2, 2) is none
+  expect board.end_round_if_complete(2, Tally { count: 1, numbers: 1, sum: 4 })
+  expect board.last.dismissed_names().is_empty()
+}
+
+test "a dismissed member is told which round it missed and how the one before went, until it leaves" {
+  var board = second_round()
+  _ = board.start_dismissing(1)
+  _ = board.dismiss(1, 1)
+  for round in 1..4 {
+    expect board.position(1) fails :dismissed(1) and board.outcome(1, 0)?.summary.total == 6
+    expect board.end_round_if_complete(round, Tally { count: board.expected })
+  }
+
+  expect board.start_leaving(1) is none
+  expect board.position(1) fails :has_left and board.outcome(1, 0) fails :has_left
+}
+
+test "a round that's dismissing can be broken on request, but not by a timeout" {
+  var board = second_round()
+  _ = board.start_dismissing(1)
+  expect not board.break_with(:timed_out(Timeout { round: 1, latecomers: ["bo"] }))
+  expect board.break_with(:requested("stop"))
+  expect board.dismiss(2, 1) is none and board.start_dismissing(1) is none
+}
