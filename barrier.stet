@@ -8,7 +8,7 @@ part stripe
 import tasks { Notify }
 import ./board { Outcome, Position, Summary }
 import ./endings { Endings, ending_of }
-import ./group { Arrival, Group, Report, Round }
+import ./group { Arrival, Cutoff, Group, Report, Round }
 import ./hub { Hub, Verdict, arrive_below_root }
 import ./layout { Place, root }
 import ./relay { Bells, Duty, Visit, no_bells }
@@ -31,6 +31,9 @@ pub fn locks(endings_per_lock: Size = 16) -> List<Stripe> {
 
 // How many members a group holds, and how many groups it can have directly below it.
 pub type Width = layout.Width
+
+// How many members have to have brought a number for a round to go on without its latecomers.
+pub type Quorum = tree.Quorum
 
 pub type Broken = board.Broken
 pub type Timeout = board.Timeout
@@ -57,8 +60,10 @@ pub unique type Barrier { tree: Tree } cleanup close(tree)
 
 fn close(tree: Tree) { tree.close() }
 
-pub fn Barrier.new(width: Width = 4) -> Barrier uses Locks, tasks {
-  Barrier { tree: Tree.open(width) }
+// With a quorum, a wait that times out dismisses the latecomers and ends the round, if at least
+// that many members have brought a number to it. Any other timeout breaks the barrier.
+pub fn Barrier.new(width: Width = 4, quorum: Quorum? = none) -> Barrier uses Locks, tasks {
+  Barrier { tree: Tree.open(width, quorum) }
 }
 
 // Adds a member to the round that's under way, which then can't end without it. So join all the
@@ -175,8 +180,9 @@ fn Member.collect(edit self, outcome: Outcome) -> Summary {
 }
 
 // Waits for the round that the member has arrived in to end, and collects its total. If `timeout`
-// runs out first, the barrier breaks, and the reason names the latecomers. To give up without
-// breaking it, call this inside `tasks.limit_waits`, or use `poll`.
+// runs out first, the latecomers are dismissed if the barrier has a quorum and that's met.
+// Otherwise it breaks, and the reason names them. To give up without doing either, call this inside
+// `tasks.limit_waits`, or use `poll`.
 pub fn Member.wait(edit self, timeout: Duration = forever) -> i128 fails Canceled | Misuse | Broken
     uses Locks, tasks {
   claim Member.wait_for_summary.calls.size == 1

@@ -74,6 +74,31 @@ internal fn Stripe.has_arrived(
   @groups.get((key, place.group)) is some(counter) and counter.has_heard(place.slot, round, id)
 }
 
+internal fn Stripe.own_numbers(self, _lock: Int, key: Notify, number: Size, round: Round) -> Int
+    uses nothing {
+  if number == root { return @hubs.get(key)?.group.own_numbers(round) else 0 }
+  @groups.get((key, number))?.own_numbers(round) else 0
+}
+
+// Returns false if there's no such group.
+internal fn Stripe.cut_off(
+  edit self,
+  _lock: Int,
+  key: Notify,
+  number: Size,
+  cutoff: Cutoff,
+) -> Bool {
+  if number == root {
+    edit hub = @hubs.get(key) else return false
+    hub.group.cut_off(cutoff)
+  } else {
+    edit counter = @groups.get((key, number)) else return false
+    counter.cut_off(cutoff)
+  }
+
+  true
+}
+
 // These are called under the root's lock.
 
 internal fn Stripe.add_hub(edit self, _lock: Int, key: Notify, width: Width) {
@@ -113,6 +138,28 @@ internal fn Stripe.start_leaving(edit self, _lock: Int, key: Notify, id: MemberI
 
 internal fn Stripe.finish_leaving(edit self, _lock: Int, key: Notify, id: MemberId) {
   if edit @hubs.get(key) is some(hub) { hub.board.finish_leaving(id) }
+}
+
+// Returns the round's cutoff and who has each seat, unless it has ended or broken.
+internal fn Stripe.start_dismissing(
+  edit self,
+  _lock: Int,
+  key: Notify,
+  round: Round,
+) -> (Cutoff, List<Entry?>)? {
+  edit hub = try @hubs.get(key)
+  (try hub.board.start_dismissing(round), hub.board.roster.seats)
+}
+
+internal fn Stripe.dismiss(
+  edit self,
+  _lock: Int,
+  key: Notify,
+  id: MemberId,
+  round: Round,
+) -> Position? {
+  edit hub = try @hubs.get(key)
+  hub.board.dismiss(id, round)
 }
 
 internal fn Stripe.position(self, _lock: Int, key: Notify, id: MemberId) -> Position

@@ -12,18 +12,36 @@
 // A member leaves by arriving with no number, unless it has arrived. The tree shrinks as the round
 // ends, and each member learns its next seat as it collects the total.
 //
+// A latecomer is dismissed by being made to leave. Arrivals don't pass the root, so its own group
+// has to settle whether it's late: first that's given a cutoff, after which it takes no number from
+// the member. Then the board records the dismissal, and only then is the group told of a departure,
+// so the round can't end without the member's name.
+//
 // A limit can stop a task between any two locks, and then only its cleanups run. So each job that a
 // round depends on has a cleanup that finishes it.
 
 import tasks { Notify }
 import ./barrier { Locks, Release, Turn }
 import ./board { Broken, Misuse, Outcome, Position, Timeout }
-import ./group { Arrival, Report, Round, Tally }
+import ./group { Arrival, Cutoff, Report, Round, Tally }
 import ./layout { Width, depth, group_count, levels_above, place_of_group, place_of_seat, root }
 import ./relay { Bells, Duty, ring }
 import ./roster { Entry, MemberId, in_joining_order }
 
-pub type Tree { pub readonly key: Notify, pub readonly width: Width, root_lock: Size }
+pub type Quorum = Int where it >= 1
+
+pub type Tree {
+  pub readonly key: Notify,
+  pub readonly width: Width,
+  pub readonly quorum: Quorum?,
+  root_lock: Size,
+}
+
+// What a member's own group made of its arrival.
+type Reception = accepted | refused | too_late
+
+// How long a timeout leaves a join to finish before it looks again.
+const pause_for_join = 100us
 
 // The round that's under way, and its members in the order in which they joined.
 pub data RollCall { round: Int, members: List<Attendance> }
@@ -38,9 +56,9 @@ pub fn RollCall.latecomers(self) -> List<Text> {
   @members.filter(member => not member.has_arrived).map(member => member.name)
 }
 
-pub fn Tree.open(width: Width) -> Tree {
+pub fn Tree.open(width: Width, quorum: Quorum? = none) -> Tree {
   // Barriers start at different locks, so that their roots don't all compete for one.
-  tree = Tree { key: Notify.new(), width, root_lock: Locks.count_barrier(0) }
+  tree = Tree { key: Notify.new(), width, quorum, root_lock: Locks.count_barrier(0) }
   Locks.add_hub(tree.root_lock, tree.key, width)
   tree
 }
@@ -124,6 +142,15 @@ fn Tree.see_out(self, id: MemberId) {
   claim after Locks.start_leaving returned some(_) { Locks.finish_leaving called }
 
   position = Locks.start_leaving(@root_lock, @key, id) else return
+  @vacate(id, position)
+}
+
+// Finishes a departure that the board has begun.
+fn Tree.vacate(self, id: MemberId, position: Position) {
+  claim before Tree.deliver(_, arrival) { arrival == @member_arrival(id, position, none) }
+  claim before Locks.finish_leaving(_, _, leaver) { leaver == id and Tree.deliver returned _ }
+  claim Locks.finish_leaving called
+
   _ = @deliver(@member_arrival(id, position, none))
   Locks.finish_leaving(@root_lock, @key, id)
 }
@@ -133,28 +160,45 @@ fn Tree.see_out(self, id: MemberId) {
 pub fn Tree.arrive(self, id: MemberId, known: Position, value: Int) -> Position {
   // It takes one lock for each level at most, and two more each time that its group refuses it.
   claim if succeeds { @climbed_once(result.seat) }
-  claim before Locks.position { last Tree.deliver returned false }
-  claim never uses Locks except [Locks.arrive, Locks.position, finish_climb]
+  claim before Locks.position { last Tree.deliver returned :refused | :too_late }
+  claim never uses Locks except [Locks.arrive, Locks.position, Locks.dismiss, finish_climb]
+
+  // It only dismisses its own member, whose number has been turned away.
+  claim before Locks.dismiss(_, _, latecomer, round) {
+    latecomer == id and last Tree.deliver(_, arrival) returned :too_late and arrival.round == round
+  }
+
+  claim if succeeds { Locks.dismiss never called }
 
   // It brings the caller's number, to a position that the board gave, until that's accepted.
   claim before Tree.deliver(_, arrival) {
-    Tree.deliver never returned true
+    Tree.deliver never returned :accepted
       and (arrival == @member_arrival(id, known, value)
         or any Locks.position(_, _, asked) returned actual {
           asked == id and arrival == @member_arrival(id, actual, value)
         })
   }
 
-  claim succeeds == (Tree.deliver returned true)
+  claim succeeds == (Tree.deliver returned :accepted)
 
   var position = known
-  while not @deliver(@member_arrival(id, position, value)) {
-    actual = @position(id)
-    if actual.round == position.round { fail Misuse.already_arrived }
-    position = actual
-  }
+  loop {
+    match @deliver(@member_arrival(id, position, value)) {
+      :accepted => return position
+      :refused => {
+        actual = @position(id)
+        if actual.round == position.round { fail Misuse.already_arrived }
+        position = actual
+      }
 
-  position
+      // Whoever set the cutoff may not have told the board yet. It will see the member out.
+      :too_late => {
+        _ = Locks.dismiss(@root_lock, @key, id, position.round)
+        _ = @position(id)
+        panic("a member that has missed a cutoff has no position")
+      }
+    }
+  }
 }
 
 // Whether the arrivals so far, apart from refused ones, are no more than this seat has levels.
@@ -173,15 +217,14 @@ pub fn Tree.group_arrival(self, group: Size, round: Round, report: Report) -> Ar
   Arrival { place: place_of_group(@width, group), round, serial: tally.count, tally, seats }
 }
 
-// Delivers an arrival, and then the report of each group that this completes. Returns false if the
-// first group refused it.
-fn Tree.deliver(self, first: Arrival) -> Bool {
+// Delivers an arrival, and then the report of each group that this completes.
+fn Tree.deliver(self, first: Arrival) -> Reception {
   claim last Tree.climb(_, arrival) returned answer and arrival == first and answer == result
 
   climbing = Climbing { tree: self, group: first.place.group, round: first.round }
-  was_accepted = @climb(first)
+  reception = @climb(first)
   climbing.cancel_cleanup()
-  was_accepted
+  reception
 }
 
 unique type Climbing { tree: Tree, group: Size, round: Round }
@@ -204,12 +247,12 @@ fn finish_climb(tree: Tree, lowest: Size, round: Round) {
 }
 
 // Does the work of `deliver`, with no protection against a stop.
-fn Tree.climb(self, first: Arrival) -> Bool {
+fn Tree.climb(self, first: Arrival) -> Reception {
   // It takes one lock for each level, at most.
   spec levels = levels_above(@width, first.place.group)
 
   claim Locks.arrive.calls.size <= levels + 1
-  claim if not result { Locks.arrive.calls.size == 1 }
+  claim if result is not :accepted { Locks.arrive.calls.size == 1 }
   claim never uses Locks except [Locks.arrive]
 
   // Each group is asked under its own lock, and is given the report of the one before it.
@@ -226,7 +269,8 @@ fn Tree.climb(self, first: Arrival) -> Bool {
 
   // No report is dropped, and the end of a round is announced.
   claim Locks.arrive called and not last Locks.arrive returned :completed(_)
-  claim result == (Locks.arrive.calls[0].result is not some(:refused))
+  claim (result is :refused) == (Locks.arrive.calls[0].result is some(:refused))
+  claim (result is :too_late) == (Locks.arrive.calls[0].result is some(:too_late))
   claim after Locks.arrive returned :ended_round | :ended_with_sleepers(_) { wake(@key) called }
 
   var arrival = first
@@ -240,20 +284,22 @@ fn Tree.climb(self, first: Arrival) -> Bool {
 
     match Locks.arrive(@lock(arrival.place.group), @key, arrival) {
       :completed(report) => arrival = @group_arrival(arrival.place.group, arrival.round, report)
-      :counted => return true
+      :counted => return :accepted
       :ended_round => {
         wake(@key)
-        return true
+        return :accepted
       }
 
       :ended_with_sleepers(lanes) => {
         wake(@key)
         for bells in lanes { ring(bells) }
-        return true
+        return :accepted
       }
 
       // Higher up, a refusal means that a later report has got there first.
-      :refused | :too_late => return arrival.place.group != first.place.group
+      :refused | :too_late if arrival.place.group != first.place.group => return :accepted
+      :refused => return :refused
+      :too_late => return :too_late
     }
   }
 }
@@ -300,33 +346,110 @@ pub fn Tree.time_out(self, id: MemberId, round: Round) {
       and not late.latecomers.is_empty()
   }
 
-  // Otherwise it goes on until the round is over, or the board fails it.
+  // It dismisses them instead if the round's groups have as many numbers as the quorum.
+  claim before Tree.has_quorum(_, asked, seats) {
+    asked == round and last Locks.seating returned seating and seats == seating.1.size
+  }
+
+  claim before Tree.break_with { last Tree.has_quorum returned false }
+  claim before Tree.go_on_without_latecomers(_, asked) {
+    asked == round and last Tree.has_quorum returned true
+  }
+
+  // It goes on until the round is over, or the board fails it.
   claim fails
-    or Tree.break_with called
     or Tree.outcome returned some(_)
     or any Locks.seating returned seating { seating.0 != round }
 
-  // This only takes another pass if someone joins during one.
+  // A pass settles the round, unless someone joins or another timeout starts to dismiss during it.
   while @outcome(id, round) is none {
     // After a break, it's for `outcome` to say whether this round ended first.
     (current, seats) = Locks.seating(@root_lock, @key) catch _ { continue }
     if current != round { return }
 
     latecomers = @call_roll(round, seats).latecomers()
-    if not latecomers.is_empty() {
-      return @break_with(:timed_out(Timeout { round, latecomers }))
-    }
-
-    // Nobody is late, so some thread is partway through arriving or leaving. This finishes its job.
-    for seat in seats {
-      if seat is some(entry) and entry.is_leaving { @leave(entry.id) }
-    }
-
-    for group in reverse 1..group_count(@width, seats.size) {
-      report = Locks.report(@lock(group), @key, group, round) else continue
-      _ = @deliver(@group_arrival(group, round, report))
+    if latecomers.is_empty() {
+      @help_finish(round, seats)
+    } else if @has_quorum(round, seats.size) {
+      @go_on_without_latecomers(round)
+    } else {
+      @break_with(:timed_out(Timeout { round, latecomers }))
     }
   }
+}
+
+// Finishes the job of any thread that's partway through arriving or leaving.
+fn Tree.help_finish(self, round: Round, seats: [Entry?]) {
+  for seat, held in seats {
+    if held is some(entry) and entry.is_leaving {
+      @vacate(entry.id, Position { round, seat, seats: seats.size })
+    }
+  }
+
+  for group in reverse 1..group_count(@width, seats.size) {
+    report = Locks.report(@lock(group), @key, group, round) else continue
+    _ = @deliver(@group_arrival(group, round, report))
+  }
+}
+
+// The root hasn't heard from a group that has a latecomer, so this asks each group.
+fn Tree.has_quorum(self, round: Round, seats: Size) -> Bool {
+  quorum = @quorum else return false
+  var numbers = 0
+  for group in 0..group_count(@width, seats) {
+    numbers += Locks.own_numbers(@lock(group), @key, group, round)
+  }
+
+  numbers >= quorum
+}
+
+fn Tree.go_on_without_latecomers(self, round: Round) {
+  dismissing = Dismissing { tree: self, round }
+  @dismiss_latecomers(round)
+  dismissing.cancel_cleanup()
+}
+
+unique type Dismissing { tree: Tree, round: Round } cleanup finish_dismissal(tree, round)
+
+fn finish_dismissal(tree: Tree, round: Round) {
+  tree.dismiss_latecomers(round)
+
+  // An earlier try may have been stopped just as it ended the round.
+  wake(tree.key)
+}
+
+// Returns once the round has ended or broken. Each step is safe to repeat, so any number of threads
+// can do this at once.
+fn Tree.dismiss_latecomers(self, round: Round) {
+  // This only takes another pass if someone joins, or is dismissed by another thread, during one.
+  while Locks.start_dismissing(@root_lock, @key, round) is some((cutoff, seats)) {
+    if not @cut_off(cutoff, seats.size) {
+      // Only the join may make its groups, since nothing keeps the barrier open for a timeout.
+      _ = as_cleanup(() => tasks.sleep(pause_for_join))
+      continue
+    }
+
+    for seat, held in seats {
+      entry = held else continue
+      place = place_of_seat(@width, seat)
+      if Locks.has_arrived(@lock(place.group), @key, place, round, entry.id) { continue }
+      if Locks.dismiss(@root_lock, @key, entry.id, round) is some(position) {
+        @vacate(entry.id, position)
+      }
+    }
+
+    @help_finish(round, seats)
+  }
+}
+
+// Gives the cutoff to the groups of this many seats. Returns false if one is missing, as when a
+// join has yet to make it.
+fn Tree.cut_off(self, cutoff: Cutoff, seats: Size) -> Bool {
+  for group in 0..group_count(@width, seats) {
+    if not Locks.cut_off(@lock(group), @key, group, cutoff) { return false }
+  }
+
+  true
 }
 
 pub fn Tree.roll_call(self) -> RollCall {

@@ -162,7 +162,7 @@ test "a tree agrees with a plain list, however long its reports are held up" (
   trial.join()
   first = trial.members[0].id
   latecomers = trial.members.filter(member => not member.has_arrived).map(member => member.name)
-  trial.tree.time_out(first, trial.round)
+  expect trial.tree.time_out(first, trial.round) fails :timed_out(_)
   expect trial.tree.outcome(first, trial.round) fails :timed_out(late)
     and late == Timeout { round: trial.round, latecomers }
 }
