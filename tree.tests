@@ -167,6 +167,90 @@ test "a tree agrees with a plain list, however long its reports are held up" (
     and late == Timeout { round: trial.round, latecomers }
 }
 
+test "whatever is held up, a timeout dismisses just those who haven't arrived, if the quorum is met" (
+  seed: u32,
+  width: SmallWidth,
+  usual_size: UsualSize,
+) {
+  quorum = 1 + Int(seed) % 3
+  var rng = random.new(seed), trial = Trial { tree: Tree.open(width, quorum) }
+  for _ in 0..12 {
+    while trial.members.size < usual_size { trial.join() }
+    for _ in 0..rng.below(40) {
+      trial.take_random_step(edit rng, usual_size)
+      trial.compare()
+    }
+
+    // These make sure of a waiter and a latecomer.
+    for _ in 0..2 { trial.join() }
+    waiter = trial.members[trial.members.size - 1].id
+    trial.arrive(trial.members.size - 1, 1)
+    latecomers = trial.members.filter(member => not member.has_arrived)
+    names = latecomers.map(member => member.name)
+    round = trial.round
+    if trial.numbers < quorum {
+      expect trial.tree.time_out(waiter, round) fails :timed_out(late) and late.latecomers == names
+      return
+    }
+
+    trial.tree.time_out(waiter, round)
+    expect trial.tree.outcome(waiter, round)?.summary.dismissed_names() == names
+    trial.members.retain(member => member.has_arrived)
+    trial.compare()
+    for late in latecomers {
+      expect trial.tree.arrive(late.id, late.position, 1) fails :dismissed(missed)
+        and missed == round
+    }
+  }
+}
+
+test "an arrival that misses the cutoff is dismissed, though the timeout has got no further" {
+  var trial = Trial { tree: Tree.open(2, quorum: 1) }
+  for _ in 0..4 { trial.join() }
+  trial.arrive(1, 5)
+  tree = trial.tree
+  (cutoff, _) = Locks.start_dismissing(tree.root_lock, tree.key, 0) else panic("it's under way")
+  expect tree.cut_off(cutoff, 4)
+  late = trial.members[each(0, 3)]
+  for _ in 0..2 {
+    expect tree.arrive(late.id, late.position, 100) fails :dismissed(0)
+  }
+
+  expect tree.arrive(
+    trial.members[1].id,
+    trial.members[1].position,
+    100,
+  ) fails Misuse.already_arrived
+
+  // One that leaves first isn't dismissed, and a newcomer can still arrive.
+  tree.leave(trial.members[2].id)
+  expect tree.arrive(trial.members[2].id, trial.members[2].position, 100) fails :has_left
+  (id, position) = tree.join("new")
+  _ = tree.arrive(id, position, 2)
+  tree.time_out(id, 0)
+  summary = tree.outcome(id, 0)?.summary else panic("the round has ended")
+  expect (summary.total, summary.numbers) == (7, 2) and summary.dismissed_names() == ["m0", "m3"]
+}
+
+test "a timeout waits for a join to make its group, and then dismisses the newcomer" {
+  var trial = Trial { tree: Tree.open(2, quorum: 1) }
+  for _ in 0..2 { trial.join() }
+  trial.arrive(0, 5)
+  tree = trial.tree
+  waiter = trial.members[0].id
+  (id, position) = Locks.admit(tree.root_lock, tree.key, "slow")
+  _ = tasks.all(
+    () => tree.time_out(waiter, 0),
+    () => {
+      _ = tasks.sleep(1ms)
+      tree.ensure_groups(position.seat)
+    },
+  )
+
+  expect tree.outcome(waiter, 0)?.summary.dismissed_names() == ["m1", "slow"]
+  expect tree.arrive(id, position, 1) fails :dismissed(0)
+}
+
 // Three members in groups of two, so that the last is alone below the root. They've all arrived,
 // and that group's report hasn't reached the root.
 fn trial_with_report_in_flight() -> Trial {

@@ -5,12 +5,13 @@ import random
 
 with Locks = barrier.locks()
 
-data Person { name: Text, last_arrival: Int = -1, has_left: Bool = false }
+data Person { name: Text, last_arrival: Int = -1, has_left: Bool = false, missed: Int? = none }
 
 // What one copy of a member remembers.
 data Handle { person: Size, round: Int, has_arrived: Bool = false }
 
 type Plain {
+  quorum: Int?,
   people: List<Person> = [],
   round: Int = 0,
   sum: i128 = 0,
@@ -23,15 +24,18 @@ fn Plain.check_unbroken(self) {
   if @broken is some(reason) { fail reason }
 }
 
+fn Person.is_late(self, round: Int) -> Bool {
+  not @has_left and @missed is none and @last_arrival < round
+}
+
 fn Plain.latecomers(self) -> List<Text> {
-  @people
-    .filter(person => not person.has_left and person.last_arrival < @round)
-    .map(person => person.name)
+  @people.filter(person => person.is_late(@round)).map(person => person.name)
 }
 
 fn Plain.end_round_if_complete(edit self) {
   if not @latecomers().is_empty() { return }
-  @reports.push(RoundReport { round: @round, total: @sum, count: @count })
+  dismissed = @people.filter(person => person.missed == @round).map(person => person.name)
+  @reports.push(RoundReport { round: @round, total: @sum, count: @count, dismissed })
   (@round, @sum, @count) = (@round + 1, 0, 0)
 }
 
@@ -44,12 +48,14 @@ fn Plain.join(edit self, name: Str) -> Handle {
 fn Plain.leave(edit self, handle: Handle) {
   if @broken is not none or @people[handle.person].has_left { return }
   @people[handle.person].has_left = true
+  if @people[handle.person].missed is not none { return }
   @end_round_if_complete()
 }
 
 fn Plain.arrive(edit self, edit handle: Handle, value: Int) {
   @check_unbroken()
   if @people[handle.person].has_left { fail Misuse.has_left }
+  if @people[handle.person].missed is some(round) { fail Misuse.dismissed(round) }
   if handle.has_arrived and handle.round >= @round - 1 { fail Misuse.already_arrived }
   if @people[handle.person].last_arrival == @round { fail Misuse.already_arrived }
   @people[handle.person].last_arrival = @round
@@ -64,14 +70,25 @@ fn Plain.poll(self, edit handle: Handle) -> RoundReport? {
   if handle.round == @round { @check_unbroken() }
   if @people[handle.person].has_left { fail Misuse.has_left }
   if handle.round == @round { return none }
-  if handle.round < @round - 1 { fail Misuse.overtaken }
-  handle = Handle { ..handle, round: @round, has_arrived: false }
+  next = @people[handle.person].missed else @round
+  if handle.round < next - 1 { fail Misuse.overtaken }
+  handle = Handle { ..handle, round: next, has_arrived: false }
   @reports[handle.round - 1]
 }
 
 // There's only one task, so a wait that isn't over at once runs out of time.
 fn Plain.wait(edit self, edit handle: Handle) -> RoundReport {
   if @poll(edit handle) is some(report) { return report }
+  if @quorum is some(quorum) and @count >= quorum {
+    round = @round
+    for edit person in @people {
+      if person.is_late(round) { person.missed = round }
+    }
+
+    @end_round_if_complete()
+    return @poll(edit handle) else panic("the round has ended")
+  }
+
   reason = Broken.timed_out(Timeout { round: @round, latecomers: @latecomers() })
   @broken = reason
   fail reason
@@ -84,10 +101,10 @@ fn answer(call: fn() -> i128? fails barrier.Canceled | Misuse | Broken) -> Text 
 
 fn full_answer(call: fn() -> RoundReport? fails barrier.Canceled | Misuse | Broken) -> Text {
   report = (call() catch e { return "failed: {e}" }) else return "nothing"
-  "round {report.round}: {report.total} from {report.count}"
+  "round {report.round}: {report.total} from {report.count}, without {report.dismissed}"
 }
 
-type Pair { plain: Plain = Plain {}, members: List<Member> = [], handles: List<Handle> = [] }
+type Pair { plain: Plain, members: List<Member> = [], handles: List<Handle> = [] }
 
 fn Pair.join(edit self, gate: Barrier) {
   name = "m{@plain.people.size}"
@@ -161,16 +178,31 @@ fn Pair.take_random_step(edit self, gate: Barrier, edit rng: random.Rng) {
     }
 
     171 | 172 => @wait(index, [0s, 2ms, 5s][rng.below(3)], wants_report)
+    173..=184 if @plain.quorum is not none => @wait(index, 0s, wants_report)
     else => if @handles[index].round < @plain.round { @wait(index, 5s, wants_report) }
   }
 }
 
 type SmallWidth = Int where 2 <= it <= 5
 type Founders = Int where 1 <= it <= 30
+type SmallQuorum = Int where 1 <= it <= 4
 
 test "every call gives the plain barrier's answer" (seed: u32, width: SmallWidth, size: Founders) {
-  gate = Barrier.new(width)
-  var rng = random.new(seed), pair = Pair {}
+  compare_with_plain(seed, width, size, quorum: none)
+}
+
+test "with a quorum, every call gives the plain barrier's answer" (
+  seed: u32,
+  width: SmallWidth,
+  size: Founders,
+  quorum: SmallQuorum,
+) {
+  compare_with_plain(seed, width, size, quorum)
+}
+
+fn compare_with_plain(seed: u32, width: SmallWidth, size: Founders, quorum: barrier.Quorum?) {
+  gate = Barrier.new(width, quorum)
+  var rng = random.new(seed), pair = Pair { plain: Plain { quorum } }
   for _ in 0..size { pair.join(gate) }
   for _ in 0..120 {
     pair.take_random_step(gate, edit rng)
@@ -188,7 +220,7 @@ test "an arrival is only refused for a reason that other calls bear out" (
   size: Founders,
 ) {
   gate = Barrier.new(2)
-  var rng = random.new(seed), pair = Pair {}
+  var rng = random.new(seed), pair = Pair { plain: Plain { quorum: none } }
   for _ in 0..size { pair.join(gate) }
   for _ in 0..60 { pair.take_random_step(gate, edit rng) }
   for index, edit member in pair.members {
