@@ -173,6 +173,21 @@ test "a timeout that races the dropping of its barrier leaves nothing behind" {
   expect_no_trace_of_groups()
 }
 
+test "a dismissal that races the dropping of its barrier leaves nothing behind" {
+  gate = Barrier.new(2, quorum: 1)
+  var members = join_many(gate, 5)
+  members[0].arrive(1)
+  simulate(only: [], () => cores.each(2, thread => {
+    if thread == 1 { return gate.tree.close() }
+    var member = copy members[0]
+    total = member.wait(0s) catch :closed { return }
+    expect total == 1
+  }))
+
+  expect members[4].arrive(1) fails :closed
+  expect_no_trace_of_groups()
+}
+
 test "a task that's stopped as it drops a barrier leaves nothing behind" {
   is_broken = each(false, true)
   simulate(

@@ -71,3 +71,42 @@ test "wherever a call is stopped, a sleeper wakes as soon as nobody is late" {
 
   expect woke_at <= settled_at
 }
+
+test "a timeout that's stopped dismisses every latecomer and wakes the sleepers, or dismisses none" {
+  sim.set_max_delay(0ms)
+  gate = Barrier.new(2, quorum: 2)
+  count = each(4, 8)
+  var members = List.filled_by(count, number => gate.join("m{number}"))
+  var stopped = members.remove(count - 1), sleeper = members.remove(1)
+  stopped.arrive(1)
+  sleeper.arrive(2)
+  names = gate.roll_call().latecomers()
+  (settled_at, woke_at) = tasks.all(
+    () => {
+      _ = tasks.sleep(1s)
+      stop_anywhere(() => {
+        var member = copy stopped
+        _ = member.wait(0s)
+      })
+
+      roll = gate.roll_call()
+      if roll.round == 0 {
+        expect roll.latecomers() == names
+        for edit member in members { member.arrive(10) }
+      } else {
+        for edit member in members { expect member.arrive(10) fails :dismissed(0) }
+      }
+
+      Clock.monotonic()
+    },
+    () => {
+      var member = copy sleeper
+      report = member.wait_for_report(1h)
+      expect (report.total, report.dismissed) == (3, names)
+        or (report.total == 3 + 10 * names.size and report.dismissed.is_empty())
+      Clock.monotonic()
+    },
+  )
+
+  expect woke_at <= settled_at
+}

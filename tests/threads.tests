@@ -230,7 +230,7 @@ test "nobody can arrive after a break, even one that raced a join" {
 }
 
 test "an arrival locks at most its own group and those above it" {
-  gate = Barrier.new(4)
+  gate = Barrier.new(4, quorum: each<barrier.Quorum?>(none, 1))
   var members = join_many(gate, 340)
   roll = gate.roll_call()
   for round in 0..2 {

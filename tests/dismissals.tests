@@ -1,0 +1,187 @@
+// Timeouts dismiss latecomers while other threads act. A simulation can switch between them at
+// every lock.
+
+import barrier { Barrier, Broken, Locks, Member, Misuse, RoundReport }
+import cores
+import sim
+import tasks
+
+with Locks = barrier.locks()
+
+// How one try at a round went. Each thread brings a bit of its own, so a total says who was
+// counted.
+data Attempt { thread: Int, end: End }
+type End = crossed(RoundReport) | dismissed(Int) | broken(Broken)
+
+fn attempt(edit member: Member, thread: Int, timeout: Duration) -> Attempt {
+  member.arrive(1 << thread) catch e {
+    match e {
+      Misuse(:dismissed(round)) => return Attempt { thread, end: :dismissed(round) }
+      Broken(reason) => return Attempt { thread, end: :broken(reason) }
+      Misuse(other) => fail other
+    }
+  }
+
+  end = End.crossed(member.wait_for_report(timeout)) catch Broken(reason) { End.broken(reason) }
+  Attempt { thread, end }
+}
+
+fn Attempt.report(self) -> RoundReport? {
+  if @end is :crossed(report) { report } else { none }
+}
+
+// Each report has exactly the arrivals that succeeded and those that failed as dismissed.
+fn expect_true_reports(attempts: [Attempt]) {
+  reports = attempts.filter_map(one => one.report())
+  for report in reports {
+    crossers = attempts.filter(one => one.report()?.round == report.round)
+    expect crossers.all(one => one.report() == report)
+    expect report.total == crossers.sum(one => 1 << one.thread) and report.count == crossers.size
+    expect report.dismissed.sorted()
+      == attempts
+        .filter(one => one.end == :dismissed(report.round))
+        .map(one => "t{one.thread}")
+        .sorted()
+  }
+
+  for one in attempts {
+    if one.end is :dismissed(round) { expect reports.any(report => report.round == round) }
+  }
+}
+
+fn join_many(gate: Barrier, count: Size) -> List<Member> {
+  List.filled_by(count, thread => gate.join("t{thread}"))
+}
+
+test "threads that all time out, round after round, get true reports and never break the barrier" {
+  gate = Barrier.new(2, quorum: 1)
+  members = join_many(gate, each(3, 7))
+  finishers = simulate(only: [], () => cores.map(List.filled_by(members.size, at => at), thread => {
+    var member = copy members[thread], diary = List<Attempt>()
+    loop {
+      if thread % 3 == 2 { _ = tasks.sleep(1ms * Sim.below(2)) }
+      diary.push(attempt(edit member, thread, 0s))
+      if diary.size == 3 { return (member, diary) }
+      if diary.last()?.end is :dismissed(_) {
+        member.leave()
+        member = gate.join("t{thread}")
+      }
+    }
+  }))
+
+  // A thread that has finished is dismissed if the others go on, and finds out here.
+  var attempts = List<Attempt>()
+  for thread, (last, diary) in finishers {
+    attempts.extend(diary)
+    var member = copy last
+    if diary.last()?.end is not :dismissed(_) {
+      member.arrive(0) catch :dismissed(round) {
+        attempts.push(Attempt { thread, end: :dismissed(round) })
+      }
+    }
+  }
+
+  expect attempts.all(one => one.end is not :broken(_))
+  expect_true_reports(attempts)
+}
+
+test "timeouts that race the arrival which makes the quorum either dismiss or break, and not both" {
+  gate = Barrier.new(2, quorum: 3)
+  members = join_many(gate, 5)
+  attempts = simulate(only: [], () => cores.map([0, 1, 2, 3, 4], thread => {
+    var member = copy members[thread]
+    if thread == 3 { _ = tasks.sleep(1ms * Sim.below(2)) }
+    attempt(edit member, thread, if thread % 4 == 0 { 0s } else { forever })
+  }))
+
+  expect_true_reports(attempts)
+  if attempts.any(one => one.end is :broken(_)) {
+    expect attempts.all(one => one.end == attempts[0].end)
+  } else {
+    expect attempts.count(one => one.end is :crossed(_)) >= 3
+  }
+}
+
+test "waiters who time out together dismiss each latecomer once, and nobody from the next round" {
+  gate = Barrier.new(2, quorum: 1)
+  var members = join_many(gate, 7)
+  waiters = [0, 3, 6]
+  for thread in waiters { members[thread].arrive(1) }
+  simulate(only: [], () => cores.each(waiters.size, at => {
+    var member = copy members[waiters[at]]
+    expect member.wait_for_report(0s)
+      == RoundReport { round: 0, total: 3, count: 3, dismissed: ["t1", "t2", "t4", "t5"] }
+    expect member.arrive_and_wait(2) == 6
+  }))
+}
+
+test "a newcomer that races a timeout is in that round or the next" {
+  gate = Barrier.new(2, quorum: 1)
+  var members = join_many(gate, each(2, 3, 6))
+  members[0].arrive(1)
+  var report: RoundReport? = none, newcomer: Member? = none
+  for (collected, joined) in simulate(only: [], () => cores.map([0, 1], thread => {
+    var member = copy members[0]
+    found: (RoundReport?, Member?) = if thread == 0 {
+      (member.wait_for_report(0s), none)
+    } else {
+      (none, gate.join("new"))
+    }
+
+    found
+  })) {
+    (report, newcomer) = (collected else report, joined else newcomer)
+  }
+
+  var member = copy newcomer else panic("it has joined")
+  if report?.dismissed.has("new") == true {
+    expect member.arrive(1) fails :dismissed(0)
+  } else {
+    expect member.round() == 1 and gate.roll_call().latecomers() == ["t0", "new"]
+  }
+}
+
+test "a latecomer that leaves as it's dismissed is answered as having left" {
+  gate = Barrier.new(2, quorum: 1)
+  var members = join_many(gate, 4)
+  members[0].arrive(1)
+  late = gate.roll_call().latecomers()
+  leaver = each(1, 3)
+  simulate(only: [], () => cores.each(2, thread => {
+    if thread == 1 { return members[leaver].leave() }
+    var member = copy members[0]
+    report = member.wait_for_report(0s)
+    expect (report.total, report.count) == (1, 1)
+    expect report.dismissed == late or report.dismissed == late.filter(name => name != "t{leaver}")
+  }))
+
+  expect members[leaver].arrive(1) fails :has_left
+  expect gate.roll_call().latecomers() == ["t0"]
+}
+
+test "a dismissal that races a break ends the round for everyone, or for nobody" {
+  gate = Barrier.new(2, quorum: 1)
+  var members = join_many(gate, 5)
+  for edit member in members { member.arrive(0) }
+  for edit member in members[..2] {
+    expect member.poll() == 0
+    member.arrive(1)
+  }
+
+  ends = simulate(only: [], () => cores.map([0, 1, 2], thread => {
+    if thread == 2 {
+      gate.break_with("stop")
+      return "stop"
+    }
+
+    var member = copy members[thread]
+    "{member.wait_for_report(0s).dismissed}" catch :requested(reason) { reason }
+  }))
+
+  expect ends[0] == ends[1] and (ends[0] == "stop" or ends[0] == "{["t2", "t3", "t4"]}")
+
+  // Whether they were dismissed or not, the latecomers still have their last total.
+  for edit member in members[2..] {
+    expect member.arrive(1) fails :requested("stop") and member.poll() == 0
+  }
+}
