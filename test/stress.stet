@@ -1,6 +1,6 @@
 // Runs the barrier on real threads, and at sizes that a simulation can't reach.
 
-import barrier { Barrier, Locks }
+import barrier { Barrier, Locks, RoundReport }
 import cores
 import tasks
 
@@ -83,6 +83,81 @@ fn crowd(count: Size) {
   fail Wrong { what: "the crowd's latecomers" }
 }
 
+// What one thread saw: a report for each arrival that succeeded, and the rounds that it missed.
+data Diary { thread: Int, reports: List<RoundReport> = [], missed: List<Int> = [] }
+
+type Shelf { diaries: List<Diary> = [] }
+fn Shelf.add(edit self, take diary: Diary) { @diaries.push(diary) }
+fn Shelf.all(self) -> List<Diary> { @diaries }
+locked port Diaries = Shelf { add, all }
+
+// Some threads pause for about as long as the others wait. One that's dismissed joins again.
+fn stragglers(threads: Size, rounds: Size) {
+  timeout = 1ms
+  gate = Barrier.new(quorum: 1)
+  members = List.filled_by(threads, thread => gate.join("t{thread}"))
+  cores.each(threads, thread => {
+    var member = copy members[thread], diary = Diary { thread }
+    while member.round() < rounds {
+      if (member.round() + thread) % 7 == 0 { _ = tasks.sleep(timeout * (member.round() % 4) / 2) }
+      member.arrive(1 << thread) catch barrier.Misuse.dismissed(round) {
+        diary.missed.push(round)
+        member.leave()
+        member = gate.join("t{thread}")
+        continue
+      }
+
+      diary.reports.push(member.wait_for_report(timeout))
+    }
+
+    member.leave()
+    Diaries.add(diary)
+  })
+
+  diaries = Diaries.all()
+  for round in 0..rounds { check_round(round, diaries) }
+  if diaries.all(diary => diary.missed.is_empty()) { fail Wrong { what: "nobody was dismissed" } }
+}
+
+fn check_round(round: Int, diaries: [Diary]) {
+  var reports = List<RoundReport>(), total: i128 = 0, missing = List<Text>()
+  for diary in diaries {
+    for report in diary.reports.filter(report => report.round == round) {
+      reports.push(report)
+      total += 1 << diary.thread
+    }
+
+    for _ in diary.missed.filter(missed => missed == round) { missing.push("t{diary.thread}") }
+  }
+
+  // A round whose members all left, to join again, has nobody to collect its report.
+  first = reports.first() else {
+    if missing.is_empty() { return }
+    fail Wrong { what: "round {round} dismissed {missing}, and had no report" }
+  }
+
+  if reports.any(report => report != first)
+      or (first.total, first.count) != (total, reports.size)
+      or first.dismissed.sorted() != missing.sorted() {
+    fail Wrong { what: "round {round} had a total of {total}, and dismissed {missing}" }
+  }
+}
+
+// Half of a crowd is dismissed at once.
+fn exodus(count: Size) {
+  gate = Barrier.new(quorum: count / 2)
+  var members = List.filled_by(count, number => gate.join("m{number}"))
+  for number in 1..count by 2 { members[number].arrive(1) }
+  report = members[1].wait_for_report(0s)
+  if report.dismissed != List.filled_by(count / 2, number => "m{2 * number}") {
+    fail Wrong { what: "the crowd's dismissed" }
+  }
+
+  for number in 3..count by 2 {
+    if members[number].poll() != count / 2 { fail Wrong { what: "the rest of the crowd's total" } }
+  }
+}
+
 fn main() {
   with Locks = barrier.locks() {
     churn(width: 2, regulars: 2, visitors: 2, rounds: 20_000)
@@ -91,5 +166,7 @@ fn main() {
     impatience(threads: 16, rounds: 500)
     impatience(threads: 100, rounds: 200)
     crowd(200_000)
+    with Diaries = Shelf {} { stragglers(threads: 16, rounds: 1000) }
+    exodus(200_000)
   }
 }
