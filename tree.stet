@@ -425,7 +425,7 @@ fn Tree.dismiss_latecomers(self, round: Round) {
   while Locks.start_dismissing(@root_lock, @key, round) is some((cutoff, seats)) {
     if not @cut_off(cutoff, seats.size) {
       // Only the join may make its groups, since nothing keeps the barrier open for a timeout.
-      _ = as_cleanup(() => tasks.sleep(pause_for_join))
+      if not tasks.is_canceled() { _ = tasks.sleep(pause_for_join) }
       continue
     }
 
