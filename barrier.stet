@@ -208,7 +208,7 @@ pub fn Member.wait_for_report(edit self, timeout: Duration = forever) -> RoundRe
   report_of(round, @wait_for_summary(timeout))
 }
 
-fn Member.wait_for_summary(edit self, timeout: Duration) -> Summary {
+inline fn Member.wait_for_summary(edit self, timeout: Duration) -> Summary {
   // Until its time runs out, it only locks the root, and only three times to change anything there.
   claim never uses Locks except [
     Locks.line_up,

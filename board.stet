@@ -64,7 +64,10 @@ pub fn Summary.dismissed_names(self) -> List<Text> {
 // A round's summary, and where a member sits in the next one.
 internal data Outcome { summary: Summary, next: Position }
 
+// What the end of an ordinary round writes, from `round` to `expected`, is in one cache line.
 pub type Board {
+  pub readonly last_id: MemberId = 0,
+  pub readonly most_seats: Size = 0,
   pub readonly round: Round = 0,
   // The next round can't end until each member has arrived again, or has been given a `parting`.
   pub readonly last: Summary = Summary {},
@@ -73,8 +76,6 @@ pub type Board {
   // Whether a timeout has found this round's quorum met.
   pub readonly is_dismissing: Bool = false,
   pub readonly broken: Broken? = none,
-  pub readonly last_id: MemberId = 0,
-  pub readonly most_seats: Size = 0,
   pub readonly roster: Roster,
   // Who has been dismissed from this round so far.
   pub readonly dismissed: List<Entry> = [],
@@ -201,7 +202,7 @@ pub spec fn Board.has_ended_round(self, before: Board, tally: Tally) -> Bool {
 
 // Returns how a round that a member has arrived in ended, or none if it hasn't. A round that ended
 // before the barrier broke still has its total, so all of its members agree on how it went.
-pub fn Board.outcome(self, id: MemberId, round: Round) -> Outcome? fails Broken | Misuse {
+pub inline fn Board.outcome(self, id: MemberId, round: Round) -> Outcome? fails Broken | Misuse {
   claim if round >= @round and @broken is some(reason) { fails Broken(told) and told == reason }
   claim if succeeds { (result is not none) == (round == @round - 1) }
   claim if succeeds and result is some(ended) {

@@ -47,13 +47,14 @@ internal type Group {
   ids: List<Int>,
   // Most groups have none below them, so this only grows when one reports.
   subtotals: List<Subtotal> = [],
-  pub readonly cutoff: Cutoff? = none,
   // The fields below are about this round.
   pub readonly round: Round = 0,
   slots_heard: Size = 0,
   pub readonly seats: Size = 0,
   pub readonly tally: Tally = Tally {},
   seats_heard: Marks = Marks.new(),
+  // This comes after them, so that they fit in one cache line at the root.
+  pub readonly cutoff: Cutoff? = none,
   // What each member that it has accepted brought.
   accepted: ProofOnly<List<Tally>> = proof_only([]),
 }

@@ -247,7 +247,7 @@ fn finish_climb(tree: Tree, lowest: Size, round: Round) {
 }
 
 // Does the work of `deliver`, with no protection against a stop.
-fn Tree.climb(self, first: Arrival) -> Reception {
+inline fn Tree.climb(self, first: Arrival) -> Reception {
   // It takes one lock for each level, at most.
   spec levels = levels_above(@width, first.place.group)
 
