@@ -6,12 +6,17 @@ import cores
 import sim
 import tasks
 
-with Locks = barrier.locks()
-
 // How one try at a round went. Each thread brings a bit of its own, so a total says who was
 // counted.
 data Attempt { thread: Int, end: End }
 type End = crossed(RoundReport) | dismissed(Int) | broken(Broken)
+
+type Diary { attempts: List<Attempt> = [] }
+fn Diary.add(edit self, take one: Attempt) { @attempts.push(one) }
+fn Diary.all(self) -> List<Attempt> { @attempts }
+locked port Attempts = Diary { add, all }
+
+with Locks = barrier.locks(), Attempts = Diary {}
 
 fn attempt(edit member: Member, thread: Int, timeout: Duration) -> Attempt {
   member.arrive(1 << thread) catch e {
@@ -56,31 +61,26 @@ fn join_many(gate: Barrier, count: Size) -> List<Member> {
 test "threads that all time out, round after round, get true reports and never break the barrier" {
   gate = Barrier.new(2, quorum: 1)
   members = join_many(gate, each(3, 7))
-  finishers = simulate(only: [], () => cores.map(List.filled_by(members.size, at => at), thread => {
-    var member = copy members[thread], diary = List<Attempt>()
-    loop {
+  simulate(only: [], () => cores.each(members.size, thread => {
+    var member = copy members[thread]
+    for _ in 0..3 {
       if thread % 3 == 2 { _ = tasks.sleep(1ms * Sim.below(2)) }
-      diary.push(attempt(edit member, thread, 0s))
-      if diary.size == 3 { return (member, diary) }
-      if diary.last()?.end is :dismissed(_) {
+      latest = attempt(edit member, thread, 0s)
+      Attempts.add(latest)
+      if latest.end is :dismissed(_) {
         member.leave()
         member = gate.join("t{thread}")
       }
     }
+
+    // It stays until it's dismissed or the others have finished, so that it learns which.
+    _ = tasks.sleep(1h)
+    member.arrive(0) catch :dismissed(round) {
+      Attempts.add(Attempt { thread, end: :dismissed(round) })
+    }
   }))
 
-  // A thread that has finished is dismissed if the others go on, and finds out here.
-  var attempts = List<Attempt>()
-  for thread, (last, diary) in finishers {
-    attempts.extend(diary)
-    var member = copy last
-    if diary.last()?.end is not :dismissed(_) {
-      member.arrive(0) catch :dismissed(round) {
-        attempts.push(Attempt { thread, end: :dismissed(round) })
-      }
-    }
-  }
-
+  attempts = Attempts.all()
   expect attempts.all(one => one.end is not :broken(_))
   expect_true_reports(attempts)
 }
@@ -88,18 +88,36 @@ test "threads that all time out, round after round, get true reports and never b
 test "timeouts that race the arrival which makes the quorum either dismiss or break, and not both" {
   gate = Barrier.new(2, quorum: 3)
   members = join_many(gate, 5)
-  attempts = simulate(only: [], () => cores.map([0, 1, 2, 3, 4], thread => {
+  simulate(only: [], () => cores.each(members.size, thread => {
     var member = copy members[thread]
     if thread == 3 { _ = tasks.sleep(1ms * Sim.below(2)) }
-    attempt(edit member, thread, if thread % 4 == 0 { 0s } else { forever })
+    Attempts.add(attempt(edit member, thread, if thread % 4 == 0 { 0s } else { forever }))
   }))
 
+  attempts = Attempts.all()
   expect_true_reports(attempts)
   if attempts.any(one => one.end is :broken(_)) {
     expect attempts.all(one => one.end == attempts[0].end)
   } else {
     expect attempts.count(one => one.end is :crossed(_)) >= 3
   }
+}
+
+test "a timeout that found too few doesn't break a round from which another has dismissed" {
+  gate = Barrier.new(quorum: 2)
+  var members = join_many(gate, 4)
+  members[0].arrive(1)
+  simulate(only: [], () => cores.each(2, thread => {
+    var member = copy members[thread]
+    if thread == 1 {
+      member.arrive(2) catch Broken(_) { return }
+    }
+
+    _ = member.wait(0s) catch Broken(_) {
+      expect Locks.dismiss never called
+      return
+    }
+  }))
 }
 
 test "waiters who time out together dismiss each latecomer once, and nobody from the next round" {
