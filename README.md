@@ -30,21 +30,50 @@ fn main() {
 ```
 This prints `round 0: 3` and `round 1: 6`. In demo/main.stet, threads are hired partway through, and one is late. Build it with `stet build demo/main.stet -o tmp/demo`.
 
+## Going on without a straggler
+Give a barrier a quorum, and a timeout dismisses the latecomers instead of breaking it, so long as that many members have brought a number. The round ends with the total of those.
+
+```stet
+gate = Barrier.new(quorum: 2)
+names = ["ann", "bo", "cy"]
+members = names.map(name => gate.join(name))
+cores.each(members.size, thread => {
+  var member = copy members[thread]
+  for round in 0..3 {
+    if names[thread] == "bo" and round == 1 { _ = tasks.sleep(2s) }
+    member.arrive(10 * (thread + round)) catch barrier.Misuse.dismissed(missed) {
+      Console.print("{names[thread]} missed round {missed}")
+      break
+    }
+
+    report = member.wait_for_report(1s)
+    if thread == 0 {
+      Console.print("round {round}: mean {report.total / report.count}")
+      for name in report.dismissed { Console.print("going on without {name}") }
+    }
+  }
+
+  member.leave()
+})
+```
+This is demo/straggler.stet. Round 1 goes on without bo after a second, and round 2 doesn't wait for it. A dismissed member should still `leave`, so that the barrier can forget it, and its thread can `join` again.
+
+## Calls
 | Call | What it does |
 |-|-|
-| `Barrier.new(width = 4)` | Makes a barrier. Each group holds `width` members (2 to 256), and has up to `width` groups below it. |
+| `Barrier.new(width = 4, quorum = none)` | Makes a barrier. Each group holds `width` members (2 to 256), and has up to `width` groups below it. A quorum is 1 or more. |
 | `gate.join(name)` | Adds a member to the round that's under way, in the shallowest group with room. |
 | `member.arrive(n)` | Announces an arrival, without waiting. |
-| `member.wait(timeout = forever)` | Returns the round's exact total, as an i128. If time runs out, the barrier breaks, and the reason names the latecomers. |
+| `member.wait(timeout = forever)` | Returns the round's exact total, as an i128. If time runs out, the latecomers are dismissed if there's a quorum and it's met. Otherwise the barrier breaks, and the reason names them. |
 | `member.poll()` | Returns the total, or none if the round hasn't ended. |
-| `member.wait_for_report(timeout = forever)`, `member.poll_for_report()` | Collect a `RoundReport` in place of the total. It has the `round`, the `total` and the `count` of numbers that were brought. |
+| `member.wait_for_report(timeout = forever)`, `member.poll_for_report()` | Collect a `RoundReport` in place of the total. It has the `round`, the `total`, the `count` of numbers that were brought, and the names of the `dismissed`. |
 | `member.arrive_and_wait(n, timeout = forever)` | Arrives, and then waits for the total. |
 | `member.round()` | Returns the number of the member's round. |
 | `member.leave()` | Stops rounds from waiting for it. A number that it has already brought still counts. Its seat goes to the next newcomer, or else the tree closes up as the round ends. Dropping a `Member` doesn't do this. |
 | `gate.break_with(reason)` | Breaks the barrier for good, and wakes every waiter with that reason. |
 | `gate.roll_call()` | Returns the round, and each member's name and depth and whether it has arrived. |
 
-Calls fail with `Broken` (`timed_out`, `requested`, or `closed` once the `Barrier` is dropped), or with `Misuse`, as for arriving twice. A wait whose task is canceled fails with `Canceled`, which leaves the barrier working.
+Calls fail with `Broken` (`timed_out`, `requested`, or `closed` once the `Barrier` is dropped), or with `Misuse`, as for arriving twice or after being `dismissed(round)`. A wait whose task is canceled fails with `Canceled`, which leaves the barrier working.
 
 Dropping a `Barrier` is like any other break: a round that had ended still gives its total, and an earlier reason stands. That's remembered for about the last 1,000 barriers to be dropped, and members of older ones are told `closed`. To change that number, pass `barrier.locks` an `endings_per_lock`, which is 16 for each of 64 locks.
 
