@@ -136,6 +136,13 @@ pub fn Member.poll_for_report(edit self) -> RoundReport? fails Misuse | Broken u
 }
 
 fn report_of(round: Round, summary: Summary) -> RoundReport {
+  claim (result.round, result.total, result.count) == (round, summary.total, summary.numbers)
+  claim if summary.dismissed is some(names) {
+    result.dismissed == names.value
+  } else {
+    result.dismissed.is_empty()
+  }
+
   RoundReport {
     round,
     total: summary.total,

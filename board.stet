@@ -84,6 +84,18 @@ pub type Board {
   pub readonly partings: Map<MemberId, Outcome> = Map(),
 }
   claim @is_dismissing or @dismissed.is_empty()
+  // The dismissed are no longer members, and nobody who has gone comes back.
+  claim every entry in @dismissed { @has_gone(entry.id) }
+  claim every id, parting in @partings { @has_gone(id) and parting.next.round <= @round }
+  claim every method {
+    every id: MemberId { not (old self).has_gone(id) or @has_gone(id) }
+  }
+  // Only leaving changes what a dismissed member is told.
+  claim every method except [start_leaving] {
+    every id, parting in old @partings { identical(@partings.get(id), parting) }
+  }
+  // Within a round, only `dismiss` changes who has been dismissed.
+  claim every method except [dismiss] { @round != old @round or @dismissed == old @dismissed }
   claim @roster.seats.size <= @most_seats
   claim every held in @roster.seats {
     if held is some(entry) { entry.id <= @last_id }
@@ -99,8 +111,12 @@ pub type Board {
 
 pub fn Board.new() -> Board { Board { roster: Roster.new() } }
 
+pub spec fn Board.has_gone(self, id: MemberId) -> Bool {
+  id <= @last_id and every held in @roster.seats { not is_staying(held) or held?.id != id }
+}
+
 pub spec fn Board.is_new(self) -> Bool {
-  (@round, @expected, @roster.seats.size) == (0, 0, 0) and @broken is none
+  (@round, @expected, @roster.seats.size) == (0, 0, 0) and @broken is none and not @is_dismissing
 }
 
 pub fn Board.admit(edit self, name: Str) -> (MemberId, Position) {
@@ -121,7 +137,10 @@ pub fn Board.admit(edit self, name: Str) -> (MemberId, Position) {
 pub fn Board.start_leaving(edit self, id: MemberId) -> Position? {
   claim (result is not none)
     == (@broken is none and (old @roster.seats).any(held => held?.id == id))
-  claim if @broken is none { @roster.seat_of(id) is none }
+  claim if @broken is none { @roster.seat_of(id) is none and not @partings.has(id) }
+  claim every other: MemberId {
+    other == id or identical(@partings.get(other), (old @partings).get(other))
+  }
 
   if @broken is not none { return none }
   _ = @partings.swap_remove(id)
@@ -132,6 +151,10 @@ pub fn Board.start_leaving(edit self, id: MemberId) -> Position? {
 // Lets latecomers be dismissed from this round, and returns a cutoff for its members so far.
 // Returns none if the round has ended or broken.
 pub fn Board.start_dismissing(edit self, round: Round) -> Cutoff? {
+  claim (result is not none) == (@broken is none and round == @round)
+  claim if result is some(cutoff) { cutoff == Cutoff { round, last_id: @last_id } }
+  claim @is_dismissing == (old @is_dismissing or result is not none)
+
   if @broken is not none or round != @round { return none }
   @is_dismissing = true
   Cutoff { round, last_id: @last_id }
@@ -140,6 +163,24 @@ pub fn Board.start_dismissing(edit self, round: Round) -> Cutoff? {
 // Makes a member that has missed this round's cutoff start to leave. Returns none if it's already
 // leaving, or if the round isn't one that's dismissing.
 pub fn Board.dismiss(edit self, id: MemberId, round: Round) -> Position? {
+  spec seat_held = (old @roster).seat_of(id)
+
+  claim (result is not none)
+    == (@broken is none and round == @round and @is_dismissing and seat_held is not none)
+
+  // It's named once, and is kept the summary that everyone else was given of the round before.
+  claim if result is some(position) {
+    position.round == round
+      and position.seat == seat_held
+      and (old @roster.seats)[position.seat] is some(entry)
+      and @dismissed == old @dismissed + [entry]
+      and @partings.get(id) is some(parting)
+      and parting.next == position
+      and identical(parting.summary, @last)
+  } else {
+    identical(self, old self)
+  }
+
   if @broken is not none or round != @round or not @is_dismissing { return none }
   seat = try @roster.seat_of(id)
   @dismissed.push(@roster.seats[seat] else panic("a member's seat isn't empty"))
@@ -152,6 +193,14 @@ pub fn Board.dismiss(edit self, id: MemberId, round: Round) -> Position? {
 pub fn Board.finish_leaving(edit self, id: MemberId) { @roster.finish_leaving(id) }
 
 pub fn Board.position(self, id: MemberId) -> Position {
+  claim if @broken is some(reason) {
+    fails Broken(told) and told == reason
+  } else if @partings.get(id) is some(parting) {
+    fails Misuse(:dismissed(round)) and round == parting.next.round
+  } else if @roster.seat_of(id) is none {
+    fails Misuse(:has_left)
+  }
+
   @check_unbroken()
   if @roster.seat_of(id) is some(seat) { return @position_at(seat) }
   parting = @partings.get(id) else fail Misuse.has_left
@@ -185,12 +234,20 @@ pub fn names_in_joining_order(entries: [Entry]) -> List<Text> {
   entries.sorted_by(entry => entry.id).map(entry => entry.name)
 }
 
+// Whether this names each of these members once, and nobody else.
+pub spec fn Summary.names_exactly(self, members: [Entry]) -> Bool {
+  names = @dismissed else return members.is_empty()
+  is_permutation(names.value, members.map(entry => entry.name))
+}
+
 // Whether this is `before`, once its round has ended with this tally. The next one has the members
 // who stayed, with no gaps, and so no more levels than they need.
 pub spec fn Board.has_ended_round(self, before: Board, tally: Tally) -> Bool {
   tally.count == before.expected
     and @last.total == tally.sum
     and @last.numbers == tally.numbers
+    and @last.names_exactly(before.dismissed)
+    and not @is_dismissing
     and @round == before.round + 1
     and @last_id == before.last_id
     and @broken is none
@@ -204,11 +261,18 @@ pub spec fn Board.has_ended_round(self, before: Board, tally: Tally) -> Bool {
 // before the barrier broke still has its total, so all of its members agree on how it went.
 pub inline fn Board.outcome(self, id: MemberId, round: Round) -> Outcome? fails Broken | Misuse {
   claim if round >= @round and @broken is some(reason) { fails Broken(told) and told == reason }
-  claim if succeeds { (result is not none) == (round == @round - 1) }
-  claim if succeeds and result is some(ended) {
-    identical(ended.summary, @last)
-      and ended.next.round == @round
-      and ended.next.seat == @roster.seat_of(id)
+  claim if succeeds and not @partings.has(id) {
+    (result is not none) == (round == @round - 1)
+      and if result is some(ended) {
+        identical(ended.summary, @last)
+          and ended.next.round == @round
+          and ended.next.seat == @roster.seat_of(id)
+      }
+  }
+
+  // A dismissed member can collect the round before the one that it missed, and no other.
+  claim if @partings.get(id) is some(parting) {
+    if round == parting.next.round - 1 { succeeds and identical(result, parting) } else { fails }
   }
 
   claim if round == @round - 1 and @roster.seat_of(id) is not none { succeeds }

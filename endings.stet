@@ -21,6 +21,7 @@ internal data Ending {
 pub fn ending_of(board: Board) -> Ending {
   // Dropping a barrier keeps its last summary, and any reason for which it had broken.
   claim result.round == board.round and identical(result.last, board.last)
+  claim identical(result.partings, board.partings)
   claim if board.broken is some(reason) { result.reason == reason }
 
   Ending {
@@ -35,6 +36,8 @@ pub fn ending_of(board: Board) -> Ending {
 pub fn Ending.outcome(self, id: MemberId, round: Round) -> Outcome fails Broken {
   claim if round == @round - 1 {
     succeeds and identical(result.summary, @last)
+  } else if @partings.get(id) is some(parting) and round == parting.next.round - 1 {
+    succeeds and identical(result, parting)
   } else {
     fails Broken(told) and told == @reason
   }

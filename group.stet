@@ -111,6 +111,8 @@ pub spec fn Group.has_accepted(self, before: Group, arrival: Arrival) -> Bool {
   replaced = before.reported_to(place.slot, round)
   (@width, @number, @round) == (before.width, before.number, round)
     and @cutoff == before.cutoff
+    and @own_numbers_in(round)
+      == before.own_numbers_in(round) + if place.slot < @width { tally.numbers } else { 0 }
     and @seats == if before.round == round { max(before.seats, seats) } else { seats }
     and @tally.count == before.tally_in(round).count - replaced.count + tally.count
     and @tally.numbers == before.tally_in(round).numbers - replaced.numbers + tally.numbers

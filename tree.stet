@@ -394,14 +394,30 @@ fn Tree.help_finish(self, round: Round, seats: [Entry?]) {
 
 // The root hasn't heard from a group that has a latecomer, so this asks each group.
 fn Tree.has_quorum(self, round: Round, seats: Size) -> Bool {
+  // Each group is asked once, about this round.
+  claim before Locks.own_numbers(_, _, group, asked) {
+    group == Locks.own_numbers.calls.size and asked == round
+  }
+
+  claim if @quorum is some(needed) {
+    Locks.own_numbers.calls.size == group_count(@width, seats)
+      and result == (numbers_found() >= needed)
+  } else {
+    not result
+  }
+
   quorum = @quorum else return false
   var numbers = 0
   for group in 0..group_count(@width, seats) {
+    invariant Locks.own_numbers.calls.size == group and numbers == numbers_found()
+
     numbers += Locks.own_numbers(@lock(group), @key, group, round)
   }
 
   numbers >= quorum
 }
+
+spec fn numbers_found() -> Int { Locks.own_numbers.calls.sum(call => call.result else 0) }
 
 fn Tree.go_on_without_latecomers(self, round: Round) {
   dismissing = Dismissing { tree: self, round }
@@ -421,6 +437,27 @@ fn finish_dismissal(tree: Tree, round: Round) {
 // Returns once the round has ended or broken. Each step is safe to repeat, so any number of threads
 // can do this at once.
 fn Tree.dismiss_latecomers(self, round: Round) {
+  claim before Locks.start_dismissing(_, _, asked) { asked == round }
+  claim last Locks.start_dismissing returned none
+
+  // A member is only dismissed if its own group hadn't heard from it after taking the cutoff.
+  claim before Tree.cut_off(_, given, count) {
+    last Locks.start_dismissing returned some((cutoff, seats))
+      and given == cutoff
+      and count == seats.size
+  }
+
+  claim before Locks.has_arrived(_, _, place, asked, id) {
+    asked == round
+      and last Tree.cut_off returned true
+      and last Locks.start_dismissing returned some((_, seats))
+      and any seat, held in seats { held?.id == id and place == place_of_seat(@width, seat) }
+  }
+
+  claim before Locks.dismiss(_, _, id, missed) {
+    missed == round and last Locks.has_arrived(_, _, _, _, asked) returned false and asked == id
+  }
+
   // This only takes another pass if someone joins, or is dismissed by another thread, during one.
   while Locks.start_dismissing(@root_lock, @key, round) is some((cutoff, seats)) {
     if not @cut_off(cutoff, seats.size) {
@@ -445,7 +482,16 @@ fn Tree.dismiss_latecomers(self, round: Round) {
 // Gives the cutoff to the groups of this many seats. Returns false if one is missing, as when a
 // join has yet to make it.
 fn Tree.cut_off(self, cutoff: Cutoff, seats: Size) -> Bool {
+  claim before Locks.cut_off(_, _, group, given) {
+    group == Locks.cut_off.calls.size and given == cutoff
+  }
+
+  claim result == (Locks.cut_off never returned false)
+  claim if result { Locks.cut_off.calls.size == group_count(@width, seats) }
+
   for group in 0..group_count(@width, seats) {
+    invariant Locks.cut_off.calls.size == group
+
     if not Locks.cut_off(@lock(group), @key, group, cutoff) { return false }
   }
 
