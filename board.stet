@@ -248,6 +248,7 @@ pub spec fn Board.has_ended_round(self, before: Board, tally: Tally) -> Bool {
     and @last.numbers == tally.numbers
     and @last.names_exactly(before.dismissed)
     and not @is_dismissing
+    and identical(@partings, before.partings)
     and @round == before.round + 1
     and @last_id == before.last_id
     and @broken is none

@@ -7,17 +7,34 @@
 //
 // It leaves out breaks, after which the board's own claim says that no round ends.
 
-part proofs/counters, proofs/members, proofs/progress, proofs/snapshot, proofs/totals
+part proofs/counters
+part proofs/dismissals
+part proofs/members
+part proofs/progress
+part proofs/snapshot
+part proofs/totals
 
 import ./board { Board, Position }
-import ./group { Arrival, Group, Report, Round, Tally }
+import ./group { Arrival, Cutoff, Group, Report, Round, Tally }
 import ./hub { Hub, Verdict, arrive_below_root }
 import ./layout { Place, Width, group_below, is_in_use, place_of_group, place_of_seat, root }
 import ./roster { Entry, MemberId }
-import ./tree { Tree }
+import ./tree { Quorum, Tree }
 
-// What each member has brought to a round, going by which arrivals weren't refused.
-type Ledger = Map<MemberId, Int>
+// What each member has brought to a round, going by which arrivals weren't refused. One that left
+// or was dismissed without arriving has brought nothing.
+type Ledger = Map<MemberId, Int?>
+
+spec fn has_number(brought: Ledger, id: MemberId) -> Bool {
+  brought.get(id) is some(value) and value is not none
+}
+
+spec fn meets(quorum: Quorum?, brought: Ledger) -> Bool {
+  quorum is some(needed) and numbers_in(brought) >= needed
+}
+
+spec fn numbers_in(brought: Ledger) -> Int { brought.values().count(value => value is not none) }
+spec fn total_of(brought: Ledger) -> Int { brought.values().sum(value => value else 0) }
 
 // A position that the board once gave to some thread, and what that thread may do next.
 data Ticket { id: MemberId, position: Position, purpose: Purpose }
@@ -32,11 +49,20 @@ pub type Run {
   reports: List<Sent> = [],
   delivered: List<Sent> = [],
   brought: Ledger = Map(),
+  timeouts: Timeouts = Timeouts {},
 }
+  // No round ever has a number from a member who was dismissed from it, or from an earlier one.
+  claim every id in @timeouts.dismissed { not has_number(@brought, id) }
+  // The board only dismisses from a round that has its quorum.
+  claim not @counters.hub.board.is_dismissing or meets(@counters.tree.quorum, @brought)
   claim @counters.is_working()
   claim is_sound(@counters.now(), @counters.hub.board, @tickets, @reports, @brought)
   claim @counters.now().is_on_its_way(@counters.hub.board, @tickets, @reports)
   claim @counters.now().refuses_all(@delivered)
+  claim @counters.now().is_fair(@counters.hub.board, @timeouts, @brought)
+  claim every id, parting in @counters.hub.board.partings {
+    @tickets.has(Ticket { id, position: parting.next, purpose: :arrive })
+  }
   // A full count at the root would have ended the round.
   claim @counters.hub.board.expected == 0
     or @counters.now().tally(root).count != @counters.hub.board.expected
@@ -48,14 +74,15 @@ spec fn is_sound(
   reports: [Sent],
   brought: Ledger,
 ) -> Bool {
-  now.adds_up_to(brought.size, brought.values().sum())
+  now.adds_up_to(brought.size, numbers_in(brought), total_of(brought))
     and now.explains_all(reports)
     and now.agrees_with(board, brought)
     and now.honors_all(board, tickets)
     and every seat in 0..board.roster.seats.size { now.has_seat(seat) }
 }
 
-// Whether everyone on the roster has arrived, or has told its group that it's leaving.
+// Whether everyone on the roster has arrived, or has told its group that it's leaving. That
+// includes the dismissed.
 spec fn has_everyone(board: Board, brought: Ledger) -> Bool {
   every seat in board.roster.seats {
     if seat is some(entry) { brought.has(entry.id) }
@@ -67,7 +94,10 @@ spec fn keeps_promise(before: Board, now: Board, ended: Ledger?) -> Bool {
   brought = ended else return identical(now, before)
   now.round == before.round + 1
     and has_everyone(before, brought)
-    and now.last.total == brought.values().sum()
+    and now.last.total == total_of(brought)
+    and now.last.numbers == numbers_in(brought)
+    and now.last.names_exactly(before.dismissed)
+    and every entry in before.dismissed { not has_number(brought, entry.id) }
 }
 
 // A round that has had any members is never left open once they're all in, and every report has
@@ -107,7 +137,7 @@ pub fn Run.join(edit self, name: Str) {
     more_seats_do_no_harm(now, @reports, board.roster.seats.size, position.seats)
     prove now.tally(root).count <= board.expected by {
       if now.tally(root).count >= @brought.size {
-        full_count_is_everything(now, @brought.size, @brought.values().sum())
+        full_count_is_everything(now, @brought.size, numbers_in(@brought), total_of(@brought))
       }
     }
 
@@ -143,8 +173,90 @@ pub fn Run.finish_leaving(edit self, ticket: Size) {
   @counters.hub.board.finish_leaving(@tickets[ticket].id)
 }
 
+// A timeout counts the numbers in a round, one group at a time.
+pub fn Run.start_headcount(edit self) {
+  proof unfold @counters.now().bounds_all(@timeouts.headcounts, numbers_in(@brought))
+  @timeouts.headcounts.push(Headcount { round: @counters.hub.board.round })
+}
+
+pub fn Run.count_next_group(edit self, headcount: Size) {
+  require headcount < @timeouts.headcounts.size
+  require @timeouts.headcounts[headcount].groups <= @counters.lower.size
+
+  proof unfold @counters.now().bounds_all(@timeouts.headcounts, numbers_in(@brought))
+  Headcount { round, groups, numbers } = @timeouts.headcounts[headcount]
+  found = @counters.group(groups).own_numbers(round)
+  prove round < @counters.hub.board.round or found == @counters.now().own_numbers(groups)
+  @timeouts.headcounts.push(Headcount { round, groups: groups + 1, numbers: numbers + found })
+}
+
+pub fn Run.start_dismissing(edit self, headcount: Size) {
+  require headcount < @timeouts.headcounts.size
+
+  spec now = @counters.now()
+  Headcount { round, groups, numbers } = @timeouts.headcounts[headcount]
+  quorum = @counters.tree.quorum else return
+  if numbers < quorum { return }
+  proof {
+    unfold now.bounds_all(@timeouts.headcounts, numbers_in(@brought))
+    unfold now.agrees_with(@counters.hub.board, @brought)
+    part_is_no_more(now, groups, now.groups.size)
+  }
+
+  @timeouts.cutoffs.push(@counters.hub.board.start_dismissing(round) else return)
+}
+
+pub fn Run.cut_off(edit self, cutoff: Size, group: Size) {
+  require cutoff < @timeouts.cutoffs.size and group <= @counters.lower.size
+
+  spec before = @counters.now()
+  @counters.cut_off(group, @timeouts.cutoffs[cutoff])
+  proof cutoff_changes_no_count(
+    before,
+    @counters.now(),
+    @counters.hub.board,
+    @tickets,
+    @reports,
+    @timeouts.headcounts,
+    @brought,
+  )
+}
+
+// A timeout asks about a member, once its group has a cutoff for it. An arrival that's too late has
+// found the same.
+pub fn Run.find_latecomer(edit self, ticket: Size) {
+  require ticket < @tickets.size
+
+  spec now = @counters.now()
+  proof unfold now.agrees_with(@counters.hub.board, @brought)
+  prove now.honors(@counters.hub.board, @tickets[ticket])
+
+  Ticket { id, position, .. } = @tickets[ticket]
+  place = place_of_seat(@counters.tree.width, position.seat)
+  group = @counters.group(place.group)
+  cutoff = group.cutoff else return
+  if not cutoff.covers(position.round, id) or group.has_heard(place.slot, position.round, id) {
+    return
+  }
+
+  prove not now.refuses_member(position.seat, position.round, id)
+  prove now.cuts_off(position.seat, id)
+  @timeouts.latecomers.push(Latecomer { id, round: position.round })
+}
+
+pub fn Run.dismiss(edit self, latecomer: Size) {
+  require latecomer < @timeouts.latecomers.size
+
+  proof unfold @counters.now().agrees_with(@counters.hub.board, @brought)
+  Latecomer { id, round } = @timeouts.latecomers[latecomer]
+  position = @counters.hub.board.dismiss(id, round) else return
+  @timeouts.dismissed.push(id)
+  @tickets.push(Ticket { id, position, purpose: :arrive })
+  @tickets.push(Ticket { id, position, purpose: :tell_group })
+}
+
 // Takes a member, or one that's leaving, as far as its own group.
-pub fn Run.arrive(edit self, ticket: Size, value: Int) -> Ledger? {
+pub fn Run.arrive(edit self, ticket: Size, value: Int?) -> Ledger? {
   require ticket < @tickets.size
 
   spec member = (old @tickets)[ticket].id
@@ -154,10 +266,12 @@ pub fn Run.arrive(edit self, ticket: Size, value: Int) -> Ledger? {
 
   claim keeps_promise(old @counters.hub.board, @counters.hub.board, result)
 
-  // A member's first arrival in the current round is accepted, and nothing else is.
+  // A member's first arrival in the current round is accepted, and nothing else is. Only a round
+  // that's dismissing can find it too late instead.
+  claim if Counters.count_member returned :too_late { old @counters.hub.board.is_dismissing }
   claim (Counters.count_member returned :refused) == not is_due
-  claim if is_due {
-    (result else @brought).get(member) == value
+  claim if is_due and not Counters.count_member returned :too_late {
+    (result else @brought).get(member) is some(entered) and entered == value
   } else {
     identical(@brought, old @brought)
   }
@@ -170,6 +284,7 @@ pub fn Run.arrive(edit self, ticket: Size, value: Int) -> Ledger? {
   prove before.honors(board, @tickets[ticket])
   verdict = @counters.count_member(id, position, value)
   spec now = @counters.at(before.round)
+  if verdict is :too_late { return none }
   if purpose is :tell_group { @tickets.push(Ticket { id, position, purpose: :free_seat }) }
   if verdict is :refused { return none }
 
@@ -181,7 +296,8 @@ pub fn Run.arrive(edit self, ticket: Size, value: Int) -> Ledger? {
     id,
     value,
     old @brought.size,
-    (old @brought).values().sum(),
+    numbers_in(old @brought),
+    total_of(old @brought),
   )
   proof member_is_no_longer_awaited(
     before,
@@ -198,6 +314,15 @@ pub fn Run.arrive(edit self, ticket: Size, value: Int) -> Ledger? {
     @reports.push(Sent { from, round: position.round, report })
   }
 
+  proof headcounts_stay_bounded(
+    before,
+    now,
+    group_of(now.width, position.seat),
+    Int(value is not none),
+    @timeouts.headcounts,
+    numbers_in(old @brought),
+  )
+  prove now.is_fair(board, @timeouts, @brought)
   prove now.explains_all(@reports)
   prove now.honors_all(board, @tickets)
   proof {
@@ -208,7 +333,16 @@ pub fn Run.arrive(edit self, ticket: Size, value: Int) -> Ledger? {
     prove now.refuses_all(@delivered)
   }
 
-  settle(@counters, proof_only(board), verdict, @tickets, @reports, @delivered, edit @brought)
+  settle(
+    @counters,
+    proof_only(board),
+    verdict,
+    @tickets,
+    @reports,
+    @delivered,
+    @timeouts,
+    edit @brought,
+  )
 }
 
 // Takes a report up one level.
@@ -226,7 +360,15 @@ pub fn Run.pass_up(edit self, sent: Size) -> Ledger? {
   spec now = @counters.at(before.round)
   if verdict is :refused { return none }
 
-  proof report_keeps_total(before, now, from, report.tally, @brought.size, @brought.values().sum())
+  proof report_keeps_total(
+    before,
+    now,
+    from,
+    report.tally,
+    @brought.size,
+    numbers_in(@brought),
+    total_of(@brought),
+  )
   if verdict is :completed(next) {
     @reports.push(Sent {
       from: place_of_group(@counters.tree.width, from).group,
@@ -238,6 +380,8 @@ pub fn Run.pass_up(edit self, sent: Size) -> Ledger? {
   prove now.explains_all(@reports)
   prove now.honors_all(board, @tickets)
   prove now.agrees_with(board, @brought)
+  proof headcounts_stay_bounded(before, now, root, 0, @timeouts.headcounts, numbers_in(@brought))
+  prove now.is_fair(board, @timeouts, @brought)
   proof {
     (at, seats) = (group_of(now.width, from - 1), board.roster.seats.size)
 
@@ -246,7 +390,16 @@ pub fn Run.pass_up(edit self, sent: Size) -> Ledger? {
     prove now.has_heard_from_gaps(board.roster.seats)
   }
 
-  settle(@counters, proof_only(board), verdict, @tickets, @reports, @delivered, edit @brought)
+  settle(
+    @counters,
+    proof_only(board),
+    verdict,
+    @tickets,
+    @reports,
+    @delivered,
+    @timeouts,
+    edit @brought,
+  )
 }
 
 // If the verdict announces the round's end, returns its ledger and starts a new one.
@@ -257,6 +410,7 @@ fn settle(
   tickets: [Ticket],
   reports: [Sent],
   delivered: [Sent],
+  timeouts: Timeouts,
   edit brought: Ledger,
 ) -> Ledger? {
   spec now = counters.at(board.round)
@@ -264,10 +418,12 @@ fn settle(
   proved require now.is_tree() and board.broken is none and counters.has_judged(board, verdict)
   proved require is_sound(now, board, tickets, reports, brought)
   proved require now.is_on_its_way(board, tickets, reports) and now.refuses_all(delivered)
+  proved require now.is_fair(board, timeouts, brought)
 
   claim keeps_promise(board, counters.hub.board, result)
     and identical(result else brought, old brought)
   claim is_sound(counters.now(), counters.hub.board, tickets, reports, brought)
+  claim counters.now().is_fair(counters.hub.board, timeouts, brought)
   claim counters.now().is_on_its_way(counters.hub.board, tickets, reports)
     and counters.now().refuses_all(delivered)
     and (result is none or counters.now().tally(root).count == 0)
@@ -275,7 +431,7 @@ fn settle(
   if verdict is not :ended_round | :ended_with_sleepers(_) { return none }
   proof {
     unfold now.agrees_with(board, brought)
-    full_count_is_everything(now, brought.size, brought.values().sum())
+    full_count_is_everything(now, brought.size, numbers_in(brought), total_of(brought))
     next_round_is_fresh(now)
     fresh_round_adds_up(counters.now())
     reports_expire(now, reports)
@@ -284,5 +440,6 @@ fn settle(
   }
 
   ended = replace(edit brought, Map())
+  proof next_round_is_fair(now, board, counters.hub.board, timeouts, ended, brought)
   ended
 }

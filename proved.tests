@@ -10,13 +10,34 @@ test "a run ends its round once a held-up report and a departure have come in" {
   expect run.arrive(0, 5) is none and run.arrive(2, 7) is none and run.arrive(2, 100) is none
 
   run.start_leaving(2)
-  expect run.arrive(3, 0) is none
+  expect run.arrive(3, none) is none
   run.finish_leaving(4)
   expect run.collect(1, 0) is none
-  expect run.pass_up(0) == Map.of_pairs([(1, 5), (2, 0), (3, 7)])
+  expect run.pass_up(0) == Map.of_pairs([(1, 5), (2, none), (3, 7)])
   expect run.pass_up(0) is none and run.collect(1, 0) == 12
 
   run.catch_up(3)
   expect run.arrive(5, 1) is none
   expect run.arrive(6, 2) == Map.of_pairs([(1, 1), (3, 2)])
+}
+
+test "a run dismisses a latecomer once its quorum is met, and takes no number from it" {
+  var run = Run.new(Tree.open(2, quorum: 2), 1)
+  for name in ["ann", "bo", "cy"] { run.join(name) }
+  expect run.arrive(0, 5) is none and run.arrive(2, 7) is none and run.pass_up(0) is none
+
+  run.start_headcount()
+  run.count_next_group(0)
+  run.start_dismissing(1)
+  expect run.timeouts.cutoffs.is_empty()
+  run.count_next_group(1)
+  run.start_dismissing(2)
+  run.cut_off(0, root)
+  for ticket in 0..3 { run.find_latecomer(ticket) }
+  expect run.timeouts.latecomers == [Latecomer { id: 2, round: 0 }]
+
+  expect run.arrive(1, 100) is none
+  run.dismiss(0)
+  expect run.arrive(4, none) == Map.of_pairs([(1, 5), (2, none), (3, 7)])
+  expect run.counters.hub.board.last.dismissed_names() == ["bo"]
 }

@@ -13,6 +13,7 @@ spec fn Counters.now(self) -> Snapshot { @at(@hub.board.round) }
 
 fn Counters.new(tree: Tree, lower_groups: u32) -> Counters {
   claim result.now().is_tree() and result.now().is_fresh() and result.hub.board.is_new()
+  claim every number in 0..result.now().groups.size { result.now().cutoff(number) is none }
 
   lower = List.filled_by(lower_groups, at => Group.new(tree.width, at + 1))
   Counters { tree, hub: Hub.new(tree.width), lower }
@@ -36,7 +37,8 @@ fn Counters.deliver(edit self, arrival: Arrival) -> Verdict {
 
   claim (result is :refused)
     == before.groups[at].refuses(arrival.place.slot, arrival.round, arrival.serial)
-  claim if result is :refused {
+  claim (result is :too_late) == before.groups[at].is_too_late(arrival)
+  claim if result is :refused | :too_late {
     identical(@now(), before) and identical(@hub.board, old @hub.board)
   } else {
     @at(before.round).has_accepted(before, arrival)
@@ -54,16 +56,17 @@ fn Counters.deliver(edit self, arrival: Arrival) -> Verdict {
   arrive_below_root(edit @lower[arrival.place.group - 1], arrival)
 }
 
-fn Counters.count_member(edit self, id: MemberId, position: Position, value: Int) -> Verdict {
+fn Counters.count_member(edit self, id: MemberId, position: Position, value: Int?) -> Verdict {
   spec before = (old self).now()
   spec at = group_of(before.width, position.seat)
   spec is_refused = before.refuses_member(position.seat, position.round, id)
+  spec is_too_late = not is_refused and value is not none and before.cuts_off(position.seat, id)
 
   proved require @is_working() and before.has_seat(position.seat)
   proved require position.round == before.round or is_refused
 
-  claim (result is :refused) == is_refused
-  claim if is_refused {
+  claim (result is :refused) == is_refused and (result is :too_late) == is_too_late
+  claim if is_refused or is_too_late {
     identical(@now(), before) and identical(@hub.board, old @hub.board)
   } else {
     @at(before.round).has_counted_member(before, position.seat, id, value)
@@ -80,8 +83,8 @@ fn Counters.count_member(edit self, id: MemberId, position: Position, value: Int
 
   arrival = @tree.member_arrival(id, position, value)
   verdict = @deliver(arrival)
-  proof if not is_refused {
-    member_is_counted(before, @at(before.round), arrival, position.seat)
+  proof if not is_refused and not is_too_late {
+    member_is_counted(before, @at(before.round), arrival, position.seat, value)
   }
 
   verdict
@@ -95,7 +98,7 @@ fn Counters.count_report(edit self, from: Size, round: Round, report: Report) ->
   proved require @is_working() and root < from < before.groups.size and report.tally.count > 0
   proved require round == before.round or is_refused
 
-  claim (result is :refused) == is_refused
+  claim (result is :refused) == is_refused and result is not :too_late
   claim if is_refused {
     identical(@now(), before) and identical(@hub.board, old @hub.board)
   } else {
@@ -117,6 +120,27 @@ fn Counters.count_report(edit self, from: Size, round: Round, report: Report) ->
   verdict = @deliver(arrival)
   proof if not is_refused { report_is_counted(before, @at(before.round), arrival, from) }
   verdict
+}
+
+fn Counters.group(self, number: Size) -> read Group {
+  if number == root { @hub.group } else { @lower[number - 1] }
+}
+
+fn Counters.cut_off(edit self, at: Size, cutoff: Cutoff) {
+  spec before = (old self).now()
+
+  proved require @is_working() and at < before.groups.size
+
+  claim @is_working() and @now().counts_as(before) and identical(@hub.board, old @hub.board)
+  claim every number in 0..before.groups.size {
+    @now().cutoff(number) == before.cutoff(number)
+      or (@now().cutoff(number) == cutoff
+        and if before.cutoff(number) is some(earlier) {
+          cutoff.covers(earlier.round, earlier.last_id)
+        })
+  }
+
+  if at == root { @hub.group.cut_off(cutoff) } else { @lower[at - 1].cut_off(cutoff) }
 }
 
 spec fn Counters.is_working(self) -> Bool { @now().is_tree() and @hub.board.broken is none }

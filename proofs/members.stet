@@ -55,7 +55,7 @@ proof fn member_is_no_longer_awaited(
   brought: Ledger,
   seat: Size,
   id: MemberId,
-  value: Int,
+  value: Int?,
 ) {
   require before.agrees_with(board, earlier), now.has_counted_member(before, seat, id, value)
   require seat < board.roster.seats.size and board.roster.seats[seat]?.id == id

@@ -118,7 +118,7 @@ proof fn news_is_sent(
   require before.has_sent(earlier, seats),
     now.is_like(before),
     now.has_reported(at, verdict),
-    verdict is not :refused
+    verdict is not :refused | :too_late
   require at * now.width < now.known_seats(at) <= seats
   require every number in 0..now.groups.size {
     number == at

@@ -59,6 +59,23 @@ spec fn Snapshot.known_seats(self, number: Int) -> Int {
   if @groups.get(number) is some(group) and group.round == @round { group.seats } else { 0 }
 }
 
+spec fn Snapshot.own_numbers(self, number: Int) -> Int {
+  opaque
+
+  @groups.get(number)?.own_numbers_in(@round) else 0
+}
+
+spec fn Snapshot.cutoff(self, number: Int) -> Cutoff? {
+  opaque
+
+  @groups.get(number)?.cutoff
+}
+
+// Whether the seat's group has a cutoff that covers this member, in this round.
+spec fn Snapshot.cuts_off(self, seat: Int, id: Int) -> Bool {
+  @cutoff(group_of(@width, seat)) is some(cutoff) and cutoff.covers(@round, id)
+}
+
 spec fn Snapshot.has_heard_from(self, number: Int, slot: Int) -> Bool {
   opaque
 
@@ -116,12 +133,28 @@ spec fn Snapshot.remembers(self, before: Snapshot) -> Bool {
 }
 
 // One group's tally has grown by this much, and no other's has changed.
-spec fn Snapshot.has_added(self, before: Snapshot, at: Int, count: Int, sum: Int) -> Bool {
+spec fn Snapshot.has_added(
+  self,
+  before: Snapshot,
+  at: Int,
+  count: Int,
+  numbers: Int,
+  sum: Int,
+) -> Bool {
   @is_like(before)
     and 0 <= at < @groups.size
     and @tally(at).count == before.tally(at).count + count
+    and @tally(at).numbers == before.tally(at).numbers + numbers
     and @tally(at).sum == before.tally(at).sum + sum
     and every number in 0..@groups.size { number == at or @tally(number) == before.tally(number) }
+}
+
+// One group has been brought this many more numbers at its own seats, and no cutoff has moved.
+spec fn Snapshot.has_taken(self, before: Snapshot, at: Int, numbers: Int) -> Bool {
+  every number in 0..@groups.size {
+    @own_numbers(number) == before.own_numbers(number) + (if number == at { numbers } else { 0 })
+      and @cutoff(number) == before.cutoff(number)
+  }
 }
 
 spec fn Snapshot.has_counted_member(
@@ -129,9 +162,10 @@ spec fn Snapshot.has_counted_member(
   before: Snapshot,
   seat: Int,
   id: Int,
-  value: Int,
+  value: Int?,
 ) -> Bool {
-  @has_added(before, group_of(@width, seat), 1, value)
+  @has_added(before, group_of(@width, seat), 1, Int(value is not none), value else 0)
+    and @has_taken(before, group_of(@width, seat), Int(value is not none))
     and @remembers(before)
     and (every number in 0..@groups.size { @passed_up(number) == before.passed_up(number) })
     and every at: Size {
@@ -150,8 +184,10 @@ spec fn Snapshot.has_counted_report(self, before: Snapshot, from: Int, tally: Ta
       before,
       group_of(@width, from - 1),
       tally.count - replaced.count,
+      tally.numbers - replaced.numbers,
       tally.sum - replaced.sum,
     )
+    and @has_taken(before, root, 0)
     and @remembers(before)
     and (every number in 0..@groups.size {
       @passed_up(number) == if number == from { tally } else { before.passed_up(number) }
@@ -166,7 +202,7 @@ spec fn Snapshot.has_counted_report(self, before: Snapshot, from: Int, tally: Ta
 // What a verdict says of the group that gave it.
 spec fn Snapshot.has_reported(self, at: Int, verdict: Verdict) -> Bool {
   match verdict {
-    :refused => true
+    :refused | :too_late => true
     :completed(report) =>
       at != root and report.tally == @tally(at) and report.seats == @known_seats(at)
     else => at == root or not @is_complete(at)
@@ -207,10 +243,17 @@ proof fn nothing_is_forgotten(before: Snapshot, now: Snapshot, arrival: Arrival)
   claim now.remembers(before)
 }
 
-proof fn member_is_counted(before: Snapshot, now: Snapshot, arrival: Arrival, seat: Int) {
+proof fn member_is_counted(
+  before: Snapshot,
+  now: Snapshot,
+  arrival: Arrival,
+  seat: Int,
+  value: Int?,
+) {
   require now.has_accepted(before, arrival), is_from_seat(now.width, arrival, seat)
+  require arrival.tally.numbers == Int(value is not none) and arrival.tally.sum == (value else 0)
 
-  claim now.has_counted_member(before, seat, arrival.serial, arrival.tally.sum)
+  claim now.has_counted_member(before, seat, arrival.serial, value)
 }
 
 proof fn report_is_counted(before: Snapshot, now: Snapshot, arrival: Arrival, from: Int) {
@@ -227,7 +270,9 @@ spec fn Snapshot.next_round(self) -> Snapshot { Snapshot { ..self, round: @round
 // Nothing has been counted in this round.
 spec fn Snapshot.is_fresh(self) -> Bool {
   (every number in 0..@groups.size {
-    @known_seats(number) == 0 and every slot in 0..2 * @width { not @has_heard_from(number, slot) }
+    @known_seats(number) == 0
+      and @own_numbers(number) == 0
+      and every slot in 0..2 * @width { not @has_heard_from(number, slot) }
   })
     and (every number in 0..@groups.size {
       @tally(number) == Tally {} and @passed_up(number) == Tally {}

@@ -12,15 +12,20 @@ spec fn Snapshot.held_count(self, number: Int) -> Int {
   @tally(number).count - @passed_up(number).count
 }
 
+spec fn Snapshot.held_numbers(self, number: Int) -> Int {
+  @tally(number).numbers - @passed_up(number).numbers
+}
+
 spec fn Snapshot.held_sum(self, number: Int) -> Int { @tally(number).sum - @passed_up(number).sum }
 
-spec fn Snapshot.adds_up_to(self, count: Int, sum: Int) -> Bool {
+spec fn Snapshot.adds_up_to(self, count: Int, numbers: Int, sum: Int) -> Bool {
   opaque
 
   (every number in 0..@groups.size {
     @passed_up(number).count >= 0 and precedes(@passed_up(number), @tally(number))
   })
     and range_list(0, @groups.size).sum(number => @held_count(number)) == count
+    and range_list(0, @groups.size).sum(number => @held_numbers(number)) == numbers
     and range_list(0, @groups.size).sum(number => @held_sum(number)) == sum
 }
 
@@ -42,7 +47,7 @@ spec fn Snapshot.explains_all(self, reports: [Sent]) -> Bool {
 proof fn fresh_round_adds_up(now: Snapshot) {
   require now.is_fresh()
 
-  claim now.adds_up_to(0, 0)
+  claim now.adds_up_to(0, 0, 0)
 }
 
 proof fn member_adds_to_total(
@@ -50,19 +55,26 @@ proof fn member_adds_to_total(
   now: Snapshot,
   seat: Int,
   id: Int,
-  value: Int,
+  value: Int?,
   count: Int,
+  numbers: Int,
   sum: Int,
 ) {
-  require before.adds_up_to(count, sum), now.has_counted_member(before, seat, id, value)
+  require before.adds_up_to(count, numbers, sum), now.has_counted_member(before, seat, id, value)
 
-  claim now.adds_up_to(count + 1, sum + value)
+  claim now.adds_up_to(count + 1, numbers + Int(value is not none), sum + (value else 0))
   claim now.tally(group_of(now.width, seat)).count > 0
 
-  numbers = range_list(0, now.groups.size)
+  groups = range_list(0, now.groups.size)
   at = group_of(now.width, seat)
-  sum_differs_at(numbers, at, number => now.held_count(number), number => before.held_count(number))
-  sum_differs_at(numbers, at, number => now.held_sum(number), number => before.held_sum(number))
+  sum_differs_at(groups, at, number => now.held_count(number), number => before.held_count(number))
+  sum_differs_at(
+    groups,
+    at,
+    number => now.held_numbers(number),
+    number => before.held_numbers(number),
+  )
+  sum_differs_at(groups, at, number => now.held_sum(number), number => before.held_sum(number))
 }
 
 proof fn report_keeps_total(
@@ -71,12 +83,13 @@ proof fn report_keeps_total(
   from: Int,
   tally: Tally,
   count: Int,
+  numbers: Int,
   sum: Int,
 ) {
-  require before.adds_up_to(count, sum), now.has_counted_report(before, from, tally)
+  require before.adds_up_to(count, numbers, sum), now.has_counted_report(before, from, tally)
   require precedes(tally, before.tally(from))
 
-  claim now.adds_up_to(count, sum)
+  claim now.adds_up_to(count, numbers, sum)
   claim now.tally(group_of(now.width, from - 1)).count > 0
 
   size = now.groups.size
@@ -87,6 +100,13 @@ proof fn report_keeps_total(
     above,
     number => now.held_count(number),
     number => before.held_count(number),
+  )
+  moving_keeps_sum(
+    size,
+    from,
+    above,
+    number => now.held_numbers(number),
+    number => before.held_numbers(number),
   )
   moving_keeps_sum(
     size,
@@ -117,10 +137,11 @@ spec fn Snapshot.holds_nothing_back(self) -> Bool {
   every number in 1..@groups.size { @passed_up(number) == @tally(number) }
 }
 
-proof fn full_count_is_everything(now: Snapshot, count: Int, sum: Int) {
-  require now.groups.size > 0, now.adds_up_to(count, sum), now.tally(root).count >= count
+proof fn full_count_is_everything(now: Snapshot, count: Int, numbers: Int, sum: Int) {
+  require now.groups.size > 0, now.adds_up_to(count, numbers, sum), now.tally(root).count >= count
 
   claim now.tally(root).count == count and now.tally(root).sum == sum and now.holds_nothing_back()
+  claim now.tally(root).numbers == numbers
 
   root_precedes_total(now, now.groups.size)
 }
@@ -129,10 +150,13 @@ proof fn root_precedes_total(now: Snapshot, end: Int) {
   require end > 0, every number in 0..end { precedes(now.passed_up(number), now.tally(number)) }
 
   spec count = range_list(0, end).sum(number => now.held_count(number))
+  spec numbers = range_list(0, end).sum(number => now.held_numbers(number))
   spec sum = range_list(0, end).sum(number => now.held_sum(number))
 
   claim if every number in 1..end { now.passed_up(number) == now.tally(number) } {
-    now.tally(root).count == count and now.tally(root).sum == sum
+    now.tally(root).count == count
+      and now.tally(root).numbers == numbers
+      and now.tally(root).sum == sum
   } else {
     now.tally(root).count < count
   }
