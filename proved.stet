@@ -198,7 +198,6 @@ pub fn Run.start_dismissing(edit self, headcount: Size) {
   quorum = @counters.tree.quorum else return
   if numbers < quorum { return }
   proof {
-    unfold now.bounds_all(@timeouts.headcounts, numbers_in(@brought))
     unfold now.agrees_with(@counters.hub.board, @brought)
     part_is_no_more(now, groups, now.groups.size)
   }
@@ -228,7 +227,6 @@ pub fn Run.find_latecomer(edit self, ticket: Size) {
   require ticket < @tickets.size
 
   spec now = @counters.now()
-  proof unfold now.agrees_with(@counters.hub.board, @brought)
   prove now.honors(@counters.hub.board, @tickets[ticket])
 
   Ticket { id, position, .. } = @tickets[ticket]

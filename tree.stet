@@ -490,8 +490,6 @@ fn Tree.cut_off(self, cutoff: Cutoff, seats: Size) -> Bool {
   claim if result { Locks.cut_off.calls.size == group_count(@width, seats) }
 
   for group in 0..group_count(@width, seats) {
-    invariant Locks.cut_off.calls.size == group
-
     if not Locks.cut_off(@lock(group), @key, group, cutoff) { return false }
   }
 

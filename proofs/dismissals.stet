@@ -88,11 +88,6 @@ proof fn headcounts_stay_bounded(
   claim now.bounds_all(headcounts, numbers + more)
 
   numbers_before_grows(before, now, at, more, now.groups.size)
-  prove every count in headcounts {
-    now.numbers_before(count.groups) >= before.numbers_before(count.groups)
-  } by {
-    numbers_before_grows(before, now, at, more, count.groups)
-  }
 }
 
 proof fn part_is_no_more(now: Snapshot, part: Int, end: Int) {
