@@ -2,6 +2,7 @@
 
 ## Open questions about the spec
 - **Can a dismissed member still collect the round before the one that it missed?** A waiter that's slow to wake can be dismissed from the next round before it has its total. The ticket says that every waiter gets it, so that report is kept for the member until it leaves. The alternative is to fail the wait as dismissed, and then a round's report could be lost to everyone.
+- **Is a new case of `Misuse` acceptable to old programs?** The dismissed fail with `Misuse.dismissed(round)`, which a barrier with no quorum never gives. But a `match` that lists every case of `Misuse` needs another arm to compile, and `Misuse` loses the `name` and `all` that a variant has while its cases hold nothing. The alternative is a new type of failure, which would break every signature that says `fails Misuse | Broken`.
 
 ## Rules that must always hold
 1. Nobody gets past a round until every member has arrived in it, left or been dismissed.
