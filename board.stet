@@ -148,6 +148,16 @@ pub fn Board.start_leaving(edit self, id: MemberId) -> Position? {
   @position_at(seat)
 }
 
+// Makes a member start to leave, and has the round expect its successor too. Returns the
+// successor's id, and the position that they both have.
+pub fn Board.start_replacing(edit self, id: MemberId, name: Str) -> (MemberId, Position) {
+  position = @position(id)
+  @last_id += 1
+  @expected += 1
+  @roster.start_replacing(id, @last_id, name)
+  (@last_id, position)
+}
+
 // Lets latecomers be dismissed from this round, and returns a cutoff for its members so far.
 // Returns none if the round has ended or broken.
 pub fn Board.start_dismissing(edit self, round: Round) -> Cutoff? {

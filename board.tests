@@ -43,3 +43,13 @@ test "a round that's dismissing can be broken on request, but not by a timeout" 
   expect board.break_with(:requested("stop"))
   expect board.dismiss(2, 1) is none and board.start_dismissing(1) is none
 }
+
+test "a round expects a successor as soon as the old member starts to leave" {
+  var board = second_round()
+  expect board.start_replacing(2, "di") == (4, Position { round: 1, seat: 1, seats: 3 })
+  expect board.start_replacing(2, "ed") fails :has_left
+  expect not board.end_round_if_complete(1, Tally { count: 3 })
+  board.finish_leaving(2)
+  expect board.end_round_if_complete(1, Tally { count: 4 })
+  expect board.position(4) == Position { round: 2, seat: 1, seats: 3 }
+}

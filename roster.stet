@@ -1,5 +1,6 @@
 // Who the members are, and which seat each has. Nobody changes seats during a round, so one who
 // leaves makes a gap. That's filled by a newcomer, or else by the last member as the round ends.
+// One who is replaced leaves no gap, since its seat passes straight to its successor.
 
 // Ids are given out in rising order.
 internal type MemberId = Int
@@ -12,6 +13,8 @@ pub type Roster {
   seat_by_id: Map<MemberId, Size> = Map(),
   empty_seats: Heap<Size> = Heap(),
   has_gaps: Bool = false,
+  // By seat, who is to take over from a member that's leaving.
+  pub readonly successors: Map<Size, Entry> = Map(),
 }
   claim every seat, held in @seats {
     if held is some(entry) { @seat_by_id.get(entry.id) == seat }
@@ -73,17 +76,38 @@ pub fn Roster.start_leaving(edit self, id: MemberId) -> Size? {
   seat
 }
 
-// Frees a leaver's seat, unless that has been done.
+// Marks a member as leaving, and keeps its seat for a successor.
+pub fn Roster.start_replacing(edit self, id: MemberId, successor: MemberId, name: Str) {
+  require not @seat_by_id.has(successor)
+
+  seat = @start_leaving(id) else panic("only a member can be replaced")
+  @successors[seat] = Entry { id: successor, name }
+}
+
+// Gives a leaver's seat to its successor, or else frees it, unless that has been done.
 pub fn Roster.finish_leaving(edit self, id: MemberId) {
   claim @seats.size == old @seats.size
   claim every seat, held in old @seats {
-    @seats[seat] == if held?.id == id { none } else { held }
+    @seats[seat] == if held?.id == id { (old @successors).get(seat) } else { held }
   }
 
   seat = @seat_by_id.swap_remove(id) else return
+  if @successors.swap_remove(seat) is some(successor) {
+    @seat_by_id[successor.id] = seat
+    @seats[seat] = successor
+    return
+  }
+
   @seats[seat] = none
   @empty_seats.push(seat, is_lower)
   @has_gaps = true
+}
+
+// Returns the seats as users see them, in which a successor is a member from the start.
+pub fn Roster.with_successors_seated(self) -> List<Entry?> {
+  var seats = @seats
+  for seat, successor in @successors { seats[seat] = successor }
+  seats
 }
 
 // Drops the leavers, and moves the last members into the gaps.

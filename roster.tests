@@ -22,3 +22,14 @@ test "the last members take the seats of those who have left" {
   expect roster.start_leaving(12) is none
   expect roster.add(20, "new") == 3
 }
+
+test "a successor is shown in its seat at once, and takes it once the leaver has finished" {
+  var roster = five()
+  roster.start_replacing(11, 20, "new")
+  names = ["ann", "new", "cy", "di", "ed"]
+  expect roster.with_successors_seated().map(seat => seat?.name else "") == names
+  expect roster.seat_of(11) is none and roster.seat_of(20) is none
+  for _ in 0..2 { roster.finish_leaving(11) }
+  expect roster.seats.map(seat => seat?.name else "") == names
+  expect roster.seat_of(20) == 1 and roster.add(21, "newer") == 5
+}
