@@ -267,3 +267,11 @@ pub fn Member.arrive_and_wait(edit self, value: Int, timeout: Duration = forever
 // Takes the member out of the barrier, so that no round waits for it any more. If it has arrived in
 // this round, its number still counts. Any thread can do this, and doing it again does nothing.
 pub fn Member.leave(self) uses Locks, tasks { @tree.leave(@id) }
+
+// Makes the member leave, and returns a new one that has taken over its seat. The round that's
+// under way waits for this successor, even if the old member had arrived. Any thread can do this,
+// and if several try, all but one fail with `has_left`. It never waits for other members.
+pub fn Member.replace(self, name: Str) -> Member fails Misuse | Broken uses Locks, tasks {
+  (id, position) = @tree.replace(@id, name)
+  Member { tree: @tree, id, position, waiter: Waiter.new() }
+}

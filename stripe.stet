@@ -136,6 +136,16 @@ internal fn Stripe.start_leaving(edit self, _lock: Int, key: Notify, id: MemberI
   hub.board.start_leaving(id)
 }
 
+internal fn Stripe.start_replacing(
+  edit self,
+  _lock: Int,
+  key: Notify,
+  id: MemberId,
+  name: Str,
+) -> (MemberId, Position) fails Misuse | Broken {
+  @hub(key).board.start_replacing(id, name)
+}
+
 internal fn Stripe.finish_leaving(edit self, _lock: Int, key: Notify, id: MemberId) {
   if edit @hubs.get(key) is some(hub) { hub.board.finish_leaving(id) }
 }
@@ -216,12 +226,12 @@ internal fn Stripe.note_missed_watch(edit self, _lock: Int, key: Notify) {
   if edit @hubs.get(key) is some(hub) { hub.relay.note_missed_watch() }
 }
 
-// Returns the round that's under way, and who has each seat.
+// Returns the round that's under way, and who has each seat or is taking it over.
 internal fn Stripe.seating(self, _lock: Int, key: Notify) -> (Round, List<Entry?>) fails Broken
     uses nothing {
   current = @hub(key).board
   current.check_unbroken()
-  (current.round, current.roster.seats)
+  (current.round, current.roster.with_successors_seated())
 }
 
 internal fn Stripe.check_unbroken(self, _lock: Int, key: Notify) fails Broken uses nothing {

@@ -12,6 +12,10 @@
 // A member leaves by arriving with no number, unless it has arrived. The tree shrinks as the round
 // ends, and each member learns its next seat as it collects the total.
 //
+// A member is replaced by leaving, in a round that has been told to expect one more. Its group
+// would take it for a repeat if it had heard from the successor first, so the successor only gets
+// the seat as the departure is finished, by whichever thread does that.
+//
 // A latecomer is dismissed by being made to leave. Arrivals don't pass the root, so its own group
 // has to settle whether it's late: first that's given a cutoff, after which it takes no number from
 // the member. Then the board records the dismissal, and only then is the group told of a departure,
@@ -153,6 +157,24 @@ fn Tree.vacate(self, id: MemberId, position: Position) {
 
   _ = @deliver(@member_arrival(id, position, none))
   Locks.finish_leaving(@root_lock, @key, id)
+}
+
+// Returns the successor's id and position.
+pub fn Tree.replace(self, id: MemberId, name: Str) -> (MemberId, Position) {
+  (successor, position) = Locks.start_replacing(@root_lock, @key, id, name)
+  replacing = Replacing { tree: self, id, successor }
+  @vacate(id, position)
+  replacing.cancel_cleanup()
+  (successor, position)
+}
+
+// A replacement that's stopped never returns its successor, so that has to leave too.
+unique type Replacing { tree: Tree, id: MemberId, successor: MemberId }
+  cleanup abandon_replacement(tree, id, successor)
+
+fn abandon_replacement(tree: Tree, id: MemberId, successor: MemberId) {
+  finish_leave(tree, id)
+  finish_leave(tree, successor)
 }
 
 // Counts a member's arrival, and returns the position at which it was counted. That's `known`,

@@ -52,6 +52,14 @@ fn Plain.leave(edit self, handle: Handle) {
   @end_round_if_complete()
 }
 
+fn Plain.replace(edit self, handle: Handle, name: Str) -> Handle {
+  @check_unbroken()
+  if @people[handle.person].has_left { fail Misuse.has_left }
+  if @people[handle.person].missed is some(round) { fail Misuse.dismissed(round) }
+  @people[handle.person].has_left = true
+  @join(name)
+}
+
 fn Plain.arrive(edit self, edit handle: Handle, value: Int) {
   @check_unbroken()
   if @people[handle.person].has_left { fail Misuse.has_left }
@@ -118,6 +126,18 @@ fn Pair.join(edit self, gate: Barrier) {
     })
 }
 
+fn Pair.replace(edit self, index: Size) {
+  name = "m{@plain.people.size}"
+  expect answer(() => {
+    @members.push(@members[index].replace(name))
+    none
+  })
+    == answer(() => {
+      @handles.push(@plain.replace(@handles[index], name))
+      none
+    })
+}
+
 fn Pair.arrive(edit self, index: Size, value: Int) {
   expect answer(() => {
     @members[index].arrive(value)
@@ -153,7 +173,7 @@ fn Pair.take_random_step(edit self, gate: Barrier, edit rng: random.Rng) {
   index = rng.below(@members.size)
   value = [0, 1, -7, Int.max_value(), Int.min_value()][rng.below(5)]
   wants_report = rng.below(2) == 0
-  match rng.below(200) {
+  match rng.below(220) {
     0..=19 => @join(gate)
     20..=39 => {
       @members[index].leave()
@@ -179,6 +199,7 @@ fn Pair.take_random_step(edit self, gate: Barrier, edit rng: random.Rng) {
 
     171 | 172 => @wait(index, [0s, 2ms, 5s][rng.below(3)], wants_report)
     173..=184 if @plain.quorum is not none => @wait(index, 0s, wants_report)
+    200..=219 => @replace(index)
     else => if @handles[index].round < @plain.round { @wait(index, 5s, wants_report) }
   }
 }
