@@ -1,5 +1,5 @@
-// These tests run a tree beside a plain list of members. Arrivals and departures go one lock at a
-// time, so that any number of them can be held partway while other things happen.
+// These tests run a tree beside a plain list of members. Arrivals, departures and replacements go
+// one lock at a time, so that any number of them can be held partway while other things happen.
 
 import random
 import ./barrier { locks }
@@ -10,7 +10,12 @@ with Locks = locks()
 data ModelMember { id: MemberId, name: Text, position: Position, has_arrived: Bool = false }
 
 // A member that has begun to leave, whose group may have heard of it.
-data Departure { id: MemberId, position: Position, was_heard: Bool = false }
+data Departure {
+  id: MemberId,
+  position: Position,
+  successor: MemberId? = none,
+  was_heard: Bool = false,
+}
 
 type Trial {
   tree: Tree,
@@ -34,7 +39,7 @@ fn Trial.join(edit self) {
   var taken = @tree.roll_call().members.map(member => member.depth)
   newcomer = taken.pop()
   for departure in @departures {
-    if departure.position.round == @round {
+    if departure.position.round == @round and departure.successor is none {
       taken.push(depth(@tree.width, departure.position.seat / @tree.width))
     }
   }
@@ -51,14 +56,31 @@ fn first_level_with_room(width: Int, depths: [Size]) -> Int {
   level
 }
 
+// Nobody has a successor until its replacement has returned, so nobody can make a call with it.
+fn Trial.is_in_hand(self, index: Size) -> Bool {
+  @departures.all(departure => departure.successor != @members[index].id)
+}
+
+fn Trial.start_replacing(edit self, index: Size) {
+  if not @is_in_hand(index) { return }
+  name = "m{@joins}"
+  @joins += 1
+  replaced = @members.remove(index)
+  (id, position) = Locks.start_replacing(@tree.root_lock, @tree.key, replaced.id, name)
+  expect (position.round, position.seat) == (@round, replaced.position.seat)
+  @departures.push(Departure { id: replaced.id, position, successor: id })
+  @members.push(ModelMember { id, name, position })
+}
+
 fn Trial.start_leaving(edit self, index: Size) {
+  if not @is_in_hand(index) { return }
   id = @members.remove(index).id
   position = Locks.start_leaving(@tree.root_lock, @tree.key, id) else panic("it's a member")
   @departures.push(Departure { id, position })
 }
 
 fn Trial.go_on_leaving(edit self, index: Size) {
-  Departure { id, position, was_heard } = @departures[index]
+  Departure { id, position, was_heard, .. } = @departures[index]
   if was_heard {
     Locks.finish_leaving(@tree.root_lock, @tree.key, id)
     _ = @departures.remove(index)
@@ -70,6 +92,7 @@ fn Trial.go_on_leaving(edit self, index: Size) {
 
 // Takes a member only as far as its own group.
 fn Trial.arrive(edit self, index: Size, value: Int) {
+  if not @is_in_hand(index) { return }
   verdict = @deliver(@tree.member_arrival(@members[index].id, @members[index].position, value))
   expect (verdict is :refused) == @members[index].has_arrived
   if verdict is not :refused { (@total, @numbers) = (@total + value, @numbers + 1) }
@@ -127,7 +150,7 @@ fn Trial.compare(edit self) {
 fn Trial.take_random_step(edit self, edit rng: random.Rng, usual_size: Size) {
   count = @members.size
   late = @members.find_where(member => not member.has_arrived)
-  match rng.below(24) {
+  match rng.below(27) {
     0..=2 if rng.below(2 * usual_size) >= count => @join()
     0..=2 => @start_leaving(rng.below(count))
     3..=8 if count > 0 => @arrive(rng.below(count), rng.below(2001) - 1000)
@@ -136,7 +159,8 @@ fn Trial.take_random_step(edit self, edit rng: random.Rng, usual_size: Size) {
       @tree.time_out(@members[0].id, @round)
       expect @tree.outcome(@members[0].id, @round) is not none
     }
-    15..=18 if not @departures.is_empty() => @go_on_leaving(rng.below(@departures.size))
+    15..=20 if not @departures.is_empty() => @go_on_leaving(rng.below(@departures.size))
+    21 if count > 0 => @start_replacing(rng.below(count))
     else => if not @in_flight.is_empty() {
       _ = @deliver(@in_flight.remove(rng.below(@in_flight.size)))
     }
@@ -160,10 +184,10 @@ test "a tree agrees with a plain list, however long its reports are held up" (
 
   // Whatever state that has left, a timeout names just those who haven't arrived.
   trial.join()
-  first = trial.members[0].id
+  waiter = trial.members[trial.members.size - 1].id
   latecomers = trial.members.filter(member => not member.has_arrived).map(member => member.name)
-  expect trial.tree.time_out(first, trial.round) fails :timed_out(_)
-  expect trial.tree.outcome(first, trial.round) fails :timed_out(late)
+  expect trial.tree.time_out(waiter, trial.round) fails :timed_out(_)
+  expect trial.tree.outcome(waiter, trial.round) fails :timed_out(late)
     and late == Timeout { round: trial.round, latecomers }
 }
 
@@ -249,6 +273,19 @@ test "a timeout waits for a join to make its group, and then dismisses the newco
 
   expect tree.outcome(waiter, 0)?.summary.dismissed_names() == ["m1", "slow"]
   expect tree.arrive(id, position, 1) fails :dismissed(0)
+}
+
+test "the old member's own leave can finish a replacement that's held up" {
+  var trial = Trial { tree: Tree.open(2) }
+  for _ in 0..3 { trial.join() }
+  index = each(0, 2)
+  id = trial.members[index].id
+  trial.start_replacing(index)
+  trial.tree.leave(id)
+  trial.compare()
+  for _ in 0..2 { trial.go_on_leaving(0) }
+  for member in trial.members { _ = trial.tree.arrive(member.id, member.position, 1) }
+  expect trial.tree.outcome(trial.members[2].id, 0)?.summary.total == 3
 }
 
 // Three members in groups of two, so that the last is alone below the root. They've all arrived,

@@ -1,6 +1,6 @@
 // A limit on time or memory can stop a task between any two locks. The other members go on.
 
-import barrier { Barrier, Locks }
+import barrier { Barrier, Locks, Member }
 import sim
 import tasks
 
@@ -24,7 +24,7 @@ test "a round ends once a member that was stopped as it arrived is made to leave
   expect members[0].poll() == 6
 }
 
-type Call = arrive | leave | join | cross | break_barrier
+type Call = arrive | leave | join | replace | cross | break_barrier
 
 test "wherever a call is stopped, a sleeper wakes as soon as nobody is late" {
   sim.set_max_delay(0ms)
@@ -44,6 +44,7 @@ test "wherever a call is stopped, a sleeper wakes as soon as nobody is late" {
           :arrive => member.arrive(0)
           :leave => member.leave()
           :join => gate.join("visitor").leave()
+          :replace => member.replace("successor").leave()
           :cross => { _ = member.arrive_and_wait(0, 0s) }
           :break_barrier => gate.break_with("stop")
         }
@@ -70,6 +71,33 @@ test "wherever a call is stopped, a sleeper wakes as soon as nobody is late" {
   )
 
   expect woke_at <= settled_at
+}
+
+test "a replacement that's stopped leaves no successor, and holds nobody up" {
+  sim.set_max_delay(0ms)
+  gate = Barrier.new(2)
+  count = each(2, 8)
+  var members = List.filled_by(count, number => gate.join("m{number}"))
+  index = each(0, count - 1)
+  has_arrived = each(false, true)
+  var replaced = members.remove(index)
+  if has_arrived { replaced.arrive(100) }
+  for edit member in members[1..] { member.arrive(1) }
+  successor: Member? = simulate(only: [:task_panic], () => {
+    tasks.isolated(() => replaced.replace("new")) catch tasks.StopReport(_) { return none }
+  })
+
+  names = gate.roll_call().members.map(member => member.name)
+  expect names.has("new") == (successor is not none)
+  members[0].arrive(1)
+  if successor is some(member) {
+    expect members[0].poll() is none and not names.has("m{index}")
+    member.leave()
+  } else if names.has("m{index}") {
+    replaced.leave()
+  }
+
+  expect members[0].poll() == count - 1 + if has_arrived { 100 } else { 0 }
 }
 
 test "a timeout that's stopped dismisses every latecomer and wakes the sleepers, or dismisses none" {
