@@ -1,7 +1,8 @@
 // Runs the barrier on real threads, and at sizes that a simulation can't reach.
 
-import barrier { Barrier, Locks, RoundReport }
+import barrier { Barrier, Locks, Member, RoundReport }
 import cores
+import random
 import tasks
 
 data Wrong { what: Text }
@@ -158,6 +159,60 @@ fn exodus(count: Size) {
   }
 }
 
+// Supervisors all try to replace the same member, each time as a second barrier lets them go.
+fn rivals(threads: Size, tries: Size) {
+  gate = Barrier.new(2)
+  targets = List.filled_by(tries, number => gate.join("m{number}"))
+  start = Barrier.new()
+  starters = List.filled_by(threads, thread => start.join("t{thread}"))
+  cores.each(threads, thread => {
+    var starter = copy starters[thread]
+    _ = starter.arrive_and_wait(0, 60s)
+    for target in targets {
+      successor: Member? = target.replace("t{thread}") catch barrier.Misuse.has_left { none }
+      size = gate.roll_call().members.size
+      if size != tries { fail Wrong { what: "a roll call had {size} members" } }
+      successes = starter.arrive_and_wait(Int(successor is not none), 60s)
+      if successes != 1 { fail Wrong { what: "a member had {successes} successors" } }
+    }
+  })
+}
+
+// In about one round in eight, each thread replaces its own member before it arrives.
+fn turnover(threads: Size, rounds: Size) {
+  gate = Barrier.new(2)
+  members = List.filled_by(threads, thread => gate.join("t{thread}"))
+  cores.each(threads, thread => {
+    var member = copy members[thread], rng = random.new(thread)
+    for round in 0..rounds {
+      if rng.below(8) == 0 { member = member.replace("t{thread}") }
+      member.arrive(1 << thread)
+      report = member.wait_for_report(60s)
+      if report != (RoundReport { round, total: (1 << threads) - 1, count: threads }) {
+        fail Wrong { what: "round {round} had {report.count} numbers, worth {report.total}" }
+      }
+    }
+  })
+}
+
+// A whole crowd is replaced in one round.
+fn new_shift(count: Size) {
+  gate = Barrier.new()
+  var members = List.filled_by(count, number => gate.join("m{number}"))
+  depths = gate.roll_call().members.map(member => member.depth)
+  for edit member in members {
+    member.arrive(1)
+    member = member.replace("new")
+  }
+
+  if gate.roll_call().members.map(member => member.depth) != depths {
+    fail Wrong { what: "the new shift's seats" }
+  }
+
+  for edit member in members { member.arrive(2) }
+  if members[0].poll() != 3 * count { fail Wrong { what: "the new shift's total" } }
+}
+
 fn main() {
   with Locks = barrier.locks() {
     churn(width: 2, regulars: 2, visitors: 2, rounds: 20_000)
@@ -168,5 +223,8 @@ fn main() {
     crowd(200_000)
     with Diaries = Shelf {} { stragglers(threads: 16, rounds: 1000) }
     exodus(200_000)
+    rivals(threads: 8, tries: 1000)
+    turnover(threads: 16, rounds: 1000)
+    new_shift(200_000)
   }
 }
