@@ -272,6 +272,14 @@ pub fn Member.leave(self) uses Locks, tasks { @tree.leave(@id) }
 // under way waits for this successor, even if the old member had arrived. Any thread can do this,
 // and if several try, all but one fail with `has_left`. It never waits for other members.
 pub fn Member.replace(self, name: Str) -> Member fails Misuse | Broken uses Locks, tasks {
+  claim before Tree.replace(_, id, named) { id == @id and named == name }
+  claim Tree.replace.calls.size == 1
+  claim if succeeds {
+    last Tree.replace returned given
+      and given == (result.id, result.position)
+      and not result.has_arrived
+  }
+
   (id, position) = @tree.replace(@id, name)
   Member { tree: @tree, id, position, waiter: Waiter.new() }
 }

@@ -100,6 +100,7 @@ pub type Board {
   claim every held in @roster.seats {
     if held is some(entry) { entry.id <= @last_id }
   }
+  claim every _, successor in @roster.successors { successor.id <= @last_id }
   // A round's summary never changes, so every member is told the same one.
   claim every method {
     @round == old @round + 1 or (@round == old @round and identical(@last, old @last))
@@ -112,11 +113,15 @@ pub type Board {
 pub fn Board.new() -> Board { Board { roster: Roster.new() } }
 
 pub spec fn Board.has_gone(self, id: MemberId) -> Bool {
-  id <= @last_id and every held in @roster.seats { not is_staying(held) or held?.id != id }
+  id <= @last_id
+    and not @roster.keeps_seat_for(id)
+    and every held in @roster.seats { not is_staying(held) or held?.id != id }
 }
 
 pub spec fn Board.is_new(self) -> Bool {
-  (@round, @expected, @roster.seats.size) == (0, 0, 0) and @broken is none and not @is_dismissing
+  (@round, @expected, @roster.seats.size, @roster.successors.size) == (0, 0, 0, 0)
+    and @broken is none
+    and not @is_dismissing
 }
 
 pub fn Board.admit(edit self, name: Str) -> (MemberId, Position) {
@@ -151,6 +156,32 @@ pub fn Board.start_leaving(edit self, id: MemberId) -> Position? {
 // Makes a member start to leave, and has the round expect its successor too. Returns the
 // successor's id, and the position that they both have.
 pub fn Board.start_replacing(edit self, id: MemberId, name: Str) -> (MemberId, Position) {
+  spec seat_held = (old @roster).seat_of(id)
+
+  claim if @broken is some(reason) {
+    fails Broken(told) and told == reason
+  } else if @partings.get(id) is some(parting) {
+    fails Misuse(:dismissed(round)) and round == parting.next.round
+  } else if seat_held is none {
+    fails Misuse(:has_left)
+  } else {
+    succeeds
+  }
+
+  // A member is replaced at most once, since nobody who has gone comes back.
+  claim if (old self).has_gone(id) { fails }
+  claim if succeeds { @has_gone(id) } else { identical(self, old self) }
+
+  // The successor is the latest to join this round, and the tree is no larger for it.
+  claim if succeeds {
+    result.0 > old @last_id
+      and result.1.round == @round
+      and @round == old @round
+      and result.1.seat == seat_held
+      and @roster.successors.get(result.1.seat) == Entry { id: result.0, name }
+      and @roster.seats.size == old @roster.seats.size
+  }
+
   position = @position(id)
   @last_id += 1
   @expected += 1
@@ -259,6 +290,7 @@ pub spec fn Board.has_ended_round(self, before: Board, tally: Tally) -> Bool {
     and @last.names_exactly(before.dismissed)
     and not @is_dismissing
     and identical(@partings, before.partings)
+    and identical(@roster.successors, before.roster.successors)
     and @round == before.round + 1
     and @last_id == before.last_id
     and @broken is none

@@ -82,9 +82,9 @@ spec fn is_sound(
 }
 
 // Whether everyone on the roster has arrived, or has told its group that it's leaving. That
-// includes the dismissed.
+// includes the dismissed and the replaced. A successor that has yet to get its seat hasn't arrived.
 spec fn has_everyone(board: Board, brought: Ledger) -> Bool {
-  every seat in board.roster.seats {
+  board.roster.successors.is_empty() and every seat in board.roster.seats {
     if seat is some(entry) { brought.has(entry.id) }
   }
 }
@@ -114,6 +114,15 @@ pub proof fn no_round_is_stuck(run: Run) {
   quiet_groups_are_done(now, run.reports, seats.size, 1)
   root_precedes_total(now, now.groups.size)
   count_range(seats, seat => is_awaited(seat, run.brought))
+}
+
+// Nobody acts for a successor until it has its seat. The replacement hasn't returned it by then,
+// and a timeout only dismisses those who are seated.
+fn Run.is_in_hand(self, ticket: Size) -> Bool {
+  ticket < @tickets.size
+    and @counters.hub.board.roster.successors.all(
+      (_, successor) => successor.id != @tickets[ticket].id
+    )
 }
 
 // A run can seat as many members as its groups have room for.
@@ -163,6 +172,25 @@ pub fn Run.start_leaving(edit self, id: MemberId) {
   proof unfold @counters.now().agrees_with(@counters.hub.board, @brought)
   position = @counters.hub.board.start_leaving(id) else return
   @tickets.push(Ticket { id, position, purpose: :tell_group })
+}
+
+// From here the old member is like any leaver, and finishing its departure seats the successor.
+pub fn Run.start_replacing(edit self, id: MemberId, name: Str) {
+  spec now = @counters.now()
+  spec board = @counters.hub.board
+  proof unfold now.agrees_with(board, @brought)
+
+  (successor, position) = @counters.hub.board.start_replacing(id, name)
+  proof {
+    prove now.tally(root).count <= board.expected by {
+      if now.tally(root).count >= @brought.size {
+        full_count_is_everything(now, @brought.size, numbers_in(@brought), total_of(@brought))
+      }
+    }
+  }
+
+  @tickets.push(Ticket { id, position, purpose: :tell_group })
+  @tickets.push(Ticket { id: successor, position, purpose: :arrive })
 }
 
 pub fn Run.finish_leaving(edit self, ticket: Size) {
@@ -224,7 +252,7 @@ pub fn Run.cut_off(edit self, cutoff: Size, group: Size) {
 // A timeout asks about a member, once its group has a cutoff for it. An arrival that's too late has
 // found the same.
 pub fn Run.find_latecomer(edit self, ticket: Size) {
-  require ticket < @tickets.size
+  require @is_in_hand(ticket)
 
   spec now = @counters.now()
   prove now.honors(@counters.hub.board, @tickets[ticket])
@@ -255,7 +283,7 @@ pub fn Run.dismiss(edit self, latecomer: Size) {
 
 // Takes a member, or one that's leaving, as far as its own group.
 pub fn Run.arrive(edit self, ticket: Size, value: Int?) -> Ledger? {
-  require ticket < @tickets.size
+  require @is_in_hand(ticket)
 
   spec member = (old @tickets)[ticket].id
   spec is_current = (old @tickets)[ticket].position.round == old @counters.hub.board.round

@@ -41,3 +41,15 @@ test "a run dismisses a latecomer once its quorum is met, and takes no number fr
   expect run.arrive(4, none) == Map.of_pairs([(1, 5), (2, none), (3, 7)])
   expect run.counters.hub.board.last.dismissed_names() == ["bo"]
 }
+
+test "a run's round waits for a successor, whose seat is kept until the old member has been heard" {
+  var run = Run.new(Tree.open(2), 1)
+  for name in ["ann", "bo"] { run.join(name) }
+  expect run.arrive(0, 5) is none
+
+  run.start_replacing(2, "cy")
+  expect not run.is_in_hand(3) and run.arrive(2, none) is none
+  run.finish_leaving(4)
+  expect run.arrive(1, 100) is none
+  expect run.arrive(3, 7) == Map.of_pairs([(1, 5), (2, none), (3, 7)])
+}

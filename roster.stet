@@ -21,6 +21,13 @@ pub type Roster {
   }
   claim every id, seat in @seat_by_id { seat < @seats.size and @seats[seat]?.id == id }
   claim @has_gaps or every held in @seats { is_staying(held) }
+  // No two members or successors have the same id.
+  claim every _, successor in @successors {
+    not @seat_by_id.has(successor.id) and not successor.is_leaving
+  }
+  claim every seat, successor in @successors {
+    every other_seat, other in @successors { other.id != successor.id or other_seat == seat }
+  }
   claim is_heap(@empty_seats.items(), is_lower)
   claim every seat: Size {
     @empty_seats.items().count_of(seat) == Int(is_empty(@seats, seat))
@@ -37,11 +44,17 @@ pub fn Roster.seat_of(self, id: MemberId) -> Size? {
   if is_staying(@seats[seat]) { seat } else { none }
 }
 
+// Whether this is a successor that has yet to be given its seat.
+pub spec fn Roster.keeps_seat_for(self, id: MemberId) -> Bool {
+  any _, successor in @successors { successor.id == id }
+}
+
 pub fn Roster.first_gap(self) -> Size? { @empty_seats.peek() }
 
 // Gives a newcomer the first free seat, and returns it.
 pub fn Roster.add(edit self, id: MemberId, name: Str) -> Size {
   require not @seat_by_id.has(id)
+  proved require not @keeps_seat_for(id)
 
   claim result == old @seats.size or is_empty(old @seats, result)
   claim every seat in 0..result { (old @seats)[seat] is not none }
@@ -79,6 +92,7 @@ pub fn Roster.start_leaving(edit self, id: MemberId) -> Size? {
 // Marks a member as leaving, and keeps its seat for a successor.
 pub fn Roster.start_replacing(edit self, id: MemberId, successor: MemberId, name: Str) {
   require not @seat_by_id.has(successor)
+  proved require not @keeps_seat_for(successor)
 
   seat = @start_leaving(id) else panic("only a member can be replaced")
   @successors[seat] = Entry { id: successor, name }
@@ -89,6 +103,15 @@ pub fn Roster.finish_leaving(edit self, id: MemberId) {
   claim @seats.size == old @seats.size
   claim every seat, held in old @seats {
     @seats[seat] == if held?.id == id { (old @successors).get(seat) } else { held }
+  }
+
+  claim every seat: Size {
+    @successors.get(seat)
+      == if (old @seats).get(seat) is some(held) and held?.id == id {
+        none
+      } else {
+        (old @successors).get(seat)
+      }
   }
 
   seat = @seat_by_id.swap_remove(id) else return
@@ -105,8 +128,21 @@ pub fn Roster.finish_leaving(edit self, id: MemberId) {
 
 // Returns the seats as users see them, in which a successor is a member from the start.
 pub fn Roster.with_successors_seated(self) -> List<Entry?> {
+  claim result.size == @seats.size
+  claim every seat, held in @seats {
+    result[seat] == if @successors.has(seat) { @successors.get(seat) } else { held }
+  }
+
   var seats = @seats
-  for seat, successor in @successors { seats[seat] = successor }
+  for seat, successor in @successors {
+    invariant seats.size == @seats.size and every at, held in @seats {
+      seats[at]
+        == if @successors.has(at) and not _rest.has(at) { @successors.get(at) } else { held }
+    }
+
+    seats[seat] = successor
+  }
+
   seats
 }
 

@@ -161,6 +161,21 @@ fn Tree.vacate(self, id: MemberId, position: Position) {
 
 // Returns the successor's id and position.
 pub fn Tree.replace(self, id: MemberId, name: Str) -> (MemberId, Position) {
+  // It takes the locks of a leave, and only fails if the board refuses it.
+  claim never uses Locks except [Locks.start_replacing, Tree.vacate, abandon_replacement]
+  claim Locks.start_replacing.calls.size == 1 and fails == (Locks.start_replacing failed)
+
+  // The old member is seen out before anyone is given its successor.
+  claim before Locks.start_replacing(_, _, leaver, named) { leaver == id and named == name }
+  claim if succeeds {
+    last Locks.start_replacing returned started
+      and result == started
+      and Tree.vacate.calls.size == 1
+      and every Tree.vacate(_, leaver, position) returned _ {
+        leaver == id and position == started.1
+      }
+  }
+
   (successor, position) = Locks.start_replacing(@root_lock, @key, id, name)
   replacing = Replacing { tree: self, id, successor }
   @vacate(id, position)

@@ -55,6 +55,7 @@ spec fn Snapshot.has_due_cutoffs(self, board: Board, cutoffs: [Cutoff]) -> Bool 
 spec fn Snapshot.shuts_out(self, board: Board, id: MemberId, brought: Ledger) -> Bool {
   id <= board.last_id
     and not has_number(brought, id)
+    and not board.roster.keeps_seat_for(id)
     and every seat, held in board.roster.seats { held?.id != id or @cuts_off(seat, id) }
 }
 

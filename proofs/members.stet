@@ -1,5 +1,6 @@
 // Why a full count means that nobody is missing. The board expects one arrival for each member who
-// has been counted in this round, and one for each who's still awaited.
+// has been counted in this round, one for each who's still awaited, and one for each successor that
+// has yet to get its seat.
 
 part of proved
 
@@ -11,7 +12,18 @@ spec fn Snapshot.agrees_with(self, board: Board, brought: Ledger) -> Bool {
   opaque
 
   seats = board.roster.seats
-  board.expected == brought.size + seats.count(seat => is_awaited(seat, brought))
+  board.expected
+      == brought.size
+        + seats.count(seat => is_awaited(seat, brought))
+        + board.roster.successors.size
+    and (every seat, successor in board.roster.successors {
+      seat < seats.size
+        and seats[seat] is some(entry)
+        and entry.is_leaving
+        and entry.id < successor.id
+        and not @refuses_member(seat, @round, successor.id)
+        and not brought.has(successor.id)
+    })
     and (every seat, held in seats {
       if held is some(entry) {
         @refuses_member(seat, @round, entry.id) == brought.has(entry.id)
@@ -34,7 +46,10 @@ spec fn Snapshot.honors(self, board: Board, ticket: Ticket) -> Bool {
       or (ticket.purpose is not :free_seat
         and round == @round
         and seat < seats.size
-        and seats[seat]?.id == ticket.id))
+        and (seats[seat]?.id == ticket.id or board.roster.successors.get(seat)?.id == ticket.id)))
+    and (every at, successor in board.roster.successors {
+      successor.id != ticket.id or (round == @round and at == seat and ticket.purpose is :arrive)
+    })
     and every at, held in seats {
       if held is some(entry) and entry.id == ticket.id {
         (round < @round or at == seat)
@@ -78,6 +93,7 @@ spec fn has_admitted(board: Board, next: Board, id: MemberId, seat: Size) -> Boo
   id == next.last_id
     and id > board.last_id
     and next.expected == board.expected + 1
+    and identical(next.roster.successors, board.roster.successors)
     and seat <= seats.size
     and (seat == seats.size or seats[seat] is none)
     and next_seats.size == max(seats.size, seat + 1)
