@@ -181,11 +181,9 @@ pub fn Run.start_replacing(edit self, id: MemberId, name: Str) {
   proof unfold now.agrees_with(board, @brought)
 
   (successor, position) = @counters.hub.board.start_replacing(id, name)
-  proof {
-    prove now.tally(root).count <= board.expected by {
-      if now.tally(root).count >= @brought.size {
-        full_count_is_everything(now, @brought.size, numbers_in(@brought), total_of(@brought))
-      }
+  prove now.tally(root).count <= board.expected by {
+    if now.tally(root).count >= @brought.size {
+      full_count_is_everything(now, @brought.size, numbers_in(@brought), total_of(@brought))
     }
   }
 
