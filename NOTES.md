@@ -35,7 +35,7 @@
 - Any thread can make a member leave, and leaving twice does nothing. If that member is waiting, it fails with `has_left`, but it may sleep on until its round ends or its time runs out.
 - A replacement never waits for a round. The old member has left, so it's neither late nor dismissed, and a number that it has brought still counts, toward a quorum too. The successor is the latest to join, and the round that's under way waits for it, even if the old member had arrived.
 - Replacing a member fails with `has_left` if it has left or been replaced, and with the round that it missed if it's dismissed. A broken or dropped barrier gives its reason instead.
-- A roll call or a timeout that races a replacement finds the old member or its successor, and never both. So a successor can be late, or dismissed, before the call has returned it.
+- A roll call or a timeout that races a replacement finds the old member or its successor, and never both. So a successor can be late, or dismissed, before the call has returned it. An old member that goes while they look may be shown as having arrived, like any leaver, and then neither is named as late.
 - A replacement that races a break may succeed, and so may the old member's arrival if it races the replacement. That number then counts.
 - Names needn't be unique. Latecomers and the dismissed are listed in the order in which they joined.
 - A round that ended before a break still gives its total.

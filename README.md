@@ -58,6 +58,19 @@ cores.each(members.size, thread => {
 ```
 This is demo/straggler.stet. Round 1 goes on without bo after a second, and round 2 doesn't wait for it. A dismissed member should still `leave`, so that the barrier can forget it. Until then, it can still collect the round before the one that it missed. Its thread can `join` again.
 
+## Replacing a worker
+`replace` swaps a member for a fresh one, and the round can't end in between. If several supervisors try, one gets the successor and the others fail with `has_left`.
+
+```stet
+gate = Barrier.new()
+var ann = gate.join("ann"), bo = gate.join("bo")
+ann.arrive(5)
+var cy = bo.replace("cy")
+cy.arrive(7)
+Console.print("{ann.wait()}")
+```
+This prints `12`.
+
 ## Calls
 | Call | What it does |
 |-|-|
@@ -70,6 +83,7 @@ This is demo/straggler.stet. Round 1 goes on without bo after a second, and roun
 | `member.arrive_and_wait(n, timeout = forever)` | Arrives, and then waits for the total. |
 | `member.round()` | Returns the number of the member's round. |
 | `member.leave()` | Stops rounds from waiting for it. A number that it has already brought still counts. Its seat goes to the next newcomer, or else the tree closes up as the round ends. Dropping a `Member` doesn't do this. |
+| `member.replace(name)` | Makes the member leave, and returns a successor in its seat, without waiting. The round that's under way waits for the successor, even if the old member had arrived. Any thread can call it, with any copy. It fails, and changes nothing, if the member has left, been replaced or been dismissed. |
 | `gate.break_with(reason)` | Breaks the barrier for good, and wakes every waiter with that reason. |
 | `gate.roll_call()` | Returns the round, and each member's name and depth and whether it has arrived. |
 
@@ -82,10 +96,11 @@ No call ever holds two locks.
 - An arrival locks its own group, and goes up a level only if that group has then heard from everyone. With groups of four, that's at most four locks for 340 members, and under 1.25 on average in a round with no newcomers.
 - A wait locks the root before it sleeps, and reads it under a shared lock when it wakes. With 5 to 512 members on threads of their own, the waiters wake each other along four lanes, and each lane's last waiter may spin for 30 µs or more first. Spinning is mostly turned off while it doesn't pay.
 - A join takes at most one lock for each level. A leave costs an arrival and two more.
+- A replacement takes the locks of a leave: the root twice, and at most one for each level. It makes no group. The successor's first arrival may climb to the root, as a newcomer's may. Whoever ends a round with any leaves or replacements in it goes over the seats once.
 - A timeout, a break and a roll call visit every group. Each call that a timeout fails gets its own copy of the latecomers' names, as does each report of the dismissed.
 - A report takes the same locks as a total, and a quorum costs nothing until a timeout. Each dismissal then costs a leave and one more lock, and a million take about a second with groups of four. If a join is partway through making a group, the timeout waits for it to finish.
 
-bench/rounds.stet times a simulation in which each thread arrives, works for up to 3 µs and waits, and a member is replaced in about one round in twenty. On four cores:
+bench/rounds.stet times a simulation in which each thread arrives, works for up to 3 µs and waits, and one member joins as another leaves in about one round in twenty. On four cores:
 
 | Threads | 4 | 16 | 64 | 256 |
 |-|-|-|-|-|
@@ -93,24 +108,25 @@ bench/rounds.stet times a simulation in which each thread arrives, works for up 
 
 Those vary by a fifth or more with what else the machine is doing. With 256 threads the program peaks at 29 MB, nearly all of which is the runtime's.
 
-bench/main.stet measured about 50 ns for an arrival, 350 ns for a join and 110 ns for a leave, among 1,000 members with no contention. It also times a fixed barrier with one lock, whose rounds are about a fifth shorter for 4 threads, and a third longer for 16 to 256. In some runs with 256 threads, though, this barrier takes twice its usual time there. bench/shapes.stet times long rounds, and tasks that share threads. Nothing has been timed on more than four cores.
+bench/main.stet measured about 50 ns for an arrival, 350 ns for a join, 110 ns for a leave and 200 ns for a replacement, among 1,000 members with no contention. It also times a fixed barrier with one lock, whose rounds are about a fifth shorter for 4 threads, and a third longer for 16 to 256. In some runs with 256 threads, though, this barrier takes twice its usual time there. bench/shapes.stet times long rounds, and tasks that share threads. Nothing has been timed on more than four cores.
 
 ## What's proved
-**Rounds.** proved.stet takes the steps that threads take, one lock at a time, on the real board and groups. These hold for any width, and any order of joins, arrivals, departures, dismissals and groups' reports, however long one is held up and however often it's repeated:
-- A round only ends when every member has arrived in it, left or been dismissed.
+**Rounds.** proved.stet takes the steps that threads take, one lock at a time, on the real board and groups. These hold for any width, and any order of joins, arrivals, departures, replacements, dismissals and groups' reports, however long one is held up and however often it's repeated:
+- A round only ends when every member has arrived in it, left or been dismissed. A successor is a member from the step at which the old one starts to leave, so no round ends between the two.
 - Its total and its count have each contribution exactly once. A member's first arrival in the current round is accepted, unless the round has begun to dismiss, and a repeated or out-of-date one isn't.
 - A round only begins to dismiss if at least a quorum of numbers have been brought to it.
 - No round has a number from a member who was dismissed from it, or from an earlier one. So a member whose arrival was accepted isn't dismissed from that round.
 - A round's summary names each member who was dismissed from it once, and nobody else. The order of the names is only tested.
 - Once every member has arrived, left or been dismissed, and every group's report has been delivered, the round has ended.
 
-That proof is of one unbroken barrier, whose groups all exist from the start. Its steps were written by hand to match tree.stet, and no proof ties the two together. But tree.stet has claims for what they rely on: each report is taken to the group above and none is dropped, and a leaver's seat is freed only after its group has been told. A timeout only dismisses from its own round, after asking each group once for its numbers and finding the quorum met, and only a member whose group had taken a cutoff and still hadn't heard from it.
+That proof is of one unbroken barrier, whose groups all exist from the start. Its steps were written by hand to match tree.stet, and no proof ties the two together. But tree.stet has claims for what they rely on: each report is taken to the group above and none is dropped, a leaver's seat is freed or handed on only after its group has been told, and a replacement only returns its successor after that. A timeout only dismisses from its own round, after asking each group once for its numbers and finding the quorum met, and only a member whose group had taken a cutoff and still hadn't heard from it.
 
 **The parts.**
 - A group's count and sum are those of the members that it has accepted, plus the latest report from each group below. It reports when it has heard from every seat and group that it knows to be in use, and only then. The last needs senders to count their own seats, which they do in the steps above.
 - The root gives every member who collects a round the same total, count and names, even one that has since been dismissed. A `Member` passes its number on unchanged, and returns the total or the report that the root gave it for its round.
 - A dismissed member never gets its place back. Until it leaves or the barrier breaks, the root answers it with the round that it missed.
 - A member that starts to leave an unbroken barrier no longer counts as staying.
+- The root accepts a replacement exactly if the barrier is unbroken and the member hasn't left, been replaced or been dismissed. So a member is replaced at most once. A refusal changes nothing there, and gives the barrier's reason, the missed round or `has_left`. The successor gets the old member's seat and is the latest to join, and no seat is added.
 - A newcomer is given the first free seat, no later seat is shallower, and a seat's depth is at most logarithmic in its number. Each round begins with exactly the members who stayed, and no gaps.
 - A roll call lists each member who isn't leaving once, in the order in which they joined, with what its group said of it. A timeout names exactly those whom a roll call of its round showed as absent, and only breaks the barrier if there are some and it found no quorum. It can't break a round that has begun to dismiss. That the right group answers is only tested.
 - Once the root has recorded a reason for breaking, that never changes, no round ends, and the root gives that reason to everyone who asks about a round that hadn't ended. A wait is only failed as broken by such a question.
@@ -128,11 +144,12 @@ That proof is of one unbroken barrier, whose groups all exist from the start. It
 - That waiters really wake, and on time: when a round ends, when another waiter gives up or fails, and on a break or a close.
 - Making, finding and freeing groups behind the locks, that 64 groups get 64 locks, and that barriers which share locks don't affect each other.
 - That every arrival after a break fails.
+- That a roll call or a timeout finds a successor while its replacement is still under way, and that replacing a member of a dropped barrier gives the reason.
 - That only a wait whose time has run out dismisses anyone, and that it then dismisses every latecomer and returns.
 - What a `Member` remembers between calls, its `Misuse` failures, and canceled waits.
-- That a task which a limit stops partway through a call holds nobody up, and leaves nobody half dismissed.
+- That a task which a limit stops partway through a call holds nobody up, and leaves nobody half dismissed and no successor.
 
-The tests compare every public call with a plain barrier, compare the tree with a plain list while arrivals and departures are held partway, and simulate racing threads and stopped tasks. test/stress.stet runs 256 real threads, 16 that keep dismissing each other, and barriers of 200,000 members.
+The tests compare every public call with a plain barrier, compare the tree with a plain list while arrivals, departures and replacements are held partway, and simulate racing threads and stopped tasks. test/stress.stet runs 256 real threads, 16 that keep dismissing each other, 16 that keep replacing their members, 8 that race to replace one, and barriers of 200,000 members.
 
 ## What's checked at run time
 The proofs are about calls that return, and don't rule out a panic. Indexes and sums are checked at run time, though no real round could overflow an i128.

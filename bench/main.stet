@@ -63,11 +63,18 @@ fn time_each_call(count: Size) {
     for edit member in members { _ = member.poll() }
   })
 
+  replacement = nanos_each(count, () => {
+    for edit member in members { member = member.replace("m") }
+  })
+
+  // The leaves begin in a fresh round too.
+  for edit member in members { member.arrive(1) }
   leave = nanos_each(count, () => {
     for member in members { member.leave() }
   })
 
-  Console.print("{count} members: join {join}, arrive {arrive}, poll {poll}, leave {leave} ns")
+  calls = "join {join}, arrive {arrive}, poll {poll}, replace {replacement}, leave {leave}"
+  Console.print("{count} members: {calls} ns")
 }
 
 fn main() {
