@@ -111,34 +111,39 @@ Those vary by a fifth or more with what else the machine is doing. With 256 thre
 bench/main.stet measured about 50 ns for an arrival, 350 ns for a join, 110 ns for a leave and 200 ns for a replacement, among 1,000 members with no contention. It also times a fixed barrier with one lock, whose rounds are about a fifth shorter for 4 threads, and a third longer for 16 to 256. In some runs with 256 threads, though, this barrier takes twice its usual time there. bench/shapes.stet times long rounds, and tasks that share threads. Nothing has been timed on more than four cores.
 
 ## What's proved
-**Rounds.** proved.stet takes the steps that threads take, one lock at a time, on the real board and groups. These hold for any width, and any order of joins, arrivals, departures, replacements, dismissals and groups' reports, however long one is held up and however often it's repeated:
-- A round only ends when every member has arrived in it, left or been dismissed. A successor is a member from the step at which the old one starts to leave, so no round ends between the two.
-- Its total and its count have each contribution exactly once. A member's first arrival in the current round is accepted, unless the round has begun to dismiss, and a repeated or out-of-date one isn't.
+A barrier's *root* is its top group, which also keeps the list of members and ends each round. The proofs are about the root, the other groups and the order in which they're called. The short functions that pass a call on to them, and its answer back, are mostly only tested. That includes `arrive_and_wait`, and whether a leave, a replacement, a break, a timeout or a lookup is passed the right member, round and reason.
+
+**Rounds.** These hold for any width, and any order of joins, arrivals, departures, replacements and dismissals, however long a step is held up and however often it's repeated:
+- A round only ends when every member has arrived in it, left or been dismissed. No round ends between a replaced member's leaving and its successor's joining.
+- Its total and its count have each contribution exactly once. A member's first arrival in the current round is accepted, unless the round has begun to dismiss. A repeated or out-of-date arrival isn't.
 - A round only begins to dismiss if at least a quorum of numbers have been brought to it.
 - No round has a number from a member who was dismissed from it, or from an earlier one. So a member whose arrival was accepted isn't dismissed from that round.
-- A round's summary names each member who was dismissed from it once, and nobody else. The order of the names is only tested.
-- Once every member has arrived, left or been dismissed, and every group's report has been delivered, the round has ended.
+- A round's report names each member who was dismissed from it once, and nobody else. The order of the names is only tested.
+- A round has ended once every member's group has been told that it arrived, left or was dismissed, and each group's count has been passed up. That a dismissal gets that far is only tested.
 
-That proof is of one unbroken barrier, whose groups all exist from the start. Its steps were written by hand to match tree.stet, and no proof ties the two together. But tree.stet has claims for what they rely on: each report is taken to the group above and none is dropped, a leaver's seat is freed or handed on only after its group has been told, and a replacement only returns its successor after that. A timeout only dismisses from its own round, after asking each group once for its numbers and finding the quorum met, and only a member whose group had taken a cutoff and still hadn't heard from it.
+That proof is in proved.stet, which takes the steps that threads take, one lock at a time, on the real root and groups. It's of one unbroken barrier, whose groups all exist from the start. Its steps were written by hand to match the calls in tree.stet, and no proof ties the two together. But this much is proved of those calls:
+- An arrival that completes a group takes its count to the group above.
+- A leaver's seat is only freed or handed on after its group has been told, and a replacement only returns its successor after that.
+- A timeout only starts to dismiss after asking each group once for its numbers, and finding the quorum met. A member is only dismissed if its group had stopped taking late numbers and still hadn't heard from it.
 
 **The parts.**
-- A group's count and sum are those of the members that it has accepted, plus the latest report from each group below. It reports when it has heard from every seat and group that it knows to be in use, and only then. The last needs senders to count their own seats, which they do in the steps above.
-- The root gives every member who collects a round the same total, count and names, even one that has since been dismissed. A `Member` passes its number on unchanged, and returns the total or the report that the root gave it for its round.
-- A dismissed member never gets its place back. Until it leaves or the barrier breaks, the root answers it with the round that it missed.
-- A member that starts to leave an unbroken barrier no longer counts as staying.
+- A group's count and sum are those of the members that it has accepted, plus the latest from each group below. In the steps above, it passes them up exactly when it has heard from every seat and group that it knows to be in use.
+- The root gives every member who collects a round the same total, count and names, even one that has since been dismissed. `arrive` passes its number on unchanged. `wait`, `poll` and their `_for_report` forms return what they were given when they asked about the member's round.
+- A member that has left or been dismissed never gets its place back. Until a dismissed one leaves or the barrier breaks, the root refuses it with the round that it missed.
 - The root accepts a replacement exactly if the barrier is unbroken and the member hasn't left, been replaced or been dismissed. So a member is replaced at most once. A refusal changes nothing there, and gives the barrier's reason, the missed round or `has_left`. The successor gets the old member's seat and is the latest to join, and no seat is added.
 - A newcomer is given the first free seat, no later seat is shallower, and a seat's depth is at most logarithmic in its number. Each round begins with exactly the members who stayed, and no gaps.
-- A roll call lists each member who isn't leaving once, in the order in which they joined, with what its group said of it. A timeout names exactly those whom a roll call of its round showed as absent, and only breaks the barrier if there are some and it found no quorum. It can't break a round that has begun to dismiss. That the right group answers is only tested.
-- Once the root has recorded a reason for breaking, that never changes, no round ends, and the root gives that reason to everyone who asks about a round that hadn't ended. A wait is only failed as broken by such a question.
-- What's remembered of a dropped barrier has its last round's summary, what its dismissed members had yet to collect, and its first reason. Storing and finding that are only tested.
+- A roll call lists each member who isn't leaving once, in the order in which they joined, with its group's word on whether it has arrived. The depths that it shows are only tested.
+- A timeout names exactly those whom a roll call of its round showed as absent, and only breaks the barrier if there are some and it found no quorum. It can't break a round that has begun to dismiss.
+- Once the root has recorded a reason for breaking, that never changes, no round ends, and the root gives that reason to everyone who asks about a round that hadn't ended. A wait only fails as broken if that's the answer for its round.
+- What's remembered of a dropped barrier has its last round's report, what its dismissed members had yet to collect, and its first reason. Storing and finding that are only tested.
 
 **Locks.**
 - An arrival that succeeds takes at most one lock for each level, and two more each time that an out-of-date copy has to catch up. It asks for a different lock number for each group. A join takes one for each level.
-- Apart from settling a timeout, a wait only calls on the root. One that succeeds locks it at most three times to change something. How often it reads the root depends on how often it's woken, and is only tested.
+- Until its time runs out, a wait only calls on the root. If it succeeds, it has locked that at most three times to change something. How often it reads the root depends on how often it's woken, and is only tested.
 
 **Waking.**
-- Whoever ends a round calls the function that wakes its waiters. What that function does is only tested.
-- As a round ends, each lane that has sleepers has a leader, or else its first bells go to whoever ended the round. Those are all of a short lane's sleepers, or a long lane's first, and each follower there is given the next one's bell. That the bells are then rung is only tested.
+- Whoever ends a round calls the function that wakes its waiters.
+- Where waiters wake each other, each lane that has sleepers has someone to start waking it, and each sleeper is assigned someone to wake it.
 
 ## What's only tested
 - That waiters really wake, and on time: when a round ends, when another waiter gives up or fails, and on a break or a close.
@@ -148,6 +153,8 @@ That proof is of one unbroken barrier, whose groups all exist from the start. It
 - That only a wait whose time has run out dismisses anyone, and that it then dismisses every latecomer and returns.
 - What a `Member` remembers between calls, its `Misuse` failures, and canceled waits.
 - That a task which a limit stops partway through a call holds nobody up, and leaves nobody half dismissed and no successor.
+
+Two of those are known to fail in a barrier with a quorum and tens of thousands of members. A timeout may not return while newcomers keep joining, and one that a CPU limit stops may leave its round half dismissed and stuck. REVIEWS.md has the cases.
 
 The tests compare every public call with a plain barrier, compare the tree with a plain list while arrivals, departures and replacements are held partway, and simulate racing threads and stopped tasks. test/stress.stet runs 256 real threads, 16 that keep dismissing each other, 16 that keep replacing their members, 8 that race to replace one, and barriers of 200,000 members.
 

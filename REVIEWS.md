@@ -49,4 +49,4 @@ None of these found anything.
 - Joins and replacements that real CPU limits stopped, and large timeouts that memory limits stopped.
 - Up to 100,000 waiters timing out together, 5,000 rounds of zero timeouts in one task, 21,000 waits canceled by deadlines under 0.5 ms, and waiters that share a thread with a busy task.
 
-**What's called proved.** In a scratch copy I made eight slips at once, and `stet prove` still proved all 244 claims. `arrive_and_wait` halved its number and its total, `leave` and `replace` acted on another member, a timeout, a dismissal and a poll each used another round, `break_with` changed its reason, and a roll call halved its depths. The committed code has none of these slips, but nothing proved rules them out, and README.md should say so.
+**What's called proved.** In a scratch copy I made eight slips at once, and `stet prove` still proved all 244 claims. `arrive_and_wait` halved its number and its total, `leave` and `replace` acted on another member, a timeout, a dismissal and a poll each used another round, `break_with` changed its reason, and a roll call halved its depths. The committed code has none of these slips, but nothing proved rules them out. README.md now says so.
