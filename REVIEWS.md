@@ -1,5 +1,52 @@
 # Reviews
 
+## 2027-01-07, a second review, of a30aee6
+Three more bugs, all minor, and all possible with five members or fewer. I saw no wrong total and no hang. The code hasn't changed since the review below, so its bugs are still open.
+
+### 1. A roll call that races a dismissal says that the latecomer has arrived
+Give a barrier a quorum of 1 and three members. In each round, one thread joins "idle", which never arrives or leaves. It then has the three arrive, calls `wait_for_report(1ms)` for one, and polls for the others. Another thread calls `roll_call()` over and over.
+
+**Right answer:** a roll call shows idle as not having arrived, or leaves it out. README.md says that it tells whether each member has arrived, and the comment on `roll_call` only excuses one who arrives during the call. NOTES.md also excuses a leaver, but idle hasn't left.
+
+**What it did:** in 1,000 rounds, 565 roll calls showed idle with `has_arrived: true`, though every report named it as dismissed. With 256 members it was 571 in 1,000 rounds, and with 10,000 it was 178 in 200. So a monitor can record a straggler as present in the very round that it missed.
+
+### 2. After a break that a limit stops, the broken barrier goes on accepting arrivals
+```stet
+gate = Barrier.new()
+var members = List.filled_by(1_000_000, n => gate.join("m{n}"))
+tasks.isolated(limits: tasks.Limits { cpu: :total(50ms) }, () => gate.break_with("stop"))
+  catch tasks.StopReport(_) {}
+```
+Then call the roll, sleep for a second, and have every member arrive.
+
+**Right answer:** either the barrier isn't broken, or every arrival fails with "stop". The comment on `break_with` promises that of every later arrival, and README.md lists "every arrival after a break fails" as tested. NOTES.md excuses an arrival that races a break, but these came a second after it.
+
+**What it did,** in 5 runs of 5: the roll call failed with "the barrier was broken: stop", and then 183,388 to 348,552 arrivals succeeded. A wait after one still failed with the reason, so the harm is the work that a member does in between.
+
+A timeout that's stopped does the same. With 20,000 members, in a task that had already used 38 of its 50 ms, the three latecomers that the reason named all arrived successfully. Five members are enough in a test: put the `isolated` call in `simulate(only: [:task_panic], …)`, and the fifth can arrive after a roll call has failed.
+
+### 3. A member that leaves a broken barrier can still collect
+ann arrives with 5, and bo with 7. Then call `gate.break_with("stop")`, `ann.leave()` and `ann.poll()`.
+
+**Right answer:** it fails with `has_left`. NOTES.md says "Once a member has left, it can't collect", and only excepts a dropped barrier.
+
+**What it did:** it returned 12. A dismissed member that leaves after a break can also still collect the round before the one that it missed. The total is right, and the tests' plain barrier ignores such a leave too, so changing NOTES.md may be enough.
+
+### For the owner to decide
+README.md or NOTES.md allows the first two, and I saw all three.
+- **Telling everyone about a large timeout takes quadratic time.** With no quorum, half of the members arrive and wait with a timeout of zero, and the rest then try to arrive. On one thread that took 1.8 s for 20,000 members, 13 s for 40,000 and 79 s for 100,000, though the caller never looked at a name. With a quorum, 100,000 took 0.08 s. Should a failure be as cheap as a total?
+- **One worker that keeps being replaced can meet a quorum by itself.** With five members and a quorum of 3, ann arrives with 5 and is replaced, and so does her successor. The next successor arrives with 5 and times out. The report had a total of 15 from 3 numbers, and dismissed the other four. That would surprise a program that takes its quorum for a majority. Should a seat count once?
+- **Under a second `with Locks`, a leave and a break silently do nothing.** They returned normally, and back under the first `with` the member was still there and the barrier unbroken. An arrival there failed with "the barrier was closed". README.md shows one `with`, but a helper could add its own. Should it warn against that?
+
+### What else I tried
+None of these found anything.
+- Waits inside `within`, `uncanceled`, `as_cleanup` and `cancel_when`, with huge timeouts, with timeouts under a millisecond, and after long computing. No timeout came early, and no cancel broke the barrier.
+- Threads that spin on `poll`, three monitors calling the roll of 100,000 members, 10,000 busy barriers on 2 to 8 threads, and one busy barrier beside 100,000 that each had a sleeper.
+- How soon 5 to 40 threads wake, while they join, leave, are replaced and give up their waits. In 16,000 rounds, none had its total over 6 ms after the last arrival, as a lost wake would cause.
+- Memory over a million dropped barriers, and over tasks that were stopped while they owned a large one. The speed of a barrier that has shrunk from a million members.
+- Joins and replacements with large names under a memory limit, and timeouts under 299 different memory limits.
+- The benchmarks before and after `replace` was added, which agree to within their noise, and `stet release` in a scratch copy.
+
 ## 2027-01-07, of b0d3510
 Three bugs, all seen in optimized builds on four cores. The first two need a quorum and tens of thousands of members. I saw no wrong total.
 
