@@ -84,13 +84,45 @@ test "a timeout names a late successor, and later replacements are given that re
   expect bo.replace("di") fails Broken(told) and "{told}" == reason
 }
 
-test "a successor leaves a shallower gap to the next newcomer" {
+test "a successor moves up to a shallower gap, and leaves its seat to the next newcomer" {
   gate = Barrier.new(2)
-  members = ["a", "b", "c"].map(name => gate.join(name))
+  var a = gate.join("a"), b = gate.join("b"), c = gate.join("c")
+  a.leave()
+  var d = c.replace("d")
+  expect seating(gate) == [("b", 0), ("d", 0)]
+  var e = gate.join("e")
+  expect seating(gate) == [("b", 0), ("d", 0), ("e", 1)]
+
+  b.arrive(1)
+  d.arrive(2)
+  e.arrive(4)
+  var members = [b, d, e]
+  for edit member in members {
+    expect member.poll_for_report() == RoundReport { round: 0, total: 7, count: 3, dismissed: [] }
+  }
+}
+
+test "a successor passes over a deeper gap, and can move to a seat that has brought a number" {
+  gate = Barrier.new(2)
+  var members = ["a", "b", "c", "d", "e", "f", "g"].map(name => gate.join(name))
+  expect seating(gate).map(seat => seat.1) == [0, 0, 1, 1, 1, 1, 2]
+  members[2].leave()
+  h = members[1].replace("h")
+  expect seating(gate).last() == ("h", 0)
+  members[0].arrive(5)
   members[0].leave()
-  _ = members[2].replace("d")
-  _ = gate.join("e")
-  expect seating(gate) == [("b", 0), ("d", 1), ("e", 0)]
+  members[6].arrive(3)
+  i = members[6].replace("i")
+  expect seating(gate) == [("d", 1), ("e", 1), ("f", 1), ("h", 0), ("i", 0)]
+  expect gate.roll_call().latecomers() == ["d", "e", "f", "h", "i"]
+
+  var staying = [members[3], members[4], members[5], h, i]
+  for edit member in staying[..4] { member.arrive(1) }
+  expect staying[0].poll() is none
+  staying[4].arrive(7)
+  for edit member in staying {
+    expect member.poll_for_report() == RoundReport { round: 0, total: 19, count: 7, dismissed: [] }
+  }
 }
 
 test "a copy from before the member changed seats hands on the seat that it has now" {
