@@ -235,6 +235,28 @@ fn compare_with_plain(seed: u32, width: SmallWidth, size: Founders, quorum: barr
   }
 }
 
+test "whichever call brings a member in, it goes to the shallowest level that has room" (
+  seed: u32,
+  width: SmallWidth,
+  size: Founders,
+) {
+  gate = Barrier.new(width, quorum: 1)
+  var rng = random.new(seed), pair = Pair { plain: Plain { quorum: 1 } }
+  for _ in 0..size { pair.join(gate) }
+  for _ in 0..60 {
+    people = pair.plain.people.size
+    pair.take_random_step(gate, edit rng)
+    if pair.plain.people.size == people { continue }
+
+    // The root holds `width` members, and each level holds `width` times as many as the one above.
+    var depths = gate.roll_call().members.map(member => member.depth)
+    newcomer = depths.pop() else panic("it's a member")
+    for level in 0..newcomer {
+      expect depths.count(depth => depth == level) == Int(width).pow(level + 1)
+    }
+  }
+}
+
 // This doesn't consult the plain barrier, which could share a mistake.
 test "an arrival is only refused for a reason that other calls bear out" (
   seed: u32,
