@@ -1,13 +1,13 @@
 # Notes
 
 ## Open questions about the spec
-- **Should a successor move up, if a shallower group has room?** SPEC.md sends a newcomer to the shallowest group with room, and the ticket gives a successor the old member's seat. They differ only if someone shallower has left in that round. I take a newcomer to be one who calls `join`, so a successor always gets the old seat, and the gap closes as the round ends. The alternative is to give it the gap, and then a replacement could change a worker's depth.
+None.
 
 ## Rules that must always hold
 1. Nobody gets past a round until every member has arrived in it, left or been dismissed.
 2. Once they all have, the round ends, and nobody is left waiting.
 3. A round's total has each of its contributions exactly once. Everyone who collects its total or its report gets the same one, and that counts each number once and names exactly those who were dismissed.
-4. A newcomer goes to the shallowest group that has room. A successor needs no room, since it takes over the old member's seat.
+4. Every newcomer, a successor too, goes to the shallowest group that has room.
 5. An arrival locks only the groups between its member and the root, and the tree is no deeper, as each round begins, than its members need.
 6. A timeout that breaks the barrier names exactly the members who still hadn't arrived when it looked, just after time ran out.
 7. Breaking the barrier wakes every waiter, and they all get the same reason.
@@ -34,6 +34,7 @@
 - Once a member has left, it can't collect. A dropped barrier no longer knows who left, though, and answers them like the others.
 - Any thread can make a member leave, and leaving twice does nothing. If that member is waiting, it fails with `has_left`, but it may sleep on until its round ends or its time runs out.
 - A replacement never waits for a round. The old member has left, so it's neither late nor dismissed, and a number that it has brought still counts, toward a quorum too. The successor is the latest to join, and the round that's under way waits for it, even if the old member had arrived.
+- A successor takes the old member's seat unless a shallower group has room. The seat that it passes over is free for the next newcomer.
 - Replacing a member fails with `has_left` if it has left or been replaced, and with the round that it missed if it's dismissed. A broken or dropped barrier gives its reason instead.
 - A roll call or a timeout that races a replacement finds the old member or its successor, and never both. So a successor can be late, or dismissed, before the call has returned it. An old member that goes while they look may be shown as having arrived, like any leaver, and then neither is named as late.
 - A replacement that races a break may succeed, and so may the old member's arrival if it races the replacement. That number then counts.

@@ -83,7 +83,7 @@ This prints `12`.
 | `member.arrive_and_wait(n, timeout = forever)` | Arrives, and then waits for the total. |
 | `member.round()` | Returns the number of the member's round. |
 | `member.leave()` | Stops rounds from waiting for it. A number that it has already brought still counts. Its seat goes to the next newcomer, or else the tree closes up as the round ends. Dropping a `Member` doesn't do this. |
-| `member.replace(name)` | Makes the member leave, and returns a successor in its seat, without waiting. The round that's under way waits for the successor, even if the old member had arrived. Any thread can call it, with any copy. It fails, and changes nothing, if the member has left, been replaced or been dismissed. |
+| `member.replace(name)` | Makes the member leave, and returns a successor, without waiting. That takes its seat, unless a shallower group has room, and then it goes to the shallowest. The round that's under way waits for the successor, even if the old member had arrived. Any thread can call it, with any copy. It fails, and changes nothing, if the member has left, been replaced or been dismissed. |
 | `gate.break_with(reason)` | Breaks the barrier for good, and wakes every waiter with that reason. |
 | `gate.roll_call()` | Returns the round, and each member's name and depth and whether it has arrived. |
 
@@ -130,7 +130,7 @@ That proof is in proved.stet, which takes the steps that threads take, one lock 
 - A group's count and sum are those of the members that it has accepted, plus the latest from each group below. In the steps above, it passes them up exactly when it has heard from every seat and group that it knows to be in use.
 - The root gives every member who collects a round the same total, count and names, even one that has since been dismissed. `arrive` passes its number on unchanged. `wait`, `poll` and their `_for_report` forms return what they were given when they asked about the member's round.
 - A member that has left or been dismissed never gets its place back. Until a dismissed one leaves or the barrier breaks, the root refuses it with the round that it missed.
-- The root accepts a replacement exactly if the barrier is unbroken and the member hasn't left, been replaced or been dismissed. So a member is replaced at most once. A refusal changes nothing there, and gives the barrier's reason, the missed round or `has_left`. The successor gets the old member's seat and is the latest to join, and no seat is added.
+- The root accepts a replacement exactly if the barrier is unbroken and the member hasn't left, been replaced or been dismissed. So a member is replaced at most once. A refusal changes nothing there, and gives the barrier's reason, the missed round or `has_left`. The successor is the latest to join, and no seat is added. No free seat is shallower than the one that it's given, which is the old member's unless it's shallower.
 - A newcomer is given the first free seat, no later seat is shallower, and a seat's depth is at most logarithmic in its number. Each round begins with exactly the members who stayed, and no gaps.
 - A roll call lists each member who isn't leaving once, in the order in which they joined, with its group's word on whether it has arrived. The depths that it shows are only tested.
 - A timeout names exactly those whom a roll call of its round showed as absent, and only breaks the barrier if there are some and it found no quorum. It can't break a round that has begun to dismiss.

@@ -6,7 +6,7 @@ pub module
 part stripe
 
 import tasks { Notify }
-import ./board { Outcome, Position, Summary }
+import ./board { Outcome, Position, Succession, Summary }
 import ./endings { Endings, ending_of }
 import ./group { Arrival, Cutoff, Group, Report, Round }
 import ./hub { Hub, Verdict, arrive_below_root }
@@ -268,9 +268,10 @@ pub fn Member.arrive_and_wait(edit self, value: Int, timeout: Duration = forever
 // this round, its number still counts. Any thread can do this, and doing it again does nothing.
 pub fn Member.leave(self) uses Locks, tasks { @tree.leave(@id) }
 
-// Makes the member leave, and returns a new one that has taken over its seat. The round that's
-// under way waits for this successor, even if the old member had arrived. Any thread can do this,
-// and if several try, all but one fail with `has_left`. It never waits for other members.
+// Makes the member leave, and returns a new one. That has its seat, unless a shallower group has
+// room. The round that's under way waits for this successor, even if the old member had arrived.
+// Any thread can do this, and if several try, all but one fail with `has_left`. It never waits for
+// other members.
 pub fn Member.replace(self, name: Str) -> Member fails Misuse | Broken uses Locks, tasks {
   claim before Tree.replace(_, id, named) { id == @id and named == name }
   claim Tree.replace.calls.size == 1

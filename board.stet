@@ -1,6 +1,7 @@
 // What a barrier keeps at its root: who belongs, which round it is, and how the last one ended.
 
 import ./group { Cutoff, Round, Tally }
+import ./layout { Width, later_seats_are_no_shallower, levels_above_seat }
 import ./roster { Entry, MemberId, Roster, is_staying }
 
 // Why a barrier can't be used any more.
@@ -63,6 +64,9 @@ pub fn Summary.dismissed_names(self) -> List<Text> {
 
 // A round's summary, and where a member sits in the next one.
 internal data Outcome { summary: Summary, next: Position }
+
+// A replacement that has begun: the position that the old member is leaving, and who takes over.
+internal data Succession { vacated: Position, successor: MemberId, position: Position }
 
 // What the end of an ordinary round writes, from `round` to `expected`, is in one cache line.
 pub type Board {
@@ -153,9 +157,8 @@ pub fn Board.start_leaving(edit self, id: MemberId) -> Position? {
   @position_at(seat)
 }
 
-// Makes a member start to leave, and has the round expect its successor too. Returns the
-// successor's id, and the position that they both have.
-pub fn Board.start_replacing(edit self, id: MemberId, name: Str) -> (MemberId, Position) {
+// Makes a member start to leave, and has the round expect its successor too.
+pub fn Board.start_replacing(edit self, width: Width, id: MemberId, name: Str) -> Succession {
   spec seat_held = (old @roster).seat_of(id)
 
   claim if @broken is some(reason) {
@@ -174,19 +177,45 @@ pub fn Board.start_replacing(edit self, id: MemberId, name: Str) -> (MemberId, P
 
   // The successor is the latest to join this round, and the tree is no larger for it.
   claim if succeeds {
-    result.0 > old @last_id
-      and result.1.round == @round
+    result.successor > old @last_id
       and @round == old @round
-      and result.1.seat == seat_held
-      and @roster.successors.get(result.1.seat) == Entry { id: result.0, name }
+      and result.position.round == @round
+      and result.vacated.round == @round
+      and result.vacated.seat == seat_held
       and @roster.seats.size == old @roster.seats.size
   }
 
-  position = @position(id)
+  // No free seat is shallower than the successor's, and it only moves to go up.
+  claim if succeeds {
+    every seat, held in old @roster.seats {
+      held is not none
+        or levels_above_seat(width, seat) >= levels_above_seat(width, result.position.seat)
+    }
+  }
+
+  claim if succeeds {
+    (seat, entry) = (result.position.seat, Entry { id: result.successor, name })
+    if seat == seat_held {
+      @roster.successors.get(seat) == entry
+    } else {
+      @roster.seats.get(seat) is some(held)
+        and held == entry
+        and levels_above_seat(width, seat) < levels_above_seat(width, result.vacated.seat)
+    }
+  }
+
+  vacated = @position(id)
+  if @roster.has_room_above(width, vacated.seat) {
+    _ = @roster.start_leaving(id)
+    (successor, position) = @admit(name)
+    proof later_seats_are_no_shallower(width, position.seat)
+    return Succession { vacated, successor, position }
+  }
+
   @last_id += 1
   @expected += 1
   @roster.start_replacing(id, @last_id, name)
-  (@last_id, position)
+  Succession { vacated, successor: @last_id, position: vacated }
 }
 
 // Lets latecomers be dismissed from this round, and returns a cutoff for its members so far.

@@ -46,8 +46,10 @@ test "a round that's dismissing can be broken on request, but not by a timeout" 
 
 test "a round expects a successor as soon as the old member starts to leave" {
   var board = second_round()
-  expect board.start_replacing(2, "di") == (4, Position { round: 1, seat: 1, seats: 3 })
-  expect board.start_replacing(2, "ed") fails :has_left
+  position = Position { round: 1, seat: 1, seats: 3 }
+  expect board.start_replacing(2, 2, "di")
+    == Succession { vacated: position, successor: 4, position }
+  expect board.start_replacing(2, 2, "ed") fails :has_left
   expect not board.end_round_if_complete(1, Tally { count: 3 })
   board.finish_leaving(2)
   expect board.end_round_if_complete(1, Tally { count: 4 })

@@ -84,6 +84,18 @@ pub fn depth(width: Width, group: Size) -> Size {
   levels
 }
 
+pub fn depth_of_seat(width: Width, seat: Size) -> Size {
+  claim result == levels_above_seat(width, seat)
+
+  depth(width, place_of_seat(width, seat).group)
+}
+
+pub spec fn levels_above_seat(width: Width, seat: Int) -> Int {
+  opaque
+
+  levels_above(width, seat / width)
+}
+
 pub spec fn levels_above(width: Width, group: Int) -> Int {
   claim 0 <= result <= max(group, 0)
 
@@ -94,10 +106,17 @@ pub spec fn levels_above(width: Width, group: Int) -> Int {
 pub proof fn earlier_seats_are_no_deeper(width: Width, earlier: Size, later: Size) {
   require earlier <= later
 
-  claim levels_above(width, place_of_seat(width, earlier).group)
-    <= levels_above(width, place_of_seat(width, later).group)
+  claim levels_above_seat(width, earlier) <= levels_above_seat(width, later)
 
   earlier_groups_are_no_deeper(width, earlier / width, later / width)
+}
+
+pub proof fn later_seats_are_no_shallower(width: Width, seat: Size) {
+  claim every later: Size {
+    later < seat or levels_above_seat(width, seat) <= levels_above_seat(width, later)
+  } by {
+    if seat <= later { earlier_seats_are_no_deeper(width, seat, later) }
+  }
 }
 
 proof fn earlier_groups_are_no_deeper(width: Width, earlier: Int, later: Int) {

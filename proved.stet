@@ -14,7 +14,7 @@ part proofs/progress
 part proofs/snapshot
 part proofs/totals
 
-import ./board { Board, Position }
+import ./board { Board, Position, Succession }
 import ./group { Arrival, Cutoff, Group, Report, Round, Tally }
 import ./hub { Hub, Verdict, arrive_below_root }
 import ./layout { Place, Width, group_below, is_in_use, place_of_group, place_of_seat, root }
@@ -174,20 +174,22 @@ pub fn Run.start_leaving(edit self, id: MemberId) {
   @tickets.push(Ticket { id, position, purpose: :tell_group })
 }
 
-// From here the old member is like any leaver, and finishing its departure seats the successor.
+// From here the old member is like any leaver. Finishing its departure seats the successor, unless
+// that has moved up.
 pub fn Run.start_replacing(edit self, id: MemberId, name: Str) {
   spec now = @counters.now()
   spec board = @counters.hub.board
   proof unfold now.agrees_with(board, @brought)
 
-  (successor, position) = @counters.hub.board.start_replacing(id, name)
+  Succession { vacated, successor, position } =
+    @counters.hub.board.start_replacing(@counters.tree.width, id, name)
   prove now.tally(root).count <= board.expected by {
     if now.tally(root).count >= @brought.size {
       full_count_is_everything(now, @brought.size, numbers_in(@brought), total_of(@brought))
     }
   }
 
-  @tickets.push(Ticket { id, position, purpose: :tell_group })
+  @tickets.push(Ticket { id, position: vacated, purpose: :tell_group })
   @tickets.push(Ticket { id: successor, position, purpose: :arrive })
 }
 

@@ -1,6 +1,9 @@
 // Who the members are, and which seat each has. Nobody changes seats during a round, so one who
 // leaves makes a gap. That's filled by a newcomer, or else by the last member as the round ends.
-// One who is replaced leaves no gap, since its seat passes straight to its successor.
+// The seat of one who is replaced passes straight to its successor, unless that has moved up to a
+// gap.
+
+import ./layout { Width, depth_of_seat, later_seats_are_no_shallower, levels_above_seat }
 
 // Ids are given out in rising order.
 internal type MemberId = Int
@@ -49,7 +52,23 @@ pub spec fn Roster.keeps_seat_for(self, id: MemberId) -> Bool {
   any _, successor in @successors { successor.id == id }
 }
 
-pub fn Roster.first_gap(self) -> Size? { @empty_seats.peek() }
+pub fn Roster.first_gap(self) -> Size? {
+  claim if result is some(gap) { is_empty(@seats, gap) }
+  claim every seat, held in @seats { held is not none or (result is some(gap) and gap <= seat) }
+
+  @empty_seats.peek()
+}
+
+// Whether a group that's shallower than this seat's has a free seat.
+pub fn Roster.has_room_above(self, width: Width, seat: Size) -> Bool {
+  claim result == any at, held in @seats {
+    held is none and levels_above_seat(width, at) < levels_above_seat(width, seat)
+  }
+
+  gap = @first_gap() else return false
+  proof later_seats_are_no_shallower(width, gap)
+  depth_of_seat(width, gap) < depth_of_seat(width, seat)
+}
 
 // Gives a newcomer the first free seat, and returns it.
 pub fn Roster.add(edit self, id: MemberId, name: Str) -> Size {

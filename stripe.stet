@@ -142,8 +142,9 @@ internal fn Stripe.start_replacing(
   key: Notify,
   id: MemberId,
   name: Str,
-) -> (MemberId, Position) fails Misuse | Broken {
-  @hub(key).board.start_replacing(id, name)
+) -> Succession fails Misuse | Broken {
+  edit hub = @hub(key)
+  hub.board.start_replacing(hub.group.width, id, name)
 }
 
 internal fn Stripe.finish_leaving(edit self, _lock: Int, key: Notify, id: MemberId) {

@@ -14,7 +14,8 @@
 //
 // A member is replaced by leaving, in a round that has been told to expect one more. Its group
 // would take it for a repeat if it had heard from the successor first, so the successor only gets
-// the seat as the departure is finished, by whichever thread does that.
+// the seat as the departure is finished, by whichever thread does that. One that moves up to a gap
+// is seated at once, like any newcomer.
 //
 // A latecomer is dismissed by being made to leave. Arrivals don't pass the root, so its own group
 // has to settle whether it's late: first that's given a cutoff, after which it takes no number from
@@ -26,7 +27,7 @@
 
 import tasks { Notify }
 import ./barrier { Locks, Release, Turn }
-import ./board { Broken, Misuse, Outcome, Position, Timeout }
+import ./board { Broken, Misuse, Outcome, Position, Succession, Timeout }
 import ./group { Arrival, Cutoff, Report, Round, Tally }
 import ./layout { Width, depth, group_count, levels_above, place_of_group, place_of_seat, root }
 import ./relay { Bells, Duty, ring }
@@ -169,16 +170,16 @@ pub fn Tree.replace(self, id: MemberId, name: Str) -> (MemberId, Position) {
   claim before Locks.start_replacing(_, _, leaver, named) { leaver == id and named == name }
   claim if succeeds {
     last Locks.start_replacing returned started
-      and result == started
+      and result == (started.successor, started.position)
       and Tree.vacate.calls.size == 1
       and every Tree.vacate(_, leaver, position) returned _ {
-        leaver == id and position == started.1
+        leaver == id and position == started.vacated
       }
   }
 
-  (successor, position) = Locks.start_replacing(@root_lock, @key, id, name)
+  Succession { vacated, successor, position } = Locks.start_replacing(@root_lock, @key, id, name)
   replacing = Replacing { tree: self, id, successor }
-  @vacate(id, position)
+  @vacate(id, vacated)
   replacing.cancel_cleanup()
   (successor, position)
 }

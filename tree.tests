@@ -9,7 +9,8 @@ with Locks = locks()
 
 data ModelMember { id: MemberId, name: Text, position: Position, has_arrived: Bool = false }
 
-// A member that has begun to leave, whose group may have heard of it.
+// A member that has begun to leave, whose group may have heard of it. `successor` is one that's
+// waiting for its seat.
 data Departure {
   id: MemberId,
   position: Position,
@@ -35,7 +36,13 @@ fn Trial.join(edit self) {
   @joins += 1
   (id, position) = @tree.join(name)
   expect position.round == @round
+  @expect_newcomer_at_first_level_with_room()
+  @members.push(ModelMember { id, name, position })
+  @is_begun = true
+}
 
+// A seat whose member is still leaving isn't free, except to its successor.
+fn Trial.expect_newcomer_at_first_level_with_room(self) {
   var taken = @tree.roll_call().members.map(member => member.depth)
   newcomer = taken.pop()
   for departure in @departures {
@@ -45,8 +52,6 @@ fn Trial.join(edit self) {
   }
 
   expect newcomer == first_level_with_room(@tree.width, taken)
-  @members.push(ModelMember { id, name, position })
-  @is_begun = true
 }
 
 // The root holds `width` members, and each level holds `width` times as many as the one above.
@@ -66,9 +71,18 @@ fn Trial.start_replacing(edit self, index: Size) {
   name = "m{@joins}"
   @joins += 1
   replaced = @members.remove(index)
-  (id, position) = Locks.start_replacing(@tree.root_lock, @tree.key, replaced.id, name)
-  expect (position.round, position.seat) == (@round, replaced.position.seat)
-  @departures.push(Departure { id: replaced.id, position, successor: id })
+  Succession { vacated, successor: id, position } =
+    Locks.start_replacing(@tree.root_lock, @tree.key, replaced.id, name)
+  expect (position.round, vacated.round, vacated.seat) == (@round, @round, replaced.position.seat)
+  @expect_newcomer_at_first_level_with_room()
+
+  // It only changes seats to go up.
+  has_moved = position.seat != vacated.seat
+  expect has_moved
+    == (depth(@tree.width, position.seat / @tree.width)
+      < depth(@tree.width, vacated.seat / @tree.width))
+  successor: MemberId? = if has_moved { none } else { id }
+  @departures.push(Departure { id: replaced.id, position: vacated, successor })
   @members.push(ModelMember { id, name, position })
 }
 

@@ -77,7 +77,11 @@ test "a replacement that's stopped leaves no successor, and holds nobody up" {
   sim.set_max_delay(0ms)
   gate = Barrier.new(2)
   count = each(2, 8)
+  leaver: Member? = if each(false, true) { gate.join("leaver") } else { none }
   var members = List.filled_by(count, number => gate.join("m{number}"))
+
+  // A successor moves up to this gap.
+  if leaver is some(member) { member.leave() }
   index = each(0, count - 1)
   has_arrived = each(false, true)
   var replaced = members.remove(index)
