@@ -144,6 +144,34 @@ fn check_round(round: Int, diaries: [Diary]) {
   }
 }
 
+// A monitor keeps calling the roll, while a member that never arrives is dismissed from each round.
+fn monitored(rounds: Size) {
+  gate = Barrier.new(quorum: 1)
+  members = List.filled_by(3, number => gate.join("m{number}"))
+  cores.each(2, thread => {
+    while thread == 1 {
+      roll = gate.roll_call()
+      if roll.members.any(member => member.name == "idle" and member.has_arrived) {
+        fail Wrong { what: "a straggler was shown as having arrived in round {roll.round}" }
+      }
+
+      if roll.round == rounds or tasks.is_canceled() { return }
+    }
+
+    var regulars = copy members
+    for round in 0..rounds {
+      _ = gate.join("idle")
+      for edit member in regulars { member.arrive(1) }
+      report = regulars[0].wait_for_report(1ms)
+      if report != (RoundReport { round, total: 3, count: 3, dismissed: ["idle"] })
+          or regulars[1].poll_for_report() != report
+          or regulars[2].poll_for_report() != report {
+        fail Wrong { what: "the report of monitored round {round}" }
+      }
+    }
+  })
+}
+
 // Half of a crowd is dismissed at once.
 fn exodus(count: Size) {
   gate = Barrier.new(quorum: count / 2)
@@ -222,6 +250,7 @@ fn main() {
     impatience(threads: 100, rounds: 200)
     crowd(200_000)
     with Diaries = Shelf {} { stragglers(threads: 16, rounds: 1000) }
+    monitored(rounds: 1000)
     exodus(200_000)
     rivals(threads: 8, tries: 1000)
     turnover(threads: 16, rounds: 1000)
