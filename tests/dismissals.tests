@@ -1,7 +1,7 @@
 // Timeouts dismiss latecomers while other threads act. A simulation can switch between them at
 // every lock.
 
-import barrier { Barrier, Broken, Locks, Member, Misuse, RoundReport }
+import barrier { Barrier, Broken, Locks, Member, Misuse, RollCall, RoundReport }
 import cores
 import sim
 import tasks
@@ -201,5 +201,41 @@ test "a dismissal that races a break ends the round for everyone, or for nobody"
   // Whether they were dismissed or not, the latecomers still have their last total.
   for edit member in members[2..] {
     expect member.arrive(1) fails :requested("stop") and member.poll() == 0
+  }
+}
+
+// What becomes of the first round's members once it has ended.
+type Sequel = nothing | latecomers_leave | next_round_dismisses
+
+test "whatever follows a dismissal, a roll call that races it only shows true arrivals" {
+  gate = Barrier.new(2, quorum: 1)
+  var members = join_many(gate, 5)
+  waiter = each(0, 4)
+  for thread in [waiter, 2] { members[thread].arrive(1) }
+  sequel = each(Sequel.all)
+  rolls = simulate(only: [], () => cores.map([0, 1], thread => {
+    var roll: RollCall? = none, member = copy members[waiter]
+    if thread == 0 {
+      roll = gate.roll_call()
+      return roll
+    }
+
+    expect member.wait(0s) == 2
+    match sequel {
+      :nothing => {}
+      :latecomers_leave => for late in [1, 3, 4 - waiter] { members[late].leave() }
+      :next_round_dismisses => { expect member.arrive_and_wait(1, 0s) == 1 }
+    }
+
+    roll
+  }))
+
+  roll = rolls[0] else panic("the first thread called the roll")
+  arrived = roll.members.filter(member => member.has_arrived).map(member => member.name)
+  if roll.round == 0 {
+    expect arrived == ["t{waiter}", "t2"].sorted()
+  } else {
+    expect arrived.is_empty()
+      or (sequel is :next_round_dismisses and roll.round == 1 and arrived == ["t{waiter}"])
   }
 }
