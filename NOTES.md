@@ -15,6 +15,7 @@ None.
 9. A member whose arrival succeeded is never dismissed from that round, and a dismissed member adds nothing to that round or any later one.
 10. When a replacement succeeds, no round ends between the old member's leaving and its successor's joining.
 11. A member is replaced at most once, and a replacement that fails changes nothing.
+12. A member that's dismissed from a round is never shown as having arrived in it.
 
 ## Other rules that a user would notice
 - A join never waits. The newcomer takes part in the round that's under way, which then waits for it too, and can dismiss it.
@@ -23,6 +24,7 @@ None.
 - A round with nobody late ends as usual, whatever the quorum. Polls and canceled waits dismiss nobody.
 - An arrival that races a dismissal either succeeds and counts, or fails as dismissed. A newcomer that races one is in that round or the next, so a report can name a thread whose new member's number it also counts.
 - Once one timeout has begun to dismiss, no other breaks that round. `break_with` or a drop still can, and then the round has no report.
+- A roll call that races a dismissal leaves out those who have been dismissed by its end. If the round has ended by then, it shows the next one, with nobody as having arrived.
 - An arrival by any copy of a dismissed member fails with the round that it missed, until the member leaves. A broken or dropped barrier gives its reason instead.
 - A dismissed member can collect the round before the one that it missed, until it leaves.
 - A report can be collected exactly when the total can, and in its place.

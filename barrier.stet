@@ -75,7 +75,7 @@ pub fn Barrier.join(self, name: Str) -> Member fails Broken uses Locks, tasks {
 
 // Returns the round that's under way and its members, and asks each one's group whether it has
 // arrived. Others aren't held up meanwhile, so one who arrives during the call may be shown either
-// way.
+// way. One who's dismissed from that round is never shown as having arrived.
 pub fn Barrier.roll_call(self) -> RollCall fails Broken uses Locks { @tree.roll_call() }
 
 // Breaks the barrier for good. Every wait for a round that hasn't ended fails with this reason, as

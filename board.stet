@@ -83,11 +83,21 @@ pub type Board {
   pub readonly roster: Roster,
   // Who has been dismissed from this round so far.
   pub readonly dismissed: List<Entry> = [],
+  // The latest round that has begun to dismiss.
+  pub readonly latest_dismissal: Round? = none,
   // For each dismissed member until it leaves: the outcome of the round before the one that it
   // missed, which it may not have collected. Its `next` is in the missed round.
   pub readonly partings: Map<MemberId, Outcome> = Map(),
 }
   claim @is_dismissing or @dismissed.is_empty()
+  // It never forgets that a round has dismissed, even once the dismissed have left.
+  claim @is_dismissing == @has_dismissed_since(@round)
+  claim if @latest_dismissal is some(latest) { latest <= @round }
+  claim every method {
+    every round: Round {
+      not (old self).has_dismissed_since(round) or @has_dismissed_since(round)
+    }
+  }
   // The dismissed are no longer members, and nobody who has gone comes back.
   claim every entry in @dismissed { @has_gone(entry.id) }
   claim every id, parting in @partings { @has_gone(id) and parting.next.round <= @round }
@@ -227,7 +237,13 @@ pub fn Board.start_dismissing(edit self, round: Round) -> Cutoff? {
 
   if @broken is not none or round != @round { return none }
   @is_dismissing = true
+  @latest_dismissal = round
   Cutoff { round, last_id: @last_id }
+}
+
+// Whether this round, or a later one, has begun to dismiss.
+pub fn Board.has_dismissed_since(self, round: Round) -> Bool {
+  @latest_dismissal is some(latest) and latest >= round
 }
 
 // Makes a member that has missed this round's cutoff start to leave. Returns none if it's already

@@ -235,8 +235,11 @@ internal fn Stripe.seating(self, _lock: Int, key: Notify) -> (Round, List<Entry?
   (current.round, current.roster.with_successors_seated())
 }
 
-internal fn Stripe.check_unbroken(self, _lock: Int, key: Notify) fails Broken uses nothing {
-  @hub(key).board.check_unbroken()
+internal fn Stripe.has_dismissed_since(self, _lock: Int, key: Notify, round: Round) -> Bool
+    fails Broken uses nothing {
+  current = @hub(key).board
+  current.check_unbroken()
+  current.has_dismissed_since(round)
 }
 
 internal fn Stripe.is_closed(self, _lock: Int, key: Notify) -> Bool uses nothing {

@@ -29,7 +29,9 @@ import tasks { Notify }
 import ./barrier { Locks, Release, Turn }
 import ./board { Broken, Misuse, Outcome, Position, Succession, Timeout }
 import ./group { Arrival, Cutoff, Report, Round, Tally }
-import ./layout { Width, depth, group_count, levels_above, place_of_group, place_of_seat, root }
+import ./layout {
+  Width, depth, depth_of_seat, group_count, levels_above, place_of_group, place_of_seat, root,
+}
 import ./relay { Bells, Duty, ring }
 import ./roster { Entry, MemberId, in_joining_order }
 
@@ -535,12 +537,45 @@ fn Tree.cut_off(self, cutoff: Cutoff, seats: Size) -> Bool {
 }
 
 pub fn Tree.roll_call(self) -> RollCall {
+  // The groups' word only stands by itself if the board then says that nobody can be dismissed.
+  claim before Locks.has_dismissed_since(_, _, asked) {
+    last Tree.call_roll(_, round, _) returned _ and asked == round
+  }
+
+  claim if succeeds {
+    last Locks.has_dismissed_since returned false or last Tree.revise_roll returned result
+  }
+
   (round, seats) = Locks.seating(@root_lock, @key)
   roll = @call_roll(round, seats)
 
-  // A break in the meantime would have removed the record of who had arrived.
-  Locks.check_unbroken(@root_lock, @key)
-  roll
+  // This fails after a break, which would have removed the record of who had arrived.
+  if not Locks.has_dismissed_since(@root_lock, @key, round) { return roll }
+  @revise_roll(roll, seats)
+}
+
+// A group takes a dismissal for an arrival, so its word is only good for one who is still a member
+// afterward. This lists those who are members now. If the round is a later one, any arrival in it
+// has come during the roll call, and needn't be shown.
+fn Tree.revise_roll(self, roll: RollCall, seats: [Entry?]) -> RollCall {
+  (round, seats_now) = Locks.seating(@root_lock, @key)
+  var arrived = Set<MemberId>()
+  if round == roll.round {
+    for at, (id, _) in in_joining_order(seats) {
+      if roll.members[at].has_arrived { arrived.add(id) }
+    }
+  }
+
+  members = in_joining_order(seats_now).map(((id, seat)) => {
+    entry = seats_now[seat] else panic("a member's seat isn't empty")
+    Attendance {
+      name: entry.name,
+      depth: depth_of_seat(@width, seat),
+      has_arrived: arrived.has(id),
+    }
+  })
+
+  RollCall { round, members }
 }
 
 fn Tree.call_roll(self, round: Round, seats: [Entry?]) -> RollCall {
