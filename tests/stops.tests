@@ -142,3 +142,47 @@ test "a timeout that's stopped dismisses every latecomer and wakes the sleepers,
 
   expect woke_at <= settled_at
 }
+
+// Calls the roll, and then has each member arrive with 1. Returns the different answers.
+fn answers(gate: Barrier, edit members: [Member]) -> List<Text> {
+  var found = Set<Text>()
+  {
+    _ = gate.roll_call()
+    found.add("ok")
+  } catch e {
+    found.add("{e}")
+  }
+
+  for edit member in members {
+    {
+      member.arrive(1)
+      found.add("ok")
+    } catch e {
+      found.add("{e}")
+    }
+  }
+
+  found.keys()
+}
+
+test "a break that's stopped refuses every arrival, or none" {
+  gate = Barrier.new()
+  var members = List.filled_by(5, number => gate.join("m{number}"))
+  stop_anywhere(() => gate.break_with("stop"))
+  found = answers(gate, edit members)
+  expect found == ["ok"] or found == ["the barrier was broken: stop"]
+}
+
+test "a timeout that's stopped as it breaks the barrier refuses every arrival, or none" {
+  gate = Barrier.new()
+  var members = ["a", "b", "c", "d", "e"].map(name => gate.join(name)), a = members.remove(0)
+  a.arrive(1)
+  stop_anywhere(() => {
+    var member = copy a
+    _ = member.wait(0s) catch barrier.Broken(_) { return }
+  })
+
+  found = answers(gate, edit members)
+  expect found == ["round 0 timed out waiting for b, c, d, e"]
+    or (found == ["ok"] and a.poll() == 5)
+}
