@@ -29,19 +29,43 @@ fn arrive_all(edit members: [Member], value: Int) -> List<Text> {
   answers.keys()
 }
 
+fn expect_arrivals(edit members: [Member], expected: Str) {
+  answers = arrive_all(edit members, 1)
+  if answers != [expected] {
+    fail Wrong { what: "arrivals gave {answers}, and not {expected}" }
+  }
+}
+
 fn stopped_break(width: barrier.Width, count: Size) {
   gate = Barrier.new(width)
-  var members = join_many(gate, count), expected = "ok"
+  var members = join_many(gate, count)
   with_cpu_limit(50ms, () => gate.break_with("stop"))
   _ = gate.roll_call() catch :requested("stop") {
-    expected = "the barrier was broken: stop"
-    barrier.RollCall { round: 0, members: [] }
+    return expect_arrivals(edit members, "the barrier was broken: stop")
   }
 
-  answers = arrive_all(edit members, 1)
-  if answers != [expected] { fail Wrong { what: "arrivals after a break gave {answers}" } }
+  expect_arrivals(edit members, "ok")
+}
+
+// Hands a barrier to the task that's to drop it.
+type Shelf { gate: Barrier? }
+fn Shelf.remove(edit self) -> Barrier? { @gate.take() }
+shared port Owner = Shelf { remove }
+
+fn stopped_drop(width: barrier.Width, count: Size) {
+  gate = Barrier.new(width)
+  var members = join_many(gate, count)
+  with Owner = Shelf { gate } {
+    with_cpu_limit(50ms, () => { _held = Owner.remove() })
+  }
+
+  expect_arrivals(edit members, "the barrier was closed")
 }
 
 fn main() {
-  with Locks = barrier.locks() { stopped_break(width: 4, count: 1_000_000) }
+  with Locks = barrier.locks() {
+    stopped_break(width: 4, count: 1_000_000)
+    stopped_break(width: 2, count: 2_000_000)
+    stopped_drop(width: 2, count: 2_000_000)
+  }
 }

@@ -186,3 +186,19 @@ test "a timeout that's stopped as it breaks the barrier refuses every arrival, o
   expect found == ["round 0 timed out waiting for b, c, d, e"]
     or (found == ["ok"] and a.poll() == 5)
 }
+
+// With 140 members in groups of two, some groups share a lock.
+test "wherever a break is stopped, members at every depth and lock are told the same" {
+  gate = Barrier.new(2)
+  var members = List.filled_by(each(3, 140), number => gate.join("m{number}"))
+  by_timeout = each(false, true)
+  var first = members.remove(0)
+  first.arrive(1)
+  stop_anywhere(() => {
+    if not by_timeout { return gate.break_with("stop") }
+    var member = copy first
+    _ = member.wait(0s) catch barrier.Broken(_) { return }
+  })
+
+  expect answers(gate, edit members).size == 1
+}
