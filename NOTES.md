@@ -45,6 +45,7 @@ None.
 - A timeout never breaks a round in which everyone has arrived.
 - A canceled wait fails even if its total is ready, and `poll` can still collect it. If its round was broken, it fails with that reason instead.
 - An arrival that races a break may succeed. Its wait then fails with the reason. One that starts after `break_with` has returned always fails.
+- If a limit stops `break_with`, or a timeout that breaks the barrier, then either it's unbroken or every later arrival fails with the reason. The same goes for a drop, though that may not free all of a very large barrier.
 - If a limit stops a task partway through `arrive` or `leave`, that either takes effect in full or not at all. A `join` that's stopped is undone. If a `replace` is stopped, the old member either stays or leaves, and there's no successor, though a timeout that races the stop can still name one. A wait that's stopped once it has begun to dismiss still dismisses every latecomer.
 - Waiters wake each other. If one can't run, because another task is hogging its thread, those after it are woken up to 10 ms late.
 - Timeouts needn't be fast for thousands of waiters.

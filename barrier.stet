@@ -21,7 +21,7 @@ import ./waiter { Waiter }
 pub locked port Locks = Stripe
 
 // With groups of four, that's a lock for each group of the 256 threads that a program can start.
-const lock_count = 64
+internal const lock_count = 64
 
 // Each lock remembers how its last `endings_per_lock` dropped barriers ended, for members who have
 // yet to ask. New barriers take the locks in turn.

@@ -211,7 +211,8 @@ fn expect_no_trace_of_groups() {
     // Nor is anything left that would stop the group from being made again.
     Locks.ensure_group(made.args._lock, made.args.key, 2, made.args.number)
     expect has_group(made.args._lock, made.args.key, made.args.number)
-    Locks.remove_group(made.args._lock, made.args.key, made.args.number)
+    Locks.retire_group(made.args._lock, made.args.key, made.args.number)
+    Locks.forget(made.args._lock, made.args.key)
   }
 }
 

@@ -13,7 +13,8 @@ internal data Release { outcome: Outcome, bells: Bells }
 pub port type Stripe {
   groups: Map<(Notify, Size), Group> = Map(),
   hubs: Map<Notify, Hub> = Map(),
-  // The broken barriers whose groups were here. A join that's still under way mustn't remake them.
+  // The broken barriers that have had groups here. Any that are left take no arrivals, and a join
+  // that's still under way mustn't remake the others.
   retired: Set<Notify> = Set(),
   endings: Endings,
   barriers_made: Size = 0,
@@ -32,17 +33,14 @@ internal fn Stripe.ensure_group(edit self, _lock: Int, key: Notify, width: Width
   _ = @groups.get_or_insert_by((key, number), () => Group.new(width, number))
 }
 
-// Removes a group of a broken barrier, and keeps it from coming back.
+// Removes a group of a broken barrier, and puts all of its groups here out of use.
 internal fn Stripe.retire_group(edit self, _lock: Int, key: Notify, number: Size) {
   _ = @groups.swap_remove((key, number))
   @retired.add(key)
 }
 
-// Removes every trace of a closed barrier's group.
-internal fn Stripe.remove_group(edit self, _lock: Int, key: Notify, number: Size) {
-  _ = @groups.swap_remove((key, number))
-  _ = @retired.swap_remove(key)
-}
+// Forgets a closed barrier, once its groups are gone.
+internal fn Stripe.forget(edit self, _lock: Int, key: Notify) { _ = @retired.swap_remove(key) }
 
 internal fn Stripe.arrive(edit self, _lock: Int, key: Notify, arrival: Arrival) -> Verdict {
   if arrival.place.group == root {
@@ -50,6 +48,7 @@ internal fn Stripe.arrive(edit self, _lock: Int, key: Notify, arrival: Arrival) 
     return hub.arrive(arrival)
   }
 
+  if @retired.has(key) { return :refused }
   edit counter = @groups.get((key, arrival.place.group)) else return :refused
   arrive_below_root(edit counter, arrival)
 }
@@ -107,22 +106,28 @@ internal fn Stripe.add_hub(edit self, _lock: Int, key: Notify, width: Width) {
 
 // Returns the most seats that the barrier has had. A drop that's stopped starts again, and is given
 // the same answer.
-internal fn Stripe.remove_hub(edit self, _lock: Int, key: Notify) -> Size? uses tasks {
-  hub = @hubs.swap_remove(key) else {
-    ending = @endings.get(key) catch _ { return none }
-    return ending.most_seats
-  }
-
+internal fn Stripe.remove_hub(edit self, lock: Int, key: Notify) -> Size? uses tasks {
+  hub = @hubs.swap_remove(key) else return @seats_if_broken(lock, key)
   @endings.add(key, ending_of(hub.board))
   hub.wake_everyone(key)
   hub.board.most_seats
 }
 
 // Returns the most seats that the barrier has had, if it's now broken.
-internal fn Stripe.break_with(edit self, _lock: Int, key: Notify, take reason: Broken) -> Size?
+internal fn Stripe.break_with(edit self, lock: Int, key: Notify, take reason: Broken) -> Size?
     uses tasks {
   edit hub = try @hubs.get(key)
   if hub.board.break_with(reason) { hub.wake_everyone(key) }
+  @seats_if_broken(lock, key)
+}
+
+// Returns the most seats that the barrier has had, if it's broken or closed.
+internal fn Stripe.seats_if_broken(self, _lock: Int, key: Notify) -> Size? uses nothing {
+  hub = @hubs.get(key) else {
+    ending = @endings.get(key) catch _ { return none }
+    return ending.most_seats
+  }
+
   if hub.board.broken is none { none } else { hub.board.most_seats }
 }
 

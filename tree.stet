@@ -23,10 +23,11 @@
 // so the round can't end without the member's name.
 //
 // A limit can stop a task between any two locks, and then only its cleanups run. So each job that a
-// round depends on has a cleanup that finishes it.
+// round depends on has a cleanup that finishes it. A cleanup has a limit too, so what it has to do
+// mustn't grow with the barrier.
 
 import tasks { Notify }
-import ./barrier { Locks, Release, Turn }
+import ./barrier { Locks, Release, Turn, lock_count }
 import ./board { Broken, Misuse, Outcome, Position, Succession, Timeout }
 import ./group { Arrival, Cutoff, Report, Round, Tally }
 import ./layout {
@@ -71,24 +72,41 @@ pub fn Tree.open(width: Width, quorum: Quorum? = none) -> Tree {
 }
 
 pub fn Tree.close(self) {
+  breaking = Breaking { tree: self }
   if Locks.remove_hub(@root_lock, @key) is some(seats) { @remove_groups(seats) }
+  breaking.cancel_cleanup()
+}
+
+pub fn Tree.break_with(self, reason: Broken) {
+  breaking = Breaking { tree: self }
+  if Locks.break_with(@root_lock, @key, reason) is some(seats) { @remove_groups(seats) }
+  breaking.cancel_cleanup()
+}
+
+unique type Breaking { tree: Tree } cleanup finish_break(tree)
+
+// One group at each lock is enough to turn every arrival away. Dropping the barrier frees the rest.
+fn finish_break(tree: Tree) {
+  seats = Locks.seats_if_broken(tree.root_lock, tree.key) else return
+  if Locks.is_closed(tree.root_lock, tree.key) { return tree.remove_groups(seats) }
+  tree.remove_groups(tree.seats_at_every_lock(seats))
 }
 
 // A broken barrier loses its lower groups. So an arrival is refused, and then learns why from the
-// board.
-pub fn Tree.break_with(self, reason: Broken) {
-  seats = Locks.break_with(@root_lock, @key, reason) else return
+// board. Until then groups stay in memory, even when the tree has shrunk, because their slots are
+// what refuses a repeated arrival from an out-of-date copy of a member.
+fn Tree.remove_groups(self, seats: Size) {
   for group in 1..group_count(@width, seats) { Locks.retire_group(@lock(group), @key, group) }
 
   // A member's timeout can race the dropping of its barrier, and nobody else would then tidy up.
-  if Locks.is_closed(@root_lock, @key) { @remove_groups(seats) }
+  if not Locks.is_closed(@root_lock, @key) { return }
+  for group in 1..group_count(@width, @seats_at_every_lock(seats)) {
+    Locks.forget(@lock(group), @key)
+  }
 }
 
-// Groups stay in memory until a break or a close, even when the tree has shrunk, because their
-// slots are what refuses a repeated arrival from an out-of-date copy of a member.
-fn Tree.remove_groups(self, seats: Size) {
-  for group in 1..group_count(@width, seats) { Locks.remove_group(@lock(group), @key, group) }
-}
+// Returns how many of these seats it takes for their lower groups to cover all the locks in use.
+fn Tree.seats_at_every_lock(self, seats: Size) -> Size { min(seats, (lock_count + 1) * @width) }
 
 pub fn Tree.join(self, name: Str) -> (MemberId, Position) {
   // It locks the root, and then one group on each level down to the newcomer's.
