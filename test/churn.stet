@@ -1,0 +1,73 @@
+// Times a large barrier out while other threads keep changing its members.
+
+import barrier { Barrier, Locks, Member, RoundReport }
+import cores
+import tasks
+
+data Wrong { what: Text }
+
+type Flag { is_raised: Bool = false }
+fn Flag.raise(edit self) { @is_raised = true }
+fn Flag.get(self) -> Bool uses nothing { @is_raised }
+locked port HasReturned = Flag { raise, get }
+
+const crowd = 200_000
+const patience = 2s
+const longest_churn = 5s
+
+// All but the last have arrived with 1.
+fn crowd_with_straggler(gate: Barrier) -> List<Member> {
+  var members = List.filled_by(crowd, number => gate.join("m{number}"))
+  for edit member in members[..crowd - 1] { member.arrive(1) }
+  members
+}
+
+fn timed_wait(waiter: Member) -> RoundReport {
+  var member = copy waiter
+  start = Clock.monotonic()
+  report = member.wait_for_report(50ms)
+  HasReturned.raise()
+  took = Clock.monotonic() - start
+  if took > patience { fail Wrong { what: "a timeout took {took}" } }
+  report
+}
+
+// A newcomer joins each millisecond, and never arrives.
+fn trickle() {
+  gate = Barrier.new(quorum: 1)
+  members = crowd_with_straggler(gate)
+  start = Clock.monotonic()
+  var report: RoundReport? = none, joined = List<Text>()
+  with HasReturned = Flag {} {
+    for (collected, names) in cores.map([0, 1], thread => {
+      var found: (RoundReport?, List<Text>) = (none, [])
+      if thread == 0 { found.0 = timed_wait(members[0]) }
+      while not HasReturned.get() and Clock.monotonic() - start < longest_churn {
+        name = "new{found.1.size}"
+        _ = gate.join(name)
+        found.1.push(name)
+        if tasks.sleep(1ms) is not :woke { break }
+      }
+
+      found
+    }) {
+      report = collected else report
+      joined.extend(names)
+    }
+  }
+
+  RoundReport { round, total, count, dismissed } = report else panic("the first thread waited")
+  if (round, total, count) != (0, crowd - 1, crowd - 1) or dismissed.first() != "m{crowd - 1}" {
+    fail Wrong { what: "round {round} had {count} numbers, worth {total}" }
+  }
+
+  roll = gate.roll_call()
+  next = roll.members[crowd - 1..].map(member => member.name)
+  if roll.round != 1 or dismissed[1..] + next != joined {
+    fail Wrong { what: "each newcomer should be dismissed or in the next round" }
+  }
+}
+
+fn main() {
+  with Locks = barrier.locks() { trickle() }
+}
