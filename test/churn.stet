@@ -68,6 +68,77 @@ fn trickle() {
   }
 }
 
+// Each of these keeps the round from ending by itself.
+type Churn =
+  | joins
+  // Each late member arrives, once the next has joined.
+  | handovers
+  // Each late member leaves, once the next has joined.
+  | departures
+  | replacements
+  // Each late member arrives, once one that had arrived has been replaced.
+  | replacements_of_the_arrived
+
+// Returns the member that's now late.
+fn Churn.step(self, gate: Barrier, late: Member, arrived: Member) -> Member {
+  var current = copy late
+  if self is :replacements { return late.replace("new") }
+  if self is :replacements_of_the_arrived {
+    next = arrived.replace("new")
+    current.arrive(0)
+    return next
+  }
+
+  next = gate.join("new")
+  if self is :handovers { current.arrive(0) }
+  if self is :departures { late.leave() }
+  next
+}
+
+// With a quorum the round ends, and without one it ends or the barrier breaks.
+fn outlast(churn: Churn, quorum: barrier.Quorum?, pause: Duration) {
+  gate = Barrier.new(quorum: quorum)
+  members = crowd_with_straggler(gate)
+  stragglers = [members[crowd - 1], gate.join("second straggler")]
+  start = Clock.monotonic()
+  with HasReturned = Flag {} {
+    cores.each(3, thread => {
+      if thread == 2 {
+        _ = timed_wait(members[0]) catch e {
+          HasReturned.raise()
+          if e is barrier.Broken(_) and quorum is none and Clock.monotonic() - start < patience {
+            return
+          }
+
+          fail Wrong { what: "{churn}, each {pause}, with a quorum of {quorum else 0}, held up" }
+        }
+
+        return
+      }
+
+      var late = copy stragglers[thread], turn = thread
+      while not HasReturned.get() and Clock.monotonic() - start < longest_churn {
+        turn = (turn + 2) % (crowd - 2)
+
+        // One who has been dismissed joins again.
+        late = churn.step(gate, late, members[1 + turn]) catch _ {
+          gate.join("new") catch _ { return }
+        }
+
+        if pause > 0s and tasks.sleep(pause) is not :woke { return }
+      }
+    })
+  }
+}
+
 fn main() {
-  with Locks = barrier.locks() { trickle() }
+  with Locks = barrier.locks() {
+    trickle()
+    for churn in Churn.all {
+      for pause in [1ms, 0s] {
+        outlast(churn, quorum: 1, pause)
+        outlast(churn, quorum: none, pause)
+      }
+    }
+  }
 }
