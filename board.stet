@@ -293,6 +293,23 @@ pub fn Board.position(self, id: MemberId) -> Position {
   fail Misuse.dismissed(parting.next.round)
 }
 
+// Returns the seat and the entry of each member whose id is above this, in the order in which they
+// joined. That includes successors who have yet to be given their seats.
+pub fn Board.newcomers(self, after: MemberId) -> List<(Size, Entry)> {
+  var found = List<(Size, Entry)>()
+  for id in after + 1..=@last_id {
+    seat = @roster.seat_of(id) else continue
+    found.push((seat, @roster.seats[seat] else panic("a member's seat isn't empty")))
+  }
+
+  for seat, successor in @roster.successors {
+    if successor.id > after { found.push((seat, successor)) }
+  }
+
+  found.sort_by_int(((_, entry)) => entry.id)
+  found
+}
+
 // Given what the root has counted in a round, ends that round if nobody is missing.
 pub fn Board.end_round_if_complete(edit self, round: Round, tally: Tally) -> Bool {
   claim result == (@broken is none and round == old @round and tally.count == old @expected)

@@ -9,6 +9,12 @@ internal type Turn = ended(Outcome) | waiting(Duty) | shares_threads
 // What a waiter finds once its round has ended, with the bells that it has to ring.
 internal data Release { outcome: Outcome, bells: Bells }
 
+// The round that's under way, who has each seat or is taking it over, and the latest id given out.
+internal data Seating { round: Round, seats: List<Entry?>, last_id: MemberId }
+
+// The latest members to join, each with its seat, and how many seats there now are.
+internal data Newcomers { members: List<(Size, Entry)>, seats: Size }
+
 // A barrier's key is also what its members wait on.
 pub port type Stripe {
   groups: Map<(Notify, Size), Group> = Map(),
@@ -232,12 +238,24 @@ internal fn Stripe.note_missed_watch(edit self, _lock: Int, key: Notify) {
   if edit @hubs.get(key) is some(hub) { hub.relay.note_missed_watch() }
 }
 
-// Returns the round that's under way, and who has each seat or is taking it over.
-internal fn Stripe.seating(self, _lock: Int, key: Notify) -> (Round, List<Entry?>) fails Broken
-    uses nothing {
+internal fn Stripe.seating(self, _lock: Int, key: Notify) -> Seating fails Broken uses nothing {
   current = @hub(key).board
   current.check_unbroken()
-  (current.round, current.roster.with_successors_seated())
+  seats = current.roster.with_successors_seated()
+  Seating { round: current.round, seats, last_id: current.last_id }
+}
+
+// Returns the members whose ids are above this, unless the round has ended or broken.
+internal fn Stripe.newcomers(
+  self,
+  _lock: Int,
+  key: Notify,
+  round: Round,
+  after: MemberId,
+) -> Newcomers? uses nothing {
+  current = (try @hubs.get(key)).board
+  if current.round != round or current.broken is not none { return none }
+  Newcomers { members: current.newcomers(after), seats: current.roster.seats.size }
 }
 
 internal fn Stripe.has_dismissed_since(self, _lock: Int, key: Notify, round: Round) -> Bool

@@ -27,7 +27,7 @@
 // mustn't grow with the barrier.
 
 import tasks { Notify }
-import ./barrier { Locks, Release, Turn, lock_count }
+import ./barrier { Locks, Newcomers, Release, Seating, Turn, lock_count }
 import ./board { Broken, Misuse, Outcome, Position, Succession, Timeout }
 import ./group { Arrival, Cutoff, Report, Round, Tally }
 import ./layout {
@@ -392,21 +392,35 @@ pub fn Tree.time_out(self, id: MemberId, round: Round) {
   claim before Tree.call_roll(_, asked, seats) {
     asked == round
       and last Locks.seating returned seating
-      and seating.0 == round
-      and seating.1 == seats
+      and seating.round == round
+      and seating.seats == seats
+  }
+
+  // If that has none, it names those who have joined since.
+  claim before Tree.late_newcomers(_, asked, _) {
+    asked == round and last Tree.call_roll returned roll and roll.latecomers().is_empty()
   }
 
   claim before Tree.break_with(_, reason) {
-    last Tree.call_roll returned roll
-      and reason is :timed_out(late)
+    reason is :timed_out(late)
       and late.round == round
-      and late.latecomers == roll.latecomers()
       and not late.latecomers.is_empty()
+      and last Tree.call_roll returned roll
+      and (late.latecomers == roll.latecomers()
+        or (roll.latecomers().is_empty()
+          and last Tree.late_newcomers returned some((names, _))
+          and late.latecomers == names))
   }
 
   // It dismisses them instead if the round's groups have as many numbers as the quorum.
   claim before Tree.has_quorum(_, asked, seats) {
-    asked == round and last Locks.seating returned seating and seats == seating.1.size
+    asked == round
+      and last Tree.call_roll(_, _, called) returned roll
+      and if roll.latecomers().is_empty() {
+        last Tree.late_newcomers returned some((_, seats_now)) and seats == seats_now
+      } else {
+        seats == called.size
+      }
   }
 
   claim before Tree.break_with { last Tree.has_quorum returned false }
@@ -417,22 +431,50 @@ pub fn Tree.time_out(self, id: MemberId, round: Round) {
   // It goes on until the round is over, or the board fails it.
   claim fails
     or Tree.outcome returned some(_)
-    or any Locks.seating returned seating { seating.0 != round }
+    or any Locks.seating returned seating { seating.round != round }
 
-  // A pass settles the round, unless someone joins or another timeout starts to dismiss during it.
+  // A pass settles the round, unless another thread is partway through a call.
   while @outcome(id, round) is none {
     // After a break, it's for `outcome` to say whether this round ended first.
-    (current, seats) = Locks.seating(@root_lock, @key) catch _ { continue }
+    Seating { round: current, seats, last_id } = Locks.seating(@root_lock, @key) catch _ {
+      continue
+    }
+
     if current != round { return }
 
-    latecomers = @call_roll(round, seats).latecomers()
+    var latecomers = @call_roll(round, seats).latecomers(), seat_count = seats.size
     if latecomers.is_empty() {
       @help_finish(round, seats)
-    } else if @has_quorum(round, seats.size) {
+      (latecomers, seat_count) = @late_newcomers(round, last_id) else continue
+    }
+
+    if @has_quorum(round, seat_count) {
       @go_on_without_latecomers(round)
     } else {
       @break_with(:timed_out(Timeout { round, latecomers }))
     }
+  }
+}
+
+// A roll call of a large barrier is so slow that whoever is late may always have joined since it
+// began. So this only asks about those who have, until it has caught up with the joins. Returns the
+// first that it finds late, and how many seats there were by then.
+fn Tree.late_newcomers(self, round: Round, after: MemberId) -> (List<Text>, Size)? {
+  claim if result is some((names, _)) { not names.is_empty() }
+
+  var latest = after
+  loop {
+    Newcomers { members, seats } = try Locks.newcomers(@root_lock, @key, round, latest)
+    latest = (try members.last()).1.id
+    var names = List<Text>()
+    for (seat, entry) in members {
+      place = place_of_seat(@width, seat)
+      if not Locks.has_arrived(@lock(place.group), @key, place, round, entry.id) {
+        names.push(entry.name)
+      }
+    }
+
+    if not names.is_empty() { return (names, seats) }
   }
 }
 
@@ -564,7 +606,7 @@ pub fn Tree.roll_call(self) -> RollCall {
     last Locks.has_dismissed_since returned false or last Tree.revise_roll returned result
   }
 
-  (round, seats) = Locks.seating(@root_lock, @key)
+  Seating { round, seats, .. } = Locks.seating(@root_lock, @key)
   roll = @call_roll(round, seats)
 
   // This fails after a break, which would have removed the record of who had arrived.
@@ -576,7 +618,7 @@ pub fn Tree.roll_call(self) -> RollCall {
 // afterward. This lists those who are members now. If the round is a later one, any arrival in it
 // has come during the roll call, and needn't be shown.
 fn Tree.revise_roll(self, roll: RollCall, seats: [Entry?]) -> RollCall {
-  (round, seats_now) = Locks.seating(@root_lock, @key)
+  Seating { round, seats: seats_now, .. } = Locks.seating(@root_lock, @key)
   var arrived = Set<MemberId>()
   if round == roll.round {
     for at, (id, _) in in_joining_order(seats) {

@@ -346,3 +346,14 @@ test "a newcomer's report isn't lost if those who are first in the groups above 
   for (other, seat) in slow { _ = tree.arrive(other, seat, 1) }
   expect tree.outcome(id, 0)?.summary.total == 106
 }
+
+test "a timeout finds the late among those who have joined since its roll call" {
+  var trial = trial_with_report_in_flight()
+  expect trial.tree.late_newcomers(0, after: 3) is none
+  for _ in 0..3 { trial.join() }
+  trial.arrive(4, 1)
+  trial.start_replacing(0)
+  trial.join()
+  expect trial.tree.late_newcomers(0, after: 4) == (["m5", "m6", "m7"], 7)
+  expect trial.tree.late_newcomers(1, after: 4) is none
+}
