@@ -23,6 +23,7 @@ None.
 - With a quorum, a timeout dismisses every latecomer if at least that many members have brought a number. Otherwise it breaks the barrier, and dismisses nobody. A member who arrived and then left has brought a number. One who left without arriving hasn't, and isn't late.
 - A round with nobody late ends as usual, whatever the quorum. Polls and canceled waits dismiss nobody.
 - An arrival that races a dismissal either succeeds and counts, or fails as dismissed. A newcomer that races one is in that round or the next, so a report can name a thread whose new member's number it also counts.
+- A timeout settles its round soon after time runs out, however long joins and replacements go on. Those who join while it first goes over the members can still arrive. If the round hasn't ended by then, later newcomers and successors are dismissed from it as they join, and take no seat.
 - Once one timeout has begun to dismiss, no other breaks that round. `break_with` or a drop still can, and then the round has no report.
 - A roll call that races a dismissal leaves out those who have been dismissed by its end. If the round has ended by then, it shows the next one, with nobody as having arrived.
 - An arrival by any copy of a dismissed member fails with the round that it missed, until the member leaves. A broken or dropped barrier gives its reason instead.
@@ -38,7 +39,7 @@ None.
 - A replacement never waits for a round. The old member has left, so it's neither late nor dismissed, and a number that it has brought still counts, toward a quorum too. The successor is the latest to join, and the round that's under way waits for it, even if the old member had arrived.
 - A successor takes the old member's seat unless a shallower group has room. The seat that it passes over is free for the next newcomer.
 - Replacing a member fails with `has_left` if it has left or been replaced, and with the round that it missed if it's dismissed. A broken or dropped barrier gives its reason instead.
-- A roll call or a timeout that races a replacement finds the old member or its successor, and never both. So a successor can be late, or dismissed, before the call has returned it. An old member that goes while they look may be shown as having arrived, like any leaver, and then neither is named as late.
+- A roll call or a timeout that races a replacement finds the old member or its successor, and never both. So a successor can be late, or dismissed, before the call has returned it. An old member that goes while they look may be shown as having arrived, like any leaver, and then neither is named as late, unless nobody else is.
 - A replacement that races a break may succeed, and so may the old member's arrival if it races the replacement. That number then counts.
 - Names needn't be unique. Latecomers and the dismissed are listed in the order in which they joined.
 - A round that ended before a break still gives its total.

@@ -104,6 +104,7 @@ pub fn Member.arrive(edit self, value: Int) fails Misuse | Broken uses Locks, ta
   claim if succeeds { Tree.arrive.calls.size == 1 and Tree.arrive returned _ }
 
   var known = @position
+  if not known.has_seat() { known = @tree.position(@id) }
   if @has_arrived {
     // It has to collect its last total first, unless another copy has been through a later round.
     known = @tree.position(@id)

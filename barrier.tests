@@ -426,6 +426,24 @@ test "a round that times out gives every waiter the same latecomers" {
   expect "{reason}" == "round 1 timed out waiting for m3, m7"
 }
 
+test "one who joins a sealed round is answered like any dismissed member" {
+  gate = Barrier.new(quorum: 1)
+  var members = join_many(gate, 3)
+  for edit member in members[..2] { member.arrive(1) }
+  _ = Locks.start_dismissing(gate.tree.root_lock, gate.tree.key, 0)
+  Locks.seal(gate.tree.root_lock, gate.tree.key, 0)
+  var newcomer = if each(false, true) { gate.join("new") } else { members[1].replace("new") }
+  expect newcomer.round() == 0 and newcomer.arrive(100) fails :dismissed(0)
+  expect newcomer.poll() fails :not_arrived and newcomer.replace("newer") fails :dismissed(0)
+  expect gate.roll_call().members.all(member => member.name != "new")
+
+  expect members[0].wait_for_report(0s)
+    == RoundReport { round: 0, total: 2, count: 2, dismissed: ["m2", "new"] }
+  expect newcomer.arrive(100) fails :dismissed(0)
+  newcomer.leave()
+  expect newcomer.arrive(100) fails :has_left
+}
+
 test "a caller's own deadline doesn't break the barrier" {
   gate = Barrier.new()
   var members = join_many(gate, 2)

@@ -54,6 +54,11 @@ Misuse is Shown {
 // A member's seat in a round, and how many seats that round had so far.
 internal data Position { round: Round, seat: Size, seats: Size }
 
+// The position of a member that can't arrive, and has to ask the board why.
+pub fn Position.without_seat(round: Round) -> Position { Position { round, seat: 0, seats: 0 } }
+
+pub fn Position.has_seat(self) -> Bool { @seats > 0 }
+
 // How a round ended. If any were dismissed, their names are shared, so that a member who only wants
 // the total doesn't copy them.
 internal data Summary { total: i128 = 0, numbers: Int = 0, dismissed: Frozen<List<Text>>? = none }
@@ -79,6 +84,8 @@ pub type Board {
   pub readonly expected: Size = 0,
   // Whether a timeout has found this round's quorum met.
   pub readonly is_dismissing: Bool = false,
+  // Whether this round dismisses newcomers as they join.
+  pub readonly is_sealed: Bool = false,
   pub readonly broken: Broken? = none,
   pub readonly roster: Roster,
   // Who has been dismissed from this round so far.
@@ -89,7 +96,11 @@ pub type Board {
   // missed, which it may not have collected. Its `next` is in the missed round.
   pub readonly partings: Map<MemberId, Outcome> = Map(),
 }
-  claim @is_dismissing or @dismissed.is_empty()
+  claim @is_dismissing or (@dismissed.is_empty() and not @is_sealed)
+  // Nothing can give a sealed round more to wait for.
+  claim every method {
+    if old @is_sealed and @round == old @round { @is_sealed and @expected == old @expected }
+  }
   // It never forgets that a round has dismissed, even once the dismissed have left.
   claim @is_dismissing == @has_dismissed_since(@round)
   claim if @latest_dismissal is some(latest) { latest <= @round }
@@ -108,8 +119,13 @@ pub type Board {
   claim every method except [start_leaving] {
     every id, parting in old @partings { identical(@partings.get(id), parting) }
   }
-  // Within a round, only `dismiss` changes who has been dismissed.
-  claim every method except [dismiss] { @round != old @round or @dismissed == old @dismissed }
+  // Within a round, only `dismiss` changes who has been dismissed, until the round is sealed.
+  claim every method except [dismiss] {
+    @round != old @round or @is_sealed or @dismissed == old @dismissed
+  }
+  claim every method except [dismiss, admit, start_replacing] {
+    @round != old @round or @dismissed == old @dismissed
+  }
   claim @roster.seats.size <= @most_seats
   claim every held in @roster.seats {
     if held is some(entry) { entry.id <= @last_id }
@@ -144,12 +160,35 @@ pub fn Board.admit(edit self, name: Str) -> (MemberId, Position) {
   // Ids rise, so they give the order in which members joined.
   claim if succeeds { result.0 > old @last_id and result.1.round == @round }
 
+  // In a sealed round, it's dismissed in place of being seated.
+  claim if succeeds {
+    result.1.has_seat() != @is_sealed
+      and if @is_sealed { @has_turned_away(old self, result.0, name) }
+  }
+
   @check_unbroken()
   @last_id += 1
+  if @is_sealed {
+    next = Position.without_seat(@round)
+    @dismissed.push(Entry { id: @last_id, name })
+    @partings[@last_id] = Outcome { summary: @last, next }
+    return (@last_id, next)
+  }
+
   @expected += 1
   seat = @roster.add(@last_id, name)
   @most_seats = max(@most_seats, @roster.seats.size)
   (@last_id, @position_at(seat))
+}
+
+// Whether this is `before`, with a newcomer named once and told which round it missed.
+pub spec fn Board.has_turned_away(self, before: Board, id: MemberId, name: Str) -> Bool {
+  @dismissed.last() is some(entry)
+    and entry.id == id
+    and entry.name == name
+    and @dismissed == before.dismissed + [entry]
+    and @partings.get(id) is some(parting)
+    and parting.next == Position.without_seat(@round)
 }
 
 // Returns none if the member has already left, or if the barrier is broken.
@@ -195,15 +234,20 @@ pub fn Board.start_replacing(edit self, width: Width, id: MemberId, name: Str) -
       and @roster.seats.size == old @roster.seats.size
   }
 
-  // No free seat is shallower than the successor's, and it only moves to go up.
   claim if succeeds {
+    result.position.has_seat() != @is_sealed
+      and if @is_sealed { @has_turned_away(old self, result.successor, name) }
+  }
+
+  // No free seat is shallower than the successor's, and it only moves to go up.
+  claim if succeeds and not @is_sealed {
     every seat, held in old @roster.seats {
       held is not none
         or levels_above_seat(width, seat) >= levels_above_seat(width, result.position.seat)
     }
   }
 
-  claim if succeeds {
+  claim if succeeds and not @is_sealed {
     (seat, entry) = (result.position.seat, Entry { id: result.successor, name })
     if seat == seat_held {
       @roster.successors.get(seat) == entry
@@ -215,7 +259,7 @@ pub fn Board.start_replacing(edit self, width: Width, id: MemberId, name: Str) -
   }
 
   vacated = @position(id)
-  if @roster.has_room_above(width, vacated.seat) {
+  if @is_sealed or @roster.has_room_above(width, vacated.seat) {
     _ = @roster.start_leaving(id)
     (successor, position) = @admit(name)
     proof later_seats_are_no_shallower(width, position.seat)
@@ -239,6 +283,13 @@ pub fn Board.start_dismissing(edit self, round: Round) -> Cutoff? {
   @is_dismissing = true
   @latest_dismissal = round
   Cutoff { round, last_id: @last_id }
+}
+
+// Keeps a round that's dismissing from having to wait for any more newcomers.
+pub fn Board.seal(edit self, round: Round) {
+  claim @is_sealed == (old @is_sealed or (round == @round and @is_dismissing))
+
+  if round == @round and @is_dismissing { @is_sealed = true }
 }
 
 // Whether this round, or a later one, has begun to dismiss.
@@ -324,7 +375,7 @@ pub fn Board.end_round_if_complete(edit self, round: Round, tally: Tally) -> Boo
   @last = Summary { total: tally.sum, numbers: tally.numbers }
   if @is_dismissing {
     @last.dismissed = Frozen.of(names_in_joining_order(@dismissed))
-    (@is_dismissing, @dismissed) = (false, [])
+    (@is_dismissing, @is_sealed, @dismissed) = (false, false, [])
   }
 
   @round += 1

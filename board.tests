@@ -55,3 +55,19 @@ test "a round expects a successor as soon as the old member starts to leave" {
   expect board.end_round_if_complete(1, Tally { count: 4 })
   expect board.position(4) == Position { round: 2, seat: 1, seats: 3 }
 }
+
+test "a sealed round dismisses newcomers and successors as they join, and the next one doesn't" {
+  var board = second_round()
+  board.seal(1)
+  _ = board.start_dismissing(1)
+  board.seal(0)
+  expect board.admit("di").1.has_seat()
+
+  board.seal(1)
+  expect board.admit("ed") == (5, Position.without_seat(1))
+  expect not board.start_replacing(2, 1, "flo").position.has_seat()
+  expect board.position(5) fails :dismissed(1) and board.position(6) fails :dismissed(1)
+  expect board.end_round_if_complete(1, Tally { count: 4 })
+  expect board.last.dismissed_names() == ["ed", "flo"]
+  expect board.admit("gus").1 == Position { round: 2, seat: 3, seats: 4 }
+}

@@ -47,8 +47,7 @@ pub fn Ending.outcome(self, id: MemberId, round: Round) -> Outcome fails Broken 
     fail @reason
   }
 
-  // There are no seats any more. An arrival at the root's first one is refused, and learns why.
-  Outcome { summary: @last, next: Position { round: @round, seat: 0, seats: 0 } }
+  Outcome { summary: @last, next: Position.without_seat(@round) }
 }
 
 internal type Endings {

@@ -61,7 +61,8 @@ pub type Run {
   claim @counters.now().refuses_all(@delivered)
   claim @counters.now().is_fair(@counters.hub.board, @timeouts, @brought)
   claim every id, parting in @counters.hub.board.partings {
-    @tickets.has(Ticket { id, position: parting.next, purpose: :arrive })
+    not parting.next.has_seat()
+      or @tickets.has(Ticket { id, position: parting.next, purpose: :arrive })
   }
   // A full count at the root would have ended the round.
   claim @counters.hub.board.expected == 0
@@ -141,6 +142,8 @@ pub fn Run.join(edit self, name: Str) {
   prove now.has_seat(board.roster.seats.size)
 
   (id, position) = @counters.hub.board.admit(name)
+  if not position.has_seat() { return @timeouts.dismissed.push(id) }
+
   ticket = Ticket { id, position, purpose: :arrive }
   proof {
     more_seats_do_no_harm(now, @reports, board.roster.seats.size, position.seats)
@@ -159,7 +162,10 @@ pub fn Run.join(edit self, name: Str) {
 // A member learns its next position as it collects a total.
 pub fn Run.collect(edit self, id: MemberId, round: Round) -> i128? {
   outcome = try @counters.hub.board.outcome(id, round)
-  @tickets.push(Ticket { id, position: outcome.next, purpose: :arrive })
+  if outcome.next.has_seat() {
+    @tickets.push(Ticket { id, position: outcome.next, purpose: :arrive })
+  }
+
   outcome.summary.total
 }
 
@@ -190,7 +196,11 @@ pub fn Run.start_replacing(edit self, id: MemberId, name: Str) {
   }
 
   @tickets.push(Ticket { id, position: vacated, purpose: :tell_group })
-  @tickets.push(Ticket { id: successor, position, purpose: :arrive })
+  if position.has_seat() {
+    @tickets.push(Ticket { id: successor, position, purpose: :arrive })
+  } else {
+    @timeouts.dismissed.push(successor)
+  }
 }
 
 pub fn Run.finish_leaving(edit self, ticket: Size) {
@@ -231,6 +241,11 @@ pub fn Run.start_dismissing(edit self, headcount: Size) {
   }
 
   @timeouts.cutoffs.push(@counters.hub.board.start_dismissing(round) else return)
+}
+
+pub fn Run.seal(edit self, round: Round) {
+  proof unfold @counters.now().agrees_with(@counters.hub.board, @brought)
+  @counters.hub.board.seal(round)
 }
 
 pub fn Run.cut_off(edit self, cutoff: Size, group: Size) {

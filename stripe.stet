@@ -173,6 +173,10 @@ internal fn Stripe.start_dismissing(
   (try hub.board.start_dismissing(round), hub.board.roster.seats)
 }
 
+internal fn Stripe.seal(edit self, _lock: Int, key: Notify, round: Round) {
+  if edit @hubs.get(key) is some(hub) { hub.board.seal(round) }
+}
+
 internal fn Stripe.dismiss(
   edit self,
   _lock: Int,

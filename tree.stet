@@ -22,6 +22,9 @@
 // the member. Then the board records the dismissal, and only then is the group told of a departure,
 // so the round can't end without the member's name.
 //
+// Newcomers can join that round, and arrive in it, during the first pass over its groups. Then it's
+// sealed, and the board dismisses any more as they join. So the passes come to an end.
+//
 // A limit can stop a task between any two locks, and then only its cleanups run. So each job that a
 // round depends on has a cleanup that finishes it. A cleanup has a limit too, so what it has to do
 // mustn't grow with the barrier.
@@ -558,7 +561,7 @@ fn Tree.dismiss_latecomers(self, round: Round) {
     missed == round and last Locks.has_arrived(_, _, _, _, asked) returned false and asked == id
   }
 
-  // This only takes another pass if someone joins, or is dismissed by another thread, during one.
+  // This only takes another pass if someone joins during the first, or another thread is held up.
   while Locks.start_dismissing(@root_lock, @key, round) is some((cutoff, seats)) {
     if not @cut_off(cutoff, seats.size) {
       // Only the join may make its groups, since nothing keeps the barrier open for a timeout.
@@ -576,6 +579,7 @@ fn Tree.dismiss_latecomers(self, round: Round) {
     }
 
     @help_finish(round, seats)
+    Locks.seal(@root_lock, @key, round)
   }
 }
 
