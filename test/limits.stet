@@ -1,7 +1,8 @@
 // Has real CPU limits stop calls on large barriers. A stopped task's cleanups have a limit too,
 // which a simulation doesn't show.
 
-import barrier { Barrier, Locks, Member }
+import barrier { Barrier, Locks, Member, RoundReport }
+import cores
 import tasks
 
 data Wrong { what: Text }
@@ -62,10 +63,75 @@ fn stopped_drop(width: barrier.Width, count: Size) {
   expect_arrivals(edit members, "the barrier was closed")
 }
 
+// The first two have arrived, with 1 and 2.
+fn crowd_of_latecomers(gate: Barrier, count: Size) -> List<Member> {
+  var members = join_many(gate, count)
+  for number in 0..2 { members[number].arrive(number + 1) }
+  members
+}
+
+fn time_out_with_cpu_limit(waiter: Member, limit: Duration) {
+  with_cpu_limit(limit, () => {
+    var member = copy waiter
+    _ = member.wait(0s)
+  })
+}
+
+fn expect_everyone_or_nobody_dismissed(report: RoundReport?, count: Size, answers: [Text]) {
+  RoundReport { round, total, count: numbers, dismissed } = report
+    else fail Wrong { what: "the round is stuck, and arrivals gave {answers}" }
+
+  is_nobody = answers == ["ok"] and (numbers, dismissed.size) == (count, 0)
+  is_everyone = answers == ["the member was dismissed from round 0"]
+    and numbers == 2
+    and dismissed == List.filled_by(count - 2, number => "m{number + 2}")
+  if (round, total) != (0, 3) or not (is_nobody or is_everyone) {
+    fail Wrong { what: "{dismissed.size} were dismissed, and arrivals gave {answers}" }
+  }
+}
+
+fn stopped_dismissal(count: Size, limit: Duration) {
+  gate = Barrier.new(quorum: 1)
+  var members = crowd_of_latecomers(gate, count)
+  time_out_with_cpu_limit(members[0], limit)
+  answers = arrive_all(edit members[2..], 0)
+  expect_everyone_or_nobody_dismissed(members[1].poll_for_report(), count, answers)
+}
+
+// The second member is asleep, and nobody makes another call until it has had time to wake.
+fn stopped_dismissal_with_sleeper(count: Size, limit: Duration) {
+  gate = Barrier.new(quorum: 1)
+  var members = crowd_of_latecomers(gate, count)
+  reports = cores.map([0, 1], thread => {
+    var member = copy members[thread], report: RoundReport? = none
+    if thread == 0 {
+      _ = tasks.sleep(20ms)
+      time_out_with_cpu_limit(member, limit)
+    } else {
+      report = tasks.limit_waits(
+        limit + 4s,
+        () => member.wait_for_report(),
+      ) catch barrier.Canceled(_) {
+        none
+      }
+    }
+
+    report
+  })
+
+  // If it's still asleep, the timeout has to have been stopped before it began to dismiss.
+  answers = arrive_all(edit members[2..], 0)
+  report = if answers == ["ok"] { members[1].poll_for_report() } else { reports[1] }
+  expect_everyone_or_nobody_dismissed(report, count, answers)
+}
+
 fn main() {
   with Locks = barrier.locks() {
     stopped_break(width: 4, count: 1_000_000)
     stopped_break(width: 2, count: 2_000_000)
     stopped_drop(width: 2, count: 2_000_000)
+    stopped_dismissal(200_000, limit: 50ms)
+    stopped_dismissal_with_sleeper(200_000, limit: 50ms)
+    stopped_dismissal_with_sleeper(1_000_000, limit: 400ms)
   }
 }
