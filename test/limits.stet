@@ -125,6 +125,46 @@ fn stopped_dismissal_with_sleeper(count: Size, limit: Duration) {
   expect_everyone_or_nobody_dismissed(report, count, answers)
 }
 
+// The first thing that anyone does after the stop.
+type Sequel = arrive | poll | wait | limited_polls | roll_call | leave | replace
+
+fn Sequel.act(self, gate: Barrier, punctual: Member, latecomers: [Member]) {
+  var member = copy punctual, probes = copy latecomers
+  match self {
+    :arrive => { _ = arrive_all(edit probes, 0) }
+    :poll => { _ = member.poll() }
+    :wait => {
+      _ = tasks.limit_waits(100ms, () => member.wait()) catch barrier.Canceled(_) { 0 }
+    }
+    :limited_polls => for _ in 0..100 {
+      with_cpu_limit(50ms, () => {
+        var poller = copy punctual
+        _ = poller.poll()
+      })
+    }
+
+    :roll_call => { _ = gate.roll_call() }
+    :leave => for probe in probes { probe.leave() }
+    :replace => for probe in probes {
+      _ = probe.replace("new") catch barrier.Misuse.dismissed(0) { continue }
+    }
+  }
+}
+
+// Whatever comes next, the round then has ended without any latecomer, or dismisses nobody.
+fn stopped_dismissal_and_then(sequel: Sequel, width: barrier.Width) {
+  count = 300_000
+  gate = Barrier.new(width, quorum: 1)
+  var members = crowd_of_latecomers(gate, count)
+  time_out_with_cpu_limit(members[0], 120ms)
+  sequel.act(gate, members[1], [members[2], members[count - 1]])
+
+  // A join shows which round it is, and does nothing to end one.
+  if gate.join("witness").round() == 0 { return expect_arrivals(edit members[3..count - 1], "ok") }
+  report = members[1].poll_for_report()
+  expect_everyone_or_nobody_dismissed(report, count, arrive_all(edit members[3..count - 1], 0))
+}
+
 fn main() {
   with Locks = barrier.locks() {
     stopped_break(width: 4, count: 1_000_000)
@@ -133,5 +173,9 @@ fn main() {
     stopped_dismissal(200_000, limit: 50ms)
     stopped_dismissal_with_sleeper(200_000, limit: 50ms)
     stopped_dismissal_with_sleeper(1_000_000, limit: 400ms)
+    for sequel in Sequel.all {
+      stopped_dismissal_and_then(sequel, width: 2)
+      stopped_dismissal_and_then(sequel, width: 256)
+    }
   }
 }
