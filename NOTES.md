@@ -16,12 +16,13 @@ None.
 10. When a replacement succeeds, no round ends between the old member's leaving and its successor's joining.
 11. A member is replaced at most once, and a replacement that fails changes nothing.
 12. A member that's dismissed from a round is never shown as having arrived in it.
+13. Once a round has begun to dismiss, it ends or the barrier breaks, whoever joins and whichever task is stopped.
 
 ## Other rules that a user would notice
 - A join never waits. The newcomer takes part in the round that's under way, which then waits for it too, and can dismiss it.
 - A timeout breaks a barrier that has no quorum, and every waiter gets the same list of latecomers.
 - With a quorum, a timeout dismisses every latecomer if at least that many members have brought a number. Otherwise it breaks the barrier, and dismisses nobody. A member who arrived and then left has brought a number. One who left without arriving hasn't, and isn't late.
-- A round with nobody late ends as usual, whatever the quorum. Polls and canceled waits dismiss nobody.
+- A round with nobody late ends as usual, whatever the quorum. Polls and canceled waits never begin a dismissal.
 - An arrival that races a dismissal either succeeds and counts, or fails as dismissed. A newcomer that races one is in that round or the next, so a report can name a thread whose new member's number it also counts.
 - A timeout settles its round soon after time runs out, however long joins and replacements go on. Those who join while it first goes over the members can still arrive. If the round hasn't ended by then, later newcomers and successors are dismissed from it as they join, and take no seat.
 - Once one timeout has begun to dismiss, no other breaks that round. `break_with` or a drop still can, and then the round has no report.
@@ -47,7 +48,8 @@ None.
 - A canceled wait fails even if its total is ready, and `poll` can still collect it. If its round was broken, it fails with that reason instead.
 - An arrival that races a break may succeed. Its wait then fails with the reason. One that starts after `break_with` has returned always fails.
 - If a limit stops `break_with`, or a timeout that breaks the barrier, then either it's unbroken or every later arrival fails with the reason. The same goes for a drop, though that may not free all of a very large barrier.
-- If a limit stops a task partway through `arrive` or `leave`, that either takes effect in full or not at all. A `join` that's stopped is undone. If a `replace` is stopped, the old member either stays or leaves, and there's no successor, though a timeout that races the stop can still name one. A wait that's stopped once it has begun to dismiss still dismisses every latecomer.
+- If a limit stops a task partway through `arrive` or `leave`, that either takes effect in full or not at all. A `join` that's stopped is undone. If a `replace` is stopped, the old member either stays or leaves, and there's no successor, though a timeout that races the stop can still name one.
+- A wait that's stopped dismisses either nobody or every latecomer. With more than about 16,000 members, it leaves the rest of that work to whoever is waiting, or else to the next wait, poll, roll call, leave, replacement or latecomer's arrival. That call takes as long as the dismissal would have, and if it's stopped too, the next carries on from there. A join, a break or a drop that comes first races the dismissal.
 - Waiters wake each other. If one can't run, because another task is hogging its thread, those after it are woken up to 10 ms late.
 - Timeouts needn't be fast for thousands of waiters.
 - A barrier keeps the memory of its largest size until it's dropped, and remembers each dismissed member until that leaves.

@@ -13,6 +13,7 @@ import ./hub { Hub, Verdict, arrive_below_root }
 import ./layout { Place, root }
 import ./relay { Bells, Duty, Visit, no_bells }
 import ./roster { Entry, MemberId }
+import ./sweep { Abandoned, Batch, Sweep }
 import ./tree { Tree }
 import ./waiter { Waiter }
 
@@ -76,7 +77,10 @@ pub fn Barrier.join(self, name: Str) -> Member fails Broken uses Locks, tasks {
 // Returns the round that's under way and its members, and asks each one's group whether it has
 // arrived. Others aren't held up meanwhile, so one who arrives during the call may be shown either
 // way. One who's dismissed from that round is never shown as having arrived.
-pub fn Barrier.roll_call(self) -> RollCall fails Broken uses Locks { @tree.roll_call() }
+pub fn Barrier.roll_call(self) -> RollCall fails Broken uses Locks {
+  @tree.take_over()
+  @tree.roll_call()
+}
 
 // Breaks the barrier for good. Every wait for a round that hasn't ended fails with this reason, as
 // does every later arrival or join. If it's already broken, the first reason stands.
@@ -103,16 +107,23 @@ pub fn Member.arrive(edit self, value: Int) fails Misuse | Broken uses Locks, ta
   claim before Tree.arrive(_, id, _, brought) { id == old @id and brought == value }
   claim if succeeds { Tree.arrive.calls.size == 1 and Tree.arrive returned _ }
 
-  var known = @position
-  if not known.has_seat() { known = @tree.position(@id) }
-  if @has_arrived {
-    // It has to collect its last total first, unless another copy has been through a later round.
-    known = @tree.position(@id)
-    if known.round <= @position.round + 1 { fail Misuse.already_arrived }
+  @position = @tree.arrive(@id, @next_position(), value) catch Misuse.dismissed(round) {
+    // Its thread may join again at once, and that round has to be out of the way.
+    @tree.take_over()
+    fail Misuse.dismissed(round)
   }
 
-  @position = @tree.arrive(@id, known, value)
   @has_arrived = true
+}
+
+// Returns where the member is to arrive, as far as this copy knows.
+inline fn Member.next_position(self) -> Position {
+  if not @has_arrived and @position.has_seat() { return @position }
+
+  // It has to collect its last total first, unless another copy has been through a later round.
+  known = @tree.position(@id)
+  if @has_arrived and known.round <= @position.round + 1 { fail Misuse.already_arrived }
+  known
 }
 
 // Collects the total of the round that the member has arrived in, or returns none if that hasn't
@@ -217,7 +228,8 @@ pub fn Member.wait_for_report(edit self, timeout: Duration = forever) -> RoundRe
 }
 
 inline fn Member.wait_for_summary(edit self, timeout: Duration) -> Summary {
-  // Until its time runs out, it only locks the root, and only three times to change anything there.
+  // Until its time runs out, or it takes over a dismissal, it only locks the root, and only three
+  // times to change anything there.
   claim never uses Locks except [
     Locks.line_up,
     Locks.withdraw,
@@ -225,6 +237,7 @@ inline fn Member.wait_for_summary(edit self, timeout: Duration) -> Summary {
     Locks.check,
     Locks.outcome,
     Tree.time_out,
+    Tree.take_over,
   ]
   claim Locks.line_up.calls.size <= 1
   claim if succeeds { Locks.withdraw.calls.size <= 1 }
@@ -240,13 +253,15 @@ inline fn Member.wait_for_summary(edit self, timeout: Duration) -> Summary {
 
   if not @has_arrived { fail Misuse.not_arrived }
 
-  if tasks.may_wait() and @waiter.wait(@tree, @id, @position, timeout) is some(outcome) {
-    return @collect(outcome)
+  // One who finds a dismissal abandoned goes on as if its own time had run out.
+  if tasks.may_wait() {
+    found = @waiter.wait(@tree, @id, @position, timeout) catch Abandoned(_) { none }
+    if found is some(outcome) { return @collect(outcome) }
   }
 
   if tasks.is_canceled() {
     // A thread that fails with `Broken` often cancels the others. This still gives them the reason.
-    _ = @tree.outcome(@id, @position.round)
+    _ = @tree.look(@id, @position.round) catch Abandoned(_) { none }
     fail Canceled {}
   }
 
@@ -267,7 +282,10 @@ pub fn Member.arrive_and_wait(edit self, value: Int, timeout: Duration = forever
 
 // Takes the member out of the barrier, so that no round waits for it any more. If it has arrived in
 // this round, its number still counts. Any thread can do this, and doing it again does nothing.
-pub fn Member.leave(self) uses Locks, tasks { @tree.leave(@id) }
+pub fn Member.leave(self) uses Locks, tasks {
+  @tree.take_over()
+  @tree.leave(@id)
+}
 
 // Makes the member leave, and returns a new one. That has its seat, unless a shallower group has
 // room. The round that's under way waits for this successor, even if the old member had arrived.
@@ -282,6 +300,7 @@ pub fn Member.replace(self, name: Str) -> Member fails Misuse | Broken uses Lock
       and not result.has_arrived
   }
 
+  @tree.take_over()
   (id, position) = @tree.replace(@id, name)
   Member { tree: @tree, id, position, waiter: Waiter.new() }
 }

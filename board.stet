@@ -272,16 +272,24 @@ pub fn Board.start_replacing(edit self, width: Width, id: MemberId, name: Str) -
   Succession { vacated, successor: @last_id, position: vacated }
 }
 
-// Lets latecomers be dismissed from this round, and returns a cutoff for its members so far.
-// Returns none if the round has ended or broken.
-pub fn Board.start_dismissing(edit self, round: Round) -> Cutoff? {
-  claim (result is not none) == (@broken is none and round == @round)
-  claim if result is some(cutoff) { cutoff == Cutoff { round, last_id: @last_id } }
-  claim @is_dismissing == (old @is_dismissing or result is not none)
+// Lets latecomers be dismissed from this round. Returns false if it has ended or broken, or has
+// already begun to dismiss.
+pub fn Board.start_dismissing(edit self, round: Round) -> Bool {
+  claim result == (@broken is none and round == @round and not old @is_dismissing)
+  claim @is_dismissing == (old @is_dismissing or result)
 
-  if @broken is not none or round != @round { return none }
+  if @broken is not none or round != @round or @is_dismissing { return false }
   @is_dismissing = true
   @latest_dismissal = round
+  true
+}
+
+// Returns a cutoff for the members so far, if this round is dismissing and hasn't ended or broken.
+pub fn Board.cutoff(self, round: Round) -> Cutoff? {
+  claim (result is not none) == (@broken is none and round == @round and @is_dismissing)
+  claim if result is some(cutoff) { cutoff == Cutoff { round, last_id: @last_id } }
+
+  if @broken is not none or round != @round or not @is_dismissing { return none }
   Cutoff { round, last_id: @last_id }
 }
 

@@ -8,8 +8,8 @@ fn second_round() -> Board {
 
 test "a member is dismissed once, and only from a round that's dismissing" {
   var board = second_round()
-  expect board.start_dismissing(0) is none and board.dismiss(1, 1) is none
-  expect board.start_dismissing(1) == Cutoff { round: 1, last_id: 3 }
+  expect not board.start_dismissing(0) and board.cutoff(1) is none and board.dismiss(1, 1) is none
+  expect board.start_dismissing(1) and board.cutoff(1) == Cutoff { round: 1, last_id: 3 }
   expect board.dismiss(2, 0) is none
   for id in [3, 1] {
     expect board.dismiss(id, 1)?.seat == id - 1 and board.dismiss(id, 1) is none
@@ -41,7 +41,7 @@ test "a round that's dismissing can be broken on request, but not by a timeout" 
   _ = board.start_dismissing(1)
   expect not board.break_with(:timed_out(Timeout { round: 1, latecomers: ["bo"] }))
   expect board.break_with(:requested("stop"))
-  expect board.dismiss(2, 1) is none and board.start_dismissing(1) is none
+  expect board.dismiss(2, 1) is none and not board.start_dismissing(1) and board.cutoff(1) is none
 }
 
 test "a round expects a successor as soon as the old member starts to leave" {

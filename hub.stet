@@ -1,10 +1,12 @@
 // What an arrival does at the root, and at a group below it, once that has been found and locked.
 
 import tasks { Notify }
-import ./board { Board }
-import ./group { Arrival, Group, Report }
+import ./board { Board, Outcome }
+import ./group { Arrival, Group, Report, Round }
 import ./layout { Width, root }
 import ./relay { LaneBells, Relay }
+import ./roster { MemberId }
+import ./sweep { Abandoned, Sweep }
 
 internal type Verdict =
   // It's a repeat, or out of date, or the barrier is broken.
@@ -27,7 +29,7 @@ pub fn arrive_below_root(edit counter: Group, arrival: Arrival) -> Verdict {
 
 // What a barrier keeps under its root's lock. The root group's counts and the board's round end up
 // side by side, so that an arrival needs few cache lines.
-internal data Hub { group: Group, board: Board, relay: Relay }
+internal data Hub { group: Group, board: Board, relay: Relay, sweep: Sweep = Sweep {} }
 
 pub fn Hub.new(width: Width) -> Hub {
   Hub { group: Group.new(width, root), board: Board.new(), relay: Relay.new() }
@@ -43,6 +45,16 @@ pub fn Hub.arrive(edit self, arrival: Arrival) -> Verdict {
   bells = @relay.end_round(arrival.round, @board.roster.seats.size) else return :ended_round
   :ended_with_sleepers(bells)
 }
+
+// Returns how a member's round ended, or none if there's nothing to do but wait for that.
+pub inline fn Hub.outcome(self, id: MemberId, round: Round) -> Outcome? {
+  @board.outcome(id, round) else {
+    if @is_abandoned() { fail Abandoned {} }
+    none
+  }
+}
+
+pub fn Hub.is_abandoned(self) -> Bool { @board.is_dismissing and @sweep.is_abandoned }
 
 pub fn Hub.wake_everyone(self, key: Notify) {
   key.wake_all()

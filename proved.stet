@@ -240,7 +240,12 @@ pub fn Run.start_dismissing(edit self, headcount: Size) {
     part_is_no_more(now, groups, now.groups.size)
   }
 
-  @timeouts.cutoffs.push(@counters.hub.board.start_dismissing(round) else return)
+  _ = @counters.hub.board.start_dismissing(round)
+}
+
+// Any thread can carry on a dismissal that has begun, without counting.
+pub fn Run.take_cutoff(edit self, round: Round) {
+  @timeouts.cutoffs.push(@counters.hub.board.cutoff(round) else return)
 }
 
 pub fn Run.seal(edit self, round: Round) {

@@ -29,9 +29,11 @@ test "a run dismisses a latecomer once its quorum is met, and takes no number fr
   run.start_headcount()
   run.count_next_group(0)
   run.start_dismissing(1)
+  run.take_cutoff(0)
   expect run.timeouts.cutoffs.is_empty()
   run.count_next_group(1)
   run.start_dismissing(2)
+  run.take_cutoff(0)
   run.cut_off(0, root)
   for ticket in 0..3 { run.find_latecomer(ticket) }
   expect run.timeouts.latecomers == [Latecomer { id: 2, round: 0 }]

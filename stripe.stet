@@ -15,13 +15,20 @@ internal data Seating { round: Round, seats: List<Entry?>, last_id: MemberId }
 // The latest members to join, each with its seat, and how many seats there now are.
 internal data Newcomers { members: List<(Size, Entry)>, seats: Size }
 
+// What holds for all of a barrier's lower groups at one lock. A stopped task has time to leave one
+// at each lock, and not to visit each group.
+type Notice =
+  // Any groups that are left take no arrivals, and a join that's under way mustn't remake the
+  // others.
+  | broken
+  // A group takes this before its next arrival.
+  | cutoff(Cutoff)
+
 // A barrier's key is also what its members wait on.
 pub port type Stripe {
   groups: Map<(Notify, Size), Group> = Map(),
   hubs: Map<Notify, Hub> = Map(),
-  // The broken barriers that have had groups here. Any that are left take no arrivals, and a join
-  // that's still under way mustn't remake the others.
-  retired: Set<Notify> = Set(),
+  notices: Map<Notify, Notice> = Map(),
   endings: Endings,
   barriers_made: Size = 0,
 }
@@ -35,28 +42,49 @@ internal fn Stripe.count_barrier(edit self, _lock: Int) -> Size {
 // These are called under a group's lock.
 
 internal fn Stripe.ensure_group(edit self, _lock: Int, key: Notify, width: Width, number: Size) {
-  if @retired.has(key) { return }
+  if @notices.get(key) is some(:broken) { return }
   _ = @groups.get_or_insert_by((key, number), () => Group.new(width, number))
 }
 
 // Removes a group of a broken barrier, and puts all of its groups here out of use.
 internal fn Stripe.retire_group(edit self, _lock: Int, key: Notify, number: Size) {
   _ = @groups.swap_remove((key, number))
-  @retired.add(key)
+  @notices[key] = :broken
 }
 
 // Forgets a closed barrier, once its groups are gone.
-internal fn Stripe.forget(edit self, _lock: Int, key: Notify) { _ = @retired.swap_remove(key) }
+internal fn Stripe.forget(edit self, _lock: Int, key: Notify) { _ = @notices.swap_remove(key) }
 
 internal fn Stripe.arrive(edit self, _lock: Int, key: Notify, arrival: Arrival) -> Verdict {
+  @receive(key, arrival)
+}
+
+inline fn Stripe.receive(edit self, key: Notify, arrival: Arrival) -> Verdict {
   if arrival.place.group == root {
     edit hub = @hubs.get(key) else return :refused
     return hub.arrive(arrival)
   }
 
-  if @retired.has(key) { return :refused }
   edit counter = @groups.get((key, arrival.place.group)) else return :refused
+  match @notices.get(key) {
+    some(:broken) => return :refused
+    some(:cutoff(cutoff)) => counter.cut_off(cutoff)
+    none => {}
+  }
+
   arrive_below_root(edit counter, arrival)
+}
+
+// Like `arrive`, for a caller that can't be relied on to wake the waiters if the round ends.
+internal fn Stripe.arrive_and_wake(edit self, _lock: Int, key: Notify, arrival: Arrival)
+    uses tasks {
+  claim after Stripe.receive returned :ended_round | :ended_with_sleepers(_) {
+    Hub.wake_everyone called
+  }
+
+  if @receive(key, arrival) is not :ended_round | :ended_with_sleepers(_) { return }
+  hub = @hubs.get(key) else panic("a round ends at its root")
+  hub.wake_everyone(key)
 }
 
 internal fn Stripe.report(self, _lock: Int, key: Notify, number: Size, round: Round) -> Report?
@@ -102,6 +130,17 @@ internal fn Stripe.cut_off(
   }
 
   true
+}
+
+// Has every group here take the cutoff. The one that's named shows that the barrier is still in
+// use.
+internal fn Stripe.post_cutoff(edit self, _lock: Int, key: Notify, number: Size, cutoff: Cutoff) {
+  if not @groups.has((key, number)) { return }
+  match @notices.get(key) {
+    some(:broken) => {}
+    some(:cutoff(latest)) if latest.covers(cutoff.round, cutoff.last_id) => {}
+    else => @notices[key] = :cutoff(cutoff)
+  }
 }
 
 // These are called under the root's lock.
@@ -162,19 +201,36 @@ internal fn Stripe.finish_leaving(edit self, _lock: Int, key: Notify, id: Member
   if edit @hubs.get(key) is some(hub) { hub.board.finish_leaving(id) }
 }
 
-// Returns the round's cutoff and who has each seat, unless it has ended or broken.
-internal fn Stripe.start_dismissing(
-  edit self,
-  _lock: Int,
-  key: Notify,
-  round: Round,
-) -> (Cutoff, List<Entry?>)? {
-  edit hub = try @hubs.get(key)
-  (try hub.board.start_dismissing(round), hub.board.roster.seats)
+internal fn Stripe.start_dismissing(edit self, _lock: Int, key: Notify, round: Round) {
+  edit hub = @hubs.get(key) else return
+  if hub.board.start_dismissing(round) { hub.sweep = Sweep.new(hub.group.width, hub.board) }
 }
 
-internal fn Stripe.seal(edit self, _lock: Int, key: Notify, round: Round) {
-  if edit @hubs.get(key) is some(hub) { hub.board.seal(round) }
+internal fn Stripe.next_batch(self, _lock: Int, key: Notify, round: Round) -> Batch? uses nothing {
+  hub = try @hubs.get(key)
+  hub.sweep.next_batch(hub.group.width, hub.board, round)
+}
+
+internal fn Stripe.finish_batch(edit self, _lock: Int, key: Notify, round: Round, number: Size) {
+  edit hub = @hubs.get(key) else return
+  hub.sweep.finish_batch(hub.group.width, edit hub.board, round, number)
+}
+
+// Calls on everyone to take over a round's dismissal, and gives the root its cutoff. Returns that
+// and the number of seats, unless the round isn't dismissing.
+internal fn Stripe.abandon(edit self, _lock: Int, key: Notify, round: Round) -> (Cutoff, Size)?
+    uses tasks {
+  edit hub = try @hubs.get(key)
+  cutoff = try hub.board.cutoff(round)
+  hub.group.cut_off(cutoff)
+  hub.sweep.is_abandoned = true
+  hub.wake_everyone(key)
+  (cutoff, hub.board.roster.seats.size)
+}
+
+internal fn Stripe.abandoned_round(self, _lock: Int, key: Notify) -> Round? uses nothing {
+  hub = try @hubs.get(key)
+  if hub.is_abandoned() { hub.board.round } else { none }
 }
 
 internal fn Stripe.dismiss(
@@ -194,9 +250,9 @@ internal fn Stripe.position(self, _lock: Int, key: Notify, id: MemberId) -> Posi
 }
 
 internal fn Stripe.outcome(self, _lock: Int, key: Notify, id: MemberId, round: Round) -> Outcome?
-    fails Misuse | Broken uses nothing {
+    fails Abandoned | Misuse | Broken uses nothing {
   hub = @hubs.get(key) else return @endings.get(key).outcome(id, round)
-  hub.board.outcome(id, round)
+  hub.outcome(id, round)
 }
 
 // Gives a waiter its part in the relay, unless its round has ended.
@@ -206,9 +262,9 @@ internal fn Stripe.line_up(
   key: Notify,
   id: MemberId,
   position: Position,
-) -> Turn fails Misuse | Broken uses tasks {
+) -> Turn fails Abandoned | Misuse | Broken uses tasks {
   edit hub = @hubs.get(key) else return :ended(@endings.get(key).outcome(id, position.round))
-  if hub.board.outcome(id, position.round) is some(outcome) { return :ended(outcome) }
+  if hub.outcome(id, position.round) is some(outcome) { return :ended(outcome) }
   visit = Visit { round: position.round, seat: position.seat, unit: tasks.current_unit() }
   if hub.relay.shares_threads(visit) { return :shares_threads }
   :waiting(hub.relay.line_up(hub.board.round, position.seat, hub.board.roster.first_gap()))
@@ -222,11 +278,11 @@ internal fn Stripe.check(
   id: MemberId,
   round: Round,
   duty: Duty,
-) -> Release? fails Misuse | Broken uses nothing {
+) -> Release? fails Abandoned | Misuse | Broken uses nothing {
   hub = @hubs.get(key)
     else return Release { outcome: @endings.get(key).outcome(id, round), bells: no_bells }
 
-  Release { outcome: try hub.board.outcome(id, round), bells: hub.relay.bells_for(round, duty) }
+  Release { outcome: try hub.outcome(id, round), bells: hub.relay.bells_for(round, duty) }
 }
 
 // Takes a waiter's duty back. If it's too late for that, returns the bells that it still has to

@@ -27,17 +27,19 @@
 //
 // A limit can stop a task between any two locks, and then only its cleanups run. So each job that a
 // round depends on has a cleanup that finishes it. A cleanup has a limit too, so what it has to do
-// mustn't grow with the barrier.
+// mustn't grow with the barrier. A large dismissal is left for whoever next needs it to be over.
 
 import tasks { Notify }
 import ./barrier { Locks, Newcomers, Release, Seating, Turn, lock_count }
 import ./board { Broken, Misuse, Outcome, Position, Succession, Timeout }
 import ./group { Arrival, Cutoff, Report, Round, Tally }
 import ./layout {
-  Width, depth, depth_of_seat, group_count, levels_above, place_of_group, place_of_seat, root,
+  Place, Width, depth, depth_of_seat, group_count, levels_above, place_of_group, place_of_seat,
+  root,
 }
 import ./relay { Bells, Duty, ring }
 import ./roster { Entry, MemberId, in_joining_order }
+import ./sweep { Abandoned }
 
 pub type Quorum = Int where it >= 1
 
@@ -53,6 +55,9 @@ type Reception = accepted | refused | too_late
 
 // How long a timeout leaves a join to finish before it looks again.
 const pause_for_join = 100us
+
+// How much of a dismissal a stopped task's cleanup does by itself.
+const batches_after_stop = 16
 
 // The round that's under way, and its members in the order in which they joined.
 pub data RollCall { round: Int, members: List<Attendance> }
@@ -371,7 +376,15 @@ fn wake(key: Notify) { key.wake_all() }
 
 pub fn Tree.position(self, id: MemberId) -> Position { Locks.position(@root_lock, @key, id) }
 
+// Returns none if the round hasn't ended, even after taking over any dismissal that was abandoned.
 pub fn Tree.outcome(self, id: MemberId, round: Round) -> Outcome? {
+  @look(id, round) catch Abandoned(_) {
+    @take_over()
+    @look(id, round) catch Abandoned(_) { none }
+  }
+}
+
+pub fn Tree.look(self, id: MemberId, round: Round) -> Outcome? {
   Locks.outcome(@root_lock, @key, id, round)
 }
 
@@ -522,79 +535,118 @@ fn Tree.has_quorum(self, round: Round, seats: Size) -> Bool {
 
 spec fn numbers_found() -> Int { Locks.own_numbers.calls.sum(call => call.result else 0) }
 
+// Returns once the round has ended or broken.
 fn Tree.go_on_without_latecomers(self, round: Round) {
+  claim before Locks.start_dismissing(_, _, asked) { asked == round }
+  claim last Tree.sweep(_, swept, _) returned true and swept == round
+
   dismissing = Dismissing { tree: self, round }
-  @dismiss_latecomers(round)
+  Locks.start_dismissing(@root_lock, @key, round)
+  while not @sweep(round) {
+    // Only the join may make its groups, since nothing keeps the barrier open for a timeout.
+    if not tasks.is_canceled() { _ = tasks.sleep(pause_for_join) }
+  }
+
   dismissing.cancel_cleanup()
 }
 
 unique type Dismissing { tree: Tree, round: Round } cleanup finish_dismissal(tree, round)
 
 fn finish_dismissal(tree: Tree, round: Round) {
-  tree.dismiss_latecomers(round)
-
-  // An earlier try may have been stopped just as it ended the round.
-  wake(tree.key)
+  tree.abandon(round)
+  _ = tree.sweep(round, most_batches: batches_after_stop)
 }
 
-// Returns once the round has ended or broken. Each step is safe to repeat, so any number of threads
-// can do this at once.
-fn Tree.dismiss_latecomers(self, round: Round) {
-  claim before Locks.start_dismissing(_, _, asked) { asked == round }
-  claim last Locks.start_dismissing returned none
+// Leaves a dismissal for others to finish. No latecomer can arrive in the meantime.
+pub fn Tree.abandon(self, round: Round) {
+  (cutoff, seats) = Locks.abandon(@root_lock, @key, round) else return
+  for group in 1..group_count(@width, @seats_at_every_lock(seats)) {
+    Locks.post_cutoff(@lock(group), @key, group, cutoff)
+  }
+}
 
-  // A member is only dismissed if its own group hadn't heard from it after taking the cutoff.
-  claim before Tree.cut_off(_, given, count) {
-    last Locks.start_dismissing returned some((cutoff, seats))
-      and given == cutoff
-      and count == seats.size
+// Finishes any dismissal that has been abandoned, unless that would mean waiting for a join.
+pub fn Tree.take_over(self) {
+  // It never begins one.
+  claim Locks.start_dismissing never called
+
+  if @quorum is none { return }
+  if Locks.abandoned_round(@root_lock, @key) is some(round) { _ = @sweep(round) }
+}
+
+// Carries a dismissal on. Returns true once the round has ended or broken, and false if it stops
+// short, as it does at a group that a join has yet to make. Each step is safe to repeat, so any
+// number of threads can do this at once.
+fn Tree.sweep(self, round: Round, most_batches: Size = Size.largest()) -> Bool {
+  claim before Locks.next_batch(_, _, asked) { asked == round }
+  claim if result { last Locks.next_batch returned none }
+  claim before Tree.settle_group(_, group, cutoff, entries, seats) {
+    last Locks.next_batch returned some(batch)
+      and (cutoff, seats) == (batch.cutoff, batch.seats)
+      and entries == batch.entries_of(@width, group)
   }
 
-  claim before Locks.has_arrived(_, _, place, asked, id) {
-    asked == round
-      and last Tree.cut_off returned true
-      and last Locks.start_dismissing returned some((_, seats))
-      and any seat, held in seats { held?.id == id and place == place_of_seat(@width, seat) }
-  }
-
-  claim before Locks.dismiss(_, _, id, missed) {
-    missed == round and last Locks.has_arrived(_, _, _, _, asked) returned false and asked == id
-  }
-
-  // This only takes another pass if someone joins during the first, or another thread is held up.
-  while Locks.start_dismissing(@root_lock, @key, round) is some((cutoff, seats)) {
-    if not @cut_off(cutoff, seats.size) {
-      // Only the join may make its groups, since nothing keeps the barrier open for a timeout.
-      if not tasks.is_canceled() { _ = tasks.sleep(pause_for_join) }
-      continue
-    }
-
-    for seat, held in seats {
-      entry = held else continue
-      place = place_of_seat(@width, seat)
-      if Locks.has_arrived(@lock(place.group), @key, place, round, entry.id) { continue }
-      if Locks.dismiss(@root_lock, @key, entry.id, round) is some(position) {
-        @vacate(entry.id, position)
+  for _ in 0..most_batches {
+    batch = Locks.next_batch(@root_lock, @key, round) else return true
+    for group in reverse batch.first_group..batch.end_group {
+      if not @settle_group(group, batch.cutoff, batch.entries_of(@width, group), batch.seats) {
+        return false
       }
     }
 
-    @help_finish(round, seats)
-    Locks.seal(@root_lock, @key, round)
+    Locks.finish_batch(@root_lock, @key, round, batch.number)
   }
+
+  false
 }
 
-// Gives the cutoff to the groups of this many seats. Returns false if one is missing, as when a
-// join has yet to make it.
-fn Tree.cut_off(self, cutoff: Cutoff, seats: Size) -> Bool {
-  claim before Locks.cut_off(_, _, group, given) {
-    group == Locks.cut_off.calls.size and given == cutoff
+// Dismisses a group's latecomers, sees its leavers out, and takes its report up one level. Returns
+// false if there's no such group.
+fn Tree.settle_group(self, group: Size, cutoff: Cutoff, entries: [Entry?], seats: Size) -> Bool {
+  // A member is only dismissed if its own group hadn't heard from it after taking the cutoff.
+  claim before Locks.has_arrived(_, _, place, asked, id) {
+    asked == cutoff.round
+      and last Locks.cut_off(_, _, number, given) returned true
+      and (number, given) == (group, cutoff)
+      and place.group == group
+      and any slot, held in entries { held?.id == id and place.slot == slot }
   }
 
-  claim result == (Locks.cut_off never returned false)
-  claim if result { Locks.cut_off.calls.size == group_count(@width, seats) }
+  claim before Locks.dismiss(_, _, id, missed) {
+    missed == cutoff.round
+      and last Locks.has_arrived(_, _, _, _, asked) returned false
+      and asked == id
+  }
 
-  for group in 0..group_count(@width, seats) {
-    if not Locks.cut_off(@lock(group), @key, group, cutoff) { return false }
+  // A seat is only freed once its group has been told.
+  claim before Locks.finish_leaving(_, _, id) {
+    last Locks.arrive_and_wake(_, _, arrival) returned _ and any slot, held in entries {
+      held?.id == id
+        and arrival == @member_arrival(
+          id,
+          Position { round: cutoff.round, seat: group * @width + slot, seats },
+          none,
+        )
+    }
+  }
+
+  round = cutoff.round
+  if not Locks.cut_off(@lock(group), @key, group, cutoff) { return false }
+  for slot, held in entries {
+    entry = held else continue
+    if not entry.is_leaving {
+      if Locks.has_arrived(@lock(group), @key, Place { group, slot }, round, entry.id) { continue }
+      if Locks.dismiss(@root_lock, @key, entry.id, round) is none { continue }
+    }
+
+    position = Position { round, seat: group * @width + slot, seats }
+    Locks.arrive_and_wake(@lock(group), @key, @member_arrival(entry.id, position, none))
+    Locks.finish_leaving(@root_lock, @key, entry.id)
+  }
+
+  if group != root and Locks.report(@lock(group), @key, group, round) is some(report) {
+    arrival = @group_arrival(group, round, report)
+    Locks.arrive_and_wake(@lock(arrival.place.group), @key, arrival)
   }
 
   true

@@ -247,8 +247,12 @@ test "an arrival that misses the cutoff is dismissed, though the timeout has got
   for _ in 0..4 { trial.join() }
   trial.arrive(1, 5)
   tree = trial.tree
-  (cutoff, _) = Locks.start_dismissing(tree.root_lock, tree.key, 0) else panic("it's under way")
-  expect tree.cut_off(cutoff, 4)
+  Locks.start_dismissing(tree.root_lock, tree.key, 0)
+  batch = Locks.next_batch(tree.root_lock, tree.key, 0) else panic("it's under way")
+  for group in 0..2 {
+    expect Locks.cut_off(tree.lock(group), tree.key, group, batch.cutoff)
+  }
+
   late = trial.members[each(0, 3)]
   for _ in 0..2 {
     expect tree.arrive(late.id, late.position, 100) fails :dismissed(0)

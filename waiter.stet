@@ -28,7 +28,8 @@ pub type Waiter { uses_relay: Bool = true }
 
 pub fn Waiter.new() -> Waiter { Waiter {} }
 
-// Returns the outcome of the member's round, or none if time runs out or the task is canceled.
+// Returns the outcome of the member's round, or none if time runs out or the task is canceled. It
+// fails with `Abandoned` if the round won't end by itself.
 pub fn Waiter.wait(
   edit self,
   tree: Tree,
@@ -42,12 +43,12 @@ pub fn Waiter.wait(
       :ended(outcome) => return outcome
       :shares_threads => @uses_relay = false
       :waiting(duty) => return tasks.limit_waits(timeout, () => {
-        serve(tree, id, round, duty) else listen(tree, forever, () => tree.outcome(id, round))
+        serve(tree, id, round, duty) else listen(tree, forever, () => tree.look(id, round))
       })
     }
   }
 
-  listen(tree, timeout, () => tree.outcome(id, round))
+  listen(tree, timeout, () => tree.look(id, round))
 }
 
 // Waits in the way that a duty calls for. Returns none if it has to give the duty up.

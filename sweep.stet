@@ -1,0 +1,69 @@
+// How far a round's dismissal has got. That's kept at the root, and not by the task that began it,
+// so that any other can carry on from there if that one is stopped.
+//
+// It goes over the groups in batches, from the last to the root. So a group's turn comes after
+// those below it have reported.
+
+import ./board { Board }
+import ./group { Cutoff, Round }
+import ./layout { Width, group_count }
+import ./roster { Entry, MemberId }
+
+// That's about a millisecond's work, which fits in any CPU limit.
+const seats_per_batch = 1024
+
+// The groups from `first_group` up to `end_group`, and who has their seats.
+internal data Batch {
+  number: Size,
+  cutoff: Cutoff,
+  first_group: Size,
+  end_group: Size,
+  entries: List<Entry?>,
+  // How many seats the whole tree has.
+  seats: Size,
+}
+
+pub fn Batch.entries_of(self, width: Width, group: Size) -> [Entry?] {
+  @entries[(group - @first_group) * width..].first_items(width)
+}
+
+// The task that was dismissing was stopped, so whoever finds this has to take over.
+internal data Abandoned {}
+
+internal data Sweep { groups_left: Size = 0, batches_done: Size = 0, is_abandoned: Bool = false }
+
+pub fn Sweep.new(width: Width, board: Board) -> Sweep {
+  Sweep { groups_left: group_count(width, board.roster.seats.size) }
+}
+
+// Everyone is given the same batch until someone has finished it. Returns none if the round isn't
+// dismissing.
+pub fn Sweep.next_batch(self, width: Width, board: Board, round: Round) -> Batch? {
+  cutoff = try board.cutoff(round)
+  seats = board.roster.seats
+  first_group = @first_in_batch(width)
+  entries = seats[first_group * width..min(@groups_left * width, seats.size)]
+  Batch {
+    number: @batches_done,
+    cutoff,
+    first_group,
+    end_group: @groups_left,
+    entries,
+    seats: seats.size,
+  }
+}
+
+// Moves on from a batch, unless someone else has. After the root's, it seals the round and starts
+// again, for those who have joined in the meantime.
+pub fn Sweep.finish_batch(edit self, width: Width, edit board: Board, round: Round, number: Size) {
+  if board.cutoff(round) is none or number != @batches_done { return }
+  @batches_done += 1
+  @groups_left = @first_in_batch(width)
+  if @groups_left > 0 { return }
+  board.seal(round)
+  @groups_left = group_count(width, board.roster.seats.size)
+}
+
+fn Sweep.first_in_batch(self, width: Width) -> Size {
+  max(@groups_left - seats_per_batch / width, 0)
+}
