@@ -24,7 +24,7 @@ None.
 - With a quorum, a timeout dismisses every latecomer if at least that many members have brought a number. Otherwise it breaks the barrier, and dismisses nobody. A member who arrived and then left has brought a number. One who left without arriving hasn't, and isn't late.
 - A round with nobody late ends as usual, whatever the quorum. Polls and canceled waits never begin a dismissal.
 - An arrival that races a dismissal either succeeds and counts, or fails as dismissed. A newcomer that races one is in that round or the next, so a report can name a thread whose new member's number it also counts.
-- A timeout settles its round soon after time runs out, however long joins and replacements go on. Those who join while it first goes over the members can still arrive. If the round hasn't ended by then, later newcomers and successors are dismissed from it as they join, and take no seat.
+- A timeout settles its round soon after time runs out, however long joins and replacements go on. Those who join while it first goes over the members can still arrive. Once it has been over them all, or about 1,000 have joined, later newcomers and successors are dismissed from it as they join, and take no seat.
 - Once one timeout has begun to dismiss, no other breaks that round. `break_with` or a drop still can, and then the round has no report.
 - A roll call that races a dismissal leaves out those who have been dismissed by its end. If the round has ended by then, it shows the next one, with nobody as having arrived.
 - An arrival by any copy of a dismissed member fails with the round that it missed, until the member leaves. A broken or dropped barrier gives its reason instead.

@@ -30,10 +30,16 @@ pub fn Batch.entries_of(self, width: Width, group: Size) -> [Entry?] {
 // The task that was dismissing was stopped, so whoever finds this has to take over.
 internal data Abandoned {}
 
-internal data Sweep { groups_left: Size = 0, batches_done: Size = 0, is_abandoned: Bool = false }
+internal data Sweep {
+  groups_left: Size = 0,
+  batches_done: Size = 0,
+  // The latest member's id as it began.
+  last_id: MemberId = 0,
+  is_abandoned: Bool = false,
+}
 
 pub fn Sweep.new(width: Width, board: Board) -> Sweep {
-  Sweep { groups_left: group_count(width, board.roster.seats.size) }
+  Sweep { groups_left: group_count(width, board.roster.seats.size), last_id: board.last_id }
 }
 
 // Everyone is given the same batch until someone has finished it. Returns none if the round isn't
@@ -59,9 +65,10 @@ pub fn Sweep.finish_batch(edit self, width: Width, edit board: Board, round: Rou
   if board.cutoff(round) is none or number != @batches_done { return }
   @batches_done += 1
   @groups_left = @first_in_batch(width)
-  if @groups_left > 0 { return }
-  board.seal(round)
-  @groups_left = group_count(width, board.roster.seats.size)
+
+  // Joins can be quicker than dismissals, so a flood of them mustn't have the whole of a pass.
+  if @groups_left == 0 or board.last_id - @last_id > seats_per_batch { board.seal(round) }
+  if @groups_left == 0 { @groups_left = group_count(width, board.roster.seats.size) }
 }
 
 fn Sweep.first_in_batch(self, width: Width) -> Size {

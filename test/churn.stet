@@ -12,7 +12,6 @@ fn Flag.get(self) -> Bool uses nothing { @is_raised }
 locked port HasReturned = Flag { raise, get }
 
 const crowd = 200_000
-const patience = 2s
 const longest_churn = 5s
 
 // All but the last have arrived with 1.
@@ -22,7 +21,7 @@ fn crowd_with_straggler(gate: Barrier) -> List<Member> {
   members
 }
 
-fn timed_wait(waiter: Member) -> RoundReport {
+fn timed_wait(waiter: Member, patience: Duration) -> RoundReport {
   var member = copy waiter
   start = Clock.monotonic()
   report = member.wait_for_report(50ms)
@@ -41,7 +40,7 @@ fn trickle() {
   with HasReturned = Flag {} {
     for (collected, names) in cores.map([0, 1], thread => {
       var found: (RoundReport?, List<Text>) = (none, [])
-      if thread == 0 { found.0 = timed_wait(members[0]) }
+      if thread == 0 { found.0 = timed_wait(members[0], patience: 2s) }
       while not HasReturned.get() and Clock.monotonic() - start < longest_churn {
         name = "new{found.1.size}"
         _ = gate.join(name)
@@ -99,12 +98,15 @@ fn Churn.step(self, gate: Barrier, late: Member, arrived: Member) -> Member {
 fn outlast(churn: Churn, quorum: barrier.Quorum?, pause: Duration) {
   gate = Barrier.new(quorum: quorum)
   members = crowd_with_straggler(gate)
+
+  // Joining flat out adds over a million members to be dismissed.
+  patience = if pause > 0s { 2s } else { 4s }
   stragglers = [members[crowd - 1], gate.join("second straggler")]
   start = Clock.monotonic()
   with HasReturned = Flag {} {
     cores.each(3, thread => {
       if thread == 2 {
-        _ = timed_wait(members[0]) catch e {
+        _ = timed_wait(members[0], patience) catch e {
           HasReturned.raise()
           if e is barrier.Broken(_) and quorum is none and Clock.monotonic() - start < patience {
             return
