@@ -171,7 +171,7 @@ fn Member.poll_for_summary(edit self) -> Summary? {
 }
 
 // Whether the root has given this summary, when asked about this member and round.
-spec fn was_told(id: MemberId, round: Round, summary: Summary) -> Bool {
+internal spec fn was_told(id: MemberId, round: Round, summary: Summary) -> Bool {
   (any Locks.outcome(_, _, asker, asked) returned found {
     asker == id
       and asked == round

@@ -603,6 +603,8 @@ fn Tree.sweep(self, round: Round, most_batches: Size = Size.largest()) -> Bool {
 // Dismisses a group's latecomers, sees its leavers out, and takes its report up one level. Returns
 // false if there's no such group.
 fn Tree.settle_group(self, group: Size, cutoff: Cutoff, entries: [Entry?], seats: Size) -> Bool {
+  require entries.size <= @width
+
   // A member is only dismissed if its own group hadn't heard from it after taking the cutoff.
   claim before Locks.has_arrived(_, _, place, asked, id) {
     asked == cutoff.round
@@ -618,16 +620,11 @@ fn Tree.settle_group(self, group: Size, cutoff: Cutoff, entries: [Entry?], seats
       and asked == id
   }
 
-  // A seat is only freed once its group has been told.
+  // A seat is only freed once its group has been told, by an arrival that brings nothing.
   claim before Locks.finish_leaving(_, _, id) {
-    last Locks.arrive_and_wake(_, _, arrival) returned _ and any slot, held in entries {
-      held?.id == id
-        and arrival == @member_arrival(
-          id,
-          Position { round: cutoff.round, seat: group * @width + slot, seats },
-          none,
-        )
-    }
+    last Locks.arrive_and_wake(_, _, arrival) returned _
+      and (arrival.serial, arrival.round, arrival.tally) == (id, cutoff.round, Tally { count: 1 })
+      and any slot, held in entries { held?.id == id and arrival.place == Place { group, slot } }
   }
 
   round = cutoff.round

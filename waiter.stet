@@ -2,8 +2,8 @@
 // that's only for speed: whoever is still waiting after a while listens for the barrier's own wake.
 
 import tasks
-import ./barrier { Release }
-import ./board { Outcome, Position }
+import ./barrier { Locks, Release, was_told }
+import ./board { Broken, Outcome, Position }
 import ./group { Round }
 import ./relay { Duty, Leader, ring }
 import ./roster { MemberId }
@@ -37,6 +37,11 @@ pub fn Waiter.wait(
   position: Position,
   timeout: Duration,
 ) -> Outcome? {
+  claim if succeeds and result is some(outcome) { was_told(id, position.round, outcome.summary) }
+  claim if fails Broken(_) {
+    Locks.outcome failed or Locks.line_up failed or Locks.check failed
+  }
+
   round = position.round
   if @uses_relay and relay.suits(position.seats) {
     match tree.line_up(id, position) {
@@ -53,6 +58,8 @@ pub fn Waiter.wait(
 
 // Waits in the way that a duty calls for. Returns none if it has to give the duty up.
 fn serve(tree: Tree, id: MemberId, round: Round, duty: Duty) -> Outcome? {
+  claim if succeeds and result is some(outcome) { was_told(id, round, outcome.summary) }
+
   post = Post { tree, round, duty }
   release = try match duty {
     :follower(follower) => {
