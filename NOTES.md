@@ -7,7 +7,7 @@ None.
 1. Nobody gets past a round until every member has arrived in it, left or been dismissed.
 2. Once they all have, the round ends, and nobody is left waiting.
 3. A round's total has each of its contributions exactly once. Everyone who collects its total or its report gets the same one, and that counts each number once and names exactly those who were dismissed.
-4. Every newcomer, a successor too, goes to the shallowest group that has room.
+4. Every newcomer, a successor too, goes to the shallowest group that has room. One that's dismissed as it joins goes to no group.
 5. An arrival locks only the groups between its member and the root, and the tree is no deeper, as each round begins, than its members need.
 6. A timeout that breaks the barrier names exactly the members who still hadn't arrived when it looked, just after time ran out.
 7. Breaking the barrier wakes every waiter, and they all get the same reason.
@@ -31,11 +31,11 @@ None.
 - A dismissed member can collect the round before the one that it missed, until it leaves.
 - A report can be collected exactly when the total can, and in its place.
 - A broken barrier stays broken.
-- The last total and the reason of about 1,000 dropped barriers are remembered. Rules 3 and 7 lapse for older ones.
+- The last total and the reason of about 1,000 dropped barriers are remembered, 16 for each lock. Rules 3 and 7 lapse for older ones.
 - Rounds are numbered from 0. A round also ends when its last member leaves, so nothing carries over to later members.
 - Every copy of a `Member` is the same member. A copy that has missed rounds arrives in the current one.
 - The copy that arrived has to collect the total before it arrives again, unless a later round has ended and that total is gone.
-- Once a member has left, it can't collect. A dropped barrier no longer knows who left, though, and answers them like the others.
+- Once a member has left, it can't collect. Leaving a broken barrier does nothing, though, and a dropped one no longer knows who left, so it answers them like the others.
 - Any thread can make a member leave, and leaving twice does nothing. If that member is waiting, it fails with `has_left`, but it may sleep on until its round ends or its time runs out.
 - A replacement never waits for a round. The old member has left, so it's neither late nor dismissed, and a number that it has brought still counts, toward a quorum too. The successor is the latest to join, and the round that's under way waits for it, even if the old member had arrived.
 - A successor takes the old member's seat unless a shallower group has room. The seat that it passes over is free for the next newcomer.

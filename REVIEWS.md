@@ -1,4 +1,5 @@
 # Reviews
+Bugs 1 and 2 of each review have been fixed. Each one's bug 3 is as it was, and README.md or NOTES.md now says so. The owner has settled the five questions as the program stands, and README.md lists them under "What may surprise you".
 
 ## 2027-01-07, a second review, of a30aee6
 Three more bugs, all minor, and all possible with five members or fewer. I saw no wrong total and no hang. The code hasn't changed since the review below, so its bugs are still open.

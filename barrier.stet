@@ -18,7 +18,8 @@ import ./tree { Tree }
 import ./waiter { Waiter }
 
 // The locks that all barriers keep their state behind. Provide them once, around the call that
-// starts the threads, by `with Locks = barrier.locks() { … }`.
+// starts the threads, by `with Locks = barrier.locks() { … }`. A barrier only works under the
+// `with` that it was made in.
 pub locked port Locks = Stripe
 
 // With groups of four, that's a lock for each group of the 256 threads that a program can start.
@@ -33,7 +34,8 @@ pub fn locks(endings_per_lock: Size = 16) -> List<Stripe> {
 // How many members a group holds, and how many groups it can have directly below it.
 pub type Width = layout.Width
 
-// How many members have to have brought a number for a round to go on without its latecomers.
+// How many members have to have brought a number for a round to go on without its latecomers. A
+// member and its successor count as two.
 pub type Quorum = tree.Quorum
 
 pub type Broken = board.Broken
@@ -68,7 +70,8 @@ pub fn Barrier.new(width: Width = 4, quorum: Quorum? = none) -> Barrier uses Loc
 }
 
 // Adds a member to the round that's under way, which then can't end without it. So join all the
-// members of a first round before any of them arrives.
+// members of a first round before any of them arrives. It never waits, so one that races a
+// dismissal may already have been dismissed when it's returned.
 pub fn Barrier.join(self, name: Str) -> Member fails Broken uses Locks, tasks {
   (id, position) = @tree.join(name)
   Member { tree: @tree, id, position, waiter: Waiter.new() }
@@ -282,6 +285,7 @@ pub fn Member.arrive_and_wait(edit self, value: Int, timeout: Duration = forever
 
 // Takes the member out of the barrier, so that no round waits for it any more. If it has arrived in
 // this round, its number still counts. Any thread can do this, and doing it again does nothing.
+// It doesn't wake a copy of the member that's waiting, and nor does `replace`.
 pub fn Member.leave(self) uses Locks, tasks {
   @tree.take_over()
   @tree.leave(@id)

@@ -22,8 +22,9 @@
 // the member. Then the board records the dismissal, and only then is the group told of a departure,
 // so the round can't end without the member's name.
 //
-// Newcomers can join that round, and arrive in it, during the first pass over its groups. Then it's
-// sealed, and the board dismisses any more as they join. So the passes come to an end.
+// Newcomers can join that round, and arrive in it, until it's sealed. That's by the end of the
+// first pass over its groups, and the board then dismisses any more as they join. So the passes
+// end.
 //
 // A limit can stop a task between any two locks, and then only its cleanups run. So each job that a
 // round depends on has a cleanup that finishes it. A cleanup has a limit too, so what it has to do
