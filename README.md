@@ -143,7 +143,7 @@ That proof is in proved.stet, which takes the steps that threads take, one lock 
 - The root accepts a replacement exactly if the barrier is unbroken and the member hasn't left, been replaced or been dismissed. So a member is replaced at most once. A refusal changes nothing there, and gives the barrier's reason, the missed round or `has_left`. The successor is the latest to join, and no seat is added. Unless the round is sealed, it's given the old member's seat or a shallower one, and no free seat is shallower than that.
 - A round is only sealed once it has begun to dismiss, and then the number of arrivals that it waits for never grows. Exactly those who join a sealed round get no seat, and each is named in its report.
 - A newcomer that's seated is given the first free seat, no later seat is shallower, and a seat's depth is at most logarithmic in its number. Each round begins with exactly the members who stayed, and no gaps.
-- A roll call lists each member who isn't leaving once, in the order in which they joined, with its group's word on whether it has arrived. It only returns that list if the root then says that no round since its own has begun to dismiss. How it revises the list otherwise, and the depths that it shows, are only tested.
+- A roll call lists each member who isn't leaving once, in the order in which they joined, with its group's word on whether it has arrived. It only returns that list if the root then says that neither its round nor a later one has begun to dismiss. How it revises the list otherwise, and the depths that it shows, are only tested.
 - A timeout names exactly those whom a roll call of its round showed as absent. If there were none, it names those that a second look at the newcomers found, and that look is only tested. It only breaks the barrier if it names someone and found no quorum. It can't break a round that has begun to dismiss.
 - Once the root has recorded a reason for breaking, that never changes, no round ends, and the root gives that reason to everyone who asks about a round that hadn't ended. A wait only fails as broken if that's the answer for its round.
 - What's remembered of a dropped barrier has its last round's report, what its dismissed members had yet to collect, and its first reason. Storing and finding that are only tested.
