@@ -608,3 +608,41 @@ test "a poll that takes over a dismissal doesn't wait for a join, and a wait doe
     },
   )
 }
+
+test "a member that leaves a broken barrier can still collect a round that had ended" {
+  gate = Barrier.new()
+  var ann = gate.join("ann"), bo = gate.join("bo")
+  ann.arrive(5)
+  bo.arrive(7)
+  gate.break_with("stop")
+  ann.leave()
+  expect ann.poll() == 12
+  expect ann.arrive(1) fails Broken(told) and "{told}" == "the barrier was broken: stop"
+}
+
+test "under a second `with Locks`, a leave and a break do nothing, and an arrival fails" {
+  gate = Barrier.new()
+  var ann = gate.join("ann"), bo = gate.join("bo")
+  with Locks = locks() {
+    ann.leave()
+    gate.break_with("stop")
+    expect ann.arrive(1) fails Broken(told) and "{told}" == "the barrier was closed"
+  }
+
+  ann.arrive(5)
+  bo.arrive(7)
+  expect ann.poll() == 12 and bo.poll() == 12
+}
+
+test "a dropped barrier is forgotten after 16 more drops, if they all fall on its lock" {
+  var members = List<Member>(), kept = List<Barrier>()
+  for number in 0..17 {
+    gate = Barrier.new()
+    members.push(gate.join("ann"))
+    members[number].arrive(5)
+    for _ in 0..63 { kept.push(Barrier.new()) }
+  }
+
+  expect members[0].poll() fails Broken(told) and "{told}" == "the barrier was closed"
+  for edit member in members[1..] { expect member.poll() == 5 }
+}

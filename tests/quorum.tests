@@ -166,3 +166,76 @@ test "one waiter's timeout wakes all the others at once" {
     expect Clock.monotonic() - start == 2ms
   }))
 }
+
+test "a dismissed member that leaves a broken barrier can still collect the round before" {
+  gate = Barrier.new(quorum: 1)
+  var ann = gate.join("ann"), bo = gate.join("bo")
+  ann.arrive(1)
+  bo.arrive(2)
+  expect ann.poll() == 3
+  ann.arrive(4)
+  expect ann.wait_for_report(0s) == RoundReport { round: 1, total: 4, count: 1, dismissed: ["bo"] }
+  gate.break_with("stop")
+  bo.leave()
+  expect bo.poll_for_report() == RoundReport { round: 0, total: 3, count: 2, dismissed: [] }
+  expect bo.arrive(1) fails Broken(told) and "{told}" == "the barrier was broken: stop"
+}
+
+test "a member and its successors can meet the quorum by themselves" {
+  gate = Barrier.new(quorum: 3)
+  var worker = gate.join("a")
+  for name in ["b", "c", "d", "e"] { _ = gate.join(name) }
+  for name in ["f", "g"] {
+    worker.arrive(5)
+    worker = worker.replace(name)
+  }
+
+  worker.arrive(5)
+  expect worker.wait_for_report(0s)
+    == RoundReport { round: 0, total: 15, count: 3, dismissed: ["b", "c", "d", "e"] }
+  expect gate.roll_call().round == 1 and seating(gate) == [("g", 0)]
+}
+
+test "a successor that has moved up is dismissed like any latecomer" {
+  gate = Barrier.new(2, quorum: 1)
+  var a = gate.join("a"), b = gate.join("b"), c = gate.join("c"), d = gate.join("d")
+  a.leave()
+  b.arrive(1)
+  var e = d.replace("e")
+  expect seating(gate) == [("b", 0), ("c", 1), ("e", 0)]
+  expect b.wait_for_report(0s)
+    == RoundReport { round: 0, total: 1, count: 1, dismissed: ["c", "e"] }
+  expect c.arrive(1) fails :dismissed(0) and e.arrive(1) fails :dismissed(0)
+  expect d.arrive(1) fails :has_left
+}
+
+test "a wait whose member has been replaced dismisses nobody when its time runs out" {
+  gate = Barrier.new(quorum: 1)
+  var ann = gate.join("ann"), bo = gate.join("bo")
+  bo.arrive(1)
+  replaced = bo
+  (_, successor) = tasks.all(
+    () => { expect bo.wait(3s) fails :has_left },
+    () => {
+      _ = tasks.sleep(10ms)
+      replaced.replace("cy")
+    },
+  )
+
+  expect gate.roll_call().round == 0 and gate.roll_call().latecomers() == ["ann", "cy"]
+  var cy = copy successor
+  ann.arrive(2)
+  cy.arrive(4)
+  expect ann.poll_for_report() == RoundReport { round: 0, total: 7, count: 3, dismissed: [] }
+}
+
+// This only compiles while these calls don't need `tasks`, though each can finish a dismissal.
+fn look_without_tasks(gate: Barrier, edit member: Member) -> Bool uses Locks {
+  member.poll() is none and member.poll_for_report() is none and gate.roll_call().round == 0
+}
+
+test "a poll and a roll call need nothing but the locks" {
+  gate = Barrier.new(quorum: 1)
+  var (ann, _, _, _) = two_of_four(gate)
+  expect look_without_tasks(gate, edit ann)
+}

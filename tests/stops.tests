@@ -202,3 +202,42 @@ test "wherever a break is stopped, members at every depth and lock are told the 
 
   expect answers(gate, edit members).size == 1
 }
+
+test "waiters who wake each other lose no wake, wherever a dismissal is stopped" {
+  sim.set_max_delay(0ms)
+  gate = Barrier.new(2, quorum: 1)
+  var members = List.filled_by(9, number => gate.join("m{number}"))
+  for edit member in members { member.arrive(0) }
+  for edit member in members { expect member.poll() == 0 }
+
+  late = members.remove(each(0, 8))
+  for edit member in members { member.arrive(1) }
+  stopped = members.remove(0)
+  (settled_at, wakes) = tasks.all(
+    () => {
+      _ = tasks.sleep(1ms)
+      stop_anywhere(() => {
+        var member = copy stopped
+        _ = member.wait(0s)
+      })
+
+      // This ends the round if the timeout was stopped before it began to dismiss.
+      late.leave()
+      Clock.monotonic()
+    },
+    () => tasks.map(members, sleeper => {
+      // The simulation can stop a sleeper too, since each is a unit of work.
+      woke_at: MonotonicTime? = tasks.isolated(() => {
+        var member = copy sleeper
+        expect member.wait() == 8
+        Clock.monotonic()
+      }) catch tasks.StopReport(_) {
+        none
+      }
+
+      woke_at
+    }),
+  )
+
+  expect wakes.filter_map(woke_at => woke_at).all(woke_at => woke_at <= settled_at)
+}
