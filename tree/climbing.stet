@@ -1,0 +1,166 @@
+// Counting an arrival, and taking the count up the tree.
+//
+// Whoever completes a group lets go of its lock, and then takes its report to the group above. The
+// root's board knows how many arrivals the round needs, and ends it when the root has counted that
+// many. A report covers all that the group has counted in the round and replaces any earlier one,
+// so it does no harm if one comes early, late or twice.
+
+part of tree
+
+// What a member's own group made of its arrival.
+type Reception = accepted | refused | too_late
+
+// Counts a member's arrival, and returns the position at which it was counted. That's `known`,
+// unless the caller's copy of the member has missed a round.
+pub fn Tree.arrive(self, id: MemberId, known: Position, value: Int) -> Position {
+  // It takes one lock for each level at most, and two more each time that its group refuses it.
+  claim if succeeds { @climbed_once(result.seat) }
+  claim before Locks.position { last Tree.deliver returned :refused | :too_late }
+  claim never uses Locks except [Locks.arrive, Locks.position, Locks.dismiss, finish_climb]
+
+  // It only dismisses its own member, whose number has been turned away.
+  claim before Locks.dismiss(_, _, latecomer, round) {
+    latecomer == id and last Tree.deliver(_, arrival) returned :too_late and arrival.round == round
+  }
+
+  claim if succeeds { Locks.dismiss never called }
+
+  // It brings the caller's number, to a position that the board gave, until that's accepted.
+  claim before Tree.deliver(_, arrival) {
+    Tree.deliver never returned :accepted
+      and (arrival == @member_arrival(id, known, value)
+        or any Locks.position(_, _, asked) returned actual {
+          asked == id and arrival == @member_arrival(id, actual, value)
+        })
+  }
+
+  claim succeeds == (Tree.deliver returned :accepted)
+
+  var position = known
+  loop {
+    match @deliver(@member_arrival(id, position, value)) {
+      :accepted => return position
+      :refused => {
+        actual = @position(id)
+        if actual.round == position.round { fail Misuse.already_arrived }
+        position = actual
+      }
+
+      // Whoever set the cutoff may not have told the board yet. It will see the member out.
+      :too_late => {
+        _ = Locks.dismiss(@root_lock, @key, id, position.round)
+        _ = @position(id)
+        panic("a member that has missed a cutoff has no position")
+      }
+    }
+  }
+}
+
+// Whether the arrivals so far, apart from refused ones, are no more than this seat has levels.
+pub spec fn Tree.climbed_once(self, seat: Size) -> Bool {
+  Locks.arrive.calls.size - Locks.position.calls.size <= levels_above(@width, seat / @width) + 1
+}
+
+pub fn Tree.member_arrival(self, id: MemberId, position: Position, value: Int?) -> Arrival {
+  Position { round, seat, seats } = position
+  tally = if value is some(sum) { Tally { count: 1, numbers: 1, sum } } else { Tally { count: 1 } }
+  Arrival { place: place_of_seat(@width, seat), round, serial: id, tally, seats }
+}
+
+pub fn Tree.group_arrival(self, group: Size, round: Round, report: Report) -> Arrival {
+  Report { tally, seats } = report
+  Arrival { place: place_of_group(@width, group), round, serial: tally.count, tally, seats }
+}
+
+// Delivers an arrival, and then the report of each group that this completes.
+fn Tree.deliver(self, first: Arrival) -> Reception {
+  claim last Tree.climb(_, arrival) returned answer and arrival == first and answer == result
+
+  climbing = Climbing { tree: self, group: first.place.group, round: first.round }
+  reception = @climb(first)
+  climbing.cancel_cleanup()
+  reception
+}
+
+unique type Climbing { tree: Tree, group: Size, round: Round }
+  cleanup finish_climb(tree, group, round)
+
+// A stopped climb may have been holding any of these groups' reports, or have just ended the round.
+fn finish_climb(tree: Tree, lowest: Size, round: Round) {
+  claim wake(tree.key) called
+
+  var group = lowest
+  while group != root {
+    if Locks.report(tree.lock(group), tree.key, group, round) is some(report) {
+      _ = tree.climb(tree.group_arrival(group, round, report))
+    }
+
+    group = place_of_group(tree.width, group).group
+  }
+
+  wake(tree.key)
+}
+
+// Does the work of `deliver`, with no protection against a stop.
+inline fn Tree.climb(self, first: Arrival) -> Reception {
+  // It takes one lock for each level, at most.
+  spec levels = levels_above(@width, first.place.group)
+
+  claim Locks.arrive.calls.size <= levels + 1
+  claim if result is not :accepted { Locks.arrive.calls.size == 1 }
+  claim never uses Locks except [Locks.arrive]
+
+  // Each group is asked under its own lock, and is given the report of the one before it.
+  claim before Locks.arrive(lock, key, arrival) {
+    lock == @root_lock + arrival.place.group and key == @key
+  }
+
+  claim before Locks.arrive(_, _, arrival) {
+    (Locks.arrive never called and arrival == first)
+      or (last Locks.arrive(_, _, below) returned :completed(report)
+        and below.place.group != root
+        and arrival == @group_arrival(below.place.group, below.round, report))
+  }
+
+  // No report is dropped, and the end of a round is announced.
+  claim Locks.arrive called and not last Locks.arrive returned :completed(_)
+  claim (result is :refused) == (Locks.arrive.calls[0].result is some(:refused))
+  claim (result is :too_late) == (Locks.arrive.calls[0].result is some(:too_late))
+  claim after Locks.arrive returned :ended_round | :ended_with_sleepers(_) { wake(@key) called }
+
+  var arrival = first
+  loop {
+    invariant if Locks.arrive.calls.size == 0 {
+      arrival == first
+    } else {
+      arrival.place.group < first.place.group
+        and Locks.arrive.calls[0].result is some(:completed(_))
+    }
+
+    match Locks.arrive(@lock(arrival.place.group), @key, arrival) {
+      :completed(report) => arrival = @group_arrival(arrival.place.group, arrival.round, report)
+      :counted => return :accepted
+      :ended_round => {
+        wake(@key)
+        return :accepted
+      }
+
+      :ended_with_sleepers(lanes) => {
+        wake(@key)
+        for bells in lanes { ring(bells) }
+        return :accepted
+      }
+
+      // Higher up, a refusal means that a later report has got there first.
+      :refused | :too_late if arrival.place.group != first.place.group => return :accepted
+      :refused => return :refused
+      :too_late => return :too_late
+    }
+  }
+}
+
+// Wakes those who wait on the barrier's key. Waking them under the root's lock, which they all need
+// next, makes a round of 64 threads four times as slow.
+fn wake(key: Notify) { key.wake_all() }
+
+pub fn Tree.position(self, id: MemberId) -> Position { Locks.position(@root_lock, @key, id) }

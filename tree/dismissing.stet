@@ -1,0 +1,134 @@
+// Ending a round without its latecomers.
+//
+// A latecomer is dismissed by being made to leave. Arrivals don't pass the root, so its own group
+// has to settle whether it's late: first that's given a cutoff, after which it takes no number from
+// the member. Then the board records the dismissal, and only then is the group told of a departure,
+// so the round can't end without the member's name.
+//
+// Newcomers can join that round, and arrive in it, until it's sealed. That's by the end of the
+// first pass over its groups, and the board then dismisses any more as they join. So the passes
+// end.
+//
+// A large dismissal whose task is stopped is left for whoever next needs it to be over.
+
+part of tree
+
+// How long a timeout leaves a join to finish before it looks again.
+const pause_for_join = 100us
+
+// How much of a dismissal a stopped task's cleanup does by itself.
+const batches_after_stop = 16
+
+// Returns once the round has ended or broken.
+fn Tree.go_on_without_latecomers(self, round: Round) {
+  claim before Locks.start_dismissing(_, _, asked) { asked == round }
+  claim last Tree.sweep(_, swept, _) returned true and swept == round
+
+  dismissing = Dismissing { tree: self, round }
+  Locks.start_dismissing(@root_lock, @key, round)
+  while not @sweep(round) {
+    // Only the join may make its groups, since nothing keeps the barrier open for a timeout.
+    if not tasks.is_canceled() { _ = tasks.sleep(pause_for_join) }
+  }
+
+  dismissing.cancel_cleanup()
+}
+
+unique type Dismissing { tree: Tree, round: Round } cleanup finish_dismissal(tree, round)
+
+fn finish_dismissal(tree: Tree, round: Round) {
+  tree.abandon(round)
+  _ = tree.sweep(round, most_batches: batches_after_stop)
+}
+
+// Leaves a dismissal for others to finish. No latecomer can arrive in the meantime.
+pub fn Tree.abandon(self, round: Round) {
+  (cutoff, seats) = Locks.abandon(@root_lock, @key, round) else return
+  for group in 1..group_count(@width, @seats_at_every_lock(seats)) {
+    Locks.post_cutoff(@lock(group), @key, group, cutoff)
+  }
+}
+
+// Finishes any dismissal that has been abandoned, unless that would mean waiting for a join.
+pub fn Tree.take_over(self) {
+  // It never begins one.
+  claim Locks.start_dismissing never called
+
+  if @quorum is none { return }
+  if Locks.abandoned_round(@root_lock, @key) is some(round) { _ = @sweep(round) }
+}
+
+// Carries a dismissal on. Returns true once the round has ended or broken, and false if it stops
+// short, as it does at a group that a join has yet to make. Each step is safe to repeat, so any
+// number of threads can do this at once.
+fn Tree.sweep(self, round: Round, most_batches: Size = Size.largest()) -> Bool {
+  claim before Locks.next_batch(_, _, asked) { asked == round }
+  claim if result { last Locks.next_batch returned none }
+  claim before Tree.settle_group(_, group, cutoff, entries, seats) {
+    last Locks.next_batch returned some(batch)
+      and (cutoff, seats) == (batch.cutoff, batch.seats)
+      and entries == batch.entries_of(@width, group)
+  }
+
+  for _ in 0..most_batches {
+    batch = Locks.next_batch(@root_lock, @key, round) else return true
+    for group in reverse batch.first_group..batch.end_group {
+      if not @settle_group(group, batch.cutoff, batch.entries_of(@width, group), batch.seats) {
+        return false
+      }
+    }
+
+    Locks.finish_batch(@root_lock, @key, round, batch.number)
+  }
+
+  false
+}
+
+// Dismisses a group's latecomers, sees its leavers out, and takes its report up one level. Returns
+// false if there's no such group.
+fn Tree.settle_group(self, group: Size, cutoff: Cutoff, entries: [Entry?], seats: Size) -> Bool {
+  require entries.size <= @width
+
+  // A member is only dismissed if its own group hadn't heard from it after taking the cutoff.
+  claim before Locks.has_arrived(_, _, place, asked, id) {
+    asked == cutoff.round
+      and last Locks.cut_off(_, _, number, given) returned true
+      and (number, given) == (group, cutoff)
+      and place.group == group
+      and any slot, held in entries { held?.id == id and place.slot == slot }
+  }
+
+  claim before Locks.dismiss(_, _, id, missed) {
+    missed == cutoff.round
+      and last Locks.has_arrived(_, _, _, _, asked) returned false
+      and asked == id
+  }
+
+  // A seat is only freed once its group has been told, by an arrival that brings nothing.
+  claim before Locks.finish_leaving(_, _, id) {
+    last Locks.arrive_and_wake(_, _, arrival) returned _
+      and (arrival.serial, arrival.round, arrival.tally) == (id, cutoff.round, Tally { count: 1 })
+      and any slot, held in entries { held?.id == id and arrival.place == Place { group, slot } }
+  }
+
+  round = cutoff.round
+  if not Locks.cut_off(@lock(group), @key, group, cutoff) { return false }
+  for slot, held in entries {
+    entry = held else continue
+    if not entry.is_leaving {
+      if Locks.has_arrived(@lock(group), @key, Place { group, slot }, round, entry.id) { continue }
+      if Locks.dismiss(@root_lock, @key, entry.id, round) is none { continue }
+    }
+
+    position = Position { round, seat: group * @width + slot, seats }
+    Locks.arrive_and_wake(@lock(group), @key, @member_arrival(entry.id, position, none))
+    Locks.finish_leaving(@root_lock, @key, entry.id)
+  }
+
+  if group != root and Locks.report(@lock(group), @key, group, round) is some(report) {
+    arrival = @group_arrival(group, round, report)
+    Locks.arrive_and_wake(@lock(arrival.place.group), @key, arrival)
+  }
+
+  true
+}

@@ -1,0 +1,138 @@
+// Settling a round once a wait has run out of time. The timeout calls the roll. If nobody is late,
+// it helps the round to end. Otherwise it dismisses the latecomers if the quorum is met, and breaks
+// the barrier if it isn't.
+
+part of tree
+
+// Settles a round for a member whose time is up, so that afterward it has either ended or broken.
+pub fn Tree.time_out(self, id: MemberId, round: Round) {
+  // It only breaks the barrier to name the latecomers in a roll call of this round's members.
+  claim before Tree.call_roll(_, asked, seats) {
+    asked == round
+      and last Locks.seating returned seating
+      and seating.round == round
+      and seating.seats == seats
+  }
+
+  // If that has none, it names those who have joined since.
+  claim before Tree.late_newcomers(_, asked, _) {
+    asked == round and last Tree.call_roll returned roll and roll.latecomers().is_empty()
+  }
+
+  claim before Tree.break_with(_, reason) {
+    reason is :timed_out(late)
+      and late.round == round
+      and not late.latecomers.is_empty()
+      and last Tree.call_roll returned roll
+      and (late.latecomers == roll.latecomers()
+        or (roll.latecomers().is_empty()
+          and last Tree.late_newcomers returned some((names, _))
+          and late.latecomers == names))
+  }
+
+  // It dismisses them instead if the round's groups have as many numbers as the quorum.
+  claim before Tree.has_quorum(_, asked, seats) {
+    asked == round
+      and last Tree.call_roll(_, _, called) returned roll
+      and if roll.latecomers().is_empty() {
+        last Tree.late_newcomers returned some((_, seats_now)) and seats == seats_now
+      } else {
+        seats == called.size
+      }
+  }
+
+  claim before Tree.break_with { last Tree.has_quorum returned false }
+  claim before Tree.go_on_without_latecomers(_, asked) {
+    asked == round and last Tree.has_quorum returned true
+  }
+
+  // It goes on until the round is over, or the board fails it.
+  claim fails
+    or Tree.outcome returned some(_)
+    or any Locks.seating returned seating { seating.round != round }
+
+  // A pass settles the round, unless another thread is partway through a call.
+  while @outcome(id, round) is none {
+    // After a break, it's for `outcome` to say whether this round ended first.
+    Seating { round: current, seats, last_id } = Locks.seating(@root_lock, @key) catch _ {
+      continue
+    }
+
+    if current != round { return }
+
+    var latecomers = @call_roll(round, seats).latecomers(), seat_count = seats.size
+    if latecomers.is_empty() {
+      @help_finish(round, seats)
+      (latecomers, seat_count) = @late_newcomers(round, last_id) else continue
+    }
+
+    if @has_quorum(round, seat_count) {
+      @go_on_without_latecomers(round)
+    } else {
+      @break_with(:timed_out(Timeout { round, latecomers }))
+    }
+  }
+}
+
+// A roll call of a large barrier is so slow that whoever is late may always have joined since it
+// began. So this only asks about those who have, until it has caught up with the joins. Returns the
+// first that it finds late, and how many seats there were by then.
+fn Tree.late_newcomers(self, round: Round, after: MemberId) -> (List<Text>, Size)? {
+  claim if result is some((names, _)) { not names.is_empty() }
+
+  var latest = after
+  loop {
+    Newcomers { members, seats } = try Locks.newcomers(@root_lock, @key, round, latest)
+    latest = (try members.last()).1.id
+    var names = List<Text>()
+    for (seat, entry) in members {
+      place = place_of_seat(@width, seat)
+      if not Locks.has_arrived(@lock(place.group), @key, place, round, entry.id) {
+        names.push(entry.name)
+      }
+    }
+
+    if not names.is_empty() { return (names, seats) }
+  }
+}
+
+// Finishes the job of any thread that's partway through arriving or leaving.
+fn Tree.help_finish(self, round: Round, seats: [Entry?]) {
+  for seat, held in seats {
+    if held is some(entry) and entry.is_leaving {
+      @vacate(entry.id, Position { round, seat, seats: seats.size })
+    }
+  }
+
+  for group in reverse 1..group_count(@width, seats.size) {
+    report = Locks.report(@lock(group), @key, group, round) else continue
+    _ = @deliver(@group_arrival(group, round, report))
+  }
+}
+
+// The root hasn't heard from a group that has a latecomer, so this asks each group.
+fn Tree.has_quorum(self, round: Round, seats: Size) -> Bool {
+  // Each group is asked once, about this round.
+  claim before Locks.own_numbers(_, _, group, asked) {
+    group == Locks.own_numbers.calls.size and asked == round
+  }
+
+  claim if @quorum is some(needed) {
+    Locks.own_numbers.calls.size == group_count(@width, seats)
+      and result == (numbers_found() >= needed)
+  } else {
+    not result
+  }
+
+  quorum = @quorum else return false
+  var numbers = 0
+  for group in 0..group_count(@width, seats) {
+    invariant Locks.own_numbers.calls.size == group and numbers == numbers_found()
+
+    numbers += Locks.own_numbers(@lock(group), @key, group, round)
+  }
+
+  numbers >= quorum
+}
+
+spec fn numbers_found() -> Int { Locks.own_numbers.calls.sum(call => call.result else 0) }
