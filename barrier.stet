@@ -11,10 +11,10 @@ import ./endings { Endings, ending_of }
 import ./group { Arrival, Cutoff, Group, Report, Round }
 import ./hub { Hub, Verdict, arrive_below_root }
 import ./layout { Place, root }
-import ./relay { Bells, Duty, Visit, no_bells }
+import ./relay { Bells, Duty, LaneBells, Visit, no_bells }
 import ./roster { Entry, MemberId }
 import ./sweep { Abandoned, Batch, Sweep }
-import ./tree { Tree }
+import ./tree { Tree, wake_waiters }
 import ./waiter { Waiter }
 
 // The locks that all barriers keep their state behind. Provide them once, around the call that

@@ -39,6 +39,13 @@ internal fn Stripe.count_barrier(edit self, _lock: Int) -> Size {
   @barriers_made
 }
 
+// This only needs a lock so that its caller doesn't need `tasks`.
+internal fn Stripe.wake(self, _lock: Int, key: Notify, lanes: LaneBells?) uses tasks {
+  claim wake_waiters(key, lanes) called
+
+  wake_waiters(key, lanes)
+}
+
 // These are called under a group's lock.
 
 internal fn Stripe.ensure_group(edit self, _lock: Int, key: Notify, width: Width, number: Size) {
@@ -56,10 +63,6 @@ internal fn Stripe.retire_group(edit self, _lock: Int, key: Notify, number: Size
 internal fn Stripe.forget(edit self, _lock: Int, key: Notify) { _ = @notices.swap_remove(key) }
 
 internal fn Stripe.arrive(edit self, _lock: Int, key: Notify, arrival: Arrival) -> Verdict {
-  @receive(key, arrival)
-}
-
-inline fn Stripe.receive(edit self, key: Notify, arrival: Arrival) -> Verdict {
   if arrival.place.group == root {
     edit hub = @hubs.get(key) else return :refused
     return hub.arrive(arrival)
@@ -73,18 +76,6 @@ inline fn Stripe.receive(edit self, key: Notify, arrival: Arrival) -> Verdict {
   }
 
   arrive_below_root(edit counter, arrival)
-}
-
-// Like `arrive`, for a caller that can't be relied on to wake the waiters if the round ends.
-internal fn Stripe.arrive_and_wake(edit self, _lock: Int, key: Notify, arrival: Arrival)
-    uses tasks {
-  claim after Stripe.receive returned :ended_round | :ended_with_sleepers(_) {
-    Hub.wake_everyone called
-  }
-
-  if @receive(key, arrival) is not :ended_round | :ended_with_sleepers(_) { return }
-  hub = @hubs.get(key) else panic("a round ends at its root")
-  hub.wake_everyone(key)
 }
 
 internal fn Stripe.report(self, _lock: Int, key: Notify, number: Size, round: Round) -> Report?
@@ -221,10 +212,12 @@ internal fn Stripe.finish_batch(edit self, _lock: Int, key: Notify, round: Round
 internal fn Stripe.abandon(edit self, _lock: Int, key: Notify, round: Round) -> (Cutoff, Size)?
     uses tasks {
   edit hub = try @hubs.get(key)
+
+  // The stopped task may have just ended the round, and not yet have woken anyone.
+  hub.wake_everyone(key)
   cutoff = try hub.board.cutoff(round)
   hub.group.cut_off(cutoff)
   hub.sweep.is_abandoned = true
-  hub.wake_everyone(key)
   (cutoff, hub.board.roster.seats.size)
 }
 

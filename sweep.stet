@@ -12,18 +12,25 @@ import ./roster { Entry, MemberId }
 // That's about a millisecond's work, which fits in any CPU limit.
 const seats_per_batch = 1024
 
+// A seat's entry without its name, which would take longer to copy than all the rest.
+internal data Occupant { id: MemberId, is_leaving: Bool }
+
+fn occupant_of(held: Entry?) -> Occupant? {
+  held.map(entry => Occupant { id: entry.id, is_leaving: entry.is_leaving })
+}
+
 // The groups from `first_group` up to `end_group`, and who has their seats.
 internal data Batch {
   number: Size,
   cutoff: Cutoff,
   first_group: Size,
   end_group: Size,
-  entries: List<Entry?>,
+  entries: List<Occupant?>,
   // How many seats the whole tree has.
   seats: Size,
 }
 
-pub fn Batch.entries_of(self, width: Width, group: Size) -> [Entry?] {
+pub fn Batch.entries_of(self, width: Width, group: Size) -> [Occupant?] {
   @entries[(group - @first_group) * width..].first_items(width)
 }
 
@@ -48,7 +55,7 @@ pub fn Sweep.next_batch(self, width: Width, board: Board, round: Round) -> Batch
   cutoff = try board.cutoff(round)
   seats = board.roster.seats
   first_group = @first_in_batch(width)
-  entries = seats[first_group * width..min(@groups_left * width, seats.size)]
+  entries = seats[first_group * width..min(@groups_left * width, seats.size)].map(occupant_of)
   Batch {
     number: @batches_done,
     cutoff,

@@ -14,7 +14,8 @@ test "a pass has each seat once, from the last group to the root, and then seals
     expect batch.entries.size <= seats_per_batch
     for group in reverse batch.first_group..batch.end_group {
       for slot, held in reverse batch.entries_of(width, group) {
-        expect held == board.roster.seats[group * width + slot]
+        entry = board.roster.seats[group * width + slot] else panic("every seat is taken")
+        expect held == Occupant { id: entry.id, is_leaving: entry.is_leaving }
         ids.push(held?.id else 0)
       }
     }

@@ -16,6 +16,7 @@ part tree/replacing
 part tree/roll_calls
 part tree/timeouts
 part tree/waiting
+part tree/waking
 
 import tasks { Notify }
 import ./barrier { Locks, Newcomers, Release, Seating, Turn, lock_count }
@@ -25,9 +26,9 @@ import ./layout {
   Place, Width, depth, depth_of_seat, group_count, levels_above, place_of_group, place_of_seat,
   root,
 }
-import ./relay { Bells, Duty, ring }
+import ./relay { Bells, Duty, LaneBells, ring }
 import ./roster { Entry, MemberId, in_joining_order }
-import ./sweep { Abandoned }
+import ./sweep { Abandoned, Occupant }
 
 pub type Quorum = Int where it >= 1
 

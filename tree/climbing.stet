@@ -38,7 +38,10 @@ pub fn Tree.arrive(self, id: MemberId, known: Position, value: Int) -> Position 
 
   var position = known
   loop {
-    match @deliver(@member_arrival(id, position, value)) {
+    invariant position == known
+      or any Locks.position(_, _, asked) returned actual { asked == id and actual == position }
+
+    match @deliver(@member_arrival(id, position, value), Directly {}) {
       :accepted => return position
       :refused => {
         actual = @position(id)
@@ -73,42 +76,57 @@ pub fn Tree.group_arrival(self, group: Size, round: Round, report: Report) -> Ar
 }
 
 // Delivers an arrival, and then the report of each group that this completes.
-fn Tree.deliver(self, first: Arrival) -> Reception {
+fn Tree.deliver<W: Waker>(self, first: Arrival, waker: W) -> Reception {
   claim last Tree.climb(_, arrival) returned answer and arrival == first and answer == result
 
   climbing = Climbing { tree: self, group: first.place.group, round: first.round }
-  reception = @climb(first)
+  reception = @climb(first, waker)
   climbing.cancel_cleanup()
   reception
+}
+
+// Takes a group's report up, if it's complete. Whoever completed it may be held up on the way.
+fn Tree.pass_up<W: Waker>(self, group: Size, round: Round, waker: W) {
+  require group != root
+
+  claim last Locks.report(_, _, asked, asked_round) returned found
+    and (asked, asked_round) == (group, round)
+    and if found is some(report) {
+      last Tree.deliver(_, arrival) returned _ and arrival == @group_arrival(group, round, report)
+    }
+
+  report = Locks.report(@lock(group), @key, group, round) else return
+  _ = @deliver(@group_arrival(group, round, report), waker)
 }
 
 unique type Climbing { tree: Tree, group: Size, round: Round }
   cleanup finish_climb(tree, group, round)
 
 // A stopped climb may have been holding any of these groups' reports, or have just ended the round.
+// This can't use `pass_up`, whose own cleanup it is.
 fn finish_climb(tree: Tree, lowest: Size, round: Round) {
-  claim wake(tree.key) called
+  claim Locks.wake(_, tree.key) called
 
   var group = lowest
   while group != root {
     if Locks.report(tree.lock(group), tree.key, group, round) is some(report) {
-      _ = tree.climb(tree.group_arrival(group, round, report))
+      _ = tree.climb(tree.group_arrival(group, round, report), ThroughLocks {})
     }
 
     group = place_of_group(tree.width, group).group
   }
 
-  wake(tree.key)
+  ThroughLocks {}.wake(tree, none)
 }
 
 // Does the work of `deliver`, with no protection against a stop.
-inline fn Tree.climb(self, first: Arrival) -> Reception {
+inline fn Tree.climb<W: Waker>(self, first: Arrival, waker: W) -> Reception {
   // It takes one lock for each level, at most.
   spec levels = levels_above(@width, first.place.group)
 
   claim Locks.arrive.calls.size <= levels + 1
   claim if result is not :accepted { Locks.arrive.calls.size == 1 }
-  claim never uses Locks except [Locks.arrive]
+  claim never uses Locks except [Locks.arrive, Locks.wake]
 
   // Each group is asked under its own lock, and is given the report of the one before it.
   claim before Locks.arrive(lock, key, arrival) {
@@ -126,7 +144,9 @@ inline fn Tree.climb(self, first: Arrival) -> Reception {
   claim Locks.arrive called and not last Locks.arrive returned :completed(_)
   claim (result is :refused) == (Locks.arrive.calls[0].result is some(:refused))
   claim (result is :too_late) == (Locks.arrive.calls[0].result is some(:too_late))
-  claim after Locks.arrive returned :ended_round | :ended_with_sleepers(_) { wake(@key) called }
+  claim after Locks.arrive returned :ended_round | :ended_with_sleepers(_) {
+    wake_waiters(@key) called or Locks.wake(_, @key) called
+  }
 
   var arrival = first
   loop {
@@ -141,13 +161,12 @@ inline fn Tree.climb(self, first: Arrival) -> Reception {
       :completed(report) => arrival = @group_arrival(arrival.place.group, arrival.round, report)
       :counted => return :accepted
       :ended_round => {
-        wake(@key)
+        waker.wake(self, none)
         return :accepted
       }
 
       :ended_with_sleepers(lanes) => {
-        wake(@key)
-        for bells in lanes { ring(bells) }
+        waker.wake(self, lanes)
         return :accepted
       }
 
@@ -158,9 +177,5 @@ inline fn Tree.climb(self, first: Arrival) -> Reception {
     }
   }
 }
-
-// Wakes those who wait on the barrier's key. Waking them under the root's lock, which they all need
-// next, makes a round of 64 threads four times as slow.
-fn wake(key: Notify) { key.wake_all() }
 
 pub fn Tree.position(self, id: MemberId) -> Position { Locks.position(@root_lock, @key, id) }

@@ -84,9 +84,9 @@ fn Tree.sweep(self, round: Round, most_batches: Size = Size.largest()) -> Bool {
   false
 }
 
-// Dismisses a group's latecomers, sees its leavers out, and takes its report up one level. Returns
-// false if there's no such group.
-fn Tree.settle_group(self, group: Size, cutoff: Cutoff, entries: [Entry?], seats: Size) -> Bool {
+// Dismisses a group's latecomers, sees its leavers out, and takes its report up. Returns false
+// if there's no such group.
+fn Tree.settle_group(self, group: Size, cutoff: Cutoff, entries: [Occupant?], seats: Size) -> Bool {
   require entries.size <= @width
 
   // A member is only dismissed if its own group hadn't heard from it after taking the cutoff.
@@ -104,12 +104,19 @@ fn Tree.settle_group(self, group: Size, cutoff: Cutoff, entries: [Entry?], seats
       and asked == id
   }
 
-  // A seat is only freed once its group has been told, by an arrival that brings nothing.
-  claim before Locks.finish_leaving(_, _, id) {
-    last Locks.arrive_and_wake(_, _, arrival) returned _
-      and (arrival.serial, arrival.round, arrival.tally) == (id, cutoff.round, Tally { count: 1 })
-      and any slot, held in entries { held?.id == id and arrival.place == Place { group, slot } }
+  // Only the member's own seat is vacated, and no seat is freed in any other way.
+  claim before Tree.vacate(_, id, position) {
+    position.round == cutoff.round
+      and any slot, held in entries { held?.id == id and position.seat == group * @width + slot }
   }
+
+  claim after Locks.dismiss(_, _, id) returned some(_) { Tree.vacate(_, id) called }
+  claim never uses Locks.finish_leaving except [Tree.vacate]
+
+  // If the group is then complete, its count goes to the group above, whoever completed it.
+  claim result == (Locks.cut_off returned true)
+  claim if result and group != root { Tree.pass_up(_, group, cutoff.round) called }
+  claim before Tree.vacate { Tree.pass_up never called }
 
   round = cutoff.round
   if not Locks.cut_off(@lock(group), @key, group, cutoff) { return false }
@@ -120,15 +127,9 @@ fn Tree.settle_group(self, group: Size, cutoff: Cutoff, entries: [Entry?], seats
       if Locks.dismiss(@root_lock, @key, entry.id, round) is none { continue }
     }
 
-    position = Position { round, seat: group * @width + slot, seats }
-    Locks.arrive_and_wake(@lock(group), @key, @member_arrival(entry.id, position, none))
-    Locks.finish_leaving(@root_lock, @key, entry.id)
+    @vacate(entry.id, Position { round, seat: group * @width + slot, seats }, ThroughLocks {})
   }
 
-  if group != root and Locks.report(@lock(group), @key, group, round) is some(report) {
-    arrival = @group_arrival(group, round, report)
-    Locks.arrive_and_wake(@lock(arrival.place.group), @key, arrival)
-  }
-
+  if group != root { @pass_up(group, round, ThroughLocks {}) }
   true
 }

@@ -24,25 +24,26 @@ fn finish_leave(tree: Tree, id: MemberId) {
 
 // Each step is safe to repeat, so one thread can finish what another began.
 fn Tree.see_out(self, id: MemberId) {
-  // A seat is only freed once its group has been told, by an arrival that brings nothing.
-  claim before Tree.deliver(_, arrival) {
-    last Locks.start_leaving(_, _, id) returned some(position)
-      and arrival == @member_arrival(id, position, none)
+  claim before Tree.vacate(_, leaver, vacated) {
+    leaver == id
+      and last Locks.start_leaving(_, _, id) returned some(position)
+      and vacated == position
   }
 
-  claim before Locks.finish_leaving(_, _, leaver) { leaver == id and Tree.deliver returned _ }
-  claim after Locks.start_leaving returned some(_) { Locks.finish_leaving called }
+  claim after Locks.start_leaving returned some(_) { Tree.vacate called }
+  claim never uses Locks.finish_leaving except [Tree.vacate]
 
   position = Locks.start_leaving(@root_lock, @key, id) else return
-  @vacate(id, position)
+  @vacate(id, position, Directly {})
 }
 
-// Finishes a departure that the board has begun.
-fn Tree.vacate(self, id: MemberId, position: Position) {
+// Finishes a departure that the board has begun, be it a leave, a replacement or a dismissal.
+fn Tree.vacate<W: Waker>(self, id: MemberId, position: Position, waker: W) {
+  // A seat is only freed once its group has been told, by an arrival that brings nothing.
   claim before Tree.deliver(_, arrival) { arrival == @member_arrival(id, position, none) }
   claim before Locks.finish_leaving(_, _, leaver) { leaver == id and Tree.deliver returned _ }
   claim Locks.finish_leaving called
 
-  _ = @deliver(@member_arrival(id, position, none))
+  _ = @deliver(@member_arrival(id, position, none), waker)
   Locks.finish_leaving(@root_lock, @key, id)
 }

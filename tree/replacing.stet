@@ -24,7 +24,7 @@ pub fn Tree.replace(self, id: MemberId, name: Str) -> (MemberId, Position) {
 
   Succession { vacated, successor, position } = Locks.start_replacing(@root_lock, @key, id, name)
   replacing = Replacing { tree: self, id, successor }
-  @vacate(id, vacated)
+  @vacate(id, vacated, Directly {})
   replacing.cancel_cleanup()
   (successor, position)
 }

@@ -100,14 +100,11 @@ fn Tree.late_newcomers(self, round: Round, after: MemberId) -> (List<Text>, Size
 fn Tree.help_finish(self, round: Round, seats: [Entry?]) {
   for seat, held in seats {
     if held is some(entry) and entry.is_leaving {
-      @vacate(entry.id, Position { round, seat, seats: seats.size })
+      @vacate(entry.id, Position { round, seat, seats: seats.size }, Directly {})
     }
   }
 
-  for group in reverse 1..group_count(@width, seats.size) {
-    report = Locks.report(@lock(group), @key, group, round) else continue
-    _ = @deliver(@group_arrival(group, round, report))
-  }
+  for group in reverse 1..group_count(@width, seats.size) { @pass_up(group, round, Directly {}) }
 }
 
 // The root hasn't heard from a group that has a latecomer, so this asks each group.
