@@ -9,11 +9,11 @@ import tasks { Notify }
 import ./board { Outcome, Position, Succession, Summary }
 import ./endings { Endings, ending_of }
 import ./group { Arrival, Cutoff, Group, Report, Round }
-import ./hub { Hub, Verdict, arrive_below_root }
+import ./hub { Hub, News, Verdict, arrive_below_root }
 import ./layout { Place, root }
 import ./relay { Bells, Duty, LaneBells, Visit, no_bells }
 import ./roster { Entry, MemberId }
-import ./sweep { Abandoned, Batch, Sweep }
+import ./sweep { Batch, Sweep }
 import ./tree { Tree, wake_waiters }
 import ./waiter { Waiter }
 
@@ -81,7 +81,8 @@ pub fn Barrier.join(self, name: Str) -> Member fails Broken uses Locks, tasks {
 // arrived. Others aren't held up meanwhile, so one who arrives during the call may be shown either
 // way. One who's dismissed from that round is never shown as having arrived.
 pub fn Barrier.roll_call(self) -> RollCall fails Broken uses Locks {
-  @tree.take_over()
+  // A round whose dismissal was abandoned would show only some of its latecomers.
+  @tree.take_over_dismissal()
   @tree.roll_call()
 }
 
@@ -112,7 +113,7 @@ pub fn Member.arrive(edit self, value: Int) fails Misuse | Broken uses Locks, ta
 
   @position = @tree.arrive(@id, @next_position(), value) catch Misuse.dismissed(round) {
     // Its thread may join again at once, and that round has to be out of the way.
-    @tree.take_over()
+    @tree.take_over_dismissal()
     fail Misuse.dismissed(round)
   }
 
@@ -170,27 +171,28 @@ fn Member.poll_for_summary(edit self) -> Summary? {
   claim if succeeds and result is some(summary) { was_told(old @id, old @position.round, summary) }
 
   if not @has_arrived { fail Misuse.not_arrived }
-  @collect(try @tree.outcome(@id, @position.round))
+  @collect(try @tree.outcome_after_takeover(@id, @position.round))
 }
 
 // Whether the root has given this summary, when asked about this member and round.
 internal spec fn was_told(id: MemberId, round: Round, summary: Summary) -> Bool {
-  (any Locks.outcome(_, _, asker, asked) returned found {
+  (any Locks.news(_, _, asker, asked) returned found {
     asker == id
       and asked == round
-      and found is some(outcome)
+      and found is some(:ended(outcome))
       and identical(outcome.summary, summary)
   })
     or (any Locks.check(_, _, asker, asked, _) returned found {
       asker == id
         and asked == round
         and found is some(release)
-        and identical(release.outcome.summary, summary)
+        and release.news is :ended(outcome)
+        and identical(outcome.summary, summary)
     })
     or any Locks.line_up(_, _, asker, position) returned turn {
       asker == id
         and position.round == round
-        and turn is :ended(outcome)
+        and turn is :told(:ended(outcome))
         and identical(outcome.summary, summary)
     }
 }
@@ -238,9 +240,9 @@ inline fn Member.wait_for_summary(edit self, timeout: Duration) -> Summary {
     Locks.withdraw,
     Locks.note_missed_watch,
     Locks.check,
-    Locks.outcome,
+    Locks.news,
     Tree.time_out,
-    Tree.take_over,
+    Tree.take_over_dismissal,
   ]
   claim Locks.line_up.calls.size <= 1
   claim if succeeds { Locks.withdraw.calls.size <= 1 }
@@ -251,20 +253,19 @@ inline fn Member.wait_for_summary(edit self, timeout: Duration) -> Summary {
   // Only a question about a particular round can fail it as broken, since its round may have ended
   // before the break.
   claim if fails Broken(_) {
-    Locks.outcome failed or Locks.line_up failed or Locks.check failed
+    Locks.news failed or Locks.line_up failed or Locks.check failed
   }
 
   if not @has_arrived { fail Misuse.not_arrived }
 
   // One who finds a dismissal abandoned goes on as if its own time had run out.
-  if tasks.may_wait() {
-    found = @waiter.wait(@tree, @id, @position, timeout) catch Abandoned(_) { none }
-    if found is some(outcome) { return @collect(outcome) }
+  if tasks.may_wait() and @waiter.wait(@tree, @id, @position, timeout) is some(:ended(outcome)) {
+    return @collect(outcome)
   }
 
   if tasks.is_canceled() {
     // A thread that fails with `Broken` often cancels the others. This still gives them the reason.
-    _ = @tree.look(@id, @position.round) catch Abandoned(_) { none }
+    _ = @tree.news(@id, @position.round)
     fail Canceled {}
   }
 
@@ -287,7 +288,8 @@ pub fn Member.arrive_and_wait(edit self, value: Int, timeout: Duration = forever
 // this round, its number still counts. Any thread can do this, and doing it again does nothing.
 // It doesn't wake a copy of the member that's waiting, and nor does `replace`.
 pub fn Member.leave(self) uses Locks, tasks {
-  @tree.take_over()
+  // A latecomer that an abandoned dismissal has yet to reach would otherwise escape its report.
+  @tree.take_over_dismissal()
   @tree.leave(@id)
 }
 
@@ -304,7 +306,8 @@ pub fn Member.replace(self, name: Str) -> Member fails Misuse | Broken uses Lock
       and not result.has_arrived
   }
 
-  @tree.take_over()
+  // A latecomer that an abandoned dismissal has yet to reach would otherwise get a successor.
+  @tree.take_over_dismissal()
   (id, position) = @tree.replace(@id, name)
   Member { tree: @tree, id, position, waiter: Waiter.new() }
 }

@@ -8,7 +8,7 @@ import ./group { Arrival, Group, Report, Round }
 import ./layout { Width, root }
 import ./relay { LaneBells, Relay }
 import ./roster { MemberId }
-import ./sweep { Abandoned, Sweep }
+import ./sweep { Sweep }
 
 internal type Verdict =
   // It's a repeat, or out of date, or the barrier is broken.
@@ -50,12 +50,16 @@ pub fn Hub.arrive(edit self, arrival: Arrival) -> Verdict {
   :ended_with_sleepers(bells)
 }
 
-// Returns how a member's round ended, or none if there's nothing to do but wait for that.
-pub inline fn Hub.outcome(self, id: MemberId, round: Round) -> Outcome? {
-  @board.outcome(id, round) else {
-    if @is_abandoned() { fail Abandoned {} }
-    none
-  }
+// Why a member has nothing more to wait for.
+internal type News =
+  | ended(Outcome)
+  // The round's dismissal has been abandoned, so it won't end until someone takes that over.
+  | abandoned
+
+// Returns none if there's nothing to do but wait for the member's round to end.
+pub inline fn Hub.news(self, id: MemberId, round: Round) -> News? {
+  if @board.outcome(id, round) is some(outcome) { return :ended(outcome) }
+  if @is_abandoned() { :abandoned } else { none }
 }
 
 pub fn Hub.is_abandoned(self) -> Bool { @board.is_dismissing and @sweep.is_abandoned }

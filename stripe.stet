@@ -4,10 +4,10 @@
 part of barrier
 
 // What a member finds as it begins to wait.
-internal type Turn = ended(Outcome) | waiting(Duty) | shares_threads
+internal type Turn = told(News) | waiting(Duty) | shares_threads
 
-// What a waiter finds once its round has ended, with the bells that it has to ring.
-internal data Release { outcome: Outcome, bells: Bells }
+// What ends a wait in the relay, with the bells that the waiter has to ring if its round has ended.
+internal data Release { news: News, bells: Bells = no_bells }
 
 // The round that's under way, who has each seat or is taking it over, and the latest id given out.
 internal data Seating { round: Round, seats: List<Entry?>, last_id: MemberId }
@@ -242,28 +242,28 @@ internal fn Stripe.position(self, _lock: Int, key: Notify, id: MemberId) -> Posi
   @hub(key).board.position(id)
 }
 
-internal fn Stripe.outcome(self, _lock: Int, key: Notify, id: MemberId, round: Round) -> Outcome?
-    fails Abandoned | Misuse | Broken uses nothing {
-  hub = @hubs.get(key) else return @endings.get(key).outcome(id, round)
-  hub.outcome(id, round)
+internal fn Stripe.news(self, _lock: Int, key: Notify, id: MemberId, round: Round) -> News?
+    fails Misuse | Broken uses nothing {
+  hub = @hubs.get(key) else return :ended(@endings.get(key).outcome(id, round))
+  hub.news(id, round)
 }
 
-// Gives a waiter its part in the relay, unless its round has ended.
+// Gives a waiter its part in the relay, unless there's already news of its round.
 internal fn Stripe.line_up(
   edit self,
   _lock: Int,
   key: Notify,
   id: MemberId,
   position: Position,
-) -> Turn fails Abandoned | Misuse | Broken uses tasks {
-  edit hub = @hubs.get(key) else return :ended(@endings.get(key).outcome(id, position.round))
-  if hub.outcome(id, position.round) is some(outcome) { return :ended(outcome) }
+) -> Turn fails Misuse | Broken uses tasks {
+  edit hub = @hubs.get(key) else return :told(:ended(@endings.get(key).outcome(id, position.round)))
+  if hub.news(id, position.round) is some(news) { return :told(news) }
   visit = Visit { round: position.round, seat: position.seat, unit: tasks.current_unit() }
   if hub.relay.shares_threads(visit) { return :shares_threads }
   :waiting(hub.relay.line_up(hub.board.round, position.seat, hub.board.roster.first_gap()))
 }
 
-// Returns none if the waiter's round hasn't ended.
+// Like `news`, for a waiter that has a part in the relay.
 internal fn Stripe.check(
   self,
   _lock: Int,
@@ -271,11 +271,12 @@ internal fn Stripe.check(
   id: MemberId,
   round: Round,
   duty: Duty,
-) -> Release? fails Abandoned | Misuse | Broken uses nothing {
-  hub = @hubs.get(key)
-    else return Release { outcome: @endings.get(key).outcome(id, round), bells: no_bells }
+) -> Release? fails Misuse | Broken uses nothing {
+  hub = @hubs.get(key) else return Release { news: :ended(@endings.get(key).outcome(id, round)) }
 
-  Release { outcome: try hub.outcome(id, round), bells: hub.relay.bells_for(round, duty) }
+  news = try hub.news(id, round)
+  if news is :abandoned { return Release { news } }
+  Release { news, bells: hub.relay.bells_for(round, duty) }
 }
 
 // Takes a waiter's duty back. If it's too late for that, returns the bells that it still has to

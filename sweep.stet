@@ -1,8 +1,5 @@
 // How far a round's dismissal has got. That's kept at the root, and not by the task that began it,
-// so that any other can carry on from there if that one is stopped.
-//
-// It goes over the groups in batches, from the last to the root. So a group's turn comes after
-// those below it have reported.
+// so that any other can carry on from there. tree/dismissing.stet explains the stages.
 
 import ./board { Board }
 import ./group { Cutoff, Round }
@@ -11,6 +8,10 @@ import ./roster { Entry, MemberId }
 
 // That's about a millisecond's work, which fits in any CPU limit.
 const seats_per_batch = 1024
+
+// Joins can be quicker than dismissals, so a flood of them mustn't have the whole of a pass. The
+// round is sealed early once more than this many have joined.
+const most_newcomers = 1024
 
 // A seat's entry without its name, which would take longer to copy than all the rest.
 internal data Occupant { id: MemberId, is_leaving: Bool }
@@ -33,9 +34,6 @@ internal data Batch {
 pub fn Batch.entries_of(self, width: Width, group: Size) -> [Occupant?] {
   @entries[(group - @first_group) * width..].first_items(width)
 }
-
-// The task that was dismissing was stopped, so whoever finds this has to take over.
-internal data Abandoned {}
 
 internal data Sweep {
   groups_left: Size = 0,
@@ -72,9 +70,7 @@ pub fn Sweep.finish_batch(edit self, width: Width, edit board: Board, round: Rou
   if board.cutoff(round) is none or number != @batches_done { return }
   @batches_done += 1
   @groups_left = @first_in_batch(width)
-
-  // Joins can be quicker than dismissals, so a flood of them mustn't have the whole of a pass.
-  if @groups_left == 0 or board.last_id - @last_id > seats_per_batch { board.seal(round) }
+  if @groups_left == 0 or board.last_id - @last_id > most_newcomers { board.seal(round) }
   if @groups_left == 0 { @groups_left = group_count(width, board.roster.seats.size) }
 }
 

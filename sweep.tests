@@ -39,7 +39,7 @@ test "a thread that's still in an earlier round neither gets a batch nor finishe
 
 test "a flood of newcomers seals the round before the first pass is over" {
   var board = dismissing_board(3 * seats_per_batch), sweep = Sweep.new(4, board)
-  for _ in 0..seats_per_batch { _ = board.admit("new") }
+  for _ in 0..most_newcomers { _ = board.admit("new") }
   sweep.finish_batch(4, edit board, 0, 0)
   expect not board.is_sealed
   _ = board.admit("new")

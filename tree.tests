@@ -131,7 +131,7 @@ fn Trial.is_quiet(self) -> Bool {
 
 fn Trial.collect(edit self) {
   for edit member in @members {
-    outcome = @tree.outcome(member.id, @round) else panic("the round has ended")
+    outcome = @tree.outcome_after_takeover(member.id, @round) else panic("the round has ended")
     expect outcome.summary.total == @total and outcome.summary.numbers == @numbers
     member.position = outcome.next
     member.has_arrived = false
@@ -171,7 +171,7 @@ fn Trial.take_random_step(edit self, edit rng: random.Rng, usual_size: Size) {
     9..=13 => if late is some(index) { @arrive(index, rng.below(2001) - 1000) }
     14 if count > 0 and @is_everyone_in() => {
       @tree.time_out(@members[0].id, @round)
-      expect @tree.outcome(@members[0].id, @round) is not none
+      expect @tree.outcome_after_takeover(@members[0].id, @round) is not none
     }
     15..=20 if not @departures.is_empty() => @go_on_leaving(rng.below(@departures.size))
     21 if count > 0 => @start_replacing(rng.below(count))
@@ -201,7 +201,7 @@ test "a tree agrees with a plain list, however long its reports are held up" (
   waiter = trial.members[trial.members.size - 1].id
   latecomers = trial.members.filter(member => not member.has_arrived).map(member => member.name)
   expect trial.tree.time_out(waiter, trial.round) fails :timed_out(_)
-  expect trial.tree.outcome(waiter, trial.round) fails :timed_out(late)
+  expect trial.tree.outcome_after_takeover(waiter, trial.round) fails :timed_out(late)
     and late == Timeout { round: trial.round, latecomers }
 }
 
@@ -232,7 +232,7 @@ test "whatever is held up, a timeout dismisses just those who haven't arrived, i
     }
 
     trial.tree.time_out(waiter, round)
-    expect trial.tree.outcome(waiter, round)?.summary.dismissed_names() == names
+    expect trial.tree.outcome_after_takeover(waiter, round)?.summary.dismissed_names() == names
     trial.members.retain(member => member.has_arrived)
     trial.compare()
     for late in latecomers {
@@ -270,7 +270,7 @@ test "an arrival that misses the cutoff is dismissed, though the timeout has got
   (id, position) = tree.join("new")
   _ = tree.arrive(id, position, 2)
   tree.time_out(id, 0)
-  summary = tree.outcome(id, 0)?.summary else panic("the round has ended")
+  summary = tree.outcome_after_takeover(id, 0)?.summary else panic("the round has ended")
   expect (summary.total, summary.numbers) == (7, 2) and summary.dismissed_names() == ["m0", "m3"]
 }
 
@@ -289,7 +289,7 @@ test "a timeout waits for a join to make its group, and then dismisses the newco
     },
   )
 
-  expect tree.outcome(waiter, 0)?.summary.dismissed_names() == ["m1", "slow"]
+  expect tree.outcome_after_takeover(waiter, 0)?.summary.dismissed_names() == ["m1", "slow"]
   expect tree.arrive(id, position, 1) fails :dismissed(0)
 }
 
@@ -303,7 +303,7 @@ test "the old member's own leave can finish a replacement that's held up" {
   trial.compare()
   for _ in 0..2 { trial.go_on_leaving(0) }
   for member in trial.members { _ = trial.tree.arrive(member.id, member.position, 1) }
-  expect trial.tree.outcome(trial.members[2].id, 0)?.summary.total == 3
+  expect trial.tree.outcome_after_takeover(trial.members[2].id, 0)?.summary.total == 3
 }
 
 // Three members in groups of two, so that the last is alone below the root. They've all arrived,
@@ -328,7 +328,7 @@ test "a round with no latecomers doesn't time out, even if a report or a departu
   trial.join()
   trial.start_leaving(3)
   trial.tree.time_out(trial.members[0].id, 0)
-  expect trial.tree.outcome(trial.members[0].id, 0)?.summary.total == 3
+  expect trial.tree.outcome_after_takeover(trial.members[0].id, 0)?.summary.total == 3
   expect trial.deliver(trial.in_flight.remove(0)) is :refused
 }
 
@@ -348,7 +348,7 @@ test "a newcomer's report isn't lost if those who are first in the groups above 
 
   for group in 1..=2 { Locks.ensure_group(tree.lock(group), tree.key, 2, group) }
   for (other, seat) in slow { _ = tree.arrive(other, seat, 1) }
-  expect tree.outcome(id, 0)?.summary.total == 106
+  expect tree.outcome_after_takeover(id, 0)?.summary.total == 106
 }
 
 test "a timeout finds the late among those who have joined since its roll call" {

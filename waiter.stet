@@ -3,8 +3,9 @@
 
 import tasks
 import ./barrier { Locks, Release, was_told }
-import ./board { Broken, Outcome, Position }
+import ./board { Broken, Position }
 import ./group { Round }
+import ./hub { News }
 import ./relay { Duty, Leader, ring }
 import ./roster { MemberId }
 import ./tree { Tree }
@@ -18,7 +19,7 @@ pub const longest_nap = 10ms
 const yields_per_watch = 300
 const yields_per_seat = 50
 
-// Hands a duty back, or carries it out, if its waiter times out, fails or is stopped.
+// Hands a duty back, or carries it out, if its waiter stops waiting before it has an outcome.
 unique type Post { tree: Tree, round: Round, duty: Duty } cleanup withdraw(tree, round, duty)
 
 fn withdraw(tree: Tree, round: Round, duty: Duty) { ring(tree.withdraw(round, duty)) }
@@ -28,37 +29,39 @@ pub type Waiter { uses_relay: Bool = true }
 
 pub fn Waiter.new() -> Waiter { Waiter {} }
 
-// Returns the outcome of the member's round, or none if time runs out or the task is canceled. It
-// fails with `Abandoned` if the round won't end by itself.
+// Returns the news of the member's round, or none if time runs out or the task is canceled first.
 pub fn Waiter.wait(
   edit self,
   tree: Tree,
   id: MemberId,
   position: Position,
   timeout: Duration,
-) -> Outcome? {
-  claim if succeeds and result is some(outcome) { was_told(id, position.round, outcome.summary) }
+) -> News? {
+  claim if succeeds and result is some(:ended(outcome)) {
+    was_told(id, position.round, outcome.summary)
+  }
+
   claim if fails Broken(_) {
-    Locks.outcome failed or Locks.line_up failed or Locks.check failed
+    Locks.news failed or Locks.line_up failed or Locks.check failed
   }
 
   round = position.round
   if @uses_relay and relay.suits(position.seats) {
     match tree.line_up(id, position) {
-      :ended(outcome) => return outcome
+      :told(news) => return news
       :shares_threads => @uses_relay = false
       :waiting(duty) => return tasks.limit_waits(timeout, () => {
-        serve(tree, id, round, duty) else listen(tree, forever, () => tree.look(id, round))
+        serve(tree, id, round, duty) else listen(tree, forever, () => tree.news(id, round))
       })
     }
   }
 
-  listen(tree, timeout, () => tree.look(id, round))
+  listen(tree, timeout, () => tree.news(id, round))
 }
 
 // Waits in the way that a duty calls for. Returns none if it has to give the duty up.
-fn serve(tree: Tree, id: MemberId, round: Round, duty: Duty) -> Outcome? {
-  claim if succeeds and result is some(outcome) { was_told(id, round, outcome.summary) }
+fn serve(tree: Tree, id: MemberId, round: Round, duty: Duty) -> News? {
+  claim if succeeds and result is some(:ended(outcome)) { was_told(id, round, outcome.summary) }
 
   post = Post { tree, round, duty }
   release = try match duty {
@@ -72,9 +75,10 @@ fn serve(tree: Tree, id: MemberId, round: Round, duty: Duty) -> Outcome? {
     :outsider => none
   }
 
+  if release.news is :abandoned { return release.news }
   ring(release.bells)
   post.cancel_cleanup()
-  release.outcome
+  release.news
 }
 
 // Sleeps on the barrier's key until `look` finds something.

@@ -51,12 +51,12 @@ test "a waiter reads the root once for each time that it wakes" {
   gate = Barrier.new()
   count = each(16, 50)
   var members = settled_members(gate, count), last = members.remove(0)
-  polls = Locks.outcome.calls.size
+  polls = Locks.news.calls.size
   _ = cross(members, _ => forever, () => last.arrive(1) catch e { panic("{e}") })
 
   // Each of the three leaders also looks as its watch ends, and as it goes to sleep.
   expect Locks.check.calls.size == members.size + 3 * 2
-  expect Locks.outcome.calls.size == polls
+  expect Locks.news.calls.size == polls
   expect Locks.withdraw never called
 }
 

@@ -1,15 +1,25 @@
-// Ending a round without its latecomers.
+// Ending a round without its latecomers. A dismissal has these stages.
 //
-// A latecomer is dismissed by being made to leave. Arrivals don't pass the root, so its own group
-// has to settle whether it's late: first that's given a cutoff, after which it takes no number from
-// the member. Then the board records the dismissal, and only then is the group told of a departure,
-// so the round can't end without the member's name.
+// 1. It *begins* when a timeout finds the quorum met. No timeout can then break that round.
+// 2. It *sweeps* the groups in batches, from the last to the root, so that a group's turn comes
+//    after those below it. Going over them all once is a *pass*. `settle_group` is one group's
+//    turn.
+// 3. The round is *sealed* after the first pass, or sooner if newcomers flood in. Until then they
+//    can join it and arrive. From then on the board dismisses them as they join, so the passes end.
+// 4. It's over when the round ends, in the ordinary way, or the barrier breaks.
 //
-// Newcomers can join that round, and arrive in it, until it's sealed. That's by the end of the
-// first pass over its groups, and the board then dismisses any more as they join. So the passes
-// end.
+// The timeout that began it normally finishes it, with any others that are settling that round. If
+// its task is stopped, its cleanup *abandons* the dismissal: it shuts the latecomers out, wakes the
+// waiters, and sweeps as much as it has time for. The rest is *taken over* by the first of these:
+// - A wait or a poll. The root tells it `:abandoned`, so that nobody sleeps on a round that won't
+//   end by itself. A wait goes on as if its own time had run out, unless it has been canceled.
+// - A roll call, a leave or a replacement, before it does its own job. Each would otherwise find
+//   some latecomers dismissed and others still members.
+// - A latecomer's arrival, once it has been refused. Its thread may join again at once, and would
+//   be dismissed again if that round were still open.
 //
-// A large dismissal whose task is stopped is left for whoever next needs it to be over.
+// A join, a break and a drop never take over. The root remembers how far the sweep has got
+// (sweep.stet), so if one who takes over is stopped too, the next carries on from there.
 
 part of tree
 
@@ -50,12 +60,20 @@ pub fn Tree.abandon(self, round: Round) {
 }
 
 // Finishes any dismissal that has been abandoned, unless that would mean waiting for a join.
-pub fn Tree.take_over(self) {
+pub fn Tree.take_over_dismissal(self) {
   // It never begins one.
   claim Locks.start_dismissing never called
 
   if @quorum is none { return }
   if Locks.abandoned_round(@root_lock, @key) is some(round) { _ = @sweep(round) }
+}
+
+// Returns how a member's round ended, or none if it hasn't. That's one read of the root, unless the
+// round's dismissal has been abandoned, and then it can take as long as the whole of that.
+pub fn Tree.outcome_after_takeover(self, id: MemberId, round: Round) -> Outcome? {
+  if (try @news(id, round)) is :ended(outcome) { return outcome }
+  @take_over_dismissal()
+  if @news(id, round) is some(:ended(outcome)) { outcome } else { none }
 }
 
 // Carries a dismissal on. Returns true once the round has ended or broken, and false if it stops
@@ -84,8 +102,13 @@ fn Tree.sweep(self, round: Round, most_batches: Size = Size.largest()) -> Bool {
   false
 }
 
-// Dismisses a group's latecomers, sees its leavers out, and takes its report up. Returns false
-// if there's no such group.
+// Dismisses a group's latecomers, sees its leavers out, and takes its report up. Returns false if
+// there's no such group.
+//
+// A latecomer is dismissed by being made to leave. Arrivals don't pass the root, so its own group
+// has to settle whether it's late: first that's given a cutoff, after which it takes no number from
+// the member. Then the board records the dismissal, and only then is the group told of a departure,
+// so the round can't end without the member's name.
 fn Tree.settle_group(self, group: Size, cutoff: Cutoff, entries: [Occupant?], seats: Size) -> Bool {
   require entries.size <= @width
 

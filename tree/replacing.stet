@@ -8,7 +8,7 @@ part of tree
 // Returns the successor's id and position.
 pub fn Tree.replace(self, id: MemberId, name: Str) -> (MemberId, Position) {
   // It takes the locks of a leave, and only fails if the board refuses it.
-  claim never uses Locks except [Locks.start_replacing, Tree.vacate, abandon_replacement]
+  claim never uses Locks except [Locks.start_replacing, Tree.vacate, see_both_out]
   claim Locks.start_replacing.calls.size == 1 and fails == (Locks.start_replacing failed)
 
   // The old member is seen out before anyone is given its successor.
@@ -31,9 +31,9 @@ pub fn Tree.replace(self, id: MemberId, name: Str) -> (MemberId, Position) {
 
 // A replacement that's stopped never returns its successor, so that has to leave too.
 unique type Replacing { tree: Tree, id: MemberId, successor: MemberId }
-  cleanup abandon_replacement(tree, id, successor)
+  cleanup see_both_out(tree, id, successor)
 
-fn abandon_replacement(tree: Tree, id: MemberId, successor: MemberId) {
+fn see_both_out(tree: Tree, id: MemberId, successor: MemberId) {
   finish_leave(tree, id)
   finish_leave(tree, successor)
 }

@@ -48,12 +48,12 @@ pub fn Tree.time_out(self, id: MemberId, round: Round) {
 
   // It goes on until the round is over, or the board fails it.
   claim fails
-    or Tree.outcome returned some(_)
+    or Tree.outcome_after_takeover returned some(_)
     or any Locks.seating returned seating { seating.round != round }
 
   // A pass settles the round, unless another thread is partway through a call.
-  while @outcome(id, round) is none {
-    // After a break, it's for `outcome` to say whether this round ended first.
+  while @outcome_after_takeover(id, round) is none {
+    // After a break, it's for the loop's test to say whether this round ended first.
     Seating { round: current, seats, last_id } = Locks.seating(@root_lock, @key) catch _ {
       continue
     }

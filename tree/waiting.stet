@@ -2,16 +2,9 @@
 
 part of tree
 
-// Returns none if the round hasn't ended, even after taking over any dismissal that was abandoned.
-pub fn Tree.outcome(self, id: MemberId, round: Round) -> Outcome? {
-  @look(id, round) catch Abandoned(_) {
-    @take_over()
-    @look(id, round) catch Abandoned(_) { none }
-  }
-}
-
-pub fn Tree.look(self, id: MemberId, round: Round) -> Outcome? {
-  Locks.outcome(@root_lock, @key, id, round)
+// Reads the root once.
+pub fn Tree.news(self, id: MemberId, round: Round) -> News? {
+  Locks.news(@root_lock, @key, id, round)
 }
 
 pub fn Tree.line_up(self, id: MemberId, position: Position) -> Turn {
