@@ -12,7 +12,7 @@ import ./group { Arrival, Cutoff, Group, Report, Round }
 import ./hub { Hub, News, Verdict, arrive_below_root }
 import ./layout { Place, root }
 import ./relay { Bells, Duty, LaneBells, Visit, no_bells }
-import ./roster { Entry, MemberId }
+import ./roster { Entry, MemberId, RollLine }
 import ./sweep { Batch, Sweep }
 import ./tree { Tree, wake_waiters }
 import ./waiter { Waiter }
@@ -81,6 +81,8 @@ pub fn Barrier.join(self, name: Str) -> Member fails Broken uses Locks, tasks {
 // arrived. Others aren't held up meanwhile, so one who arrives during the call may be shown either
 // way. One who's dismissed from that round is never shown as having arrived.
 pub fn Barrier.roll_call(self) -> RollCall fails Broken uses Locks {
+  claim if succeeds { last Tree.roll_call returned result }
+
   // A round whose dismissal was abandoned would show only some of its latecomers.
   @tree.take_over_dismissal()
   @tree.roll_call()

@@ -2,7 +2,7 @@
 
 import ./group { Cutoff, Round, Tally }
 import ./layout { Width, later_seats_are_no_shallower, levels_above_seat }
-import ./roster { Entry, MemberId, Roster, is_staying }
+import ./roster { Entry, MemberId, RollLine, Roster, is_staying, line_of }
 
 // Why a barrier can't be used any more.
 pub type Broken =
@@ -352,20 +352,21 @@ pub fn Board.position(self, id: MemberId) -> Position {
   fail Misuse.dismissed(parting.next.round)
 }
 
-// Returns the seat and the entry of each member whose id is above this, in the order in which they
-// joined. That includes successors who have yet to be given their seats.
-pub fn Board.newcomers(self, after: MemberId) -> List<(Size, Entry)> {
-  var found = List<(Size, Entry)>()
+// Returns a line for each member whose id is above this, in the order in which they joined. That
+// includes successors who have yet to be given their seats.
+pub fn Board.newcomers(self, after: MemberId) -> List<RollLine> {
+  var found = List<RollLine>()
   for id in after + 1..=@last_id {
     seat = @roster.seat_of(id) else continue
-    found.push((seat, @roster.seats[seat] else panic("a member's seat isn't empty")))
+    entry = @roster.seats[seat] else panic("a member's seat isn't empty")
+    found.push(line_of(entry, seat))
   }
 
   for seat, successor in @roster.successors {
-    if successor.id > after { found.push((seat, successor)) }
+    if successor.id > after { found.push(line_of(successor, seat)) }
   }
 
-  found.sort_by_int(((_, entry)) => entry.id)
+  found.sort_by_int(line => line.id)
   found
 }
 

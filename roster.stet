@@ -196,25 +196,39 @@ pub fn Roster.close_gaps(edit self) {
   @has_gaps = false
 }
 
-// Returns the id and the seat of each member that's staying, in the order in which they joined.
-pub fn in_joining_order(seats: [Entry?]) -> List<(MemberId, Size)> {
-  claim result.size == seats.count(is_staying)
-  claim every (id, seat) in result {
-    seat < seats.size and is_staying(seats[seat]) and seats[seat]?.id == id
+// A member's line on a roll. Only its group knows whether it has arrived, so that's filled in
+// later.
+internal data RollLine { id: MemberId, name: Text, seat: Size, has_arrived: Bool = false }
+
+pub fn line_of(take entry: Entry, seat: Size) -> RollLine {
+  RollLine { id: entry.id, name: take entry.name, seat }
+}
+
+// Returns a line for each member that's staying, in the order in which they joined.
+pub fn in_joining_order(take seats: List<Entry?>) -> List<RollLine> {
+  claim result.size == (old seats).count(is_staying)
+  claim every line in result {
+    line.seat < (old seats).size
+      and (old seats)[line.seat] == Entry { id: line.id, name: line.name }
+      and not line.has_arrived
   }
 
-  claim every seat, held in seats {
-    if held is some(entry) and not entry.is_leaving { result.has((entry.id, seat)) }
+  claim every seat, held in old seats {
+    if held is some(entry) and not entry.is_leaving {
+      result.has(RollLine { id: entry.id, name: entry.name, seat })
+    }
   }
 
-  claim every at in 1..result.size { result[at - 1].0 <= result[at].0 }
+  claim every at in 1..result.size { result[at - 1].id <= result[at].id }
 
-  var found = List<(MemberId, Size)>()
-  for seat, held in seats {
-    if held is some(entry) and not entry.is_leaving { found.push((entry.id, seat)) }
+  var found = List<RollLine>()
+  found.reserve(seats.size)
+  for seat, held in take seats {
+    entry = take held else continue
+    if not entry.is_leaving { found.push(line_of(entry, seat)) }
   }
 
-  found.sort_by_int(((id, _)) => id)
+  found.sort_by_int(line => line.id)
   found
 }
 

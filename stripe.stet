@@ -12,8 +12,8 @@ internal data Release { news: News, bells: Bells = no_bells }
 // The round that's under way, who has each seat or is taking it over, and the latest id given out.
 internal data Seating { round: Round, seats: List<Entry?>, last_id: MemberId }
 
-// The latest members to join, each with its seat, and how many seats there now are.
-internal data Newcomers { members: List<(Size, Entry)>, seats: Size }
+// The latest members to join, and how many seats there now are.
+internal data Newcomers { members: List<RollLine>, seats: Size }
 
 // What holds for all of a barrier's lower groups at one lock. A stopped task has time to leave one
 // at each lock, and not to visit each group.
@@ -293,6 +293,12 @@ internal fn Stripe.note_missed_watch(edit self, _lock: Int, key: Notify) {
 }
 
 internal fn Stripe.seating(self, _lock: Int, key: Notify) -> Seating fails Broken uses nothing {
+  claim if succeeds {
+    @hubs.get(key) is some(hub)
+      and result.round == hub.board.round
+      and result.seats == hub.board.roster.with_successors_seated()
+  }
+
   current = @hub(key).board
   current.check_unbroken()
   seats = current.roster.with_successors_seated()

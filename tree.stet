@@ -24,11 +24,11 @@ import ./board { Broken, Misuse, Outcome, Position, Succession, Timeout }
 import ./group { Arrival, Cutoff, Report, Round, Tally }
 import ./hub { News }
 import ./layout {
-  Place, Width, depth, depth_of_seat, group_count, levels_above, place_of_group, place_of_seat,
-  root,
+  Place, Width, depth_of_seat, group_count, levels_above, levels_above_seat, place_of_group,
+  place_of_seat, root,
 }
 import ./relay { Bells, Duty, LaneBells, ring }
-import ./roster { Entry, MemberId, in_joining_order }
+import ./roster { Entry, MemberId, RollLine, in_joining_order }
 import ./sweep { Occupant }
 
 pub type Quorum = Int where it >= 1

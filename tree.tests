@@ -4,6 +4,7 @@
 import random
 import ./barrier { locks }
 import ./hub { Verdict }
+import ./layout { depth }
 
 with Locks = locks()
 

@@ -1,5 +1,6 @@
 // Finding out who has arrived. The root knows who the members are, but only a member's own group
-// knows whether it has arrived, so each is asked in turn.
+// knows whether it has arrived, so each is asked in turn. `call_roll` does that for a user's roll
+// call, and for a timeout's.
 
 part of tree
 
@@ -17,82 +18,122 @@ pub fn RollCall.latecomers(self) -> List<Text> {
 }
 
 pub fn Tree.roll_call(self) -> RollCall {
+  // It lists each member once, in joining order, as the root last gave them.
+  claim if succeeds {
+    last Locks.seating returned seating
+      and result.round == seating.round
+      and @lists(result.members, in_joining_order(seating.seats))
+  }
+
+  claim before Tree.call_roll(_, round, members) {
+    last Locks.seating returned seating
+      and (round, members) == (seating.round, in_joining_order(seating.seats))
+  }
+
   // The groups' word only stands by itself if the board then says that nobody can be dismissed.
   claim before Locks.has_dismissed_since(_, _, asked) {
     last Tree.call_roll(_, round, _) returned _ and asked == round
   }
 
+  // Otherwise it's only repeated for those who are still members of that round.
   claim if succeeds {
-    last Locks.has_dismissed_since returned false or last Tree.revise_roll returned result
+    last Tree.call_roll(_, round, _) returned roll
+      and if last Locks.has_dismissed_since returned false {
+        result.round == round and has_same_arrivals(result.members, roll)
+      } else {
+        last Locks.seating returned now and every at, line in in_joining_order(now.seats) {
+          result.members.get(at)?.has_arrived
+            == (now.round == round and is_marked_arrived(roll, line.id))
+        }
+      }
   }
 
   Seating { round, seats, .. } = Locks.seating(@root_lock, @key)
-  roll = @call_roll(round, seats)
+  roll = @call_roll(round, in_joining_order(seats))
 
   // This fails after a break, which would have removed the record of who had arrived.
-  if not Locks.has_dismissed_since(@root_lock, @key, round) { return roll }
-  @revise_roll(roll, seats)
+  if not Locks.has_dismissed_since(@root_lock, @key, round) { return @show_roll(round, roll) }
+
+  // If the round is a later one, any arrival in it has come during this call, and needn't be shown.
+  now = Locks.seating(@root_lock, @key)
+  members = in_joining_order(now.seats)
+  @show_roll(now.round, if now.round == round { revise_roll(roll, members) } else { members })
 }
 
-// A group takes a dismissal for an arrival, so its word is only good for one who is still a member
-// afterward. This lists those who are members now. If the round is a later one, any arrival in it
-// has come during the roll call, and needn't be shown.
-fn Tree.revise_roll(self, roll: RollCall, seats: [Entry?]) -> RollCall {
-  Seating { round, seats: seats_now, .. } = Locks.seating(@root_lock, @key)
-  var arrived = Set<MemberId>()
-  if round == roll.round {
-    for at, (id, _) in in_joining_order(seats) {
-      if roll.members[at].has_arrived { arrived.add(id) }
-    }
+// Fills in each line with what its member's own group says of it in this round.
+fn Tree.call_roll(self, round: Round, take roll: List<RollLine>) -> List<RollLine> {
+  claim result.size == (old roll).size and Locks.has_arrived.calls.size == result.size
+  claim every at, line in result {
+    line == RollLine { ..(old roll)[at], has_arrived: line.has_arrived }
+      and @is_answer(line, Locks.has_arrived.calls[at], round)
   }
 
-  members = in_joining_order(seats_now).map(((id, seat)) => {
-    entry = seats_now[seat] else panic("a member's seat isn't empty")
-    Attendance {
-      name: entry.name,
-      depth: depth_of_seat(@width, seat),
-      has_arrived: arrived.has(id),
-    }
-  })
+  for done, edit line in roll {
+    invariant Locks.has_arrived.calls.size == done
 
-  RollCall { round, members }
-}
-
-fn Tree.call_roll(self, round: Round, seats: [Entry?]) -> RollCall {
-  spec order = in_joining_order(seats)
-
-  // Each member is listed once, with what its own group said of it in this round.
-  claim result.round == round
-    and result.members.size == order.size
-    and Locks.has_arrived.calls.size == order.size
-  claim every at, member in result.members {
-    @is_answer(member, Locks.has_arrived.calls[at], round, order[at].0, order[at].1)
-      and seats[order[at].1]?.name == member.name
+    place = place_of_seat(@width, line.seat)
+    line.has_arrived = Locks.has_arrived(@lock(place.group), @key, place, round, line.id)
   }
 
-  var members = List<Attendance>()
-  for done, (id, seat) in in_joining_order(seats) {
-    invariant members.size == done and Locks.has_arrived.calls.size == done
-
-    entry = seats[seat] else panic("a member's seat isn't empty")
-    place = place_of_seat(@width, seat)
-    has_arrived = Locks.has_arrived(@lock(place.group), @key, place, round, id)
-    members.push(Attendance { name: entry.name, depth: depth(@width, place.group), has_arrived })
-  }
-
-  RollCall { round, members }
+  roll
 }
 
 spec fn Tree.is_answer(
   self,
-  member: Attendance,
+  line: RollLine,
   call: CallOf<Locks.has_arrived>,
   round: Round,
-  id: MemberId,
-  seat: Size,
 ) -> Bool {
-  call.args.place == place_of_seat(@width, seat)
+  call.args.place == place_of_seat(@width, line.seat)
     and call.args.round == round
-    and call.args.id == id
-    and call.result == member.has_arrived
+    and call.args.id == line.id
+    and call.result == line.has_arrived
+}
+
+// A group takes a dismissal for an arrival, so its word is only good for one who is still a member
+// afterward. This carries what the groups said over to those who are members now.
+fn revise_roll(called: [RollLine], take members: List<RollLine>) -> List<RollLine> {
+  claim result.size == (old members).size
+  claim every at, line in result {
+    line == RollLine { ..(old members)[at], has_arrived: line.has_arrived }
+      and line.has_arrived == is_marked_arrived(called, line.id)
+  }
+
+  var arrived = Set<MemberId>()
+  for line in called {
+    if line.has_arrived { arrived.add(line.id) }
+  }
+
+  for edit line in members { line.has_arrived = arrived.has(line.id) }
+  members
+}
+
+spec fn is_marked_arrived(roll: [RollLine], id: MemberId) -> Bool {
+  roll.any(line => line.id == id and line.has_arrived)
+}
+
+// Puts a roll in the form that users see.
+fn Tree.show_roll(self, round: Round, take roll: List<RollLine>) -> RollCall {
+  claim result.round == round
+  claim @lists(result.members, old roll) and has_same_arrivals(result.members, old roll)
+
+  var members = List<Attendance>()
+  members.reserve(roll.size)
+  for line in take roll {
+    RollLine { name, seat, has_arrived, .. } = take line
+    members.push(Attendance { name, depth: depth_of_seat(@width, seat), has_arrived })
+  }
+
+  RollCall { round, members }
+}
+
+spec fn Tree.lists(self, members: [Attendance], roll: [RollLine]) -> Bool {
+  members.size == roll.size and every at, member in members {
+    member.name == roll[at].name and member.depth == levels_above_seat(@width, roll[at].seat)
+  }
+}
+
+spec fn has_same_arrivals(members: [Attendance], roll: [RollLine]) -> Bool {
+  members.size == roll.size
+    and every at, member in members { member.has_arrived == roll[at].has_arrived }
 }

@@ -7,7 +7,7 @@ part of tree
 // Settles a round for a member whose time is up, so that afterward it has either ended or broken.
 pub fn Tree.time_out(self, id: MemberId, round: Round) {
   // It only breaks the barrier to name the latecomers in a roll call of this round's members.
-  claim before Tree.call_roll(_, asked, seats) {
+  claim before Tree.late_members(_, asked, seats) {
     asked == round
       and last Locks.seating returned seating
       and seating.round == round
@@ -16,16 +16,16 @@ pub fn Tree.time_out(self, id: MemberId, round: Round) {
 
   // If that has none, it names those who have joined since.
   claim before Tree.late_newcomers(_, asked, _) {
-    asked == round and last Tree.call_roll returned roll and roll.latecomers().is_empty()
+    asked == round and last Tree.late_members returned absent and absent.is_empty()
   }
 
   claim before Tree.break_with(_, reason) {
     reason is :timed_out(late)
       and late.round == round
       and not late.latecomers.is_empty()
-      and last Tree.call_roll returned roll
-      and (late.latecomers == roll.latecomers()
-        or (roll.latecomers().is_empty()
+      and last Tree.late_members returned absent
+      and (late.latecomers == absent
+        or (absent.is_empty()
           and last Tree.late_newcomers returned some((names, _))
           and late.latecomers == names))
   }
@@ -33,8 +33,8 @@ pub fn Tree.time_out(self, id: MemberId, round: Round) {
   // It dismisses them instead if the round's groups have as many numbers as the quorum.
   claim before Tree.has_quorum(_, asked, seats) {
     asked == round
-      and last Tree.call_roll(_, _, called) returned roll
-      and if roll.latecomers().is_empty() {
+      and last Tree.late_members(_, _, called) returned absent
+      and if absent.is_empty() {
         last Tree.late_newcomers returned some((_, seats_now)) and seats == seats_now
       } else {
         seats == called.size
@@ -60,7 +60,7 @@ pub fn Tree.time_out(self, id: MemberId, round: Round) {
 
     if current != round { return }
 
-    var latecomers = @call_roll(round, seats).latecomers(), seat_count = seats.size
+    var latecomers = @late_members(round, seats), seat_count = seats.size
     if latecomers.is_empty() {
       @help_finish(round, seats)
       (latecomers, seat_count) = @late_newcomers(round, last_id) else continue
@@ -74,24 +74,37 @@ pub fn Tree.time_out(self, id: MemberId, round: Round) {
   }
 }
 
+// Calls the roll of these seats, and returns the names of those who haven't arrived.
+fn Tree.late_members(self, round: Round, seats: [Entry?]) -> List<Text> {
+  claim last Tree.call_roll(_, asked, members) returned roll
+    and (asked, members) == (round, in_joining_order(seats))
+    and result == absent_names(roll)
+
+  absent_names(@call_roll(round, in_joining_order(seats)))
+}
+
+fn absent_names(roll: [RollLine]) -> List<Text> {
+  claim result == roll.flat_map(line => if line.has_arrived { [] } else { [line.name] })
+
+  roll.filter_map(line => if line.has_arrived { none } else { line.name })
+}
+
 // A roll call of a large barrier is so slow that whoever is late may always have joined since it
 // began. So this only asks about those who have, until it has caught up with the joins. Returns the
 // first that it finds late, and how many seats there were by then.
 fn Tree.late_newcomers(self, round: Round, after: MemberId) -> (List<Text>, Size)? {
-  claim if result is some((names, _)) { not names.is_empty() }
+  claim if result is some((names, _)) {
+    not names.is_empty()
+      and last Tree.call_roll(_, asked, _) returned roll
+      and asked == round
+      and names == absent_names(roll)
+  }
 
   var latest = after
   loop {
     Newcomers { members, seats } = try Locks.newcomers(@root_lock, @key, round, latest)
-    latest = (try members.last()).1.id
-    var names = List<Text>()
-    for (seat, entry) in members {
-      place = place_of_seat(@width, seat)
-      if not Locks.has_arrived(@lock(place.group), @key, place, round, entry.id) {
-        names.push(entry.name)
-      }
-    }
-
+    latest = (try members.last()).id
+    names = absent_names(@call_roll(round, members))
     if not names.is_empty() { return (names, seats) }
   }
 }
