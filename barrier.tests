@@ -143,7 +143,7 @@ test "two barriers' roots are behind different locks" {
 // A group that's still there can't refuse an arrival from a round that it hasn't reached.
 fn has_group(lock: Int, key: Notify, number: Size) -> Bool {
   place = Place { group: number, slot: 0 }
-  probe = Arrival { place, round: 99, serial: 1, tally: group.Tally { count: 1 }, seats: 999 }
+  probe = Arrival { place, round: 99, serial: 1, tally: group.Tally { count: 1 }, seat_count: 999 }
   Locks.arrive(lock, key, probe) is not :refused
 }
 

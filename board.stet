@@ -51,13 +51,15 @@ Misuse is Shown {
   }
 }
 
-// A member's seat in a round, and how many seats that round had so far.
-internal data Position { round: Round, seat: Size, seats: Size }
+// A member's seat in a round, and how many seats that round had so far. For a member that has no
+// seat, it's a placeholder in which only the round means anything.
+internal data Position { round: Round, seat: Size, seat_count: Size }
 
-// The position of a member that can't arrive, and has to ask the board why.
-pub fn Position.without_seat(round: Round) -> Position { Position { round, seat: 0, seats: 0 } }
+// Returns seat 0 of 0, which no member can have. One that's given this can't arrive, and has to ask
+// the board why.
+pub fn Position.placeholder(round: Round) -> Position { Position { round, seat: 0, seat_count: 0 } }
 
-pub fn Position.has_seat(self) -> Bool { @seats > 0 }
+pub fn Position.has_seat(self) -> Bool { @seat_count > 0 }
 
 // How a round ended. If any were dismissed, their names are shared, so that a member who only wants
 // the total doesn't copy them.
@@ -169,7 +171,7 @@ pub fn Board.admit(edit self, name: Str) -> (MemberId, Position) {
   @check_unbroken()
   @last_id += 1
   if @is_sealed {
-    next = Position.without_seat(@round)
+    next = Position.placeholder(@round)
     @dismissed.push(Entry { id: @last_id, name })
     @partings[@last_id] = Outcome { summary: @last, next }
     return (@last_id, next)
@@ -188,7 +190,7 @@ pub spec fn Board.has_turned_away(self, before: Board, id: MemberId, name: Str) 
     and entry.name == name
     and @dismissed == before.dismissed + [entry]
     and @partings.get(id) is some(parting)
-    and parting.next == Position.without_seat(@round)
+    and parting.next == Position.placeholder(@round)
 }
 
 // Returns none if the member has already left, or if the barrier is broken.
@@ -473,5 +475,5 @@ pub fn Board.check_unbroken(self) {
 }
 
 fn Board.position_at(self, seat: Size) -> Position {
-  Position { round: @round, seat, seats: @roster.seats.size }
+  Position { round: @round, seat, seat_count: @roster.seats.size }
 }

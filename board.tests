@@ -46,14 +46,14 @@ test "a round that's dismissing can be broken on request, but not by a timeout" 
 
 test "a round expects a successor as soon as the old member starts to leave" {
   var board = second_round()
-  position = Position { round: 1, seat: 1, seats: 3 }
+  position = Position { round: 1, seat: 1, seat_count: 3 }
   expect board.start_replacing(2, 2, "di")
     == Succession { vacated: position, successor: 4, position }
   expect board.start_replacing(2, 2, "ed") fails :has_left
   expect not board.end_round_if_complete(1, Tally { count: 3 })
   board.finish_leaving(2)
   expect board.end_round_if_complete(1, Tally { count: 4 })
-  expect board.position(4) == Position { round: 2, seat: 1, seats: 3 }
+  expect board.position(4) == Position { round: 2, seat: 1, seat_count: 3 }
 }
 
 test "a sealed round dismisses newcomers and successors as they join, and the next one doesn't" {
@@ -64,10 +64,10 @@ test "a sealed round dismisses newcomers and successors as they join, and the ne
   expect board.admit("di").1.has_seat()
 
   board.seal(1)
-  expect board.admit("ed") == (5, Position.without_seat(1))
+  expect board.admit("ed") == (5, Position.placeholder(1))
   expect not board.start_replacing(2, 1, "flo").position.has_seat()
   expect board.position(5) fails :dismissed(1) and board.position(6) fails :dismissed(1)
   expect board.end_round_if_complete(1, Tally { count: 4 })
   expect board.last.dismissed_names() == ["ed", "flo"]
-  expect board.admit("gus").1 == Position { round: 2, seat: 3, seats: 4 }
+  expect board.admit("gus").1 == Position { round: 2, seat: 3, seat_count: 4 }
 }

@@ -47,7 +47,7 @@ pub fn Ending.outcome(self, id: MemberId, round: Round) -> Outcome fails Broken 
     fail @reason
   }
 
-  Outcome { summary: @last, next: Position.without_seat(@round) }
+  Outcome { summary: @last, next: Position.placeholder(@round) }
 }
 
 internal type Endings {

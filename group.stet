@@ -23,11 +23,11 @@ internal data Arrival {
   serial: Int,
   tally: Tally,
   // How many seats the sender knows the tree to have in this round. Joins may have added more.
-  seats: Size,
+  seat_count: Size,
 }
 
 // All that a group has counted in a round, and the most seats that it has heard of.
-internal data Report { tally: Tally, seats: Size }
+internal data Report { tally: Tally, seat_count: Size }
 
 // Who is too late to bring a number: in this round, the members whose ids go up to `last_id`.
 internal data Cutoff { round: Round, last_id: Int }
@@ -50,7 +50,7 @@ internal type Group {
   // The fields below are about this round.
   pub readonly round: Round = 0,
   slots_heard: Size = 0,
-  pub readonly seats: Size = 0,
+  pub readonly seat_count: Size = 0,
   pub readonly tally: Tally = Tally {},
   seats_heard: Marks = Marks.new(),
   // This comes after them, so that they fit in one cache line at the root.
@@ -107,13 +107,14 @@ pub spec fn Group.refuses(self, slot: Int, round: Int, serial: Int) -> Bool {
 
 // All that accepting an arrival does, for the proof about the whole tree.
 pub spec fn Group.has_accepted(self, before: Group, arrival: Arrival) -> Bool {
-  Arrival { place, round, serial, tally, seats } = arrival
+  Arrival { place, round, serial, tally, seat_count } = arrival
   replaced = before.reported_to(place.slot, round)
   (@width, @number, @round) == (before.width, before.number, round)
     and @cutoff == before.cutoff
     and @own_numbers_in(round)
       == before.own_numbers_in(round) + if place.slot < @width { tally.numbers } else { 0 }
-    and @seats == if before.round == round { max(before.seats, seats) } else { seats }
+    and @seat_count
+      == if before.round == round { max(before.seat_count, seat_count) } else { seat_count }
     and @tally.count == before.tally_in(round).count - replaced.count + tally.count
     and @tally.numbers == before.tally_in(round).numbers - replaced.numbers + tally.numbers
     and @tally.sum == before.tally_in(round).sum - replaced.sum + tally.sum
@@ -241,13 +242,13 @@ pub fn Group.record(edit self, arrival: Arrival) -> Bool {
     every round: Round { round <= @round or @subtotal(slot, round) is none }
   }
 
-  Arrival { place, round, serial, tally, seats } = arrival
+  Arrival { place, round, serial, tally, seat_count } = arrival
   if @has_heard(place.slot, round, serial) { return false }
   proof later_round_is_unheard(self, round)
   if round > @round {
     @round = round
     @slots_heard = 0
-    @seats = 0
+    @seat_count = 0
     @tally = Tally {}
     @seats_heard.clear(@width)
     @accepted = proof_only([])
@@ -272,7 +273,7 @@ pub fn Group.record(edit self, arrival: Arrival) -> Bool {
   }
 
   @tally = @tally.plus(tally)
-  @seats = max(@seats, seats)
+  @seat_count = max(@seat_count, seat_count)
 
   // Only this slot is news, so the count of slots rises by one at most.
   proof {
@@ -293,7 +294,7 @@ pub fn Group.record(edit self, arrival: Arrival) -> Bool {
 // to be in use. If it then hears from a newcomer, it has a new report.
 pub fn Group.report(self, round: Round) -> Report? {
   claim if result is some(report) {
-    round == @round and report == Report { tally: @tally, seats: @seats }
+    round == @round and report == Report { tally: @tally, seat_count: @seat_count }
   }
 
   claim if round == @round and @has_heard_from_all(round) { result is not none }
@@ -302,24 +303,24 @@ pub fn Group.report(self, round: Round) -> Report? {
   proof count_of_subset(
     range_list(0, 2 * @width),
     slot => @has_heard_from(slot, @round),
-    slot => is_in_use(@width, @number, slot, @seats),
+    slot => is_in_use(@width, @number, slot, @seat_count),
   )
 
-  if round != @round or @slots_heard < slots_in_use(@width, @number, @seats) { return none }
-  Report { tally: @tally, seats: @seats }
+  if round != @round or @slots_heard < slots_in_use(@width, @number, @seat_count) { return none }
+  Report { tally: @tally, seat_count: @seat_count }
 }
 
 // Whether it has heard from every slot that it knows to be in use.
 pub spec fn Group.has_heard_from_all(self, round: Int) -> Bool {
   every slot in 0..2 * @width {
-    if is_in_use(@width, @number, slot, @seats) { @has_heard_from(slot, round) }
+    if is_in_use(@width, @number, slot, @seat_count) { @has_heard_from(slot, round) }
   }
 }
 
 // Whether it has heard from no other slot. That's so if each sender counts its own seat.
 pub spec fn Group.has_no_strays(self, round: Int) -> Bool {
   every slot in 0..2 * @width {
-    if @has_heard_from(slot, round) { is_in_use(@width, @number, slot, @seats) }
+    if @has_heard_from(slot, round) { is_in_use(@width, @number, slot, @seat_count) }
   }
 }
 

@@ -1,12 +1,18 @@
 // These are about group 1 of a tree of width 2. It has seats 2 and 3, and groups 3 and 4 below it.
-fn member(slot: Size, id: Int, round: Round, value: Int, seats: Size = 4) -> Arrival {
+fn member(slot: Size, id: Int, round: Round, value: Int, seat_count: Size = 4) -> Arrival {
   tally = Tally { count: 1, numbers: 1, sum: value }
-  Arrival { place: Place { group: 1, slot }, round, serial: id, tally, seats }
+  Arrival { place: Place { group: 1, slot }, round, serial: id, tally, seat_count }
 }
 
 fn from_below(count: Int, sum: Int) -> Arrival {
   tally = Tally { count, numbers: count, sum }
-  Arrival { place: Place { group: 1, slot: 2 }, round: 0, serial: count, tally, seats: 6 + count }
+  Arrival {
+    place: Place { group: 1, slot: 2 },
+    round: 0,
+    serial: count,
+    tally,
+    seat_count: 6 + count,
+  }
 }
 
 test "a group reports once all have arrived, and then counts the next round afresh" {
@@ -37,7 +43,7 @@ test "a newcomer who takes over a seat adds to what its last occupant brought" {
 
 test "a group waits for the groups below, whose later reports replace their earlier ones" {
   var group = Group.new(2, 1)
-  expect group.record(member(0, 10, 0, 1, seats: 7)) and group.record(member(1, 11, 0, 2))
+  expect group.record(member(0, 10, 0, 1, seat_count: 7)) and group.record(member(1, 11, 0, 2))
   expect group.report(0) is none
   expect group.record(from_below(1, 10)) and group.record(from_below(2, 30))
   expect not group.record(from_below(1, 10))

@@ -1,9 +1,10 @@
-// The shape of the tree, which depends only on how many members there are.
+// The shape of the tree, which depends only on how many seats there are.
 //
 // Groups are numbered level by level from the root, as in a heap. Each has `width` slots for
 // members, followed by `width` slots for the groups below it. The members' slots of all the groups,
-// taken in order, are the *seats*, and n members always have the first n. So the next free seat is
-// in the shallowest group that has room.
+// taken in order, are the *seats*. As a round begins, its n members have the first n, and those
+// who leave during it make gaps. Either way, the first free seat is in the shallowest group that
+// has room.
 
 // A group of 256 already holds all the threads that a program can start.
 pub type Width = Int where 2 <= it <= 256
@@ -29,29 +30,29 @@ pub fn place_of_group(width: Width, group: Size) -> Place {
   Place { group: (group - 1) / width, slot: width + (group - 1) % width }
 }
 
-// Returns how many groups it takes to seat this many members. Even an empty tree has its root.
-pub fn group_count(width: Width, members: Size) -> Size {
-  claim result >= 1 and result * width >= members
-  claim result == 1 or (result - 1) * width < members
+// Returns how many groups it takes to hold this many seats. Even an empty tree has its root.
+pub fn group_count(width: Width, seat_count: Size) -> Size {
+  claim result >= 1 and result * width >= seat_count
+  claim result == 1 or (result - 1) * width < seat_count
 
-  max(members.ceil_div(width), 1)
+  max(seat_count.ceil_div(width), 1)
 }
 
 // Returns how many of a group's slots, for members and for groups, a tree with this many seats
 // uses.
-pub fn slots_in_use(width: Width, group: Size, seats: Size) -> Size {
-  claim result == range_list(0, 2 * width).count(slot => is_in_use(width, group, slot, seats))
+pub fn slots_in_use(width: Width, group: Size, seat_count: Size) -> Size {
+  claim result == range_list(0, 2 * width).count(slot => is_in_use(width, group, slot, seat_count))
 
-  proof count_slots_in_use(width, group, seats, 2 * width)
-  members = seats - group * width
-  groups_below = group_count(width, seats) - (group * width + 1)
+  proof count_slots_in_use(width, group, seat_count, 2 * width)
+  members = seat_count - group * width
+  groups_below = group_count(width, seat_count) - (group * width + 1)
   members.clamp(0, width) + groups_below.clamp(0, width)
 }
 
 // A member's slot is in use if its seat is, and a group's slot if that group's first seat is.
-pub spec fn is_in_use(width: Width, group: Int, slot: Int, seats: Int) -> Bool {
-  if slot < width { return group * width + slot < seats }
-  group_below(width, group, slot) * width < seats
+pub spec fn is_in_use(width: Width, group: Int, slot: Int, seat_count: Int) -> Bool {
+  if slot < width { return group * width + slot < seat_count }
+  group_below(width, group, slot) * width < seat_count
 }
 
 // The group that reports to this slot.
@@ -59,14 +60,14 @@ pub spec fn group_below(width: Width, group: Int, slot: Int) -> Int {
   group * width + (slot - width) + 1
 }
 
-proof fn count_slots_in_use(width: Width, group: Size, seats: Size, end: Int) {
+proof fn count_slots_in_use(width: Width, group: Size, seat_count: Size, end: Int) {
   require 0 <= end <= 2 * width
 
-  claim range_list(0, end).count(slot => is_in_use(width, group, slot, seats))
-    == max(0, min(seats - group * width, min(end, width)))
-      + max(0, min(group_count(width, seats) - (group * width + 1), end - width))
+  claim range_list(0, end).count(slot => is_in_use(width, group, slot, seat_count))
+    == max(0, min(seat_count - group * width, min(end, width)))
+      + max(0, min(group_count(width, seat_count) - (group * width + 1), end - width))
 
-  if end > 0 { count_slots_in_use(width, group, seats, end - 1) }
+  if end > 0 { count_slots_in_use(width, group, seat_count, end - 1) }
 }
 
 // Returns how many groups are above this one.

@@ -25,10 +25,10 @@ test "groups of four seat 4, 20, 84 and 340 members in one to four levels" {
 
 test "the slots in use are those that some seat or group has" {
   width = each(2, 3)
-  seats = each(0..30)
-  var places = List.filled_by(seats, seat => place_of_seat(width, seat))
-  for group in 1..group_count(width, seats) { places.push(place_of_group(width, group)) }
+  seat_count = each(0..30)
+  var places = List.filled_by(seat_count, seat => place_of_seat(width, seat))
+  for group in 1..group_count(width, seat_count) { places.push(place_of_group(width, group)) }
   for group in 0..20 {
-    expect slots_in_use(width, group, seats) == places.count(place => place.group == group)
+    expect slots_in_use(width, group, seat_count) == places.count(place => place.group == group)
   }
 }

@@ -146,7 +146,7 @@ pub fn Run.join(edit self, name: Str) {
 
   ticket = Ticket { id, position, purpose: :arrive }
   proof {
-    more_seats_do_no_harm(now, @reports, board.roster.seats.size, position.seats)
+    more_seats_do_no_harm(now, @reports, board.roster.seats.size, position.seat_count)
     prove now.tally(root).count <= board.expected by {
       if now.tally(root).count >= @brought.size {
         full_count_is_everything(now, @brought.size, numbers_in(@brought), total_of(@brought))
@@ -372,9 +372,16 @@ pub fn Run.arrive(edit self, ticket: Size, value: Int?) -> Ledger? {
   prove now.explains_all(@reports)
   prove now.honors_all(board, @tickets)
   proof {
-    (at, seats) = (group_of(now.width, position.seat), board.roster.seats.size)
-    news_is_known(before, now, at, slot_of(now.width, position.seat), position.seats, seats)
-    news_is_sent(before, now, at, verdict, old @reports, @reports, seats)
+    (at, seat_count) = (group_of(now.width, position.seat), board.roster.seats.size)
+    news_is_known(
+      before,
+      now,
+      at,
+      slot_of(now.width, position.seat),
+      position.seat_count,
+      seat_count,
+    )
+    news_is_sent(before, now, at, verdict, old @reports, @reports, seat_count)
     prove now.has_heard_from_gaps(board.roster.seats)
     prove now.refuses_all(@delivered)
   }
@@ -429,10 +436,17 @@ pub fn Run.pass_up(edit self, sent: Size) -> Ledger? {
   proof headcounts_stay_bounded(before, now, root, 0, @timeouts.headcounts, numbers_in(@brought))
   prove now.is_fair(board, @timeouts, @brought)
   proof {
-    (at, seats) = (group_of(now.width, from - 1), board.roster.seats.size)
+    (at, seat_count) = (group_of(now.width, from - 1), board.roster.seats.size)
 
-    news_is_known(before, now, at, now.width + slot_of(now.width, from - 1), report.seats, seats)
-    news_is_sent(before, now, at, verdict, old @reports, @reports, seats)
+    news_is_known(
+      before,
+      now,
+      at,
+      now.width + slot_of(now.width, from - 1),
+      report.seat_count,
+      seat_count,
+    )
+    news_is_sent(before, now, at, verdict, old @reports, @reports, seat_count)
     prove now.has_heard_from_gaps(board.roster.seats)
   }
 

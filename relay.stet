@@ -25,7 +25,7 @@ const lane_count = 4
 const most_relayed_seats = 512
 
 // In a very small barrier, everyone would have a lane to themselves.
-pub fn suits(seats: Size) -> Bool { lane_count < seats <= most_relayed_seats }
+pub fn suits(seat_count: Size) -> Bool { lane_count < seat_count <= most_relayed_seats }
 
 // A leader rings up to this many sleepers, if that's the whole of its lane.
 const most_rung_at_once = 3
@@ -63,7 +63,7 @@ internal data Visit { round: Round, seat: Size, unit: UnitId }
 
 internal type Relay {
   // How many seats the current round began with.
-  seats: Size = 0,
+  seat_count: Size = 0,
   turnouts: [Turnout; lane_count] = [Turnout {}; lane_count],
   watches: Watches = Watches.new(),
   berths: List<Berth> = [],
@@ -81,13 +81,13 @@ fn Relay.lane(self, number: Size) -> Lane {
   require number < lane_count
 
   // Each seat is in exactly one lane.
-  claim result.number == number and result.end <= @seats
-  claim every seat in 0..@seats {
-    (result.start <= seat < result.end) == (lane_of(seat, @seats) == number)
+  claim result.number == number and result.end <= @seat_count
+  claim every seat in 0..@seat_count {
+    (result.start <= seat < result.end) == (lane_of(seat, @seat_count) == number)
   }
 
-  start = (number * @seats).ceil_div(lane_count)
-  Lane { number, start, end: ((number + 1) * @seats).ceil_div(lane_count) }
+  start = (number * @seat_count).ceil_div(lane_count)
+  Lane { number, start, end: ((number + 1) * @seat_count).ceil_div(lane_count) }
 }
 
 // Returns true once two waiters have been seen on one thread. From then on the relay isn't used,
@@ -137,10 +137,10 @@ pub fn Relay.line_up(edit self, round: Round, own_seat: Size, gap: Size?) -> Dut
         or (result is :leader(leader) and leader.lane == @lane(number)))
   }
 
-  seat = if own_seat < @seats { own_seat } else { gap else own_seat }
-  if seat >= @seats or @seats > most_relayed_seats { return :outsider }
+  seat = if own_seat < @seat_count { own_seat } else { gap else own_seat }
+  if seat >= @seat_count or @seat_count > most_relayed_seats { return :outsider }
 
-  while @berths.size < @seats {
+  while @berths.size < @seat_count {
     invariant every at, made in @berths {
       made.sleeps_in == ((old @berths).get(at)?.sleeps_in else [none; 2])
     }
@@ -148,7 +148,7 @@ pub fn Relay.line_up(edit self, round: Round, own_seat: Size, gap: Size?) -> Dut
     @berths.push(Berth { bell: Notify.new() })
   }
 
-  lane = @lane(seat * lane_count / @seats)
+  lane = @lane(seat * lane_count / @seat_count)
   edit berth = @berths[seat]
   edit turnout = @turnouts[lane.number]
   if turnout.round != round { turnout = Turnout { round } }
@@ -188,7 +188,7 @@ pub fn Relay.withdraw(edit self, round: Round, duty: Duty) {
   match duty {
     :follower(follower) => if @berths[follower.seat].has_sleeper(round) {
       @berths[follower.seat].sleeps_in[round % 2] = none
-      @turnouts[follower.seat * lane_count / @seats].waiters -= 1
+      @turnouts[follower.seat * lane_count / @seat_count].waiters -= 1
     }
 
     :leader(leader) => @turnouts[leader.lane.number].has_leader = false
@@ -245,7 +245,7 @@ fn Relay.sleepers(self, round: Round, start: Size, end: Size, count: Size) -> Be
 }
 
 // Returns the bells that whoever ended this round rings, and starts one with `next_seats` seats.
-pub fn Relay.end_round(edit self, round: Round, next_seats: Size) -> LaneBells? {
+pub fn Relay.end_round(edit self, round: Round, next_seat_count: Size) -> LaneBells? {
   claim if (old self).is_in(round) { @is_in(round + 1) }
 
   // Every lane that has sleepers has either a leader, or bells here.
@@ -263,7 +263,7 @@ pub fn Relay.end_round(edit self, round: Round, next_seats: Size) -> LaneBells? 
   }
 
   // Writing even the same number would take its cache line from the other processors.
-  if @seats != next_seats { @seats = next_seats }
+  if @seat_count != next_seat_count { @seat_count = next_seat_count }
   bells
 }
 

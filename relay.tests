@@ -1,6 +1,6 @@
-fn relay_of(seats: Size) -> Relay {
+fn relay_of(seat_count: Size) -> Relay {
   var relay = Relay.new()
-  _ = relay.end_round(0, seats)
+  _ = relay.end_round(0, seat_count)
   relay
 }
 
@@ -8,12 +8,15 @@ fn relay_of(seats: Size) -> Relay {
 data Step { seat: u8 where it < 40, gives_up: Bool }
 type Seats = Int where 0 <= it <= 40
 
-test "when a round ends, each follower is rung exactly once" (seats: Seats, steps: List<Step>) {
-  var relay = relay_of(seats)
+test "when a round ends, each follower is rung exactly once" (
+  seat_count: Seats,
+  steps: List<Step>,
+) {
+  var relay = relay_of(seat_count)
   for round in 1..3 {
     var followers = Map<Notify, Duty>(), leaders = List<Duty>()
     for step in steps {
-      duty = relay.line_up(round, (step.seat + round) % (seats + 1), none)
+      duty = relay.line_up(round, (step.seat + round) % (seat_count + 1), none)
       if step.gives_up {
         for _ in 0..2 { relay.withdraw(round, duty) }
       } else if duty is :follower(follower) {
@@ -24,7 +27,7 @@ test "when a round ends, each follower is rung exactly once" (seats: Seats, step
       }
     }
 
-    var due = relay.end_round(round, seats)?.list() else []
+    var due = relay.end_round(round, seat_count)?.list() else []
     for duty in leaders { due.push(relay.bells_for(round, duty)) }
     while due.pop() is some(bells) {
       for bell in bells.filter_map(bell => bell) {
@@ -38,11 +41,11 @@ test "when a round ends, each follower is rung exactly once" (seats: Seats, step
 }
 
 test "when everyone waits, each lane has one leader, and the leaders do all the ringing" {
-  seats = each(1..40)
-  var relay = relay_of(seats)
-  duties = List.filled_by(seats, seat => relay.line_up(1, seat, none))
-  expect duties.count(duty => duty is :leader(_)) == min(seats, lane_count)
-  expect relay.end_round(1, seats) is none
+  seat_count = each(1..40)
+  var relay = relay_of(seat_count)
+  duties = List.filled_by(seat_count, seat => relay.line_up(1, seat, none))
+  expect duties.count(duty => duty is :leader(_)) == min(seat_count, lane_count)
+  expect relay.end_round(1, seat_count) is none
 }
 
 test "the lanes shrink with the barrier" {

@@ -13,7 +13,7 @@ internal data Release { news: News, bells: Bells = no_bells }
 internal data Seating { round: Round, seats: List<Entry?>, last_id: MemberId }
 
 // The latest members to join, and how many seats there now are.
-internal data Newcomers { members: List<RollLine>, seats: Size }
+internal data Newcomers { members: List<RollLine>, seat_count: Size }
 
 // What holds for all of a barrier's lower groups at one lock. A stopped task has time to leave one
 // at each lock, and not to visit each group.
@@ -315,7 +315,7 @@ internal fn Stripe.newcomers(
 ) -> Newcomers? uses nothing {
   current = (try @hubs.get(key)).board
   if current.round != round or current.broken is not none { return none }
-  Newcomers { members: current.newcomers(after), seats: current.roster.seats.size }
+  Newcomers { members: current.newcomers(after), seat_count: current.roster.seats.size }
 }
 
 internal fn Stripe.has_dismissed_since(self, _lock: Int, key: Notify, round: Round) -> Bool

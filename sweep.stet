@@ -28,7 +28,7 @@ internal data Batch {
   end_group: Size,
   entries: List<Occupant?>,
   // How many seats the whole tree has.
-  seats: Size,
+  seat_count: Size,
 }
 
 pub fn Batch.entries_of(self, width: Width, group: Size) -> [Occupant?] {
@@ -60,7 +60,7 @@ pub fn Sweep.next_batch(self, width: Width, board: Board, round: Round) -> Batch
     first_group,
     end_group: @groups_left,
     entries,
-    seats: seats.size,
+    seat_count: seats.size,
   }
 }
 

@@ -51,4 +51,6 @@ pub fn Tree.open(width: Width, quorum: Quorum? = none) -> Tree {
 fn Tree.lock(self, group: Size) -> Int { @root_lock + group }
 
 // Returns how many of these seats it takes for their lower groups to cover all the locks in use.
-fn Tree.seats_at_every_lock(self, seats: Size) -> Size { min(seats, (lock_count + 1) * @width) }
+fn Tree.seats_at_every_lock(self, seat_count: Size) -> Size {
+  min(seat_count, (lock_count + 1) * @width)
+}

@@ -46,7 +46,7 @@ pub fn Waiter.wait(
   }
 
   round = position.round
-  if @uses_relay and relay.suits(position.seats) {
+  if @uses_relay and relay.suits(position.seat_count) {
     match tree.line_up(id, position) {
       :told(news) => return news
       :shares_threads => @uses_relay = false

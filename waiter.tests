@@ -134,7 +134,7 @@ test "a wait with no timeout outlasts its nap, however long the round takes" {
   expect Clock.monotonic() - start == 1000h
 }
 
-test "a newcomer waits in the lane of the member that it replaces" {
+test "a newcomer waits in the lane of a member that has left" {
   gate = Barrier.new()
   var members = settled_members(gate, 16)
   members.push(gate.join("new"))

@@ -24,8 +24,8 @@ fn work(seed: u64) -> u64 {
   state
 }
 
-// In about one round in twenty, returns the thread whose member is replaced.
-fn replaced_in(round: Int, threads: Size) -> Int? {
+// In about one round in twenty, returns the thread that has a newcomer join and its member leave.
+fn rejoiner_in(round: Int, threads: Size) -> Int? {
   draw = Int(scramble(round))
   if draw % 20 == 0 { draw / 20 % threads } else { none }
 }
@@ -37,7 +37,7 @@ fn simulate_rounds(threads: Size, rounds: Size) {
   cores.each(threads, thread => {
     var member = copy members[thread], results: u64 = 0
     for round in 0..rounds {
-      if replaced_in(round, threads) == thread {
+      if rejoiner_in(round, threads) == thread {
         // The newcomer joins first, or the round could end without it.
         newcomer = gate.join("t{thread} from round {round}")
         member.leave()

@@ -42,7 +42,7 @@ fn Counters.deliver(edit self, arrival: Arrival) -> Verdict {
     identical(@now(), before) and identical(@hub.board, old @hub.board)
   } else {
     @at(before.round).has_accepted(before, arrival)
-      and @at(before.round).has_noted(before, at, arrival.place.slot, arrival.seats)
+      and @at(before.round).has_noted(before, at, arrival.place.slot, arrival.seat_count)
   }
 
   claim @has_judged(old @hub.board, result)
@@ -71,7 +71,7 @@ fn Counters.count_member(edit self, id: MemberId, position: Position, value: Int
   } else {
     @at(before.round).has_counted_member(before, position.seat, id, value)
       and @at(before.round)
-        .has_noted(before, at, slot_of(before.width, position.seat), position.seats)
+        .has_noted(before, at, slot_of(before.width, position.seat), position.seat_count)
   }
 
   claim @has_judged(old @hub.board, result) and @at(before.round).is_tree()
@@ -104,7 +104,7 @@ fn Counters.count_report(edit self, from: Size, round: Round, report: Report) ->
   } else {
     @at(before.round).has_counted_report(before, from, report.tally)
       and @at(before.round)
-        .has_noted(before, at, before.width + slot_of(before.width, from - 1), report.seats)
+        .has_noted(before, at, before.width + slot_of(before.width, from - 1), report.seat_count)
   }
 
   claim @has_judged(old @hub.board, result) and @at(before.round).is_tree()

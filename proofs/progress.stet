@@ -14,12 +14,12 @@ spec fn Snapshot.is_on_its_way(self, board: Board, tickets: [Ticket], reports: [
 
 // No group has heard of more seats than there are, or from a slot that it doesn't know to be in
 // use.
-spec fn Snapshot.knows_of(self, seats: Int) -> Bool {
+spec fn Snapshot.knows_of(self, seat_count: Int) -> Bool {
   opaque
 
   every number in 0..@groups.size {
     known = @known_seats(number)
-    known <= seats
+    known <= seat_count
       and (@tally(number).count <= 0 or number * @width < known)
       and every slot in 0..2 * @width {
         if @has_heard_from(number, slot) {
@@ -30,12 +30,12 @@ spec fn Snapshot.knows_of(self, seats: Int) -> Bool {
 }
 
 // Each complete group's latest tally is among the reports.
-spec fn Snapshot.has_sent(self, reports: [Sent], seats: Int) -> Bool {
+spec fn Snapshot.has_sent(self, reports: [Sent], seat_count: Int) -> Bool {
   opaque
 
   (every sent in reports {
     sent.round < @round
-      or (sent.round == @round and sent.from * @width < sent.report.seats <= seats)
+      or (sent.round == @round and sent.from * @width < sent.report.seat_count <= seat_count)
   })
     and every number in 1..@groups.size {
       if @is_complete(number) {
@@ -56,10 +56,10 @@ spec fn Snapshot.has_heard_from_gaps(self, seats: [Entry?]) -> Bool {
   every seat, held in seats { held is not none or @has_heard_from_seat(seat) }
 }
 
-spec fn are_within(tickets: [Ticket], round: Int, seats: Int) -> Bool {
+spec fn are_within(tickets: [Ticket], round: Int, seat_count: Int) -> Bool {
   every ticket in tickets {
     at = ticket.position
-    at.round < round or (at.round == round and at.seat < at.seats <= seats)
+    at.round < round or (at.round == round and at.seat < at.seat_count <= seat_count)
   }
 }
 
@@ -73,8 +73,8 @@ proof fn refusal_means_heard(now: Snapshot) {
   }
 }
 
-proof fn more_seats_do_no_harm(now: Snapshot, reports: [Sent], seats: Int, more: Int) {
-  require now.knows_of(seats), now.has_sent(reports, seats), seats <= more
+proof fn more_seats_do_no_harm(now: Snapshot, reports: [Sent], seat_count: Int, more: Int) {
+  require now.knows_of(seat_count), now.has_sent(reports, seat_count), seat_count <= more
 
   claim now.knows_of(more) and now.has_sent(reports, more)
 }
@@ -96,11 +96,11 @@ proof fn news_is_known(
   at: Int,
   slot: Int,
   known: Int,
-  seats: Int,
+  seat_count: Int,
 ) {
-  require before.knows_of(seats), now.has_news(before, at, slot, known), known <= seats
+  require before.knows_of(seat_count), now.has_news(before, at, slot, known), known <= seat_count
 
-  claim now.knows_of(seats) and at * now.width < now.known_seats(at) <= seats
+  claim now.knows_of(seat_count) and at * now.width < now.known_seats(at) <= seat_count
   claim every number in 0..now.groups.size {
     number == at or now.is_complete(number) == before.is_complete(number)
   }
@@ -113,13 +113,13 @@ proof fn news_is_sent(
   verdict: Verdict,
   earlier: [Sent],
   reports: [Sent],
-  seats: Int,
+  seat_count: Int,
 ) {
-  require before.has_sent(earlier, seats),
+  require before.has_sent(earlier, seat_count),
     now.is_like(before),
     now.has_reported(at, verdict),
     verdict is not :refused | :too_late
-  require at * now.width < now.known_seats(at) <= seats
+  require at * now.width < now.known_seats(at) <= seat_count
   require every number in 0..now.groups.size {
     number == at
       or (now.is_complete(number) == before.is_complete(number)
@@ -136,7 +136,7 @@ proof fn news_is_sent(
     reports == earlier
   }
 
-  claim now.has_sent(reports, seats)
+  claim now.has_sent(reports, seat_count)
 }
 
 proof fn fresh_round_is_on_its_way(
@@ -153,8 +153,8 @@ proof fn fresh_round_is_on_its_way(
 }
 
 // Every seat has been heard from, and every report has been delivered.
-spec fn Snapshot.is_quiet(self, reports: [Sent], seats: Int) -> Bool {
-  (every seat in 0..seats { @has_seat(seat) and @has_heard_from_seat(seat) })
+spec fn Snapshot.is_quiet(self, reports: [Sent], seat_count: Int) -> Bool {
+  (every seat in 0..seat_count { @has_seat(seat) and @has_heard_from_seat(seat) })
     and @refuses_all(reports)
 }
 
@@ -165,14 +165,15 @@ spec fn Snapshot.refuses_all(self, reports: [Sent]) -> Bool {
 }
 
 // The group holds nothing back, and has counted something if it's in use.
-spec fn Snapshot.is_done(self, number: Int, seats: Int) -> Bool {
-  @passed_up(number) == @tally(number) and (number * @width >= seats or @tally(number).count > 0)
+spec fn Snapshot.is_done(self, number: Int, seat_count: Int) -> Bool {
+  @passed_up(number) == @tally(number)
+    and (number * @width >= seat_count or @tally(number).count > 0)
 }
 
-proof fn slot_is_heard(now: Snapshot, reports: [Sent], seats: Int, number: Int, slot: Int) {
-  require now.is_tree(), now.is_quiet(reports, seats), 0 <= number < now.groups.size
-  require 0 <= slot < 2 * now.width, is_in_use(now.width, number, slot, seats)
-  require every below in number + 1..now.groups.size { now.is_done(below, seats) }
+proof fn slot_is_heard(now: Snapshot, reports: [Sent], seat_count: Int, number: Int, slot: Int) {
+  require now.is_tree(), now.is_quiet(reports, seat_count), 0 <= number < now.groups.size
+  require 0 <= slot < 2 * now.width, is_in_use(now.width, number, slot, seat_count)
+  require every below in number + 1..now.groups.size { now.is_done(below, seat_count) }
 
   claim now.has_heard_from(number, slot)
 
@@ -182,7 +183,7 @@ proof fn slot_is_heard(now: Snapshot, reports: [Sent], seats: Int, number: Int, 
   } else {
     below = group_below(width, number, slot)
     seat_is_at(width, below, 0)
-    prove now.is_done(below, seats)
+    prove now.is_done(below, seat_count)
   }
 }
 
@@ -194,11 +195,11 @@ proof fn seat_is_at(width: Width, group: Int, slot: Int) {
 }
 
 // By induction from the last group, since those below a group have higher numbers.
-proof fn quiet_groups_are_done(now: Snapshot, reports: [Sent], seats: Int, first: Int) {
+proof fn quiet_groups_are_done(now: Snapshot, reports: [Sent], seat_count: Int, first: Int) {
   require now.is_tree(),
-    now.is_quiet(reports, seats),
-    now.knows_of(seats),
-    now.has_sent(reports, seats)
+    now.is_quiet(reports, seat_count),
+    now.knows_of(seat_count),
+    now.has_sent(reports, seat_count)
   require first > root
   require every number in 0..now.groups.size {
     now.passed_up(number).count >= 0 and precedes(now.passed_up(number), now.tally(number))
@@ -206,15 +207,15 @@ proof fn quiet_groups_are_done(now: Snapshot, reports: [Sent], seats: Int, first
 
   decreases max(now.groups.size - first, 0)
 
-  claim every number in first..now.groups.size { now.is_done(number, seats) }
+  claim every number in first..now.groups.size { now.is_done(number, seat_count) }
 
   if first >= now.groups.size { return }
-  quiet_groups_are_done(now, reports, seats, first + 1)
-  if first * now.width < seats {
+  quiet_groups_are_done(now, reports, seat_count, first + 1)
+  if first * now.width < seat_count {
     prove every slot in 0..2 * now.width {
-      if is_in_use(now.width, first, slot, seats) { now.has_heard_from(first, slot) }
+      if is_in_use(now.width, first, slot, seat_count) { now.has_heard_from(first, slot) }
     } by {
-      slot_is_heard(now, reports, seats, first, slot)
+      slot_is_heard(now, reports, seat_count, first, slot)
     }
 
     prove now.has_heard_from(first, 0)

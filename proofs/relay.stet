@@ -10,10 +10,10 @@ pub spec fn Relay.is_in(self, round: Int) -> Bool {
   (every berth in @berths {
     every slept in berth.sleeps_in { (slept else 0) <= round }
   })
-    and (every seat in 0..@berths.size { seat < @seats or not @is_asleep(round, seat) })
+    and (every seat in 0..@berths.size { seat < @seat_count or not @is_asleep(round, seat) })
     and every number, turnout in @turnouts {
       turnout.round <= round
-        and @sleeper_count(round, number) < max(lane_size(number, @seats), 1)
+        and @sleeper_count(round, number) < max(lane_size(number, @seat_count), 1)
         and @sleeper_count(round, number)
           == if turnout.round == round { turnout.waiters } else { 0 }
     }
@@ -27,21 +27,21 @@ spec fn Relay.is_asleep(self, round: Int, seat: Int) -> Bool {
 }
 
 spec fn Relay.sleeps_in_lane(self, round: Int, seat: Int, lane: Int) -> Bool {
-  @is_asleep(round, seat) and lane_of(seat, @seats) == lane
+  @is_asleep(round, seat) and lane_of(seat, @seat_count) == lane
 }
 
 spec fn Relay.sleeper_count(self, round: Int, lane: Int) -> Int {
-  range_list(0, @seats).count(seat => @sleeps_in_lane(round, seat, lane))
+  range_list(0, @seat_count).count(seat => @sleeps_in_lane(round, seat, lane))
 }
 
-spec fn lane_of(seat: Int, seats: Int) -> Int {
+spec fn lane_of(seat: Int, seat_count: Int) -> Int {
   opaque
 
-  if seats > 0 { seat * lane_count / seats } else { 0 }
+  if seat_count > 0 { seat * lane_count / seat_count } else { 0 }
 }
 
-spec fn lane_size(lane: Int, seats: Int) -> Int {
-  ((lane + 1) * seats).ceil_div(lane_count) - (lane * seats).ceil_div(lane_count)
+spec fn lane_size(lane: Int, seat_count: Int) -> Int {
+  ((lane + 1) * seat_count).ceil_div(lane_count) - (lane * seat_count).ceil_div(lane_count)
 }
 
 spec fn Relay.has_leader(self, round: Int, lane: Int) -> Bool {
@@ -94,8 +94,8 @@ pub proof fn short_lane_fits_one_ring(relay: Relay, round: Round, number: Size) 
   }
 
   unfold relay.is_in(round)
-  range_list_join(0, lane.start, relay.seats)
-  range_list_join(lane.start, lane.end, relay.seats)
+  range_list_join(0, lane.start, relay.seat_count)
+  range_list_join(lane.start, lane.end, relay.seat_count)
   count_same(
     range_list(lane.start, lane.end),
     seat => relay.is_asleep(round, seat),
@@ -114,17 +114,19 @@ proof fn sleepers_split(relay: Relay, round: Int, start: Int, middle: Int, end: 
 }
 
 proof fn one_sleeper_differs(more: Relay, fewer: Relay, round: Int, seat: Int) {
-  require more.seats == fewer.seats, 0 <= seat < more.seats, not fewer.is_asleep(round, seat)
-  require every at in 0..more.seats {
+  require more.seat_count == fewer.seat_count,
+    0 <= seat < more.seat_count,
+    not fewer.is_asleep(round, seat)
+  require every at in 0..more.seat_count {
     more.is_asleep(round, at) == (at == seat or fewer.is_asleep(round, at))
   }
 
   claim every lane in 0..lane_count {
     more.sleeper_count(round, lane)
-      == fewer.sleeper_count(round, lane) + Int(lane == lane_of(seat, more.seats))
+      == fewer.sleeper_count(round, lane) + Int(lane == lane_of(seat, more.seat_count))
   } by {
     count_differs_at(
-      range_list(0, more.seats),
+      range_list(0, more.seat_count),
       seat,
       at => more.sleeps_in_lane(round, at, lane),
       at => fewer.sleeps_in_lane(round, at, lane),

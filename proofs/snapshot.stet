@@ -56,7 +56,7 @@ spec fn Snapshot.passed_up(self, number: Int) -> Tally {
 spec fn Snapshot.known_seats(self, number: Int) -> Int {
   opaque
 
-  if @groups.get(number) is some(group) and group.round == @round { group.seats } else { 0 }
+  if @groups.get(number) is some(group) and group.round == @round { group.seat_count } else { 0 }
 }
 
 spec fn Snapshot.own_numbers(self, number: Int) -> Int {
@@ -204,16 +204,16 @@ spec fn Snapshot.has_reported(self, at: Int, verdict: Verdict) -> Bool {
   match verdict {
     :refused | :too_late => true
     :completed(report) =>
-      at != root and report.tally == @tally(at) and report.seats == @known_seats(at)
+      at != root and report.tally == @tally(at) and report.seat_count == @known_seats(at)
     else => at == root or not @is_complete(at)
   }
 }
 
 // One more slot has been heard from, by a sender who knew of this many seats.
-spec fn Snapshot.has_noted(self, before: Snapshot, at: Int, slot: Int, seats: Int) -> Bool {
+spec fn Snapshot.has_noted(self, before: Snapshot, at: Int, slot: Int, seat_count: Int) -> Bool {
   every number in 0..@groups.size {
     known = before.known_seats(number)
-    @known_seats(number) == (if number == at { max(known, seats) } else { known })
+    @known_seats(number) == (if number == at { max(known, seat_count) } else { known })
       and every other in 0..2 * @width {
         @has_heard_from(number, other)
           == (before.has_heard_from(number, other) or (number == at and other == slot))

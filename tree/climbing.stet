@@ -65,14 +65,14 @@ pub spec fn Tree.climbed_once(self, seat: Size) -> Bool {
 }
 
 pub fn Tree.member_arrival(self, id: MemberId, position: Position, value: Int?) -> Arrival {
-  Position { round, seat, seats } = position
+  Position { round, seat, seat_count } = position
   tally = if value is some(sum) { Tally { count: 1, numbers: 1, sum } } else { Tally { count: 1 } }
-  Arrival { place: place_of_seat(@width, seat), round, serial: id, tally, seats }
+  Arrival { place: place_of_seat(@width, seat), round, serial: id, tally, seat_count }
 }
 
 pub fn Tree.group_arrival(self, group: Size, round: Round, report: Report) -> Arrival {
-  Report { tally, seats } = report
-  Arrival { place: place_of_group(@width, group), round, serial: tally.count, tally, seats }
+  Report { tally, seat_count } = report
+  Arrival { place: place_of_group(@width, group), round, serial: tally.count, tally, seat_count }
 }
 
 // Delivers an arrival, and then the report of each group that this completes.

@@ -53,8 +53,8 @@ fn finish_dismissal(tree: Tree, round: Round) {
 
 // Leaves a dismissal for others to finish. No latecomer can arrive in the meantime.
 pub fn Tree.abandon(self, round: Round) {
-  (cutoff, seats) = Locks.abandon(@root_lock, @key, round) else return
-  for group in 1..group_count(@width, @seats_at_every_lock(seats)) {
+  (cutoff, seat_count) = Locks.abandon(@root_lock, @key, round) else return
+  for group in 1..group_count(@width, @seats_at_every_lock(seat_count)) {
     Locks.post_cutoff(@lock(group), @key, group, cutoff)
   }
 }
@@ -82,16 +82,16 @@ pub fn Tree.outcome_after_takeover(self, id: MemberId, round: Round) -> Outcome?
 fn Tree.sweep(self, round: Round, most_batches: Size = Size.largest()) -> Bool {
   claim before Locks.next_batch(_, _, asked) { asked == round }
   claim if result { last Locks.next_batch returned none }
-  claim before Tree.settle_group(_, group, cutoff, entries, seats) {
+  claim before Tree.settle_group(_, group, cutoff, entries, seat_count) {
     last Locks.next_batch returned some(batch)
-      and (cutoff, seats) == (batch.cutoff, batch.seats)
+      and (cutoff, seat_count) == (batch.cutoff, batch.seat_count)
       and entries == batch.entries_of(@width, group)
   }
 
   for _ in 0..most_batches {
     batch = Locks.next_batch(@root_lock, @key, round) else return true
     for group in reverse batch.first_group..batch.end_group {
-      if not @settle_group(group, batch.cutoff, batch.entries_of(@width, group), batch.seats) {
+      if not @settle_group(group, batch.cutoff, batch.entries_of(@width, group), batch.seat_count) {
         return false
       }
     }
@@ -109,7 +109,13 @@ fn Tree.sweep(self, round: Round, most_batches: Size = Size.largest()) -> Bool {
 // has to settle whether it's late: first that's given a cutoff, after which it takes no number from
 // the member. Then the board records the dismissal, and only then is the group told of a departure,
 // so the round can't end without the member's name.
-fn Tree.settle_group(self, group: Size, cutoff: Cutoff, entries: [Occupant?], seats: Size) -> Bool {
+fn Tree.settle_group(
+  self,
+  group: Size,
+  cutoff: Cutoff,
+  entries: [Occupant?],
+  seat_count: Size,
+) -> Bool {
   require entries.size <= @width
 
   // A member is only dismissed if its own group hadn't heard from it after taking the cutoff.
@@ -150,7 +156,7 @@ fn Tree.settle_group(self, group: Size, cutoff: Cutoff, entries: [Occupant?], se
       if Locks.dismiss(@root_lock, @key, entry.id, round) is none { continue }
     }
 
-    @vacate(entry.id, Position { round, seat: group * @width + slot, seats }, ThroughLocks {})
+    @vacate(entry.id, Position { round, seat: group * @width + slot, seat_count }, ThroughLocks {})
   }
 
   if group != root { @pass_up(group, round, ThroughLocks {}) }

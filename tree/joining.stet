@@ -13,6 +13,8 @@ pub fn Tree.join(self, name: Str) -> (MemberId, Position) {
   }
 
   (id, position) = Locks.admit(@root_lock, @key, name)
+
+  // In a sealed round that's a placeholder, whose seat is at the root and needs no group made.
   joining = Joining { tree: self, id, seat: position.seat }
   @ensure_groups(position.seat)
   joining.cancel_cleanup()

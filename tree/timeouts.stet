@@ -31,13 +31,13 @@ pub fn Tree.time_out(self, id: MemberId, round: Round) {
   }
 
   // It dismisses them instead if the round's groups have as many numbers as the quorum.
-  claim before Tree.has_quorum(_, asked, seats) {
+  claim before Tree.has_quorum(_, asked, seat_count) {
     asked == round
       and last Tree.late_members(_, _, called) returned absent
       and if absent.is_empty() {
-        last Tree.late_newcomers returned some((_, seats_now)) and seats == seats_now
+        last Tree.late_newcomers returned some((_, count_now)) and seat_count == count_now
       } else {
-        seats == called.size
+        seat_count == called.size
       }
   }
 
@@ -51,7 +51,7 @@ pub fn Tree.time_out(self, id: MemberId, round: Round) {
     or Tree.outcome_after_takeover returned some(_)
     or any Locks.seating returned seating { seating.round != round }
 
-  // A pass settles the round, unless another thread is partway through a call.
+  // One try settles the round, unless another thread is partway through a call.
   while @outcome_after_takeover(id, round) is none {
     // After a break, it's for the loop's test to say whether this round ended first.
     Seating { round: current, seats, last_id } = Locks.seating(@root_lock, @key) catch _ {
@@ -102,10 +102,10 @@ fn Tree.late_newcomers(self, round: Round, after: MemberId) -> (List<Text>, Size
 
   var latest = after
   loop {
-    Newcomers { members, seats } = try Locks.newcomers(@root_lock, @key, round, latest)
+    Newcomers { members, seat_count } = try Locks.newcomers(@root_lock, @key, round, latest)
     latest = (try members.last()).id
     names = absent_names(@call_roll(round, members))
-    if not names.is_empty() { return (names, seats) }
+    if not names.is_empty() { return (names, seat_count) }
   }
 }
 
@@ -113,7 +113,7 @@ fn Tree.late_newcomers(self, round: Round, after: MemberId) -> (List<Text>, Size
 fn Tree.help_finish(self, round: Round, seats: [Entry?]) {
   for seat, held in seats {
     if held is some(entry) and entry.is_leaving {
-      @vacate(entry.id, Position { round, seat, seats: seats.size }, Directly {})
+      @vacate(entry.id, Position { round, seat, seat_count: seats.size }, Directly {})
     }
   }
 
@@ -121,14 +121,14 @@ fn Tree.help_finish(self, round: Round, seats: [Entry?]) {
 }
 
 // The root hasn't heard from a group that has a latecomer, so this asks each group.
-fn Tree.has_quorum(self, round: Round, seats: Size) -> Bool {
+fn Tree.has_quorum(self, round: Round, seat_count: Size) -> Bool {
   // Each group is asked once, about this round.
   claim before Locks.own_numbers(_, _, group, asked) {
     group == Locks.own_numbers.calls.size and asked == round
   }
 
   claim if @quorum is some(needed) {
-    Locks.own_numbers.calls.size == group_count(@width, seats)
+    Locks.own_numbers.calls.size == group_count(@width, seat_count)
       and result == (numbers_found() >= needed)
   } else {
     not result
@@ -136,7 +136,7 @@ fn Tree.has_quorum(self, round: Round, seats: Size) -> Bool {
 
   quorum = @quorum else return false
   var numbers = 0
-  for group in 0..group_count(@width, seats) {
+  for group in 0..group_count(@width, seat_count) {
     invariant Locks.own_numbers.calls.size == group and numbers == numbers_found()
 
     numbers += Locks.own_numbers(@lock(group), @key, group, round)
