@@ -1,11 +1,8 @@
 import cores
 import sim
+import ./tests/helpers { join_many, members_with_lanes }
 
 with Locks = locks()
-
-fn join_many(gate: Barrier, count: Size) -> List<Member> {
-  List.filled_by(count, number => gate.join("m{number}"))
-}
 
 test "a round ends at its last arrival, and every member gets its total" {
   gate = Barrier.new(each(2, 4, 65, 256))
@@ -470,9 +467,7 @@ test "a member that's made to leave while it waits doesn't break the barrier" {
 test "a follower whose bell is never rung is only held up until its nap ends" {
   sim.set_max_delay(0ms)
   gate = Barrier.new()
-  var members = join_many(gate, 8)
-  for edit member in members { member.arrive(0) }
-  for edit member in members { expect member.poll() == 0 }
+  var members = members_with_lanes(gate, 8)
 
   var follower = members.remove(0)
   start = Clock.monotonic()
@@ -520,11 +515,7 @@ test "sleepers take over a dismissal at once, even if one that does so is stoppe
   sim.set_max_delay(0ms)
   gate = Barrier.new(2, quorum: 1)
   count = each(4, 10)
-  var members = join_many(gate, count)
-
-  // After a first round, the larger barrier's waiters wake each other.
-  for edit member in members { member.arrive(0) }
-  for edit member in members { expect member.poll() == 0 }
+  var members = members_with_lanes(gate, count)
   late = [members.remove(count - 1), members.remove(0)]
   for edit member in members { member.arrive(1) }
   dismissed = ["m0", "m{count - 1}"]

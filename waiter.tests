@@ -3,16 +3,14 @@
 
 import sim
 import ./barrier { Barrier, Locks, Member, locks }
+import ./tests/helpers { members_with_lanes }
 
 with Locks = locks()
 
-// The first round is over, so all of these have lanes.
+// Returns members that have lanes, and stops the simulation from delaying their tasks.
 fn settled_members(gate: Barrier, count: Size) -> List<Member> {
   sim.set_max_delay(0ms)
-  var members = List.filled_by(count, number => gate.join("m{number}"))
-  for edit member in members { member.arrive(0) }
-  for edit member in members { expect member.poll() == 0 }
-  members
+  members_with_lanes(gate, count)
 }
 
 // Has each member cross on a task of its own, and `act` after 2 ms. Returns how each wait ended.

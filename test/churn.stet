@@ -3,6 +3,7 @@
 import barrier { Barrier, Locks, Member, RoundReport }
 import cores
 import tasks
+import /tests/helpers { join_many }
 
 data Wrong { what: Text }
 
@@ -16,7 +17,7 @@ const longest_churn = 5s
 
 // All but the last have arrived with 1.
 fn crowd_with_straggler(gate: Barrier) -> List<Member> {
-  var members = List.filled_by(crowd, number => gate.join("m{number}"))
+  var members = join_many(gate, crowd)
   for edit member in members[..crowd - 1] { member.arrive(1) }
   members
 }

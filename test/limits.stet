@@ -4,30 +4,12 @@
 import barrier { Barrier, Locks, Member, RoundReport }
 import cores
 import tasks
+import /tests/helpers { arrive_all, join_many }
 
 data Wrong { what: Text }
 
-fn join_many(gate: Barrier, count: Size) -> List<Member> {
-  List.filled_by(count, number => gate.join("m{number}"))
-}
-
 fn with_cpu_limit<E: Copy>(limit: Duration, call: concurrent fn() fails E) fails E {
   tasks.isolated(limits: tasks.Limits { cpu: :total(limit) }, call) catch tasks.StopReport(_) {}
-}
-
-// Has each member arrive, and returns the different answers.
-fn arrive_all(edit members: [Member], value: Int) -> List<Text> {
-  var answers = Set<Text>()
-  for edit member in members {
-    member.arrive(value) catch e {
-      answers.add("{e}")
-      continue
-    }
-
-    answers.add("ok")
-  }
-
-  answers.keys()
 }
 
 fn expect_arrivals(edit members: [Member], expected: Str) {

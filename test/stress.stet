@@ -4,6 +4,7 @@ import barrier { Barrier, Locks, Member, RoundReport }
 import cores
 import random
 import tasks
+import /tests/helpers { join_many }
 
 data Wrong { what: Text }
 
@@ -71,7 +72,7 @@ fn impatience(threads: Size, rounds: Size) {
 
 fn crowd(count: Size) {
   gate = Barrier.new()
-  var members = List.filled_by(count, number => gate.join("m{number}"))
+  var members = join_many(gate, count)
   for member in members[..count / 2] { member.leave() }
   for edit member in members[count / 2..] { member.arrive(1) }
   if members[count - 1].wait(0s) != count - count / 2 { fail Wrong { what: "the crowd's total" } }
@@ -147,7 +148,7 @@ fn check_round(round: Int, diaries: [Diary]) {
 // A monitor keeps calling the roll, while a member that never arrives is dismissed from each round.
 fn monitored(rounds: Size) {
   gate = Barrier.new(quorum: 1)
-  members = List.filled_by(3, number => gate.join("m{number}"))
+  members = join_many(gate, 3)
   cores.each(2, thread => {
     while thread == 1 {
       roll = gate.roll_call()
@@ -175,7 +176,7 @@ fn monitored(rounds: Size) {
 // Half of a crowd is dismissed at once.
 fn exodus(count: Size) {
   gate = Barrier.new(quorum: count / 2)
-  var members = List.filled_by(count, number => gate.join("m{number}"))
+  var members = join_many(gate, count)
   for number in 1..count by 2 { members[number].arrive(1) }
   report = members[1].wait_for_report(0s)
   if report.dismissed != List.filled_by(count / 2, number => "m{2 * number}") {
@@ -190,7 +191,7 @@ fn exodus(count: Size) {
 // Supervisors all try to replace the same member, each time as a second barrier lets them go.
 fn rivals(threads: Size, tries: Size) {
   gate = Barrier.new(2)
-  targets = List.filled_by(tries, number => gate.join("m{number}"))
+  targets = join_many(gate, tries)
   start = Barrier.new()
   starters = List.filled_by(threads, thread => start.join("t{thread}"))
   cores.each(threads, thread => {
@@ -226,7 +227,7 @@ fn turnover(threads: Size, rounds: Size) {
 // A whole crowd is replaced in one round.
 fn new_shift(count: Size) {
   gate = Barrier.new()
-  var members = List.filled_by(count, number => gate.join("m{number}"))
+  var members = join_many(gate, count)
   depths = gate.roll_call().members.map(member => member.depth)
   for edit member in members {
     member.arrive(1)

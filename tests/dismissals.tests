@@ -5,6 +5,7 @@ import barrier { Barrier, Broken, Locks, Member, Misuse, RollCall, RoundReport }
 import cores
 import sim
 import tasks
+import ./helpers { join_many }
 
 // How one try at a round went. Each thread brings a bit of its own, so a total says who was
 // counted.
@@ -45,17 +46,13 @@ fn expect_true_reports(attempts: [Attempt]) {
     expect report.dismissed.sorted()
       == attempts
         .filter(one => one.end == :dismissed(report.round))
-        .map(one => "t{one.thread}")
+        .map(one => "m{one.thread}")
         .sorted()
   }
 
   for one in attempts {
     if one.end is :dismissed(round) { expect reports.any(report => report.round == round) }
   }
-}
-
-fn join_many(gate: Barrier, count: Size) -> List<Member> {
-  List.filled_by(count, thread => gate.join("t{thread}"))
 }
 
 test "threads that all time out, round after round, get true reports and never break the barrier" {
@@ -69,7 +66,7 @@ test "threads that all time out, round after round, get true reports and never b
       Attempts.add(latest)
       if latest.end is :dismissed(_) {
         member.leave()
-        member = gate.join("t{thread}")
+        member = gate.join("m{thread}")
       }
     }
 
@@ -128,7 +125,7 @@ test "waiters who time out together dismiss each latecomer once, and nobody from
   simulate(only: [], () => cores.each(waiters.size, at => {
     var member = copy members[waiters[at]]
     expect member.wait_for_report(0s)
-      == RoundReport { round: 0, total: 3, count: 3, dismissed: ["t1", "t2", "t4", "t5"] }
+      == RoundReport { round: 0, total: 3, count: 3, dismissed: ["m1", "m2", "m4", "m5"] }
     expect member.arrive_and_wait(2) == 6
   }))
 }
@@ -155,7 +152,7 @@ test "a newcomer that races a timeout is in that round or the next" {
   if report?.dismissed.has("new") == true {
     expect member.arrive(1) fails :dismissed(0)
   } else {
-    expect member.round() == 1 and gate.roll_call().latecomers() == ["t0", "new"]
+    expect member.round() == 1 and gate.roll_call().latecomers() == ["m0", "new"]
   }
 }
 
@@ -170,11 +167,11 @@ test "a latecomer that leaves as it's dismissed is answered as having left" {
     var member = copy members[0]
     report = member.wait_for_report(0s)
     expect (report.total, report.count) == (1, 1)
-    expect report.dismissed == late or report.dismissed == late.filter(name => name != "t{leaver}")
+    expect report.dismissed == late or report.dismissed == late.filter(name => name != "m{leaver}")
   }))
 
   expect members[leaver].arrive(1) fails :has_left
-  expect gate.roll_call().latecomers() == ["t0"]
+  expect gate.roll_call().latecomers() == ["m0"]
 }
 
 test "a dismissal that races a break ends the round for everyone, or for nobody" {
@@ -196,7 +193,7 @@ test "a dismissal that races a break ends the round for everyone, or for nobody"
     "{member.wait_for_report(0s).dismissed}" catch :requested(reason) { reason }
   }))
 
-  expect ends[0] == ends[1] and (ends[0] == "stop" or ends[0] == "{["t2", "t3", "t4"]}")
+  expect ends[0] == ends[1] and (ends[0] == "stop" or ends[0] == "{["m2", "m3", "m4"]}")
 
   // Whether they were dismissed or not, the latecomers still have their last total.
   for edit member in members[2..] {
@@ -233,9 +230,9 @@ test "whatever follows a dismissal, a roll call that races it only shows true ar
   roll = rolls[0] else panic("the first thread called the roll")
   arrived = roll.members.filter(member => member.has_arrived).map(member => member.name)
   if roll.round == 0 {
-    expect arrived == ["t{waiter}", "t2"].sorted()
+    expect arrived == ["m{waiter}", "m2"].sorted()
   } else {
     expect arrived.is_empty()
-      or (sequel is :next_round_dismisses and roll.round == 1 and arrived == ["t{waiter}"])
+      or (sequel is :next_round_dismisses and roll.round == 1 and arrived == ["m{waiter}"])
   }
 }

@@ -3,6 +3,7 @@
 import barrier { Barrier, Broken, Locks, Member, RoundReport }
 import sim
 import tasks
+import ./helpers { members_with_lanes, seating }
 
 with Locks = barrier.locks()
 
@@ -16,10 +17,6 @@ fn two_of_four(gate: Barrier) -> (Member, Member, Member, Member) {
 
 fn without_bo_and_di() -> RoundReport {
   RoundReport { round: 0, total: 12, count: 2, dismissed: ["bo", "di"] }
-}
-
-fn seating(gate: Barrier) -> List<(Text, Size)> {
-  gate.roll_call().members.map(member => (member.name, member.depth))
 }
 
 test "a timeout with the quorum met dismisses the latecomers" {
@@ -150,9 +147,7 @@ test "one waiter's timeout wakes all the others at once" {
   sim.set_max_delay(0ms)
   gate = Barrier.new(quorum: 2)
   count = each(4, 16, 50)
-  var members = List.filled_by(count, number => gate.join("m{number}"))
-  for edit member in members { member.arrive(0) }
-  for edit member in members { expect member.poll() == 0 }
+  var members = members_with_lanes(gate, count)
 
   late = each(0, count - 1)
   _ = members.remove(late)

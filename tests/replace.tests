@@ -1,12 +1,9 @@
 // One call swaps a member for a successor.
 
 import barrier { Attendance, Barrier, Broken, Locks, RoundReport }
+import ./helpers { seating }
 
 with Locks = barrier.locks()
-
-fn seating(gate: Barrier) -> List<(Text, Size)> {
-  gate.roll_call().members.map(member => (member.name, member.depth))
-}
 
 test "a round waits for the successor, and takes no number from the old member" {
   gate = Barrier.new(2)

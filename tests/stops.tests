@@ -3,6 +3,7 @@
 import barrier { Barrier, Locks, Member }
 import sim
 import tasks
+import ./helpers { arrive_all, join_many, members_with_lanes }
 
 with Locks = barrier.locks()
 
@@ -12,7 +13,7 @@ fn stop_anywhere<E: Copy>(call: concurrent fn() fails E) fails E {
 
 test "a round ends once a member that was stopped as it arrived is made to leave" {
   gate = Barrier.new(2)
-  var members = List.filled_by(7, number => gate.join("m{number}"))
+  var members = join_many(gate, 7)
   last = members.remove(6)
   for edit member in members { member.arrive(1) }
   stop_anywhere(() => {
@@ -30,7 +31,7 @@ test "wherever a call is stopped, a sleeper wakes as soon as nobody is late" {
   sim.set_max_delay(0ms)
   gate = Barrier.new(2)
   count = each(2, 6, 8)
-  var members = List.filled_by(count, number => gate.join("m{number}"))
+  var members = join_many(gate, count)
   stopped = members.remove(each(0, count - 1))
   for edit member in members { member.arrive(1) }
   call = each(Call.all)
@@ -78,7 +79,7 @@ test "a replacement that's stopped leaves no successor, and holds nobody up" {
   gate = Barrier.new(2)
   count = each(2, 8)
   leaver: Member? = if each(false, true) { gate.join("leaver") } else { none }
-  var members = List.filled_by(count, number => gate.join("m{number}"))
+  var members = join_many(gate, count)
 
   // A successor moves up to this gap.
   if leaver is some(member) { member.leave() }
@@ -108,7 +109,7 @@ test "a timeout that's stopped dismisses every latecomer and wakes the sleepers,
   sim.set_max_delay(0ms)
   gate = Barrier.new(2, quorum: 2)
   count = each(4, 8)
-  var members = List.filled_by(count, number => gate.join("m{number}"))
+  var members = join_many(gate, count)
   var stopped = members.remove(count - 1), sleeper = members.remove(1)
   stopped.arrive(1)
   sleeper.arrive(2)
@@ -153,21 +154,13 @@ fn answers(gate: Barrier, edit members: [Member]) -> List<Text> {
     found.add("{e}")
   }
 
-  for edit member in members {
-    {
-      member.arrive(1)
-      found.add("ok")
-    } catch e {
-      found.add("{e}")
-    }
-  }
-
+  found.extend(arrive_all(edit members, 1))
   found.keys()
 }
 
 test "a break that's stopped refuses every arrival, or none" {
   gate = Barrier.new()
-  var members = List.filled_by(5, number => gate.join("m{number}"))
+  var members = join_many(gate, 5)
   stop_anywhere(() => gate.break_with("stop"))
   found = answers(gate, edit members)
   expect found == ["ok"] or found == ["the barrier was broken: stop"]
@@ -190,7 +183,7 @@ test "a timeout that's stopped as it breaks the barrier refuses every arrival, o
 // With 140 members in groups of two, some groups share a lock.
 test "wherever a break is stopped, members at every depth and lock are told the same" {
   gate = Barrier.new(2)
-  var members = List.filled_by(each(3, 140), number => gate.join("m{number}"))
+  var members = join_many(gate, each(3, 140))
   by_timeout = each(false, true)
   var first = members.remove(0)
   first.arrive(1)
@@ -206,9 +199,7 @@ test "wherever a break is stopped, members at every depth and lock are told the 
 test "waiters who wake each other lose no wake, wherever a dismissal is stopped" {
   sim.set_max_delay(0ms)
   gate = Barrier.new(2, quorum: 1)
-  var members = List.filled_by(9, number => gate.join("m{number}"))
-  for edit member in members { member.arrive(0) }
-  for edit member in members { expect member.poll() == 0 }
+  var members = members_with_lanes(gate, 9)
 
   late = members.remove(each(0, 8))
   for edit member in members { member.arrive(1) }

@@ -4,12 +4,9 @@ import barrier { Barrier, Broken, Locks, Member, RoundReport }
 import cores
 import sim
 import tasks
+import ./helpers { join_many, members_with_lanes }
 
 with Locks = barrier.locks()
-
-fn join_many(gate: Barrier, count: Size) -> List<Member> {
-  List.filled_by(count, number => gate.join("m{number}"))
-}
 
 fn names(gate: Barrier) -> List<Text> { gate.roll_call().members.map(member => member.name) }
 
@@ -161,9 +158,7 @@ test "waiters who wake each other lose no wake when a sleeper is replaced" {
   sim.set_max_delay(0ms)
   gate = Barrier.new(2)
   count = each(7, 21)
-  var members = join_many(gate, count)
-  for edit member in members { member.arrive(0) }
-  for edit member in members { expect member.poll() == 0 }
+  var members = members_with_lanes(gate, count)
 
   // The supervisor's own member keeps the round open until the others are asleep.
   replaced = each(1, count - 1)

@@ -5,6 +5,7 @@ import barrier { Barrier, Broken, Locks, Member }
 import cores
 import sim
 import tasks
+import ./helpers { join_many, members_with_lanes }
 
 // How one round went for one thread. Each thread brings a bit of its own, so a total says who was
 // counted.
@@ -43,16 +44,12 @@ fn expect_exact_totals(crossings: [Crossing]) {
   }
 }
 
-fn join_many(gate: Barrier, count: Size) -> List<Member> {
-  List.filled_by(count, thread => gate.join("t{thread}"))
-}
-
 test "every total is exact while threads join and leave" {
   gate = Barrier.new(2)
   founders = join_many(gate, 7)
   rounds = [1, 3, 0, 2, 3, 1, 3, 2, 1]
   simulate(only: [], () => cores.each(rounds.size, thread => {
-    var member = if thread < founders.size { copy founders[thread] } else { gate.join("t{thread}") }
+    var member = if thread < founders.size { copy founders[thread] } else { gate.join("m{thread}") }
     for _ in 0..rounds[thread] { expect cross(edit member, thread) }
     if thread % 2 == 1 {
       member.arrive(1 << thread)
@@ -159,9 +156,7 @@ test "a waiter whose time runs out just as its round ends gets the total, despit
 
 test "however a round goes, its members agree, though the barrier is dropped at once" {
   gate = Barrier.new(2)
-  var members = join_many(gate, each(2, 4, 9))
-  for edit member in members { member.arrive(0) }
-  for edit member in members { expect member.poll() == 0 }
+  var members = members_with_lanes(gate, each(2, 4, 9))
 
   // The others are asleep as the round is settled, or else still busy with other work.
   var owner = members.remove(0)
@@ -207,7 +202,7 @@ test "a roll call that races a break fails, or else is right" {
   simulate(only: [], () => cores.each(2, thread => {
     if thread == 1 { return gate.break_with("stop") }
     roll = gate.roll_call() catch :requested("stop") { return }
-    expect roll.latecomers() == ["t0"]
+    expect roll.latecomers() == ["m0"]
   }))
 }
 
