@@ -1,238 +1,236 @@
-// Timeouts dismiss latecomers while other threads act. A simulation can switch between them at
-// every lock.
+// A barrier with a quorum goes on without its latecomers.
 
-import barrier { Barrier, Broken, Locks, Member, Misuse, RollCall, RoundReport }
-import cores
+import barrier { Barrier, Broken, Locks, Member, RoundReport }
 import sim
 import tasks
-import ./helpers { join_many }
+import ./helpers { members_with_lanes, seating }
 
-// How one try at a round went. Each thread brings a bit of its own, so a total says who was
-// counted.
-data Attempt { thread: Int, end: End }
-type End = crossed(RoundReport) | dismissed(Int) | broken(Broken)
+with Locks = barrier.locks()
 
-type Diary { attempts: List<Attempt> = [] }
-fn Diary.add(edit self, take one: Attempt) { @attempts.push(one) }
-fn Diary.all(self) -> List<Attempt> { @attempts }
-locked port Attempts = Diary { add, all }
-
-with Locks = barrier.locks(), Attempts = Diary {}
-
-fn attempt(edit member: Member, thread: Int, timeout: Duration) -> Attempt {
-  member.arrive(1 << thread) catch e {
-    match e {
-      Misuse(:dismissed(round)) => return Attempt { thread, end: :dismissed(round) }
-      Broken(reason) => return Attempt { thread, end: :broken(reason) }
-      Misuse(other) => fail other
-    }
-  }
-
-  end = End.crossed(member.wait_for_report(timeout)) catch Broken(reason) { End.broken(reason) }
-  Attempt { thread, end }
+// ann has brought 5 and cy 7, while bo and di are late.
+fn two_of_four(gate: Barrier) -> (Member, Member, Member, Member) {
+  var ann = gate.join("ann"), bo = gate.join("bo"), cy = gate.join("cy"), di = gate.join("di")
+  ann.arrive(5)
+  cy.arrive(7)
+  (ann, bo, cy, di)
 }
 
-fn Attempt.report(self) -> RoundReport? {
-  if @end is :crossed(report) { report } else { none }
+fn without_bo_and_di() -> RoundReport {
+  RoundReport { round: 0, total: 12, count: 2, dismissed: ["bo", "di"] }
 }
 
-// Each report has exactly the arrivals that succeeded and those that failed as dismissed.
-fn expect_true_reports(attempts: [Attempt]) {
-  reports = attempts.filter_map(one => one.report())
-  for report in reports {
-    crossers = attempts.filter(one => one.report()?.round == report.round)
-    expect crossers.all(one => one.report() == report)
-    expect report.total == crossers.sum(one => 1 << one.thread) and report.count == crossers.size
-    expect report.dismissed.sorted()
-      == attempts
-        .filter(one => one.end == :dismissed(report.round))
-        .map(one => "m{one.thread}")
-        .sorted()
-  }
-
-  for one in attempts {
-    if one.end is :dismissed(round) { expect reports.any(report => report.round == round) }
-  }
+test "a timeout with the quorum met dismisses the latecomers" {
+  gate = Barrier.new(each(2, 4), quorum: 2)
+  var (ann, bo, cy, di) = two_of_four(gate)
+  expect ann.wait(0s) == 12
+  expect cy.poll_for_report() == without_bo_and_di()
+  expect gate.roll_call().round == 1 and seating(gate) == [("ann", 0), ("cy", 0)]
+  expect bo.arrive(100) fails :dismissed(0)
+  ann.arrive(1)
+  cy.arrive(2)
+  report = RoundReport { round: 1, total: 3, count: 2, dismissed: [] }
+  expect ann.poll_for_report() == report and cy.wait_for_report() == report
+  expect di.arrive(1) fails :dismissed(0)
+  di.leave()
+  expect di.arrive(1) fails :has_left
+  expect "{barrier.Misuse.dismissed(0)}" == "the member was dismissed from round 0"
 }
 
-test "threads that all time out, round after round, get true reports and never break the barrier" {
-  gate = Barrier.new(2, quorum: 1)
-  members = join_many(gate, each(3, 7))
-  simulate(only: [], () => cores.each(members.size, thread => {
-    var member = copy members[thread]
-    for _ in 0..3 {
-      if thread % 3 == 2 { _ = tasks.sleep(1ms * Sim.below(2)) }
-      latest = attempt(edit member, thread, 0s)
-      Attempts.add(latest)
-      if latest.end is :dismissed(_) {
-        member.leave()
-        member = gate.join("m{thread}")
-      }
-    }
-
-    // It stays until it's dismissed or the others have finished, so that it learns which.
-    _ = tasks.sleep(1h)
-    member.arrive(0) catch :dismissed(round) {
-      Attempts.add(Attempt { thread, end: :dismissed(round) })
-    }
-  }))
-
-  attempts = Attempts.all()
-  expect attempts.all(one => one.end is not :broken(_))
-  expect_true_reports(attempts)
+test "a timeout that's short of the quorum breaks the barrier" {
+  gate = Barrier.new(each(2, 4), quorum: 3)
+  var (ann, bo, cy, _) = two_of_four(gate)
+  reason = "round 0 timed out waiting for bo, di"
+  expect ann.wait(0s) fails Broken(told) and "{told}" == reason
+  expect cy.poll() fails Broken(told) and "{told}" == reason
+  expect bo.arrive(1) fails Broken(told) and "{told}" == reason
 }
 
-test "timeouts that race the arrival which makes the quorum either dismiss or break, and not both" {
-  gate = Barrier.new(2, quorum: 3)
-  members = join_many(gate, 5)
-  simulate(only: [], () => cores.each(members.size, thread => {
-    var member = copy members[thread]
-    if thread == 3 { _ = tasks.sleep(1ms * Sim.below(2)) }
-    Attempts.add(attempt(edit member, thread, if thread % 4 == 0 { 0s } else { forever }))
-  }))
+test "a round with nobody late ends, whatever the quorum" {
+  gate = Barrier.new(quorum: 3)
+  var ann = gate.join("ann"), cy = gate.join("cy")
+  ann.arrive(5)
+  cy.arrive(7)
+  expect ann.wait(0s) == 12 and cy.wait(0s) == 12
+}
 
-  attempts = Attempts.all()
-  expect_true_reports(attempts)
-  if attempts.any(one => one.end is :broken(_)) {
-    expect attempts.all(one => one.end == attempts[0].end)
+test "a leaver counts toward the quorum only if it brought a number, and is never late" {
+  quorum = each(2, 3)
+  gate = Barrier.new(each(2, 4), quorum)
+  var ann = gate.join("ann"), bo = gate.join("bo"), cy = gate.join("cy")
+  _ = gate.join("di")
+  ann.arrive(4)
+  ann.leave()
+  bo.leave()
+  cy.arrive(0)
+  if quorum == 2 {
+    expect cy.wait_for_report(0s) == RoundReport { round: 0, total: 4, count: 2, dismissed: ["di"] }
   } else {
-    expect attempts.count(one => one.end is :crossed(_)) >= 3
+    expect cy.wait(0s) fails Broken(told) and "{told}" == "round 0 timed out waiting for di"
   }
 }
 
-test "a timeout that found too few doesn't break a round from which another has dismissed" {
+test "the tree closes up over the dismissed, whose threads can join again" {
+  gate = Barrier.new(2, quorum: 1)
+  var members = ["a", "b", "c", "d", "e", "f", "g"].map(name => gate.join(name))
+  expect seating(gate).map(seat => seat.1) == [0, 0, 1, 1, 1, 1, 2]
+  var g = members.remove(6), f = members.remove(5)
+  f.arrive(1)
+  g.arrive(2)
+  expect g.wait_for_report(0s)
+    == RoundReport { round: 0, total: 3, count: 2, dismissed: ["a", "b", "c", "d", "e"] }
+  expect seating(gate) == [("f", 0), ("g", 0)]
+
+  var new_a = gate.join("a")
+  expect seating(gate) == [("f", 0), ("g", 0), ("a", 1)]
+  expect f.poll() == 3
+  f.arrive(10)
+  g.arrive(10)
+  expect f.poll() is none and g.poll() is none
+  expect members[0].arrive(100) fails :dismissed(0)
+  new_a.arrive(1)
+  expect f.poll() == 21 and g.poll() == 21 and new_a.poll() == 21
+}
+
+test "of two members with one name, only the late one is dismissed" {
+  gate = Barrier.new(quorum: 1)
+  var first = gate.join("w"), second = gate.join("w")
+  second.arrive(9)
+  expect second.wait_for_report(0s)
+    == RoundReport { round: 0, total: 9, count: 1, dismissed: ["w"] }
+  expect first.arrive(1) fails :dismissed(0)
+  expect second.arrive_and_wait(4) == 4
+}
+
+test "a report outlasts a break or a drop, whose reason the dismissed are given" {
+  gate = Barrier.new(each(2, 4), quorum: 2)
+  var (ann, bo, cy, _) = two_of_four(gate)
+  expect ann.wait(0s) == 12
+  var held: Barrier? = gate, reason = "the barrier was closed"
+  if each(true, false) and held is some(open) {
+    open.break_with("stop")
+    reason = "the barrier was broken: stop"
+  } else {
+    held = none
+  }
+
+  expect cy.poll_for_report() == without_bo_and_di()
+  expect bo.arrive(1) fails Broken(told) and "{told}" == reason
+}
+
+test "a member that's dismissed before it has collected the round before can still do so" {
+  gate = Barrier.new(2, quorum: 1)
+  var (ann, _, cy, _) = two_of_four(gate)
+  expect ann.wait(0s) == 12
+  ann.arrive(1)
+  expect ann.wait_for_report(0s).dismissed == ["cy"]
+  for _ in 0..each(0, 3) { expect ann.arrive_and_wait(1) == 1 }
+  expect cy.arrive(1) fails :dismissed(1)
+
+  var held: Barrier? = gate
+  is_dropped = each(false, true)
+  if is_dropped { held = none }
+  expect cy.wait_for_report() == without_bo_and_di() and cy.round() == 1
+  if not is_dropped { expect cy.arrive(1) fails :dismissed(1) }
+}
+
+test "polls and canceled waits dismiss nobody" {
+  gate = Barrier.new(quorum: 1)
+  var (ann, bo, _, di) = two_of_four(gate)
+  expect ann.poll() is none and ann.poll_for_report() is none
+  expect tasks.limit_waits(1s, () => ann.wait_for_report(5s)) fails barrier.Canceled {}
+  bo.arrive(1)
+  di.arrive(1)
+  expect ann.poll_for_report() == RoundReport { round: 0, total: 14, count: 4 }
+}
+
+test "one waiter's timeout wakes all the others at once" {
+  sim.set_max_delay(0ms)
   gate = Barrier.new(quorum: 2)
-  var members = join_many(gate, 4)
-  members[0].arrive(1)
-  simulate(only: [], () => cores.each(2, thread => {
-    var member = copy members[thread]
-    if thread == 1 {
-      member.arrive(2) catch Broken(_) { return }
-    }
+  count = each(4, 16, 50)
+  var members = members_with_lanes(gate, count)
 
-    _ = member.wait(0s) catch Broken(_) {
-      expect Locks.dismiss never called
-      return
-    }
-  }))
-}
-
-test "waiters who time out together dismiss each latecomer once, and nobody from the next round" {
-  gate = Barrier.new(2, quorum: 1)
-  var members = join_many(gate, 7)
-  waiters = [0, 3, 6]
-  for thread in waiters { members[thread].arrive(1) }
-  simulate(only: [], () => cores.each(waiters.size, at => {
-    var member = copy members[waiters[at]]
-    expect member.wait_for_report(0s)
-      == RoundReport { round: 0, total: 3, count: 3, dismissed: ["m1", "m2", "m4", "m5"] }
-    expect member.arrive_and_wait(2) == 6
-  }))
-}
-
-test "a newcomer that races a timeout is in that round or the next" {
-  gate = Barrier.new(2, quorum: 1)
-  var members = join_many(gate, each(2, 3, 6))
-  members[0].arrive(1)
-  var report: RoundReport? = none, newcomer: Member? = none
-  for (collected, joined) in simulate(only: [], () => cores.map([0, 1], thread => {
-    var member = copy members[0]
-    found: (RoundReport?, Member?) = if thread == 0 {
-      (member.wait_for_report(0s), none)
-    } else {
-      (none, gate.join("new"))
-    }
-
-    found
-  })) {
-    (report, newcomer) = (collected else report, joined else newcomer)
-  }
-
-  var member = copy newcomer else panic("it has joined")
-  if report?.dismissed.has("new") == true {
-    expect member.arrive(1) fails :dismissed(0)
-  } else {
-    expect member.round() == 1 and gate.roll_call().latecomers() == ["m0", "new"]
-  }
-}
-
-test "a latecomer that leaves as it's dismissed is answered as having left" {
-  gate = Barrier.new(2, quorum: 1)
-  var members = join_many(gate, 4)
-  members[0].arrive(1)
-  late = gate.roll_call().latecomers()
-  leaver = each(1, 3)
-  simulate(only: [], () => cores.each(2, thread => {
-    if thread == 1 { return members[leaver].leave() }
-    var member = copy members[0]
-    report = member.wait_for_report(0s)
-    expect (report.total, report.count) == (1, 1)
-    expect report.dismissed == late or report.dismissed == late.filter(name => name != "m{leaver}")
-  }))
-
-  expect members[leaver].arrive(1) fails :has_left
-  expect gate.roll_call().latecomers() == ["m0"]
-}
-
-test "a dismissal that races a break ends the round for everyone, or for nobody" {
-  gate = Barrier.new(2, quorum: 1)
-  var members = join_many(gate, 5)
-  for edit member in members { member.arrive(0) }
-  for edit member in members[..2] {
-    expect member.poll() == 0
+  late = each(0, count - 1)
+  _ = members.remove(late)
+  waiters = members
+  start = Clock.monotonic()
+  tasks.each_index(waiters.size, number => tasks.isolated(() => {
+    var member = copy waiters[number]
     member.arrive(1)
-  }
-
-  ends = simulate(only: [], () => cores.map([0, 1, 2], thread => {
-    if thread == 2 {
-      gate.break_with("stop")
-      return "stop"
-    }
-
-    var member = copy members[thread]
-    "{member.wait_for_report(0s).dismissed}" catch :requested(reason) { reason }
+    expect member.wait_for_report(if number == 1 { 2ms } else { forever })
+      == RoundReport { round: 1, total: count - 1, count: count - 1, dismissed: ["m{late}"] }
+    expect Clock.monotonic() - start == 2ms
   }))
-
-  expect ends[0] == ends[1] and (ends[0] == "stop" or ends[0] == "{["m2", "m3", "m4"]}")
-
-  // Whether they were dismissed or not, the latecomers still have their last total.
-  for edit member in members[2..] {
-    expect member.arrive(1) fails :requested("stop") and member.poll() == 0
-  }
 }
 
-// What becomes of the first round's members once it has ended.
-type Sequel = nothing | latecomers_leave | next_round_dismisses
+test "a dismissed member that leaves a broken barrier can still collect the round before" {
+  gate = Barrier.new(quorum: 1)
+  var ann = gate.join("ann"), bo = gate.join("bo")
+  ann.arrive(1)
+  bo.arrive(2)
+  expect ann.poll() == 3
+  ann.arrive(4)
+  expect ann.wait_for_report(0s) == RoundReport { round: 1, total: 4, count: 1, dismissed: ["bo"] }
+  gate.break_with("stop")
+  bo.leave()
+  expect bo.poll_for_report() == RoundReport { round: 0, total: 3, count: 2, dismissed: [] }
+  expect bo.arrive(1) fails Broken(told) and "{told}" == "the barrier was broken: stop"
+}
 
-test "whatever follows a dismissal, a roll call that races it only shows true arrivals" {
-  gate = Barrier.new(2, quorum: 1)
-  var members = join_many(gate, 5)
-  waiter = each(0, 4)
-  for thread in [waiter, 2] { members[thread].arrive(1) }
-  sequel = each(Sequel.all)
-  rolls = simulate(only: [], () => cores.map([0, 1], thread => {
-    var roll: RollCall? = none, member = copy members[waiter]
-    if thread == 0 {
-      roll = gate.roll_call()
-      return roll
-    }
-
-    expect member.wait(0s) == 2
-    match sequel {
-      :nothing => {}
-      :latecomers_leave => for late in [1, 3, 4 - waiter] { members[late].leave() }
-      :next_round_dismisses => { expect member.arrive_and_wait(1, 0s) == 1 }
-    }
-
-    roll
-  }))
-
-  roll = rolls[0] else panic("the first thread called the roll")
-  arrived = roll.members.filter(member => member.has_arrived).map(member => member.name)
-  if roll.round == 0 {
-    expect arrived == ["m{waiter}", "m2"].sorted()
-  } else {
-    expect arrived.is_empty()
-      or (sequel is :next_round_dismisses and roll.round == 1 and arrived == ["m{waiter}"])
+test "a member and its successors can meet the quorum by themselves" {
+  gate = Barrier.new(quorum: 3)
+  var worker = gate.join("a")
+  for name in ["b", "c", "d", "e"] { _ = gate.join(name) }
+  for name in ["f", "g"] {
+    worker.arrive(5)
+    worker = worker.replace(name)
   }
+
+  worker.arrive(5)
+  expect worker.wait_for_report(0s)
+    == RoundReport { round: 0, total: 15, count: 3, dismissed: ["b", "c", "d", "e"] }
+  expect gate.roll_call().round == 1 and seating(gate) == [("g", 0)]
+}
+
+test "a successor that has moved up is dismissed like any latecomer" {
+  gate = Barrier.new(2, quorum: 1)
+  var a = gate.join("a"), b = gate.join("b"), c = gate.join("c"), d = gate.join("d")
+  a.leave()
+  b.arrive(1)
+  var e = d.replace("e")
+  expect seating(gate) == [("b", 0), ("c", 1), ("e", 0)]
+  expect b.wait_for_report(0s)
+    == RoundReport { round: 0, total: 1, count: 1, dismissed: ["c", "e"] }
+  expect c.arrive(1) fails :dismissed(0) and e.arrive(1) fails :dismissed(0)
+  expect d.arrive(1) fails :has_left
+}
+
+test "a wait whose member has been replaced dismisses nobody when its time runs out" {
+  gate = Barrier.new(quorum: 1)
+  var ann = gate.join("ann"), bo = gate.join("bo")
+  bo.arrive(1)
+  replaced = bo
+  (_, successor) = tasks.all(
+    () => { expect bo.wait(3s) fails :has_left },
+    () => {
+      _ = tasks.sleep(10ms)
+      replaced.replace("cy")
+    },
+  )
+
+  expect gate.roll_call().round == 0 and gate.roll_call().latecomers() == ["ann", "cy"]
+  var cy = copy successor
+  ann.arrive(2)
+  cy.arrive(4)
+  expect ann.poll_for_report() == RoundReport { round: 0, total: 7, count: 3, dismissed: [] }
+}
+
+// This only compiles while these calls don't need `tasks`, though each can finish a dismissal.
+fn look_without_tasks(gate: Barrier, edit member: Member) -> Bool uses Locks {
+  member.poll() is none and member.poll_for_report() is none and gate.roll_call().round == 0
+}
+
+test "a poll and a roll call need nothing but the locks" {
+  gate = Barrier.new(quorum: 1)
+  var (ann, _, _, _) = two_of_four(gate)
+  expect look_without_tasks(gate, edit ann)
 }
