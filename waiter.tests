@@ -2,7 +2,7 @@
 // waiter who finishes late, at the end of its nap.
 
 import sim
-import ./barrier { Barrier, Locks, Member, locks }
+import ./barrier { Barrier, Locks, Member, locks, id_of, position_of, tree_of }
 import ./tests/helpers { members_with_lanes }
 
 with Locks = locks()
@@ -165,4 +165,30 @@ test "members that share a thread stop using the relay" {
   })
 
   expect Locks.line_up.calls.size <= 2 * 16
+}
+
+test "a follower whose bell is never rung is only held up until its nap ends" {
+  sim.set_max_delay(0ms)
+  gate = Barrier.new()
+  var members = members_with_lanes(gate, 8)
+
+  var follower = members.remove(0)
+  start = Clock.monotonic()
+  others = members
+  _ = tasks.all(
+    () => { expect follower.arrive_and_wait(1) == 8 },
+    () => {
+      _ = tasks.sleep(1ms)
+
+      // This leads the follower's lane, and then acts as if its thread were hogged.
+      turn = tasks.isolated(() => tree_of(gate).line_up(id_of(others[0]), position_of(others[0])))
+      expect turn is :waiting(:leader(_))
+      for other in others {
+        var member = copy other
+        member.arrive(1)
+      }
+    },
+  )
+
+  expect Clock.monotonic() - start == longest_nap
 }
