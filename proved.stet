@@ -5,6 +5,9 @@
 // order, and any arrival or report can be held up for ever, or repeated. Its claims hold
 // throughout.
 //
+// The steps are written by hand to match the calls in tree/, and no proof ties the two together. So
+// a change to what those calls do under each lock needs a matching change here.
+//
 // It leaves out breaks, after which the board's own claim says that no round ends.
 
 part proofs/counters

@@ -62,6 +62,7 @@ pub fn Waiter.wait(
 // Waits in the way that a duty calls for. Returns none if it has to give the duty up.
 fn serve(tree: Tree, id: MemberId, round: Round, duty: Duty) -> News? {
   claim if succeeds and result is some(:ended(outcome)) { was_told(id, round, outcome.summary) }
+  claim if fails Broken(_) { Locks.check failed }
 
   post = Post { tree, round, duty }
   release = try match duty {

@@ -40,7 +40,12 @@ fn Tree.see_out(self, id: MemberId) {
 // Finishes a departure that the board has begun, be it a leave, a replacement or a dismissal.
 fn Tree.vacate<W: Waker>(self, id: MemberId, position: Position, waker: W) {
   // A seat is only freed once its group has been told, by an arrival that brings nothing.
-  claim before Tree.deliver(_, arrival) { arrival == @member_arrival(id, position, none) }
+  claim before Tree.deliver(_, arrival) {
+    arrival == @member_arrival(id, position, none)
+      and (arrival.serial, arrival.round, arrival.tally) == (id, position.round, Tally { count: 1 })
+      and arrival.place == place_of_seat(@width, position.seat)
+  }
+
   claim before Locks.finish_leaving(_, _, leaver) { leaver == id and Tree.deliver returned _ }
   claim Locks.finish_leaving called
 
