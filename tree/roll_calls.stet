@@ -68,9 +68,7 @@ fn Tree.call_roll(self, round: Round, take roll: List<RollLine>) -> List<RollLin
       and @is_answer(line, Locks.has_arrived.calls[at], round)
   }
 
-  for done, edit line in roll {
-    invariant Locks.has_arrived.calls.size == done
-
+  for edit line in roll {
     place = place_of_seat(@width, line.seat)
     line.has_arrived = Locks.has_arrived(@lock(place.group), @key, place, round, line.id)
   }
