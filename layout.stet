@@ -70,25 +70,25 @@ proof fn count_slots_in_use(width: Width, group: Size, seat_count: Size, end: In
   if end > 0 { count_slots_in_use(width, group, seat_count, end - 1) }
 }
 
-// Returns how many groups are above this one.
-pub fn depth(width: Width, group: Size) -> Size {
-  claim result == levels_above(width, group)
+// Returns how many groups are above this seat's. A roll call asks that for every member, so this
+// multiplies its way down from the root, which is quicker than dividing its way up.
+pub fn depth_of_seat(width: Width, seat: Size) -> Size {
+  claim result == levels_above_seat(width, seat)
 
-  var levels: Size = 0, at = group
-  while at != root {
-    decreases at
+  var levels: Size = 0, first_deeper_group = 1
+  while seat >= first_deeper_group * width {
+    invariant first_deeper_group >= 1 and levels <= levels_above(width, seat / width)
+    invariant every group: Size {
+      (levels_above(width, group) > levels) == (group >= first_deeper_group)
+    }
 
-    at = place_of_group(width, at).group
+    decreases seat - first_deeper_group
+
+    first_deeper_group = first_deeper_group * width + 1
     levels += 1
   }
 
   levels
-}
-
-pub fn depth_of_seat(width: Width, seat: Size) -> Size {
-  claim result == levels_above_seat(width, seat)
-
-  depth(width, place_of_seat(width, seat).group)
 }
 
 pub spec fn levels_above_seat(width: Width, seat: Int) -> Int {

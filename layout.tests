@@ -18,8 +18,8 @@ test group_count {
 
 test "groups of four seat 4, 20, 84 and 340 members in one to four levels" {
   for levels, members in [4, 20, 84, 340] {
-    expect depth(4, place_of_seat(4, members - 1).group) == levels
-    expect depth(4, place_of_seat(4, members).group) == levels + 1
+    expect depth_of_seat(4, members - 1) == levels
+    expect depth_of_seat(4, members) == levels + 1
   }
 }
 

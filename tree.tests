@@ -4,7 +4,6 @@
 import random
 import ./barrier { locks }
 import ./hub { Verdict }
-import ./layout { depth }
 
 with Locks = locks()
 
@@ -48,7 +47,7 @@ fn Trial.expect_newcomer_at_first_level_with_room(self) {
   newcomer = taken.pop()
   for departure in @departures {
     if departure.position.round == @round and departure.successor is none {
-      taken.push(depth(@tree.width, departure.position.seat / @tree.width))
+      taken.push(depth_of_seat(@tree.width, departure.position.seat))
     }
   }
 
@@ -80,8 +79,7 @@ fn Trial.start_replacing(edit self, index: Size) {
   // It only changes seats to go up.
   has_moved = position.seat != vacated.seat
   expect has_moved
-    == (depth(@tree.width, position.seat / @tree.width)
-      < depth(@tree.width, vacated.seat / @tree.width))
+    == (depth_of_seat(@tree.width, position.seat) < depth_of_seat(@tree.width, vacated.seat))
   successor: MemberId? = if has_moved { none } else { id }
   @departures.push(Departure { id: replaced.id, position: vacated, successor })
   @members.push(ModelMember { id, name, position })

@@ -61,7 +61,7 @@ pub fn Tree.roll_call(self) -> RollCall {
 }
 
 // Fills in each line with what its member's own group says of it in this round.
-fn Tree.call_roll(self, round: Round, take roll: List<RollLine>) -> List<RollLine> {
+inline fn Tree.call_roll(self, round: Round, take roll: List<RollLine>) -> List<RollLine> {
   claim result.size == (old roll).size and Locks.has_arrived.calls.size == result.size
   claim every at, line in result {
     line == RollLine { ..(old roll)[at], has_arrived: line.has_arrived }
@@ -111,15 +111,15 @@ spec fn is_marked_arrived(roll: [RollLine], id: MemberId) -> Bool {
 }
 
 // Puts a roll in the form that users see.
-fn Tree.show_roll(self, round: Round, take roll: List<RollLine>) -> RollCall {
+inline fn Tree.show_roll(self, round: Round, take roll: List<RollLine>) -> RollCall {
   claim result.round == round
   claim @lists(result.members, old roll) and has_same_arrivals(result.members, old roll)
 
   var members = List<Attendance>()
   members.reserve(roll.size)
   for line in take roll {
-    RollLine { name, seat, has_arrived, .. } = take line
-    members.push(Attendance { name, depth: depth_of_seat(@width, seat), has_arrived })
+    depth = depth_of_seat(@width, line.seat)
+    members.push(Attendance { name: take line.name, depth, has_arrived: line.has_arrived })
   }
 
   RollCall { round, members }
