@@ -1,7 +1,5 @@
 // What an arrival does at the root, and at a group below it, once that has been found and locked.
-// Neither is inlined, so that `Locks.arrive` stays small enough to be, which saves more.
 
-import hint
 import tasks { Notify }
 import ./board { Board, Outcome }
 import ./group { Arrival, Group, Report, Round }
@@ -24,7 +22,6 @@ internal type Verdict =
   | ended_with_sleepers(LaneBells)
 
 pub fn arrive_below_root(edit counter: Group, arrival: Arrival) -> Verdict {
-  hint.no_inline()
   if counter.is_too_late(arrival) { return :too_late }
   if not counter.record(arrival) { return :refused }
   if counter.report(arrival.round) is some(report) { :completed(report) } else { :counted }
@@ -41,7 +38,6 @@ pub fn Hub.new(width: Width) -> Hub {
 pub fn Hub.arrive(edit self, arrival: Arrival) -> Verdict {
   claim if (old @relay).is_in(old @board.round) { @relay.is_in(@board.round) }
 
-  hint.no_inline()
   if @board.broken is not none { return :refused }
   if @group.is_too_late(arrival) { return :too_late }
   if not @group.record(arrival) { return :refused }
