@@ -198,6 +198,14 @@ pub fn Run.start_replacing(edit self, id: MemberId, name: Str) {
     }
   }
 
+  proof {
+    next = @counters.hub.board
+    seat = if position.has_seat() { Int(position.seat) } else { -1 }
+    prove has_replaced(board, next, vacated.seat, seat)
+    successor_is_awaited(now, board, next, @brought, vacated.seat, seat)
+    tickets_outlast_replacement(now, board, next, @brought, @tickets, vacated.seat, seat)
+  }
+
   @tickets.push(Ticket { id, position: vacated, purpose: :tell_group })
   if position.has_seat() {
     @tickets.push(Ticket { id: successor, position, purpose: :arrive })

@@ -118,6 +118,74 @@ proof fn newcomer_is_awaited(
   if seat < seats.size {} else { prove next.roster.seats == seats + [newcomer] }
 }
 
+// Whether `next` is `board` with one member leaving, and its successor due at `seat`. That's -1 if
+// the round is sealed.
+spec fn has_replaced(board: Board, next: Board, vacated: Size, seat: Int) -> Bool {
+  (seats, next_seats) = (board.roster.seats, next.roster.seats)
+  (successors, next_successors) = (board.roster.successors, next.roster.successors)
+  next.last_id > board.last_id
+    and next.expected == board.expected + Int(seat >= 0)
+    and next_seats.size == seats.size
+    and -1 <= seat < seats.size
+    and vacated < seats.size
+    and seats[vacated] is some(entry)
+    and not entry.is_leaving
+    and next_seats[vacated] == Entry { ..entry, is_leaving: true }
+    and (every at, held in seats { at == vacated or at == seat or next_seats[at] == held })
+    and if seat == vacated {
+      next_successors.size == successors.size + 1
+        and next_successors.get(vacated)?.id == next.last_id
+        and every at: Size {
+          at == vacated or next_successors.get(at) == successors.get(at)
+        }
+    } else {
+      identical(next_successors, successors)
+        and (seat < 0 or (seats[seat] is none and next_seats[seat]?.id == next.last_id))
+    }
+}
+
+proof fn successor_is_awaited(
+  now: Snapshot,
+  board: Board,
+  next: Board,
+  brought: Ledger,
+  vacated: Size,
+  seat: Int,
+) {
+  require now.agrees_with(board, brought), has_replaced(board, next, vacated, seat)
+
+  claim now.agrees_with(next, brought)
+
+  unfold now.agrees_with(board, brought)
+  (seats, next_seats) = (board.roster.seats, next.roster.seats)
+  ats = range_list(0, seats.size)
+  count_range(seats, held => is_awaited(held, brought))
+  count_range(next_seats, held => is_awaited(held, brought))
+  count_differs_at(
+    ats,
+    if seat >= 0 { seat } else { vacated },
+    at => is_awaited(next_seats.get(at) else none, brought),
+    at => is_awaited(seats.get(at) else none, brought),
+  )
+}
+
+proof fn tickets_outlast_replacement(
+  now: Snapshot,
+  board: Board,
+  next: Board,
+  brought: Ledger,
+  tickets: [Ticket],
+  vacated: Size,
+  seat: Int,
+) {
+  require now.agrees_with(board, brought), has_replaced(board, next, vacated, seat)
+  require now.honors_all(board, tickets)
+
+  claim now.honors_all(next, tickets)
+
+  unfold now.agrees_with(board, brought)
+}
+
 proof fn tickets_expire(
   now: Snapshot,
   board: Board,
