@@ -77,7 +77,6 @@ pub fn depth_of_seat(width: Width, seat: Size) -> Size {
 
   var levels: Size = 0, first_deeper_group = 1
   while seat >= first_deeper_group * width {
-    invariant first_deeper_group >= 1 and levels <= levels_above(width, seat / width)
     invariant every group: Size {
       (levels_above(width, group) > levels) == (group >= first_deeper_group)
     }

@@ -159,8 +159,6 @@ proof fn successor_is_awaited(
   unfold now.agrees_with(board, brought)
   (seats, next_seats) = (board.roster.seats, next.roster.seats)
   ats = range_list(0, seats.size)
-  count_range(seats, held => is_awaited(held, brought))
-  count_range(next_seats, held => is_awaited(held, brought))
   count_differs_at(
     ats,
     if seat >= 0 { seat } else { vacated },
